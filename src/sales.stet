@@ -1,0 +1,113 @@
+// Which collections are sold together, and so which of them may quote which.
+
+pub data Bundle { name: Text, collections: Set<Text> }
+
+pub data InvalidBundle { line_number: Int, problem: Problem }
+
+pub type Problem =
+  | no_name
+  | repeated_name(Text)
+  | missing_collection_name
+  | unknown_collection(Text)
+
+InvalidBundle is Shown {
+  fn text(self) -> Text {
+    explanation = match @problem {
+      :no_name => "expected a bundle such as \"name: collection, collection\""
+      :repeated_name(name) => "there's already a bundle named \"{name}\""
+      :missing_collection_name => "a collection's name is missing"
+      :unknown_collection(name) => "the library has no collection named \"{name}\""
+    }
+
+    "line {@line_number}: {explanation}"
+  }
+}
+
+// Reads a list that has a line such as "tax-practice: statutes, tax" for each bundle. Blank lines,
+// and those that begin with #, are ignored. `known` has the collections of the library.
+pub fn parse(text: Str, known: Set<Text>) -> List<Bundle> {
+  var bundles = List<Bundle>(), names = Set<Text>()
+  for index, line in text.trim_prefix("\u{feff}").lines() {
+    if line.is_blank() or line.trim().starts_with("#") { continue }
+
+    line_number = index + 1
+    bundle = parse_bundle(line, known) catch problem { fail InvalidBundle { line_number, problem } }
+    if not names.add(bundle.name) {
+      fail InvalidBundle { line_number, problem: :repeated_name(bundle.name) }
+    }
+
+    bundles.push(bundle)
+  }
+
+  bundles
+}
+
+fn parse_bundle(line: Str, known: Set<Text>) -> Bundle {
+  (name, some(members)) = line.cut(':') else fail Problem.no_name
+  if name.is_blank() { fail Problem.no_name }
+
+  var collections = Set<Text>()
+  for member in members.split(',') {
+    collection = member.trim()
+    if collection.is_empty() { fail Problem.missing_collection_name }
+    if not known.has(collection) { fail Problem.unknown_collection(collection) }
+    collections.add(collection)
+  }
+
+  Bundle { name: name.trim(), collections }
+}
+
+// Returns the collections that `quoting` may quote, which are those that all of its buyers have.
+pub fn usable_sources(bundles: [Bundle], quoting: Text) -> Set<Text> {
+  // No buyer is sent to a collection that they didn't buy.
+  claim every bundle in bundles {
+    if bundle.collections.has(quoting) {
+      every source in result { bundle.collections.has(source) }
+    }
+  }
+
+  // No source is given up without a bundle that lacks it.
+  claim if is_sold(bundles, quoting) {
+    every source: Text {
+      if comes_with(bundles, source, quoting) { result.has(source) }
+    }
+  }
+
+  // A collection that's in no bundle stands alone.
+  claim if not is_sold(bundles, quoting) {
+    every source: Text { result.has(source) == (source == quoting) }
+  }
+
+  first =
+    bundles.find_where(bundle => bundle.collections.has(quoting)) else return Set.of([quoting])
+
+  var sources = copy bundles[first].collections
+  for bundle in bundles {
+    if bundle.collections.has(quoting) { sources = sources.intersection(bundle.collections) }
+  }
+
+  sources
+}
+
+spec fn is_sold(bundles: [Bundle], collection: Text) -> Bool {
+  any bundle in bundles { bundle.collections.has(collection) }
+}
+
+spec fn comes_with(bundles: [Bundle], source: Text, quoting: Text) -> Bool {
+  every bundle in bundles {
+    if bundle.collections.has(quoting) { bundle.collections.has(source) }
+  }
+}
+
+// Returns the collections in the order that they're packed. A reference only points backward, so
+// the most widely sold come first, which puts each after all the sources that are sold more widely.
+// Those that are sold in the same bundles end up side by side, in order of their names.
+pub fn packing_order(bundles: [Bundle], collections: [Text]) -> List<Text> {
+  var keys = collections.map(name => {
+    is_absent = bundles.map(bundle => not bundle.collections.has(name))
+    (is_absent.count(absent => absent), is_absent, copy name)
+  })
+
+  keys.sort()
+  keys.map(key => key.2)
+}
