@@ -1,0 +1,43 @@
+// All of a publisher's documents, joined end to end into one text.
+import ./suffix_array
+
+pub const max_bytes = suffix_array.max_size
+
+pub data Document { name: Text, start: Size, end: Size }
+
+// A collection's documents are side by side in the library's text, from `start` up to `end`.
+pub data Collection { name: Text, start: Size, end: Size, documents: List<Document> }
+
+// The collections are in the order that they're packed.
+pub type Library { pub readonly text: List<u8>, pub readonly collections: List<Collection> }
+
+pub data TooLarge {}
+
+TooLarge is Shown {
+  fn text(self) -> Text {
+    "the documents add up to more than {max_bytes.with_commas()} bytes"
+  }
+}
+
+pub fn Library.new() -> Library { Library { text: [], collections: [] } }
+
+pub fn Library.add_collection(edit self, name: Str) {
+  @collections.push(Collection { name, start: @text.size, end: @text.size, documents: [] })
+}
+
+// Adds a document to the latest collection.
+pub fn Library.add_document(edit self, name: Str, contents: [u8]) {
+  require not @collections.is_empty()
+
+  if contents.size > max_bytes - @text.size { fail TooLarge {} }
+
+  edit collection = @collections[@collections.size - 1]
+  @text.extend(contents)
+  collection.documents.push(Document { name, start: collection.end, end: @text.size })
+  collection.end = @text.size
+}
+
+// Returns the index of the collection that holds a position of the text.
+pub fn Library.collection_at(self, position: Int) -> Int {
+  @collections.partition_point(collection => collection.end <= position)
+}

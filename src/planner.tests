@@ -1,0 +1,91 @@
+import ./samples { bundles_of, library_of }
+
+fn plan_for(collections: [(Str, Str)], bundles: [Str], max_depth: u8) -> List<Reference> {
+  library = library_of(collections)
+  plan(library, repeats.find(library.text, 4), bundles_of(bundles), max_depth)
+}
+
+test "a passage is quoted only from a collection that every buyer has" {
+  collections = [("acts", "0123456789"), ("tax", "x23456y")]
+  expect plan_for(collections, ["acts tax", "acts"], 1)
+    == [Reference { at: 11, source: 2, length: 5 }]
+  expect plan_for(collections, ["acts tax", "tax"], 1).is_empty()
+  expect plan_for(collections, ["acts"], 1).is_empty()
+  expect plan_for(collections, ["acts tax"], 0).is_empty()
+}
+
+test "a shorter source is used when the longest is out of bounds" {
+  collections = [("acts", "01234"), ("tax", "x-0123456789"), ("family", "y0123456789")]
+  references = plan_for(collections, ["acts tax", "acts family"], 3)
+  expect references.last() == Reference { at: 18, source: 0, length: 5 }
+}
+
+test "a quotation of a quotation points to the original" {
+  collections = [("a", "0123456"), ("b", "x012345y"), ("c", "w012345z")]
+  expect plan_for(collections, ["a b c"], 3).map(reference => reference.source) == [0, 0]
+}
+
+test "a passage that would be too deep is put together from its parts" {
+  collections = [("a", "0123"), ("b", "wxyz0123"), ("c", "wxyz0123")]
+  expect plan_for(collections, ["a b c"], 2)[1..] == [Reference { at: 12, source: 4, length: 8 }]
+  expect plan_for(collections, ["a b c"], 1)[1..]
+    == [Reference { at: 12, source: 4, length: 4 }, Reference { at: 16, source: 0, length: 4 }]
+}
+
+// This is the spec's rule in its own words, with our choice for a collection that isn't sold.
+fn plain_may_quote(bundles: [Bundle], quoting: Text, source: Text) -> Bool {
+  offering = bundles.filter(bundle => bundle.collections.has(quoting))
+  quoting == source
+    or (offering.size > 0 and offering.all(bundle => bundle.collections.has(source)))
+}
+
+// Tries one source a byte at a time. `owners` names each byte's collection, and `depths` covers the
+// text that has been planned.
+fn plain_length(text: [u8], owners: [Text], depths: [Int], max_depth: Int, source: Int) -> Int {
+  at = depths.size
+  var length = 0
+  while source + length < at
+      and at + length < text.size
+      and text[source + length] == text[at + length]
+      and depths[source + length] < max_depth
+      and owners[source + length] == owners[source]
+      and owners[at + length] == owners[at] {
+    length += 1
+  }
+
+  length
+}
+
+test "each reference keeps the rules and is the longest, and no passage is missed" (seed: u32) {
+  (library, bundles) = samples.invent(seed)
+  max_depth = u8(seed % 4)
+  min_length = 3 + Int(seed) / 4 % 5
+  references = plan(library, repeats.find(library.text, min_length), bundles, max_depth)
+
+  var owners = List<Text>(), depths = List<Int>(), next = 0
+  for collection in library.collections { owners.grow_to(collection.end, collection.name) }
+  while depths.size < library.text.size {
+    at = depths.size
+    usable = library.collections.filter(source => plain_may_quote(bundles, owners[at], source.name))
+    var lengths = List.filled(at, 0)
+    for collection in usable {
+      for source in collection.start..min(collection.end, at) {
+        lengths[source] = plain_length(library.text, owners, depths, max_depth, source)
+      }
+    }
+
+    longest = lengths.max() else 0
+    if longest < min_length {
+      depths.push(0)
+      continue
+    }
+
+    reference = references[next]
+    expect reference.at == at and reference.length == longest
+    expect lengths[reference.source] == longest
+    for offset in 0..longest { depths.push(depths[reference.source + offset] + 1) }
+    next += 1
+  }
+
+  expect next == references.size
+}

@@ -1,0 +1,54 @@
+// Small libraries for the tests of several modules.
+import random
+import ./library { Library }
+import ./sales { Bundle }
+
+// Makes a library whose collections each have one document.
+pub fn library_of(collections: [(Str, Str)]) -> Library {
+  var library = Library.new()
+  for (name, text) in collections {
+    library.add_collection(name)
+    library.add_document("only", text)
+  }
+
+  library
+}
+
+// Makes a bundle from each list of names, such as "statutes tax".
+pub fn bundles_of(lists: [Str]) -> List<Bundle> {
+  lists.map(list => Bundle { name: list, collections: Set.of(list.words().map(name => "{name}")) })
+}
+
+// Invents up to four bundles, and four collections that quote each other heavily.
+pub fn invent(seed: Int) -> (Library, List<Bundle>) {
+  var rng = random.new(seed), bundles = List<Bundle>()
+  names: List<Text> = ["a", "b", "c", "d"]
+  for number in 0..rng.below(5) {
+    members = names.filter(_ => rng.below(3) > 0)
+    bundles.push(Bundle { name: "bundle {number}", collections: Set.of(members) })
+  }
+
+  var library = Library.new()
+  for name in sales.packing_order(bundles, names) {
+    library.add_collection(name)
+    for number in 0..rng.below(4) {
+      contents = invent_document(library.text, edit rng)
+      library.add_document("document {number}", contents)
+    }
+  }
+
+  (library, bundles)
+}
+
+fn invent_document(earlier: [u8], edit rng: random.Rng) -> List<u8> {
+  var contents = List<u8>()
+  for _ in 0..rng.below(5) {
+    if earlier.is_empty() or rng.below(3) == 0 {
+      for _ in 0..rng.below(12) { contents.push("\0ab ".bytes[rng.below(4)]) }
+    } else {
+      contents.extend(earlier[rng.below(earlier.size)..].first_items(rng.below(30)))
+    }
+  }
+
+  contents
+}
