@@ -1,0 +1,80 @@
+fn sample() -> Index {
+  Index {
+    name: "tax",
+    max_depth: 3,
+    needs: [Need { name: "acts", fingerprint: 0x0807_0605_0403_0201 }],
+    documents: [
+      Entry { name: "a", start: 0, end: 0, checksum: 0 },
+      Entry { name: "b", start: 0, end: 105, checksum: 0x0d0c_0b0a },
+    ],
+    pieces: [
+      Piece { start: 0, end: 2, origin: :stored(0) },
+      Piece { start: 2, end: 102, origin: :quoted(1, 300) },
+      Piece { start: 102, end: 105, origin: :stored(2) },
+    ],
+  }
+}
+
+fn sample_file() -> List<u8> { concat([encode(sample()), "hello"]) }
+
+fn decode_file(file: [u8]) -> Pack { decode(file, file.size) }
+
+// Gives any bytes a true header, so that they get past the checksum.
+fn with_header(body: [u8]) -> List<u8> {
+  concat(["QPK1", u64(body.size).le_bytes(), xxh.xxh64(body).le_bytes(), body])
+}
+
+test "the format, worked by hand" {
+  var body = List<u8>()
+  body.extend([3, 't', 'a', 'x', 3])
+  body.extend([1, 4, 'a', 'c', 't', 's', 1, 2, 3, 4, 5, 6, 7, 8])
+  body.extend([2, 1, 'a', 0, 0, 0, 0, 0, 1, 'b', 105, 10, 11, 12, 13])
+  body.extend([4, 201, 1, 1, 172, 2, 6])
+  expect encode(sample()) == with_header(body)
+  expect decode_file(sample_file())
+    == Pack { index: sample(), fingerprint: xxh.xxh64(body), stored_start: 20 + body.size }
+}
+
+test "a file of the wrong size is refused" {
+  file = sample_file()
+  for size in 0..4 { expect decode_file(file[..size]) fails :not_a_pack }
+  for size in 4..file.size { expect decode_file(file[..size]) fails :wrong_size }
+  expect decode_file(concat([file, "!"])) fails :wrong_size
+}
+
+test "a flipped bit in the header or the index is noticed" {
+  for bit in 0..encode(sample()).size * 8 {
+    var file = sample_file()
+    file[bit / 8] ^= u8(1) << (bit % 8)
+    expect decode_file(file) fails _
+  }
+}
+
+test "an index that has a true checksum but makes no sense is refused" {
+  // This has no name and no needs, and one document of two bytes.
+  start: List<u8> = [0, 1, 0, 1, 0, 2, 0, 0, 0, 0]
+  expect decode_file(with_header(start + [5, 0, 0])).index.pieces.size == 1
+
+  too_few: List<u8> = [3, 0, 0]
+  too_long: List<u8> = [7, 0, 0]
+  empty_piece: List<u8> = [0, 5, 0, 0]
+  unknown_source: List<u8> = [5, 1, 0]
+  huge_offset: List<u8> = [5, 0, 128, 128, 128, 128, 8]
+  left_over: List<u8> = [5, 0, 0, 0]
+  for pieces in [too_few, too_long, empty_piece, unknown_source, huge_offset, left_over] {
+    expect decode_file(with_header(start + pieces)) fails :invalid_index
+  }
+}
+
+test "whatever is accepted has pieces that cover its text" (position: u8, byte: u8) {
+  var body = copy encode(sample())[header_size..]
+  body[position % body.size] = byte
+  index = decode_file(concat([with_header(body), "hello"])).index catch _ { return }
+  var covered = 0
+  for piece in index.pieces {
+    expect piece.start == covered
+    covered = piece.end
+  }
+
+  expect covered == index.text_size()
+}
