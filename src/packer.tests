@@ -1,0 +1,48 @@
+import ./repeats
+import ./samples { library_of }
+import ./shelf { Shelf }
+
+test "a quoted passage is left out of its pack" {
+  library = library_of([("acts", "0123456789"), ("tax", "x23456yx234")])
+  references = [
+    Reference { at: 11, source: 2, length: 5 },
+    Reference { at: 17, source: 10, length: 4 },
+  ]
+  [acts, tax] = pack(library, references, 2) else panic("there are two collections")
+
+  decoded = format.decode(tax, tax.size)
+  expect tax[decoded.stored_start..] == "xy".bytes
+  expect decoded.index.needs == [Need { name: "acts", fingerprint: format.fingerprint(acts) }]
+  expect decoded.index.pieces.map(piece => piece.origin)
+    == [:stored(0), :quoted(1, 2), :stored(1), :quoted(0, 0)]
+}
+
+test "a buyer of any bundle reads every document in it, from just those packs" (seed: u32) {
+  (library, bundles) = samples.invent(seed)
+  max_depth = u8(seed % 4)
+  found = repeats.find(library.text, 1 + Int(seed) / 4 % 6)
+  files = pack(library, planner.plan(library, found, bundles, max_depth), max_depth)
+
+  for bundle in bundles {
+    var bought = List<List<u8>>(), expected = List<Collection>()
+    for i, collection in library.collections {
+      if not bundle.collections.has(collection.name) { continue }
+      bought.push(files[i])
+      expected.push(collection)
+    }
+
+    shelf = Shelf.new(bought.map(file => format.decode(file, file.size)))
+    for place, collection in expected {
+      listed = shelf.packs[place].index.documents
+      expect listed.map(entry => entry.name) == collection.documents.map(document => document.name)
+      for i, document in collection.documents {
+        reading = shelf.read(place, listed[i], (source, at, edit bytes) => {
+          bytes.copy_from(bought[source][at..at + bytes.size])
+        })
+
+        expect reading.text == library.text[document.start..document.end]
+        expect reading.depth <= max_depth
+      }
+    }
+  }
+}
