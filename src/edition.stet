@@ -1,0 +1,96 @@
+// Packs a whole library, and works out what its sales boundaries cost.
+import parallel
+import unicode
+import ./audit
+import ./library { Library }
+import ./packer
+import ./planner
+import ./repeats { MinLength, Repeats }
+import ./sales { Bundle }
+
+pub data PackedCollection {
+  name: Text,
+  file: List<u8>,
+  original_size: Int,
+  unbounded_size: Int,  // of its pack, if all the collections were only ever sold together
+  depth: Int,
+  sources: List<Text>,
+  is_sold: Bool,
+}
+
+pub fn publish(
+  library: Library,
+  bundles: [Bundle],
+  max_depth: u8,
+  min_length: MinLength,
+) -> List<PackedCollection> {
+  claim audit.check returned _
+
+  found = repeats.find(library.text, min_length)
+  everything = Bundle {
+    name: "all",
+    collections: Set.of(library.collections.map(each => each.name)),
+  }
+
+  (files, unbounded_sizes) = parallel.both_complete(
+    () => pack_for(library, found, bundles, max_depth),
+    () => pack_for(library, found, [everything], max_depth).map(file => file.size),
+  )
+
+  findings = audit.check(library, bundles, max_depth, files) catch flaw {
+    panic("the packs failed their own check: {flaw}")
+  }
+
+  var edition = List<PackedCollection>()
+  for i, file in take files {
+    collection = library.collections[i]
+    edition.push(PackedCollection {
+      name: collection.name,
+      file,
+      original_size: collection.end - collection.start,
+      unbounded_size: unbounded_sizes[i],
+      depth: findings[i].depth,
+      sources: findings[i].index.needs.map(need => need.name).sorted(),
+      is_sold: bundles.any(bundle => bundle.collections.has(collection.name)),
+    })
+  }
+
+  edition
+}
+
+fn pack_for(library: Library, found: Repeats, bundles: [Bundle], max_depth: u8) -> List<List<u8>> {
+  packer.pack(library, planner.plan(library, found, bundles, max_depth), max_depth)
+}
+
+// A cost can be negative. The planner is greedy, so a wider choice isn't always a better one, and a
+// short quotation may not pay for naming its source.
+pub fn report(edition: [PackedCollection]) -> Text {
+  var rows: List<List<Text>> = [
+    ["collection", "original", "packed", "no boundaries", "cost", "depth", "quotes"],
+  ]
+
+  for i, packed in edition {
+    note = if packed.is_sold { packed.sources.join(", ") } else { "(in no bundle)" }
+    rows.push(row(packed.name, edition[i..i + 1], note))
+  }
+
+  rows.push(row("total", edition, ""))
+  columns = unicode.format_table(rows, [:left, :right, :right, :right, :right, :right])
+  "{columns}\nThe sales boundaries cost {boundary_cost(edition).with_noun("byte")}.\n"
+}
+
+fn row(title: Str, packs: [PackedCollection], note: Str) -> List<Text> {
+  [
+    title,
+    packs.sum(packed => packed.original_size).with_commas(),
+    packs.sum(packed => packed.file.size).with_commas(),
+    packs.sum(packed => packed.unbounded_size).with_commas(),
+    boundary_cost(packs).with_commas(),
+    "{packs.map(packed => packed.depth).max() else 0}",
+    note,
+  ]
+}
+
+fn boundary_cost(packs: [PackedCollection]) -> Int {
+  packs.sum(packed => packed.file.size - packed.unbounded_size)
+}
