@@ -24,6 +24,7 @@ import leb128
 import xxh
 import ./library
 
+pub const extension = ".qpk"
 const magic = "QPK1"
 pub const header_size = 20
 

@@ -19,7 +19,7 @@ InvalidBundle is Shown {
       :unknown_collection(name) => "the library has no collection named \"{name}\""
     }
 
-    "line {@line_number}: {explanation}"
+    "line {@line_number} of the bundles: {explanation}"
   }
 }
 

@@ -1,0 +1,25 @@
+// All output goes into a new folder, which appears whole or not at all. So packs from two runs
+// can't get mixed up, and nothing is ever overwritten.
+import error
+import file_trees { TreeWriter }
+import io
+import system
+
+// `save` would refuse too, but only after the slow work.
+pub fn refuse_if_taken(path: Path) {
+  if io.stat_no_follow(path) is not none { fail io.error(path, :exists) }
+}
+
+pub fn save<E>(path: Path, fill: fn(edit TreeWriter) fails E | error.Error) {
+  // Whatever could be packed has to unpack, so the limits meant for archives are lifted.
+  options = system.TreeOptions {
+    max_total_bytes: Size.largest(),
+    max_entries: Size.largest(),
+    max_name_bytes: Size.largest(),
+    max_depth: Size.largest(),
+    allow_control_chars: true,
+    mode: 0o666,
+  }
+
+  file_trees.save_tree_with(path, options, fill)
+}
