@@ -6,6 +6,7 @@ import ./edition
 import ./format
 import ./library_folder
 import ./new_folder
+import ./pack_folder { OpenFiles }
 import ./repeats { MinLength }
 import ./sales
 
@@ -16,6 +17,8 @@ data Arguments { command: Command }
 type Command =
   // pack each collection into the new folder OUT
   | pack(library: cli.File, bundles: cli.File, out: cli.File, Limits)
+  // decode every document in the folder PACKS into the new folder OUT
+  | unpack(packs: cli.File, out: cli.File)
 
 data Limits {
   depth: u8 = 4,               // follow at most N references to read any byte
@@ -48,11 +51,27 @@ fn pack(library_path: Path, bundles_path: Path, out: Path, limits: Limits) {
   io.write_stdout(edition.report(packs))
 }
 
+fn unpack(packs_path: Path, out: Path) {
+  new_folder.refuse_if_taken(out)
+  folder = pack_folder.open_all(packs_path)
+  var files = OpenFiles.new()
+  new_folder.save(out, (edit tree) => {
+    for place, packed in folder.shelf.packs {
+      tree.add_folder(packed.index.name)
+      for entry in packed.index.documents {
+        text = folder.read(place, entry, edit files)
+        tree.add_file("{packed.index.name}/{entry.name}", fill: add => add(text))
+      }
+    }
+  })
+}
+
 fn warn(message: Str) { io.print_error("quotepack: {message}") }
 
 fn run(command: Command) {
   match command {
     :pack(library, bundles, out, limits) => pack(library.path(), bundles.path(), out.path(), limits)
+    :unpack(packs, out) => unpack(packs.path(), out.path())
   }
 }
 

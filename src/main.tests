@@ -25,9 +25,7 @@ fn failure(message: Str) -> CommandResult {
   CommandResult { exit_code: 1, stderr: "quotepack: {message}\n" }
 }
 
-fn pack_size(name: Str) -> Int {
-  (read_file_bytes("packs/{name}.qpk") else panic("no pack")).size
-}
+fn pack_file(name: Str) -> List<u8> { read_file_bytes("packs/{name}.qpk") else panic("no pack") }
 
 test "pack writes each collection, and reports the sizes of those files" with scenarios {
   with_library(() => {
@@ -44,7 +42,7 @@ test "pack writes each collection, and reports the sizes of those files" with sc
         """,
     }
 
-    expect ["acts", "tax", "farm"].map(name => pack_size(name)) == [101, 161, 133]
+    expect ["acts", "tax", "farm"].map(name => pack_file(name).size) == [101, 161, 133]
   })
 }
 
@@ -98,4 +96,69 @@ test "two runs at once don't mix their packs" with scenarios {
       busy: ["it's busy"],
     )
   )
+}
+
+// Packs the library, and delivers these collections to the folder "bought".
+fn with_purchase(collections: [Str], scene: fn()) {
+  with_library(() => {
+    expect run_command("pack library bundles packs").exit_code == 0
+    for name in collections { write_file("bought/{name}.qpk", pack_file(name)) }
+    scene()
+  })
+}
+
+test "each bundle unpacks by itself" with scenarios {
+  with_purchase(["acts", "tax"], () => {
+    expect run_command("unpack bought out") == CommandResult {}
+    expect read_file("out/acts/geese.txt") == section
+    expect read_file("out/tax/2026/swan.txt") == tax_case
+    expect read_file("out/tax/empty.txt") == ""
+  })
+
+  with_purchase(["acts", "farm"], () => {
+    expect run_command("unpack bought out") == CommandResult {}
+    expect read_file("out/farm/duck.txt") == farm_case
+  })
+}
+
+test "a missing, renamed or outdated pack is named" with scenarios {
+  with_purchase(["tax"], () => {
+    expect run_command("unpack bought out") == failure("tax quotes acts, whose pack isn't here")
+    expect run_command("unpack library out") == failure("there are no packs in library")
+
+    write_file("bought/acts.qpk", pack_file("farm"))
+    expect run_command("unpack bought out") == failure("bought/acts.qpk: it's the pack of farm")
+
+    write_file("library/acts/geese.txt", section.replace("dark", "dusk"))
+    expect run_command("pack library bundles amended").exit_code == 0
+    write_file("bought/acts.qpk", read_file_bytes("amended/acts.qpk") else panic("no pack"))
+    expect run_command("unpack bought out")
+      == failure("tax was packed with another edition of acts")
+  })
+}
+
+test "a change to any byte of a pack fails the unpacking, and leaves no output" with scenarios {
+  with_purchase(["acts", "tax"], () => {
+    for position in 0..pack_file("tax").size {
+      var damaged = pack_file("tax")
+      damaged[position] ^= 1
+      write_file("bought/tax.qpk", damaged)
+      expect run_command("unpack bought out").exit_code == 1
+      expect read_file("out/acts/geese.txt") is none
+    }
+  })
+}
+
+test "a document's name can't lead out of the new folder" with scenarios {
+  with_library(() => {
+    entry = format.Entry { name: "../../escaped", start: 0, end: 0, checksum: 0 }
+    index = format.Index { name: "evil", max_depth: 0, needs: [], documents: [entry], pieces: [] }
+    write_file("bought/evil.qpk", format.encode(index))
+    expect run_command("unpack bought out").exit_code == 1
+    expect read_file("escaped") is none
+  })
+}
+
+test "whatever fails, there are all of the documents or none" with scenarios {
+  with_purchase(["acts", "tax"], () => check_all_or_nothing("unpack bought out"))
 }

@@ -21,9 +21,31 @@ expect_text() {
 mkdir -p library/acts library/tax library/empty
 seq 1 2000 > library/acts/numbers
 seq 500 2500 > library/tax/numbers
+
+# Every name that the disk allows has to come back, and so do any bytes.
+mkdir -p library/tax/.git library/tax/a/b/c
+for name in .git/config a/b/c/d 'R v Goose (No 2)' 'back\slash' 'C:drive' 'CON' 'dot.' '§ 1' \
+  "$(printf 'new\nline')" "$(printf 'latin\351')" "$(printf '%0255d' 7)"; do
+  printf 'a\000b\377\r\n%s' "$name" > "library/tax/$name"
+done
+
 echo 'city: acts, tax' > bundles
 expect_exit 0 "$PROGRAM" pack library bundles packs
 expect_text out 'The sales boundaries cost 0 bytes.'
+expect_exit 0 "$PROGRAM" unpack packs unpacked
+diff -r library unpacked
+
+# One document quotes more packs than the program may have open at once.
+mkdir -p wide/zz
+for number in $(seq 1000 1299); do
+  mkdir wide/$number
+  echo $number | sha256sum | tee wide/$number/rule >> wide/zz/digest
+done
+echo "all: $(ls wide | paste -sd,)" > wide-bundles
+expect_exit 0 "$PROGRAM" pack wide wide-bundles wide-packs
+expect_text out '1298, 1299'
+(ulimit -n 200 && expect_exit 0 "$PROGRAM" unpack wide-packs wide-unpacked)
+diff -r wide wide-unpacked
 
 # A link isn't followed, and isn't silently left out either.
 ln -s ../acts/numbers library/tax/link
