@@ -1,6 +1,7 @@
 // The command line of quotepack.
 import cli
 import io
+import printf
 import system
 import ./edition
 import ./format
@@ -19,6 +20,10 @@ type Command =
   | pack(library: cli.File, bundles: cli.File, out: cli.File, Limits)
   // decode every document in the folder PACKS into the new folder OUT
   | unpack(packs: cli.File, out: cli.File)
+  // name the documents in the folder PACKS
+  | list(packs: cli.File)
+  // print one document, named as `list` names it
+  | read(packs: cli.File, document: Text)
 
 data Limits {
   depth: u8 = 4,               // follow at most N references to read any byte
@@ -66,18 +71,30 @@ fn unpack(packs_path: Path, out: Path) {
   })
 }
 
+fn list(packs_path: Path) {
+  folder = pack_folder.open_all(packs_path)
+  for packed in folder.shelf.packs {
+    for entry in packed.index.documents {
+      Console.print(printf.replace_control_chars("{packed.index.name}/{entry.name}"))
+    }
+  }
+}
+
 fn warn(message: Str) { io.print_error("quotepack: {message}") }
 
 fn run(command: Command) {
   match command {
     :pack(library, bundles, out, limits) => pack(library.path(), bundles.path(), out.path(), limits)
     :unpack(packs, out) => unpack(packs.path(), out.path())
+    :list(packs) => list(packs.path())
+    :read(packs, document) => io.write_stdout(pack_folder.read_document(packs.path(), document))
   }
 }
 
 fn main() -> u8 {
   arguments = cli.read<Arguments>("quotepack") catch e { return cli.report(e) }
   run(arguments.command) catch e {
+    if e is io.Error(failure) and failure.reason is :closed { return 141 }  // as after `| head`
     return io.report(1, "quotepack: {system.unquoted_line("{e}")}")
   }
 

@@ -1,7 +1,7 @@
 // These tests run the real main on a simulated machine.
 import server/scenarios {
   CommandResult, check_all_or_nothing, check_concurrent, read_file, read_file_bytes, run_command,
-  write_file,
+  start_command, write_file,
 }
 
 const section = "No person shall keep a goose upon the highway after dark."
@@ -161,4 +161,45 @@ test "a document's name can't lead out of the new folder" with scenarios {
 
 test "whatever fails, there are all of the documents or none" with scenarios {
   with_purchase(["acts", "tax"], () => check_all_or_nothing("unpack bought out"))
+}
+
+test "list names the documents, and read prints one" with scenarios {
+  with_purchase(["acts", "tax"], () => {
+    expect run_command("list bought")
+      == CommandResult { stdout: "acts/geese.txt\ntax/2026/swan.txt\ntax/empty.txt\n" }
+    expect run_command("read bought tax/2026/swan.txt") == CommandResult { stdout: tax_case }
+    expect run_command("read bought tax/empty.txt") == CommandResult {}
+  })
+}
+
+test "read says what it can't find" with scenarios {
+  with_purchase(["tax", "farm"], () => {
+    expect run_command("read bought tax/empty.txt")
+      == failure("tax quotes acts, whose pack isn't here")
+    expect run_command("read bought farm/hen.txt") == failure("farm has no document named hen.txt")
+    expect run_command("read bought farm") == failure("expected COLLECTION/DOCUMENT, but got farm")
+    expect run_command("read bought acts/geese.txt")
+      == failure("\"bought/acts.qpk\": no such file or folder")
+  })
+}
+
+test "read prints nothing of a damaged document, and ignores packs that it doesn't need"
+    with scenarios {
+  with_purchase(["acts", "tax", "farm"], () => {
+    write_file("bought/acts.qpk", pack_file("acts").replace("goose", "moose"))
+    expect run_command("read bought tax/2026/swan.txt")
+      == failure("tax/2026/swan.txt is damaged: its text doesn't match its checksum")
+
+    write_file("bought/acts.qpk", "junk")
+    expect run_command("list bought") == failure("bought/acts.qpk: it isn't a pack")
+    expect run_command("read bought farm/duck.txt") == CommandResult { stdout: farm_case }
+  })
+}
+
+test "a reader that goes away ends the tool with 141" with scenarios {
+  with_purchase(["acts"], () => {
+    process = start_command("read bought acts/geese.txt")
+    process.close_output()
+    expect process.wait_for_exit(1m) == 141
+  })
 }

@@ -14,6 +14,23 @@ pub type OpenFiles { by_place: Map<Size, io.File> }
 
 pub fn OpenFiles.new() -> OpenFiles { OpenFiles { by_place: Map() } }
 
+pub data UnusablePack { file: Text, reason: Text }
+
+UnusablePack is Shown {
+  fn text(self) -> Text { "{@file}: {@reason}" }
+}
+
+pub type NotFound = not_a_full_name(Text) | no_document(collection: Text, name: Text)
+
+NotFound is Shown {
+  fn text(self) -> Text {
+    match self {
+      :not_a_full_name(name) => "expected COLLECTION/DOCUMENT, but got {name}"
+      :no_document(collection, name) => "{collection} has no document named {name}"
+    }
+  }
+}
+
 // Opens every pack in the folder.
 pub fn open_all(path: Path) -> PackFolder {
   var packs = List<Pack>()
@@ -24,6 +41,36 @@ pub fn open_all(path: Path) -> PackFolder {
 
   if packs.is_empty() { fail error.other("there are no packs in {path}") }
   PackFolder { path, shelf: Shelf.new(packs) }
+}
+
+// Opens one collection, which is put first on the shelf, and only the others that it leads to.
+fn open_collection(path: Path, collection: Str) -> PackFolder {
+  var packs: List<Pack> = [load_index(path, collection)], seen = Set<Text>(), next = 0
+  seen.add(collection)
+  while next < packs.size {
+    for name in packs[next].index.needs.map(need => need.name) {
+      if not seen.add(name) { continue }
+
+      // `Shelf.new` reports a missing source, along with the pack that quotes it.
+      packs.push(load_index(path, name) catch io.Error { reason: :missing, .. } { continue })
+    }
+
+    next += 1
+  }
+
+  PackFolder { path, shelf: Shelf.new(packs) }
+}
+
+// Reads the document that has a name such as "tax/2026/swan.txt".
+pub fn read_document(path: Path, full_name: Str) -> List<u8> {
+  (collection, some(name)) =
+    full_name.cut('/') else fail error.other("expected COLLECTION/DOCUMENT, but got {full_name}")
+
+  folder = open_collection(path, collection)
+  entry = folder.shelf.packs[0].index.documents.first_where(each => each.name == name)
+    else fail NotFound.no_document(collection, name)
+  var files = OpenFiles.new()
+  folder.read(0, entry, edit files)
 }
 
 fn open_file(folder: Path, collection: Str) -> io.File {
@@ -40,12 +87,6 @@ fn load_index(folder: Path, collection: Str) -> Pack {
   pack = format.decode(head, size) catch damage { fail unusable(file, damage.message) }
   if pack.index.name != collection { fail unusable(file, "it's the pack of {pack.index.name}") }
   pack
-}
-
-pub data UnusablePack { file: Text, reason: Text }
-
-UnusablePack is Shown {
-  fn text(self) -> Text { "{@file}: {@reason}" }
 }
 
 fn unusable(file: io.File, reason: Str) -> UnusablePack { UnusablePack { file: file.name, reason } }
