@@ -17,6 +17,7 @@ pub data Reference { at: u32, source: u32, length: u32 }
 const max_candidates = 32
 
 const compare_block = 256
+const lookahead = 24
 
 type Planner {
   library: read Library,
@@ -71,6 +72,8 @@ fn Planner.plan_collection(edit self, collection: Collection) {
       end = at + reference.length
       deepen(@depths[..at][reference.source..][..reference.length], edit @depths[at..][..end - at])
       @references.push(reference)
+    } else if @upcoming_rank(at) is some(rank) {
+      @repeats.prefetch_group(rank)
     }
 
     @offer(at, end, edit quotable_run)
@@ -88,6 +91,7 @@ fn deepen(source_depths: [u8], edit depths: [u8]) {
 // the bytes in a row that are below the depth limit, and is carried from one call to the next.
 inline fn Planner.offer(edit self, start: Int, end: Int, edit quotable_run: Int) {
   for at in start..end {
+    if @upcoming_rank(at) is some(rank) { @sources.prefetch(rank) }
     quotable_run = if @depths[at] < @max_depth { quotable_run + 1 } else { 0 }
     if quotable_run < @repeats.min_length { continue }
     if @repeats.rank(at + 1 - @repeats.min_length) is some(rank) { @sources.add(rank) }
@@ -101,8 +105,15 @@ fn Planner.restore(edit self, collection: Collection) {
 
 fn Planner.withdraw(edit self, collection: Collection) {
   for at in collection.start..collection.end {
+    if @upcoming_rank(at) is some(rank) { @sources.prefetch(rank) }
     if @repeats.rank(at) is some(rank) { @sources.remove(rank) }
   }
+}
+
+// Neighboring positions have unrelated ranks, so most of the time would go on waiting for memory if
+// the loops didn't ask for it in advance.
+inline fn Planner.upcoming_rank(self, at: Int) -> Size? {
+  if at + lookahead < @depths.size { @repeats.rank(at + lookahead) } else { none }
 }
 
 // Finds the longest passage in `at..end` that begins at `at` and has a usable source.

@@ -34,6 +34,9 @@ pub fn RankSet.remove(edit self, rank: Size) {
   }
 }
 
+// Asks for the memory that a later call with this rank will need.
+pub fn RankSet.prefetch(self, rank: Size) { @levels[0].prefetch(rank / 64) }
+
 // Returns the largest member that's less than `rank`.
 pub fn RankSet.before(self, rank: Size) -> Size? {
   @nearest(rank, index => bit(index) - 1, word => 63 - word.leading_zeros())

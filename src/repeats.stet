@@ -6,6 +6,7 @@ import ./suffix_array
 pub type MinLength = Int where 1 <= it <= suffix_array.max_size
 
 const no_rank = u32.max_value()
+const lookahead = 24
 
 // The suffix array, without the suffixes whose first `min_length` bytes occur only once. A *rank*
 // is an index into what's left. Suffixes that share those bytes are side by side, and form
@@ -42,7 +43,12 @@ pub fn find(text: [u8], min_length: MinLength) -> Repeats {
 fn joined_to_previous(text: [u8], suffixes: [u32], first: Int, min_length: MinLength) -> u64 {
   var bits = u64(0)
   for i in max(first, 1)..min(first + 64, suffixes.size) {
-    if i + 32 < suffixes.size { text.prefetch(suffixes[i + 32]) }
+    if i + lookahead < suffixes.size {
+      // The bytes to compare often straddle two cache lines.
+      text.prefetch(suffixes[i + lookahead])
+      text.prefetch(suffixes[i + lookahead] + min(min_length - 1, 64))
+    }
+
     (previous, current) = (text[suffixes[i - 1]..], text[suffixes[i]..])
     is_joined = previous.size >= min_length and current.starts_with(previous[..min_length])
     bits |= u64(Int(is_joined)) << (i - first)
@@ -77,3 +83,5 @@ pub fn Repeats.group(self, rank: Size) -> (Size, Size) {
   end = @group_edges.after(rank) else panic("the last group has an end")
   (first, end)
 }
+
+pub fn Repeats.prefetch_group(self, rank: Size) { @group_edges.prefetch(rank) }
