@@ -36,6 +36,7 @@ pub fn find(text: [u8], min_length: MinLength) -> Repeats {
 
   group_edges.add(count)
   positions.truncate(count)
+  positions.shrink_to_fit()
   Repeats { min_length, ranks: invert(positions, text.size), positions, group_edges }
 }
 

@@ -54,15 +54,18 @@ fn sort_suffixes<T: Symbol + Plain + Equal>(text: [T], alphabet_size: Int, edit 
       suffixes[at] = u32(valley)
     })
 
-    for i in 0..count {
-      if i + lookahead < count { suffixes.prefetch(tail + suffixes[i + lookahead]) }
-      suffixes[i] = suffixes[tail + suffixes[i]]
-    }
+    look_up_each(suffixes[tail..], edit suffixes[..tail][..count])
   }
 
   spread_valleys(text, bounds, count, edit suffixes)
   induce_falling(text, bounds, :keep, edit suffixes)
   induce_rising(text, bounds, :keep, edit suffixes)
+}
+
+fn look_up_each(values: [u32], edit indexes: [u32]) {
+  indexes.parallel_chunks(1 << 16, (_, edit chunk) => {
+    for edit index in chunk { index = values[index] }
+  })
 }
 
 // The suffixes that begin with the symbol c belong from `bounds[c]` up to `bounds[c + 1]`.
@@ -157,14 +160,15 @@ fn name_valleys<T: Symbol + Plain + Equal>(text: [T], count: Int, edit suffixes:
 
 // Moves the sorted valleys from the front of `suffixes` to the ends of their buckets.
 fn spread_valleys<T: Symbol + Plain>(text: [T], bounds: [u32], count: Int, edit suffixes: [u32]) {
-  var ends = copy bounds[1..]
+  var sizes = List.filled(bounds.size - 1, u32(0)), left = count
+  each_valley_backward(text, valley => sizes[text[valley].code()] += 1)
   suffixes[count..].fill(0)
-  for i in reverse 0..count {
-    if i >= lookahead { text.prefetch(suffixes[i - lookahead]) }
-    valley = replace(edit suffixes[i], 0)
-    edit end = ends[text[valley].code()]
-    end -= 1
-    suffixes[end] = valley
+  for code, size in reverse sizes {
+    for to in reverse bounds[code + 1] - size..bounds[code + 1] {
+      left -= 1
+      valley = replace(edit suffixes[left], 0)
+      suffixes[to] = valley
+    }
   }
 }
 
