@@ -12,9 +12,10 @@ import ./sales { Bundle }
 // The `length` bytes at `at` are the same as those at `source`. Both are in the library's text.
 pub data Reference { at: u32, source: u32, length: u32 }
 
-// The most sources that are tried on each side of a suffix. More than one is only needed when a
-// source is cut short, and this keeps the search linear. It can only shorten a reference.
-const max_candidates = 32
+// More than one source on each side of a suffix only has to be tried when a source is cut short.
+// After this many, the search takes ever longer strides, so that a passage with thousands of copies
+// can't make it quadratic. That can only shorten a reference.
+const careful_tries = 32
 
 const compare_block = 256
 const lookahead = 24
@@ -124,9 +125,16 @@ inline fn Planner.best_reference(self, at: Int, end: Int) -> Reference? {
   (first, past_last) = @repeats.group(rank)
   var best_source = 0, best_length = 0
   for is_upward in [false, true] {
-    var candidate: Size = rank
-    for _ in 0..max_candidates {
-      next = if is_upward { @sources.after(candidate) } else { @sources.before(candidate) }
+    var candidate: Size = rank, tries = 0
+    loop {
+      stride = (1 << max(tries - careful_tries, 0)) - 1
+      tries += 1
+      next = if is_upward {
+        @sources.after(min(candidate + stride, past_last))
+      } else {
+        @sources.before(max(candidate - stride, first))
+      }
+
       candidate = next else break
       if not (first <= candidate < past_last) { break }
 

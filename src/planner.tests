@@ -32,6 +32,11 @@ test "a passage that would be too deep is put together from its parts" {
     == [Reference { at: 12, source: 4, length: 4 }, Reference { at: 16, source: 0, length: 4 }]
 }
 
+test "a long run of one character is quoted in ever longer passages" {
+  run = "-".repeat(20_000)
+  expect plan_for([("a", run)], [], 255).size < 30
+}
+
 // This is the spec's rule in its own words, with our choice for a collection that isn't sold.
 fn plain_may_quote(bundles: [Bundle], quoting: Text, source: Text) -> Bool {
   offering = bundles.filter(bundle => bundle.collections.has(quoting))
