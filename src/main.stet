@@ -1,5 +1,6 @@
 // The command line of quotepack.
 import cli
+import error
 import io
 import printf
 import system
@@ -40,6 +41,10 @@ fn pack(library_path: Path, bundles_path: Path, out: Path, limits: Limits) {
   new_folder.refuse_if_taken(out)
   folder = io.Folder.open_to_read(library_path)
   (names, others) = library_folder.list(folder)
+  if names.is_empty() {
+    fail error.other("{library_path} has no folder for any collection")
+  }
+
   for name in others {
     warn("{folder.name_of(name)} is left out, as it isn't a folder")
   }
