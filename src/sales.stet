@@ -101,13 +101,14 @@ spec fn comes_with(bundles: [Bundle], source: Text, quoting: Text) -> Bool {
 
 // Returns the collections in the order that they're packed. A reference only points backward, so
 // the most widely sold come first, which puts each after all the sources that are sold more widely.
-// Those that are sold in the same bundles end up side by side, in order of their names.
+// Those that are sold in the same bundles end up side by side, in the order that they were listed.
 pub fn packing_order(bundles: [Bundle], collections: [Text]) -> List<Text> {
   var keys = collections.map(name => {
-    is_absent = bundles.map(bundle => not bundle.collections.has(name))
-    (is_absent.count(absent => absent), is_absent, copy name)
+    places = bundles.map(bundle => bundle.collections.position(name))
+    is_absent = places.map(place => place is none)
+    (is_absent.count(absent => absent), is_absent, places.filter_map(place => place), copy name)
   })
 
   keys.sort()
-  keys.map(key => key.2)
+  keys.map(key => key.3)
 }

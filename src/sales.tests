@@ -43,6 +43,11 @@ test "the most widely sold collections are packed first" {
   expect order == ["statutes", "tax", "family law", "drafts"]
 }
 
+test "collections that are always sold together are packed as they were first listed" {
+  bundles = parse("a: tax, statutes, drafts\nb: drafts, statutes, tax", known())
+  expect packing_order(bundles, ["drafts", "statutes", "tax"]) == ["tax", "statutes", "drafts"]
+}
+
 type Name = a | b | c | d
 
 test "a source comes after a collection only if each may quote the other" (
