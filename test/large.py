@@ -1,0 +1,160 @@
+#!/usr/bin/env python3
+"""Packs a large invented library with $PROGRAM, and checks the spec's rules on the result.
+
+The packs are read by a second decoder, written from the description in src/format.stet, which
+keeps the depth of every byte. The optional argument is the library's size in megabytes.
+"""
+import itertools
+import os
+import random
+import subprocess
+import sys
+import time
+from pathlib import Path
+
+DEPTH = 3
+BUNDLES = {
+    "statutes only": ["statutes"],
+    "tax": ["statutes", "appeals", "tax"],
+    "family": ["statutes", "appeals", "family"],
+    "business": ["statutes", "appeals", "tax", "company", "insolvency"],
+    "shipping": ["shipping"],
+    "everything": ["statutes", "appeals", "tax", "family", "company", "insolvency", "shipping"],
+}
+COLLECTIONS = BUNDLES["everything"]
+
+
+def invent_library(size):
+    """Returns each collection's documents by name. Judgments quote anything that came before."""
+    rng = random.Random(1)
+    words = ["".join(rng.choices("etaoinshrdlu", k=rng.randint(2, 9))) for _ in range(20_000)]
+    weights = list(itertools.accumulate(1 / rank for rank in range(1, len(words) + 1)))
+    library = {name: {} for name in COLLECTIONS}
+    earlier, total = [], 0
+    while total < size:
+        is_statute = total < size // 10
+        parts = [f"IN THE INVENTED REALM, IN THE REIGN OF THE GOOSE. No. {len(earlier)}\n"]
+        for _ in range(40):
+            if not is_statute and rng.random() < 0.35:
+                source = rng.choice(earlier)
+                start = rng.randrange(len(source))
+                parts.append(f'"{source[start:start + rng.randint(100, 2000)]}"\n')
+            else:
+                chosen = rng.choices(words, cum_weights=weights, k=rng.randint(40, 160))
+                parts.append(" ".join(chosen) + ".\n")
+
+        text = "".join(parts)
+        collection = "statutes" if is_statute else rng.choice(COLLECTIONS[1:])
+        library[collection][f"{len(earlier):06}.txt"] = text.encode()
+        earlier.append(text)
+        total += len(text)
+
+    return library
+
+
+class Reader:
+    def __init__(self, data):
+        self.data, self.at = data, 0
+
+    def take(self, size):
+        self.at += size
+        return self.data[self.at - size:self.at]
+
+    def number(self):
+        value = 0
+        for shift in itertools.count(0, 7):
+            [byte] = self.take(1)
+            value |= (byte & 127) << shift
+            if byte < 128:
+                return value
+
+    def name(self):
+        return self.take(self.number()).decode()
+
+
+ONE_DEEPER = bytes(range(1, 256)) + b"\xff"
+
+
+def decode(collection, bought, decoded):
+    """Adds a collection's text, depths and documents to `decoded`, using only `bought` packs."""
+    assert collection in bought, f"a buyer of {bought} is sent to {collection}"
+    if collection in decoded:
+        return decoded[collection]
+
+    data = Path(f"packs/{collection}.qpk").read_bytes()
+    index, stored = Reader(data[20:]), Reader(data[20 + int.from_bytes(data[4:12], "little"):])
+    assert (index.name(), index.take(1)[0]) == (collection, DEPTH)
+
+    text, depths, sizes = bytearray(), bytearray(), {}
+    sources = [(text, depths)]
+    for _ in range(index.number()):
+        sources.append(decode(index.name(), bought, decoded)[:2])
+        index.take(8)
+    for _ in range(index.number()):
+        name = index.name()
+        sizes[name] = index.number()
+        index.take(4)
+
+    total = sum(sizes.values())
+    while len(text) < total:
+        size, is_quoted = divmod(index.number(), 2)
+        if is_quoted:
+            source_text, source_depths = sources[index.number()]
+            start = index.number()
+            assert start + size <= len(source_text), "a reference points forward"
+            text += source_text[start:start + size]
+            depths += source_depths[start:start + size].translate(ONE_DEEPER)
+        else:
+            text += stored.take(size)
+            depths += bytes(size)
+
+    rest = Reader(text)
+    decoded[collection] = (text, depths, {name: rest.take(size) for name, size in sizes.items()})
+    return decoded[collection]
+
+
+def run(*arguments):
+    start = time.monotonic()
+    command = [os.environ["PROGRAM"], *arguments]
+    output = subprocess.run(command, check=True, stdout=subprocess.PIPE).stdout
+    print(f"{arguments[0]} took {time.monotonic() - start:.2f} s")
+    return output
+
+
+def main():
+    library = invent_library(int(sys.argv[1] if len(sys.argv) > 1 else 20) * 1_000_000)
+    for collection, documents in library.items():
+        Path("library", collection).mkdir(parents=True)
+        for name, text in documents.items():
+            Path("library", collection, name).write_bytes(text)
+    lines = [f"{name}: {', '.join(members)}\n" for name, members in BUNDLES.items()]
+    Path("bundles").write_text("".join(lines))
+
+    report = run("pack", "--depth", str(DEPTH), "library", "bundles", "packs").decode()
+    print(report)
+    rows = {row[0]: row[1:] for row in map(str.split, report.replace(",", "").splitlines()) if row}
+    for bought in BUNDLES.values():
+        decoded = {}
+        for collection in bought:
+            _, depths, documents = decode(collection, bought, decoded)
+            assert documents == library[collection], f"{collection} doesn't decode exactly"
+            assert max(depths) == int(rows[collection][4]) <= DEPTH
+            assert Path(f"packs/{collection}.qpk").stat().st_size == int(rows[collection][1])
+
+    # The cost is what the publisher would really save by only selling everything together.
+    packing_order = [name for name in rows if name in COLLECTIONS]
+    Path("one-bundle").write_text(f"everything: {', '.join(packing_order)}")
+    run("pack", "--depth", str(DEPTH), "library", "one-bundle", "together")
+    original, packed, unbounded, cost = map(int, rows["total"][:4])
+    assert unbounded == sum(pack.stat().st_size for pack in Path("together").iterdir())
+    assert cost == packed - unbounded > 0
+    assert packed < original * 0.8
+
+    run("unpack", "packs", "unpacked")
+    subprocess.run(["diff", "-r", "library", "unpacked"], check=True)
+    assert run("list", "packs").count(b"\n") == sum(map(len, library.values()))
+    name, text = library["insolvency"].popitem()
+    assert run("read", "packs", f"insolvency/{name}") == text
+
+
+main()
