@@ -52,6 +52,13 @@ pub fn Shelf.new(take packs: List<Pack>) -> Shelf {
 // `depth` is the longest chain of references that was followed.
 pub data Reading { text: List<u8>, depth: Int }
 
+// A run of stored bytes, in the file of the pack at `place`.
+data Extent { place: Size, at: Int, size: Int }
+
+// A document is located this many bytes at a time, so that a forged pack of tiny pieces can't fill
+// memory with extents.
+const window_size = 1 << 16
+
 // Reads a document of the pack at `place`. `fetch(place, at, edit bytes)` has to fill `bytes` from
 // that pack's file, starting at the offset `at`.
 pub fn Shelf.read<E>(
@@ -60,52 +67,64 @@ pub fn Shelf.read<E>(
   entry: Entry,
   fetch: fn(Size, Int, edit [u8]) fails E,
 ) -> Reading {
-  // Whatever the packs hold, even references that form a loop, reading comes to an end.
-  claim terminates
   claim if succeeds { result.depth <= @packs[place].index.max_depth }
   claim if succeeds { crc.crc32(0, result.text) == entry.checksum }
 
   index = @packs[place].index
-  var text = List.filled(entry.end - entry.start, u8(0))
-  depth = @fill(place, entry.start, index.max_depth, edit text, fetch)
-    else fail Unreadable.too_deep(index.name)
+  var text = List.filled(entry.end - entry.start, u8(0)), filled = 0
+  var extents = List<Extent>(), deepest = 0
+  for start in entry.start..entry.end by window_size {
+    extents.clear()
+    end = min(start + window_size, entry.end)
+    depth = @locate(place, start, end, index.max_depth, edit extents)
+      else fail Unreadable.too_deep(index.name)
+    deepest = max(deepest, depth)
+
+    for extent in extents {
+      fetch(extent.place, extent.at, edit text[filled..filled + extent.size])
+      filled += extent.size
+    }
+  }
+
   if crc.crc32(0, text) != entry.checksum { fail Unreadable.wrong_checksum(index.name, entry.name) }
-  Reading { text, depth }
+  Reading { text, depth: deepest }
 }
 
-// Fills `out` with a pack's text from `start` on, and returns the longest chain that it followed.
-// Returns none in place of following one that's longer than `depth_left`.
-fn Shelf.fill<E>(
+// Adds the places where `start..end` of a pack's text is stored, and returns the longest chain that
+// it followed. Returns none in place of following one that's longer than `depth_left`.
+fn Shelf.locate(
   self,
   place: Size,
   start: Int,
+  end: Int,
   depth_left: u8,
-  edit out: [u8],
-  fetch: fn(Size, Int, edit [u8]) fails E,
-) -> Int? fails E | Unreadable {
+  edit extents: List<Extent>,
+) -> Int? fails Unreadable {
+  // Whatever the packs hold, even references that form a loop, this comes to an end.
+  claim terminates
   decreases depth_left
   claim if succeeds and result is some(depth) { 0 <= depth <= depth_left }
 
   pack = @packs[place]
-  end = start + out.size
   first = pack.index.pieces.partition_point(piece => piece.end <= start)
   var deepest = 0
   for piece in pack.index.pieces[first..] {
     (from, to) = (max(piece.start, start), min(piece.end, end))
     if from >= to { break }
 
-    skipped = from - piece.start
-    edit part = out[from - start..to - start]
+    (skipped, size) = (from - piece.start, to - from)
     match piece.origin {
-      :stored(offset) => fetch(place, pack.stored_start + offset + skipped, edit part)
+      :stored(offset) =>
+        extents.push(Extent { place, at: pack.stored_start + offset + skipped, size })
       :quoted(number, offset) => {
         source = @sources[place][number]
         if offset + (piece.end - piece.start) > @packs[source].index.text_size() {
-          fail Unreadable.bad_reference(pack.index.name)
+          fail :bad_reference(pack.index.name)
         }
 
         if depth_left == 0 { return none }
-        depth = try @fill(source, offset + skipped, depth_left - 1, edit part, fetch)
+        quoted = offset + skipped
+        depth = try @locate(source, quoted, quoted + size, depth_left - 1, edit extents)
         deepest = max(deepest, depth + 1)
       }
     }

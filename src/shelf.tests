@@ -70,3 +70,10 @@ test "damage to the text of a source is noticed" {
     "only",
   )
 }
+
+test "a document that's longer than a window is read whole" {
+  half = "0123456".repeat(window_size / 7 + 9)
+  pieces = [(Int(half.size), Origin.stored(0)), (half.size, Origin.quoted(0, 0))]
+  reading = read_last([pack_of("long", half + half, [], pieces)], [half])
+  expect reading.text == (half + half).bytes and reading.depth == 1
+}
