@@ -17,18 +17,19 @@
 // Every other number is an unsigned LEB128, and a name is its size and then UTF-8.
 
 // Packs come from outside, so no bytes may crash the reader.
-must only panic explicitly
+must not panic
 
 import cursor { Cursor }
 import leb128
 import xxh
-import ./library
 
 pub const extension = ".qpk"
 const magic = "QPK1"
 pub const header_size = 20
 
-pub type Offset = Int where 0 <= it <= library.max_bytes
+pub const max_text_size = (1 << 31) - 1
+
+pub type Offset = Int where 0 <= it <= max_text_size
 
 pub data Index {
   name: Text,

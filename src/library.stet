@@ -1,7 +1,8 @@
 // All of a publisher's documents, joined end to end into one text.
+import ./format
 import ./suffix_array
 
-pub const max_bytes = suffix_array.max_size
+pub const max_bytes = min(suffix_array.max_size, format.max_text_size)
 
 pub data Document { name: Text, start: Size, end: Size }
 
