@@ -34,6 +34,8 @@ expect_exit 0 "$PROGRAM" pack library bundles packs
 expect_text out 'The sales boundaries cost 0 bytes.'
 expect_exit 0 "$PROGRAM" unpack packs unpacked
 diff -r library unpacked
+expect_exit 0 "$PROGRAM" read packs "tax/$(printf 'latin\351')"
+cmp out "library/tax/$(printf 'latin\351')"
 
 # One document quotes more packs than the program may have open at once.
 mkdir -p wide/zz
@@ -46,6 +48,15 @@ expect_exit 0 "$PROGRAM" pack wide wide-bundles wide-packs
 expect_text out '1298, 1299'
 (ulimit -n 200 && expect_exit 0 "$PROGRAM" unpack wide-packs wide-unpacked)
 diff -r wide wide-unpacked
+
+# The README's example.
+example=$(dirname "$0")/../example
+expect_exit 0 "$PROGRAM" pack "$example/library" "$example/bundles.txt" example-packs
+expect_text out 'The sales boundaries cost 334 bytes.'
+mkdir harbour
+cp example-packs/statutes.qpk example-packs/shipping.qpk harbour
+expect_exit 0 "$PROGRAM" read harbour shipping/the-marigold.txt
+cmp out "$example/library/shipping/the-marigold.txt"
 
 # A link isn't followed, and isn't silently left out either.
 ln -s ../acts/numbers library/tax/link
