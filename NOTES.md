@@ -18,3 +18,22 @@
 4. A damaged, missing or mismatched pack gives an error, and never wrong text.
 5. The sizes in the report are the real sizes of the packs.
 6. No command overwrites a file, or leaves half of its output in place.
+
+## Other rules that a user would notice
+- The most widely sold collections are packed first. Those that are always sold together go in the
+  order that the list of bundles first names them, and documents go in order of their names. Text can
+  only quote what's packed before it, including the earlier part of its own document.
+- A cost can be negative, since a greedy choice from more sources isn't always a better one.
+- In the list of bundles, blank lines and lines that begin with # are ignored. A repeated bundle
+  name, an empty bundle or an unknown collection is an error. Names are compared exactly, and a
+  collection's can't contain a comma.
+- At the top of a library, hidden names are ignored, and anything else that isn't a folder is left
+  out with a warning. A library with no collections is refused.
+- Inside a collection, every file at any depth is a document, and may hold any bytes. A link or a
+  special file is an error. Empty subfolders, permissions and times aren't kept.
+- A pack only works with the very packs that it was made to quote, and under its own file name. After
+  a library is packed again, send a buyer the whole of their bundle.
+- `read` needs only the document's pack and the packs that it leads to. `list` and `unpack` refuse a
+  folder in which any pack has a damaged index or a missing source.
+- `list` replaces the control characters in a name.
+- A run that's killed may leave a hidden folder, .partial-tree-of-OUT, which the next run removes.
