@@ -100,7 +100,10 @@ fn main() -> u8 {
   arguments = cli.read<Arguments>("quotepack") catch e { return cli.report(e) }
   run(arguments.command) catch e {
     if e is io.Error(failure) and failure.reason is :closed { return 141 }  // as after `| head`
-    return io.report(1, "quotepack: {system.unquoted_line("{e}")}")
+
+    // An Error's usual text leaves out the file that it's about.
+    message = if e is error.Error(cause) { "{cause.detail()}" } else { "{e}" }
+    return io.report(1, "quotepack: {system.unquoted_line(message)}")
   }
 
   0

@@ -71,6 +71,8 @@ test "a mistake in pack's input is reported" with scenarios {
       == failure("\"nowhere\": no such file or folder")
     expect run_command("pack library/acts bundles packs")
       == failure("\"library/acts\" has no folder for any collection")
+    expect run_command("pack library bundles nowhere/packs")
+      == failure("\"nowhere/packs\": no such file or folder")
     expect run_command("pack library bundles library") == failure("\"library\": it already exists")
     expect read_file("library/acts/geese.txt") == section
   })
