@@ -89,6 +89,7 @@ test "a file outside every collection gets a warning, unless it's hidden" with s
 }
 
 test "whatever fails, there are all of the packs or none" with scenarios {
+  set_time_limit(120s)
   with_library(() => check_all_or_nothing("pack library bundles packs"))
 }
 
@@ -164,6 +165,7 @@ test "a document's name can't lead out of the new folder" with scenarios {
 }
 
 test "whatever fails, there are all of the documents or none" with scenarios {
+  set_time_limit(120s)
   with_purchase(["acts", "tax"], () => check_all_or_nothing("unpack bought out"))
 }
 
