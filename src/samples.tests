@@ -52,3 +52,20 @@ fn invent_document(earlier: [u8], edit rng: random.Rng) -> List<u8> {
 
   contents
 }
+
+// Invents a text of a few different bytes, with passages that recur, some of them many times.
+pub fn invent_text(size: Int, edit rng: random.Rng) -> List<u8> {
+  letters = List.filled_by(2 + rng.below(6), _ => u8([0, 255, rng.below(256)][rng.below(3)]))
+  var text = List<u8>()
+  while text.size < size {
+    if text.is_empty() or rng.below(2) == 0 {
+      for _ in 0..rng.below(40) { text.push(letters[rng.below(letters.size)]) }
+    } else {
+      start = rng.below(if rng.below(2) == 0 { text.size } else { min(text.size, 20) })
+      text.append(copy text[start..].first_items(rng.below(120)))
+    }
+  }
+
+  text.truncate(size)
+  text
+}
