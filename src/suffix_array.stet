@@ -32,6 +32,15 @@ pub fn build(text: [u8]) -> List<u32> {
   suffixes
 }
 
+// The same for a text of numbers, which are all below `name_count`.
+pub fn of_names(names: [u32], name_count: Int) -> List<u32> {
+  require names.size <= max_size
+
+  var suffixes = List.filled(names.size, u32(0))
+  sort_suffixes(names, name_count, edit suffixes)
+  suffixes
+}
+
 // `suffixes` has to be all zeros. It's also the scratch space, for this level and the ones below.
 fn sort_suffixes<T: Symbol + Plain + Equal>(text: [T], alphabet_size: Int, edit suffixes: [u32]) {
   require suffixes.size == text.size
