@@ -1,3 +1,5 @@
+import random
+import ./plain_planner
 import ./samples { bundles_of, library_of }
 
 fn plan_for(collections: [(Str, Str)], bundles: [Str], max_depth: u8) -> List<Reference> {
@@ -93,4 +95,13 @@ test "each reference keeps the rules and is the longest, and no passage is misse
   }
 
   expect next == references.size
+}
+
+test "the plan is the plain planner's" (seed: u32) {
+  var rng = random.new(seed)
+  text = samples.invent_text(rng.below(3000), edit rng).repeat(1 + rng.below(3))
+  (library, bundles) = samples.invent_from(text, seed)
+  (max_depth, min_length) = (u8(rng.below(5)), 1 + rng.below(50))
+  expect plan(library, repeats.find(library.text, min_length), bundles, max_depth)
+    == plain_planner.plan(library, bundles, max_depth, min_length)
 }

@@ -21,6 +21,20 @@ pub fn bundles_of(lists: [Str]) -> List<Bundle> {
 
 // Invents up to four bundles, and four collections that quote each other heavily.
 pub fn invent(seed: Int) -> (Library, List<Bundle>) {
+  invent_library(seed, (earlier, edit rng) => invent_document(earlier, edit rng))
+}
+
+// The same, with documents that are cut from `text`, one after another.
+pub fn invent_from(text: [u8], seed: Int) -> (Library, List<Bundle>) {
+  invent_library(seed, (earlier, edit rng) => {
+    text[earlier.size..].first_items(rng.below(text.size / 2 + 1)).list()
+  })
+}
+
+fn invent_library(
+  seed: Int,
+  next_document: fn([u8], edit random.Rng) -> List<u8>,
+) -> (Library, List<Bundle>) {
   var rng = random.new(seed), bundles = List<Bundle>()
   names: List<Text> = ["a", "b", "c", "d"]
   for number in 0..rng.below(5) {
@@ -32,7 +46,7 @@ pub fn invent(seed: Int) -> (Library, List<Bundle>) {
   for name in sales.packing_order(bundles, names) {
     library.add_collection(name)
     for number in 0..rng.below(4) {
-      contents = invent_document(library.text, edit rng)
+      contents = next_document(library.text, edit rng)
       library.add_document("document {number}", contents)
     }
   }
