@@ -6,7 +6,8 @@
 // byte that's already at the limit can't be quoted.
 import ./library { Collection, Library }
 import ./rank_set { RankSet }
-import ./repeats { Repeats }
+import ./repeats { Anchor, Copies, Repeats }
+import ./runs { Runs }
 import ./sales { Bundle }
 
 // The `length` bytes at `at` are the same as those at `source`. Both are in the library's text.
@@ -17,19 +18,27 @@ pub data Reference { at: u32, source: u32, length: u32 }
 // can't make it quadratic. That can only shorten a reference.
 const careful_tries = 32
 
-const compare_block = 256
-const lookahead = 24
+// Searches along the text go this far at a time, so that their work is in proportion to the answer.
+const block_size = 2048
 
 type Planner {
   library: read Library,
   repeats: read Repeats,
   max_depth: u8,
   references: List<Reference> = [],
-  depths: List<u8>,  // for each byte of the text
+  reference_counts: Runs<u32> = Runs.new(u32(0)),  // how many begin at or before each byte
+  depths: Runs<u8> = Runs.new(u8(0)),
 
-  // The ranks of the planned positions that the current collection may quote, and whose next
+  // For each collection so far, whether the current one may quote it.
+  is_usable: List<Bool> = [],
+
+  // The ranks of the planned anchors that the current collection may quote, and whose next
   // `min_length` bytes are all below the depth limit.
   sources: RankSet,
+
+  // The anchors on each side of the position that's being planned.
+  latest: Anchor? = none,
+  upcoming: Anchor,
 }
 
 // Returns the references in the order of the text. Every byte outside them is to be stored.
@@ -43,102 +52,165 @@ pub fn plan(
     library,
     repeats,
     max_depth,
-    depths: List.filled(library.text.size, u8(0)),
-    sources: RankSet.new(repeats.positions.size),
+    sources: RankSet.new(repeats.anchor_count()),
+    upcoming: repeats.first_anchor(),
   }
 
-  var is_usable = List<Bool>()  // for each collection that has been planned
+  var first_anchors = List<Anchor>()  // for each collection that has been planned
   for collection in library.collections {
     usable = sales.usable_sources(bundles, collection.name)
-    for index in 0..is_usable.size {
+    for index, first in first_anchors {
       earlier = library.collections[index]
-      if usable.has(earlier.name) == is_usable[index] { continue }
-
-      is_usable[index] = not is_usable[index]
-      if is_usable[index] { planner.restore(earlier) } else { planner.withdraw(earlier) }
+      is_usable = usable.has(earlier.name)
+      if replace(edit planner.is_usable[index], is_usable) == is_usable { continue }
+      if is_usable {
+        planner.restore(first, earlier.end)
+      } else {
+        planner.withdraw(first, earlier.end)
+      }
     }
 
+    planner.pass_anchors_before(collection.start)
+    first_anchors.push(planner.upcoming)
+    planner.is_usable.push(true)
     planner.plan_collection(collection)
-    is_usable.push(true)
   }
 
   take planner.references
 }
 
 fn Planner.plan_collection(edit self, collection: Collection) {
-  var at: Int = collection.start, quotable_run = 0
-  while at < collection.end {
-    var end = at + 1
-    if @best_reference(at, collection.end) is some(reference) {
-      end = at + reference.length
-      deepen(@depths[..at][reference.source..][..reference.length], edit @depths[at..][..end - at])
-      @references.push(reference)
-    } else if @upcoming_rank(at) is some(rank) {
-      @repeats.prefetch_group(rank)
+  var at: Int = collection.start, unoffered = copy @upcoming
+  while at + @repeats.min_length <= collection.end {
+    @pass_anchors_before(at + 1)
+    @offer(edit unoffered, at)
+    anchor = @latest else {
+      at = @upcoming.position
+      continue
     }
 
-    @offer(at, end, edit quotable_run)
-    at = end
+    copies = @repeats.copies(@library.text, anchor, at)
+    if @best_reference(copies, at, collection.end) is some(reference) {
+      @add(reference)
+      at += reference.length
+    } else {
+      at = @next_chance(copies, at)
+    }
+  }
+
+  @offer(edit unoffered, collection.end)
+}
+
+inline fn Planner.pass_anchors_before(edit self, end: Int) {
+  while @upcoming.position < end {
+    @repeats.prefetch_beyond(@library.text, @upcoming)
+    @latest = @upcoming
+    @upcoming = @repeats.anchor_after(@upcoming)
   }
 }
 
-fn deepen(source_depths: [u8], edit depths: [u8]) {
-  require depths.size == source_depths.size
+fn Planner.add(edit self, reference: Reference) {
+  @references.push(reference)
+  @reference_counts.set_from(reference.at, u32(@references.size))
 
-  for i, depth in source_depths { depths[i] = depth + 1 }
+  var run = @depths.find(reference.source), done = 0
+  while done < reference.length {
+    @depths.set_from(reference.at + done, @depths.value(run) + 1)
+    done = @depths.end(run) - reference.source
+    run += 1
+  }
+
+  @depths.set_from(reference.at + reference.length, 0)
 }
 
-// Adds the sources whose first `min_length` bytes end within `start..end`. `quotable_run` counts
-// the bytes in a row that are below the depth limit, and is carried from one call to the next.
-inline fn Planner.offer(edit self, start: Int, end: Int, edit quotable_run: Int) {
-  for at in start..end {
-    if @upcoming_rank(at) is some(rank) { @sources.prefetch(rank) }
-    quotable_run = if @depths[at] < @max_depth { quotable_run + 1 } else { 0 }
-    if quotable_run < @repeats.min_length { continue }
-    if @repeats.rank(at + 1 - @repeats.min_length) is some(rank) { @sources.add(rank) }
+// Adds the sources from `anchor` on whose first `min_length` bytes are before `end`.
+inline fn Planner.offer(edit self, edit anchor: Anchor, end: Int) {
+  var quotable_end = 0
+  while anchor.position + @repeats.min_length <= end {
+    if anchor.position >= quotable_end { quotable_end = @quotable_end(anchor.position, end) }
+    if anchor.position + @repeats.min_length <= quotable_end { @sources.add(@repeats.rank(anchor)) }
+    anchor = @repeats.anchor_after(anchor)
   }
 }
 
-fn Planner.restore(edit self, collection: Collection) {
-  var quotable_run = 0
-  @offer(collection.start, collection.end, edit quotable_run)
+fn Planner.restore(edit self, first: Anchor, end: Int) {
+  var anchor = copy first
+  @offer(edit anchor, end)
 }
 
-fn Planner.withdraw(edit self, collection: Collection) {
-  for at in collection.start..collection.end {
-    if @upcoming_rank(at) is some(rank) { @sources.prefetch(rank) }
-    if @repeats.rank(at) is some(rank) { @sources.remove(rank) }
+fn Planner.withdraw(edit self, first: Anchor, end: Int) {
+  var anchor = first
+  while anchor.position < end {
+    @sources.remove(@repeats.rank(anchor))
+    anchor = @repeats.anchor_after(anchor)
   }
 }
 
-// Neighboring positions have unrelated ranks, so most of the time would go on waiting for memory if
-// the loops didn't ask for it in advance.
-inline fn Planner.upcoming_rank(self, at: Int) -> Size? {
-  if at + lookahead < @depths.size { @repeats.rank(at + lookahead) } else { none }
+// Returns the first byte of `start..end` that's at the depth limit, or else `end`.
+fn Planner.quotable_end(self, start: Int, end: Int) -> Int {
+  var run = @depths.find(start), position = start
+  while position < end and @depths.value(run) < @max_depth {
+    position = @depths.end(run)
+    run += 1
+  }
+
+  min(position, end)
+}
+
+// Nothing can be quoted at `at`. Returns the next position where something might be. Up to the next
+// anchor, the only sources are these copies, moved on in step.
+fn Planner.next_chance(self, copies: Copies, at: Int) -> Int {
+  if copies.shift == 0 { return at + 1 }  // An anchor's group may be too large to go through.
+  if copies.end - copies.first == 1 { return @upcoming.position }
+
+  var distance = min(@upcoming.position - at, block_size)
+  for rank in copies.first..copies.end {
+    source = @repeats.position(copies, rank)
+    if source + @repeats.min_length > at { continue }
+    distance = @first_usable(source + 1, source + distance) - source
+  }
+
+  at + distance
+}
+
+// Returns the first position in `start..end` whose next `min_length` bytes are all in one usable
+// collection and below the depth limit, or else `end`. Bytes that aren't planned count as stored.
+fn Planner.first_usable(self, start: Int, end: Int) -> Int {
+  var position = start
+  while position < end {
+    holder = @library.collection_at(position)
+    if holder >= @is_usable.size { break }
+
+    (holder_end, passage_end) = (@library.collections[holder].end, position + @repeats.min_length)
+    if not @is_usable[holder] or passage_end > holder_end {
+      position = holder_end
+      continue
+    }
+
+    too_deep = @quotable_end(position, passage_end)
+    if too_deep == passage_end { return position }
+    position = @depths.end(@depths.find(too_deep))
+  }
+
+  end
 }
 
 // Finds the longest passage in `at..end` that begins at `at` and has a usable source.
-inline fn Planner.best_reference(self, at: Int, end: Int) -> Reference? {
-  rank = try @repeats.rank(at)
-  if end - at < @repeats.min_length { return none }
-
-  (first, past_last) = @repeats.group(rank)
+fn Planner.best_reference(self, copies: Copies, at: Int, end: Int) -> Reference? {
   var best_source = 0, best_length = 0
   for is_upward in [false, true] {
-    var candidate: Size = rank, tries = 0
+    var candidate = copies.own, tries = 0
     loop {
       stride = (1 << max(tries - careful_tries, 0)) - 1
       tries += 1
       next = if is_upward {
-        @sources.after(min(candidate + stride, past_last))
+        @source_after(copies, min(candidate + stride, copies.end), at)
       } else {
-        @sources.before(max(candidate - stride, first))
+        @source_before(copies, max(candidate - stride, copies.first), at)
       }
 
       candidate = next else break
-      if not (first <= candidate < past_last) { break }
-
-      source = Int(@repeats.positions[candidate])
+      source = @repeats.position(copies, candidate)
       length = @quotable_length(source, at, end)
       if length > best_length { (best_source, best_length) = (source, length) }
 
@@ -155,16 +227,47 @@ inline fn Planner.best_reference(self, at: Int, end: Int) -> Reference? {
   Reference { at: u32(at), source: u32(source), length: u32(best_length) }
 }
 
-// Returns how much of `at..end` can be quoted from `source`. It goes a block at a time, so that the
-// work is in proportion to the answer, whether the text or the depth ends the match.
+// These two find the nearest copy that can be quoted. Only anchors are in `sources`, but any other
+// position has few enough copies to try each one.
+fn Planner.source_after(self, copies: Copies, rank: Size, at: Int) -> Size? {
+  if copies.shift == 0 {
+    found = try @sources.after(rank)
+    return if found < copies.end { found } else { none }
+  }
+
+  for other in rank + 1..copies.end {
+    if @is_source(@repeats.position(copies, other), at) { return other }
+  }
+
+  none
+}
+
+fn Planner.source_before(self, copies: Copies, rank: Size, at: Int) -> Size? {
+  if copies.shift == 0 {
+    found = try @sources.before(rank)
+    return if found >= copies.first { found } else { none }
+  }
+
+  for other in reverse copies.first..rank {
+    if @is_source(@repeats.position(copies, other), at) { return other }
+  }
+
+  none
+}
+
+inline fn Planner.is_source(self, source: Int, at: Int) -> Bool {
+  source + @repeats.min_length <= at and @first_usable(source, source + 1) == source
+}
+
+// Returns how much of `at..end` can be quoted from `source`.
 fn Planner.quotable_length(self, source: Int, at: Int, end: Int) -> Int {
   source_end = min(@library.collections[@library.collection_at(source)].end, at)
   limit = min(source_end - source, end - at)
   text = @library.text[..]
-  for done in 0..limit by compare_block {
-    size = min(compare_block, limit - done)
-    shared_size = text[source + done..][..size].common_prefix(text[at + done..]).size
-    quotable = @depths[source + done..][..shared_size].find_or_end(@max_depth)
+  for done in 0..limit by block_size {
+    (start, size) = (source + done, min(block_size, limit - done))
+    shared_size = text[start..][..size].common_prefix(text[at + done..]).size
+    quotable = @quotable_end(start, start + shared_size) - start
     if quotable < size { return done + quotable }
   }
 
@@ -176,7 +279,7 @@ fn Planner.quotable_length(self, source: Int, at: Int, end: Int) -> Int {
 fn Planner.original_of(self, source: Int, length: Int) -> Int {
   var original = source
   loop {
-    count = @references.partition_point(reference => reference.at <= original)
+    count = @reference_counts.value(@reference_counts.find(original))
     reference = @references[..count].last() else return original
     if original + length > Int(reference.at) + reference.length { return original }
     original = reference.source + (original - reference.at)

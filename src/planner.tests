@@ -102,6 +102,9 @@ test "the plan is the plain planner's" (seed: u32) {
   text = samples.invent_text(rng.below(3000), edit rng).repeat(1 + rng.below(3))
   (library, bundles) = samples.invent_from(text, seed)
   (max_depth, min_length) = (u8(rng.below(5)), 1 + rng.below(50))
-  expect plan(library, repeats.find(library.text, min_length), bundles, max_depth)
-    == plain_planner.plan(library, bundles, max_depth, min_length)
+  expected = plain_planner.plan(library, bundles, max_depth, min_length)
+  expect plan(library, repeats.find(library.text, min_length), bundles, max_depth) == expected
+
+  found = samples.repeats_by_anchors(library.text, min_length, 1 + rng.below(200))
+  expect plan(library, found, bundles, max_depth) == expected
 }

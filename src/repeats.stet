@@ -1,32 +1,38 @@
 // Finds every place in a text where a long passage begins that also occurs somewhere else.
 import parallel
+import ./anchors
 import ./rank_set { RankSet }
 import ./suffix_array
 
 pub type MinLength = Int where 1 <= it <= suffix_array.max_size
 
-const no_rank = u32.max_value()
-const lookahead = 24
+const lookahead = 48
+const inverted_parts = 4
 
-// The suffix array, without the suffixes whose first `min_length` bytes occur only once. A *rank*
-// is an index into what's left. Suffixes that share those bytes are side by side, and form
+// The suffix array, with only the anchors whose first `min_length` bytes occur more than once. A
+// *rank* is an index into what's left. Suffixes that share those bytes are side by side, and form
 // a *group*. The closer two ranks are, the more their suffixes share.
 pub type Repeats {
   pub readonly min_length: MinLength,
-  pub readonly positions: List<u32>,  // for each rank
-  ranks: List<u32>,                   // for each position in the text
-  group_edges: RankSet,               // the first rank of each group, and the end of the last
+  positions: List<u32>,  // for each rank
+  is_anchor: List<u64>,  // a bit for each position in the text, and one that's set for its end
+  ranks: List<u32>,      // for each anchor, in the order of the text
+  group_edges: RankSet,  // the first rank of each group, and the end of the last
 }
 
 pub fn find(text: [u8], min_length: MinLength) -> Repeats {
-  var positions = suffix_array.build(text)
+  among(text, anchors.build(text, min_length), min_length)
+}
+
+// `positions` has the text's anchors, in the order of their suffixes.
+pub fn among(text: [u8], take positions: List<u32>, min_length: MinLength) -> Repeats {
   joined = parallel.filled_by(
-    text.size / 64 + 1,
+    positions.size / 64 + 1,
     word => joined_to_previous(text, positions, word * 64, min_length),
   )
 
-  var group_edges = RankSet.new(text.size + 1), count = 0
-  for i in 0..text.size {
+  var group_edges = RankSet.new(positions.size + 1), count = 0
+  for i in 0..positions.size {
     is_joined = has_bit(joined, i)
     starts_group = (not is_joined) & has_bit(joined, i + 1)
     if starts_group { group_edges.add(count) }
@@ -37,7 +43,11 @@ pub fn find(text: [u8], min_length: MinLength) -> Repeats {
   group_edges.add(count)
   positions.truncate(count)
   positions.shrink_to_fit()
-  Repeats { min_length, ranks: invert(positions, text.size), positions, group_edges }
+
+  var is_anchor = List.filled(text.size / 64 + 1, u64(0))
+  ranks = invert(positions, edit is_anchor)
+  is_anchor[text.size / 64] |= bit(text.size)
+  Repeats { min_length, positions, is_anchor, ranks, group_edges }
 }
 
 // Returns a bit for each of 64 suffixes, which is set if it's in a group with the one before it.
@@ -58,31 +68,109 @@ fn joined_to_previous(text: [u8], suffixes: [u32], first: Int, min_length: MinLe
   bits
 }
 
-fn has_bit(words: [u64], index: Int) -> Bool { (words[index / 64] >> (index % 64)) & 1 == 1 }
+fn bit(index: Size) -> u64 { u64(1) << (index % 64) }
+fn has_bit(words: [u64], index: Size) -> Bool { words[index / 64] & bit(index) != 0 }
 
-// Scattered writes cost far more than reading in order, so each part reads all of the positions and
-// writes only its own.
-fn invert(positions: [u32], size: Int) -> List<u32> {
-  var ranks = List.filled(size, no_rank)
-  ranks.parallel_chunks(size / 4 + 1, (start, edit part) => {
-    for rank, position in positions {
-      if start <= position < start + part.size { part[position - start] = u32(rank) }
-    }
+// Marks the positions, and returns their ranks in the order of the text. Scattered writes cost far
+// more than reading in order, so each part reads all of the positions and writes only its own.
+fn invert(positions: [u32], edit marks: [u64]) -> List<u32> {
+  bounds = List.filled_by(inverted_parts + 1, part => marks.size * part / inverted_parts)
+
+  // For each word of each part, and for the part's end, this counts the part's earlier marks.
+  counts = parallel.map_parts(edit marks, bounds, (part, edit words) => {
+    each_within(positions, bounds[part] * 64, words.size * 64, (_, at) => words[at / 64] |= bit(at))
+
+    var earlier = List.filled(words.size + 1, u32(0))
+    for i, word in words { earlier[i + 1] = earlier[i] + u32(word.count_ones()) }
+    earlier
+  })
+
+  var first_numbers: List<Int> = [0]
+  for part, earlier in counts {
+    first_numbers.push(first_numbers[part] + earlier[earlier.size - 1])
+  }
+
+  var ranks = List.filled(positions.size, u32(0))
+  parallel.parts(edit ranks, first_numbers, (part, edit own) => {
+    words = marks[bounds[part]..bounds[part + 1]]
+    each_within(positions, bounds[part] * 64, words.size * 64, (rank, at) => {
+      own[counts[part][at / 64] + (words[at / 64] & (bit(at) - 1)).count_ones()] = rank
+    })
   })
 
   ranks
 }
 
-// Returns none unless the `min_length` bytes at `position` also occur somewhere else.
-pub fn Repeats.rank(self, position: Int) -> Size? {
-  if @ranks[position] == no_rank { none } else { @ranks[position] }
+// Visits each position that's within `size` after `start`, with its rank and its distance from
+// there. Which those are is unpredictable, so they're gathered a block at a time with no branches.
+inline fn each_within(positions: [u32], start: Int, size: Int, visit: fn(u32, Size)) {
+  var found = [u32(0); 1024]
+  for block in 0..positions.size by found.size {
+    var count = 0
+    for rank in block..min(block + found.size, positions.size) {
+      found[count] = u32(rank)
+      count += Int((positions[rank] >= start) & (positions[rank] < start + size))
+    }
+
+    for rank in found[..count] { visit(rank, positions[rank] - start) }
+  }
 }
 
-// Returns the first rank of a rank's group, and the one just past its end.
-pub fn Repeats.group(self, rank: Size) -> (Size, Size) {
-  first = @group_edges.before(rank + 1) else panic("the first rank starts a group")
-  end = @group_edges.after(rank) else panic("the last group has an end")
-  (first, end)
+// `number` counts the anchors in the order of the text. The text's end follows the last of them.
+pub data Anchor { position: Size, number: Size }
+
+pub fn Repeats.anchor_count(self) -> Size { @ranks.size }
+
+pub fn Repeats.first_anchor(self) -> Anchor { Anchor { position: @marked_from(0), number: 0 } }
+
+pub inline fn Repeats.anchor_after(self, anchor: Anchor) -> Anchor {
+  Anchor { position: @marked_from(anchor.position + 1), number: anchor.number + 1 }
 }
 
-pub fn Repeats.prefetch_group(self, rank: Size) { @group_edges.prefetch(rank) }
+inline fn Repeats.marked_from(self, position: Size) -> Size {
+  var index = position / 64, word = @is_anchor[position / 64] & ~(bit(position) - 1)
+  while word == 0 {
+    index += 1
+    word = @is_anchor[index]
+  }
+
+  index * 64 + word.trailing_zeros()
+}
+
+pub fn Repeats.rank(self, anchor: Anchor) -> Size { @ranks[anchor.number] }
+
+// The places where the `min_length` bytes at some position occur, in the order of their suffixes.
+// Each is `shift` bytes on from an anchor whose rank is in `first..end`, and `own` is the
+// position's.
+pub data Copies { first: Size, own: Size, end: Size, shift: Size }
+
+// `anchor` is the latest one that isn't after `at`.
+pub fn Repeats.copies(self, text: [u8], anchor: Anchor, at: Int) -> Copies {
+  (own, shift) = (@rank(anchor), at - anchor.position)
+  first = @group_edges.before(own + 1) else panic("the first rank starts a group")
+  end = @group_edges.after(own) else panic("the last group has an end")
+  if shift == 0 { return Copies { first, own, end, shift } }
+
+  passage = text[at..][..@min_length]
+  below = @positions[first..own].partition_point(other => not occurs(passage, text, other + shift))
+  above = @positions[own + 1..end].partition_point(other => occurs(passage, text, other + shift))
+  Copies { first: first + below, own, end: own + 1 + above, shift }
+}
+
+fn occurs(passage: [u8], text: [u8], at: Int) -> Bool {
+  at <= text.size and text[at..].starts_with(passage)
+}
+
+pub fn Repeats.position(self, copies: Copies, rank: Int) -> Size { @positions[rank] + copies.shift }
+
+// Neighboring anchors have unrelated ranks, so most of a walk through them would go on waiting for
+// memory if it didn't ask for it in advance.
+pub inline fn Repeats.prefetch_beyond(self, text: [u8], anchor: Anchor) {
+  if anchor.number + lookahead >= @ranks.size { return }
+
+  @positions.prefetch(@ranks[anchor.number + lookahead])
+  rank = Int(@ranks[anchor.number + lookahead / 2])
+  for near in max(rank - 1, 0)..min(rank + 2, @positions.size) {
+    text.prefetch(@positions[near] + 16)
+  }
+}

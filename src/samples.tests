@@ -1,5 +1,9 @@
 // Small libraries for the tests of several modules.
 import random
+import ./anchors
+import ./buckets
+import ./prefix_sort
+import ./repeats { MinLength, Repeats }
 import ./library { Library }
 import ./sales { Bundle }
 
@@ -82,4 +86,13 @@ pub fn invent_text(size: Int, edit rng: random.Rng) -> List<u8> {
 
   text.truncate(size)
   text
+}
+
+// Finds a small text's repeats in the way that's only used for large ones, if `min_length` allows.
+pub fn repeats_by_anchors(text: [u8], min_length: MinLength, large_group: Size) -> Repeats {
+  prefix = buckets.Prefix.of(min(min_length, buckets.max_prefix))
+    else return repeats.find(text, min_length)
+  limits = prefix_sort.Limits { max_kept: text.size, bucket_size: 500, large_group }
+  groups = prefix_sort.sort(text, prefix, limits) else panic("the limit is the whole text")
+  repeats.among(text, anchors.sort_groups(text, prefix, groups), min_length)
 }
