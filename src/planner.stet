@@ -21,13 +21,19 @@ const careful_tries = 32
 // Searches along the text go this far at a time, so that their work is in proportion to the answer.
 const block_size = 2048
 
+// An anchor's group can be of any size, so it's only gone through if it's no larger than this.
+const small_group = 32
+
+// Where a byte comes from. Unless its depth is 0, it's in a reference that goes on until `end`, and
+// whose source is `distance` bytes before it.
+data Origin { depth: u8 = 0, distance: u32 = 0, end: u32 = 0 }
+
 type Planner {
   library: read Library,
   repeats: read Repeats,
   max_depth: u8,
   references: List<Reference> = [],
-  reference_counts: Runs<u32> = Runs.new(u32(0)),  // how many begin at or before each byte
-  depths: Runs<u8> = Runs.new(u8(0)),
+  origins: Runs<Origin>,
 
   // For each collection so far, whether the current one may quote it.
   is_usable: List<Bool> = [],
@@ -48,10 +54,13 @@ pub fn plan(
   bundles: [Bundle],
   max_depth: u8,
 ) -> List<Reference> {
+  // There are seldom more runs than anchors.
+  anchor_spacing = library.text.size / (repeats.anchor_count() + 1)
   var planner = Planner {
     library,
     repeats,
     max_depth,
+    origins: Runs.new(Origin {}, u32((4 * anchor_spacing).clamp(16, 1024))),
     sources: RankSet.new(repeats.anchor_count()),
     upcoming: repeats.first_anchor(),
   }
@@ -111,16 +120,15 @@ inline fn Planner.pass_anchors_before(edit self, end: Int) {
 
 fn Planner.add(edit self, reference: Reference) {
   @references.push(reference)
-  @reference_counts.set_from(reference.at, u32(@references.size))
-
-  var run = @depths.find(reference.source), done = 0
-  while done < reference.length {
-    @depths.set_from(reference.at + done, @depths.value(run) + 1)
-    done = @depths.end(run) - reference.source
+  (distance, end) = (reference.at - reference.source, reference.at + reference.length)
+  var run = @origins.find(reference.source), at: Int = reference.at
+  while at < end {
+    @origins.set_from(at, Origin { depth: @origins.value(run).depth + 1, distance, end })
+    at = @origins.end(run) + distance
     run += 1
   }
 
-  @depths.set_from(reference.at + reference.length, 0)
+  @origins.set_from(end, Origin {})
 }
 
 // Adds the sources from `anchor` on whose first `min_length` bytes are before `end`.
@@ -148,9 +156,9 @@ fn Planner.withdraw(edit self, first: Anchor, end: Int) {
 
 // Returns the first byte of `start..end` that's at the depth limit, or else `end`.
 fn Planner.quotable_end(self, start: Int, end: Int) -> Int {
-  var run = @depths.find(start), position = start
-  while position < end and @depths.value(run) < @max_depth {
-    position = @depths.end(run)
+  var run = @origins.find(start), position = start
+  while position < end and @origins.value(run).depth < @max_depth {
+    position = @origins.end(run)
     run += 1
   }
 
@@ -160,8 +168,9 @@ fn Planner.quotable_end(self, start: Int, end: Int) -> Int {
 // Nothing can be quoted at `at`. Returns the next position where something might be. Up to the next
 // anchor, the only sources are these copies, moved on in step.
 fn Planner.next_chance(self, copies: Copies, at: Int) -> Int {
-  if copies.shift == 0 { return at + 1 }  // An anchor's group may be too large to go through.
-  if copies.end - copies.first == 1 { return @upcoming.position }
+  count = copies.end - copies.first
+  if count == 1 { return @upcoming.position }
+  if copies.shift == 0 and count > small_group { return at + 1 }
 
   var distance = min(@upcoming.position - at, block_size)
   for rank in copies.first..copies.end {
@@ -189,7 +198,7 @@ fn Planner.first_usable(self, start: Int, end: Int) -> Int {
 
     too_deep = @quotable_end(position, passage_end)
     if too_deep == passage_end { return position }
-    position = @depths.end(@depths.find(too_deep))
+    position = @origins.end(@origins.find(too_deep))
   }
 
   end
@@ -200,7 +209,7 @@ fn Planner.best_reference(self, copies: Copies, at: Int, end: Int) -> Reference?
   var best_source = 0, best_length = 0
   for is_upward in [false, true] {
     var candidate = copies.own, tries = 0
-    loop {
+    while at + best_length < end {
       stride = (1 << max(tries - careful_tries, 0)) - 1
       tries += 1
       next = if is_upward {
@@ -211,10 +220,13 @@ fn Planner.best_reference(self, copies: Copies, at: Int, end: Int) -> Reference?
 
       candidate = next else break
       source = @repeats.position(copies, candidate)
+      @origins.prefetch(source)
+
+      // If the text rules out a longer match here, it does so for the suffixes beyond this one too.
+      if @library.text.get(source + best_length) != @library.text[at + best_length] { break }
+
       length = @quotable_length(source, at, end)
       if length > best_length { (best_source, best_length) = (source, length) }
-
-      // If it was the text that ended the match, the suffixes beyond this one share no more.
       if at + length == end or @library.text[source + length] != @library.text[at + length] {
         break
       }
@@ -279,9 +291,8 @@ fn Planner.quotable_length(self, source: Int, at: Int, end: Int) -> Int {
 fn Planner.original_of(self, source: Int, length: Int) -> Int {
   var original = source
   loop {
-    count = @reference_counts.value(@reference_counts.find(original))
-    reference = @references[..count].last() else return original
-    if original + length > Int(reference.at) + reference.length { return original }
-    original = reference.source + (original - reference.at)
+    origin = @origins.value(@origins.find(original))
+    if original + length > origin.end { return original }
+    original -= origin.distance
   }
 }

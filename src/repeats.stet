@@ -151,10 +151,28 @@ pub fn Repeats.copies(self, text: [u8], anchor: Anchor, at: Int) -> Copies {
   end = @group_edges.after(own) else panic("the last group has an end")
   if shift == 0 { return Copies { first, own, end, shift } }
 
+  @prefetch_neighbors(text, own, shift)
   passage = text[at..][..@min_length]
-  below = @positions[first..own].partition_point(other => not occurs(passage, text, other + shift))
-  above = @positions[own + 1..end].partition_point(other => occurs(passage, text, other + shift))
-  Copies { first: first + below, own, end: own + 1 + above, shift }
+  below = count_while(own - first, i => occurs(passage, text, @positions[own - 1 - i] + shift))
+  above = count_while(end - own - 1, i => occurs(passage, text, @positions[own + 1 + i] + shift))
+  Copies { first: own - below, own, end: own + 1 + above, shift }
+}
+
+// Counts the numbers below `limit` that pass a test, which are the lowest. There are usually few,
+// so the steps start small.
+inline fn count_while(limit: Int, passes: fn(Int) -> Bool) -> Int {
+  var count = 0, step = 1
+  while count + step <= limit and passes(count + step - 1) {
+    count += step
+    step = count
+  }
+
+  while step > 1 {
+    step /= 2
+    if count + step <= limit and passes(count + step - 1) { count += step }
+  }
+
+  count
 }
 
 fn occurs(passage: [u8], text: [u8], at: Int) -> Bool {
@@ -168,9 +186,15 @@ pub fn Repeats.position(self, copies: Copies, rank: Int) -> Size { @positions[ra
 pub inline fn Repeats.prefetch_beyond(self, text: [u8], anchor: Anchor) {
   if anchor.number + lookahead >= @ranks.size { return }
 
-  @positions.prefetch(@ranks[anchor.number + lookahead])
-  rank = Int(@ranks[anchor.number + lookahead / 2])
-  for near in max(rank - 1, 0)..min(rank + 2, @positions.size) {
-    text.prefetch(@positions[near] + 16)
+  @positions.prefetch(Int(@ranks[anchor.number + lookahead]) - 1)
+  @positions.prefetch(Int(@ranks[anchor.number + lookahead]) + 1)
+  @group_edges.prefetch(@ranks[anchor.number + lookahead])
+  @prefetch_neighbors(text, @ranks[anchor.number + lookahead / 2], 0)
+}
+
+inline fn Repeats.prefetch_neighbors(self, text: [u8], rank: Int, shift: Int) {
+  for position in @positions[max(rank - 1, 0)..].first_items(3) {
+    text.prefetch(position + shift)
+    text.prefetch(position + shift + 40)
   }
 }
