@@ -20,7 +20,16 @@ TooLarge is Shown {
   }
 }
 
-pub fn Library.new() -> Library { Library { text: [], collections: [] } }
+// Fresh memory is slow the first time it's written, so all the cores share that work in advance.
+pub fn Library.new(expected_size: Size = 0) -> Library {
+  var text = List.filled(expected_size, u8(0))
+  text.parallel_chunks(1 << 22, (_, edit chunk) => {
+    for page in 0..chunk.size by 4096 { chunk[page] = 1 }
+  })
+
+  text.clear()
+  Library { text, collections: [] }
+}
 
 pub fn Library.add_collection(edit self, name: Str) {
   @collections.push(Collection { name, start: @text.size, end: @text.size, documents: [] })

@@ -1,4 +1,5 @@
 // Loads a library from a folder that has a subfolder for each collection.
+import cores
 import error
 import io
 import ./library { Library }
@@ -15,22 +16,41 @@ pub fn list(folder: io.Folder) -> (List<Text>, List<Text>) {
   (collections, others)
 }
 
+type Step = collection(name: Text) | document(collection: Text, name: Text)
+type Loaded = collection(name: Text) | document(name: Text, contents: List<u8>)
+
 // Every file in a collection's folder, or below it, is a document.
 pub fn load(folder: io.Folder, collections: [Text]) -> Library {
-  var loaded = Library.new()
-  for name in collections {
-    loaded.add_collection(name)
-    collection = folder.subfolder(name)
-    for entry in collection.walk(enter: _ => true) {
-      if entry.stat.kind is :folder { continue }
-      if entry.stat.kind is not :file {
-        fail error.other("{collection.name_of(entry.name)} isn't a plain file")
-      }
-
-      if entry.stat.size > library.max_bytes - loaded.text.size { fail library.TooLarge {} }
-      loaded.add_document(entry.name, collection.read(entry.name))
+  var steps = List<Step>(), size = 0
+  for i, entries in cores.map(collections, name => list_documents(folder.subfolder(name))) {
+    steps.push(:collection(collections[i]))
+    for entry in entries {
+      if entry.stat.size > library.max_bytes - size { fail library.TooLarge {} }
+      size += entry.stat.size
+      steps.push(:document(collections[i], entry.name))
     }
   }
 
-  loaded
+  cores.fold(
+    steps,
+    :in_order,
+    Library.new(size),
+    step => match step {
+      :collection(name) => Loaded.collection(name)
+      :document(collection, name) => Loaded.document(name, folder.read("{collection}/{name}"))
+    },
+    (edit loaded, take next) => match next {
+      :collection(name) => loaded.add_collection(name)
+      :document(name, contents) => loaded.add_document(name, contents)
+    },
+  )
+}
+
+fn list_documents(collection: io.Folder) -> List<io.Entry> {
+  entries = collection.walk(enter: _ => true).into_filtered(entry => entry.stat.kind is not :folder)
+  if entries.first_where(entry => entry.stat.kind is not :file) is some(entry) {
+    fail error.other("{collection.name_of(entry.name)} isn't a plain file")
+  }
+
+  entries
 }
