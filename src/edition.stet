@@ -26,17 +26,8 @@ pub fn publish(
 ) -> List<PackedCollection> {
   claim audit.check returned _
 
-  found = repeats.find(library.text, min_length)
-  everything = Bundle {
-    name: "all",
-    collections: Set.of(library.collections.map(each => each.name)),
-  }
-
-  (files, unbounded_sizes) = parallel.both_complete(
-    () => pack_for(library, found, bundles, max_depth),
-    () => pack_for(library, found, [everything], max_depth).map(file => file.size),
-  )
-
+  (references, unbounded_sizes) = plan_both_ways(library, bundles, max_depth, min_length)
+  files = packer.pack(library, references, max_depth)
   findings = audit.check(library, bundles, max_depth, files) catch flaw {
     panic("the packs failed their own check: {flaw}")
   }
@@ -58,8 +49,23 @@ pub fn publish(
   edition
 }
 
-fn pack_for(library: Library, found: Repeats, bundles: [Bundle], max_depth: u8) -> List<List<u8>> {
-  packer.pack(library, planner.plan(library, found, bundles, max_depth), max_depth)
+// Returns the plan for these bundles, and the packs' sizes if everything were only sold together.
+fn plan_both_ways(
+  library: Library,
+  bundles: [Bundle],
+  max_depth: u8,
+  min_length: MinLength,
+) -> (List<planner.Reference>, List<Size>) {
+  found = repeats.find(library.text, min_length)
+  everything = Bundle {
+    name: "all",
+    collections: Set.of(library.collections.map(each => each.name)),
+  }
+
+  parallel.both_complete(
+    () => planner.plan(library, found, bundles, max_depth),
+    () => packer.sizes(library, planner.plan(library, found, [everything], max_depth), max_depth),
+  )
 }
 
 // A cost can be negative. The planner is greedy, so a wider choice isn't always a better one, and a

@@ -1,66 +1,104 @@
 // Turns a plan into a pack file for each collection.
 import crc
+import parallel
 import ./format { Entry, Index, Need, Piece }
-import ./library { Collection, Library }
+import ./library { Collection, Document, Library }
 import ./planner { Reference }
 
-// Returns the files in the order of the collections. A pack names the fingerprints of its sources,
-// which all come before it.
+// A pack without its stored bytes. `head` is its header and index.
+data Outline { head: List<u8>, pieces: List<Piece>, file_size: Size }
+
+// Returns the files in the order of the collections.
 pub fn pack(library: Library, references: [Reference], max_depth: u8) -> List<List<u8>> {
-  var files = List<List<u8>>(), rest = references
-  for collection in library.collections {
+  documents = parallel.map(library.collections, collection => {
+    entries(collection, document => crc.crc32(0, library.text[document.start..document.end]))
+  })
+
+  outlines = outline_all(library, documents, references, max_depth)
+  parallel.filled_by(outlines.size, i => {
+    outline = outlines[i]
+    text = library.text[library.collections[i].start..]
+    var file = List<u8>()
+    file.reserve_exact(outline.file_size)
+    file.extend(outline.head)
+    for piece in outline.pieces {
+      if piece.origin is :stored(_) { file.extend(text[piece.start..piece.end]) }
+    }
+
+    file
+  })
+}
+
+// Returns the sizes of the files that `pack` would make, which don't depend on their checksums.
+pub fn sizes(library: Library, references: [Reference], max_depth: u8) -> List<Size> {
+  documents = library.collections.map(collection => entries(collection, _ => 0))
+  outline_all(library, documents, references, max_depth).map(outline => outline.file_size)
+}
+
+// A pack names the fingerprints of its sources, which all come before it.
+fn outline_all(
+  library: Library,
+  documents: [List<Entry>],
+  references: [Reference],
+  max_depth: u8,
+) -> List<Outline> {
+  var outlines = List<Outline>(), rest = references
+  for i, collection in library.collections {
     count = rest.partition_point(reference => reference.at < collection.end)
-    files.push(pack_next(library, files, rest[..count], max_depth))
+    outlines.push(outline_next(library, outlines, documents[i], rest[..count], max_depth))
     rest = rest[count..]
   }
 
-  files
+  outlines
 }
 
-// Packs the first collection that isn't among `files` yet.
-fn pack_next(
+// Outlines the first collection that isn't among `earlier`.
+fn outline_next(
   library: Library,
-  files: [List<u8>],
+  earlier: [Outline],
+  take documents: List<Entry>,
   references: [Reference],
   max_depth: u8,
-) -> List<u8> {
-  collection = library.collections[files.size]
-  var needs = List<Need>(), pieces = List<Piece>(), stored = List<u8>(), done = 0
-  var source_numbers = Map.of_pairs([(Int(files.size), u32(0))])
-  text = library.text[collection.start..collection.end]
+) -> Outline {
+  collection = library.collections[earlier.size]
+  var needs = List<Need>(), pieces = List<Piece>(), stored_size = 0, done = 0
+  var source_numbers = Map.of_pairs([(Int(earlier.size), u32(0))])
   for reference in references {
     start = reference.at - collection.start
-    store(text, done, start, edit pieces, edit stored)
+    store(done, start, edit pieces, edit stored_size)
     done = start + reference.length
 
     holder = library.collection_at(reference.source)
     source = library.collections[holder]
-    if not source_numbers.has(holder) {
-      needs.push(Need { name: source.name, fingerprint: format.fingerprint(files[holder]) })
-      source_numbers[holder] = u32(needs.size)
-    }
+    number = source_numbers.get_or_insert_by(holder, () => {
+      needs.push(Need { name: source.name, fingerprint: format.fingerprint(earlier[holder].head) })
+      u32(needs.size)
+    })
 
-    offset = reference.source - source.start
-    pieces.push(Piece { start, end: done, origin: :quoted(source_numbers[holder], offset) })
+    pieces.push(Piece {
+      start,
+      end: done,
+      origin: :quoted(number, reference.source - source.start),
+    })
   }
 
-  store(text, done, text.size, edit pieces, edit stored)
-  documents = entries(library, collection)
-  format.encode(Index { name: collection.name, max_depth, needs, documents, pieces }) + stored
+  store(done, collection.end - collection.start, edit pieces, edit stored_size)
+  head = format.encode(Index { name: collection.name, max_depth, needs, documents, pieces })
+  Outline { file_size: head.size + stored_size, head, pieces }
 }
 
-fn store(text: [u8], start: Int, end: Int, edit pieces: List<Piece>, edit stored: List<u8>) {
+fn store(start: Int, end: Int, edit pieces: List<Piece>, edit stored_size: Int) {
   if start == end { return }
 
-  pieces.push(Piece { start, end, origin: :stored(stored.size) })
-  stored.extend(text[start..end])
+  pieces.push(Piece { start, end, origin: :stored(stored_size) })
+  stored_size += end - start
 }
 
-fn entries(library: Library, collection: Collection) -> List<Entry> {
+fn entries(collection: Collection, checksum: fn(Document) -> u32) -> List<Entry> {
   collection.documents.map(document => Entry {
     name: document.name,
     start: document.start - collection.start,
     end: document.end - collection.start,
-    checksum: crc.crc32(0, library.text[document.start..document.end]),
+    checksum: checksum(document),
   })
 }

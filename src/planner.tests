@@ -101,7 +101,7 @@ test "the plan is the plain planner's" (seed: u32) {
   var rng = random.new(seed)
   text = samples.invent_text(rng.below(3000), edit rng).repeat(1 + rng.below(3))
   (library, bundles) = samples.invent_from(text, seed)
-  (max_depth, min_length) = (u8(rng.below(5)), 1 + rng.below(50))
+  (max_depth, min_length) = (u8(rng.below(5)), 1 + rng.below([50, 50, 400][rng.below(3)]))
   expected = plain_planner.plan(library, bundles, max_depth, min_length)
   expect plan(library, repeats.find(library.text, min_length), bundles, max_depth) == expected
 
