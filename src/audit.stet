@@ -29,7 +29,7 @@ pub fn check(
     }
   }
 
-  shelf = Shelf.new(files.map(file => format.decode(file, file.size)))
+  shelf = Shelf.new(files.map(format.decode_file))
   if shelf.packs.size != library.collections.size { fail Flaw.wrong_contents }
 
   var findings = List<Finding>()

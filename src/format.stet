@@ -1,8 +1,8 @@
 // The file format of a packed collection.
 //
 // A collection's *text* is its documents joined end to end. The index divides that text twice, into
-// documents and into *pieces*, each of which is either stored in this file or quoted. A reader only
-// has to load the index, and can then fetch just the stored bytes that it needs.
+// documents and into *pieces*, each of which is either stored in this file or quoted. A reader
+// checks the whole index, and can then fetch just the pieces and the stored bytes that it needs.
 //
 //   header   "QPK1", the size of the index, and the index's XXH64, which is the pack's
 //            *fingerprint*. Both numbers are 8 bytes, little-endian
@@ -22,6 +22,8 @@ must not panic
 import cursor { Cursor }
 import leb128
 import xxh
+import cpu/simd512
+import ./skim
 
 pub const extension = ".qpk"
 const magic = "QPK1"
@@ -31,13 +33,8 @@ pub const max_text_size = (1 << 31) - 1
 
 pub type Offset = Int where 0 <= it <= max_text_size
 
-pub data Index {
-  name: Text,
-  max_depth: u8,
-  needs: List<Need>,
-  documents: List<Entry>,
-  pieces: List<Piece>,
-}
+// All of an index but its pieces.
+pub data Index { name: Text, max_depth: u8, needs: List<Need>, documents: List<Entry> }
 
 // Another pack that this one quotes.
 pub data Need { name: Text, fingerprint: u64 }
@@ -49,8 +46,19 @@ pub data Piece { start: Offset, end: Offset, origin: Origin } where start < end
 // A stored piece's offset counts from the first stored byte.
 pub type Origin = stored(offset: Offset) | quoted(source: u32, offset: Offset)
 
-// All of a pack but its stored bytes, which begin at `stored_start` in the file.
-pub data Pack { index: Index, fingerprint: u64, stored_start: Size }
+// A place between two pieces: in the file, in the text, and among the stored bytes.
+pub data Mark { at: Size, start: Offset = 0, stored: Offset = 0 }
+
+// What a reader keeps of a pack. There's a mark before the first piece, and then before every few,
+// and `end` follows the last. The stored bytes begin there.
+pub data Pack { index: Index, fingerprint: u64, marks: List<Mark>, end: Mark }
+
+// Marks are about this many bytes apart. Fewer are quicker to make, and slower to read from.
+pub type MarkSpacing = Int where 1 <= it <= max_mark_spacing
+pub const max_mark_spacing = 320
+
+// One piece, or as many as are skimmed at once, may run past the spacing.
+const max_marked_bytes = max_mark_spacing + skim.block_size
 
 pub table Damage | message: Str {
   not_a_pack     | "it isn't a pack"
@@ -59,10 +67,8 @@ pub table Damage | message: Str {
   invalid_index  | "its index isn't valid"
 }
 
-pub fn Index.text_size(self) -> Offset { @documents.last()?.end else 0 }
-
 // Returns the header and the index, which the stored bytes are to follow.
-pub fn encode(index: Index) -> List<u8> {
+pub fn encode(index: Index, pieces: [Piece]) -> List<u8> {
   var body = List<u8>()
   cursor.put_length_prefixed(edit body, index.name)
   body.push(index.max_depth)
@@ -80,7 +86,7 @@ pub fn encode(index: Index) -> List<u8> {
     body.put_le32(entry.checksum)
   }
 
-  for piece in index.pieces {
+  for piece in pieces {
     leb128.put(edit body, u64((piece.end - piece.start) * 2 + Int(piece.origin is :quoted(_, _))))
     if piece.origin is :quoted(source, offset) {
       leb128.put(edit body, source)
@@ -97,70 +103,224 @@ pub fn fingerprint(encoded: [u8]) -> u64 {
   encoded.load_le64(12)
 }
 
-// Returns the size of the header and the index together. `head` is the start of the file.
-pub fn stored_start(head: [u8], file_size: Size) -> Size fails Damage {
+// Checks a pack's header and index, and keeps the documents that `is_wanted` accepts the names of.
+// `fetch(at, edit bytes)` has to fill `bytes` from the file, starting at the offset `at`.
+pub fn decode<E>(
+  file_size: Size,
+  spacing: MarkSpacing,
+  is_wanted: fn(Str) -> Bool,
+  fetch: fn(Int, edit [u8]) fails E,
+) -> Pack {
+  var header = [u8(0); header_size]
+  fetch(0, edit header[..min(header_size, file_size)])
+  var window = Window { index_end: stored_start(header, file_size), checksum: fingerprint(header) }
+
+  (name, max_depth) = window.parse(fetch, (edit input) => ("{read_name(edit input)}", input.u8()))
+
+  // The lists only grow as their items are read, so a false count can't use up memory.
+  var needs = List<Need>()
+  for _ in 0..window.parse(fetch, (edit input) => input.varint_size()) {
+    needs.push(window.parse(fetch, (edit input) => {
+      Need { name: read_name(edit input), fingerprint: input.le64() }
+    }))
+  }
+
+  var documents = List<Entry>(), text_size: Offset = 0
+  for _ in 0..window.parse(fetch, (edit input) => input.varint_size()) {
+    text_size = window.parse(fetch, (edit input) => {
+      document = read_name(edit input)
+      (end, checksum) = (to_offset(text_size + input.varint_size()), input.le32())
+      if is_wanted(document) {
+        documents.push(Entry { name: document, start: text_size, end, checksum })
+      }
+
+      end
+    })
+  }
+
+  (marks, end) = window.mark_pieces(needs.size, text_size, spacing, fetch)
+  if end.at + end.stored != file_size { fail Damage.wrong_size }
+
+  index = Index { name, max_depth, needs, documents }
+  Pack { index, fingerprint: window.checksum, marks, end }
+}
+
+// Decodes a pack that's in memory, to read all of its documents.
+pub fn decode_file(file: [u8]) -> Pack {
+  decode(
+    file.size,
+    1,
+    _ => true,
+    (at, edit bytes) => {
+      bytes.copy_from(file.slice(at, at + bytes.size) else fail Damage.wrong_size)
+    },
+  )
+}
+
+// Returns the size of the header and the index together.
+fn stored_start(header: [u8; header_size], file_size: Size) -> Size fails Damage {
   claim if succeeds { header_size <= result <= file_size }
 
-  if not head.starts_with(magic) { fail :not_a_pack }
-  index_size = head.le64(4) else fail :wrong_size
+  if not header.starts_with(magic) { fail :not_a_pack }
+  index_size = header.load_le64(4)
   if file_size < header_size or index_size > u64(file_size - header_size) { fail :wrong_size }
   header_size + Int(index_size)
 }
 
-// `head` is the start of the file, as far as `stored_start` or further.
-pub fn decode(head: [u8], file_size: Size) -> Pack fails Damage {
-  start = stored_start(head, file_size)
-  body = head.slice(header_size, start) else fail :wrong_size
-  if xxh.xxh64(body) != fingerprint(head) { fail :wrong_checksum }
+// Fresh memory costs more than checking an index does, so it's all read through one small buffer.
+const window_size = 1 << 15
 
-  (index, stored_size) = decode_index(body) catch _ { fail :invalid_index }
-  if start + stored_size != file_size { fail :wrong_size }
-  Pack { index, fingerprint: fingerprint(head), stored_start: start }
+type Window {
+  index_end: Size,
+  checksum: u64,
+  bytes: List<u8> = [],
+  used: Size = 0,
+  loaded_end: Size = header_size,
+  hash: xxh.Xxh64 = xxh.Xxh64.new(),
 }
 
-// Returns the index, and how many stored bytes it refers to. The lists only grow as their items are
-// read, so a false count can't use up memory.
-fn decode_index(body: [u8]) -> (Index, Offset) {
-  var input = cursor.new(body)
-  name = read_name(edit input)
-  max_depth = input.u8()
+fn Window.rest(self) -> [u8] { @bytes[@used..] }
+fn Window.position(self) -> Size { @loaded_end - @rest().size }
 
-  var needs = List<Need>()
-  for _ in 0..input.varint_size() {
-    needs.push(Need { name: read_name(edit input), fingerprint: input.le64() })
-  }
+// Returns false at the end of the index. The checksum is tested as soon as all of it is loaded.
+fn Window.load_more<E>(edit self, fetch: fn(Int, edit [u8]) fails E) -> Bool {
+  @bytes.remove_range(0, replace(edit @used, 0))
+  kept = @bytes.size
+  size = min(max(window_size - kept, kept), @index_end - @loaded_end)
+  @bytes.grow_by(size, 0)
+  fetch(@loaded_end, edit @bytes[kept..])
+  @hash.add(@bytes[kept..])
+  @loaded_end += size
+  if @loaded_end == @index_end and @hash.digest() != @checksum { fail Damage.wrong_checksum }
+  size > 0
+}
 
-  var documents = List<Entry>(), text_size: Offset = 0
-  for _ in 0..input.varint_size() {
-    document_name = read_name(edit input)
-    end = to_offset(text_size + input.varint_size())
-    documents.push(Entry { name: document_name, start: text_size, end, checksum: input.le32() })
-    text_size = end
-  }
-
-  var pieces = List<Piece>(), start: Offset = 0, stored_size: Offset = 0
-  while start < text_size {
-    code = input.varint_size()
-    end = start + code / 2
-    if not (start < end <= text_size) { fail Damage.invalid_index }
-
-    if code % 2 == 0 {
-      pieces.push(Piece { start, end, origin: :stored(stored_size) })
-      stored_size = to_offset(stored_size + (end - start))
-    } else {
-      source = u32.of(input.varint_size()) else fail Damage.invalid_index
-      if source > needs.size { fail Damage.invalid_index }
-      pieces.push(Piece { start, end, origin: :quoted(source, to_offset(input.varint_size())) })
+// Reads the next item. That's tried again with more of the index until there's no more, so a wrong
+// checksum is always reported ahead of an invalid item.
+inline fn Window.parse<T: Owned, E>(
+  edit self,
+  fetch: fn(Int, edit [u8]) fails E,
+  read_item: fn(edit Cursor) -> T fails cursor.Error | Damage,
+) -> T {
+  loop {
+    var input = cursor.new(@rest())
+    item = read_item(edit input) catch _ {
+      if not @load_more(fetch) { fail Damage.invalid_index }
+      continue
     }
 
-    start = end
+    @used += input.position()
+    return item
   }
-
-  if not input.is_at_end() { fail Damage.invalid_index }
-  (Index { name, max_depth, needs, documents, pieces }, stored_size)
 }
 
-fn read_name(edit input: Cursor) -> Text {
+// Checks the pieces, which are the rest of the index. Returns their marks and their end.
+fn Window.mark_pieces<E>(
+  edit self,
+  need_count: Size,
+  text_size: Offset,
+  spacing: MarkSpacing,
+  fetch: fn(Int, edit [u8]) fails E,
+) -> (List<Mark>, Mark) {
+  var marks = List<Mark>(), next = Mark { at: @position() }
+  while next.start < text_size {
+    @used += skim_pieces(@rest(), need_count, text_size, spacing, edit next, edit marks)
+    mark_if_due(next, spacing, edit marks)
+    @parse(fetch, (edit input) => { _ = read_piece(edit input, need_count, text_size, edit next) })
+    next.at = @position()
+  }
+
+  is_at_end = next.at == @index_end
+  @parse(fetch, (edit _) => if not is_at_end { fail Damage.invalid_index })
+  (marks, next)
+}
+
+// Moves `next` over as many pieces as can be skimmed, but never the last. Returns their size.
+simd fn skim_pieces(
+  bytes: [u8],
+  need_count: Size,
+  text_size: Offset,
+  spacing: MarkSpacing,
+  edit next: Mark,
+  edit marks: List<Mark>,
+) -> Size {
+  simd512.enable()
+  var done: Size = 0
+  while done + skim.block_size <= bytes.size {
+    totals = skim.totals(bytes[done..done + skim.block_size], need_count) else break
+    if next.start + totals.text_size >= text_size { break }
+
+    mark_if_due(next, spacing, edit marks)
+    next = Mark {
+      at: next.at + totals.encoded_size,
+      start: next.start + totals.text_size,
+      stored: next.stored + totals.stored_size,
+    }
+
+    done += totals.encoded_size
+  }
+
+  done
+}
+
+inline fn mark_if_due(next: Mark, spacing: MarkSpacing, edit marks: List<Mark>) {
+  if marks.is_empty() or next.at - marks[marks.size - 1].at >= spacing { marks.push(next) }
+}
+
+// Reads the piece at `next`, and moves that on in the text and the stored bytes.
+inline fn read_piece(
+  edit input: Cursor,
+  need_count: Size,
+  text_size: Offset,
+  edit next: Mark,
+) -> Piece {
+  code = input.varint_size()
+  (start, end) = (next.start, next.start + code / 2)
+  if not (start < end <= text_size) { fail Damage.invalid_index }
+
+  var origin = Origin.stored(next.stored)
+  if code % 2 == 0 {
+    next.stored = to_offset(next.stored + (end - start))
+  } else {
+    source = u32.of(input.varint_size()) else fail Damage.invalid_index
+    if source > need_count { fail Damage.invalid_index }
+    origin = :quoted(source, to_offset(input.varint_size()))
+  }
+
+  next.start = end
+  Piece { start, end, origin }
+}
+
+// Visits the pieces that overlap `start..end` of the text. `fetch` is as for `decode`. They're
+// checked again, as the file may have changed.
+pub inline fn Pack.each_piece<E>(
+  self,
+  start: Int,
+  end: Int,
+  fetch: fn(Int, edit [u8]) fails E,
+  visit: fn(Piece) fails E,
+) {
+  var buffer = [u8(0); max_marked_bytes]
+  for i in max(@marks.partition_point(mark => mark.start <= start) - 1, 0)..@marks.size {
+    var next = @marks[i]
+    if next.start >= end { return }
+
+    size = (@marks.get(i + 1) else @end).at - next.at
+    if not (0 <= size <= buffer.size) { fail Damage.invalid_index }
+
+    fetch(next.at, edit buffer[..size])
+    var input = cursor.new(buffer[..size])
+    while next.start < end and not input.is_at_end() {
+      piece = read_piece(edit input, @index.needs.size, @end.start, edit next) catch _ {
+        fail Damage.invalid_index
+      }
+
+      if piece.end > start { visit(piece) }
+    }
+  }
+}
+
+fn read_name(edit input: Cursor) -> Str {
   input.length_prefixed().utf8() else fail Damage.invalid_index
 }
 

@@ -1,3 +1,6 @@
+import random
+import ./samples
+
 fn sample() -> Index {
   Index {
     name: "tax",
@@ -7,17 +10,16 @@ fn sample() -> Index {
       Entry { name: "a", start: 0, end: 0, checksum: 0 },
       Entry { name: "b", start: 0, end: 105, checksum: 0x0d0c_0b0a },
     ],
-    pieces: [
-      Piece { start: 0, end: 2, origin: :stored(0) },
-      Piece { start: 2, end: 102, origin: :quoted(1, 300) },
-      Piece { start: 102, end: 105, origin: :stored(2) },
-    ],
   }
 }
 
-fn sample_file() -> List<u8> { concat([encode(sample()), "hello"]) }
+const sample_pieces = [
+  Piece { start: 0, end: 2, origin: :stored(0) },
+  Piece { start: 2, end: 102, origin: :quoted(1, 300) },
+  Piece { start: 102, end: 105, origin: :stored(2) },
+]
 
-fn decode_file(file: [u8]) -> Pack { decode(file, file.size) }
+fn sample_file() -> List<u8> { concat([encode(sample(), sample_pieces), "hello"]) }
 
 // Gives any bytes a true header, so that they get past the checksum.
 fn with_header(body: [u8]) -> List<u8> {
@@ -30,9 +32,18 @@ test "the format, worked by hand" {
   body.extend([1, 4, 'a', 'c', 't', 's', 1, 2, 3, 4, 5, 6, 7, 8])
   body.extend([2, 1, 'a', 0, 0, 0, 0, 0, 1, 'b', 105, 10, 11, 12, 13])
   body.extend([4, 201, 1, 1, 172, 2, 6])
-  expect encode(sample()) == with_header(body)
-  expect decode_file(sample_file())
-    == Pack { index: sample(), fingerprint: xxh.xxh64(body), stored_start: 20 + body.size }
+  expect encode(sample(), sample_pieces) == with_header(body)
+  expect samples.pieces_of(sample_file()) == sample_pieces
+  expect decode_file(sample_file()) == Pack {
+    index: sample(),
+    fingerprint: xxh.xxh64(body),
+    marks: [
+      Mark { at: 54 },
+      Mark { at: 55, start: 2, stored: 2 },
+      Mark { at: 60, start: 102, stored: 2 },
+    ],
+    end: Mark { at: 20 + body.size, start: 105, stored: 5 },
+  }
 }
 
 test "a file of the wrong size is refused" {
@@ -43,7 +54,7 @@ test "a file of the wrong size is refused" {
 }
 
 test "a flipped bit in the header or the index is noticed" {
-  for bit in 0..encode(sample()).size * 8 {
+  for bit in 0..encode(sample(), sample_pieces).size * 8 {
     var file = sample_file()
     file[bit / 8] ^= u8(1) << (bit % 8)
     expect decode_file(file) fails _
@@ -53,7 +64,7 @@ test "a flipped bit in the header or the index is noticed" {
 test "an index that has a true checksum but makes no sense is refused" {
   // This has no name and no needs, and one document of two bytes.
   start: List<u8> = [0, 1, 0, 1, 0, 2, 0, 0, 0, 0]
-  expect decode_file(with_header(start + [5, 0, 0])).index.pieces.size == 1
+  expect samples.pieces_of(with_header(start + [5, 0, 0])).size == 1
 
   too_few: List<u8> = [3, 0, 0]
   too_long: List<u8> = [7, 0, 0]
@@ -67,14 +78,61 @@ test "an index that has a true checksum but makes no sense is refused" {
 }
 
 test "whatever is accepted has pieces that cover its text" (position: u8, byte: u8) {
-  var body = copy encode(sample())[header_size..]
+  var body = copy encode(sample(), sample_pieces)[header_size..]
   body[position % body.size] = byte
-  index = decode_file(concat([with_header(body), "hello"])).index catch _ { return }
+  file = concat([with_header(body), "hello"])
+  index = decode_file(file).index catch _ { return }
   var covered = 0
-  for piece in index.pieces {
+  for piece in samples.pieces_of(file) {
     expect piece.start == covered
     covered = piece.end
   }
 
-  expect covered == index.text_size()
+  expect covered == (index.documents.last()?.end else 0)
+}
+
+test "an index that's longer than a window gives back the pieces of any range" (seed: u32) {
+  var rng = random.new(seed), pieces = List<Piece>(), end = 0, stored = 0
+  for _ in 0..1 + rng.below(15_000) {
+    start = end
+    if rng.below(2) == 0 {
+      end += 1 + rng.below(100)
+      pieces.push(Piece { start, end, origin: :stored(stored) })
+      stored += end - start
+    } else {
+      end += 1 + rng.below(1 << rng.below(22))
+      origin = Origin.quoted(u32(rng.below(2)), rng.below(1 << rng.below(32)))
+      pieces.push(Piece { start, end, origin })
+    }
+  }
+
+  name = "n".repeat(rng.below(3 * window_size))
+  index = Index { ..sample(), documents: [Entry { name, start: 0, end, checksum: 0 }] }
+  file = encode(index, pieces) + List.filled(stored, u8(0))
+  pack = decode(
+    file.size,
+    1 + rng.below(max_mark_spacing),
+    _ => true,
+    (at, edit bytes) => { bytes.copy_from(file[at..at + bytes.size]) },
+  )
+
+  expect pack.index == index and samples.pieces_of(file) == pieces
+
+  from = rng.below(end)
+  to = from + 1 + rng.below(end - from)
+  var found = List<Piece>()
+  pack.each_piece(
+    from,
+    to,
+    (at, edit bytes) => bytes.copy_from(file[at..at + bytes.size]),
+    piece => found.push(piece),
+  )
+
+  expect found == pieces.filter(piece => piece.end > from and piece.start < to)
+}
+
+test "damage to a long index is reported as a wrong checksum, even if it makes an item invalid" {
+  var file = encode(Index { ..sample(), name: "n".repeat(3 * window_size) }, sample_pieces)
+  file[header_size + 9] = 0xff
+  expect decode_file(concat([file, "hello"])) fails :wrong_checksum
 }

@@ -157,8 +157,8 @@ test "a change to any byte of a pack fails the unpacking, and leaves no output" 
 test "a document's name can't lead out of the new folder" with scenarios {
   with_library(() => {
     entry = format.Entry { name: "../../escaped", start: 0, end: 0, checksum: 0 }
-    index = format.Index { name: "evil", max_depth: 0, needs: [], documents: [entry], pieces: [] }
-    write_file("bought/evil.qpk", format.encode(index))
+    index = format.Index { name: "evil", max_depth: 0, needs: [], documents: [entry] }
+    write_file("bought/evil.qpk", format.encode(index, []))
     expect run_command("unpack bought out").exit_code == 1
     expect read_file("escaped") is none
   })

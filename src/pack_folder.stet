@@ -1,7 +1,7 @@
 // A buyer's folder of packs. Only their indexes are loaded, and text is fetched as it's needed.
 import error
 import io
-import ./format { Entry, Pack }
+import ./format { Entry, MarkSpacing, Pack }
 import ./shelf { Shelf }
 
 // This stays well below the usual limit on a program's open files.
@@ -36,7 +36,9 @@ pub fn open_all(path: Path) -> PackFolder {
   var packs = List<Pack>()
   for file_name in io.list_names(path) {
     if file_name.starts_with(".") { continue }
-    if file_name.strip_suffix(format.extension) is some(name) { packs.push(load_index(path, name)) }
+    if file_name.strip_suffix(format.extension) is some(name) {
+      packs.push(load_index(path, name, 1, _ => true))
+    }
   }
 
   if packs.is_empty() { fail error.other("there are no packs in {path}") }
@@ -44,15 +46,22 @@ pub fn open_all(path: Path) -> PackFolder {
 }
 
 // Opens one collection, which is put first on the shelf, and only the others that it leads to.
-fn open_collection(path: Path, collection: Str) -> PackFolder {
-  var packs: List<Pack> = [load_index(path, collection)], seen = Set<Text>(), next = 0
+// Just one of its documents is listed.
+fn open_collection(path: Path, collection: Str, document: Str) -> PackFolder {
+  spacing = format.max_mark_spacing
+  var packs: List<Pack> = [load_index(path, collection, spacing, name => name == document)]
+  var seen = Set<Text>(), next = 0
   seen.add(collection)
   while next < packs.size {
     for name in packs[next].index.needs.map(need => need.name) {
       if not seen.add(name) { continue }
 
       // `Shelf.new` reports a missing source, along with the pack that quotes it.
-      packs.push(load_index(path, name) catch io.Error { reason: :missing, .. } { continue })
+      packs.push(
+        load_index(path, name, spacing, _ => false) catch io.Error { reason: :missing, .. } {
+          continue
+        }
+      )
     }
 
     next += 1
@@ -66,9 +75,9 @@ pub fn read_document(path: Path, full_name: Str) -> List<u8> {
   (collection, some(name)) =
     full_name.cut('/') else fail error.other("expected COLLECTION/DOCUMENT, but got {full_name}")
 
-  folder = open_collection(path, collection)
-  entry = folder.shelf.packs[0].index.documents.first_where(each => each.name == name)
-    else fail NotFound.no_document(collection, name)
+  folder = open_collection(path, collection, name)
+  entry =
+    folder.shelf.packs[0].index.documents.first() else fail NotFound.no_document(collection, name)
   var files = OpenFiles.new()
   folder.read(0, entry, edit files)
 }
@@ -78,15 +87,28 @@ fn open_file(folder: Path, collection: Str) -> io.File {
   io.open("{folder}/{file_name}")
 }
 
-fn load_index(folder: Path, collection: Str) -> Pack {
+fn load_index(
+  folder: Path,
+  collection: Str,
+  spacing: MarkSpacing,
+  is_wanted: fn(Str) -> Bool,
+) -> Pack {
   file = open_file(folder, collection)
-  size = file.size()
-  header = file.read_exact(0, min(format.header_size, size)) else fail file.error(:changed)
-  head_size = format.stored_start(header, size) catch damage { fail unusable(file, damage.message) }
-  head = file.read_exact(0, head_size) else fail file.error(:changed)
-  pack = format.decode(head, size) catch damage { fail unusable(file, damage.message) }
+  pack = format.decode(
+    file.size(),
+    spacing,
+    is_wanted,
+    (at, edit bytes) => fetch(file, at, edit bytes),
+  ) catch format.Damage(damage) {
+    fail unusable(file, damage.message)
+  }
+
   if pack.index.name != collection { fail unusable(file, "it's the pack of {pack.index.name}") }
   pack
+}
+
+fn fetch(file: io.File, at: Int, edit bytes: [u8]) {
+  if file.read_at(at, edit bytes) < bytes.size { fail file.error(:changed) }
 }
 
 fn unusable(file: io.File, reason: Str) -> UnusablePack { UnusablePack { file: file.name, reason } }
@@ -98,8 +120,7 @@ pub fn PackFolder.read(self, place: Size, entry: Entry, edit files: OpenFiles) -
       files.by_place[source] = open_file(@path, @shelf.packs[source].index.name)
     }
 
-    file = files.by_place[source]
-    if file.read_at(at, edit bytes) < bytes.size { fail file.error(:changed) }
+    fetch(files.by_place[source], at, edit bytes)
   })
 
   take reading.text

@@ -83,7 +83,7 @@ fn outline_next(
   }
 
   store(done, collection.end - collection.start, edit pieces, edit stored_size)
-  head = format.encode(Index { name: collection.name, max_depth, needs, documents, pieces })
+  head = format.encode(Index { name: collection.name, max_depth, needs, documents }, pieces)
   Outline { file_size: head.size + stored_size, head, pieces }
 }
 

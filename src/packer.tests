@@ -10,10 +10,10 @@ test "a quoted passage is left out of its pack" {
   ]
   [acts, tax] = pack(library, references, 2) else panic("there are two collections")
 
-  decoded = format.decode(tax, tax.size)
-  expect tax[decoded.stored_start..] == "xy".bytes
+  decoded = format.decode_file(tax)
+  expect tax[decoded.end.at..] == "xy".bytes
   expect decoded.index.needs == [Need { name: "acts", fingerprint: format.fingerprint(acts) }]
-  expect decoded.index.pieces.map(piece => piece.origin)
+  expect samples.pieces_of(tax).map(piece => piece.origin)
     == [:stored(0), :quoted(1, 2), :stored(1), :quoted(0, 0)]
 }
 
@@ -31,7 +31,7 @@ test "a buyer of any bundle reads every document in it, from just those packs" (
       expected.push(collection)
     }
 
-    shelf = Shelf.new(bought.map(file => format.decode(file, file.size)))
+    shelf = Shelf.new(bought.map(format.decode_file))
     for place, collection in expected {
       listed = shelf.packs[place].index.documents
       expect listed.map(entry => entry.name) == collection.documents.map(document => document.name)

@@ -4,6 +4,7 @@ import ./anchors
 import ./buckets
 import ./prefix_sort
 import ./repeats { MinLength, Repeats }
+import ./format { Piece }
 import ./library { Library }
 import ./sales { Bundle }
 
@@ -95,4 +96,17 @@ pub fn repeats_by_anchors(text: [u8], min_length: MinLength, large_group: Size) 
   limits = prefix_sort.Limits { max_kept: text.size, bucket_size: 500, large_group }
   groups = prefix_sort.sort(text, prefix, limits) else panic("the limit is the whole text")
   repeats.among(text, anchors.sort_groups(text, prefix, groups), min_length)
+}
+
+pub fn pieces_of(file: [u8]) -> List<Piece> {
+  var pieces = List<Piece>()
+  pack = format.decode_file(file)
+  pack.each_piece(
+    0,
+    pack.end.start,
+    (at, edit bytes) => bytes.copy_from(file[at..at + bytes.size]),
+    piece => pieces.push(piece),
+  )
+
+  pieces
 }

@@ -1,6 +1,6 @@
 // Reads documents from the packs that a buyer has.
 import crc
-import ./format { Entry, Pack }
+import ./format { Entry, Pack, Piece }
 
 pub type Shelf {
   pub readonly packs: List<Pack>,
@@ -52,8 +52,11 @@ pub fn Shelf.new(take packs: List<Pack>) -> Shelf {
 // `depth` is the longest chain of references that was followed.
 pub data Reading { text: List<u8>, depth: Int }
 
+// Part of the text of the pack at `place`, which belongs at `to` in a document.
+data Span { place: Size, start: Int, end: Int, to: Int }
+
 // A run of stored bytes, in the file of the pack at `place`.
-data Extent { place: Size, at: Int, size: Int }
+data Extent { place: Size, at: Int, size: Int, to: Int }
 
 // A document is located this many bytes at a time, so that a forged pack of tiny pieces can't fill
 // memory with extents.
@@ -71,18 +74,17 @@ pub fn Shelf.read<E>(
   claim if succeeds { crc.crc32(0, result.text) == entry.checksum }
 
   index = @packs[place].index
-  var text = List.filled(entry.end - entry.start, u8(0)), filled = 0
+  var text = List.filled(entry.end - entry.start, u8(0))
   var extents = List<Extent>(), deepest = 0
   for start in entry.start..entry.end by window_size {
     extents.clear()
-    end = min(start + window_size, entry.end)
-    depth = @locate(place, start, end, index.max_depth, edit extents)
+    span = Span { place, start, end: min(start + window_size, entry.end), to: start - entry.start }
+    depth = @locate([span], index.max_depth, edit extents, fetch)
       else fail Unreadable.too_deep(index.name)
     deepest = max(deepest, depth)
 
     for extent in extents {
-      fetch(extent.place, extent.at, edit text[filled..filled + extent.size])
-      filled += extent.size
+      fetch(extent.place, extent.at, edit text[extent.to..][..extent.size])
     }
   }
 
@@ -90,45 +92,59 @@ pub fn Shelf.read<E>(
   Reading { text, depth: deepest }
 }
 
-// Adds the places where `start..end` of a pack's text is stored, and returns the longest chain that
-// it followed. Returns none in place of following one that's longer than `depth_left`.
-fn Shelf.locate(
+// Adds the places where the spans are stored, and returns the longest chain that it followed.
+// Returns none in place of following one that's longer than `depth_left`.
+fn Shelf.locate<E>(
   self,
-  place: Size,
-  start: Int,
-  end: Int,
+  spans: [Span],
   depth_left: u8,
   edit extents: List<Extent>,
-) -> Int? fails Unreadable {
+  fetch: fn(Size, Int, edit [u8]) fails E,
+) -> Int? fails E | Unreadable | format.Damage {
   // Whatever the packs hold, even references that form a loop, this comes to an end.
   claim terminates
   decreases depth_left
   claim if succeeds and result is some(depth) { 0 <= depth <= depth_left }
 
-  pack = @packs[place]
-  first = pack.index.pieces.partition_point(piece => piece.end <= start)
-  var deepest = 0
-  for piece in pack.index.pieces[first..] {
-    (from, to) = (max(piece.start, start), min(piece.end, end))
-    if from >= to { break }
-
-    (skipped, size) = (from - piece.start, to - from)
-    match piece.origin {
-      :stored(offset) =>
-        extents.push(Extent { place, at: pack.stored_start + offset + skipped, size })
-      :quoted(number, offset) => {
-        source = @sources[place][number]
-        if offset + (piece.end - piece.start) > @packs[source].index.text_size() {
-          fail :bad_reference(pack.index.name)
-        }
-
-        if depth_left == 0 { return none }
-        quoted = offset + skipped
-        depth = try @locate(source, quoted, quoted + size, depth_left - 1, edit extents)
-        deepest = max(deepest, depth + 1)
-      }
-    }
+  var quoted = List<Span>()
+  for span in spans {
+    @packs[span.place].each_piece(
+      span.start,
+      span.end,
+      (at, edit bytes) => fetch(span.place, at, edit bytes),
+      piece => @follow(piece, span, edit extents, edit quoted),
+    )
   }
 
-  deepest
+  if quoted.is_empty() { return 0 }
+  if depth_left == 0 { return none }
+  1 + (try @locate(quoted, depth_left - 1, edit extents, fetch))
+}
+
+// Adds the part of a piece that's within a span to one list or the other.
+inline fn Shelf.follow(
+  self,
+  piece: Piece,
+  span: Span,
+  edit extents: List<Extent>,
+  edit quoted: List<Span>,
+) {
+  pack = @packs[span.place]
+  from = max(piece.start, span.start)
+  (size, to) = (min(piece.end, span.end) - from, span.to + (from - span.start))
+  match piece.origin {
+    :stored(offset) => {
+      at = pack.end.at + offset + (from - piece.start)
+      extents.push(Extent { place: span.place, at, size, to })
+    }
+    :quoted(number, offset) => {
+      source = @sources[span.place][number]
+      if offset + (piece.end - piece.start) > @packs[source].end.start {
+        fail Unreadable.bad_reference(pack.index.name)
+      }
+
+      start = offset + (from - piece.start)
+      quoted.push(Span { place: source, start, end: start + size, to })
+    }
+  }
 }

@@ -1,8 +1,10 @@
-import ./format { Index, Need, Origin, Piece }
+import ./format { Index, Need, Origin }
 
-// Makes a pack of one document by hand. Its fingerprint is 7, and its file is just its stored
-// bytes.
-fn pack_of(name: Str, text: Str, needs: [Str], pieces: [(Int, Origin)], max_depth: u8 = 2) -> Pack {
+// A pack without its stored bytes.
+type Head = List<u8>
+
+// Makes a pack of one document by hand. It expects each of its sources to have the fingerprint 7.
+fn pack_of(name: Str, text: Str, needs: [Str], pieces: [(Int, Origin)], max_depth: u8 = 2) -> Head {
   var start = 0, placed = List<Piece>()
   for (size, origin) in pieces {
     placed.push(Piece { start, end: start + size, origin })
@@ -14,28 +16,31 @@ fn pack_of(name: Str, text: Str, needs: [Str], pieces: [(Int, Origin)], max_dept
     max_depth,
     needs: needs.map(need => Need { name: need, fingerprint: 7 }),
     documents: [Entry { name: "only", start: 0, end: start, checksum: crc.crc32(0, text) }],
-    pieces: placed,
   }
 
-  Pack { index, fingerprint: 7, stored_start: 0 }
+  format.encode(index, placed)
+}
+
+fn decode(head: Head, stored: Str, fingerprint: u64 = 7) -> Pack {
+  Pack { ..format.decode_file(concat([head, stored])), fingerprint }
 }
 
 // Reads the document of the last pack.
-fn read_last(packs: [Pack], files: [Str]) -> Reading {
-  shelf = Shelf.new(copy packs)
-  place = packs.size - 1
-  shelf.read(place, packs[place].index.documents[0], (source, at, edit bytes) => {
-    bytes.copy_from(files[source].bytes[at..at + bytes.size])
+fn read_last(heads: [Head], stored: [Str]) -> Reading {
+  shelf = Shelf.new(List.filled_by(heads.size, i => decode(heads[i], stored[i])))
+  place = heads.size - 1
+  shelf.read(place, shelf.packs[place].index.documents[0], (source, at, edit bytes) => {
+    bytes.copy_from(concat([heads[source], stored[source]])[at..at + bytes.size])
   })
 }
 
-fn acts() -> Pack { pack_of("acts", "no dogs here", [], [(12, :stored(0))]) }
+fn acts() -> Head { pack_of("acts", "no dogs here", [], [(12, :stored(0))]) }
 
-fn tax() -> Pack {
+fn tax() -> Head {
   pack_of("tax", "<dogs>", ["acts"], [(1, :stored(0)), (4, :quoted(1, 3)), (1, :stored(1))])
 }
 
-fn digest(max_depth: u8) -> Pack {
+fn digest(max_depth: u8) -> Head {
   pack_of("digest", "gs>s>", ["tax"], [(3, :quoted(1, 3)), (2, :quoted(1, 4))], max_depth)
 }
 
@@ -55,8 +60,11 @@ test "a chain that's over the limit is refused, and so is a loop" {
 }
 
 test "a source that's missing, or from another edition, is refused" {
-  expect Shelf.new([tax()]) fails :missing_source("tax", "acts")
-  expect Shelf.new([Pack { ..acts(), fingerprint: 8 }, tax()]) fails :other_edition("tax", "acts")
+  expect Shelf.new([decode(tax(), "<>")]) fails :missing_source("tax", "acts")
+  expect Shelf.new([decode(acts(), "no dogs here", 8), decode(tax(), "<>")]) fails :other_edition(
+    "tax",
+    "acts",
+  )
 }
 
 test "a reference past the end of its source is refused" {
