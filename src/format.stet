@@ -53,6 +53,8 @@ pub data Mark { at: Size, start: Offset = 0, stored: Offset = 0 }
 // and `end` follows the last. The stored bytes begin there.
 pub data Pack { index: Index, fingerprint: u64, marks: List<Mark>, end: Mark }
 
+pub fn Pack.file_size(self) -> Int { @end.at + @end.stored }
+
 // Marks are about this many bytes apart. Fewer are quicker to make, and slower to read from.
 pub type MarkSpacing = Int where 1 <= it <= max_mark_spacing
 pub const max_mark_spacing = 320

@@ -8,7 +8,7 @@ import ./edition
 import ./format
 import ./library_folder
 import ./new_folder
-import ./pack_folder { OpenFiles }
+import ./pack_folder
 import ./repeats { MinLength }
 import ./sales
 
@@ -63,15 +63,14 @@ fn pack(library_path: Path, bundles_path: Path, out: Path, limits: Limits) {
 
 fn unpack(packs_path: Path, out: Path) {
   new_folder.refuse_if_taken(out)
-  folder = pack_folder.open_all(packs_path)
-  var files = OpenFiles.new()
+  var folder = pack_folder.open_all(packs_path)
+  folder.preload()
   new_folder.save(out, (edit tree) => {
     for place, packed in folder.shelf.packs {
       tree.add_folder(packed.index.name)
-      for entry in packed.index.documents {
-        text = folder.read(place, entry, edit files)
-        tree.add_file("{packed.index.name}/{entry.name}", fill: add => add(text))
-      }
+      folder.each_document(place, (name, text) => {
+        tree.add_file("{packed.index.name}/{name}", fill: add => add(text))
+      })
     }
   })
 }

@@ -1,4 +1,6 @@
-// A buyer's folder of packs. Only their indexes are loaded, and text is fetched as it's needed.
+// A buyer's folder of packs. Their indexes are checked first, and the rest is fetched as it's
+// needed.
+import cores
 import error
 import io
 import ./format { Entry, MarkSpacing, Pack }
@@ -7,12 +9,17 @@ import ./shelf { Shelf }
 // This stays well below the usual limit on a program's open files.
 const max_open_files = 128
 
-pub type PackFolder { path: Path, pub readonly shelf: Shelf }
+const max_preloaded_bytes = 1 << 29
 
-// The packs that have been read from lately, by their places on the shelf.
-pub type OpenFiles { by_place: Map<Size, io.File> }
+// To read a whole pack, the cores share out a round of its documents, a batch at a time.
+const round_bytes = 1 << 23
+const batch_bytes = 1 << 18
 
-pub fn OpenFiles.new() -> OpenFiles { OpenFiles { by_place: Map() } }
+pub type PackFolder {
+  path: Path,
+  pub readonly shelf: Shelf,
+  contents: List<List<u8>> = [],  // of each pack's file, if they've been preloaded
+}
 
 pub data UnusablePack { file: Text, reason: Text }
 
@@ -76,10 +83,8 @@ pub fn read_document(path: Path, full_name: Str) -> List<u8> {
     full_name.cut('/') else fail error.other("expected COLLECTION/DOCUMENT, but got {full_name}")
 
   folder = open_collection(path, collection, name)
-  entry =
-    folder.shelf.packs[0].index.documents.first() else fail NotFound.no_document(collection, name)
-  var files = OpenFiles.new()
-  folder.read(0, entry, edit files)
+  var texts = folder.read(0, folder.shelf.packs[0].index.documents.first_items(1), max_open_files)
+  texts.pop() else fail NotFound.no_document(collection, name)
 }
 
 fn open_file(folder: Path, collection: Str) -> io.File {
@@ -113,15 +118,44 @@ fn fetch(file: io.File, at: Int, edit bytes: [u8]) {
 
 fn unusable(file: io.File, reason: Str) -> UnusablePack { UnusablePack { file: file.name, reason } }
 
-pub fn PackFolder.read(self, place: Size, entry: Entry, edit files: OpenFiles) -> List<u8> {
-  reading = @shelf.read(place, entry, (source, at, edit bytes) => {
-    if not files.by_place.has(source) {
-      if files.by_place.size == max_open_files { files.by_place.clear() }
-      files.by_place[source] = open_file(@path, @shelf.packs[source].index.name)
+// Reads some documents of the pack at `place`, with no more than `max_open` files open at once.
+fn PackFolder.read(self, place: Size, entries: [Entry], max_open: Int) -> List<List<u8>> {
+  var files = Map<Size, io.File>()  // the packs that have been read from lately, by their places
+  entries.map(entry => {
+    reading = @shelf.read(place, entry, (source, at, edit bytes) => {
+      if @contents.get(source) is some(whole) { return bytes.copy_from(whole[at..at + bytes.size]) }
+      if not files.has(source) {
+        if files.size >= max_open { files.clear() }
+        files[source] = open_file(@path, @shelf.packs[source].index.name)
+      }
+
+      fetch(files[source], at, edit bytes)
+    }) catch format.Damage(_) {
+      fail error.other("a pack in {@path} changed while it was read")
     }
 
-    fetch(files.by_place[source], at, edit bytes)
+    take reading.text
   })
+}
 
-  take reading.text
+// Loads the packs whole, which saves a call to the system for each piece, unless they add up to too
+// much.
+pub fn PackFolder.preload(edit self) {
+  if @shelf.packs.sum(pack => pack.file_size()) > max_preloaded_bytes { return }
+
+  @contents = cores.map(@shelf.packs, pack => {
+    file = open_file(@path, pack.index.name)
+    file.read_exact(0, pack.file_size()) else fail file.error(:changed)
+  })
+}
+
+// Passes the name and text of each of a pack's documents to `visit`, in order.
+pub fn PackFolder.each_document<E>(self, place: Size, visit: fn(Str, [u8]) fails E) {
+  max_open = max_open_files / cores.count()
+  for round in @shelf.packs[place].index.documents.chunks_by(entry => entry.start / round_bytes) {
+    batches = round.chunks_by(entry => entry.start / batch_bytes)
+    for i, texts in cores.map(batches, batch => @read(place, batch, max_open)) {
+      for k, entry in batches[i] { visit(entry.name, texts[k]) }
+    }
+  }
 }

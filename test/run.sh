@@ -48,6 +48,8 @@ expect_exit 0 "$PROGRAM" pack wide wide-bundles wide-packs
 expect_text out '1298, 1299'
 (ulimit -n 200 && expect_exit 0 "$PROGRAM" unpack wide-packs wide-unpacked)
 diff -r wide wide-unpacked
+(ulimit -n 200 && expect_exit 0 "$PROGRAM" read wide-packs zz/digest)
+cmp out wide/zz/digest
 
 # The README's example.
 example=$(dirname "$0")/../example
