@@ -6,14 +6,15 @@
 // Inside a repeated passage nearly every group is, so only the others are kept.
 import hint
 import masks
+import parallel
 import cpu/filters
 import cpu/simd512
 import sorted/numbers
 import ./buckets { Layout, Pile, Prefix, before_bits }
 import ./pair_code { key_bits }
 
-const pile_count = 8
-const batch_count = 24
+const pile_count = 4
+const batch_count = 64
 const lookahead = 128
 
 pub data Limits {
@@ -44,7 +45,6 @@ pub fn sort(text: [u8], prefix: Prefix, limits: Limits) -> Groups? {
 
   // A pile has room for twice its share, which costs nothing unless it's used.
   var piles = List.filled_by(pile_count, _ => Pile.new(2 * largest_pass / pile_count))
-  var sorters = List.filled_by(batch_count, _ => Sorter { large_group: limits.large_group })
   var groups = Groups {}
   count = text.size - prefix + 1
   for pass in layout.passes {
@@ -55,17 +55,14 @@ pub fn sort(text: [u8], prefix: Prefix, limits: Limits) -> Groups? {
     filled = List
       .filled_by(pass.bucket_count, bucket => bucket)
       .filter(bucket => piles.any(pile => pile.has_any(bucket)))
-    sorters.parallel_each((i, edit sorter) => {
-      for bucket in filled[filled.size * i / batch_count..filled.size * (i + 1) / batch_count] {
-        sorter.sort_bucket(text, layout, piles, bucket)
-      }
+    batches = filled.chunks(filled.size / batch_count + 1).list()
+    sorted = parallel.map(batches, batch => {
+      var sorter = Sorter { large_group: limits.large_group }
+      for bucket in batch { sorter.sort_bucket(text, layout, piles, bucket) }
+      take sorter.found
     })
 
-    for edit sorter in sorters {
-      found = replace(edit sorter.found, Groups {})
-      groups.extend(found.positions, found.ends)
-    }
-
+    for found in sorted { groups.extend(found.positions, found.ends) }
     if groups.positions.size > limits.max_kept { return none }
   }
 
