@@ -14,6 +14,7 @@ const small_text = 1 << 16
 
 const lookahead = 32
 const groups_per_batch = 256
+const comparisons_per_anchor = 2048
 
 // Returns the anchors in the order of their suffixes, for prefixes of at most `min_length` bytes.
 // If that wouldn't leave out most of the positions, it's quicker to make every one an anchor.
@@ -61,7 +62,40 @@ pub fn sort_groups(text: [u8], prefix: Prefix, groups: Groups) -> List<u32> {
     names[segment.number] = u32(name_count - 1)
   }
 
-  suffix_array.of_names(names, name_count).map(number => u32(in_text_order[number] >> 32))
+  // Comparing the names directly is usually quickest, since every core can help.
+  var order = segments.map(segment => segment.number)
+  parallel.parts(
+    edit order,
+    bounds,
+    (_, edit batch) => sort_by_later_names(names, edit batch),
+  ) catch _ {
+    order = suffix_array.of_names(names, name_count)
+  }
+
+  order.map(number => u32(in_text_order[number] >> 32))
+}
+
+data OverBudget {}
+
+// Finishes sorting suffixes that are in order of their first names, unless that takes too long.
+fn sort_by_later_names(names: [u32], edit suffixes: [u32]) {
+  var budget = comparisons_per_anchor * suffixes.size, start = 0
+  for end in 1..=suffixes.size {
+    if end + lookahead < suffixes.size { names.prefetch(suffixes[end + lookahead]) }
+    if end < suffixes.size and names[suffixes[end]] == names[suffixes[start]] { continue }
+
+    suffixes[start..end].sort_with((a, b) => {
+      common = names[a..].common_prefix(names[b..]).size
+      budget -= common
+      if budget < 0 { fail OverBudget {} }
+
+      next_of_b = names.get(b + common) else return false
+      next_of_a = names.get(a + common) else return true
+      next_of_a < next_of_b
+    })
+
+    start = end
+  }
 }
 
 // Sorts the segments of each group, and marks those that are the same as the one before.

@@ -27,3 +27,12 @@ test "every position is an anchor in a text of one byte" {
   text = "-".repeat(small_text)
   expect build(text, 32) == suffix_array.build(text)
 }
+
+test "names that would take too long to compare are still put in order" {
+  var suffixes = List.filled_by(9000, at => u32(at))
+  expect sort_by_later_names(List.filled(9000, u32(0)), edit suffixes) fails OverBudget {}
+
+  text = "-".repeat(9000)
+  groups = prefix_sort.sort(text, 16, Limits { max_kept: 9000 }) else panic("that's the whole text")
+  expect_suffix_order(text, sort_groups(text, 16, groups), groups.positions)
+}
