@@ -39,10 +39,7 @@ pub fn check(
     if not stays_in_bundles(index, bundles) { fail Flaw.crosses_boundary }
 
     depths = parallel.filled_by(index.documents.size, i => {
-      reading = shelf.read(place, index.documents[i], (source, at, edit bytes) => {
-        bytes.copy_from(files[source][at..at + bytes.size])
-      })
-
+      reading = shelf.read_loaded(place, index.documents[i], files)
       document = collection.documents[i]
       if reading.text != library.text[document.start..document.end] {
         fail Flaw.wrong_text(collection.name, document.name)

@@ -56,11 +56,8 @@ pub data Pack { index: Index, fingerprint: u64, marks: List<Mark>, end: Mark }
 pub fn Pack.file_size(self) -> Int { @end.at + @end.stored }
 
 // Marks are about this many bytes apart. Fewer are quicker to make, and slower to read from.
-pub type MarkSpacing = Int where 1 <= it <= max_mark_spacing
-pub const max_mark_spacing = 320
-
-// One piece, or as many as are skimmed at once, may run past the spacing.
-const max_marked_bytes = max_mark_spacing + skim.block_size
+pub type MarkSpacing = Int where it >= 1
+pub const dense_marks = 1
 
 pub table Damage | message: Str {
   not_a_pack     | "it isn't a pack"
@@ -151,10 +148,11 @@ pub fn decode<E>(
 pub fn decode_file(file: [u8]) -> Pack {
   decode(
     file.size,
-    1,
+    dense_marks,
     _ => true,
     (at, edit bytes) => {
-      bytes.copy_from(file.slice(at, at + bytes.size) else fail Damage.wrong_size)
+      part = file.slice(at, at + bytes.size) else fail Damage.wrong_size
+      bytes.copy_from(part)
     },
   )
 }
@@ -179,10 +177,10 @@ type Window {
   used: Size = 0,
   loaded_end: Size = header_size,
   hash: xxh.Xxh64 = xxh.Xxh64.new(),
-}
+} where used <= bytes.size
 
 fn Window.rest(self) -> [u8] { @bytes[@used..] }
-fn Window.position(self) -> Size { @loaded_end - @rest().size }
+fn Window.position(self) -> Size { to_size(@loaded_end - @rest().size) }
 
 // Returns false at the end of the index. The checksum is tested as soon as all of it is loaded.
 fn Window.load_more<E>(edit self, fetch: fn(Int, edit [u8]) fails E) -> Bool {
@@ -254,9 +252,9 @@ simd fn skim_pieces(
 
     mark_if_due(next, spacing, edit marks)
     next = Mark {
-      at: next.at + totals.encoded_size,
+      at: to_size(next.at + totals.encoded_size),
       start: next.start + totals.text_size,
-      stored: next.stored + totals.stored_size,
+      stored: to_offset(next.stored + totals.stored_size),
     }
 
     done += totals.encoded_size
@@ -293,32 +291,30 @@ inline fn read_piece(
   Piece { start, end, origin }
 }
 
-// Visits the pieces that overlap `start..end` of the text. `fetch` is as for `decode`. They're
-// checked again, as the file may have changed.
-pub inline fn Pack.each_piece<E>(
+// Returns the nearest marks on each side of `start..end` of the text.
+pub inline fn Pack.marks_around(self, start: Int, end: Int) -> (Mark, Mark) {
+  count = @marks.partition_point(mark => mark.start <= start)
+  first = @marks[..count].last() else @end
+  (first, @marks[count..].first_where(mark => mark.start >= end) else @end)
+}
+
+// Adds the pieces that overlap `start..end`, given the file's bytes between the marks around it.
+// They're checked again, as the file may have changed.
+pub inline fn Pack.add_pieces(
   self,
+  first: Mark,
+  bytes: [u8],
   start: Int,
   end: Int,
-  fetch: fn(Int, edit [u8]) fails E,
-  visit: fn(Piece) fails E,
-) {
-  var buffer = [u8(0); max_marked_bytes]
-  for i in max(@marks.partition_point(mark => mark.start <= start) - 1, 0)..@marks.size {
-    var next = @marks[i]
-    if next.start >= end { return }
-
-    size = (@marks.get(i + 1) else @end).at - next.at
-    if not (0 <= size <= buffer.size) { fail Damage.invalid_index }
-
-    fetch(next.at, edit buffer[..size])
-    var input = cursor.new(buffer[..size])
-    while next.start < end and not input.is_at_end() {
-      piece = read_piece(edit input, @index.needs.size, @end.start, edit next) catch _ {
-        fail Damage.invalid_index
-      }
-
-      if piece.end > start { visit(piece) }
+  edit pieces: List<Piece>,
+) fails Damage {
+  var input = cursor.new(bytes), next = copy first
+  while next.start < end {
+    piece = read_piece(edit input, @index.needs.size, @end.start, edit next) catch _ {
+      fail :invalid_index
     }
+
+    if piece.end > start { pieces.push(piece) }
   }
 }
 
@@ -326,4 +322,5 @@ fn read_name(edit input: Cursor) -> Str {
   input.length_prefixed().utf8() else fail Damage.invalid_index
 }
 
+fn to_size(number: Int) -> Size { Size.of(number) else fail Damage.invalid_index }
 fn to_offset(number: Int) -> Offset { Offset.of(number) else fail Damage.invalid_index }

@@ -111,7 +111,7 @@ test "an index that's longer than a window gives back the pieces of any range" (
   file = encode(index, pieces) + List.filled(stored, u8(0))
   pack = decode(
     file.size,
-    1 + rng.below(max_mark_spacing),
+    1 + rng.below(500),
     _ => true,
     (at, edit bytes) => { bytes.copy_from(file[at..at + bytes.size]) },
   )
@@ -120,14 +120,7 @@ test "an index that's longer than a window gives back the pieces of any range" (
 
   from = rng.below(end)
   to = from + 1 + rng.below(end - from)
-  var found = List<Piece>()
-  pack.each_piece(
-    from,
-    to,
-    (at, edit bytes) => bytes.copy_from(file[at..at + bytes.size]),
-    piece => found.push(piece),
-  )
-
+  found = samples.pieces_within(pack, file, from, to)
   expect found == pieces.filter(piece => piece.end > from and piece.start < to)
 }
 

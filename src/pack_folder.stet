@@ -11,6 +11,9 @@ const max_open_files = 128
 
 const max_preloaded_bytes = 1 << 29
 
+// One document needs few of a pack's pieces.
+const sparse_marks = 320
+
 // To read a whole pack, the cores share out a round of its documents, a batch at a time.
 const round_bytes = 1 << 23
 const batch_bytes = 1 << 18
@@ -44,7 +47,7 @@ pub fn open_all(path: Path) -> PackFolder {
   for file_name in io.list_names(path) {
     if file_name.starts_with(".") { continue }
     if file_name.strip_suffix(format.extension) is some(name) {
-      packs.push(load_index(path, name, 1, _ => true))
+      packs.push(load_index(path, name, format.dense_marks, _ => true))
     }
   }
 
@@ -55,8 +58,7 @@ pub fn open_all(path: Path) -> PackFolder {
 // Opens one collection, which is put first on the shelf, and only the others that it leads to.
 // Just one of its documents is listed.
 fn open_collection(path: Path, collection: Str, document: Str) -> PackFolder {
-  spacing = format.max_mark_spacing
-  var packs: List<Pack> = [load_index(path, collection, spacing, name => name == document)]
+  var packs: List<Pack> = [load_index(path, collection, sparse_marks, name => name == document)]
   var seen = Set<Text>(), next = 0
   seen.add(collection)
   while next < packs.size {
@@ -65,7 +67,7 @@ fn open_collection(path: Path, collection: Str, document: Str) -> PackFolder {
 
       // `Shelf.new` reports a missing source, along with the pack that quotes it.
       packs.push(
-        load_index(path, name, spacing, _ => false) catch io.Error { reason: :missing, .. } {
+        load_index(path, name, sparse_marks, _ => false) catch io.Error { reason: :missing, .. } {
           continue
         }
       )
@@ -122,8 +124,9 @@ fn unusable(file: io.File, reason: Str) -> UnusablePack { UnusablePack { file: f
 fn PackFolder.read(self, place: Size, entries: [Entry], max_open: Int) -> List<List<u8>> {
   var files = Map<Size, io.File>()  // the packs that have been read from lately, by their places
   entries.map(entry => {
+    if not @contents.is_empty() { return @shelf.read_loaded(place, entry, @contents).text }
+
     reading = @shelf.read(place, entry, (source, at, edit bytes) => {
-      if @contents.get(source) is some(whole) { return bytes.copy_from(whole[at..at + bytes.size]) }
       if not files.has(source) {
         if files.size >= max_open { files.clear() }
         files[source] = open_file(@path, @shelf.packs[source].index.name)

@@ -99,14 +99,13 @@ pub fn repeats_by_anchors(text: [u8], min_length: MinLength, large_group: Size) 
 }
 
 pub fn pieces_of(file: [u8]) -> List<Piece> {
-  var pieces = List<Piece>()
   pack = format.decode_file(file)
-  pack.each_piece(
-    0,
-    pack.end.start,
-    (at, edit bytes) => bytes.copy_from(file[at..at + bytes.size]),
-    piece => pieces.push(piece),
-  )
+  pieces_within(pack, file, 0, pack.end.start)
+}
 
+pub fn pieces_within(pack: format.Pack, file: [u8], start: Int, end: Int) -> List<Piece> {
+  var pieces = List<Piece>()
+  (first, last) = pack.marks_around(start, end)
+  pack.add_pieces(first, file[first.at..last.at], start, end, edit pieces)
   pieces
 }

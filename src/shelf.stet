@@ -92,6 +92,19 @@ pub fn Shelf.read<E>(
   Reading { text, depth: deepest }
 }
 
+// The same, for packs whose files are all in memory.
+pub fn Shelf.read_loaded(self, place: Size, entry: Entry, files: [List<u8>]) -> Reading {
+  // Whatever the packs hold, even references that form a loop, this comes to an end. That can't be
+  // claimed of `read` itself, whose `fetch` may wait for a disk.
+  claim terminates
+
+  @read(
+    place,
+    entry,
+    (source, at, edit bytes) => bytes.copy_from(files[source][at..][..bytes.size]),
+  )
+}
+
 // Adds the places where the spans are stored, and returns the longest chain that it followed.
 // Returns none in place of following one that's longer than `depth_left`.
 fn Shelf.locate<E>(
@@ -101,19 +114,20 @@ fn Shelf.locate<E>(
   edit extents: List<Extent>,
   fetch: fn(Size, Int, edit [u8]) fails E,
 ) -> Int? fails E | Unreadable | format.Damage {
-  // Whatever the packs hold, even references that form a loop, this comes to an end.
-  claim terminates
   decreases depth_left
   claim if succeeds and result is some(depth) { 0 <= depth <= depth_left }
 
-  var quoted = List<Span>()
+  var quoted = List<Span>(), bytes = List<u8>(), pieces = List<Piece>()
   for span in spans {
-    @packs[span.place].each_piece(
-      span.start,
-      span.end,
-      (at, edit bytes) => fetch(span.place, at, edit bytes),
-      piece => @follow(piece, span, edit extents, edit quoted),
-    )
+    pack = @packs[span.place]
+    (first, last) = pack.marks_around(span.start, span.end)
+    size = last.at - first.at
+    bytes.grow_to(size, 0)
+    fetch(span.place, first.at, edit bytes[..size])
+
+    pieces.clear()
+    pack.add_pieces(first, bytes[..size], span.start, span.end, edit pieces)
+    for piece in pieces { @follow(piece, span, edit extents, edit quoted) }
   }
 
   if quoted.is_empty() { return 0 }

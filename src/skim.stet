@@ -42,36 +42,35 @@ pub inline fn totals(block: [u8], need_count: Size) -> Totals? {
   is_unknown = sources & masks.bitmask_x64(k => block[k] > max_source)
   if (is_empty | is_padded | is_long | is_unknown) & taken != 0 { return none }
 
-  // A piece's code is twice its size, plus 1 if it's quoted.
-  quoted = first_bytes & odd
-  stored = first_bytes & ~odd
-  codes = add_numbers(block, first_bytes, second_bytes, third_bytes)
-  stored_codes =
-    add_numbers(block, stored, second_bytes & (stored <<% 1), third_bytes & (stored <<% 2))
   Totals {
     encoded_size: u8(encoded_size),
-    text_size: (codes - u32(quoted.count_ones())) / 2,
-    stored_size: stored_codes / 2,
+    text_size: add_sizes(block, first_bytes, continued),
+    stored_size: add_sizes(block, first_bytes & ~odd, continued),
   }
 }
 
-// Adds up the numbers whose first, second and third bytes are in these masks.
-inline fn add_numbers(block: [u8], first: u64, second: u64, third: u64) -> u32 {
+// Adds up the sizes that begin at `first`, without their lowest bits, which say if they're quoted.
+inline fn add_sizes(block: [u8], first: u64, continued: u64) -> u32 {
   require block.size == block_size
 
-  add_digits(block, first) + (add_digits(block, second) << 7) + (add_digits(block, third) << 14)
+  second = (first & continued) <<% 1
+  third = (second & continued) <<% 1
+  add_bytes(block, first, 0x7e) / 2
+    + (add_bytes(block, second, 0x7f) << 6)
+    + (add_bytes(block, third, 0x7f) << 13)
 }
 
-inline fn add_digits(block: [u8], mask: u64) -> u32 {
+// Adds up some bits of each byte that's in the mask.
+inline fn add_bytes(block: [u8], mask: u64, bits: u8) -> u32 {
   require block.size == block_size
 
   parts = mask.le_bytes()
-  var digits = [u8(0); block_size], sum = u32(0)
+  var chosen = [u8(0); block_size], sum = u32(0)
   for k in 0..block_size {
-    digits[k] = if parts[k / 8] & (u8(1) << (k % 8)) != 0 { block[k] & 127 } else { 0 }
+    chosen[k] = if parts[k / 8] & (u8(1) << (k % 8)) != 0 { block[k] & bits } else { 0 }
   }
 
-  for k in 0..block_size { sum += u32(digits[k]) }
+  for k in 0..block_size { sum += u32(chosen[k]) }
   sum
 }
 
