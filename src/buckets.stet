@@ -1,6 +1,5 @@
 // Deals a text's positions into *buckets*, which are ranges of its suffix array that are small
 // enough to sort in a core's cache. To save memory, each *pass* over the text fills only some.
-import hint
 import masks
 import cpu/filters
 import cpu/simd512
@@ -125,6 +124,7 @@ pub type Pile {
   positions: List<u32> = [],
   ends: List<u32> = [],          // for each bucket, where its latest chunk ends, or 0
   earlier_ends: List<u32> = [],  // the same for each chunk, of the one before it in its chain
+  chunk_count: Size = 0,
 }
 
 pub fn Pile.new(capacity: Int) -> Pile {
@@ -139,7 +139,7 @@ pub simd fn Pile.deal(edit self, text: [u8], start: Size, end: Size, layout: Lay
   simd512.enable()
   @ends.clear()
   @ends.grow_to(pass.bucket_count, 0)
-  @earlier_ends.clear()
+  @chunk_count = 0
 
   // Each step has a loop of its own, since the processor overlaps short ones better.
   var hand = [u32(0); max_hand], keys = [u64(0); max_hand], next = start
@@ -154,7 +154,7 @@ pub simd fn Pile.deal(edit self, text: [u8], start: Size, end: Size, layout: Lay
     }
 
     for i, key in keys[..count] { buckets[i] = layout.buckets[layout.cells[pairs[i]].of(key)] }
-    for i, at in hand[..count] { @add(buckets[i], keys[i], at) }
+    @add(buckets[..count], keys[..count], hand[..count])
   }
 }
 
@@ -206,21 +206,25 @@ inline fn select_offsets(bytes: [u8], pass: Pass, edit offsets: [u8; 256 + 64]) 
   size
 }
 
-inline fn Pile.add(edit self, bucket: u16, key: u64, position: u32) {
-  var place = Int(@ends[bucket])
-  if place % chunk_size == 0 { place = @add_chunk(place) }
-  (@keys[place], @positions[place], @ends[bucket]) = (key, position, u32(place + 1))
-  @keys.prefetch(place + 16)
-  @positions.prefetch(place + 16)
-}
+inline fn Pile.add(edit self, buckets: [u16], keys: [u64], positions: [u32]) {
+  require keys.size == buckets.size, positions.size == buckets.size
 
-fn Pile.add_chunk(edit self, earlier_end: Int) -> Int {
-  hint.no_inline()
-  place = @earlier_ends.size * chunk_size
-  @earlier_ends.push(u32(earlier_end))
-  @keys.grow_to(place + chunk_size, 0)
-  @positions.grow_to(place + chunk_size, 0)
-  place
+  // Making room first keeps calls out of the loop.
+  @earlier_ends.grow_to(@chunk_count + buckets.size, 0)
+  @keys.grow_to(@earlier_ends.size * chunk_size, 0)
+  @positions.grow_to(@earlier_ends.size * chunk_size, 0)
+  for i, bucket in buckets {
+    var place = Int(@ends[bucket])
+    if place % chunk_size == 0 {
+      @earlier_ends[@chunk_count] = @ends[bucket]
+      place = @chunk_count * chunk_size
+      @chunk_count += 1
+    }
+
+    (@keys[place], @positions[place], @ends[bucket]) = (keys[i], positions[i], u32(place + 1))
+    @keys.prefetch(place + 16)
+    @positions.prefetch(place + 16)
+  }
 }
 
 pub fn Pile.has_any(self, bucket: Int) -> Bool { @ends[bucket] > 0 }

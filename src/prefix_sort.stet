@@ -4,7 +4,6 @@
 // If the same byte comes before each member of a group, the group is *implied*: it's just some
 // neighbors in the suffix array, each moved on by one byte, and it's in the same order as they are.
 // Inside a repeated passage nearly every group is, so only the others are kept.
-import hint
 import masks
 import parallel
 import cpu/filters
@@ -133,7 +132,6 @@ fn top_bits(count: Int) -> u64 { ~(u64.max_value() >> count) }
 simd fn first_words(edit keys: [u64], edit notes: [u16]) -> Int {
   require notes.size == keys.size
 
-  hint.no_inline()
   simd512.enable()
   var differing = u64(0)
   for key in keys { differing |= key ^ keys[0] }
@@ -190,7 +188,6 @@ fn Sorter.keep_open_ties(edit self, edit size: Size) -> Int {
 fn look_up_notes(words: [u64], index_mask: u64, notes: [u16], edit sorted_notes: [u16]) {
   require sorted_notes.size == words.size
 
-  hint.no_inline()
   for i, word in words { sorted_notes[i] = notes[u32.wrap(word & index_mask)] }
 }
 
@@ -199,7 +196,6 @@ fn look_up_notes(words: [u64], index_mask: u64, notes: [u16], edit sorted_notes:
 data Links { joined: u64 = 0, open: u64 = 0 }
 
 simd fn link(words: [u64], notes: [u16], size: Size, large_group: Size, edit links: [Links]) {
-  hint.no_inline()
   simd512.enable()
   tie_limit = u64(1) << index_bits(size)
   var open = u64(0)
@@ -242,7 +238,6 @@ inline fn ties_with_next(words: [u64], tie_limit: u64) -> u64 {
 
 // Lists the members of the open ties, and returns how many there are.
 simd fn list_members(links: [Links], edit members: [u32]) -> Size {
-  hint.no_inline()
   simd512.enable()
   var count = 0, joined_before = u64(0), carry = u64(0), row = [u32(0); 16]
   for block, Links { joined, open } in links {
@@ -265,7 +260,6 @@ simd fn list_members(links: [Links], edit members: [u32]) -> Size {
 // end. A word begins with the low bits of its tie's number, so that several ties are sorted at
 // once.
 simd fn Sorter.sort_ties(edit self, text: [u8], prefix: Prefix, size: Size, tie_count: Int) {
-  hint.no_inline()
   tie_bits = min(32 - index_bits(size), 4)
   step = (64 - tie_bits - index_bits(size)) / 8
 
