@@ -14,7 +14,10 @@ const small_text = 1 << 16
 
 const lookahead = 32
 const groups_per_batch = 256
-const comparisons_per_anchor = 2048
+
+// How many names may be compared for each anchor, on average and at once, before that's given up.
+const names_per_anchor = 2048
+const names_at_once = 8192
 
 // Returns the anchors in the order of their suffixes, for prefixes of at most `min_length` bytes.
 // If that wouldn't leave out most of the positions, it's quicker to make every one an anchor.
@@ -79,7 +82,7 @@ data OverBudget {}
 
 // Finishes sorting suffixes that are in order of their first names, unless that takes too long.
 fn sort_by_later_names(names: [u32], edit suffixes: [u32]) {
-  var budget = comparisons_per_anchor * suffixes.size, start = 0
+  var budget = names_per_anchor * suffixes.size, start = 0
   for end in 1..=suffixes.size {
     if end + lookahead < suffixes.size { names.prefetch(suffixes[end + lookahead]) }
     if end < suffixes.size and names[suffixes[end]] == names[suffixes[start]] { continue }
@@ -87,7 +90,7 @@ fn sort_by_later_names(names: [u32], edit suffixes: [u32]) {
     suffixes[start..end].sort_with((a, b) => {
       common = names[a..].common_prefix(names[b..]).size
       budget -= common
-      if budget < 0 { fail OverBudget {} }
+      if budget < 0 or common > names_at_once { fail OverBudget {} }
 
       next_of_b = names.get(b + common) else return false
       next_of_a = names.get(a + common) else return true
