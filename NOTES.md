@@ -9,6 +9,10 @@
   judgment quotes.
 - **What is the cost of the boundaries measured against?** The same packing, with the same depth and
   order, as if all the collections were only ever sold together.
+- **Does the suffix array have to sort every position?** We take "all text positions" at its word,
+  and put each one through the sort. We don't hold the whole array at once, or break a tie whose
+  order follows from the positions one byte earlier. The sort is about two thirds of the time to
+  pack, and sorting only a sample of the positions would save much of that.
 
 ## Rules that must always hold
 1. Every document decodes exactly from any offered bundle that includes it.

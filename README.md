@@ -44,21 +44,37 @@ A buyer gets the packs of their bundle, and reads one document or unpacks them a
 `pack` and `unpack` write a new folder, which appears whole or not at all. The exit code is 1 for a
 failure, and 2 for a wrong command line.
 
-Text that isn't quoted is stored as it is, so `read` loads only the indexes and the bytes that it
-needs. The format is described at the top of src/format.stet.
+Text that isn't quoted is stored as it is, so `read` checks the indexes, and fetches only the bytes
+that it needs. The format is described at the top of src/format.stet.
 
 ## Size and speed
-A library can have up to 2 GiB of documents, and packing takes about 10 bytes of memory for each byte.
-On four cores, 100 MB of invented judgments packs in 17 s and unpacks in under 1 s, and one judgment
-is read in 20 ms. The largest library tried, 1.2 GB, packed in 3 minutes and 11 GB. A `--min-length`
-of a few bytes, or of many thousands on very repetitive text, can be 20 times slower.
+These times are for 200 MB of invented statutes and judgments, on four cores with AVX-512.
+`slow/load.py FOLDER PROGRAM` makes that library and measures them.
+
+| Command | Time | Memory |
+|-|-|-|
+| `pack` | 1.2 s | 450 MB |
+| `unpack` | 0.25 s | 170 MB |
+| `read` | under 1 ms | 3 MB |
+
+A library can have up to 2 GiB of documents, and one of that size packed in 13 s and 4.4 GB. Without
+AVX-512, packing takes about 40% longer. `unpack` holds the packs in memory if they add up to no more
+than 512 MiB.
+
+`pack` sorts all of the text's positions, a part of the suffix array at a time, and keeps only the
+rows that the rest of each repeated passage follows from (src/anchors.stet). It builds the whole
+array at once if `--min-length` is under 16, or if more than a fifth of the text is a few patterns
+repeated over and over. That's at least ten times slower, and takes about 11 bytes of memory for each
+byte. A `--min-length` of a few bytes is hundreds of times slower, and takes up to 35.
 
 ## What's proved, checked and tested
 **Proved**
 - The collections that a sold collection is allowed to quote are exactly those that come in every
   bundle that has it.
-- Following references comes to an end, within the pack's depth limit, even in a forged pack whose
-  references form a loop.
+- No document is read through a chain that's longer than its pack's depth limit.
+- Reading from packs that are in memory comes to an end, even if they're forged and their references
+  form a loop. `read`, and `unpack` above 512 MiB, follow references by the same code, but they fetch
+  from files as they go, which the proof doesn't cover.
 - No bytes can crash the decoding of a pack's header and index, short of running out of memory.
 
 **Checked on every run.** It's proved that `pack` saves nothing unless its audit has passed. The

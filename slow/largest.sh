@@ -1,5 +1,5 @@
 #!/bin/sh
-# Runs test/large.py on 300 MB, which takes a few minutes and 3 GB of memory.
+# Runs test/large.py on 300 MB, and then packs and unpacks 700 MB. It takes 3 GB of memory.
 # Usage: slow/largest.sh PROGRAM
 set -eu
 
@@ -10,3 +10,10 @@ folder=$(mktemp -d)
 trap 'rm -rf "$folder"' EXIT
 cd "$folder"
 "$script" 300
+
+# These packs are too large to be preloaded, so they're unpacked piece by piece.
+mkdir library/scans
+head -c 400000000 /dev/urandom | split -b 1000000 - library/scans/
+"$PROGRAM" pack library bundles with-scans > /dev/null
+"$PROGRAM" unpack with-scans unpacked-with-scans
+diff -r library unpacked-with-scans
