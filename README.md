@@ -58,14 +58,14 @@ These times are for 200 MB of invented statutes and judgments, on four cores wit
 | `read` | under 1 ms | 3 MB |
 
 A library can have up to 2 GiB of documents, and one of that size packed in 13 s and 4.4 GB. Without
-AVX-512, packing takes about 40% longer. `unpack` holds the packs in memory if they add up to no more
-than 512 MiB.
+AVX-512, packing takes about 40% longer. `unpack` holds the packs in memory if they add up to no
+more than 512 MiB.
 
 `pack` sorts all of the text's positions, a part of the suffix array at a time, and keeps only the
 rows that the rest of each repeated passage follows from (src/anchors.stet). It builds the whole
 array at once if `--min-length` is under 16, or if more than a fifth of the text is a few patterns
-repeated over and over. That's at least ten times slower, and takes about 11 bytes of memory for each
-byte. A `--min-length` of a few bytes is hundreds of times slower, and takes up to 35.
+repeated over and over. That's 5 to 20 times slower, and takes about 11 bytes of memory for each
+byte. A `--min-length` of a few bytes can be hundreds of times slower, and take 35 bytes for each.
 
 ## What's proved, checked and tested
 **Proved**
