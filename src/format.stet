@@ -203,6 +203,8 @@ inline fn Window.parse<T: Owned, E>(
   read_item: fn(edit Cursor) -> T fails cursor.Error | Damage,
 ) -> T {
   loop {
+    decreases max(@index_end - @loaded_end, 0)
+
     var input = cursor.new(@rest())
     item = read_item(edit input) catch _ {
       if not @load_more(fetch) { fail Damage.invalid_index }
@@ -224,6 +226,8 @@ fn Window.mark_pieces<E>(
 ) -> (List<Mark>, Mark) {
   var marks = List<Mark>(), next = Mark { at: @position() }
   while next.start < text_size {
+    decreases text_size - next.start
+
     @used += skim_pieces(@rest(), need_count, text_size, spacing, edit next, edit marks)
     mark_if_due(next, spacing, edit marks)
     @parse(fetch, (edit input) => { _ = read_piece(edit input, need_count, text_size, edit next) })

@@ -164,6 +164,30 @@ test "a document's name can't lead out of the new folder" with scenarios {
   })
 }
 
+// Makes a pack whose one document quotes itself, or the first of its needs.
+fn looping_pack(name: Str, needs: [Str]) -> List<u8> {
+  index = format.Index {
+    name,
+    max_depth: 255,
+    needs: needs.map(need => format.Need { name: need, fingerprint: 0 }),
+    documents: [format.Entry { name: "only", start: 0, end: 9, checksum: 0 }],
+  }
+
+  format.encode(index, [format.Piece { start: 0, end: 9, origin: :quoted(u32(needs.size), 0) }])
+}
+
+test "forged packs that form a loop are refused" with scenarios {
+  with_library(() => {
+    write_file("alone/a.qpk", looping_pack("a", []))
+    expect run_command(each("read alone a/only", "unpack alone out"))
+      == failure("a has a chain of references that's over its depth limit")
+
+    write_file("pair/a.qpk", looping_pack("a", ["b"]))
+    write_file("pair/b.qpk", looping_pack("b", ["a"]))
+    expect run_command("read pair a/only") == failure("a was packed with another edition of b")
+  })
+}
+
 test "whatever fails, there are all of the documents or none" with scenarios {
   set_time_limit(120s)
   with_purchase(["acts", "tax"], () => check_all_or_nothing("unpack bought out"))

@@ -79,8 +79,8 @@ pub fn Shelf.read<E>(
   for start in entry.start..entry.end by window_size {
     extents.clear()
     span = Span { place, start, end: min(start + window_size, entry.end), to: start - entry.start }
-    depth = @locate([span], index.max_depth, edit extents, fetch)
-      else fail Unreadable.too_deep(index.name)
+    depth =
+      @locate(span, index.max_depth, edit extents, fetch) else fail Unreadable.too_deep(index.name)
     deepest = max(deepest, depth)
 
     for extent in extents {
@@ -94,8 +94,8 @@ pub fn Shelf.read<E>(
 
 // The same, for packs whose files are all in memory.
 pub fn Shelf.read_loaded(self, place: Size, entry: Entry, files: [List<u8>]) -> Reading {
-  // Whatever the packs hold, even references that form a loop, this comes to an end. That can't be
-  // claimed of `read` itself, whose `fetch` may wait for a disk.
+  // Whatever the packs hold, even references that form a loop, this comes to an end. For packs on a
+  // disk, see proofs/any_disk.stet.
   claim terminates
 
   @read(
@@ -105,18 +105,33 @@ pub fn Shelf.read_loaded(self, place: Size, entry: Entry, files: [List<u8>]) -> 
   )
 }
 
-// Adds the places where the spans are stored, and returns the longest chain that it followed.
-// Returns none in place of following one that's longer than `depth_left`.
+// Adds the places where a span is stored, and returns the longest chain that it followed. Returns
+// none in place of following one that's longer than `max_depth`.
 fn Shelf.locate<E>(
   self,
-  spans: [Span],
-  depth_left: u8,
+  span: Span,
+  max_depth: u8,
   edit extents: List<Extent>,
   fetch: fn(Size, Int, edit [u8]) fails E,
-) -> Int? fails E | Unreadable | format.Damage {
-  decreases depth_left
-  claim if succeeds and result is some(depth) { 0 <= depth <= depth_left }
+) -> Int? {
+  claim if succeeds and result is some(depth) { 0 <= depth <= max_depth }
 
+  var spans: List<Span> = [span]
+  for depth in 0..Int(max_depth) + 1 {
+    spans = @follow_all(spans, edit extents, fetch)
+    if spans.is_empty() { return depth }
+  }
+
+  none
+}
+
+// Adds the parts of the spans that are stored, and returns the sources of the rest.
+fn Shelf.follow_all<E>(
+  self,
+  spans: [Span],
+  edit extents: List<Extent>,
+  fetch: fn(Size, Int, edit [u8]) fails E,
+) -> List<Span> {
   var quoted = List<Span>(), bytes = List<u8>(), pieces = List<Piece>()
   for span in spans {
     pack = @packs[span.place]
@@ -130,9 +145,7 @@ fn Shelf.locate<E>(
     for piece in pieces { @follow(piece, span, edit extents, edit quoted) }
   }
 
-  if quoted.is_empty() { return 0 }
-  if depth_left == 0 { return none }
-  1 + (try @locate(quoted, depth_left - 1, edit extents, fetch))
+  quoted
 }
 
 // Adds the part of a piece that's within a span to one list or the other.

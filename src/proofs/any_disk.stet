@@ -1,0 +1,31 @@
+// Proves that reading from a disk comes to an end, whatever the disk answers.
+//
+// `terminates` can't be claimed of code that may wait for a file. The reader only reaches its files
+// through `fetch`, so here it's given one that may answer with any bytes, different ones each time,
+// or any failure. All that's assumed is that each fetch does answer. Nothing calls these functions.
+import io
+import ../format { Entry, MarkSpacing, Pack }
+import ../shelf { Reading, Shelf }
+
+pub port AnyDisk {
+  fetch(place: Size, at: Int, edit bytes: [u8]) fails io.Error
+}
+
+// Checking a pack's index ends, with any spacing of its marks.
+pub fn decode(file_size: Size, spacing: MarkSpacing, wanted: [Text]) -> Pack {
+  claim terminates
+
+  format.decode(
+    file_size,
+    spacing,
+    name => wanted.has(name),
+    (at, edit bytes) => AnyDisk.fetch(0, at, edit bytes),
+  )
+}
+
+// Following a document's references ends, even if they're forged and form a loop.
+pub fn read(shelf: Shelf, place: Size, entry: Entry) -> Reading {
+  claim terminates
+
+  shelf.read(place, entry, (source, at, edit bytes) => AnyDisk.fetch(source, at, edit bytes))
+}
