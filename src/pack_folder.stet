@@ -143,8 +143,8 @@ fn PackFolder.read(self, place: Size, entries: [Entry], max_open: Int) -> List<L
 
 // Loads the packs whole, which saves a call to the system for each piece, unless they add up to too
 // much.
-pub fn PackFolder.preload(edit self) {
-  if @shelf.packs.sum(pack => pack.file_size()) > max_preloaded_bytes { return }
+pub fn PackFolder.preload(edit self, max_bytes: Int = max_preloaded_bytes) {
+  if @shelf.packs.sum(pack => pack.file_size()) > max_bytes { return }
 
   @contents = cores.map(@shelf.packs, pack => {
     file = open_file(@path, pack.index.name)

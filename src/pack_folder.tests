@@ -1,0 +1,94 @@
+import random
+import system { FakeDisk }
+import ./edition
+import ./library { Library }
+import ./sales { Bundle }
+import ./samples
+
+with Fs, Disk, FileInfo, FileControl = FakeDisk.new()
+
+// Short quotations make for many pieces, so that even sparse marks divide these packs.
+fn invent(seed: u32) -> (Library, List<Bundle>) {
+  var rng = random.new(seed)
+  samples.invent_from(samples.invent_text(rng.below(12_000), edit rng), seed)
+}
+
+fn documents_of(library: Library, bought: Set<Text>) -> Map<Text, List<u8>> {
+  var documents = Map<Text, List<u8>>()
+  for collection in library.collections {
+    if not bought.has(collection.name) { continue }
+    for document in collection.documents {
+      documents["{collection.name}/{document.name}"] = library.text[document.start..document.end]
+    }
+  }
+
+  documents
+}
+
+fn PackFolder.all_documents(self) -> Map<Text, List<u8>> {
+  var documents = Map<Text, List<u8>>()
+  for place, pack in @shelf.packs {
+    @each_document(place, (name, text) => documents["{pack.index.name}/{name}"] = text)
+  }
+
+  documents
+}
+
+fn deliver(packs: [edition.PackedCollection], bought: Set<Text>) {
+  io.remove_tree("bought")
+  io.make_folders("bought")
+  for packed in packs {
+    if bought.has(packed.name) { Fs.files["bought/{packed.name}.qpk"] = packed.file }
+  }
+}
+
+test "each way of reading gives a buyer every document of their bundle" (seed: u32) {
+  set_time_limit(120s)
+  (library, bundles) = invent(seed)
+  packs = edition.publish(library, bundles, u8(seed % 5), 4 + Int(seed) / 5 % 6)
+  for bundle in bundles.filter(bundle => not bundle.collections.is_empty()) {
+    deliver(packs, bundle.collections)
+    expected = documents_of(library, bundle.collections)
+    for name, text in expected { expect read_document("bought", name) == text }
+
+    // Packs that are too large to preload are fetched piece by piece.
+    var folder = open_all("bought")
+    folder.preload(max_bytes: 0)
+    expect folder.contents.is_empty() and folder.all_documents() == expected
+
+    folder.preload()
+    expect not folder.contents.is_empty() and folder.all_documents() == expected
+  }
+}
+
+// Packs "tax", whose only document quotes "acts" in hundreds of places.
+fn deliver_many_quotations() -> List<u8> {
+  var rng = random.new(1)
+  acts = List.filled_by(4000, _ => u8('a' + rng.below(26))).utf8_lossy()
+  tax = List.filled_by(500, i => "{i}{acts[rng.below(3900)..][..20]}").join("")
+  library = samples.library_of([("acts", acts), ("tax", tax)])
+  bundles = samples.bundles_of(["acts tax"])
+  deliver(edition.publish(library, bundles, 2, 16), bundles[0].collections)
+  tax.bytes
+}
+
+test "a read has fewer marks than an unpacking, and works with one file open at a time" {
+  text = deliver_many_quotations()
+  folder = open_collection("bought", "tax", "only")
+  expect 3 < folder.shelf.packs[0].marks.size < open_all("bought").shelf.packs[1].marks.size / 3
+  expect folder.read(0, folder.shelf.packs[0].index.documents, 1) == [text]
+}
+
+test "a pack that changes after it's opened gives an error or the right text" (
+  position: u16,
+  byte: u8,
+  is_cut: Bool,
+) {
+  text = deliver_many_quotations()
+  folder = open_collection("bought", "tax", "only")
+  edit file = Fs.files[each("bought/acts.qpk", "bought/tax.qpk")]
+  if is_cut { file.truncate(position % file.size) } else { file[position % file.size] = byte }
+
+  texts = folder.read(0, folder.shelf.packs[0].index.documents, 2) catch _ { return }
+  expect texts == [text]
+}
