@@ -23,6 +23,7 @@ import cursor { Cursor }
 import leb128
 import xxh
 import cpu/simd512
+import ./layout { Boundary, has_at }
 import ./skim
 
 pub const extension = ".qpk"
@@ -48,6 +49,23 @@ pub type Origin = stored(offset: Offset) | quoted(source: u32, offset: Offset)
 
 // A place between two pieces: in the file, in the text, and among the stored bytes.
 pub data Mark { at: Size, start: Offset = 0, stored: Offset = 0 }
+
+spec fn Mark.boundary(self) -> Boundary { Boundary { at: @at, start: @start, stored: @stored } }
+
+// A piece of this file really begins at the mark.
+pub spec fn Mark.is_in(self, file: [u8]) -> Bool { layout.is_boundary(file, @boundary()) }
+
+// Each byte of the piece comes from where this file says that it does.
+pub spec fn Piece.is_in(self, file: [u8]) -> Bool {
+  opaque
+
+  every position in @start..@end {
+    layout.origin(file, position) == match @origin {
+      :stored(offset) => layout.Origin.stored(offset + position - @start)
+      :quoted(source, offset) => layout.Origin.quoted(Int(source), offset + position - @start)
+    }
+  }
+}
 
 // What a reader keeps of a pack. There's a mark before the first piece, and then before every few,
 // and `end` follows the last. The stored bytes begin there.
@@ -231,7 +249,6 @@ fn Window.mark_pieces<E>(
     @used += skim_pieces(@rest(), need_count, text_size, spacing, edit next, edit marks)
     mark_if_due(next, spacing, edit marks)
     @parse(fetch, (edit input) => { _ = read_piece(edit input, need_count, text_size, edit next) })
-    next.at = @position()
   }
 
   is_at_end = next.at == @index_end
@@ -271,32 +288,62 @@ inline fn mark_if_due(next: Mark, spacing: MarkSpacing, edit marks: List<Mark>) 
   if marks.is_empty() or next.at - marks[marks.size - 1].at >= spacing { marks.push(next) }
 }
 
-// Reads the piece at `next`, and moves that on in the text and the stored bytes.
+// Reads the piece at `next`, and moves that on to the one after it.
 inline fn read_piece(
   edit input: Cursor,
   need_count: Size,
   text_size: Offset,
   edit next: Mark,
 ) -> Piece {
-  code = input.varint_size()
+  claim if fails { next == old next }
+  claim if succeeds {
+    result.start == old next.start and result.end == next.start <= text_size
+  }
+
+  claim if succeeds {
+    next.at + input.rest.size == old next.at + old input.rest.size
+  }
+
+  claim every file: List<u8> {
+    if succeeds and (old next).is_in(file) and has_at(file, old next.at, old input.rest) {
+      result.is_in(file) and next.is_in(file) and has_at(file, next.at, input.rest)
+    }
+  }
+
+  input_end = next.at + input.remaining()
+  code = read_number(edit input)
   (start, end) = (next.start, next.start + code / 2)
   if not (start < end <= text_size) { fail Damage.invalid_index }
 
-  var origin = Origin.stored(next.stored)
+  var origin = Origin.stored(next.stored), stored = next.stored
   if code % 2 == 0 {
-    next.stored = to_offset(next.stored + (end - start))
+    stored = to_offset(stored + (end - start))
   } else {
-    source = u32.of(input.varint_size()) else fail Damage.invalid_index
+    source = u32.of(read_number(edit input)) else fail Damage.invalid_index
     if source > need_count { fail Damage.invalid_index }
-    origin = :quoted(source, to_offset(input.varint_size()))
+    origin = :quoted(source, to_offset(read_number(edit input)))
   }
 
-  next.start = end
+  prove every file: List<u8> {
+    if next.is_in(file) and has_at(file, next.at, old input.rest) {
+      Piece { start, end, origin }.is_in(file) and layout.is_boundary(file, Boundary {
+        at: input_end - input.rest.size,
+        start: end,
+        stored,
+      })
+    }
+  } by {
+    layout.piece_is_read(file, next.boundary())
+  }
+
+  next = Mark { at: to_size(input_end - input.remaining()), start: end, stored }
   Piece { start, end, origin }
 }
 
 // Returns the nearest marks on each side of `start..end` of the text.
 pub inline fn Pack.marks_around(self, start: Int, end: Int) -> (Mark, Mark) {
+  claim result.0 == @end or @marks.has(result.0)
+
   count = @marks.partition_point(mark => mark.start <= start)
   first = @marks[..count].last() else @end
   (first, @marks[count..].first_where(mark => mark.start >= end) else @end)
@@ -312,14 +359,68 @@ pub inline fn Pack.add_pieces(
   end: Int,
   edit pieces: List<Piece>,
 ) fails Damage {
+  proved require pieces.is_empty()
+  claim if succeeds {
+    every position in start..end {
+      any piece in pieces { piece.start <= position < piece.end }
+    }
+  }
+
+  claim every piece in pieces { piece.start < end and start < piece.end <= @end.start }
+  claim every file: List<u8> {
+    if first.is_in(file) and has_at(file, first.at, bytes) {
+      every piece in pieces { piece.is_in(file) }
+    }
+  }
+
+  if first.start > start { fail :invalid_index }
+
   var input = cursor.new(bytes), next = copy first
   while next.start < end {
+    invariant every position in start..next.start {
+      any piece in pieces { piece.start <= position < piece.end }
+    }
+
+    invariant every file: List<u8> {
+      if first.is_in(file) and has_at(file, first.at, bytes) {
+        next.is_in(file)
+          and has_at(file, next.at, input.rest)
+          and every piece in pieces { piece.is_in(file) }
+      }
+    }
+
     piece = read_piece(edit input, @index.needs.size, @end.start, edit next) catch _ {
       fail :invalid_index
     }
 
     if piece.end > start { pieces.push(piece) }
   }
+}
+
+inline fn read_number(edit input: Cursor) -> Size {
+  claim every file: List<u8> {
+    every at: Int {
+      if succeeds and has_at(file, at, old input.rest) {
+        result == layout.number_at(file, at)
+          and layout.after_number(file, at) == at + old input.rest.size - input.rest.size
+          and has_at(file, layout.after_number(file, at), input.rest)
+      }
+    }
+  }
+
+  number = input.varint_size()
+  prove every file: List<u8> {
+    every at: Int {
+      if has_at(file, at, old input.rest) {
+        number == layout.number_at(file, at)
+          and layout.after_number(file, at) == at + old input.rest.size - input.rest.size
+      }
+    }
+  } by {
+    layout.number_is_read(file, at, old input.rest)
+  }
+
+  number
 }
 
 fn read_name(edit input: Cursor) -> Str {
