@@ -71,6 +71,20 @@ pub spec fn Piece.is_in(self, file: [u8]) -> Bool {
 // and `end` follows the last. The stored bytes begin there.
 pub data Pack { index: Index, fingerprint: u64, marks: List<Mark>, end: Mark }
 
+// All that's kept for reading the pack's text is true of this file.
+pub spec fn Pack.describes(self, file: [u8]) -> Bool {
+  opaque
+
+  @index.name == layout.collection(file)
+    and @index.max_depth == layout.max_depth(file)
+    and @index.needs.size == layout.need_count(file)
+    and (every i, need in @index.needs { need.name == layout.need_name(file, i) })
+    and (every mark in @marks { mark.is_in(file) })
+    and @end.is_in(file)
+    and @end.at == layout.stored_start(file)
+    and @end.start == layout.text_size(file)
+}
+
 pub fn Pack.file_size(self) -> Int { @end.at + @end.stored }
 
 // Marks are about this many bytes apart. Fewer are quicker to make, and slower to read from.
@@ -349,6 +363,12 @@ pub inline fn Pack.marks_around(self, start: Int, end: Int) -> (Mark, Mark) {
   (first, @marks[count..].first_where(mark => mark.start >= end) else @end)
 }
 
+pub spec fn covers(pieces: [Piece], start: Int, end: Int) -> Bool {
+  every position in start..end {
+    any piece in pieces { piece.start <= position < piece.end }
+  }
+}
+
 // Adds the pieces that overlap `start..end`, given the file's bytes between the marks around it.
 // They're checked again, as the file may have changed.
 pub inline fn Pack.add_pieces(
@@ -360,12 +380,7 @@ pub inline fn Pack.add_pieces(
   edit pieces: List<Piece>,
 ) fails Damage {
   proved require pieces.is_empty()
-  claim if succeeds {
-    every position in start..end {
-      any piece in pieces { piece.start <= position < piece.end }
-    }
-  }
-
+  claim if succeeds { covers(pieces, start, end) }
   claim every piece in pieces { piece.start < end and start < piece.end <= @end.start }
   claim every file: List<u8> {
     if first.is_in(file) and has_at(file, first.at, bytes) {
@@ -377,10 +392,7 @@ pub inline fn Pack.add_pieces(
 
   var input = cursor.new(bytes), next = copy first
   while next.start < end {
-    invariant every position in start..next.start {
-      any piece in pieces { piece.start <= position < piece.end }
-    }
-
+    invariant covers(pieces, start, next.start)
     invariant every file: List<u8> {
       if first.is_in(file) and has_at(file, first.at, bytes) {
         next.is_in(file)

@@ -1,10 +1,27 @@
 // Reads documents from the packs that a buyer has.
+part proofs/following
+
 import crc
-import ./format { Entry, Pack, Piece }
+import ./format { Entry, Need, Pack, Piece }
+import ./layout
+import ./meaning { Files, Lead, has_passage }
 
 pub type Shelf {
   pub readonly packs: List<Pack>,
   sources: List<List<Size>>,  // for each pack, where each of its sources is on the shelf
+}
+  // A reference can only lead to its own pack, or to one that the pack's index lists as a need.
+  claim @sources.size == @packs.size
+  claim every place, pack in @packs {
+    are_sources_of(pack.index.needs, place, @sources[place], @packs)
+  }
+
+spec fn are_sources_of(needs: [Need], place: Int, sources: [Size], packs: [Pack]) -> Bool {
+  sources.size == needs.size + 1 and sources[0] == place and every i, need in needs {
+    packs.get(sources[i + 1]) is some(source)
+      and source.index.name == need.name
+      and source.fingerprint == need.fingerprint
+  }
 }
 
 pub type Unreadable =
@@ -29,12 +46,23 @@ Unreadable is Shown {
 
 // Fails unless each pack that's quoted is there too, and is the very one that was quoted.
 pub fn Shelf.new(take packs: List<Pack>) -> Shelf {
+  claim if succeeds { result.packs == packs }
+
   var places = Map<Text, Size>(), sources = List<List<Size>>()
-  for place, pack in packs { places[pack.index.name] = place }
+  for place, pack in packs {
+    invariant every name, i in places { i < packs.size and packs[i].index.name == name }
+
+    places[pack.index.name] = place
+  }
 
   for place, pack in packs {
+    invariant sources.size == place
+    invariant every i in 0..place { are_sources_of(packs[i].index.needs, i, sources[i], packs) }
+
     var found: List<Size> = [place]
-    for need in pack.index.needs {
+    for count, need in pack.index.needs {
+      invariant are_sources_of(pack.index.needs[..count], place, found, packs)
+
       source = places.get(need.name) else fail Unreadable.missing_source(pack.index.name, need.name)
       if packs[source].fingerprint != need.fingerprint {
         fail Unreadable.other_edition(pack.index.name, need.name)
@@ -52,7 +80,7 @@ pub fn Shelf.new(take packs: List<Pack>) -> Shelf {
 // `depth` is the longest chain of references that was followed.
 pub data Reading { text: List<u8>, depth: Int }
 
-// Part of the text of the pack at `place`, which belongs at `to` in a document.
+// Part of the text of the pack at `place`, which belongs at `to` in a window.
 data Span { place: Size, start: Int, end: Int, to: Int }
 
 // A run of stored bytes, in the file of the pack at `place`.
@@ -61,6 +89,35 @@ data Extent { place: Size, at: Int, size: Int, to: Int }
 // A document is located this many bytes at a time, so that a forged pack of tiny pieces can't fill
 // memory with extents.
 const window_size = 1 << 16
+
+// The file of the pack at `place`, or no bytes if it isn't among these.
+pub spec fn Shelf.file(self, files: [List<u8>], place: Int) -> [u8] {
+  pack = @packs.get(place) else return []
+  meaning.file_of(files, pack.index.name) else []
+}
+
+// Each pack on the shelf is among these files, and its index was read correctly.
+pub spec fn Shelf.describes(self, files: [List<u8>]) -> Bool {
+  opaque
+
+  every pack in @packs {
+    meaning.file_of(files, pack.index.name) is some(file) and pack.describes(file)
+  }
+}
+
+// Its indexes, and all that has been fetched since, are from these files.
+pub spec fn Shelf.is_reading(self, files: [List<u8>]) -> Bool {
+  @describes(files) and @has_fetched_from(files)
+}
+
+pub spec fn Shelf.has_fetched_from(self, files: [List<u8>]) -> Bool {
+  every fetch_part(place, at, bytes, _) returned _ { layout.has_at(@file(files, place), at, bytes) }
+}
+
+// A claim can ask about the calls of this function, and not about those of `fetch` itself.
+fn fetch_part<E>(place: Size, at: Int, edit bytes: [u8], fetch: fn(Size, Int, edit [u8]) fails E) {
+  fetch(place, at, edit bytes)
+}
 
 // Reads a document of the pack at `place`. `fetch(place, at, edit bytes)` has to fill `bytes` from
 // that pack's file, starting at the offset `at`.
@@ -72,20 +129,40 @@ pub fn Shelf.read<E>(
 ) -> Reading {
   claim if succeeds { result.depth <= @packs[place].index.max_depth }
   claim if succeeds { crc.crc32(0, result.text) == entry.checksum }
+  claim if succeeds { result.text.size == entry.end - entry.start }
+
+  // The text is what the files say, and no byte of it is deeper than the depth that's reported.
+  claim every files: Files {
+    if succeeds and @is_reading(files) {
+      has_passage(files, @packs[place].index.name, entry.start, result.text, result.depth)
+    }
+  }
 
   index = @packs[place].index
   var text = List.filled(entry.end - entry.start, u8(0))
-  var extents = List<Extent>(), deepest = 0
-  for start in entry.start..entry.end by window_size {
-    extents.clear()
-    span = Span { place, start, end: min(start + window_size, entry.end), to: start - entry.start }
-    depth =
-      @locate(span, index.max_depth, edit extents, fetch) else fail Unreadable.too_deep(index.name)
-    deepest = max(deepest, depth)
-
-    for extent in extents {
-      fetch(extent.place, extent.at, edit text[extent.to..][..extent.size])
+  var extents = List<Extent>(), deepest = 0, done: Size = 0
+  while done < text.size {
+    invariant done <= text.size and text.size == entry.end - entry.start
+    invariant every files: Files {
+      if @is_reading(files) {
+        has_passage(files, index.name, entry.start, text[..done], deepest)
+      }
     }
+
+    spec before = text
+    end = min(done + window_size, text.size)
+    depth = @read_window(place, entry.start + done, edit text[done..end], edit extents, fetch)
+    prove text[..done] == before[..done]
+    prove every files: Files {
+      if has_passage(files, index.name, entry.start, before[..done], deepest)
+          and has_passage(files, index.name, entry.start + done, text[done..end], depth) {
+        has_passage(files, index.name, entry.start, text[..end], max(deepest, depth))
+      }
+    } by {
+      meaning.passages_join(files, index.name, entry.start, text[..end], done, deepest, depth)
+    }
+
+    (deepest, done) = (max(deepest, depth), end)
   }
 
   if crc.crc32(0, text) != entry.checksum { fail Unreadable.wrong_checksum(index.name, entry.name) }
@@ -98,6 +175,18 @@ pub fn Shelf.read_loaded(self, place: Size, entry: Entry, files: [List<u8>]) -> 
   // disk, see proofs/any_disk.stet.
   claim terminates
 
+  claim if succeeds { result.depth <= @packs[place].index.max_depth }
+  claim if succeeds { result.text.size == entry.end - entry.start }
+  claim every all: Files {
+    if every i, file in files { file == @file(all, i) } { @has_fetched_from(all) }
+  }
+
+  claim every all: Files {
+    if succeeds and @describes(all) and (every i, file in files { file == @file(all, i) }) {
+      has_passage(all, @packs[place].index.name, entry.start, result.text, result.depth)
+    }
+  }
+
   @read(
     place,
     entry,
@@ -105,24 +194,84 @@ pub fn Shelf.read_loaded(self, place: Size, entry: Entry, files: [List<u8>]) -> 
   )
 }
 
-// Adds the places where a span is stored, and returns the longest chain that it followed. Returns
-// none in place of following one that's longer than `max_depth`.
+// Fills `text` from the text of the pack at `place`, and returns the longest chain that it
+// followed. `extents` is scratch space.
+fn Shelf.read_window<E>(
+  self,
+  place: Size,
+  start: Int,
+  edit text: [u8],
+  edit extents: List<Extent>,
+  fetch: fn(Size, Int, edit [u8]) fails E,
+) -> Int {
+  claim if succeeds {
+    place < @packs.size and 0 <= result <= @packs[place].index.max_depth
+  }
+
+  claim every files: Files {
+    if succeeds and @is_reading(files) { has_passage(files, @name(place), start, text, result) }
+  }
+
+  span = Span { place, start, end: start + text.size, to: 0 }
+  depth = @locate(span, edit extents, fetch)
+  for i, extent in extents {
+    invariant every files: Files {
+      if @is_reading(files) {
+        @search(files, span, depth + 1).has_filled(text, extents[..i])
+      }
+    }
+
+    spec before = text
+    fetch_part(extent.place, extent.at, edit text[extent.to..][..extent.size], fetch)
+    prove every files: Files {
+      if @is_reading(files) {
+        @search(files, span, depth + 1).has_filled(text, extents[..i + 1])
+      }
+    } by {
+      extent_is_filled(self, @search(files, span, depth + 1), before, text, extents, i)
+    }
+  }
+
+  prove every files: Files {
+    if @is_reading(files) { has_passage(files, @name(place), start, text, depth) }
+  } by {
+    window_is_filled(@search(files, span, depth + 1), span, text, extents)
+  }
+
+  depth
+}
+
+// Lists the places where a span is stored, and returns the longest chain that it followed.
 fn Shelf.locate<E>(
   self,
   span: Span,
-  max_depth: u8,
   edit extents: List<Extent>,
   fetch: fn(Size, Int, edit [u8]) fails E,
-) -> Int? {
-  claim if succeeds and result is some(depth) { 0 <= depth <= max_depth }
+) -> Int {
+  proved require span.to == 0
+  claim if succeeds {
+    span.place < @packs.size and 0 <= result <= @packs[span.place].index.max_depth
+  }
 
+  claim if succeeds { covers_all([], extents, [span], []) }
+  claim every files: Files {
+    if succeeds and @is_reading(files) { @is_at(@search(files, span, result + 1), [], extents) }
+  }
+
+  index = @packs[span.place].index
   var spans: List<Span> = [span]
-  for depth in 0..Int(max_depth) + 1 {
+  extents.clear()
+  for depth in 0..Int(index.max_depth) + 1 {
+    invariant covers_all(spans, extents, [span], [])
+    invariant every files: Files {
+      if @is_reading(files) { @is_at(@search(files, span, depth), spans, extents) }
+    }
+
     spans = @follow_all(spans, edit extents, fetch)
     if spans.is_empty() { return depth }
   }
 
-  none
+  fail Unreadable.too_deep(index.name)
 }
 
 // Adds the parts of the spans that are stored, and returns the sources of the rest.
@@ -132,20 +281,96 @@ fn Shelf.follow_all<E>(
   edit extents: List<Extent>,
   fetch: fn(Size, Int, edit [u8]) fails E,
 ) -> List<Span> {
-  var quoted = List<Span>(), bytes = List<u8>(), pieces = List<Piece>()
-  for span in spans {
-    pack = @packs[span.place]
-    (first, last) = pack.marks_around(span.start, span.end)
-    size = last.at - first.at
-    bytes.grow_to(size, 0)
-    fetch(span.place, first.at, edit bytes[..size])
+  claim if succeeds { covers_all(result, extents, spans, old extents) }
+  claim every search: Search {
+    if succeeds and @is_reading(search.given.files) and @is_at(search, spans, old extents) {
+      @is_at(search.next(), result, extents)
+    }
+  }
 
-    pieces.clear()
-    pack.add_pieces(first, bytes[..size], span.start, span.end, edit pieces)
-    for piece in pieces { @follow(piece, span, edit extents, edit quoted) }
+  var quoted = List<Span>(), bytes = List<u8>(), pieces = List<Piece>()
+  prove every search: Search {
+    if @is_at(search, spans, extents) { @is_at(search.next(), quoted, extents) }
+  } by {
+    extents_stay(self, search, spans, extents)
+  }
+
+  for i, span in spans {
+    invariant covers_all(quoted, extents, spans[..i], old extents)
+    invariant every search: Search {
+      if @is_reading(search.given.files) and @is_at(search, spans, old extents) {
+        @is_at(search.next(), quoted, extents)
+      }
+    }
+
+    @find_pieces(span, edit pieces, edit bytes, fetch)
+    @follow_pieces(pieces, span, edit extents, edit quoted)
   }
 
   quoted
+}
+
+// Lists the pieces that overlap a span. `bytes` is scratch space.
+inline fn Shelf.find_pieces<E>(
+  self,
+  span: Span,
+  edit pieces: List<Piece>,
+  edit bytes: List<u8>,
+  fetch: fn(Size, Int, edit [u8]) fails E,
+) {
+  claim if succeeds { format.covers(pieces, span.start, span.end) }
+  claim every files: Files {
+    if succeeds and @is_reading(files) {
+      every piece in pieces { @has_piece(files, span.place, piece) }
+    }
+  }
+
+  pack = @packs[span.place]
+  (first, last) = pack.marks_around(span.start, span.end)
+  size = last.at - first.at
+  bytes.grow_to(size, 0)
+  fetch_part(span.place, first.at, edit bytes[..size], fetch)
+
+  pieces.clear()
+  pack.add_pieces(first, bytes[..size], span.start, span.end, edit pieces)
+}
+
+inline fn Shelf.follow_pieces(
+  self,
+  pieces: [Piece],
+  span: Span,
+  edit extents: List<Extent>,
+  edit quoted: List<Span>,
+) {
+  proved require format.covers(pieces, span.start, span.end)
+  claim if succeeds { covers_all(quoted, extents, old quoted, old extents) }
+  claim if succeeds { covers_all(quoted, extents, [span], []) }
+  claim every search: Search {
+    if succeeds
+        and @describes(search.given.files)
+        and @is_at(search, [span], [])
+        and (every piece in pieces { @has_piece(search.given.files, span.place, piece) })
+        and @is_at(search.next(), old quoted, old extents) {
+      @is_at(search.next(), quoted, extents)
+    }
+  }
+
+  for i, piece in pieces {
+    invariant covers_all(quoted, extents, old quoted, old extents)
+    invariant every done in pieces[..i] { covers_piece(quoted, extents, done, span) }
+    invariant every search: Search {
+      if @describes(search.given.files)
+          and @is_at(search, [span], [])
+          and (every each in pieces { @has_piece(search.given.files, span.place, each) })
+          and @is_at(search.next(), old quoted, old extents) {
+        @is_at(search.next(), quoted, extents)
+      }
+    }
+
+    @follow(piece, span, edit extents, edit quoted)
+  }
+
+  proof span_is_covered(quoted, extents, pieces, span)
 }
 
 // Adds the part of a piece that's within a span to one list or the other.
@@ -156,6 +381,20 @@ inline fn Shelf.follow(
   edit extents: List<Extent>,
   edit quoted: List<Span>,
 ) {
+  claim if succeeds { covers_all(quoted, extents, old quoted, old extents) }
+  claim if succeeds { covers_piece(quoted, extents, piece, span) }
+  claim every search: Search {
+    if succeeds
+        and @describes(search.given.files)
+        and @is_at(search, [span], [])
+        and @has_piece(search.given.files, span.place, piece)
+        and @is_at(search.next(), old quoted, old extents) {
+      @is_at(search.next(), quoted, extents)
+    }
+  } by {
+    piece_is_followed(self, search, span, piece)
+  }
+
   pack = @packs[span.place]
   from = max(piece.start, span.start)
   (size, to) = (min(piece.end, span.end) - from, span.to + (from - span.start))
