@@ -55,3 +55,12 @@ test "usual pieces are skimmed, and nothing is that a plain reading disagrees wi
 
 expect totals([u8(2); block_size], 0) == Totals { encoded_size: 31, text_size: 31, stored_size: 31 }
 expect totals([u8(255); block_size], 0) is none
+
+test "a wrong guess at where the pieces begin is refused" {
+  // A stored piece of two bytes, a quoted one of four, and the start of a third.
+  (continued, odd) = (u64(0b001_0001), u64(0b000_0100))
+  for guess in 0..64 {
+    first = u64(guess)
+    expect are_linked(first, first | 0b100_0000, continued, odd, continued) == (first == 0b101)
+  }
+}
