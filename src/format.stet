@@ -25,6 +25,7 @@ import xxh
 import cpu/simd512
 import ./layout { Boundary, has_at }
 import ./skim
+import ./fetching { Loaded, PackFile, holds }
 
 pub const extension = ".qpk"
 const magic = "QPK1"
@@ -85,11 +86,43 @@ pub spec fn Pack.describes(self, file: [u8]) -> Bool {
     and @end.start == layout.text_size(file)
 }
 
+// The entry is that of the file's document with this number.
+pub spec fn Entry.is_in(self, file: [u8], number: Int) -> Bool {
+  0 <= number < layout.document_count(file)
+    and @name == layout.document_name(file, number)
+    and @start == layout.document_start(file, number)
+    and @end == layout.document_start(file, number + 1)
+}
+
+// Each entry is one of the file's.
+pub spec fn are_some_of(entries: [Entry], file: [u8]) -> Bool {
+  every entry in entries {
+    any number in 0..layout.document_count(file) { entry.is_in(file, number) }
+  }
+}
+
+// They're all of the file's, in order.
+pub spec fn are_all_of(entries: [Entry], file: [u8]) -> Bool {
+  entries.size == layout.document_count(file)
+    and every number, entry in entries { entry.is_in(file, number) }
+}
+
 pub fn Pack.file_size(self) -> Int { @end.at + @end.stored }
 
 // Marks are about this many bytes apart. Fewer are quicker to make, and slower to read from.
 pub type MarkSpacing = Int where it >= 1
 pub const dense_marks = 1
+
+// The documents that a reader keeps the entries of.
+pub type Wanted = every_document | only(name: Str) | no_document
+
+pub fn Wanted.includes(self, name: Str) -> Bool {
+  match self {
+    :every_document => true
+    :only(wanted) => name == wanted
+    :no_document => false
+  }
+}
 
 pub table Damage | message: Str {
   not_a_pack     | "it isn't a pack"
@@ -134,42 +167,29 @@ pub fn fingerprint(encoded: [u8]) -> u64 {
   encoded.load_le64(12)
 }
 
-// Checks a pack's header and index, and keeps the documents that `is_wanted` accepts the names of.
-// `fetch(at, edit bytes)` has to fill `bytes` from the file, starting at the offset `at`.
-pub fn decode<E>(
-  file_size: Size,
-  spacing: MarkSpacing,
-  is_wanted: fn(Str) -> Bool,
-  fetch: fn(Int, edit [u8]) fails E,
-) -> Pack {
+// Checks a pack's header and index, and keeps the documents that are wanted.
+pub fn decode(file_size: Size, spacing: MarkSpacing, wanted: Wanted, pack: any PackFile) -> Pack {
+  // What's kept is true of the file, with any spacing and any choice of documents.
+  claim if succeeds {
+    every entry in result.index.documents { wanted.includes(entry.name) }
+  }
+
+  claim every file: List<u8> {
+    if succeeds and holds(pack, file) {
+      result.describes(file)
+        and are_some_of(result.index.documents, file)
+        and if wanted is :every_document { are_all_of(result.index.documents, file) }
+    }
+  }
+
   var header = [u8(0); header_size]
-  fetch(0, edit header[..min(header_size, file_size)])
+  fetching.fetch(pack, 0, edit header[..min(header_size, file_size)])
   var window = Window { index_end: stored_start(header, file_size), checksum: fingerprint(header) }
 
-  (name, max_depth) = window.parse(fetch, (edit input) => ("{read_name(edit input)}", input.u8()))
-
-  // The lists only grow as their items are read, so a false count can't use up memory.
-  var needs = List<Need>()
-  for _ in 0..window.parse(fetch, (edit input) => input.varint_size()) {
-    needs.push(window.parse(fetch, (edit input) => {
-      Need { name: read_name(edit input), fingerprint: input.le64() }
-    }))
-  }
-
-  var documents = List<Entry>(), text_size: Offset = 0
-  for _ in 0..window.parse(fetch, (edit input) => input.varint_size()) {
-    text_size = window.parse(fetch, (edit input) => {
-      document = read_name(edit input)
-      (end, checksum) = (to_offset(text_size + input.varint_size()), input.le32())
-      if is_wanted(document) {
-        documents.push(Entry { name: document, start: text_size, end, checksum })
-      }
-
-      end
-    })
-  }
-
-  (marks, end) = window.mark_pieces(needs.size, text_size, spacing, fetch)
+  (name, max_depth) = window.read_title(pack)
+  needs = window.read_needs(pack)
+  (documents, text_size) = window.read_documents(wanted, pack)
+  (marks, end) = window.mark_pieces(needs.size, text_size, spacing, pack)
   if end.at + end.stored != file_size { fail Damage.wrong_size }
 
   index = Index { name, max_depth, needs, documents }
@@ -178,20 +198,17 @@ pub fn decode<E>(
 
 // Decodes a pack that's in memory, to read all of its documents.
 pub fn decode_file(file: [u8]) -> Pack {
-  decode(
-    file.size,
-    dense_marks,
-    _ => true,
-    (at, edit bytes) => {
-      part = file.slice(at, at + bytes.size) else fail Damage.wrong_size
-      bytes.copy_from(part)
-    },
-  )
+  claim if succeeds {
+    result.describes(file) and are_all_of(result.index.documents, file)
+  }
+
+  decode(file.size, dense_marks, :every_document, Loaded { bytes: file })
 }
 
 // Returns the size of the header and the index together.
 fn stored_start(header: [u8; header_size], file_size: Size) -> Size fails Damage {
   claim if succeeds { header_size <= result <= file_size }
+  claim if succeeds { result == header_size + little_endian(header[4..12]) }
 
   if not header.starts_with(magic) { fail :not_a_pack }
   index_size = header.load_le64(4)
@@ -210,17 +227,36 @@ type Window {
   loaded_end: Size = header_size,
   hash: xxh.Xxh64 = xxh.Xxh64.new(),
 } where used <= bytes.size
+  claim @loaded_end <= @index_end
 
 fn Window.rest(self) -> [u8] { @bytes[@used..] }
 fn Window.position(self) -> Size { to_size(@loaded_end - @rest().size) }
 
+spec fn Window.at(self) -> Int { @loaded_end - (@bytes.size - @used) }
+
+// What hasn't been read yet is this file's, from `at` on.
+spec fn Window.is_at(self, file: [u8], at: Int) -> Bool {
+  @at() == at and has_at(file, at, @bytes[@used..])
+}
+
+// It was that way, and the pack holds the same file.
+spec fn Window.was_at(self, pack: any PackFile, file: [u8], at: Int) -> Bool {
+  @is_at(file, at) and holds(pack, file)
+}
+
 // Returns false at the end of the index. The checksum is tested as soon as all of it is loaded.
-fn Window.load_more<E>(edit self, fetch: fn(Int, edit [u8]) fails E) -> Bool {
+fn Window.load_more(edit self, pack: any PackFile) -> Bool {
+  claim if succeeds { @at() == (old self).at() and @index_end == old @index_end }
+  claim if succeeds and result { old @loaded_end < @loaded_end <= @index_end }
+  claim every file: List<u8> {
+    if succeeds and (old self).was_at(pack, file, @at()) { @is_at(file, @at()) }
+  }
+
   @bytes.remove_range(0, replace(edit @used, 0))
   kept = @bytes.size
   size = min(max(window_size - kept, kept), @index_end - @loaded_end)
   @bytes.grow_by(size, 0)
-  fetch(@loaded_end, edit @bytes[kept..])
+  fetching.fetch(pack, @loaded_end, edit @bytes[kept..])
   @hash.add(@bytes[kept..])
   @loaded_end += size
   if @loaded_end == @index_end and @hash.digest() != @checksum { fail Damage.wrong_checksum }
@@ -229,17 +265,22 @@ fn Window.load_more<E>(edit self, fetch: fn(Int, edit [u8]) fails E) -> Bool {
 
 // Reads the next item. That's tried again with more of the index until there's no more, so a wrong
 // checksum is always reported ahead of an invalid item.
-inline fn Window.parse<T: Owned, E>(
+inline fn Window.parse<T: Owned>(
   edit self,
-  fetch: fn(Int, edit [u8]) fails E,
+  pack: any PackFile,
   read_item: fn(edit Cursor) -> T fails cursor.Error | Damage,
 ) -> T {
   loop {
+    invariant @at() == (old self).at() and @index_end == old @index_end
+    invariant every file: List<u8> {
+      if (old self).was_at(pack, file, @at()) { @is_at(file, @at()) }
+    }
+
     decreases max(@index_end - @loaded_end, 0)
 
     var input = cursor.new(@rest())
     item = read_item(edit input) catch _ {
-      if not @load_more(fetch) { fail Damage.invalid_index }
+      if not @load_more(pack) { fail Damage.invalid_index }
       continue
     }
 
@@ -248,26 +289,202 @@ inline fn Window.parse<T: Owned, E>(
   }
 }
 
+// Reads the collection's name and its depth limit.
+fn Window.read_title(edit self, pack: any PackFile) -> (Text, u8) {
+  claim every file: List<u8> {
+    if succeeds and (old self).was_at(pack, file, header_size) {
+      result.0 == layout.collection(file)
+        and result.1 == layout.max_depth(file)
+        and @is_at(file, layout.needs_at(file))
+    }
+  }
+
+  @parse(pack, (edit input) => ("{read_name(edit input)}", input.u8()))
+}
+
+fn Window.read_count(edit self, pack: any PackFile) -> Size {
+  spec at = (old self).at()
+  claim every file: List<u8> {
+    if succeeds and (old self).was_at(pack, file, at) {
+      result == layout.number_at(file, at) and @is_at(file, layout.after_number(file, at))
+    }
+  }
+
+  @parse(pack, (edit input) => read_number(edit input))
+}
+
+// This list and the next only grow as their items are read, so a false count can't use up memory.
+fn Window.read_needs(edit self, pack: any PackFile) -> List<Need> {
+  claim every file: List<u8> {
+    if succeeds and (old self).was_at(pack, file, layout.needs_at(file)) {
+      result.size == layout.need_count(file) and @has_read_needs(file, result)
+    }
+  }
+
+  var needs = List<Need>()
+  count = @read_count(pack)
+  for done in 0..count {
+    invariant needs.size == done
+    invariant every file: List<u8> {
+      if (old self).was_at(pack, file, layout.needs_at(file)) { @has_read_needs(file, needs) }
+    }
+
+    needs.push(@read_need(pack))
+  }
+
+  needs
+}
+
+spec fn Window.has_read_needs(self, file: [u8], needs: [Need]) -> Bool {
+  @is_at(file, layout.need_at(file, needs.size))
+    and every i, need in needs { need.name == layout.need_name(file, i) }
+}
+
+inline fn Window.read_need(edit self, pack: any PackFile) -> Need {
+  spec at = (old self).at()
+  claim every file: List<u8> {
+    if succeeds and (old self).was_at(pack, file, at) {
+      result.name == layout.name_at(file, at) and @is_at(file, layout.after_name(file, at) + 8)
+    }
+  }
+
+  @parse(pack, (edit input) => Need { name: read_name(edit input), fingerprint: input.le64() })
+}
+
+// Returns the documents that are wanted, and the size of them all.
+fn Window.read_documents(edit self, wanted: Wanted, pack: any PackFile) -> (List<Entry>, Offset) {
+  claim if succeeds {
+    every entry in result.0 { wanted.includes(entry.name) }
+  }
+
+  claim every file: List<u8> {
+    if succeeds and (old self).was_at(pack, file, layout.documents_at(file)) {
+      @is_at(file, layout.pieces_at(file))
+        and result.1 == layout.text_size(file)
+        and are_some_of(result.0, file)
+        and if wanted is :every_document { are_all_of(result.0, file) }
+    }
+  }
+
+  var documents = List<Entry>(), text_size: Offset = 0
+  count = @read_count(pack)
+  for done in 0..count {
+    invariant every entry in documents { wanted.includes(entry.name) }
+    invariant documents.size <= done and if wanted is :every_document { documents.size == done }
+    invariant every file: List<u8> {
+      if (old self).was_at(pack, file, layout.documents_at(file)) {
+        @is_at(file, layout.document_at(file, done))
+          and text_size == layout.document_start(file, done)
+          and are_some_of(documents, file)
+          and if documents.size == done {
+            every number, entry in documents { entry.is_in(file, number) }
+          }
+      }
+    }
+
+    (end, found) = @read_document(text_size, wanted, pack)
+    text_size = end
+    if take found is some(entry) { documents.push(entry) }
+  }
+
+  (documents, text_size)
+}
+
+// Returns where the document that begins at `start` ends, and its entry if it's wanted.
+inline fn Window.read_document(
+  edit self,
+  start: Offset,
+  wanted: Wanted,
+  pack: any PackFile,
+) -> (Offset, Entry?) {
+  spec at = (old self).at()
+  claim if succeeds and result.1 is some(entry) {
+    wanted.includes(entry.name) and entry.start == start and entry.end == result.0
+  }
+
+  claim if succeeds and wanted is :every_document { result.1 is not none }
+  claim every file: List<u8> {
+    if succeeds and (old self).was_at(pack, file, at) {
+      result.0 == start + layout.number_at(file, layout.after_name(file, at))
+        and @is_at(file, layout.after_number(file, layout.after_name(file, at)) + 4)
+        and if result.1 is some(entry) { entry.name == layout.name_at(file, at) }
+    }
+  }
+
+  @parse(pack, (edit input) => {
+    name = read_name(edit input)
+    (end, checksum) = (to_offset(start + read_number(edit input)), input.le32())
+    (end, if wanted.includes(name) { some(Entry { name, start, end, checksum }) } else { none })
+  })
+}
+
 // Checks the pieces, which are the rest of the index. Returns their marks and their end.
-fn Window.mark_pieces<E>(
+fn Window.mark_pieces(
   edit self,
   need_count: Size,
   text_size: Offset,
   spacing: MarkSpacing,
-  fetch: fn(Int, edit [u8]) fails E,
+  pack: any PackFile,
 ) -> (List<Mark>, Mark) {
+  claim if succeeds {
+    result.1.at == old @index_end and result.1.start == text_size
+  }
+
+  claim every file: List<u8> {
+    if succeeds and (old self).was_at(pack, file, layout.pieces_at(file)) {
+      are_in(result.0, result.1, file)
+    }
+  }
+
   var marks = List<Mark>(), next = Mark { at: @position() }
   while next.start < text_size {
+    invariant next.at == @at() and next.start <= text_size and @index_end == old @index_end
+    invariant every file: List<u8> {
+      if (old self).was_at(pack, file, layout.pieces_at(file)) {
+        are_in(marks, next, file) and @is_at(file, next.at)
+      }
+    }
+
     decreases text_size - next.start
 
     @used += skim_pieces(@rest(), need_count, text_size, spacing, edit next, edit marks)
     mark_if_due(next, spacing, edit marks)
-    @parse(fetch, (edit input) => { _ = read_piece(edit input, need_count, text_size, edit next) })
+    next = @skip_piece(next, need_count, text_size, pack)
   }
 
   is_at_end = next.at == @index_end
-  @parse(fetch, (edit _) => if not is_at_end { fail Damage.invalid_index })
+  @parse(pack, (edit _) => if not is_at_end { fail Damage.invalid_index })
   (marks, next)
+}
+
+spec fn are_in(marks: [Mark], next: Mark, file: [u8]) -> Bool {
+  next.is_in(file) and every mark in marks { mark.is_in(file) }
+}
+
+// Checks the piece at `mark`, and returns the place after it.
+inline fn Window.skip_piece(
+  edit self,
+  mark: Mark,
+  need_count: Size,
+  text_size: Offset,
+  pack: any PackFile,
+) -> Mark {
+  proved require mark.at == @at()
+  claim if succeeds {
+    result.at == @at() and mark.start < result.start <= text_size
+  }
+
+  claim every file: List<u8> {
+    if succeeds and (old self).was_at(pack, file, mark.at) and mark.is_in(file) {
+      result.is_in(file) and @is_at(file, result.at)
+    }
+  }
+
+  @parse(pack, (edit input) => {
+    var next = copy mark
+    _ = read_piece(edit input, need_count, text_size, edit next)
+    next
+  })
 }
 
 // Moves `next` over as many pieces as can be skimmed, but never the last. Returns their size.
@@ -279,9 +496,24 @@ simd fn skim_pieces(
   edit next: Mark,
   edit marks: List<Mark>,
 ) -> Size {
+  claim if succeeds { next.at == old next.at + result and result <= bytes.size }
+  claim next.start >= old next.start
+  claim every file: List<u8> {
+    if succeeds and has_at(file, old next.at, bytes) and are_in(old marks, old next, file) {
+      are_in(marks, next, file)
+    }
+  }
+
   simd512.enable()
   var done: Size = 0
   while done + skim.block_size <= bytes.size {
+    invariant next.at == old next.at + done and done <= bytes.size
+    invariant every file: List<u8> {
+      if has_at(file, old next.at, bytes) and are_in(old marks, old next, file) {
+        are_in(marks, next, file)
+      }
+    }
+
     totals = skim.totals(bytes[done..done + skim.block_size], need_count) else break
     if next.start + totals.text_size >= text_size { break }
 
@@ -324,7 +556,7 @@ inline fn read_piece(
     }
   }
 
-  input_end = next.at + input.remaining()
+  packend = next.at + input.remaining()
   code = read_number(edit input)
   (start, end) = (next.start, next.start + code / 2)
   if not (start < end <= text_size) { fail Damage.invalid_index }
@@ -340,17 +572,14 @@ inline fn read_piece(
 
   prove every file: List<u8> {
     if next.is_in(file) and has_at(file, next.at, old input.rest) {
-      Piece { start, end, origin }.is_in(file) and layout.is_boundary(file, Boundary {
-        at: input_end - input.rest.size,
-        start: end,
-        stored,
-      })
+      Piece { start, end, origin }.is_in(file)
+        and layout.is_boundary(file, Boundary { at: packend - input.rest.size, start: end, stored })
     }
   } by {
     layout.piece_is_read(file, next.boundary())
   }
 
-  next = Mark { at: to_size(input_end - input.remaining()), start: end, stored }
+  next = Mark { at: to_size(packend - input.remaining()), start: end, stored }
   Piece { start, end, origin }
 }
 
@@ -436,7 +665,18 @@ inline fn read_number(edit input: Cursor) -> Size {
 }
 
 fn read_name(edit input: Cursor) -> Str {
-  input.length_prefixed().utf8() else fail Damage.invalid_index
+  claim every file: List<u8> {
+    every at: Int {
+      if succeeds and has_at(file, at, old input.rest) {
+        result == layout.name_at(file, at)
+          and layout.after_name(file, at) == at + old input.rest.size - input.rest.size
+          and has_at(file, layout.after_name(file, at), input.rest)
+      }
+    }
+  }
+
+  size = read_number(edit input)
+  input.bytes(size).utf8() else fail Damage.invalid_index
 }
 
 fn to_size(number: Int) -> Size { Size.of(number) else fail Damage.invalid_index }

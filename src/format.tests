@@ -109,12 +109,7 @@ test "an index that's longer than a window gives back the pieces of any range" (
   name = "n".repeat(rng.below(3 * window_size))
   index = Index { ..sample(), documents: [Entry { name, start: 0, end, checksum: 0 }] }
   file = encode(index, pieces) + List.filled(stored, u8(0))
-  pack = decode(
-    file.size,
-    1 + rng.below(500),
-    _ => true,
-    (at, edit bytes) => { bytes.copy_from(file[at..at + bytes.size]) },
-  )
+  pack = decode(file.size, 1 + rng.below(500), :every_document, Loaded { bytes: file })
 
   expect pack.index == index and samples.pieces_of(file) == pieces
 

@@ -43,15 +43,17 @@ pub spec fn stored_start(file: [u8]) -> Int {
 pub spec fn collection(file: [u8]) -> [u8] { name_at(file, 20) }
 pub spec fn max_depth(file: [u8]) -> Int { file.get(after_name(file, 20)) else 0 }
 
-pub spec fn need_count(file: [u8]) -> Int { number_at(file, after_name(file, 20) + 1) }
+pub spec fn needs_at(file: [u8]) -> Int { after_name(file, 20) + 1 }
+pub spec fn need_count(file: [u8]) -> Int { number_at(file, needs_at(file)) }
 pub spec fn need_name(file: [u8], i: Int) -> [u8] { name_at(file, need_at(file, i)) }
 
 pub spec fn need_at(file: [u8], i: Int) -> Int {
-  if i <= 0 { return after_number(file, after_name(file, 20) + 1) }
+  if i <= 0 { return after_number(file, needs_at(file)) }
   after_name(file, need_at(file, i - 1)) + 8
 }
 
-pub spec fn document_count(file: [u8]) -> Int { number_at(file, need_at(file, need_count(file))) }
+pub spec fn documents_at(file: [u8]) -> Int { need_at(file, need_count(file)) }
+pub spec fn document_count(file: [u8]) -> Int { number_at(file, documents_at(file)) }
 pub spec fn document_name(file: [u8], i: Int) -> [u8] { name_at(file, document_at(file, i)) }
 
 // Where a document begins in the pack's text, which is where the one before it ends.
@@ -63,11 +65,13 @@ pub spec fn document_start(file: [u8], i: Int) -> Int {
 pub spec fn text_size(file: [u8]) -> Int { document_start(file, document_count(file)) }
 
 pub spec fn document_at(file: [u8], i: Int) -> Int {
-  if i <= 0 { return after_number(file, need_at(file, need_count(file))) }
+  if i <= 0 { return after_number(file, documents_at(file)) }
   after_number(file, after_name(file, document_at(file, i - 1))) + 4
 }
 
 // ## The pieces
+
+pub spec fn pieces_at(file: [u8]) -> Int { document_at(file, document_count(file)) }
 
 // Where a piece begins: in the file, in the text, and among the stored bytes.
 pub spec data Boundary { at: Int, start: Int, stored: Int }
@@ -86,9 +90,7 @@ pub spec fn after_piece(file: [u8], piece: Boundary) -> Boundary {
 
 // The piece that holds a position of the text.
 pub spec fn piece_holding(file: [u8], position: Int) -> Boundary {
-  if position <= 0 {
-    return Boundary { at: document_at(file, document_count(file)), start: 0, stored: 0 }
-  }
+  if position <= 0 { return Boundary { at: pieces_at(file), start: 0, stored: 0 } }
 
   piece = piece_holding(file, position - 1)
   if position < piece.start + piece_size(file, piece.at) { piece } else { after_piece(file, piece) }

@@ -3,8 +3,9 @@
 import cores
 import error
 import io
-import ./format { Entry, MarkSpacing, Pack }
+import ./format { Entry, MarkSpacing, Pack, Wanted }
 import ./shelf { Shelf }
+import ./fetching { PackFile }
 
 // This stays well below the usual limit on a program's open files.
 const max_open_files = 128
@@ -47,7 +48,7 @@ pub fn open_all(path: Path) -> PackFolder {
   for file_name in io.list_names(path) {
     if file_name.starts_with(".") { continue }
     if file_name.strip_suffix(format.extension) is some(name) {
-      packs.push(load_index(path, name, format.dense_marks, _ => true))
+      packs.push(load_index(path, name, format.dense_marks, :every_document))
     }
   }
 
@@ -58,7 +59,7 @@ pub fn open_all(path: Path) -> PackFolder {
 // Opens one collection, which is put first on the shelf, and only the others that it leads to.
 // Just one of its documents is listed.
 fn open_collection(path: Path, collection: Str, document: Str) -> PackFolder {
-  var packs: List<Pack> = [load_index(path, collection, sparse_marks, name => name == document)]
+  var packs: List<Pack> = [load_index(path, collection, sparse_marks, :only(document))]
   var seen = Set<Text>(), next = 0
   seen.add(collection)
   while next < packs.size {
@@ -67,7 +68,7 @@ fn open_collection(path: Path, collection: Str, document: Str) -> PackFolder {
 
       // `Shelf.new` reports a missing source, along with the pack that quotes it.
       packs.push(
-        load_index(path, name, sparse_marks, _ => false) catch io.Error { reason: :missing, .. } {
+        load_index(path, name, sparse_marks, :no_document) catch io.Error { reason: :missing, .. } {
           continue
         }
       )
@@ -94,28 +95,14 @@ fn open_file(folder: Path, collection: Str) -> io.File {
   io.open("{folder}/{file_name}")
 }
 
-fn load_index(
-  folder: Path,
-  collection: Str,
-  spacing: MarkSpacing,
-  is_wanted: fn(Str) -> Bool,
-) -> Pack {
+fn load_index(folder: Path, collection: Str, spacing: MarkSpacing, wanted: Wanted) -> Pack {
   file = open_file(folder, collection)
-  pack = format.decode(
-    file.size(),
-    spacing,
-    is_wanted,
-    (at, edit bytes) => fetch(file, at, edit bytes),
-  ) catch format.Damage(damage) {
+  pack = format.decode(file.size(), spacing, wanted, file) catch format.Damage(damage) {
     fail unusable(file, damage.message)
   }
 
   if pack.index.name != collection { fail unusable(file, "it's the pack of {pack.index.name}") }
   pack
-}
-
-fn fetch(file: io.File, at: Int, edit bytes: [u8]) {
-  if file.read_at(at, edit bytes) < bytes.size { fail file.error(:changed) }
 }
 
 fn unusable(file: io.File, reason: Str) -> UnusablePack { UnusablePack { file: file.name, reason } }
@@ -132,7 +119,7 @@ fn PackFolder.read(self, place: Size, entries: [Entry], max_open: Int) -> List<L
         files[source] = open_file(@path, @shelf.packs[source].index.name)
       }
 
-      fetch(files[source], at, edit bytes)
+      files[source].fetch(at, edit bytes)
     }) catch format.Damage(_) {
       fail error.other("a pack in {@path} changed while it was read")
     }

@@ -4,23 +4,27 @@
 // through `fetch`, so here it's given one that may answer with any bytes, different ones each time,
 // or any failure. All that's assumed is that each fetch does answer. Nothing calls these functions.
 import io
-import ../format { Entry, MarkSpacing, Pack }
+import ../format { Entry, MarkSpacing, Pack, Wanted }
 import ../shelf { Reading, Shelf }
+import ../fetching { PackFile }
 
 pub port AnyDisk {
   fetch(place: Size, at: Int, edit bytes: [u8]) fails io.Error
 }
 
+data AnyFile {}
+
+AnyFile is PackFile {
+  spec fn is_copy_of(self, _contents: [u8]) -> Bool { false }
+
+  fn fetch(self, at: Int, edit bytes: [u8]) fails io.Error { AnyDisk.fetch(0, at, edit bytes) }
+}
+
 // Checking a pack's index ends, with any spacing of its marks.
-pub fn decode(file_size: Size, spacing: MarkSpacing, wanted: [Text]) -> Pack {
+pub fn decode(file_size: Size, spacing: MarkSpacing, wanted: Wanted) -> Pack {
   claim terminates
 
-  format.decode(
-    file_size,
-    spacing,
-    name => wanted.has(name),
-    (at, edit bytes) => AnyDisk.fetch(0, at, edit bytes),
-  )
+  format.decode(file_size, spacing, wanted, AnyFile {})
 }
 
 // Following a document's references ends, even if they're forged and form a loop.
