@@ -4,7 +4,7 @@ import cores
 import error
 import io
 import ./format { Entry, MarkSpacing, Pack, Wanted }
-import ./shelf { Shelf }
+import ./shelf { PackFiles, Shelf }
 import ./fetching { PackFile }
 
 // This stays well below the usual limit on a program's open files.
@@ -107,20 +107,29 @@ fn load_index(folder: Path, collection: Str, spacing: MarkSpacing, wanted: Wante
 
 fn unusable(file: io.File, reason: Str) -> UnusablePack { UnusablePack { file: file.name, reason } }
 
+// The packs that have been read from lately, by their places.
+type OpenFiles { folder: read PackFolder, max_open: Int, files: Map<Size, io.File> = Map() }
+
+OpenFiles is PackFiles {
+  spec fn is_copy_of(self, _files: [List<u8>]) -> Bool { false }
+
+  fn fetch(edit self, place: Size, at: Int, edit bytes: [u8]) fails io.Error {
+    if not @files.has(place) {
+      if @files.size >= @max_open { @files.clear() }
+      @files[place] = open_file(@folder.path, @folder.shelf.packs[place].index.name)
+    }
+
+    @files[place].fetch(at, edit bytes)
+  }
+}
+
 // Reads some documents of the pack at `place`, with no more than `max_open` files open at once.
 fn PackFolder.read(self, place: Size, entries: [Entry], max_open: Int) -> List<List<u8>> {
-  var files = Map<Size, io.File>()  // the packs that have been read from lately, by their places
+  var files = OpenFiles { folder: self, max_open }
   entries.map(entry => {
     if not @contents.is_empty() { return @shelf.read_loaded(place, entry, @contents).text }
 
-    reading = @shelf.read(place, entry, (source, at, edit bytes) => {
-      if not files.has(source) {
-        if files.size >= max_open { files.clear() }
-        files[source] = open_file(@path, @shelf.packs[source].index.name)
-      }
-
-      files[source].fetch(at, edit bytes)
-    }) catch format.Damage(_) {
+    reading = @shelf.read(place, entry, edit files) catch format.Damage(_) {
       fail error.other("a pack in {@path} changed while it was read")
     }
 

@@ -36,10 +36,7 @@ test "a buyer of any bundle reads every document in it, from just those packs" (
       listed = shelf.packs[place].index.documents
       expect listed.map(entry => entry.name) == collection.documents.map(document => document.name)
       for i, document in collection.documents {
-        reading = shelf.read(place, listed[i], (source, at, edit bytes) => {
-          bytes.copy_from(bought[source][at..at + bytes.size])
-        })
-
+        reading = shelf.read_loaded(place, listed[i], bought)
         expect reading.text == library.text[document.start..document.end]
         expect reading.depth <= max_depth
       }

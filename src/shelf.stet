@@ -77,6 +77,32 @@ pub fn Shelf.new(take packs: List<Pack>) -> Shelf {
   Shelf { packs, sources }
 }
 
+// Where the files of a shelf's packs are fetched from.
+pub trait PackFiles {
+  type Failure
+
+  // They're known in advance to be these, which is never so of files on a disk.
+  spec is_copy_of(self, files: [List<u8>]) -> Bool
+
+  // Fills `bytes` from the file of the pack at `place`, starting at the offset `at`.
+  fetch(edit self, place: Size, at: Int, edit bytes: [u8]) fails Self.Failure
+    claim every files: Files {
+      if succeeds and @is_copy_of(files) {
+        place < files.size and layout.has_at(files[place], at, bytes)
+      }
+    }
+}
+
+data AllLoaded { files: [List<u8>] }
+
+AllLoaded is PackFiles {
+  spec fn is_copy_of(self, files: [List<u8>]) -> Bool { files == @files }
+
+  fn fetch(edit self, place: Size, at: Int, edit bytes: [u8]) {
+    bytes.copy_from(@files[place][at..][..bytes.size])
+  }
+}
+
 // `depth` is the longest chain of references that was followed.
 pub data Reading { text: List<u8>, depth: Int }
 
@@ -105,35 +131,35 @@ pub spec fn Shelf.describes(self, files: [List<u8>]) -> Bool {
   }
 }
 
+// The files are in the order of the packs.
+pub spec fn Shelf.has_files(self, files: [List<u8>]) -> Bool {
+  every place, file in files { file == @file(files, place) }
+}
+
 // Its indexes, and all that has been fetched since, are from these files.
-pub spec fn Shelf.is_reading(self, files: [List<u8>]) -> Bool {
-  @describes(files) and @has_fetched_from(files)
+pub spec fn Shelf.is_reading(self, store: any PackFiles, files: [List<u8>]) -> Bool {
+  @describes(files)
+    and ((store.is_copy_of(files) and @has_files(files)) or @has_fetched_from(files))
 }
 
 pub spec fn Shelf.has_fetched_from(self, files: [List<u8>]) -> Bool {
-  every fetch_part(place, at, bytes, _) returned _ { layout.has_at(@file(files, place), at, bytes) }
+  every fetch_part(_, place, at, bytes) returned _ { layout.has_at(@file(files, place), at, bytes) }
 }
 
-// A claim can ask about the calls of this function, and not about those of `fetch` itself.
-fn fetch_part<E>(place: Size, at: Int, edit bytes: [u8], fetch: fn(Size, Int, edit [u8]) fails E) {
-  fetch(place, at, edit bytes)
+// A claim can ask about the calls of this function, and not about those of the trait's.
+fn fetch_part(edit store: any PackFiles, place: Size, at: Int, edit bytes: [u8]) {
+  store.fetch(place, at, edit bytes)
 }
 
-// Reads a document of the pack at `place`. `fetch(place, at, edit bytes)` has to fill `bytes` from
-// that pack's file, starting at the offset `at`.
-pub fn Shelf.read<E>(
-  self,
-  place: Size,
-  entry: Entry,
-  fetch: fn(Size, Int, edit [u8]) fails E,
-) -> Reading {
+// Reads a document of the pack at `place`. `store` has the packs' files, in the same order.
+pub fn Shelf.read(self, place: Size, entry: Entry, edit store: any PackFiles) -> Reading {
   claim if succeeds { result.depth <= @packs[place].index.max_depth }
   claim if succeeds { crc.crc32(0, result.text) == entry.checksum }
   claim if succeeds { result.text.size == entry.end - entry.start }
 
   // The text is what the files say, and no byte of it is deeper than the depth that's reported.
   claim every files: Files {
-    if succeeds and @is_reading(files) {
+    if succeeds and @is_reading(store, files) {
       has_passage(files, @packs[place].index.name, entry.start, result.text, result.depth)
     }
   }
@@ -144,14 +170,14 @@ pub fn Shelf.read<E>(
   while done < text.size {
     invariant done <= text.size and text.size == entry.end - entry.start
     invariant every files: Files {
-      if @is_reading(files) {
+      if @is_reading(store, files) {
         has_passage(files, index.name, entry.start, text[..done], deepest)
       }
     }
 
     spec before = text
     end = min(done + window_size, text.size)
-    depth = @read_window(place, entry.start + done, edit text[done..end], edit extents, fetch)
+    depth = @read_window(place, entry.start + done, edit text[done..end], edit extents, edit store)
     prove text[..done] == before[..done]
     prove every files: Files {
       if has_passage(files, index.name, entry.start, before[..done], deepest)
@@ -177,54 +203,47 @@ pub fn Shelf.read_loaded(self, place: Size, entry: Entry, files: [List<u8>]) -> 
 
   claim if succeeds { result.depth <= @packs[place].index.max_depth }
   claim if succeeds { result.text.size == entry.end - entry.start }
-  claim every all: Files {
-    if every i, file in files { file == @file(all, i) } { @has_fetched_from(all) }
+  claim if succeeds and @describes(files) and @has_files(files) {
+    has_passage(files, @packs[place].index.name, entry.start, result.text, result.depth)
   }
 
-  claim every all: Files {
-    if succeeds and @describes(all) and (every i, file in files { file == @file(all, i) }) {
-      has_passage(all, @packs[place].index.name, entry.start, result.text, result.depth)
-    }
-  }
-
-  @read(
-    place,
-    entry,
-    (source, at, edit bytes) => bytes.copy_from(files[source][at..][..bytes.size]),
-  )
+  var store = AllLoaded { files }
+  @read(place, entry, edit store)
 }
 
 // Fills `text` from the text of the pack at `place`, and returns the longest chain that it
 // followed. `extents` is scratch space.
-fn Shelf.read_window<E>(
+fn Shelf.read_window(
   self,
   place: Size,
   start: Int,
   edit text: [u8],
   edit extents: List<Extent>,
-  fetch: fn(Size, Int, edit [u8]) fails E,
+  edit store: any PackFiles,
 ) -> Int {
   claim if succeeds {
     place < @packs.size and 0 <= result <= @packs[place].index.max_depth
   }
 
   claim every files: Files {
-    if succeeds and @is_reading(files) { has_passage(files, @name(place), start, text, result) }
+    if succeeds and @is_reading(store, files) {
+      has_passage(files, @name(place), start, text, result)
+    }
   }
 
   span = Span { place, start, end: start + text.size, to: 0 }
-  depth = @locate(span, edit extents, fetch)
+  depth = @locate(span, edit extents, edit store)
   for i, extent in extents {
     invariant every files: Files {
-      if @is_reading(files) {
+      if @is_reading(store, files) {
         @search(files, span, depth + 1).has_filled(text, extents[..i])
       }
     }
 
     spec before = text
-    fetch_part(extent.place, extent.at, edit text[extent.to..][..extent.size], fetch)
+    fetch_part(edit store, extent.place, extent.at, edit text[extent.to..][..extent.size])
     prove every files: Files {
-      if @is_reading(files) {
+      if @is_reading(store, files) {
         @search(files, span, depth + 1).has_filled(text, extents[..i + 1])
       }
     } by {
@@ -233,7 +252,7 @@ fn Shelf.read_window<E>(
   }
 
   prove every files: Files {
-    if @is_reading(files) { has_passage(files, @name(place), start, text, depth) }
+    if @is_reading(store, files) { has_passage(files, @name(place), start, text, depth) }
   } by {
     window_is_filled(@search(files, span, depth + 1), span, text, extents)
   }
@@ -242,12 +261,7 @@ fn Shelf.read_window<E>(
 }
 
 // Lists the places where a span is stored, and returns the longest chain that it followed.
-fn Shelf.locate<E>(
-  self,
-  span: Span,
-  edit extents: List<Extent>,
-  fetch: fn(Size, Int, edit [u8]) fails E,
-) -> Int {
+fn Shelf.locate(self, span: Span, edit extents: List<Extent>, edit store: any PackFiles) -> Int {
   proved require span.to == 0
   claim if succeeds {
     span.place < @packs.size and 0 <= result <= @packs[span.place].index.max_depth
@@ -255,7 +269,9 @@ fn Shelf.locate<E>(
 
   claim if succeeds { covers_all([], extents, [span], []) }
   claim every files: Files {
-    if succeeds and @is_reading(files) { @is_at(@search(files, span, result + 1), [], extents) }
+    if succeeds and @is_reading(store, files) {
+      @is_at(@search(files, span, result + 1), [], extents)
+    }
   }
 
   index = @packs[span.place].index
@@ -264,10 +280,10 @@ fn Shelf.locate<E>(
   for depth in 0..Int(index.max_depth) + 1 {
     invariant covers_all(spans, extents, [span], [])
     invariant every files: Files {
-      if @is_reading(files) { @is_at(@search(files, span, depth), spans, extents) }
+      if @is_reading(store, files) { @is_at(@search(files, span, depth), spans, extents) }
     }
 
-    spans = @follow_all(spans, edit extents, fetch)
+    spans = @follow_all(spans, edit extents, edit store)
     if spans.is_empty() { return depth }
   }
 
@@ -275,15 +291,15 @@ fn Shelf.locate<E>(
 }
 
 // Adds the parts of the spans that are stored, and returns the sources of the rest.
-fn Shelf.follow_all<E>(
+fn Shelf.follow_all(
   self,
   spans: [Span],
   edit extents: List<Extent>,
-  fetch: fn(Size, Int, edit [u8]) fails E,
+  edit store: any PackFiles,
 ) -> List<Span> {
   claim if succeeds { covers_all(result, extents, spans, old extents) }
   claim every search: Search {
-    if succeeds and @is_reading(search.given.files) and @is_at(search, spans, old extents) {
+    if succeeds and @is_reading(store, search.given.files) and @is_at(search, spans, old extents) {
       @is_at(search.next(), result, extents)
     }
   }
@@ -298,12 +314,12 @@ fn Shelf.follow_all<E>(
   for i, span in spans {
     invariant covers_all(quoted, extents, spans[..i], old extents)
     invariant every search: Search {
-      if @is_reading(search.given.files) and @is_at(search, spans, old extents) {
+      if @is_reading(store, search.given.files) and @is_at(search, spans, old extents) {
         @is_at(search.next(), quoted, extents)
       }
     }
 
-    @find_pieces(span, edit pieces, edit bytes, fetch)
+    @find_pieces(span, edit pieces, edit bytes, edit store)
     @follow_pieces(pieces, span, edit extents, edit quoted)
   }
 
@@ -311,16 +327,16 @@ fn Shelf.follow_all<E>(
 }
 
 // Lists the pieces that overlap a span. `bytes` is scratch space.
-inline fn Shelf.find_pieces<E>(
+inline fn Shelf.find_pieces(
   self,
   span: Span,
   edit pieces: List<Piece>,
   edit bytes: List<u8>,
-  fetch: fn(Size, Int, edit [u8]) fails E,
+  edit store: any PackFiles,
 ) {
   claim if succeeds { format.covers(pieces, span.start, span.end) }
   claim every files: Files {
-    if succeeds and @is_reading(files) {
+    if succeeds and @is_reading(store, files) {
       every piece in pieces { @has_piece(files, span.place, piece) }
     }
   }
@@ -329,7 +345,7 @@ inline fn Shelf.find_pieces<E>(
   (first, last) = pack.marks_around(span.start, span.end)
   size = last.at - first.at
   bytes.grow_to(size, 0)
-  fetch_part(span.place, first.at, edit bytes[..size], fetch)
+  fetch_part(edit store, span.place, first.at, edit bytes[..size])
 
   pieces.clear()
   pack.add_pieces(first, bytes[..size], span.start, span.end, edit pieces)

@@ -29,9 +29,8 @@ fn decode(head: Head, stored: Str, fingerprint: u64 = 7) -> Pack {
 fn read_last(heads: [Head], stored: [Str]) -> Reading {
   shelf = Shelf.new(List.filled_by(heads.size, i => decode(heads[i], stored[i])))
   place = heads.size - 1
-  shelf.read(place, shelf.packs[place].index.documents[0], (source, at, edit bytes) => {
-    bytes.copy_from(concat([heads[source], stored[source]])[at..at + bytes.size])
-  })
+  files = List.filled_by(heads.size, i => concat([heads[i], stored[i]]))
+  shelf.read_loaded(place, shelf.packs[place].index.documents[0], files)
 }
 
 fn acts() -> Head { pack_of("acts", "no dogs here", [], [(12, :stored(0))]) }

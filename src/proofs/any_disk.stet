@@ -5,7 +5,7 @@
 // or any failure. All that's assumed is that each fetch does answer. Nothing calls these functions.
 import io
 import ../format { Entry, MarkSpacing, Pack, Wanted }
-import ../shelf { Reading, Shelf }
+import ../shelf { PackFiles, Reading, Shelf }
 import ../fetching { PackFile }
 
 pub port AnyDisk {
@@ -20,6 +20,16 @@ AnyFile is PackFile {
   fn fetch(self, at: Int, edit bytes: [u8]) fails io.Error { AnyDisk.fetch(0, at, edit bytes) }
 }
 
+data AnyFiles {}
+
+AnyFiles is PackFiles {
+  spec fn is_copy_of(self, _files: [List<u8>]) -> Bool { false }
+
+  fn fetch(edit self, place: Size, at: Int, edit bytes: [u8]) fails io.Error {
+    AnyDisk.fetch(place, at, edit bytes)
+  }
+}
+
 // Checking a pack's index ends, with any spacing of its marks.
 pub fn decode(file_size: Size, spacing: MarkSpacing, wanted: Wanted) -> Pack {
   claim terminates
@@ -31,5 +41,6 @@ pub fn decode(file_size: Size, spacing: MarkSpacing, wanted: Wanted) -> Pack {
 pub fn read(shelf: Shelf, place: Size, entry: Entry) -> Reading {
   claim terminates
 
-  shelf.read(place, entry, (source, at, edit bytes) => AnyDisk.fetch(source, at, edit bytes))
+  var files = AnyFiles {}
+  shelf.read(place, entry, edit files)
 }
