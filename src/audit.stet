@@ -1,8 +1,13 @@
 // Checks finished packs as their buyers will see them. It shares no code with the planner or the
 // packer, so those can be as clever as they like.
+part proofs/auditing
+
 import parallel
-import ./format { Index }
-import ./library { Collection, Library }
+import ./format { Entry, Index }
+import ./layout
+import ./library { Collection, Document, Library }
+import ./meaning
+import ./rules
 import ./sales { Bundle }
 import ./shelf { Shelf }
 
@@ -22,6 +27,7 @@ pub fn check(
   max_depth: u8,
   files: [List<u8>],
 ) -> List<Finding> {
+  claim if succeeds { rules.are_kept(library, bundles, max_depth, files) }
   claim if succeeds { result.size == library.collections.size }
   claim if succeeds {
     every finding in result {
@@ -29,31 +35,118 @@ pub fn check(
     }
   }
 
-  shelf = Shelf.new(files.map(format.decode_file))
+  // No byte of a collection is deeper than the depth that's found for it.
+  claim if succeeds {
+    every i, collection in library.collections {
+      rules.has_collection(files, collection, library.text, result[i].depth)
+    }
+  }
+
+  shelf = open(files)
   if shelf.packs.size != library.collections.size { fail Flaw.wrong_contents }
 
   var findings = List<Finding>()
   for place, collection in library.collections {
+    invariant findings.size == place
+    invariant every i, finding in findings {
+      finding.index == shelf.packs[i].index
+        and finding.index.name == library.collections[i].name
+        and finding.depth <= max_depth
+        and stays_in_bundles(finding.index, bundles)
+        and rules.has_collection(files, library.collections[i], library.text, finding.depth)
+    }
+
     index = shelf.packs[place].index
     if not has_same_names(index, collection) { fail Flaw.wrong_contents }
     if not stays_in_bundles(index, bundles) { fail Flaw.crosses_boundary }
 
-    depths = parallel.filled_by(index.documents.size, i => {
-      reading = shelf.read_loaded(place, index.documents[i], files)
-      document = collection.documents[i]
-      if reading.text != library.text[document.start..document.end] {
-        fail Flaw.wrong_text(collection.name, document.name)
-      }
-
-      reading.depth
-    })
-
-    depth = depths.max() else 0
+    depth = read_back(shelf, files, place, collection, library.text)
     if depth > max_depth { fail Flaw.over_depth(collection.name) }
     findings.push(Finding { index, depth })
   }
 
+  prove every i, collection in library.collections {
+    rules.can_be_read(collection, library.text, bundles, max_depth, files)
+  } by {
+    buyers_can_read(
+      shelf,
+      files,
+      bundles,
+      i,
+      collection,
+      library.text,
+      findings[i].depth,
+      max_depth,
+    )
+  }
+
   findings
+}
+
+// A buyer finds a pack by its name, so no two may have the same one.
+fn open(files: [List<u8>]) -> Shelf {
+  claim if succeeds { is_shelf_of(result, files) }
+
+  shelf = Shelf.new(files.map(format.decode_file))
+  var names = Set<Text>()
+  for place, pack in shelf.packs {
+    invariant every earlier in shelf.packs[..place] { names.has(earlier.index.name) }
+    invariant every i in 0..place {
+      every k in 0..i { shelf.packs[k].index.name != shelf.packs[i].index.name }
+    }
+
+    if not names.add(pack.index.name) { fail Flaw.wrong_contents }
+  }
+
+  prove every i, file in files { meaning.file_of(files, shelf.packs[i].index.name) == file }
+  shelf
+}
+
+// Compares each document with the library's text, and returns the longest chain of references.
+fn read_back(
+  shelf: Shelf,
+  files: [List<u8>],
+  place: Size,
+  collection: Collection,
+  text: [u8],
+) -> Int {
+  proved require is_shelf_of(shelf, files), place < shelf.packs.size
+  proved require has_same_names(shelf.packs[place].index, collection)
+  claim if succeeds { rules.has_collection(files, collection, text, result) }
+
+  entries = shelf.packs[place].index.documents
+  depths = parallel.filled_by(entries.size, i => {
+    read_document(shelf, files, place, entries[i], collection.documents[i], text)
+  })
+
+  depth = depths.max() else 0
+  prove every i, entry in entries {
+    is_read(files, collection.name, entry, collection.documents[i], text, depths[i])
+  }
+
+  proof documents_are_read(shelf, files, place, collection, text, depths, depth)
+  depth
+}
+
+fn read_document(
+  shelf: Shelf,
+  files: [List<u8>],
+  place: Size,
+  entry: Entry,
+  document: Document,
+  text: [u8],
+) -> Int {
+  proved require is_shelf_of(shelf, files), place < shelf.packs.size
+  claim if succeeds {
+    is_read(files, shelf.packs[place].index.name, entry, document, text, result)
+  }
+
+  reading = shelf.read_loaded(place, entry, files)
+  if reading.text != text[document.start..document.end] {
+    fail Flaw.wrong_text(shelf.packs[place].index.name, document.name)
+  }
+
+  reading.depth
 }
 
 fn has_same_names(index: Index, collection: Collection) -> Bool {
@@ -61,14 +154,16 @@ fn has_same_names(index: Index, collection: Collection) -> Bool {
     and index.documents.map(entry => entry.name) == collection.documents.map(each => each.name)
 }
 
-// A reader only goes to the packs that an index lists as its needs. So if this is true of every
-// pack, a chain that starts in a bundle never leaves it.
+// Each bundle that has the pack has all of its needs, and a pack that's in no bundle has none.
 fn stays_in_bundles(index: Index, bundles: [Bundle]) -> Bool {
-  claim result == every bundle in bundles {
-    if bundle.collections.has(index.name) {
-      every need in index.needs { bundle.collections.has(need.name) }
-    }
-  }
+  claim result
+    == ((every bundle in bundles {
+      if bundle.collections.has(index.name) {
+        every need in index.needs { bundle.collections.has(need.name) }
+      }
+    }) and (index.needs.is_empty() or any bundle in bundles { bundle.collections.has(index.name) }))
+
+  if not bundles.any(bundle => bundle.collections.has(index.name)) { return index.needs.is_empty() }
 
   bundles.all(bundle => {
     not bundle.collections.has(index.name)

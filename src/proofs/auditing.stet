@@ -1,0 +1,105 @@
+// Why packs that pass the audit can be read by their buyers.
+part of audit
+
+// The shelf has a pack for each file, in order, with all of its documents.
+spec fn is_shelf_of(shelf: Shelf, files: [List<u8>]) -> Bool {
+  shelf.packs.size == files.size and shelf.describes(files) and every i, pack in shelf.packs {
+    meaning.file_of(files, pack.index.name) == files[i]
+      and pack.describes(files[i])
+      and format.are_all_of(pack.index.documents, files[i])
+  }
+}
+
+proof fn buyers_can_read(
+  shelf: Shelf,
+  files: [List<u8>],
+  bundles: [Bundle],
+  place: Int,
+  collection: Collection,
+  text: [u8],
+  depth: Int,
+  limit: Int,
+) {
+  require is_shelf_of(shelf, files), 0 <= place < files.size
+  require every pack in shelf.packs { stays_in_bundles(pack.index, bundles) }
+  require shelf.packs[place].index.name == collection.name
+  require rules.has_collection(files, collection, text, depth), depth <= limit
+  claim rules.can_be_read(collection, text, bundles, limit, files)
+
+  if any bundle in bundles { bundle.collections.has(collection.name) } {
+    prove every bundle in bundles {
+      if bundle.collections.has(collection.name) {
+        rules.has_collection(rules.packs_for(bundle.collections, files), collection, text, limit)
+      }
+    } by {
+      needs_are_bought(shelf, files, bundle.collections)
+      rules.bundle_is_enough(bundle.collections, files, collection, text, depth, limit)
+    }
+  } else {
+    prove shelf.packs[place].describes(files[place]) and layout.need_count(files[place]) == 0
+    rules.pack_is_enough(files[place], files, collection, text, depth, limit)
+  }
+}
+
+proof fn needs_are_bought(shelf: Shelf, files: [List<u8>], bought: Set<Text>) {
+  require is_shelf_of(shelf, files)
+  require every pack in shelf.packs {
+    if bought.has(pack.index.name) {
+      every need in pack.index.needs { bought.has(need.name) }
+    }
+  }
+
+  claim rules.has_all_needs(bought, files)
+}
+
+// The files give a document's text for this entry.
+spec fn is_read(
+  files: [List<u8>],
+  collection: [u8],
+  entry: Entry,
+  document: Document,
+  text: [u8],
+  depth: Int,
+) -> Bool {
+  opaque
+
+  text.slice(document.start, document.end) is some(contents)
+    and contents.size == entry.end - entry.start
+    and meaning.has_passage(files, collection, entry.start, contents, depth)
+}
+
+proof fn documents_are_read(
+  shelf: Shelf,
+  files: [List<u8>],
+  place: Int,
+  collection: Collection,
+  text: [u8],
+  depths: [Int],
+  depth: Int,
+) {
+  require is_shelf_of(shelf, files), 0 <= place < files.size
+
+  spec index = shelf.packs[place].index
+
+  require has_same_names(index, collection), depths.size == index.documents.size
+  require every i, entry in index.documents {
+    is_read(files, collection.name, entry, collection.documents[i], text, depths[i])
+      and depths[i] <= depth
+  }
+
+  claim rules.has_collection(files, collection, text, depth)
+
+  prove every i, entry in index.documents {
+    is_read(files, collection.name, entry, collection.documents[i], text, depth)
+  } by {
+    document = collection.documents[i]
+    meaning.deeper_limit_will_do(
+      files,
+      collection.name,
+      entry.start,
+      text[document.start..document.end],
+      depths[i],
+      depth,
+    )
+  }
+}

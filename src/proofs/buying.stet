@@ -1,0 +1,135 @@
+// Why a buyer can read from their own packs whatever could be read from them all.
+part of rules
+
+// Each pack that's bought lists only needs that are bought too.
+pub spec fn has_all_needs(bought: Set<Text>, files: [List<u8>]) -> Bool {
+  every file in files {
+    if is_among(layout.collection(file), bought) {
+      every i in 0..layout.need_count(file) { is_among(layout.need_name(file, i), bought) }
+    }
+  }
+}
+
+pub proof fn bundle_is_enough(
+  bought: Set<Text>,
+  files: [List<u8>],
+  collection: Collection,
+  text: [u8],
+  depth: Int,
+  limit: Int,
+) {
+  require has_all_needs(bought, files), bought.has(collection.name)
+  require has_collection(files, collection, text, depth), depth <= limit
+  claim has_collection(packs_for(bought, files), collection, text, limit)
+
+  sent = packs_for(bought, files)
+  prove every file in sent {
+    every i in 0..layout.need_count(file) { agree_on(layout.need_name(file, i), sent, files) }
+  } by {
+    is_sent(bought, files, layout.need_name(file, i))
+  }
+
+  is_sent(bought, files, collection.name)
+  part_is_enough(sent, files, collection, text, depth, limit)
+}
+
+pub proof fn pack_is_enough(
+  file: List<u8>,
+  files: [List<u8>],
+  collection: Collection,
+  text: [u8],
+  depth: Int,
+  limit: Int,
+) {
+  require file_of(files, collection.name) == file, layout.need_count(file) == 0
+  require has_collection(files, collection, text, depth), depth <= limit
+  claim has_collection([file], collection, text, limit)
+
+  part_is_enough([file], files, collection, text, depth, limit)
+}
+
+proof fn is_sent(bought: Set<Text>, files: [List<u8>], name: [u8]) {
+  require is_among(name, bought)
+  claim agree_on(name, packs_for(bought, files), files)
+}
+
+// Both have the same pack under this name, or neither has one.
+spec fn agree_on(name: [u8], sent: [List<u8>], files: [List<u8>]) -> Bool {
+  file_of(sent, name) == file_of(files, name)
+}
+
+spec fn agree_on_needs(sent: [List<u8>], files: [List<u8>]) -> Bool {
+  every file in sent {
+    every i in 0..layout.need_count(file) { agree_on(layout.need_name(file, i), sent, files) }
+  }
+}
+
+proof fn part_is_enough(
+  sent: [List<u8>],
+  files: [List<u8>],
+  collection: Collection,
+  text: [u8],
+  depth: Int,
+  limit: Int,
+) {
+  require agree_on_needs(sent, files), agree_on(collection.name, sent, files)
+  require has_collection(files, collection, text, depth), depth <= limit
+  claim has_collection(sent, collection, text, limit)
+
+  if file_of(files, collection.name) is some(file) {
+    prove every i, document in collection.documents {
+      text.slice(document.start, document.end) is some(contents)
+        and has_passage(sent, collection.name, layout.document_start(file, i), contents, limit)
+    } by {
+      (start, contents) = (layout.document_start(file, i), text[document.start..document.end])
+      meaning.deeper_limit_will_do(files, collection.name, start, contents, depth, limit)
+      same_passage(sent, files, collection.name, start, contents, limit)
+    }
+  }
+}
+
+proof fn same_passage(
+  sent: [List<u8>],
+  files: [List<u8>],
+  collection: [u8],
+  start: Int,
+  passage: [u8],
+  depth: Int,
+) {
+  require agree_on_needs(sent, files), agree_on(collection, sent, files)
+  require has_passage(files, collection, start, passage, depth)
+  claim has_passage(sent, collection, start, passage, depth)
+
+  prove every i in 0..passage.size {
+    meaning.has_byte(sent, collection, start + i, passage[i], depth)
+  } by {
+    chain_stays(sent, files, collection, start + i, depth + 1)
+  }
+}
+
+// A chain that starts among the packs that are sent never leaves them.
+proof fn chain_stays(
+  sent: [List<u8>],
+  files: [List<u8>],
+  collection: [u8],
+  position: Int,
+  count: Int,
+) {
+  require agree_on_needs(sent, files), agree_on(collection, sent, files)
+
+  spec lead = meaning.after_steps(files, :text(collection, position), count)
+  claim meaning.after_steps(sent, :text(collection, position), count) == lead
+  claim if lead is :text(name, _) { agree_on(name, sent, files) }
+
+  if count > 0 {
+    chain_stays(sent, files, collection, position, count - 1)
+    step_stays(sent, files, meaning.after_steps(files, :text(collection, position), count - 1))
+  }
+}
+
+proof fn step_stays(sent: [List<u8>], files: [List<u8>], lead: meaning.Lead) {
+  require agree_on_needs(sent, files)
+  require if lead is :text(name, _) { agree_on(name, sent, files) }
+  claim meaning.step(sent, lead) == meaning.step(files, lead)
+  claim if meaning.step(files, lead) is :text(name, _) { agree_on(name, sent, files) }
+}

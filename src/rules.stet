@@ -1,0 +1,77 @@
+// The spec's rules for a set of packs, as definitions for claims. They go by what the files say
+// (meaning.stet), and share no code with the audit, the reader or the planner.
+part proofs/buying
+
+import ./layout
+import ./library { Collection, Library }
+import ./meaning { Files, file_of, has_passage }
+import ./sales { Bundle }
+
+// There's a pack for each collection, in order, and each of its buyers can read it.
+pub spec fn are_kept(
+  library: Library,
+  bundles: [Bundle],
+  max_depth: Int,
+  files: [List<u8>],
+) -> Bool {
+  opaque
+
+  files.size == library.collections.size and every i, collection in library.collections {
+    layout.collection(files[i]) == collection.name
+      and can_be_read(collection, library.text, bundles, max_depth, files)
+  }
+}
+
+// It can be read from any bundle that has it, or else from its own pack alone.
+pub spec fn can_be_read(
+  collection: Collection,
+  text: [u8],
+  bundles: [Bundle],
+  max_depth: Int,
+  files: [List<u8>],
+) -> Bool {
+  opaque
+
+  if any bundle in bundles { bundle.collections.has(collection.name) } {
+    every bundle in bundles {
+      if bundle.collections.has(collection.name) {
+        has_collection(packs_for(bundle.collections, files), collection, text, max_depth)
+      }
+    }
+  } else {
+    file_of(files, collection.name) is some(file)
+      and has_collection([file], collection, text, max_depth)
+  }
+}
+
+// The packs that a buyer of these collections is sent.
+pub spec fn packs_for(bought: Set<Text>, files: [List<u8>]) -> Files {
+  opaque
+
+  files.filter(file => is_among(layout.collection(file), bought))
+}
+
+pub spec fn is_among(name: [u8], names: Set<Text>) -> Bool {
+  any each in names { each == name }
+}
+
+// These files alone give the collection's documents and no others, each under its own name, with no
+// chain of references that's longer than `depth`. `text` is the library's.
+pub spec fn has_collection(
+  files: [List<u8>],
+  collection: Collection,
+  text: [u8],
+  depth: Int,
+) -> Bool {
+  opaque
+
+  file = file_of(files, collection.name) else return false
+  layout.document_count(file) == collection.documents.size
+    and every i, document in collection.documents {
+      start = layout.document_start(file, i)
+      text.slice(document.start, document.end) is some(contents)
+        and layout.document_name(file, i) == document.name
+        and layout.document_start(file, i + 1) == start + contents.size
+        and has_passage(files, collection.name, start, contents, depth)
+    }
+}
