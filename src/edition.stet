@@ -2,10 +2,12 @@
 import parallel
 import unicode
 import ./audit
-import ./library { Library }
+import ./library { Collection, Library }
+import ./meaning { Files }
 import ./packer
 import ./planner
 import ./repeats { MinLength, Repeats }
+import ./rules
 import ./sales { Bundle }
 
 pub data PackedCollection {
@@ -18,6 +20,30 @@ pub data PackedCollection {
   is_sold: Bool,
 }
 
+spec fn PackedCollection.is_of(self, collection: Collection) -> Bool {
+  @name == collection.name and @original_size == collection.end - collection.start
+}
+
+spec fn files_of(edition: [PackedCollection]) -> Files { edition.map(packed => packed.file) }
+
+// The files keep the spec's rules, and no byte of one is deeper than the depth that's given for it.
+pub spec fn is_edition_of(
+  edition: [PackedCollection],
+  library: Library,
+  bundles: [Bundle],
+  max_depth: u8,
+) -> Bool {
+  opaque
+
+  rules.are_kept(library, bundles, max_depth, files_of(edition))
+    and edition.size == library.collections.size
+    and every i, collection in library.collections {
+      edition[i].is_of(collection)
+        and edition[i].depth <= max_depth
+        and rules.has_collection(files_of(edition), collection, library.text, edition[i].depth)
+    }
+}
+
 pub fn publish(
   library: Library,
   bundles: [Bundle],
@@ -25,6 +51,7 @@ pub fn publish(
   min_length: MinLength,
 ) -> List<PackedCollection> {
   claim audit.check returned _
+  claim is_edition_of(result, library, bundles, max_depth)
 
   (references, unbounded_sizes) = plan_both_ways(library, bundles, max_depth, min_length)
   files = packer.pack(library, references, max_depth)
@@ -33,7 +60,14 @@ pub fn publish(
   }
 
   var edition = List<PackedCollection>()
+  spec audited = files
   for i, file in take files {
+    invariant edition.size == i and every k, packed in edition {
+      packed.file == audited[k]
+        and packed.depth == findings[k].depth
+        and packed.is_of(library.collections[k])
+    }
+
     collection = library.collections[i]
     edition.push(PackedCollection {
       name: collection.name,
@@ -46,6 +80,7 @@ pub fn publish(
     })
   }
 
+  prove files_of(edition) == audited
   edition
 }
 

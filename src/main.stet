@@ -1,16 +1,25 @@
 // The command line of quotepack.
 import cli
 import error
+import file_trees { TreeWriter }
 import io
 import printf
 import system
-import ./edition
+import ./edition { PackedCollection }
 import ./format
 import ./library_folder
 import ./new_folder
 import ./pack_folder
 import ./repeats { MinLength }
 import ./sales
+
+// All that's ever written is a new folder's files, each from one run of bytes.
+claim never uses files except [
+  files.read,
+  new_folder.save,
+  new_folder.add_file,
+  TreeWriter.add_folder,
+]
 
 // Compresses legal collections by storing quoted passages as references, without sending any buyer
 // to a collection that they didn't buy.
@@ -38,6 +47,32 @@ fn pack(library_path: Path, bundles_path: Path, out: Path, limits: Limits) {
   // No pack is saved unless the audit has passed.
   claim before new_folder.save(_, _) { edition.publish returned _ }
 
+  // What's saved is an edition of the library that was loaded, for the user's bundles and depth.
+  claim before new_folder.save(path, _) { path == out }
+  claim before add_packs(_, packs) {
+    any library_folder.load(_, _) returned library {
+      any sales.parse(_, _) returned bundles {
+        edition.is_edition_of(packs, library, bundles, limits.depth)
+      }
+    }
+  }
+
+  claim before sales.parse(text, _) {
+    any io.read_text(path, _) returned contents { path == bundles_path and contents == text }
+  }
+
+  claim before library_folder.load(folder, _) {
+    any io.Folder.open_to_read(path) returned opened {
+      path == library_path and opened.name == folder.name
+    }
+  }
+
+  claim if succeeds { add_packs returned _ and new_folder.save returned _ }
+  claim never uses new_folder.add_file except [add_packs]
+
+  // The report is of those same packs.
+  claim before edition.report(packs) { add_packs(_, packs) returned _ }
+
   new_folder.refuse_if_taken(out)
   folder = io.Folder.open_to_read(library_path)
   (names, others) = library_folder.list(folder)
@@ -52,13 +87,28 @@ fn pack(library_path: Path, bundles_path: Path, out: Path, limits: Limits) {
   bundles = sales.parse(io.read_text(bundles_path), Set.of(names))
   library = library_folder.load(folder, sales.packing_order(bundles, names))
   packs = edition.publish(library, bundles, limits.depth, limits.min_length)
-  new_folder.save(out, (edit tree) => {
-    for packed in packs {
-      tree.add_file(packed.name + format.extension, fill: add => add(packed.file))
-    }
-  })
-
+  new_folder.save(out, (edit tree) => add_packs(edit tree, packs))
   io.write_stdout(edition.report(packs))
+}
+
+fn add_packs(edit tree: TreeWriter, packs: [PackedCollection]) {
+  claim before new_folder.add_file(_, name, contents) {
+    any packed in packs {
+      name == packed.name + format.extension and contents == packed.file
+    }
+  }
+
+  claim if succeeds {
+    every packed in packs {
+      any new_folder.add_file(_, name, contents) returned _ {
+        name == packed.name + format.extension and contents == packed.file
+      }
+    }
+  }
+
+  for packed in packs {
+    new_folder.add_file(edit tree, packed.name + format.extension, packed.file)
+  }
 }
 
 fn unpack(packs_path: Path, out: Path) {
@@ -69,7 +119,7 @@ fn unpack(packs_path: Path, out: Path) {
     for place, packed in folder.shelf.packs {
       tree.add_folder(packed.index.name)
       folder.each_document(place, (name, text) => {
-        tree.add_file("{packed.index.name}/{name}", fill: add => add(text))
+        new_folder.add_file(edit tree, "{packed.index.name}/{name}", text)
       })
     }
   })

@@ -23,3 +23,7 @@ pub fn save<E>(path: Path, fill: fn(edit TreeWriter) fails E | error.Error) {
 
   file_trees.save_tree_with(path, options, fill)
 }
+
+pub fn add_file(edit tree: TreeWriter, name: Str, contents: [u8]) {
+  tree.add_file(name, fill: add => add(contents))
+}
