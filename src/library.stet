@@ -9,8 +9,23 @@ pub data Document { name: Text, start: Size, end: Size }
 // A collection's documents are side by side in the library's text, from `start` up to `end`.
 pub data Collection { name: Text, start: Size, end: Size, documents: List<Document> }
 
+pub spec fn Collection.has_passage(self, start: Int, size: Int) -> Bool {
+  @start <= start and start + size <= @end
+}
+
 // The collections are in the order that they're packed.
 pub type Library { pub readonly text: List<u8>, pub readonly collections: List<Collection> }
+  // The collections are end to end, and cover the text.
+  claim @text.size == end_of(@collections)
+  claim every i, collection in @collections {
+    collection.start == end_of(@collections[..i])
+      and collection.start <= collection.end <= @text.size
+      and every earlier in @collections[..i] { earlier.end <= collection.start }
+  }
+
+spec fn end_of(collections: [Collection]) -> Int {
+  if collections.is_empty() { 0 } else { collections[collections.size - 1].end }
+}
 
 pub data TooLarge {}
 
@@ -49,5 +64,9 @@ pub fn Library.add_document(edit self, name: Str, contents: [u8]) {
 
 // Returns the index of the collection that holds a position of the text.
 pub fn Library.collection_at(self, position: Int) -> Int {
+  claim if position >= 0 and @collections.get(result) is some(holder) {
+    holder.start <= position < holder.end
+  }
+
   @collections.partition_point(collection => collection.end <= position)
 }

@@ -4,6 +4,8 @@
 // it can find in the text before it. References only point backward, so they can't loop. A byte's
 // *depth* is the number of references that a reader follows to reach a stored copy of it, and a
 // byte that's already at the limit can't be quoted.
+part proofs/planning
+
 import ./library { Collection, Library }
 import ./rank_set { RankSet }
 import ./repeats { Anchor, Copies, Repeats }
@@ -12,6 +14,39 @@ import ./sales { Bundle }
 
 // The `length` bytes at `at` are the same as those at `source`. Both are in the library's text.
 pub data Reference { at: u32, source: u32, length: u32 }
+
+spec fn Reference.end(self) -> Int { @at + @length }
+
+// It stands for the same bytes, which are all before it. Both copies are within a collection, and
+// the one may quote the other.
+pub spec fn Reference.is_allowed(self, library: Library, bundles: [Bundle]) -> Bool {
+  opaque
+
+  @length > 0
+    and @source + @length <= @at
+    and @end() <= library.text.size
+    and library.text[@source..][..@length] == library.text[@at..][..@length]
+    and any quoting in library.collections {
+      quoting.has_passage(@at, @length) and any quoted in library.collections {
+        quoted.has_passage(@source, @length) and sales.may_quote(bundles, quoting.name, quoted.name)
+      }
+    }
+}
+
+pub spec fn are_in_order(references: [Reference]) -> Bool {
+  every i, reference in references {
+    every earlier in references[..i] { earlier.end() <= reference.at }
+  }
+}
+
+// The number of references that are followed to read a byte, if they all point backward.
+pub spec fn chain_length(references: [Reference], position: Int) -> Int {
+  decreases position
+
+  reference = references.first_where(each => each.at <= position < each.end()) else return 0
+  if reference.source >= reference.at { return 0 }
+  1 + chain_length(references, position - reference.at + reference.source)
+}
 
 // More than one source on each side of a suffix only has to be tried when a source is cut short.
 // After this many, the search takes ever longer strides, so that a passage with thousands of copies
@@ -31,6 +66,7 @@ data Origin { depth: u8 = 0, distance: u32 = 0, end: u32 = 0 }
 type Planner {
   library: read Library,
   repeats: read Repeats,
+  bundles: [Bundle],
   max_depth: u8,
   references: List<Reference> = [],
   origins: Runs<Origin>,
@@ -46,6 +82,8 @@ type Planner {
   latest: Anchor? = none,
   upcoming: Anchor,
 }
+  claim are_noted(@references, @origins, @max_depth)
+  claim every reference in @references { reference.is_allowed(@library, @bundles) }
 
 // Returns the references in the order of the text. Every byte outside them is to be stored.
 pub fn plan(
@@ -54,11 +92,17 @@ pub fn plan(
   bundles: [Bundle],
   max_depth: u8,
 ) -> List<Reference> {
+  // These hold whatever `repeats` says, which only decides how much is quoted.
+  claim are_in_order(result)
+  claim every reference in result { reference.is_allowed(library, bundles) }
+  claim every position: Size { chain_length(result, position) <= max_depth }
+
   // There are seldom more runs than anchors.
   anchor_spacing = library.text.size / (repeats.anchor_count() + 1)
   var planner = Planner {
     library,
     repeats,
+    bundles,
     max_depth,
     origins: Runs.new(Origin {}, u32((4 * anchor_spacing).clamp(16, 1024))),
     sources: RankSet.new(repeats.anchor_count()),
@@ -66,31 +110,50 @@ pub fn plan(
   }
 
   var first_anchors = List<Anchor>()  // for each collection that has been planned
-  for collection in library.collections {
-    usable = sales.usable_sources(bundles, collection.name)
-    for index, first in first_anchors {
-      earlier = library.collections[index]
-      is_usable = usable.has(earlier.name)
-      if replace(edit planner.is_usable[index], is_usable) == is_usable { continue }
-      if is_usable {
-        planner.restore(first, earlier.end)
-      } else {
-        planner.withdraw(first, earlier.end)
-      }
+  for place, collection in library.collections {
+    invariant planner.is_usable.size == place and first_anchors.size == place
+    invariant if library.collections.get(place) is some(next) {
+      planner.is_planned_before(next.start)
     }
 
+    planner.change_sources(collection, first_anchors)
     planner.pass_anchors_before(collection.start)
     first_anchors.push(planner.upcoming)
     planner.is_usable.push(true)
     planner.plan_collection(collection)
   }
 
+  prove every position: Size { chain_length(planner.references, position) <= max_depth } by {
+    chain_is_noted(planner.references, planner.origins, max_depth, position)
+  }
+
   take planner.references
 }
 
+// Offers the earlier collections that this one may quote, and withdraws the others.
+fn Planner.change_sources(edit self, collection: Collection, first_anchors: [Anchor]) {
+  proved require first_anchors.size == @is_usable.size
+  claim @is_usable.size == old @is_usable.size and @has_sources_for(collection, @is_usable.size)
+
+  usable = sales.usable_sources(@bundles, collection.name)
+  for index, first in first_anchors {
+    invariant @is_usable.size == first_anchors.size and @has_sources_for(collection, index)
+
+    earlier = @library.collections[index]
+    is_usable = usable.has(earlier.name)
+    if replace(edit @is_usable[index], is_usable) == is_usable { continue }
+    if is_usable { @restore(first, earlier.end) } else { @withdraw(first, earlier.end) }
+  }
+}
+
 fn Planner.plan_collection(edit self, collection: Collection) {
+  proved require @is_ready_for(collection), @is_planned_before(collection.start)
+  claim @is_planned_before(collection.end)
+
   var at: Int = collection.start, unoffered = copy @upcoming
   while at + @repeats.min_length <= collection.end {
+    invariant collection.start <= at and @is_planned_before(min(at, collection.end))
+
     @pass_anchors_before(at + 1)
     @offer(edit unoffered, at)
     anchor = @latest else {
@@ -99,7 +162,7 @@ fn Planner.plan_collection(edit self, collection: Collection) {
     }
 
     copies = @repeats.copies(@library.text, anchor, at)
-    if @best_reference(copies, at, collection.end) is some(reference) {
+    if @best_reference(copies, at, collection) is some(reference) {
       @add(reference)
       at += reference.length
     } else {
@@ -111,6 +174,8 @@ fn Planner.plan_collection(edit self, collection: Collection) {
 }
 
 inline fn Planner.pass_anchors_before(edit self, end: Int) {
+  claim @upcoming.position >= end
+
   while @upcoming.position < end {
     @repeats.prefetch_beyond(@library.text, @upcoming)
     @latest = @upcoming
@@ -119,16 +184,23 @@ inline fn Planner.pass_anchors_before(edit self, end: Int) {
 }
 
 fn Planner.add(edit self, reference: Reference) {
+  proved require @can_add(reference), @is_planned_before(reference.at)
+  claim @references == old @references + [reference]
+
   @references.push(reference)
   (distance, end) = (reference.at - reference.source, reference.at + reference.length)
   var run = @origins.find(reference.source), at: Int = reference.at
   while at < end {
+    invariant reference.at <= at and if at < end { @origins.holds(run, at - distance) }
+    invariant is_noted_until(min(at, end), reference, old @origins, @origins)
+
     @origins.set_from(at, Origin { depth: @origins.value(run).depth + 1, distance, end })
     at = @origins.end(run) + distance
     run += 1
   }
 
   @origins.set_from(end, Origin {})
+  proof reference_is_noted(old @references, reference, old @origins, @origins, @max_depth)
 }
 
 // Adds the sources from `anchor` on whose first `min_length` bytes are before `end`.
@@ -156,8 +228,13 @@ fn Planner.withdraw(edit self, first: Anchor, end: Int) {
 
 // Returns the first byte of `start..end` that's at the depth limit, or else `end`.
 fn Planner.quotable_end(self, start: Int, end: Int) -> Int {
+  claim min(start, end) <= result <= end and is_shallow(@origins, start, result, @max_depth)
+
   var run = @origins.find(start), position = start
   while position < end and @origins.value(run).depth < @max_depth {
+    invariant position == Size.largest() or @origins.holds(run, position)
+    invariant is_shallow(@origins, start, position, @max_depth)
+
     position = @origins.end(run)
     run += 1
   }
@@ -168,6 +245,9 @@ fn Planner.quotable_end(self, start: Int, end: Int) -> Int {
 // Nothing can be quoted at `at`. Returns the next position where something might be. Up to the next
 // anchor, the only sources are these copies, moved on in step.
 fn Planner.next_chance(self, copies: Copies, at: Int) -> Int {
+  proved require at < @upcoming.position
+  claim result >= at
+
   count = copies.end - copies.first
   if count == 1 { return @upcoming.position }
   if copies.shift == 0 and count > small_group { return at + 1 }
@@ -185,6 +265,9 @@ fn Planner.next_chance(self, copies: Copies, at: Int) -> Int {
 // Returns the first position in `start..end` whose next `min_length` bytes are all in one usable
 // collection and below the depth limit, or else `end`. Bytes that aren't planned count as stored.
 fn Planner.first_usable(self, start: Int, end: Int) -> Int {
+  proved require start >= 0
+  claim result >= min(start, end)
+
   var position = start
   while position < end {
     holder = @library.collection_at(position)
@@ -204,12 +287,22 @@ fn Planner.first_usable(self, start: Int, end: Int) -> Int {
   end
 }
 
-// Finds the longest passage in `at..end` that begins at `at` and has a usable source.
-fn Planner.best_reference(self, copies: Copies, at: Int, end: Int) -> Reference? {
+// Finds the longest passage in the collection that begins at `at` and has a usable source.
+fn Planner.best_reference(self, copies: Copies, at: Int, collection: Collection) -> Reference? {
+  proved require @is_ready_for(collection), collection.start <= at
+  claim if result is some(reference) {
+    reference.at == at and reference.end() <= collection.end and @can_add(reference)
+  }
+
+  end = collection.end
   var best_source = 0, best_length = 0
   for is_upward in [false, true] {
+    invariant best_length == 0 or @can_quote(collection, at, best_source, best_length)
+
     var candidate = copies.own, tries = 0
     while at + best_length < end {
+      invariant best_length == 0 or @can_quote(collection, at, best_source, best_length)
+
       stride = (1 << max(tries - careful_tries, 0)) - 1
       tries += 1
       next = if is_upward {
@@ -225,7 +318,7 @@ fn Planner.best_reference(self, copies: Copies, at: Int, end: Int) -> Reference?
       // If the text rules out a longer match here, it does so for the suffixes beyond this one too.
       if @library.text.get(source + best_length) != @library.text[at + best_length] { break }
 
-      length = @quotable_length(source, at, end)
+      length = @quotable_length(source, at, collection)
       if length > best_length { (best_source, best_length) = (source, length) }
       if at + length == end or @library.text[source + length] != @library.text[at + length] {
         break
@@ -235,8 +328,9 @@ fn Planner.best_reference(self, copies: Copies, at: Int, end: Int) -> Reference?
 
   if best_length == 0 { return none }
 
-  source = @original_of(best_source, best_length)
-  Reference { at: u32(at), source: u32(source), length: u32(best_length) }
+  reference = Reference { at: u32(at), source: u32(best_source), length: u32(best_length) }
+  proof quotable_can_be_added(self, collection, reference)
+  @to_original(reference)
 }
 
 // These two find the nearest copy that can be quoted. Only anchors are in `sources`, but any other
@@ -271,12 +365,21 @@ inline fn Planner.is_source(self, source: Int, at: Int) -> Bool {
   source + @repeats.min_length <= at and @first_usable(source, source + 1) == source
 }
 
-// Returns how much of `at..end` can be quoted from `source`.
-fn Planner.quotable_length(self, source: Int, at: Int, end: Int) -> Int {
-  source_end = min(@library.collections[@library.collection_at(source)].end, at)
-  limit = min(source_end - source, end - at)
+// Returns how much of the collection, from `at` on, can be quoted from `source`.
+fn Planner.quotable_length(self, source: Int, at: Int, collection: Collection) -> Int {
+  proved require @is_ready_for(collection), collection.start <= at
+  claim if result > 0 { @can_quote(collection, at, source, result) }
+
+  // The search only offers usable sources, but the rule about bundles needn't rest on that.
+  holder = @library.collection_at(source)
+  if not @is_usable[holder] { return 0 }
+
+  limit = min(min(@library.collections[holder].end, at) - source, collection.end - at)
   text = @library.text[..]
   for done in 0..limit by block_size {
+    invariant is_repeated(text, at, source, min(done, limit))
+      and is_shallow(@origins, source, source + min(done, limit), @max_depth)
+
     (start, size) = (source + done, min(block_size, limit - done))
     shared_size = text[start..][..size].common_prefix(text[at + done..]).size
     quotable = @quotable_end(start, start + shared_size) - start
@@ -288,11 +391,20 @@ fn Planner.quotable_length(self, source: Int, at: Int, end: Int) -> Int {
 
 // A passage that lies inside one quotation is taken from what was quoted, which is a step closer to
 // the stored text. That's always allowed: every buyer who has a source also has its sources.
-fn Planner.original_of(self, source: Int, length: Int) -> Int {
-  var original = source
+fn Planner.to_original(self, take reference: Reference) -> Reference {
+  proved require @can_add(reference)
+  claim @can_add(result) and result.at == reference.at and result.length == reference.length
+
+  var original = reference
   loop {
-    origin = @origins.value(@origins.find(original))
-    if original + length > origin.end { return original }
-    original -= origin.distance
+    invariant @can_add(original)
+      and original.at == reference.at
+      and original.length == reference.length
+
+    origin = @origins.value(@origins.find(original.source))
+    if original.source + original.length > origin.end { return original }
+
+    proof original_can_be_added(self, original)
+    original.source -= origin.distance
   }
 }
