@@ -36,3 +36,12 @@ test "names that would take too long to compare are still put in order" {
   groups = prefix_sort.sort(text, 16, Limits { max_kept: 9000 }) else panic("that's the whole text")
   expect_suffix_order(text, sort_groups(text, 16, groups), groups.positions)
 }
+
+test "suffixes of names are put in order, even where one is the start of another" (
+  bits: [Bool; 12],
+) {
+  names = List.filled_by(bits.size, i => u32(Int(bits[i])))
+  var suffixes = List.filled_by(names.size, at => u32(at)).sorted_by(at => names[at])
+  sort_by_later_names(names, edit suffixes)
+  expect suffixes == suffixes.sorted_by(at => names[at..].list())
+}

@@ -1,6 +1,7 @@
 import random
 import ./plain_planner
 import ./samples { bundles_of, library_of }
+import ./suffix_array
 
 fn plan_for(collections: [(Str, Str)], bundles: [Str], max_depth: u8) -> List<Reference> {
   library = library_of(collections)
@@ -107,4 +108,29 @@ test "the plan is the plain planner's" (seed: u32) {
 
   found = samples.repeats_by_anchors(library.text, min_length, 1 + rng.below(200))
   expect plan(library, found, bundles, max_depth) == expected
+}
+
+// The test above has small texts and small limits. This one takes the path that a real library
+// does.
+test "a large library's plan is the one that its whole suffix array gives" {
+  set_time_limit(120s)
+
+  (letters, min_length) = each((8, 32), (12, 16), (27, 23), (256, 17), (256, 100))
+  var rng = random.new(letters + min_length), text = List<u8>()
+  while text.size < 400_000 {
+    for _ in 0..rng.below(600) { text.push(u8(rng.below(1 + rng.below(letters)))) }
+    text.append(copy text[rng.below(text.size + 1)..].first_items(rng.below(1 << rng.below(12))))
+  }
+
+  var library = Library.new()
+  for i, name in ["a", "b", "c", "d"] {
+    library.add_collection(name)
+    library.add_document("only", text[i * 100_000..][..100_000])
+  }
+
+  bundles = bundles_of(["a b c", "a b d"])
+  anchored = repeats.find(library.text, min_length)
+  whole = repeats.among(library.text, suffix_array.build(library.text), min_length)
+  expect 0 < anchored.anchor_count() < whole.anchor_count() / 2
+  expect plan(library, anchored, bundles, 2) == plan(library, whole, bundles, 2)
 }

@@ -28,6 +28,29 @@ test "the groups are those of the whole suffix array that aren't implied" (seed:
     == plain_groups(text, prefix).filter(group => not is_implied(text, group))
 }
 
+// A word has room for fewer bytes as a bucket grows, so each size takes its own steps.
+test "the groups are right in buckets of any size" {
+  set_time_limit(120s)
+
+  size = each(5_000, 100_000, 1_400_000)
+  var rng = random.new(size), text = List<u8>()
+  while text.size < size {
+    // Nearly every position begins with the same pair, and so is in the same bucket.
+    text.grow_by(rng.below(24), 0)
+    text.push(u8(1 + rng.below(255)))
+  }
+
+  limits = Limits { max_kept: 2 * size, bucket_size: 1 << 30, large_group: size }
+  expect sort(text, 29, limits)?.lists()
+    == plain_groups(text, 29).filter(group => not is_implied(text, group))
+}
+
+test "a text that's shorter than two prefixes is sorted too" {
+  text = "ab".repeat(10).first_bytes(each(0..21))
+  expect sort(text, 16, Limits { max_kept: 20 })?.lists()
+    == plain_groups(text, 16).filter(group => not is_implied(text, group))
+}
+
 test "a large group is kept whole, even if it's implied" {
   text = List.filled_by(200, i => "{i}: no person shall keep a goose upon the highway. ").join("")
   kept = sort(text, 16, Limits { max_kept: text.size, large_group: 100 })?.lists() else []

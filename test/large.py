@@ -7,6 +7,7 @@ keeps the depth of every byte. The optional argument is the library's size in me
 import itertools
 import os
 import random
+import re
 import subprocess
 import sys
 import time
@@ -75,20 +76,20 @@ class Reader:
 ONE_DEEPER = bytes(range(1, 256)) + b"\xff"
 
 
-def decode(collection, bought, decoded):
+def decode(collection, bought, decoded, folder="packs", limit=DEPTH):
     """Adds a collection's text, depths and documents to `decoded`, using only `bought` packs."""
     assert collection in bought, f"a buyer of {bought} is sent to {collection}"
     if collection in decoded:
         return decoded[collection]
 
-    data = Path(f"packs/{collection}.qpk").read_bytes()
+    data = Path(f"{folder}/{collection}.qpk").read_bytes()
     index, stored = Reader(data[20:]), Reader(data[20 + int.from_bytes(data[4:12], "little"):])
-    assert (index.name(), index.take(1)[0]) == (collection, DEPTH)
+    assert (index.name(), index.take(1)[0]) == (collection, limit)
 
     text, depths, sizes = bytearray(), bytearray(), {}
     sources = [(text, depths)]
     for _ in range(index.number()):
-        sources.append(decode(index.name(), bought, decoded)[:2])
+        sources.append(decode(index.name(), bought, decoded, folder, limit)[:2])
         index.take(8)
     for _ in range(index.number()):
         name = index.name()
@@ -121,6 +122,26 @@ def run(*arguments):
     return output
 
 
+def check_nothing_is_missed(packing_order):
+    """With no boundaries and depth to spare, no passage of 32 bytes is stored if it came before.
+
+    A slip in the suffix sort only makes packs larger, so no other check here would notice it. This
+    tries the passages that begin with one pair of bytes, which is about one in a hundred.
+    """
+    run("pack", "--depth", "255", "library", "one-bundle", "deep")
+    decoded, first_ends, offset, repeats = {}, {}, 0, 0
+    for collection in packing_order:
+        text, depths, _ = decode(collection, packing_order, decoded, "deep", 255)
+        for match in re.finditer(rb"(?=( e.{30}))", text, re.DOTALL):
+            at = match.start()
+            if first_ends.setdefault(bytes(match[1]), offset + at + 32) <= offset + at:
+                assert depths[at] > 0, f"{collection} stores a repeated passage at {at}"
+                repeats += 1
+        offset += len(text)
+
+    assert repeats > 0
+
+
 def main():
     library = invent_library(int(sys.argv[1] if len(sys.argv) > 1 else 20) * 1_000_000)
     for collection, documents in library.items():
@@ -149,6 +170,7 @@ def main():
     assert unbounded == sum(pack.stat().st_size for pack in Path("together").iterdir())
     assert cost == packed - unbounded > 0
     assert packed < original * 0.8
+    check_nothing_is_missed(packing_order)
 
     run("unpack", "packs", "unpacked")
     subprocess.run(["diff", "-r", "library", "unpacked"], check=True)
