@@ -71,8 +71,19 @@ test "an index that has a true checksum but makes no sense is refused" {
   empty_piece: List<u8> = [0, 5, 0, 0]
   unknown_source: List<u8> = [5, 1, 0]
   huge_offset: List<u8> = [5, 0, 128, 128, 128, 128, 8]
+  huge_source: List<u8> = [5, 128, 128, 128, 128, 16, 0]
   left_over: List<u8> = [5, 0, 0, 0]
-  for pieces in [too_few, too_long, empty_piece, unknown_source, huge_offset, left_over] {
+  many_left_over = List.filled(200, u8(2))
+  for pieces in [
+    too_few,
+    too_long,
+    empty_piece,
+    unknown_source,
+    huge_offset,
+    huge_source,
+    left_over,
+    many_left_over,
+  ] {
     expect decode_file(with_header(start + pieces)) fails :invalid_index
   }
 }

@@ -127,9 +127,13 @@ OpenFiles is PackFiles {
 fn PackFolder.read(self, place: Size, entries: [Entry], max_open: Int) -> List<List<u8>> {
   var files = OpenFiles { folder: self, max_open }
   entries.map(entry => {
-    if not @contents.is_empty() { return @shelf.read_loaded(place, entry, @contents).text }
-
-    reading = @shelf.read(place, entry, edit files) catch format.Damage(_) {
+    reading = {
+      if @contents.is_empty() {
+        @shelf.read(place, entry, edit files)
+      } else {
+        @shelf.read_loaded(place, entry, @contents)
+      }
+    } catch format.Damage(_) {
       fail error.other("a pack in {@path} changed while it was read")
     }
 

@@ -92,3 +92,14 @@ test "a pack that changes after it's opened gives an error or the right text" (
   texts = folder.read(0, folder.shelf.packs[0].index.documents, 2) catch _ { return }
   expect texts == [text]
 }
+
+test "a pack that changes just before it's preloaded gives an error" {
+  _ = deliver_many_quotations()
+  var folder = open_all("bought")
+
+  // This flips the last few pieces between stored and quoted, or moves their sources.
+  at = folder.shelf.packs[1].end.at - each(1..20)
+  Fs.files["bought/tax.qpk"][at] ^= 1
+  folder.preload()
+  expect folder.all_documents() fails _
+}

@@ -2,6 +2,7 @@
 part proofs/following
 
 import crc
+import ./fetching { Loaded, PackFile }
 import ./format { Entry, Need, Pack, Piece }
 import ./layout
 import ./meaning { Files, Lead, has_passage }
@@ -98,8 +99,8 @@ data AllLoaded { files: [List<u8>] }
 AllLoaded is PackFiles {
   spec fn is_copy_of(self, files: [List<u8>]) -> Bool { files == @files }
 
-  fn fetch(edit self, place: Size, at: Int, edit bytes: [u8]) {
-    bytes.copy_from(@files[place][at..][..bytes.size])
+  fn fetch(edit self, place: Size, at: Int, edit bytes: [u8]) fails format.Damage {
+    Loaded { bytes: @files[place] }.fetch(at, edit bytes)
   }
 }
 
@@ -148,6 +149,12 @@ pub spec fn Shelf.has_fetched_from(self, files: [List<u8>]) -> Bool {
 
 // A claim can ask about the calls of this function, and not about those of the trait's.
 fn fetch_part(edit store: any PackFiles, place: Size, at: Int, edit bytes: [u8]) {
+  claim every files: Files {
+    if succeeds and store.is_copy_of(files) {
+      place < files.size and layout.has_at(files[place], at, bytes)
+    }
+  }
+
   store.fetch(place, at, edit bytes)
 }
 
