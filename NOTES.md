@@ -17,7 +17,7 @@
 ## Rules that must always hold
 1. Every document decodes exactly from any offered bundle that includes it.
 2. A reference crosses to another collection only if every bundle that has the quoting collection
-   also has the source.
+   also has the source. A collection that's in no bundle quotes only itself.
 3. A chain of references never loops, and is never longer than the chosen depth.
 4. A damaged, missing or mismatched pack gives an error, and never wrong text.
 5. The sizes in the report are the real sizes of the packs.

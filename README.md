@@ -68,29 +68,65 @@ repeated over and over. That's 5 to 20 times slower, and takes about 11 bytes of
 byte. A `--min-length` of a few bytes can be hundreds of times slower, and take 35 bytes for each.
 
 ## What's proved, checked and tested
-**Proved**
-- The collections that a sold collection is allowed to quote are exactly those that come in every
-  bundle that has it.
-- No document is read through a chain that's longer than its pack's depth limit.
-- Reading from packs that are in memory comes to an end, even if they're forged and their references
-  form a loop. `read`, and `unpack` above 512 MiB, follow references by the same code, but they fetch
-  from files as they go, which the proof doesn't cover.
+The claims go by a pack's bytes. src/layout.stet says where each part of a file is, src/meaning.stet
+what text a set of files gives, and src/rules.stet what the spec asks of them. Those three share no
+code with the program, and are what a reviewer has to agree with.
+
+### Packing
+**Checked on every run.** An audit reads the finished packs back. If it finds a flaw, `pack` panics
+and saves nothing. That it never does find one is only tested.
+
+**Proved of packs that pass the audit**
+- From the packs of any bundle alone, each of its collections has just the library's documents, with
+  their names and exactly their text. A collection that's in no bundle needs only its own pack.
+- Every bundle that has a pack also has each pack that it quotes.
+- No byte is read through a chain that loops, or is longer than the chosen depth, or than the depth
+  in the report. That the report's depth is no more than the real one is only tested.
+
+**Proved of the command**
+- The files that it adds to OUT are those packs, all of them, each under its collection's name. They
+  were audited against the library that was loaded from the user's folder, the bundles that were
+  parsed from the user's list, and the user's depth. The report is made from the same packs.
+- No command writes a file except by adding it to a new folder.
+
+Loading the library, parsing the list, working out and printing the report's numbers, and saving the
+folder whole or not at all are only tested.
+
+**Proved of the planner,** whatever the suffix array holds
+- Each reference stands for the same bytes earlier in the library, and its collection may quote the
+  source's. No chain is longer than the chosen depth.
+- The collections that a sold collection may quote are exactly those that come in every bundle that
+  has it.
+
+A planner that quoted nothing would pass too. That it takes the longest passage, and misses none, is
+only tested, and so is turning a plan into files.
+
+### Reading
+**Proved,** for packs in memory and on a disk, with any spacing of marks and any choice of documents
+- If an index is accepted, the names, documents and places that are kept from it are the file's.
+  That includes the parts that are skimmed.
+- If a document is read, its text is what the files say, and matches its CRC-32. No byte of it came
+  through a longer chain than the reader reports, or than its pack's depth limit.
+- A reference only leads to its own pack, or to one that the index lists, with the listed fingerprint.
+- Checking an index and reading a document both come to an end, even if the packs are forged, form a
+  loop, or change meanwhile. On a disk that assumes that each fetch returns.
 - No bytes can crash the decoding of a pack's header and index, short of running out of memory.
 
-**Checked on every run.** It's proved that `pack` saves nothing unless its audit has passed. The
-audit reads the finished packs back, and checks that:
-- every document decodes exactly;
-- every bundle that has a pack also has each pack that it quotes;
-- no chain is longer than the chosen depth.
+On a disk, the first two are proved on the condition that each fetch gave the file's bytes. The proofs
+stop at src/pack_folder.stet, which finds and opens the files, picks the documents, and hands them to
+the reader. That is only tested, on generated libraries and on 540 MB. So is that a sound pack is
+never refused, and that `read` and `unpack` write out the text that they got.
 
-`read` and `unpack` check each document against its CRC-32, and each quoted pack against its
-fingerprint. Those catch accidents, and not forgery.
+**Checked on every run.** `read` and `unpack` check each index against its checksum, each document
+against its CRC-32, and each quoted pack against its fingerprint. Those catch accidents, and not
+forgery.
 
-**Only tested**
-- The suffix array, the choice of references, and the writing and reading of packs, against plain
-  versions and generated libraries. test/large.py checks the three rules above on 20 MB with a second
-  decoder, and slow/largest.sh does so on 300 MB.
-- Reading the library and the list of bundles, the report's numbers, and that a crash or a failing
-  disk leaves no partial output in place.
+### Only tested
+- The suffix array, the prefix sort and the anchors. No rule rests on them, since a slip there can
+  only make packs larger or stop `pack`. They're compared with plain versions, on generated texts and
+  on ones of up to 1.4 MB.
+- The built program. test/large.py checks the spec's rules and the report on 20 MB with a second
+  decoder, and that a sample of the repeated passages are all quoted. slow/largest.sh does so on
+  300 MB.
 
 The choice of references is greedy, so the packs aren't always the smallest possible.
