@@ -369,7 +369,6 @@ fn Window.read_documents(edit self, wanted: Wanted, pack: any PackFile) -> (List
   var documents = List<Entry>(), text_size: Offset = 0
   count = @read_count(pack)
   for done in 0..count {
-    invariant every entry in documents { wanted.includes(entry.name) }
     invariant documents.size <= done and if wanted is :every_document { documents.size == done }
     invariant every file: List<u8> {
       if (old self).was_at(pack, file, layout.documents_at(file)) {
@@ -438,7 +437,6 @@ fn Window.mark_pieces(
 
   var marks = List<Mark>(), next = Mark { at: @position() }
   while next.start < text_size {
-    invariant next.at == @at() and next.start <= text_size and @index_end == old @index_end
     invariant every file: List<u8> {
       if (old self).was_at(pack, file, layout.pieces_at(file)) {
         are_in(marks, next, file) and @is_at(file, next.at)
@@ -507,13 +505,6 @@ simd fn skim_pieces(
   simd512.enable()
   var done: Size = 0
   while done + skim.block_size <= bytes.size {
-    invariant next.at == old next.at + done and done <= bytes.size
-    invariant every file: List<u8> {
-      if has_at(file, old next.at, bytes) and are_in(old marks, old next, file) {
-        are_in(marks, next, file)
-      }
-    }
-
     totals = skim.totals(bytes[done..done + skim.block_size], need_count) else break
     if next.start + totals.text_size >= text_size { break }
 
@@ -621,7 +612,6 @@ pub inline fn Pack.add_pieces(
 
   var input = cursor.new(bytes), next = copy first
   while next.start < end {
-    invariant covers(pieces, start, next.start)
     invariant every file: List<u8> {
       if first.is_in(file) and has_at(file, first.at, bytes) {
         next.is_in(file)

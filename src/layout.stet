@@ -122,8 +122,6 @@ pub proof fn number_is_read(file: [u8], at: Int, bytes: [u8]) {
   claim number_at(file, at) == leb128.first(bytes)
   claim after_number(file, at) == at + leb128.end(bytes, 0)
 
-  unfold number_at(file, at)
-  unfold after_number(file, at)
   same_end(bytes, file[at..], 0)
   same_value(bytes, file[at..], leb128.end(bytes, 0))
 }

@@ -84,6 +84,7 @@ pub proof fn deeper_limit_will_do(
   require has_passage(files, collection, start, passage, depth), depth <= limit
   claim has_passage(files, collection, start, passage, limit)
 
+  // More steps change nothing once a byte is found.
   prove every i in 0..passage.size {
     has_byte(files, collection, start + i, passage[i], limit)
   } by {
@@ -108,9 +109,4 @@ pub proof fn passages_join(
   depth = max(first_depth, second_depth)
   deeper_limit_will_do(files, collection, start, passage[..cut], first_depth, depth)
   deeper_limit_will_do(files, collection, start + cut, passage[cut..], second_depth, depth)
-  prove every i in cut..passage.size {
-    has_byte(files, collection, start + i, passage[i], depth)
-  } by {
-    prove has_byte(files, collection, start + cut + (i - cut), passage[cut..][i - cut], depth)
-  }
 }

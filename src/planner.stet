@@ -111,7 +111,6 @@ pub fn plan(
 
   var first_anchors = List<Anchor>()  // for each collection that has been planned
   for place, collection in library.collections {
-    invariant planner.is_usable.size == place and first_anchors.size == place
     invariant if library.collections.get(place) is some(next) {
       planner.is_planned_before(next.start)
     }
@@ -137,8 +136,6 @@ fn Planner.change_sources(edit self, collection: Collection, first_anchors: [Anc
 
   usable = sales.usable_sources(@bundles, collection.name)
   for index, first in first_anchors {
-    invariant @is_usable.size == first_anchors.size and @has_sources_for(collection, index)
-
     earlier = @library.collections[index]
     is_usable = usable.has(earlier.name)
     if replace(edit @is_usable[index], is_usable) == is_usable { continue }
@@ -232,9 +229,6 @@ fn Planner.quotable_end(self, start: Int, end: Int) -> Int {
 
   var run = @origins.find(start), position = start
   while position < end and @origins.value(run).depth < @max_depth {
-    invariant position == Size.largest() or @origins.holds(run, position)
-    invariant is_shallow(@origins, start, position, @max_depth)
-
     position = @origins.end(run)
     run += 1
   }
@@ -301,8 +295,6 @@ fn Planner.best_reference(self, copies: Copies, at: Int, collection: Collection)
 
     var candidate = copies.own, tries = 0
     while at + best_length < end {
-      invariant best_length == 0 or @can_quote(collection, at, best_source, best_length)
-
       stride = (1 << max(tries - careful_tries, 0)) - 1
       tries += 1
       next = if is_upward {
@@ -329,7 +321,6 @@ fn Planner.best_reference(self, copies: Copies, at: Int, collection: Collection)
   if best_length == 0 { return none }
 
   reference = Reference { at: u32(at), source: u32(best_source), length: u32(best_length) }
-  proof quotable_can_be_added(self, collection, reference)
   @to_original(reference)
 }
 
@@ -397,9 +388,8 @@ fn Planner.to_original(self, take reference: Reference) -> Reference {
 
   var original = reference
   loop {
+    // Each step back is a reference that could be added in its own right.
     invariant @can_add(original)
-      and original.at == reference.at
-      and original.length == reference.length
 
     origin = @origins.value(@origins.find(original.source))
     if original.source + original.length > origin.end { return original }

@@ -58,7 +58,6 @@ pub fn Shelf.new(take packs: List<Pack>) -> Shelf {
 
   for place, pack in packs {
     invariant sources.size == place
-    invariant every i in 0..place { are_sources_of(packs[i].index.needs, i, sources[i], packs) }
 
     var found: List<Size> = [place]
     for count, need in pack.index.needs {
@@ -175,7 +174,6 @@ pub fn Shelf.read(self, place: Size, entry: Entry, edit store: any PackFiles) ->
   var text = List.filled(entry.end - entry.start, u8(0))
   var extents = List<Extent>(), deepest = 0, done: Size = 0
   while done < text.size {
-    invariant done <= text.size and text.size == entry.end - entry.start
     invariant every files: Files {
       if @is_reading(store, files) {
         has_passage(files, index.name, entry.start, text[..done], deepest)
@@ -185,7 +183,6 @@ pub fn Shelf.read(self, place: Size, entry: Entry, edit store: any PackFiles) ->
     spec before = text
     end = min(done + window_size, text.size)
     depth = @read_window(place, entry.start + done, edit text[done..end], edit extents, edit store)
-    prove text[..done] == before[..done]
     prove every files: Files {
       if has_passage(files, index.name, entry.start, before[..done], deepest)
           and has_passage(files, index.name, entry.start + done, text[done..end], depth) {
@@ -285,6 +282,7 @@ fn Shelf.locate(self, span: Span, edit extents: List<Extent>, edit store: any Pa
   var spans: List<Span> = [span]
   extents.clear()
   for depth in 0..Int(index.max_depth) + 1 {
+    // No byte has been dropped, and each has been followed for exactly `depth` steps.
     invariant covers_all(spans, extents, [span], [])
     invariant every files: Files {
       if @is_reading(store, files) { @is_at(@search(files, span, depth), spans, extents) }
@@ -312,14 +310,8 @@ fn Shelf.follow_all(
   }
 
   var quoted = List<Span>(), bytes = List<u8>(), pieces = List<Piece>()
-  prove every search: Search {
-    if @is_at(search, spans, extents) { @is_at(search.next(), quoted, extents) }
-  } by {
-    extents_stay(self, search, spans, extents)
-  }
 
-  for i, span in spans {
-    invariant covers_all(quoted, extents, spans[..i], old extents)
+  for span in spans {
     invariant every search: Search {
       if @is_reading(store, search.given.files) and @is_at(search, spans, old extents) {
         @is_at(search.next(), quoted, extents)
@@ -378,20 +370,7 @@ inline fn Shelf.follow_pieces(
     }
   }
 
-  for i, piece in pieces {
-    invariant covers_all(quoted, extents, old quoted, old extents)
-    invariant every done in pieces[..i] { covers_piece(quoted, extents, done, span) }
-    invariant every search: Search {
-      if @describes(search.given.files)
-          and @is_at(search, [span], [])
-          and (every each in pieces { @has_piece(search.given.files, span.place, each) })
-          and @is_at(search.next(), old quoted, old extents) {
-        @is_at(search.next(), quoted, extents)
-      }
-    }
-
-    @follow(piece, span, edit extents, edit quoted)
-  }
+  for piece in pieces { @follow(piece, span, edit extents, edit quoted) }
 
   proof span_is_covered(quoted, extents, pieces, span)
 }

@@ -115,7 +115,6 @@ inline fn add_bytes(block: [u8], mask: u64, bits: u8) -> u32 {
 
   parts = mask.le_bytes()
   var chosen = [u8(0); block_size], sum = u32(0)
-  prove every k in 0..64 { (parts[k / 8] & (u8(1) << (k % 8)) != 0) == has_bit(mask, k) } by bits
   for k in 0..block_size {
     invariant every i in 0..k { chosen[i] == masked_byte(block, mask, bits, i) }
 

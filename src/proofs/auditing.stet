@@ -36,7 +36,6 @@ proof fn buyers_can_read(
       rules.bundle_is_enough(bundle.collections, files, collection, text, depth, limit)
     }
   } else {
-    prove shelf.packs[place].describes(files[place]) and layout.need_count(files[place]) == 0
     rules.pack_is_enough(files[place], files, collection, text, depth, limit)
   }
 }

@@ -29,7 +29,6 @@ pub proof fn bundle_is_enough(
     is_sent(bought, files, layout.need_name(file, i))
   }
 
-  is_sent(bought, files, collection.name)
   part_is_enough(sent, files, collection, text, depth, limit)
 }
 

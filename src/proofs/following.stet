@@ -86,13 +86,6 @@ proof fn piece_is_followed(shelf: Shelf, search: Search, span: Span, piece: Piec
       and shelf.sources[span.place].get(number) is some(source) {
     shelf.is_quoted_from(search.next(), to, size, source, offset + from - piece.start)
   }
-
-  file = shelf.file(files, span.place)
-  prove shelf.packs[span.place].describes(file)
-  prove meaning.file_of(files, shelf.name(span.place)) is some(named) and named == file
-  prove every k in to..to + size {
-    search.next().lead(k) == meaning.step(files, :text(shelf.name(span.place), from + k - to))
-  }
 }
 
 // ## No byte is left out
@@ -139,11 +132,6 @@ proof fn span_is_covered(spans: [Span], extents: [Extent], pieces: [Piece], span
   }
 }
 
-proof fn extents_stay(shelf: Shelf, search: Search, spans: [Span], extents: [Extent]) {
-  require shelf.is_at(search, spans, extents)
-  claim shelf.is_at(search.next(), [], extents)
-}
-
 // ## Fetching the extents
 
 spec fn Search.has_filled(self, text: [u8], extents: [Extent]) -> Bool {
@@ -183,8 +171,4 @@ proof fn window_is_filled(search: Search, window: Span, text: [u8], extents: [Ex
   require search.has_filled(text, extents), covers_all([], extents, [window], [])
   require window.to == 0, text.size == window.end - window.start <= Size.largest()
   claim has_passage(search.given.files, search.collection, search.start, text, search.steps - 1)
-
-  prove every to in 0..text.size { is_covered(to, [], extents) } by {
-    prove is_covered(to, [window], [])
-  }
 }

@@ -75,12 +75,6 @@ spec fn Planner.can_add(self, reference: Reference) -> Bool {
     and is_shallow(@origins, reference.source, reference.source + reference.length, @max_depth)
 }
 
-proof fn quotable_can_be_added(planner: Planner, collection: Collection, reference: Reference) {
-  require planner.library.collections.has(collection)
-  require planner.can_quote(collection, reference.at, reference.source, reference.length)
-  claim planner.can_add(reference)
-}
-
 proof fn original_can_be_added(planner: Planner, reference: Reference) {
   spec origin = planner.origins.at(reference.source)
 

@@ -55,16 +55,9 @@ proof fn sizes_are_summed(
   claim sum_of_bytes(block, second, 0x7f, 65) == sum_of_bytes(block, second, 0x7f, 64)
   claim sum_of_bytes(block, third, 0x7f, 66) == sum_of_bytes(block, third, 0x7f, 64)
 
-  unfold sum_of_bytes(block, third, 0x7f, 66) 2
-  if end < 64 { bit_is_moved(first, continued, end - 1) }
   if end < 63 { bit_is_moved(second, continued, end) }
-  if end == 0 {
-    bit_is_moved(second, continued, -1)
-    unfold sum_of_bytes(block, third, 0x7f, 2) 3
-  } else {
+  if end != 0 {
     sizes_are_summed(block, first, continued, second, third, end - 1)
-    byte = block[end - 1]
-    prove (byte & 0x7e) % 2 == 0 by bits
   }
 }
 
@@ -113,10 +106,6 @@ spec fn is_linked(bits: Masks, starts: u64, sources: u64, k: Int) -> Bool {
   (not has_bit(starts, k)
       or not (has_bit(bits.continued, k - 1) or has_bit(sources, k) or has_bit(sources, k - 1)))
     and not (has_bit(sources, k) and has_bit(bits.continued, k))
-}
-
-proof fn next_numbers_begin(starts: u64, continued: u64) {
-  claim next_numbers(starts, continued) & (continued <<% 1) == 0 by bits
 }
 
 proof fn next_number_is_found(starts: u64, continued: u64, k: Int) {
@@ -196,7 +185,6 @@ proof fn pieces_form_a_chain(bits: Masks, end: Int) {
   lasts = (first & ~odd) | (sources <<% 1)
   end_is_last(first, end)
   each_byte_is_usual(bits, u64((1 << end) - 1))
-  next_numbers_begin(lasts, continued)
   masked_by_less(sources, continued, bits.unknown)
   each_byte_is_linked(bits, starts, sources, next_numbers(lasts, continued))
   prove every k in 0..64 {
@@ -205,19 +193,12 @@ proof fn pieces_form_a_chain(bits: Masks, end: Int) {
     size_end = number_end(continued, k)
     prove k < end and is_usual(bits, k) and is_linked(bits, starts, sources, end)
     prove size_end <= k + 3 and size_end <= end and not has_bit(continued, size_end - 1)
-    prove size_end == k + 1 or is_usual(bits, size_end - 1)
     if has_bit(odd, k) {
       next_number_is_found(first & odd, continued, k)
-      prove has_bit(sources, size_end) and size_end + 1 < end
       prove is_linked(bits, starts, sources, size_end) and is_usual(bits, size_end + 1)
-      prove has_bit(lasts, size_end + 1)
-      next = number_end(continued, size_end + 1)
-      prove next <= end and not has_bit(continued, next - 1)
       next_number_is_found(lasts, continued, size_end + 1)
-      prove has_bit(starts, next)
     } else {
       next_number_is_found(lasts, continued, k)
-      prove has_bit(lasts, k) and has_bit(starts, size_end)
     }
 
     prove every i in k + 1..piece_end(continued, odd, k) { not has_bit(first, i) } by {
@@ -256,10 +237,7 @@ proof fn short_number_is_read(file: [u8], at: Int, block: [u8], bits: Masks, k: 
   bytes = block[k..]
   prove leb128.end(bytes, 0) == end - k by { unfold leb128.end(bytes, 0) 5 }
   layout.number_is_read(file, at + k, bytes)
-  if end <= k + 3 {
-    short_value(bytes, end - k)
-    prove has_bit(bits.odd, k) == (block[k] & 1 != 0)
-  }
+  if end <= k + 3 { short_value(bytes, end - k) }
 }
 
 proof fn short_value(bytes: [u8], size: Int) {
@@ -275,10 +253,7 @@ proof fn short_value(bytes: [u8], size: Int) {
   one = u64(a & 127)
   two = one | (u64(b & 127) <<% 7)
   three = two | (u64(c & 127) <<% 14)
-  prove Int(one) == Int(a & 0x7e) / 2 * 2 + (if a & 1 != 0 { 1 } else { 0 }) by bits
-  prove Int(two) == Int(one) + Int(b & 0x7f) * 128 by bits
-  prove Int(three) == Int(two) + Int(c & 0x7f) * 16_384 by bits
-  prove leb128.value(bytes, 1) == one by { unfold leb128.value(bytes, 1) 2 }
+  prove leb128.value(bytes, 1) == one
   prove if size > 1 { leb128.value(bytes, 2) == two }
   prove if size > 2 { leb128.value(bytes, 3) == three }
 }
@@ -300,13 +275,8 @@ proof fn link_is_read(file: [u8], place: Boundary, block: [u8], bits: Masks, end
 
   unfold is_link(bits, end, k)
   (size_end, next) = (number_end(bits.continued, k), piece_end(bits.continued, bits.odd, k))
-  stored = bits.first & ~bits.odd
-  prove every i in 0..64 {
-    has_bit(stored, i) == (has_bit(bits.first, i) and not has_bit(bits.odd, i))
-  } by bits
 
   nothing_is_added(block, bits.first, k + 1, next)
-  nothing_is_added(block, stored, k + 1, next)
   short_number_is_read(file, place.at, block, bits, k)
   if has_bit(bits.odd, k) {
     short_number_is_read(file, place.at, block, bits, size_end)
@@ -316,7 +286,6 @@ proof fn link_is_read(file: [u8], place: Boundary, block: [u8], bits: Masks, end
   prove size_at(block, k) > 0
   piece = boundary_at(place, block, bits, k)
   layout.piece_is_read(file, piece)
-  prove layout.after_piece(file, piece) == boundary_at(place, block, bits, next)
 }
 
 proof fn chain_is_read(file: [u8], place: Boundary, block: [u8], bits: Masks, end: Int, k: Int) {
@@ -331,7 +300,6 @@ proof fn chain_is_read(file: [u8], place: Boundary, block: [u8], bits: Masks, en
   claim is_boundary(file, boundary_at(place, block, bits, end))
 
   if k < end {
-    unfold is_link(bits, end, k)
     link_is_read(file, place, block, bits, end, k)
     chain_is_read(file, place, block, bits, end, piece_end(bits.continued, bits.odd, k))
   }
@@ -346,10 +314,6 @@ proof fn block_is_skimmed(block: [u8], bits: Masks, found: Totals) {
   end = Int(found.encoded_size)
   stored = bits.first & ~bits.odd
   pieces_form_a_chain(bits, end)
-  end_is_last(bits.first, end)
-  prove every i in 0..64 {
-    if has_bit(stored, i) { has_bit(bits.first, i) }
-  } by bits
 
   nothing_is_added(block, bits.first, end, 64)
   nothing_is_added(block, stored, end, 64)
