@@ -87,10 +87,10 @@ and saves nothing. That it never does find one is only tested.
 - The files that it adds to OUT are those packs, all of them, each under its collection's name. They
   were audited against the library that was loaded from the user's folder, the bundles that were
   parsed from the user's list, and the user's depth. The report is made from the same packs.
-- No command writes a file except by adding it to a new folder.
+- No command writes a file except through src/new_folder.stet.
 
 Loading the library, parsing the list, working out and printing the report's numbers, and saving the
-folder whole or not at all are only tested.
+folder, whole or not at all, are only tested.
 
 **Proved of the planner,** whatever the suffix array holds
 - Each reference stands for the same bytes earlier in the library, and its collection may quote the
@@ -104,12 +104,13 @@ only tested, and so is turning a plan into files.
 ### Reading
 **Proved,** for packs in memory and on a disk, with any spacing of marks and any choice of documents
 - If an index is accepted, the names, documents and places that are kept from it are the file's.
-  That includes the parts that are skimmed.
+  That includes the parts that are skimmed. Reading its checksums and fingerprints is only tested.
 - If a document is read, its text is what the files say, and matches its CRC-32. No byte of it came
   through a longer chain than the reader reports, or than its pack's depth limit.
-- A reference only leads to its own pack, or to one that the index lists, with the listed fingerprint.
+- A reference only leads to its own pack, or to one that the index lists as a need.
 - Checking an index and reading a document both come to an end, even if the packs are forged, form a
-  loop, or change meanwhile. On a disk that assumes that each fetch returns.
+  loop, or change meanwhile. In place of a disk, that proof has a stand-in that may answer anything,
+  and it assumes that each fetch returns.
 - No bytes can crash the decoding of a pack's header and index, short of running out of memory.
 
 On a disk, the first two are proved on the condition that each fetch gave the file's bytes. The proofs

@@ -13,7 +13,7 @@ import ./pack_folder
 import ./repeats { MinLength }
 import ./sales
 
-// All that's ever written is a new folder's files, each from one run of bytes.
+// Nothing is ever written but the contents of a new folder.
 claim never uses files except [
   files.read,
   new_folder.save,
