@@ -78,6 +78,18 @@ test "a mistake in pack's input is reported" with scenarios {
   })
 }
 
+test "what a killed save left in a collection is refused, as no buyer could unpack it"
+    with scenarios {
+  with_library(() => {
+    name = each(".partial-tree-of-old/tree/a.txt", "2026/.Partial-Tree-7")
+    write_file("library/tax/{name}", ruling)
+    expect run_command("pack library bundles packs") == failure(
+      "\"library/tax/{name}\" is named like an unfinished save, and couldn't be unpacked"
+    )
+    expect read_file_bytes("packs/acts.qpk") is none
+  })
+}
+
 test "a file outside every collection gets a warning, unless it's hidden" with scenarios {
   with_library(() => {
     write_file("library/stray.txt", "")
