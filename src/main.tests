@@ -1,4 +1,5 @@
 // These tests run the real main on a simulated machine.
+import random
 import server/scenarios {
   CommandResult, check_all_or_nothing, check_concurrent, read_file, read_file_bytes, run_command,
   start_command, write_file,
@@ -135,6 +136,85 @@ test "each bundle unpacks by itself" with scenarios {
   with_purchase(["acts", "farm"], () => {
     expect run_command("unpack bought out") == CommandResult {}
     expect read_file("out/farm/duck.txt") == farm_case
+  })
+}
+
+// Each of these means something to a disk, a terminal, a shell or a way of escaping names.
+const name_parts: List<Text> = [
+  "a",
+  "A",
+  "7",
+  "é",
+  " ",
+  "-",
+  "...",
+  ":",
+  "*",
+  "'",
+  "\"",
+  "\\",
+  "%",
+  "%0A",
+  "%2F",
+  "\t",
+  "\n",
+  "\r",
+  "\u{1b}",
+  "\u{200f}",
+  "\u{fffd}",
+  system.decode_file_name([0xf6]),
+  system.decode_file_name([0xfc]),
+  ".git",
+  ".qpk",
+  ".partial-",
+  ".partial-tree-",
+  ".PARTIAL-TREE-OF-",
+]
+
+fn invent_name(edit rng: random.Rng) -> Text {
+  List.filled_by(1 + rng.below(2), _ => name_parts[rng.below(name_parts.size)]).join("")
+}
+
+// Makes a library of oddly named documents, and passes on their texts, which all differ, by name.
+fn with_odd_names(seed: u32, scene: fn(Map<Text, Text>)) {
+  var rng = random.new(seed), documents = Map<Text, Text>()
+  collections: List<Text> = ["acts", "tax{invent_name(edit rng)}"]
+  for number in 0..1 + rng.below(6) {
+    folder = if rng.below(3) == 0 { "{invent_name(edit rng)}1/" } else { "" }
+    documents["{collections[rng.below(2)]}/{folder}{invent_name(edit rng)}"] = "text {number}"
+  }
+
+  scenarios.run(main, autostart: false, () => {
+    write_file("bundles", "")
+    for name, text in documents { write_file("library/{name}", text) }
+    scene(documents)
+  })
+}
+
+// Finds out by trying whether `unpack` could write these documents.
+fn can_be_saved(documents: Map<Text, Text>) -> Bool {
+  var disk = system.FakeDisk.new()
+  with Fs, Disk, FileInfo, FileControl = edit disk {
+    new_folder.save("out", (edit tree) => {
+      for name, text in documents { new_folder.add_file(edit tree, name, text) }
+    }) catch _ {
+      return false
+    }
+  }
+
+  true
+}
+
+test "pack takes just the names that can be saved, and unpack gives them back" (seed: u32)
+    with scenarios {
+  set_time_limit(120s)
+  with_odd_names(seed, documents => {
+    exit_code = run_command("pack library bundles packs").exit_code
+    expect exit_code == if can_be_saved(documents) { 0 } else { 1 }
+    if exit_code != 0 { return }
+
+    expect run_command("unpack packs out") == CommandResult {}
+    for name, text in documents { expect read_file("out/{name}") == text }
   })
 }
 
