@@ -34,7 +34,8 @@
 - At the top of a library, hidden names are ignored, and anything else that isn't a folder is left
   out with a warning. A library with no collections is refused.
 - Inside a collection, every file at any depth is a document, and may hold any bytes. A link or a
-  special file is an error. Empty subfolders, permissions and times aren't kept.
+  special file is an error. So is a document that's in, or named like, what a killed run leaves
+  (below), since `unpack` can't write it. Empty subfolders, permissions and times aren't kept.
 - A pack only works with the very packs that it was made to quote, and under its own file name. After
   a library is packed again, send a buyer the whole of their bundle.
 - `read` needs only the document's pack and the packs that it leads to. `list` and `unpack` refuse a

@@ -3,6 +3,7 @@ import cores
 import error
 import io
 import ./library { Library }
+import ./new_folder
 
 // Returns the names of the collections, and of what else is there. Hidden names, such as .git, are
 // in neither list.
@@ -50,6 +51,11 @@ fn list_documents(collection: io.Folder) -> List<io.Entry> {
   entries = collection.walk(enter: _ => true).into_filtered(entry => entry.stat.kind is not :folder)
   if entries.first_where(entry => entry.stat.kind is not :file) is some(entry) {
     fail error.other("{collection.name_of(entry.name)} isn't a plain file")
+  }
+
+  if entries.first_where(entry => new_folder.looks_unfinished(entry.name)) is some(entry) {
+    path = collection.name_of(entry.name)
+    fail error.other("{path} is named like an unfinished save, and couldn't be unpacked")
   }
 
   entries

@@ -24,6 +24,11 @@ pub fn save<E>(path: Path, fill: fn(edit TreeWriter) fails E | error.Error) {
   file_trees.save_tree_with(path, options, fill)
 }
 
+// Such a path is refused in a new folder, since a later save could clear it away as a leftover.
+pub fn looks_unfinished(path: Str) -> Bool {
+  path.split('/').any(name => file_trees.is_unfinished(name))
+}
+
 pub fn add_file(edit tree: TreeWriter, name: Str, contents: [u8]) {
   tree.add_file(name, fill: add => add(contents))
 }
