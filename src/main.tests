@@ -1,5 +1,6 @@
 // These tests run the real main on a simulated machine.
 import random
+import shlex
 import server/scenarios {
   CommandResult, check_all_or_nothing, check_concurrent, read_file, read_file_bytes, run_command,
   start_command, write_file,
@@ -291,6 +292,25 @@ test "list names the documents, and read prints one" with scenarios {
       == CommandResult { stdout: "acts/geese.txt\ntax/2026/swan.txt\ntax/empty.txt\n" }
     expect run_command("read bought tax/2026/swan.txt") == CommandResult { stdout: tax_case }
     expect run_command("read bought tax/empty.txt") == CommandResult {}
+  })
+}
+
+// Reads each document that `list` names.
+fn read_listed(packs: Str) -> List<CommandResult> {
+  names = run_command("list {packs}").stdout.lines().map(line => "{line}")
+  names.map(name => run_command(shlex.join(["read", packs, name])))
+}
+
+test "a name that isn't safe to print is still listed so that read finds it" with scenarios {
+  with_library(() => {
+    // The first two are Möller and Müller in Latin-1, and the last is a careless conversion of one.
+    write_file(system.decode_file_name(concat(["library/old/M", [0xf6], "ller"])), "first")
+    write_file(system.decode_file_name(concat(["library/old/M", [0xfc], "ller"])), "second")
+    write_file("library/old/M\u{fffd}ller", "third")
+    expect run_command("pack library bundles packs").exit_code == 0
+    write_file("bought/old.qpk", pack_file("old"))
+    expect read_listed("bought").map(result => result.stdout).sorted()
+      == ["first", "second", "third"]
   })
 }
 
