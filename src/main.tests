@@ -314,6 +314,27 @@ test "a name that isn't safe to print is still listed so that read finds it" wit
   })
 }
 
+test "list gives each document one safe line, and read takes that or its real name" (seed: u32)
+    with scenarios {
+  set_time_limit(120s)
+  with_odd_names(seed, documents => {
+    if not can_be_saved(documents) { return }
+
+    expect run_command("pack library bundles packs").exit_code == 0
+    expect read_listed("packs").sorted_by(result => result.stdout[..])
+      == documents.values().sorted().map(text => CommandResult { stdout: text })
+
+    lines = run_command("list packs").stdout.split('\n').map(line => "{line}")
+    expect lines.all(is_safe_to_print)
+    for name, text in documents {
+      expect lines.has(name) == is_safe_to_print(name)
+      expect run_command(shlex.join(["read", "packs", name])) == CommandResult { stdout: text }
+    }
+  })
+}
+
+fn is_safe_to_print(text: Str) -> Bool { not text.chars.any(c => c.is_unsafe_to_print()) }
+
 test "read says what it can't find" with scenarios {
   with_purchase(["tax", "farm"], () => {
     expect run_command("read bought tax/empty.txt")
