@@ -40,5 +40,6 @@
   a library is packed again, send a buyer the whole of their bundle.
 - `read` needs only the document's pack and the packs that it leads to. `list` and `unpack` refuse a
   folder in which any pack has a damaged index or a missing source.
-- `list` replaces the control characters in a name.
+- `list` percent-encodes a name, slashes included, if it has a control character, a direction mark or
+  a byte that isn't UTF-8, as in `tax%2FR v M%FCller`. `read` takes that, or the name itself.
 - A run that's killed may leave a hidden folder, .partial-tree-of-OUT, which the next run removes.

@@ -112,6 +112,8 @@ only tested, and so is turning a plan into files.
   loop, or change meanwhile. In place of a disk, that proof has a stand-in that may answer anything,
   and it assumes that each fetch returns.
 - No bytes can crash the decoding of a pack's header and index, short of running out of memory.
+- The line that `list` makes for a name is safe to print, and turns back into that same name, unless
+  the name was forged. That `list` and `read` use those lines is only tested.
 
 On a disk, the first two are proved on the condition that each fetch gave the file's bytes. The proofs
 stop at src/pack_folder.stet, which finds and opens the files, picks the documents, and hands them to

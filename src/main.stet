@@ -3,11 +3,11 @@ import cli
 import error
 import file_trees { TreeWriter }
 import io
-import printf
 import system
 import ./edition { PackedCollection }
 import ./format
 import ./library_folder
+import ./listing
 import ./new_folder
 import ./pack_folder
 import ./repeats { MinLength }
@@ -129,7 +129,7 @@ fn list(packs_path: Path) {
   folder = pack_folder.open_all(packs_path)
   for packed in folder.shelf.packs {
     for entry in packed.index.documents {
-      Console.print(printf.replace_control_chars("{packed.index.name}/{entry.name}"))
+      Console.print(listing.line_for("{packed.index.name}/{entry.name}"))
     }
   }
 }
@@ -141,7 +141,8 @@ fn run(command: Command) {
     :pack(library, bundles, out, limits) => pack(library.path(), bundles.path(), out.path(), limits)
     :unpack(packs, out) => unpack(packs.path(), out.path())
     :list(packs) => list(packs.path())
-    :read(packs, document) => io.write_stdout(pack_folder.read_document(packs.path(), document))
+    :read(packs, document) =>
+      io.write_stdout(pack_folder.read_document(packs.path(), listing.name_in(document)))
   }
 }
 

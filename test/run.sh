@@ -36,6 +36,10 @@ expect_exit 0 "$PROGRAM" unpack packs unpacked
 diff -r library unpacked
 expect_exit 0 "$PROGRAM" read packs "tax/$(printf 'latin\351')"
 cmp out "library/tax/$(printf 'latin\351')"
+expect_exit 0 "$PROGRAM" list packs
+expect_text out 'tax%2Flatin%E9'
+expect_exit 0 "$PROGRAM" read packs 'tax%2Flatin%E9'
+cmp out "library/tax/$(printf 'latin\351')"
 
 # One document quotes more packs than the program may have open at once.
 mkdir -p wide/zz
