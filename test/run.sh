@@ -64,6 +64,14 @@ cp example-packs/statutes.qpk example-packs/shipping.qpk harbour
 expect_exit 0 "$PROGRAM" read harbour shipping/the-marigold.txt
 cmp out "$example/library/shipping/the-marigold.txt"
 
+# Output that can't be written is a failure like any other.
+if [ -c /dev/full ]; then
+  for command in 'list harbour' 'read harbour shipping/the-marigold.txt'; do
+    expect_exit 1 sh -c "\"\$PROGRAM\" $command > /dev/full"
+    expect_text err 'the disk is full'
+  done
+fi
+
 # A link isn't followed, and isn't silently left out either.
 ln -s ../acts/numbers library/tax/link
 expect_exit 1 "$PROGRAM" pack library bundles linked
