@@ -127,11 +127,14 @@ fn unpack(packs_path: Path, out: Path) {
 
 fn list(packs_path: Path) {
   folder = pack_folder.open_all(packs_path)
+  var lines = ""
   for packed in folder.shelf.packs {
     for entry in packed.index.documents {
-      Console.print(listing.line_for("{packed.index.name}/{entry.name}"))
+      lines += listing.line_for("{packed.index.name}/{entry.name}") + "\n"
     }
   }
+
+  io.write_stdout(lines)
 }
 
 fn warn(message: Str) { io.print_error("quotepack: {message}") }

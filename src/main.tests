@@ -361,7 +361,7 @@ test "read prints nothing of a damaged document, and ignores packs that it doesn
 
 test "a reader that goes away ends the tool with 141" with scenarios {
   with_purchase(["acts"], () => {
-    process = start_command("read bought acts/geese.txt")
+    process = start_command(each("read bought acts/geese.txt", "list bought"))
     process.close_output()
     expect process.wait_for_exit(1m) == 141
   })
