@@ -1,0 +1,52 @@
+#!/usr/bin/env python3
+"""Checks that the way in which many small titles are sold makes little difference to $PROGRAM's time.
+
+Each list of bundles is compared with selling the same library only as a whole.
+"""
+import os
+import random
+import resource
+import shutil
+import subprocess
+from pathlib import Path
+
+TITLES = [f"title{number}" for number in range(3000)]
+SOURCES = ["statutes", "appeals", "forms"]
+
+
+def write_library(rng):
+    """The sources are large and full of stock phrases, and each title quotes a few of those."""
+    phrases = [rng.randbytes(20).hex() for _ in range(20_000)]
+    for name in SOURCES + TITLES:
+        chosen = rng.choices(phrases, k=40_000 if name in SOURCES else 5)
+        Path("library", name).mkdir(parents=True)
+        Path("library", name, "text").write_text("".join(rng.randbytes(4).hex() + p for p in chosen))
+
+
+def seconds_to_pack(bundles):
+    """Returns the processor's time, which depends little on what else the machine is doing."""
+    lines = [f"bundle {number}: {', '.join(members)}\n" for number, members in enumerate(bundles)]
+    Path("bundles").write_text("".join(lines))
+    before = resource.getrusage(resource.RUSAGE_CHILDREN).ru_utime
+    command = [os.environ["PROGRAM"], "pack", "library", "bundles", "packs"]
+    subprocess.run(command, check=True, stdout=subprocess.DEVNULL)
+    shutil.rmtree("packs")
+    return resource.getrusage(resource.RUSAGE_CHILDREN).ru_utime - before
+
+
+def check(description, bundles, usual_seconds):
+    seconds = seconds_to_pack(bundles)
+    print(f"{description}: {seconds:.2f} s, against {usual_seconds:.2f} s")
+    assert seconds < 2.5 * usual_seconds, f"packing is slow with {description}"
+
+
+def main():
+    rng = random.Random(1)
+    write_library(rng)
+    usual_seconds = seconds_to_pack([SOURCES + TITLES])
+
+    alternating = [[title] + SOURCES * (number % 2) for number, title in enumerate(TITLES)]
+    check("every other title sold with the sources", alternating, usual_seconds)
+
+
+main()
