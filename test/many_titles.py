@@ -18,7 +18,7 @@ def write_library(rng):
     """The sources are large and full of stock phrases, and each title quotes a few of those."""
     phrases = [rng.randbytes(20).hex() for _ in range(20_000)]
     for name in SOURCES + TITLES:
-        chosen = rng.choices(phrases, k=40_000 if name in SOURCES else 5)
+        chosen = rng.choices(phrases, k=150_000 if name in SOURCES else 5)
         Path("library", name).mkdir(parents=True)
         Path("library", name, "text").write_text("".join(rng.randbytes(4).hex() + p for p in chosen))
 
@@ -47,6 +47,16 @@ def main():
 
     alternating = [[title] + SOURCES * (number % 2) for number, title in enumerate(TITLES)]
     check("every other title sold with the sources", alternating, usual_seconds)
+
+    # Each source comes with a share of the titles, which are sold one or a few at a time.
+    for size in [1, 2]:
+        shares = {source: rng.uniform(0.2, 0.8) for source in SOURCES}
+        titles = rng.sample(TITLES, len(TITLES))
+        drawn = [
+            titles[first:first + size] + [name for name in SOURCES if rng.random() < shares[name]]
+            for first in range(0, len(titles), size)
+        ]
+        check(f"drawn bundles of {size}", drawn, usual_seconds)
 
 
 main()
