@@ -64,7 +64,7 @@ more than 512 MiB.
 `pack` sorts all of the text's positions, a part of the suffix array at a time, and keeps only the
 rows that the rest of each repeated passage follows from (src/anchors.stet). It builds the whole
 array at once if `--min-length` is under 16, or if more than a fifth of the text is a few patterns
-repeated over and over. That's 5 to 20 times slower, and takes about 11 bytes of memory for each
+repeated over and over. That's 5 to 20 times slower, and takes 11 to 14 bytes of memory for each
 byte. A `--min-length` of a few bytes can be hundreds of times slower, and take 35 bytes for each.
 
 ## What's proved, checked and tested

@@ -74,9 +74,13 @@ type Planner {
   // For each collection so far, whether the current one may quote it.
   is_usable: List<Bool> = [],
 
-  // The ranks of the planned anchors that the current collection may quote, and whose next
-  // `min_length` bytes are all below the depth limit.
+  // The ranks of the planned anchors whose next `min_length` bytes are all below the depth limit,
+  // apart from those that are set aside.
   sources: RankSet,
+
+  // For each collection so far, the ranks that a search has come upon since it was last usable. The
+  // rest stay in `sources`, so that a small title costs little, however large the others are.
+  set_aside: List<List<u32>> = [],
 
   // The anchors on each side of the position that's being planned.
   latest: Anchor? = none,
@@ -109,16 +113,17 @@ pub fn plan(
     upcoming: repeats.first_anchor(),
   }
 
-  var first_anchors = List<Anchor>()  // for each collection that has been planned
   for place, collection in library.collections {
     invariant if library.collections.get(place) is some(next) {
       planner.is_planned_before(next.start)
     }
 
-    planner.change_sources(collection, first_anchors)
+    invariant planner.is_usable.size == place
+
+    planner.change_sources(collection)
     planner.pass_anchors_before(collection.start)
-    first_anchors.push(planner.upcoming)
     planner.is_usable.push(true)
+    planner.set_aside.push([])
     planner.plan_collection(collection)
   }
 
@@ -129,17 +134,15 @@ pub fn plan(
   take planner.references
 }
 
-// Offers the earlier collections that this one may quote, and withdraws the others.
-fn Planner.change_sources(edit self, collection: Collection, first_anchors: [Anchor]) {
-  proved require first_anchors.size == @is_usable.size
+// Notes which of the earlier collections this one may quote, and puts all of their sources back.
+fn Planner.change_sources(edit self, collection: Collection) {
   claim @is_usable.size == old @is_usable.size and @has_sources_for(collection, @is_usable.size)
 
   usable = sales.usable_sources(@bundles, collection.name)
-  for index, first in first_anchors {
-    earlier = @library.collections[index]
-    is_usable = usable.has(earlier.name)
-    if replace(edit @is_usable[index], is_usable) == is_usable { continue }
-    if is_usable { @restore(first, earlier.end) } else { @withdraw(first, earlier.end) }
+  for index in 0..@is_usable.size {
+    @is_usable[index] = usable.has(@library.collections[index].name)
+    if not @is_usable[index] { continue }
+    for rank in replace(edit @set_aside[index], []) { @sources.add(rank) }
   }
 }
 
@@ -210,19 +213,6 @@ inline fn Planner.offer(edit self, edit anchor: Anchor, end: Int) {
   }
 }
 
-fn Planner.restore(edit self, first: Anchor, end: Int) {
-  var anchor = copy first
-  @offer(edit anchor, end)
-}
-
-fn Planner.withdraw(edit self, first: Anchor, end: Int) {
-  var anchor = first
-  while anchor.position < end {
-    @sources.remove(@repeats.rank(anchor))
-    anchor = @repeats.anchor_after(anchor)
-  }
-}
-
 // Returns the first byte of `start..end` that's at the depth limit, or else `end`.
 fn Planner.quotable_end(self, start: Int, end: Int) -> Int {
   claim min(start, end) <= result <= end and is_shallow(@origins, start, result, @max_depth)
@@ -282,7 +272,12 @@ fn Planner.first_usable(self, start: Int, end: Int) -> Int {
 }
 
 // Finds the longest passage in the collection that begins at `at` and has a usable source.
-fn Planner.best_reference(self, copies: Copies, at: Int, collection: Collection) -> Reference? {
+fn Planner.best_reference(
+  edit self,
+  copies: Copies,
+  at: Int,
+  collection: Collection,
+) -> Reference? {
   proved require @is_ready_for(collection), collection.start <= at
   claim if result is some(reference) {
     reference.at == at and reference.end() <= collection.end and @can_add(reference)
@@ -326,10 +321,13 @@ fn Planner.best_reference(self, copies: Copies, at: Int, collection: Collection)
 
 // These two find the nearest copy that can be quoted. Only anchors are in `sources`, but any other
 // position has few enough copies to try each one.
-fn Planner.source_after(self, copies: Copies, rank: Size, at: Int) -> Size? {
+fn Planner.source_after(edit self, copies: Copies, rank: Size, at: Int) -> Size? {
   if copies.shift == 0 {
-    found = try @sources.after(rank)
-    return if found < copies.end { found } else { none }
+    loop {
+      found = try @sources.after(rank)
+      if found >= copies.end { return none }
+      if @keep_if_usable(copies, found) { return found }
+    }
   }
 
   for other in rank + 1..copies.end {
@@ -339,10 +337,13 @@ fn Planner.source_after(self, copies: Copies, rank: Size, at: Int) -> Size? {
   none
 }
 
-fn Planner.source_before(self, copies: Copies, rank: Size, at: Int) -> Size? {
+fn Planner.source_before(edit self, copies: Copies, rank: Size, at: Int) -> Size? {
   if copies.shift == 0 {
-    found = try @sources.before(rank)
-    return if found >= copies.first { found } else { none }
+    loop {
+      found = try @sources.before(rank)
+      if found < copies.first { return none }
+      if @keep_if_usable(copies, found) { return found }
+    }
   }
 
   for other in reverse copies.first..rank {
@@ -350,6 +351,16 @@ fn Planner.source_before(self, copies: Copies, rank: Size, at: Int) -> Size? {
   }
 
   none
+}
+
+// Returns whether the current collection may quote one of `sources`, and sets it aside if not.
+inline fn Planner.keep_if_usable(edit self, copies: Copies, rank: Size) -> Bool {
+  holder = @library.collection_at(@repeats.position(copies, rank))
+  if @is_usable[holder] { return true }
+
+  @sources.remove(rank)
+  @set_aside[holder].push(u32(rank))
+  false
 }
 
 inline fn Planner.is_source(self, source: Int, at: Int) -> Bool {
