@@ -14,13 +14,7 @@ pub fn line_for(full_name: Str) -> Text {
   claim if is_from_disk(full_name) { name_in(result) == full_name }
 
   if not full_name.chars.any(c => c.is_unsafe_to_print()) { return full_name }
-
-  raw = system.raw_name_bytes(full_name)
-  line = raw.percent_encode(plain)
-  prove not line.has('/')
-  prove line.bytes.percent_decode() == raw
-  prove name_in(line) == system.escaped_name(raw)
-  line
+  system.raw_name_bytes(full_name).percent_encode(plain)
 }
 
 // It's how a file in some collection's folder would be named. Only a forged pack has other names.

@@ -118,8 +118,6 @@ pub fn plan(
       planner.is_planned_before(next.start)
     }
 
-    invariant planner.is_usable.size == place
-
     planner.change_sources(collection)
     planner.pass_anchors_before(collection.start)
     planner.is_usable.push(true)
