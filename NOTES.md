@@ -1,6 +1,16 @@
 # Notes
 
 ## Open questions about the spec
+- **Should the format change, to close a hole in rule 4?** A fingerprint knows a document's text only
+  by its size and CRC-32, and all files that end in their own little-endian CRC-32 have the same one.
+  If such a file is quoted whole, and a later edition changes it but not its size, an old pack with
+  the new source gives the new text and no error. Prose isn't at risk. A different checksum would
+  close it, but buyers would need a new program, so we've kept the format.
+- **May a bundle's name begin with #?** We take `#1 seller: tax` for a comment, without a warning. So
+  `tax` may quote a collection that this bundle lacks, and its buyers then get an error. Refusing
+  such a line would also stop a publisher from commenting a bundle out.
+- **Can a buyer be sent a forged pack?** We assume not. Packs aren't signed, and nothing limits what
+  one unpacks to: 182 bytes can stand for 1 GiB, and keep `read` busy for over half a minute.
 - **What may a collection that's in no bundle quote?** Read strictly, "every such bundle also
   includes the source" lets it quote anything, and it could then never be sold alone. We pack it as
   if it were sold alone: it quotes only itself, and no other collection quotes it.
@@ -19,7 +29,8 @@
 2. A reference crosses to another collection only if every bundle that has the quoting collection
    also has the source. A collection that's in no bundle quotes only itself.
 3. A chain of references never loops, and is never longer than the chosen depth.
-4. A damaged, missing or mismatched pack gives an error, and never wrong text.
+4. A damaged, missing or mismatched pack gives an error, and never wrong text. The first question
+   above has the one known exception.
 5. The sizes in the report are the real sizes of the packs.
 6. No command overwrites a file, or leaves half of its output in place.
 
@@ -42,4 +53,7 @@
   folder in which any pack has a damaged index or a missing source.
 - `list` percent-encodes a name, slashes included, if it has a control character, a direction mark or
   a byte that isn't UTF-8, as in `tax%2FR v M%FCller`. `read` takes that, or the name itself.
+- `pack` prints its report after it has saved the packs. If that fails, it exits with 1 and they stay.
+- An OUT at the top of the library counts as a collection the next time that it's packed.
+- A pack can't be a link to a file outside its folder.
 - A run that's killed may leave a hidden folder, .partial-tree-of-OUT, which the next run removes.

@@ -67,6 +67,10 @@ array at once if `--min-length` is under 16, or if more than a fifth of the text
 repeated over and over. That's 5 to 20 times slower, and takes 11 to 14 bytes of memory for each
 byte. A `--min-length` of a few bytes can be hundreds of times slower, and take 35 bytes for each.
 
+Hundreds of near copies of one document, such as the versions of an act, are also slow: 900 versions
+that add up to 48 MB take 3.5 s, or 7 s at a depth of 0 or 1. Part of the time grows with the square
+of the number of collections, and 10,000 take 6 s.
+
 ## What's proved, checked and tested
 The claims go by a pack's bytes. src/layout.stet says where each part of a file is, src/meaning.stet
 what text a set of files gives, and src/rules.stet what the spec asks of them. Those three share no
@@ -98,8 +102,9 @@ folder, whole or not at all, are only tested.
 - The collections that a sold collection may quote are exactly those that come in every bundle that
   has it.
 
-A planner that quoted nothing would pass too. That it takes the longest passage, and misses none, is
-only tested, and so is turning a plan into files.
+A planner that quoted nothing would pass too. That it misses no passage is only tested, and so is
+turning a plan into files. It takes the longest passage, which is also only tested, unless more than
+32 copies are cut short, as by the depth limit. It then skips some, and may take a shorter one.
 
 ### Reading
 **Proved,** for packs in memory and on a disk, with any spacing of marks and any choice of documents
@@ -122,7 +127,7 @@ never refused, and that `read` and `unpack` write out the text that they got.
 
 **Checked on every run.** `read` and `unpack` check each index against its checksum, each document
 against its CRC-32, and each quoted pack against its fingerprint. Those catch accidents, and not
-forgery.
+forgery. NOTES.md has one kind of binary file for which they miss a mix of editions.
 
 ### Only tested
 - The suffix array, the prefix sort and the anchors. No rule rests on them, since a slip there can
@@ -130,6 +135,8 @@ forgery.
   on ones of up to 1.4 MB.
 - The built program. test/large.py checks the spec's rules and the report on 20 MB with a second
   decoder, and that a sample of the repeated passages are all quoted. slow/largest.sh does so on
-  300 MB.
+  300 MB. test/many_titles.py checks that 3,000 small collections pack about as quickly, however
+  they're sold.
+- That `pack` refuses just the documents' names that `unpack` couldn't write.
 
 The choice of references is greedy, so the packs aren't always the smallest possible.
