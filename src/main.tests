@@ -235,6 +235,42 @@ test "a missing, renamed or outdated pack is named" with scenarios {
   })
 }
 
+// Each of these ends in its own CRC-32, so the two have the same one.
+const first_act = "The fine for a late return is 1058 pounds. Seal ZPIk"
+const amended_act = "The fine for a late return is 1241 pounds. Seal cFog"
+
+fn write_act_and_case(act: Str) {
+  write_file("library/statutes/act.txt", act)
+  write_file("library/tax/case.txt", "Held: {act}")
+}
+
+test "mixed editions are refused, though their documents have the same CRC-32" with scenarios {
+  scenarios.run(main, autostart: false, () => {
+    write_file("bundles", "all: statutes, tax\n")
+    write_act_and_case(first_act)
+    expect run_command("pack library bundles packs") == CommandResult {
+      stdout: """
+        collection  original  packed  no boundaries  cost  depth  quotes
+        statutes          52      98             98     0      0
+        tax               58      68             68     0      1  statutes
+        total            110     166            166     0      1
+
+        The sales boundaries cost 0 bytes.
+
+        """,
+    }
+
+    expect run_command("read packs tax/case.txt") == CommandResult { stdout: "Held: {first_act}" }
+
+    write_act_and_case(amended_act)
+    expect run_command("pack library bundles mixed").exit_code == 0
+    write_file("mixed/tax.qpk", pack_file("tax"))
+    expect run_command(each("read mixed tax/case.txt", "list mixed", "unpack mixed out"))
+      == failure("tax was packed with another edition of statutes")
+    expect read_file("out/tax/case.txt") is none and read_file("out/statutes/act.txt") is none
+  })
+}
+
 test "a change to any byte of a pack fails the unpacking, and leaves no output" with scenarios {
   with_purchase(["acts", "tax"], () => {
     for position in 0..pack_file("tax").size {
