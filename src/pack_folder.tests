@@ -1,5 +1,7 @@
+import crc
 import random
 import system { FakeDisk }
+import xxh
 import ./edition
 import ./library { Library }
 import ./sales { Bundle }
@@ -102,4 +104,61 @@ test "a pack that changes just before it's preloaded gives an error" {
   Fs.files["bought/tax.qpk"][at] ^= 1
   folder.preload()
   expect folder.all_documents() fails _
+}
+
+// The checksums that a document might carry of its own contents.
+type Seal = unsealed | crc32 | crc32_big_endian | crc32c | crc64 | xxh32 | xxh64 | half_of_xxh64
+
+fn Seal.bytes_for(self, block: [u8]) -> List<u8> {
+  match self {
+    :unsealed => []
+    :crc32 => crc.crc32(0, block).le_bytes().list()
+    :crc32_big_endian => crc.crc32(0, block).be_bytes().list()
+    :crc32c => crc.crc32c(0, block).le_bytes().list()
+    :crc64 => crc.crc64(0, block).le_bytes().list()
+    :xxh32 => xxh.xxh32(block).le_bytes().list()
+    :xxh64 => xxh.xxh64(block).le_bytes().list()
+    :half_of_xxh64 => xxh.xxh64(block).le_bytes()[..4].list()
+  }
+}
+
+fn invent_bytes(size: Int, edit rng: random.Rng) -> List<u8> {
+  List.filled_by(size, _ => u8(rng.below(256)))
+}
+
+// Invents two editions of an act. They differ only inside one sealed block, which may be all of it.
+fn invent_amendment(seal: Seal, edit rng: random.Rng) -> (List<u8>, List<u8>) {
+  before = invent_bytes(rng.below(2) * rng.below(100), edit rng)
+  after = invent_bytes(rng.below(2) * rng.below(100), edit rng)
+  var block = invent_bytes(32 + rng.below(300), edit rng)
+  first = concat([before, block, seal.bytes_for(block), after])
+  block[rng.below(block.size)] ^= u8(1 + rng.below(255))
+  (first, concat([before, block, seal.bytes_for(block), after]))
+}
+
+// Packs "acts", and "tax", which quotes the act from `start` on.
+fn publish_act(act: [u8], start: Size) -> List<edition.PackedCollection> {
+  var library = Library.new()
+  library.add_collection("acts")
+  library.add_document("only", act)
+  library.add_collection("tax")
+  library.add_document("only", concat(["Held: ", act[start..]]))
+  edition.publish(library, samples.bundles_of(["acts tax"]), 2, 16)
+}
+
+test "mixed editions are refused, whatever checksum a document carries" (seed: u32) {
+  set_time_limit(120s)
+  var rng = random.new(seed)
+  (first, amended) = invent_amendment(each(Seal.all), edit rng)
+  start = rng.below(2) * rng.below(16)
+  deliver(publish_act(first, start), Set.of(["acts", "tax"]))
+  opened = open_collection("bought", "tax", "only")
+
+  Fs.files["bought/acts.qpk"] = publish_act(amended, start)[0].file
+  expect read_document("bought", "tax/only") fails shelf.Unreadable.other_edition("tax", "acts")
+  expect open_all("bought") fails shelf.Unreadable.other_edition("tax", "acts")
+
+  // A reader that had already checked the fingerprints has only the document's checksum to go by.
+  entries = opened.shelf.packs[0].index.documents
+  expect opened.read(0, entries, 2) fails shelf.Unreadable.wrong_checksum("tax", "only")
 }
