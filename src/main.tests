@@ -271,6 +271,43 @@ test "mixed editions are refused, though their documents have the same CRC-32" w
   })
 }
 
+// The last program that wrote QPK1 made these from `with_library`. They stand for the packs that
+// buyers already have, so never make them again.
+const sold_acts: [u8] = embed "../test/qpk1/acts.qpk"
+const sold_tax: [u8] = embed "../test/qpk1/tax.qpk"
+
+fn with_sold_packs(scene: fn()) {
+  with_library(() => {
+    write_file("bought/acts.qpk", sold_acts)
+    write_file("bought/tax.qpk", sold_tax)
+    scene()
+  })
+}
+
+test "packs that were sold as QPK1 still list, read and unpack" with scenarios {
+  with_sold_packs(() => {
+    expect run_command("list bought")
+      == CommandResult { stdout: "acts/geese.txt\ntax/2026/swan.txt\ntax/empty.txt\n" }
+    expect run_command("read bought tax/2026/swan.txt") == CommandResult { stdout: tax_case }
+    expect run_command("unpack bought out") == CommandResult {}
+    expect read_file("out/acts/geese.txt") == section
+    expect read_file("out/tax/2026/swan.txt") == tax_case
+    expect read_file("out/tax/empty.txt") == ""
+  })
+}
+
+test "packs that were sold as QPK1 are still checked for damage" with scenarios {
+  with_sold_packs(() => {
+    write_file("bought/acts.qpk", sold_acts.replace("goose", "moose"))
+    expect run_command("read bought tax/2026/swan.txt")
+      == failure("tax/2026/swan.txt is damaged: its text doesn't match its checksum")
+
+    write_file("bought/acts.qpk", sold_acts.replace("geese", "goose"))
+    expect run_command("list bought")
+      == failure("bought/acts.qpk: its index doesn't match its checksum")
+  })
+}
+
 test "a change to any byte of a pack fails the unpacking, and leaves no output" with scenarios {
   with_purchase(["acts", "tax"], () => {
     for position in 0..pack_file("tax").size {
