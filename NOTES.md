@@ -1,11 +1,6 @@
 # Notes
 
 ## Open questions about the spec
-- **Should the format change, to close a hole in rule 4?** A fingerprint knows a document's text only
-  by its size and CRC-32, and all files that end in their own little-endian CRC-32 have the same one.
-  If such a file is quoted whole, and a later edition changes it but not its size, an old pack with
-  the new source gives the new text and no error. Prose isn't at risk. A different checksum would
-  close it, but buyers would need a new program, so we've kept the format.
 - **May a bundle's name begin with #?** We take `#1 seller: tax` for a comment, without a warning. So
   `tax` may quote a collection that this bundle lacks, and its buyers then get an error. Refusing
   such a line would also stop a publisher from commenting a bundle out.
@@ -29,10 +24,12 @@
 2. A reference crosses to another collection only if every bundle that has the quoting collection
    also has the source. A collection that's in no bundle quotes only itself.
 3. A chain of references never loops, and is never longer than the chosen depth.
-4. A damaged, missing or mismatched pack gives an error, and never wrong text. The first question
-   above has the one known exception.
+4. A damaged, missing or mismatched pack gives an error, and never wrong text, whatever kind of file
+   a document is, and even in a folder that mixes the two formats. README.md gives the chance that a
+   checksum misses a change, and the hole that QPK1 packs may keep.
 5. The sizes in the report are the real sizes of the packs.
 6. No command overwrites a file, or leaves half of its output in place.
+7. Packs that were already sold, as QPK1, still give their documents exactly.
 
 ## Other rules that a user would notice
 - The most widely sold collections are packed first. Those that are always sold together go in the

@@ -45,7 +45,25 @@ A buyer gets the packs of their bundle, and reads one document or unpacks them a
 failure, and 2 for a wrong command line.
 
 Text that isn't quoted is stored as it is, so `read` checks the indexes, and fetches only the bytes
-that it needs. The format is described at the top of src/format.stet.
+that it needs.
+
+## Formats, damage and mixed editions
+`pack` writes the format QPK2, and the other commands also read the older QPK1. A pack's first four
+bytes say which it is, and the top of src/format.stet describes both. A program that knows only QPK1
+says of a QPK2 file that "it isn't a pack", so send buyers this program along with new packs.
+
+A damaged pack gives an error, and so does one whose source is from another edition, or in the other
+format. In QPK2, that rests on a 32-bit hash of each document. **The chance of missing an accidental
+change to a document is about 1 in 4.3 billion (2^32),** whatever kind of file it is and however
+small the change. For damage to an index, it's about 1 in 2^64.
+
+**QPK1 packs have a hole.** They know a document's text by its size and CRC-32. If a document carries
+its own CRC-32, of all of it or of one block, a new edition can leave both the same, and a mix of the
+two editions then gives wrong text with no error. Packing the library again closes the hole. Send
+each buyer the whole of their bundle afterward.
+
+The checks are for accidents, and not forgery. Packs aren't signed, and a small one can unpack to a
+great size: 182 bytes can stand for 1 GiB.
 
 ## Size and speed
 These times are for 200 MB of invented statutes and judgments, on four cores with AVX-512.
@@ -109,8 +127,9 @@ turning a plan into files. It takes the longest passage, which is also only test
 ### Reading
 **Proved,** for packs in memory and on a disk, with any spacing of marks and any choice of documents
 - If an index is accepted, the names, documents and places that are kept from it are the file's.
-  That includes the parts that are skimmed. Reading its checksums and fingerprints is only tested.
-- If a document is read, its text is what the files say, and matches its CRC-32. No byte of it came
+  That includes the parts that are skimmed. Reading its format, checksums and fingerprints is only
+  tested.
+- If a document is read, its text is what the files say, and matches its checksum. No byte of it came
   through a longer chain than the reader reports, or than its pack's depth limit.
 - A reference only leads to its own pack, or to one that the index lists as a need.
 - Checking an index and reading a document both come to an end, even if the packs are forged, form a
@@ -126,8 +145,8 @@ the reader. That is only tested, on generated libraries and on 540 MB. So is tha
 never refused, and that `read` and `unpack` write out the text that they got.
 
 **Checked on every run.** `read` and `unpack` check each index against its checksum, each document
-against its CRC-32, and each quoted pack against its fingerprint. Those catch accidents, and not
-forgery. NOTES.md has one kind of binary file for which they miss a mix of editions.
+against its own, and each quoted pack against its fingerprint. `list` checks the indexes and the
+fingerprints.
 
 ### Only tested
 - The suffix array, the prefix sort and the anchors. No rule rests on them, since a slip there can
@@ -137,6 +156,8 @@ forgery. NOTES.md has one kind of binary file for which they miss a mix of editi
   decoder, and that a sample of the repeated passages are all quoted. slow/largest.sh does so on
   300 MB. test/many_titles.py checks that 3,000 small collections pack about as quickly, however
   they're sold.
+- That those checks catch a mix of editions, on drawn documents that carry a CRC or an xxHash of their
+  own, and that packs made by the last QPK1 program (test/qpk1) still read.
 - That `pack` refuses just the documents' names that `unpack` couldn't write.
 
 The choice of references is greedy, so the packs aren't always the smallest possible.

@@ -1,24 +1,33 @@
-// The file format of a packed collection.
+// The file format of a packed collection. It has two versions, QPK1 and QPK2, which differ only in
+// their first 4 bytes and in how they hash. Both are read, and only QPK2 is written.
 //
 // A collection's *text* is its documents joined end to end. The index divides that text twice, into
 // documents and into *pieces*, each of which is either stored in this file or quoted. A reader
 // checks the whole index, and can then fetch just the pieces and the stored bytes that it needs.
 //
-//   header   "QPK1", the size of the index, and the index's XXH64, which is the pack's
-//            *fingerprint*. Both numbers are 8 bytes, little-endian
+//   header   "QPK1" or "QPK2", the size of the index in 8 bytes, and the pack's *fingerprint* in 8
 //   index    the collection's name, and the depth limit in 1 byte
-//            a count of the other packs that it quotes, and each one's name and fingerprint
-//            a count of documents, and each one's name, size and 4-byte CRC-32
+//            a count of the other packs that it quotes, and each one's name and 8-byte fingerprint
+//            a count of documents, and each one's name, size and 4-byte *checksum*
 //            pieces, until they cover the documents. Each begins with twice its size, plus 1 if
-//            it's quoted. That's followed by its source, where 0 is this pack and 1 is the first
-//            that it quotes, and then by an offset into the source's text
+//            it's quoted. A quoted one goes on with its source, where 0 is this pack and 1 is the
+//            first that it quotes, and then with an offset into the source's text
 //   stored   the bytes of the stored pieces, in order
 //
-// Every other number is an unsigned LEB128, and a name is its size and then UTF-8.
+// Numbers of 4 or 8 bytes are little-endian, and those whose size isn't given are unsigned LEB128.
+// A name is its size and then UTF-8.
+//
+//          fingerprint, of the index   checksum, of a document's whole text
+//   QPK1   XXH64 with the seed 0       CRC-32, as in gzip
+//   QPK2   XXH64 with the seed 2       the low 32 bits of XXH64 with the seed 0
+//
+// A quoted pack is the file NAME.qpk in the same folder, and has to have the fingerprint that's
+// listed for it.
 
 // Packs come from outside, so no bytes may crash the reader.
 must not panic
 
+import crc
 import cursor { Cursor }
 import leb128
 import xxh
@@ -28,8 +37,24 @@ import ./skim
 import ./fetching { Loaded, PackFile, holds }
 
 pub const extension = ".qpk"
-const magic = "QPK1"
 pub const header_size = 20
+
+// The seeds differ so that a pack whose magic is damaged can't pass for the other version.
+pub table Version | magic: Str | fingerprint_seed: u64 {
+  qpk1            | "QPK1"     | 0
+  qpk2            | "QPK2"     | 2
+}
+
+pub const written_version = Version.qpk2
+
+// A fingerprint knows a document's text only by this, so it's what tells editions apart. No CRC can
+// do that, as it stays the same when a block changes along with that block's own CRC.
+pub fn Version.checksum(self, text: [u8]) -> u32 {
+  match self {
+    :qpk1 => crc.crc32(0, text)
+    :qpk2 => u32.wrap(xxh.xxh64(text))
+  }
+}
 
 pub const max_text_size = (1 << 31) - 1
 
@@ -70,7 +95,7 @@ pub spec fn Piece.is_in(self, file: [u8]) -> Bool {
 
 // What a reader keeps of a pack. There's a mark before the first piece, and then before every few,
 // and `end` follows the last. The stored bytes begin there.
-pub data Pack { index: Index, fingerprint: u64, marks: List<Mark>, end: Mark }
+pub data Pack { version: Version, index: Index, fingerprint: u64, marks: List<Mark>, end: Mark }
 
 // All that's kept for reading the pack's text is true of this file.
 pub spec fn Pack.describes(self, file: [u8]) -> Bool {
@@ -158,7 +183,8 @@ pub fn encode(index: Index, pieces: [Piece]) -> List<u8> {
     }
   }
 
-  concat([magic, u64(body.size).le_bytes(), xxh.xxh64(body).le_bytes(), body])
+  hash = xxh.xxh64(body, written_version.fingerprint_seed)
+  concat([written_version.magic, u64(body.size).le_bytes(), hash.le_bytes(), body])
 }
 
 pub fn fingerprint(encoded: [u8]) -> u64 {
@@ -184,7 +210,12 @@ pub fn decode(file_size: Size, spacing: MarkSpacing, wanted: Wanted, pack: any P
 
   var header = [u8(0); header_size]
   fetching.fetch(pack, 0, edit header[..min(header_size, file_size)])
-  var window = Window { index_end: stored_start(header, file_size), checksum: fingerprint(header) }
+  version = version_of(header)
+  var window = Window {
+    index_end: stored_start(header, file_size),
+    checksum: fingerprint(header),
+    hash: xxh.Xxh64.new(version.fingerprint_seed),
+  }
 
   (name, max_depth) = window.read_title(pack)
   needs = window.read_needs(pack)
@@ -193,7 +224,7 @@ pub fn decode(file_size: Size, spacing: MarkSpacing, wanted: Wanted, pack: any P
   if end.at + end.stored != file_size { fail Damage.wrong_size }
 
   index = Index { name, max_depth, needs, documents }
-  Pack { index, fingerprint: window.checksum, marks, end }
+  Pack { version, index, fingerprint: window.checksum, marks, end }
 }
 
 // Decodes a pack that's in memory, to read all of its documents.
@@ -205,12 +236,15 @@ pub fn decode_file(file: [u8]) -> Pack {
   decode(file.size, dense_marks, :every_document, Loaded { bytes: file })
 }
 
+fn version_of(header: [u8]) -> Version fails Damage {
+  Version.all.first_where(version => header.starts_with(version.magic)) else fail :not_a_pack
+}
+
 // Returns the size of the header and the index together.
 fn stored_start(header: [u8; header_size], file_size: Size) -> Size fails Damage {
   claim if succeeds { header_size <= result <= file_size }
   claim if succeeds { result == header_size + little_endian(header[4..12]) }
 
-  if not header.starts_with(magic) { fail :not_a_pack }
   index_size = header.load_le64(4)
   if file_size < header_size or index_size > u64(file_size - header_size) { fail :wrong_size }
   header_size + Int(index_size)
@@ -225,7 +259,7 @@ type Window {
   bytes: List<u8> = [],
   used: Size = 0,
   loaded_end: Size = header_size,
-  hash: xxh.Xxh64 = xxh.Xxh64.new(),
+  hash: xxh.Xxh64,
 } where used <= bytes.size
   claim @loaded_end <= @index_end
 

@@ -23,7 +23,7 @@ fn sample_file() -> List<u8> { concat([encode(sample(), sample_pieces), "hello"]
 
 // Gives any bytes a true header, so that they get past the checksum.
 fn with_header(body: [u8]) -> List<u8> {
-  concat(["QPK1", u64(body.size).le_bytes(), xxh.xxh64(body).le_bytes(), body])
+  concat(["QPK2", u64(body.size).le_bytes(), xxh.xxh64(body, 2).le_bytes(), body])
 }
 
 test "the format, worked by hand" {
@@ -35,8 +35,9 @@ test "the format, worked by hand" {
   expect encode(sample(), sample_pieces) == with_header(body)
   expect samples.pieces_of(sample_file()) == sample_pieces
   expect decode_file(sample_file()) == Pack {
+    version: :qpk2,
     index: sample(),
-    fingerprint: xxh.xxh64(body),
+    fingerprint: xxh.xxh64(body, 2),
     marks: [
       Mark { at: 54 },
       Mark { at: 55, start: 2, stored: 2 },
@@ -44,6 +45,19 @@ test "the format, worked by hand" {
     ],
     end: Mark { at: 20 + body.size, start: 105, stored: 5 },
   }
+}
+
+test "each version's checksum has its published values" {
+  expect Version.qpk1.checksum("123456789") == 0xcbf4_3926
+  expect Version.qpk2.checksum("") == 0x51d8_e999
+  expect Version.qpk2.checksum("abc") == 0xad77_0999
+  expect Version.qpk2.checksum("Nobody inspects the spammish repetition") == 0x8a37_8bf1
+}
+
+test "a pack doesn't pass for another version" {
+  rest = sample_file()[4..]
+  expect decode_file(concat(["QPK1", rest])) fails :wrong_checksum
+  expect decode_file(concat(["QPK3", rest])) fails :not_a_pack
 }
 
 test "a file of the wrong size is refused" {

@@ -308,6 +308,27 @@ test "packs that were sold as QPK1 are still checked for damage" with scenarios 
   })
 }
 
+test "a pack never takes its source from the other format" with scenarios {
+  with_sold_packs(() => {
+    expect run_command("pack library bundles packs").exit_code == 0
+    name = each("acts", "tax")
+    write_file("bought/{name}.qpk", pack_file(name))
+    expect run_command(each("read bought tax/2026/swan.txt", "list bought", "unpack bought out"))
+      == failure("tax was packed with another edition of acts")
+    expect read_file("out/acts/geese.txt") is none
+  })
+}
+
+test "packs of both formats can share a folder, if neither quotes the other" with scenarios {
+  with_sold_packs(() => {
+    expect run_command("pack library bundles packs").exit_code == 0
+    write_file("bought/farm.qpk", pack_file("farm"))
+    expect run_command("unpack bought out") == CommandResult {}
+    expect read_file("out/farm/duck.txt") == farm_case
+    expect read_file("out/tax/2026/swan.txt") == tax_case
+  })
+}
+
 test "a change to any byte of a pack fails the unpacking, and leaves no output" with scenarios {
   with_purchase(["acts", "tax"], () => {
     for position in 0..pack_file("tax").size {

@@ -1,5 +1,4 @@
 // Turns a plan into a pack file for each collection.
-import crc
 import parallel
 import ./format { Entry, Index, Need, Piece }
 import ./library { Collection, Document, Library }
@@ -11,7 +10,9 @@ data Outline { head: List<u8>, pieces: List<Piece>, file_size: Size }
 // Returns the files in the order of the collections.
 pub fn pack(library: Library, references: [Reference], max_depth: u8) -> List<List<u8>> {
   documents = parallel.map(library.collections, collection => {
-    entries(collection, document => crc.crc32(0, library.text[document.start..document.end]))
+    entries(collection, document => {
+      format.written_version.checksum(library.text[document.start..document.end])
+    })
   })
 
   outlines = outline_all(library, documents, references, max_depth)

@@ -1,7 +1,6 @@
 // Reads documents from the packs that a buyer has.
 part proofs/following
 
-import crc
 import ./fetching { Loaded, PackFile }
 import ./format { Entry, Need, Pack, Piece }
 import ./layout
@@ -160,7 +159,10 @@ fn fetch_part(edit store: any PackFiles, place: Size, at: Int, edit bytes: [u8])
 // Reads a document of the pack at `place`. `store` has the packs' files, in the same order.
 pub fn Shelf.read(self, place: Size, entry: Entry, edit store: any PackFiles) -> Reading {
   claim if succeeds { result.depth <= @packs[place].index.max_depth }
-  claim if succeeds { crc.crc32(0, result.text) == entry.checksum }
+  claim if succeeds {
+    @packs[place].version.checksum(result.text) == entry.checksum
+  }
+
   claim if succeeds { result.text.size == entry.end - entry.start }
 
   // The text is what the files say, and no byte of it is deeper than the depth that's reported.
@@ -195,7 +197,10 @@ pub fn Shelf.read(self, place: Size, entry: Entry, edit store: any PackFiles) ->
     (deepest, done) = (max(deepest, depth), end)
   }
 
-  if crc.crc32(0, text) != entry.checksum { fail Unreadable.wrong_checksum(index.name, entry.name) }
+  if @packs[place].version.checksum(text) != entry.checksum {
+    fail Unreadable.wrong_checksum(index.name, entry.name)
+  }
+
   Reading { text, depth: deepest }
 }
 

@@ -11,11 +11,12 @@ fn pack_of(name: Str, text: Str, needs: [Str], pieces: [(Int, Origin)], max_dept
     start += size
   }
 
+  checksum = format.written_version.checksum(text)
   index = Index {
     name,
     max_depth,
     needs: needs.map(need => Need { name: need, fingerprint: 7 }),
-    documents: [Entry { name: "only", start: 0, end: start, checksum: crc.crc32(0, text) }],
+    documents: [Entry { name: "only", start: 0, end: start, checksum }],
   }
 
   format.encode(index, placed)
