@@ -80,6 +80,69 @@ test "a mistake in pack's input is reported" with scenarios {
   })
 }
 
+const lights = "A ship shall carry a light at her masthead from sunset to sunrise.\n"
+
+fn with_bundles(text: Str, scene: fn()) {
+  scenarios.run(main, autostart: false, () => {
+    write_act_and_case(lights)
+    write_file("bundles", text)
+    scene()
+  })
+}
+
+fn ambiguous_line(number: Int) -> CommandResult {
+  failure(
+    "line {number} of the bundles: a bundle's name can't begin with #, "
+      + "so put a space after the # for a comment, or else rename the bundle"
+  )
+}
+
+test "a line that could be a bundle or a comment is refused" with scenarios {
+  (text, line_number) = each(
+    ("#1 seller: tax\ncomplete: statutes, tax\n", 1),
+    ("complete: statutes, tax\r\n\r\n  ##old: farming\r\nbroken\r\n", 3),
+    ("\u{feff}#: tax\ncomplete: statutes, tax\n", 1),
+  )
+
+  with_bundles(text, () => {
+    expect run_command("pack library bundles packs") == ambiguous_line(line_number)
+    expect run_command("list packs") == failure("\"packs\": no such file or folder")
+  })
+}
+
+test "a # later in a line is part of the bundle's name" with scenarios {
+  with_bundles("acts: statutes\nseller #1: tax\ncomplete: statutes, tax\n", () => {
+    expect run_command("pack library bundles packs") == CommandResult {
+      stdout: """
+        collection  original  packed  no boundaries  cost  depth  quotes
+        statutes          67     114            114     0      0
+        tax               73     116             69    47      0
+        total            140     230            183    47      0
+
+        The sales boundaries cost 47 bytes.
+
+        """,
+    }
+  })
+}
+
+test "a bundle can be commented out" with scenarios {
+  comments = "# old: tax\n## Part 2: practices\n#note\n#\n  #\tolder: tax\n#-----\n"
+  with_bundles(comments + "complete: statutes, tax\n", () => {
+    expect run_command("pack library bundles packs") == CommandResult {
+      stdout: """
+        collection  original  packed  no boundaries  cost  depth  quotes
+        statutes          67     114            114     0      0
+        tax               73      69             69     0      1  statutes
+        total            140     183            183     0      1
+
+        The sales boundaries cost 0 bytes.
+
+        """,
+    }
+  })
+}
+
 test "what a killed save left in a collection is refused, as no buyer could unpack it"
     with scenarios {
   with_library(() => {
