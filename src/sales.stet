@@ -26,6 +26,13 @@ InvalidBundle is Shown {
 // Reads a list that has a line such as "tax-practice: statutes, tax" for each bundle. Blank lines,
 // and those that begin with #, are ignored. `known` has the collections of the library.
 pub fn parse(text: Str, known: Set<Text>) -> List<Bundle> {
+  // No bundle on the list is overlooked, or taken to have other collections than it does.
+  claim if succeeds {
+    every line in text.trim_prefix("\u{feff}").lines() {
+      line.is_blank() or is_comment(line) or any bundle in result { lists(line, bundle) }
+    }
+  }
+
   var bundles = List<Bundle>(), names = Set<Text>()
   for index, line in text.trim_prefix("\u{feff}").lines() {
     if line.is_blank() or line.trim().starts_with("#") { continue }
@@ -40,6 +47,25 @@ pub fn parse(text: Str, known: Set<Text>) -> List<Bundle> {
   }
 
   bundles
+}
+
+// It begins with #, and either has no colon, or has a space or a tab after its opening # signs.
+spec fn is_comment(line: Str) -> Bool {
+  (indent, some(rest)) = line.cut('#') else return false
+  is_spaced = any at in 0..rest.size {
+    rest[at] is ' ' | '\t' and every earlier in 0..at { rest[earlier] == '#' }
+  }
+
+  indent.is_blank() and (not line.has(':') or is_spaced)
+}
+
+// The bundle has just the collections that are named after the line's colon.
+spec fn lists(line: Str, bundle: Bundle) -> Bool {
+  (_, some(members)) = line.cut(':') else return false
+  every name: Text {
+    bundle.collections.has(name)
+      == any member in members.split(',').remaining() { member.trim() == name }
+  }
 }
 
 fn parse_bundle(line: Str, known: Set<Text>) -> Bundle {

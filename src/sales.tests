@@ -1,3 +1,5 @@
+import random
+
 fn known() -> Set<Text> { Set.of(["statutes", "tax", "family law", "drafts"]) }
 
 const offers = """
@@ -29,6 +31,51 @@ test "a mistake in the list is reported with its line" {
     line_number: 2,
     problem: :repeated_name("a"),
   }
+}
+
+type LineKind = blank | note | commented_out | bundle | ambiguous
+
+const margins: List<Text> = ["", "", " ", "\t ", "\u{b}", "\u{c}", "\u{a0}", "\u{feff}"]
+
+// `name` is one that no other line has.
+fn invent_line(kind: LineKind, name: Str, edit rng: random.Rng) -> Text {
+  signs = "#".repeat(1 + rng.below(3))
+  members = pick(["tax", " statutes, tax", "", " # nothing that we sell"], edit rng)
+  line: Text = match kind {
+    :blank => ""
+    :note => signs + pick(["", name, " {name}", "-----"], edit rng)
+    :commented_out =>
+      signs + pick([" ", "\t"], edit rng) + pick(["", name], edit rng) + ":{members}"
+    :bundle => "{name}: tax"
+    :ambiguous => signs + pick(["", name, "-# ", "\u{a0}", "\u{c}"], edit rng) + ":{members}"
+  }
+
+  pick(margins, edit rng) + line + pick(margins, edit rng) + pick(["\n", "\r\n"], edit rng)
+}
+
+fn pick(choices: [Text], edit rng: random.Rng) -> Text { choices[rng.below(choices.size)] }
+
+test "a list gives all of its bundles, or is refused at its first ambiguous line" (
+  kinds: List<LineKind>,
+  seed: u32,
+) {
+  var rng = random.new(seed), text = "", bundle_count = 0
+  for index, kind in kinds {
+    text += invent_line(kind, "seller #{index}", edit rng)
+    if kind is :bundle { bundle_count += 1 }
+
+    if kinds[..index + 1].find(:ambiguous) is some(first) {
+      expect refused_line(text) == first + 1
+    } else {
+      expect parse(text, known()).map(bundle => bundle.collections)
+        == List.filled(bundle_count, Set.of(["tax"]))
+    }
+  }
+}
+
+fn refused_line(text: Str) -> Int? {
+  _ = parse(text, known()) catch e { return e.line_number }
+  none
 }
 
 test "being sold together once isn't enough to quote" {
