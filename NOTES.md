@@ -1,9 +1,6 @@
 # Notes
 
 ## Open questions about the spec
-- **May a bundle's name begin with #?** We take `#1 seller: tax` for a comment, without a warning. So
-  `tax` may quote a collection that this bundle lacks, and its buyers then get an error. Refusing
-  such a line would also stop a publisher from commenting a bundle out.
 - **Can a buyer be sent a forged pack?** We assume not. Packs aren't signed, and nothing limits what
   one unpacks to: 182 bytes can stand for 1 GiB, and keep `read` busy for over half a minute.
 - **What may a collection that's in no bundle quote?** Read strictly, "every such bundle also
@@ -30,15 +27,20 @@
 5. The sizes in the report are the real sizes of the packs.
 6. No command overwrites a file, or leaves half of its output in place.
 7. Packs that were already sold, as QPK1, still give their documents exactly.
+8. If `pack` succeeds, every line of the list was blank, a comment by README.md's rule, or a bundle
+   whose buyers can read all of it.
 
 ## Other rules that a user would notice
 - The most widely sold collections are packed first. Those that are always sold together go in the
   order that the list of bundles first names them, and documents go in order of their names. Text can
   only quote what's packed before it, including the earlier part of its own document.
 - A cost can be negative, since a greedy choice from more sources isn't always a better one.
-- In the list of bundles, blank lines and lines that begin with # are ignored. A repeated bundle
-  name, an empty bundle or an unknown collection is an error. Names are compared exactly, and a
-  collection's can't contain a comma.
+- In the list of bundles, a repeated bundle name, an empty bundle or an unknown collection is an
+  error. For any bad line, `pack` exits with 1, prints no report, saves nothing, and names the first
+  one by its number. Names are compared exactly, and a collection's can't contain a comma.
+- A line of the list ends with LF or CR LF. In a blank line or before an opening #, any Unicode white
+  space is ignored, such as a no-break space. Around a name, only ASCII spaces, tabs, form feeds and
+  CRs are.
 - At the top of a library, hidden names are ignored, and anything else that isn't a folder is left
   out with a warning. A library with no collections is refused.
 - Inside a collection, every file at any depth is a document, and may hold any bytes. A link or a

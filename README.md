@@ -13,6 +13,14 @@ collection. A list such as example/bundles.txt says which collections are sold t
     harbour practice: statutes, shipping
     complete: statutes, appeals, farming, shipping
 
+Blank lines are ignored. A bundle's name can't begin with #. Ignoring white space around it, a line
+that begins with # is:
+- a comment, if it has no colon, or if its opening run of # signs is followed by a space or a tab, as
+  in `#note`, `# old: tax` and `## Part 2: practices`;
+- otherwise an error, as in `#1 seller: tax` and `#old: tax`, since it could be meant either way.
+
+A # later in a line is an ordinary character, as in `seller #1: tax`.
+
 The publisher packs the library:
 
     $ ./quotepack pack example/library example/bundles.txt packs
@@ -109,10 +117,12 @@ and saves nothing. That it never does find one is only tested.
 - The files that it adds to OUT are those packs, all of them, each under its collection's name. They
   were audited against the library that was loaded from the user's folder, the bundles that were
   parsed from the user's list, and the user's depth. The report is made from the same packs.
+- If the list is accepted, each of its lines is blank, is a comment by the rule above, or gave a
+  bundle of just the collections that it names.
 - No command writes a file except through src/new_folder.stet.
 
-Loading the library, parsing the list, working out and printing the report's numbers, and saving the
-folder, whole or not at all, are only tested.
+Loading the library, which lists are refused and with what message, working out and printing the
+report's numbers, and saving the folder, whole or not at all, are only tested.
 
 **Proved of the planner,** whatever the suffix array holds
 - Each reference stands for the same bytes earlier in the library, and its collection may quote the

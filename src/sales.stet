@@ -6,6 +6,7 @@ pub data InvalidBundle { line_number: Int, problem: Problem }
 
 pub type Problem =
   | no_name
+  | bundle_or_comment
   | repeated_name(Text)
   | missing_collection_name
   | unknown_collection(Text)
@@ -14,6 +15,8 @@ InvalidBundle is Shown {
   fn text(self) -> Text {
     explanation = match @problem {
       :no_name => "expected a bundle such as \"name: collection, collection\""
+      :bundle_or_comment => "a bundle's name can't begin with #, "
+        + "so put a space after the # for a comment, or else rename the bundle"
       :repeated_name(name) => "there's already a bundle named \"{name}\""
       :missing_collection_name => "a collection's name is missing"
       :unknown_collection(name) => "the library has no collection named \"{name}\""
@@ -23,8 +26,8 @@ InvalidBundle is Shown {
   }
 }
 
-// Reads a list that has a line such as "tax-practice: statutes, tax" for each bundle. Blank lines,
-// and those that begin with #, are ignored. `known` has the collections of the library.
+// Reads a list that has a line such as "tax-practice: statutes, tax" for each bundle. Blank lines
+// and comments are ignored. `known` has the collections of the library.
 pub fn parse(text: Str, known: Set<Text>) -> List<Bundle> {
   // No bundle on the list is overlooked, or taken to have other collections than it does.
   claim if succeeds {
@@ -35,10 +38,9 @@ pub fn parse(text: Str, known: Set<Text>) -> List<Bundle> {
 
   var bundles = List<Bundle>(), names = Set<Text>()
   for index, line in text.trim_prefix("\u{feff}").lines() {
-    if line.is_blank() or line.trim().starts_with("#") { continue }
-
     line_number = index + 1
-    bundle = parse_bundle(line, known) catch problem { fail InvalidBundle { line_number, problem } }
+    parsed = parse_line(line, known) catch problem { fail InvalidBundle { line_number, problem } }
+    bundle = parsed else continue
     if not names.add(bundle.name) {
       fail InvalidBundle { line_number, problem: :repeated_name(bundle.name) }
     }
@@ -51,6 +53,8 @@ pub fn parse(text: Str, known: Set<Text>) -> List<Bundle> {
 
 // It begins with #, and either has no colon, or has a space or a tab after its opening # signs.
 spec fn is_comment(line: Str) -> Bool {
+  opaque
+
   (indent, some(rest)) = line.cut('#') else return false
   is_spaced = any at in 0..rest.size {
     rest[at] is ' ' | '\t' and every earlier in 0..at { rest[earlier] == '#' }
@@ -61,19 +65,37 @@ spec fn is_comment(line: Str) -> Bool {
 
 // The bundle has just the collections that are named after the line's colon.
 spec fn lists(line: Str, bundle: Bundle) -> Bool {
+  opaque
+
   (_, some(members)) = line.cut(':') else return false
   every name: Text {
     bundle.collections.has(name)
-      == any member in members.split(',').remaining() { member.trim() == name }
+      == any member in members.split(',').list() { member.trim() == name }
   }
 }
 
+// Returns none for a blank line or a comment.
+fn parse_line(line: Str, known: Set<Text>) -> Bundle? {
+  claim if succeeds and result is none { line.is_blank() or is_comment(line) }
+  claim if succeeds and result is some(bundle) { lists(line, bundle) }
+
+  (before, after_sign) = line.cut('#')
+  if not before.is_blank() { return parse_bundle(line, known) }
+
+  rest = try after_sign
+  is_spaced = rest.get(rest.bytes.skip(0, "#")) is some(' ' | '\t')
+  if line.has(':') and not is_spaced { fail Problem.bundle_or_comment }
+  none
+}
+
 fn parse_bundle(line: Str, known: Set<Text>) -> Bundle {
+  claim if succeeds { lists(line, result) }
+
   (name, some(members)) = line.cut(':') else fail Problem.no_name
   if name.is_blank() { fail Problem.no_name }
 
   var collections = Set<Text>()
-  for member in members.split(',') {
+  for member in members.split(',').list() {
     collection = member.trim()
     if collection.is_empty() { fail Problem.missing_collection_name }
     if not known.has(collection) { fail Problem.unknown_collection(collection) }

@@ -33,9 +33,16 @@ test "a mistake in the list is reported with its line" {
   }
 }
 
+test "the rarer kinds of white space are part of a collection's name" {
+  name = "tax" + each("\u{b}", "\u{a0}", "\u{feff}")
+  expect parse("a: {name}", known()) fails InvalidBundle { problem: :unknown_collection(_), .. }
+  expect parse("a: {name}", Set.of([name]))[0].collections == Set.of([name])
+}
+
 type LineKind = blank | note | commented_out | bundle | ambiguous
 
-const margins: List<Text> = ["", "", " ", "\t ", "\u{b}", "\u{c}", "\u{a0}", "\u{feff}"]
+const plain_margins: List<Text> = ["", "", " ", "\t ", "\u{c}"]
+const margins: List<Text> = plain_margins + ["\u{b}", "\u{a0}", "\u{feff}"]
 
 // `name` is one that no other line has.
 fn invent_line(kind: LineKind, name: Str, edit rng: random.Rng) -> Text {
@@ -50,7 +57,9 @@ fn invent_line(kind: LineKind, name: Str, edit rng: random.Rng) -> Text {
     :ambiguous => signs + pick(["", name, "-# ", "\u{a0}", "\u{c}"], edit rng) + ":{members}"
   }
 
-  pick(margins, edit rng) + line + pick(margins, edit rng) + pick(["\n", "\r\n"], edit rng)
+  // At the end of a bundle, the rarer kinds of white space are part of a collection's name.
+  ending = if kind is :bundle { pick(plain_margins, edit rng) } else { pick(margins, edit rng) }
+  pick(margins, edit rng) + line + ending + pick(["\n", "\r\n"], edit rng)
 }
 
 fn pick(choices: [Text], edit rng: random.Rng) -> Text { choices[rng.below(choices.size)] }
