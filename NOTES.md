@@ -1,26 +1,16 @@
 # Notes
 
 ## Open questions about the spec
-- **Can a buyer be sent a forged pack?** We assume not. Packs aren't signed, and nothing limits what
-  one unpacks to: 182 bytes can stand for 1 GiB, and keep `read` busy for over half a minute.
-- **What may a collection that's in no bundle quote?** Read strictly, "every such bundle also
-  includes the source" lets it quote anything, and it could then never be sold alone. We pack it as
-  if it were sold alone: it quotes only itself, and no other collection quotes it.
-- **What is the length of a chain?** We count it for each byte: the references that a reader follows
-  to reach stored text. So quoting the fresh part of a judgment has depth 1, whatever else that
-  judgment quotes.
-- **What is the cost of the boundaries measured against?** The same packing, with the same depth and
-  order, as if all the collections were only ever sold together.
-- **Does the suffix array have to sort every position?** We take "all text positions" at its word,
-  and put each one through the sort. We don't hold the whole array at once, or break a tie whose
-  order follows from the positions one byte earlier. The sort is about two thirds of the time to
-  pack, and sorting only a sample of the positions would save much of that.
+None.
 
 ## Rules that must always hold
 1. Every document decodes exactly from any offered bundle that includes it.
 2. A reference crosses to another collection only if every bundle that has the quoting collection
-   also has the source. A collection that's in no bundle quotes only itself.
-3. A chain of references never loops, and is never longer than the chosen depth.
+   also has the source. A collection that's in no bundle is packed as if it were sold alone: it
+   quotes only itself, and no other collection quotes it.
+3. A chain of references never loops, and is never longer than the chosen depth. Its length is
+   counted for each byte, as the references that a reader follows to reach stored text. So quoting
+   the fresh part of a judgment has depth 1, whatever else that judgment quotes.
 4. A damaged, missing or mismatched pack gives an error, and never wrong text, whatever kind of file
    a document is, and even in a folder that mixes the two formats. README.md gives the chance that a
    checksum misses a change, and the hole that QPK1 packs may keep.
@@ -34,7 +24,12 @@
 - The most widely sold collections are packed first. Those that are always sold together go in the
   order that the list of bundles first names them, and documents go in order of their names. Text can
   only quote what's packed before it, including the earlier part of its own document.
-- A cost can be negative, since a greedy choice from more sources isn't always a better one.
+- The cost of the boundaries is measured against the same packing, with the same depth and order, as
+  if all the collections were only ever sold together. It can be negative, since a greedy choice from
+  more sources isn't always a better one.
+- Every text position goes through the sort, and not just a sample. The whole array needn't be held
+  at once, nor a tie broken whose order follows from the positions one byte earlier.
+- Forged packs are out of scope, so nothing limits what a pack unpacks to.
 - In the list of bundles, a repeated bundle name, an empty bundle or an unknown collection is an
   error. For any bad line, `pack` exits with 1, prints no report, saves nothing, and names the first
   one by its number. Names are compared exactly, and a collection's can't contain a comma.
