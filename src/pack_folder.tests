@@ -160,5 +160,9 @@ test "mixed editions are refused, whatever checksum a document carries" (seed: u
 
   // A reader that had already checked the fingerprints has only the document's checksum to go by.
   entries = opened.shelf.packs[0].index.documents
-  expect opened.read(0, entries, 2) fails shelf.Unreadable.wrong_checksum("tax", "only")
+  if first[start..] == amended[start..] {
+    expect opened.read(0, entries, 2) == [concat(["Held: ", first[start..]])]
+  } else {
+    expect opened.read(0, entries, 2) fails shelf.Unreadable.wrong_checksum("tax", "only")
+  }
 }
