@@ -19,6 +19,10 @@ None.
 7. Packs that were already sold, as QPK1, still give their documents exactly.
 8. If `pack` succeeds, every line of the list was blank, a comment by README.md's rule, or a bundle
    whose buyers can read all of it.
+9. An update never alters an issued file, and a bundle's own files give exactly today's documents of
+   its collections. Rules 2, 3, 5 and 8 hold after any number of updates, through all of the files.
+10. Missing, damaged or mixed supplements never give wrong text. Lacking its last supplements, a
+    collection at worst reads as it did before them.
 
 ## Other rules that a user would notice
 - The most widely sold collections are packed first. Those that are always sold together go in the
@@ -41,13 +45,23 @@ None.
 - Inside a collection, every file at any depth is a document, and may hold any bytes. A link or a
   special file is an error. So is a document that's in, or named like, what a killed run leaves
   (below), since `unpack` can't write it. Empty subfolders, permissions and times aren't kept.
-- A pack only works with the very packs that it was made to quote, and under its own file name. After
-  a library is packed again, send a buyer the whole of their bundle.
-- `read` needs only the document's pack and the packs that it leads to. `list` and `unpack` refuse a
-  folder in which any pack has a damaged index or a missing source.
+- A file only works with the very files that it was made to quote or follow, and under its own name.
+  After a library is packed again, send a buyer the whole of their bundle, for a new folder.
+- `read` needs only the files of the document's collection, the files that those quote, and the ones
+  before each of those. It also refuses if another .qps file is really a later supplement of the
+  collection. `list` and `unpack` refuse a folder in which any file has a damaged index or a missing
+  source, or in which a .qps file isn't named NAME.N.qps, with no zero before N.
+- `unpack` checks replaced and withdrawn documents too, so `update` refuses if one is damaged.
+- `update` copies only the packs and supplements in PACKS, and makes its refusals even if nothing has
+  changed. A new collection gets a pack even if it's empty, and one that's emptied gets a supplement.
+- A new file may quote replaced and withdrawn text, and any issued file that the bundles allow. New
+  files are packed in `pack`'s order, after all of the issued ones.
+- A collection that's in no bundle still gets its supplements, which quote only its own files.
+- In the report of `update --cost`, a row is named for its collection, and "quotes" names only other
+  collections. The other lines percent-encode a name that isn't safe to print, as `list` does.
 - `list` percent-encodes a name, slashes included, if it has a control character, a direction mark or
   a byte that isn't UTF-8, as in `tax%2FR v M%FCller`. `read` takes that, or the name itself.
-- `pack` prints its report after it has saved the packs. If that fails, it exits with 1 and they stay.
+- `pack` and `update` print after they have saved OUT. If that fails, they exit with 1 and it stays.
 - An OUT at the top of the library counts as a collection the next time that it's packed.
 - A pack can't be a link to a file outside its folder.
 - A run that's killed may leave a hidden folder, .partial-tree-of-OUT, which the next run removes.
