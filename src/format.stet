@@ -1,28 +1,40 @@
 // The file format of a packed collection. It has two versions, QPK1 and QPK2, which differ only in
-// their first 4 bytes and in how they hash. Both are read, and only QPK2 is written.
+// their first 4 bytes and in how they hash. Both are read, and only QPK2 is written. A supplement,
+// QPS1, is laid out in the same way, and has what an update changed in one collection.
 //
-// A collection's *text* is its documents joined end to end. The index divides that text twice, into
+// A file's *text* is its own documents joined end to end. The index divides that text twice, into
 // documents and into *pieces*, each of which is either stored in this file or quoted. A reader
 // checks the whole index, and can then fetch just the pieces and the stored bytes that it needs.
 //
-//   header   "QPK1" or "QPK2", the size of the index in 8 bytes, and the pack's *fingerprint* in 8
-//   index    the collection's name, and the depth limit in 1 byte
-//            a count of the other packs that it quotes, and each one's name and 8-byte fingerprint
+//   header   "QPK1", "QPK2" or "QPS1", the size of the index in 8 bytes, and a *fingerprint* in 8
+//   index    the file's *title*, and the depth limit in 1 byte
+//            a count of the other files that it *needs*, and each one's title and 8-byte fingerprint
 //            a count of documents, and each one's name, size and 4-byte *checksum*
 //            pieces, until they cover the documents. Each begins with twice its size, plus 1 if
-//            it's quoted. A quoted one goes on with its source, where 0 is this pack and 1 is the
-//            first that it quotes, and then with an offset into the source's text
+//            it's quoted. A quoted one goes on with its source, where 0 is this file and 1 is the
+//            first that it needs, and then with an offset into the source's text
 //   stored   the bytes of the stored pieces, in order
 //
 // Numbers of 4 or 8 bytes are little-endian, and those whose size isn't given are unsigned LEB128.
-// A name is its size and then UTF-8.
+// A name or a title is its size and then UTF-8.
 //
 //          fingerprint, of the index   checksum, of a document's whole text
 //   QPK1   XXH64 with the seed 0       CRC-32, as in gzip
 //   QPK2   XXH64 with the seed 2       the low 32 bits of XXH64 with the seed 0
+//   QPS1   XXH64 with the seed 3       the same as in QPK2
 //
-// A quoted pack is the file NAME.qpk in the same folder, and has to have the fingerprint that's
-// listed for it.
+// A collection's pack has the title NAME, and is the file NAME.qpk. Its supplements have the titles
+// NAME/1, NAME/2 and so on, and are the files NAME.1.qps and NAME.2.qps. A file that's needed is in
+// the same folder, and has to have the fingerprint that's listed for it. A pack may need
+// supplements of other collections. A supplement's first need is the file just before it in its own
+// collection, whether or not it quotes that.
+//
+// To find a collection's documents, begin with those of its pack, and go through its supplements in
+// order, up to the highest number in the folder. None may be missing. In a supplement, an empty
+// document named /X withdraws the document X, and any other is added, in place of any that has its
+// name. No supplement mentions a document twice. What's left is listed in order of the names'
+// UTF-8. None of this changes any file's text, so a reference into a replaced or withdrawn document
+// still gives its old words. A chain of references is counted through all files.
 
 // Packs come from outside, so no bytes may crash the reader.
 must not panic
@@ -32,17 +44,19 @@ import cursor { Cursor }
 import leb128
 import xxh
 import cpu/simd512
+import ./catalog
 import ./layout { Boundary, has_at }
 import ./skim
+import ./titles
 import ./fetching { Loaded, PackFile, holds }
 
-pub const extension = ".qpk"
 pub const header_size = 20
 
-// The seeds differ so that a pack whose magic is damaged can't pass for the other version.
+// The seeds differ so that a pack whose magic is damaged can't pass for another version.
 pub table Version | magic: Str | fingerprint_seed: u64 {
   qpk1            | "QPK1"     | 0
   qpk2            | "QPK2"     | 2
+  qps1            | "QPS1"     | 3
 }
 
 pub const written_version = Version.qpk2
@@ -52,7 +66,7 @@ pub const written_version = Version.qpk2
 pub fn Version.checksum(self, text: [u8]) -> u32 {
   match self {
     :qpk1 => crc.crc32(0, text)
-    :qpk2 => u32.wrap(xxh.xxh64(text))
+    :qpk2 | :qps1 => u32.wrap(xxh.xxh64(text))
   }
 }
 
@@ -60,10 +74,10 @@ pub const max_text_size = (1 << 31) - 1
 
 pub type Offset = Int where 0 <= it <= max_text_size
 
-// All of an index but its pieces.
+// All of an index but its pieces. Its `name`, and that of each need, is a title (see titles.stet).
 pub data Index { name: Text, max_depth: u8, needs: List<Need>, documents: List<Entry> }
 
-// Another pack that this one quotes.
+// Another file that this one quotes or follows.
 pub data Need { name: Text, fingerprint: u64 }
 
 pub data Entry { name: Text, start: Offset, end: Offset, checksum: u32 } where start <= end
@@ -93,8 +107,8 @@ pub spec fn Piece.is_in(self, file: [u8]) -> Bool {
   }
 }
 
-// What a reader keeps of a pack. There's a mark before the first piece, and then before every few,
-// and `end` follows the last. The stored bytes begin there.
+// What a reader keeps of a pack or a supplement. There's a mark before the first piece, and then
+// before every few, and `end` follows the last. The stored bytes begin there.
 pub data Pack { version: Version, index: Index, fingerprint: u64, marks: List<Mark>, end: Mark }
 
 // All that's kept for reading the pack's text is true of this file.
@@ -138,13 +152,13 @@ pub fn Pack.file_size(self) -> Int { @end.at + @end.stored }
 pub type MarkSpacing = Int where it >= 1
 pub const dense_marks = 1
 
-// The documents that a reader keeps the entries of.
+// The documents that a reader keeps the entries of, along with any withdrawals of them.
 pub type Wanted = every_document | only(name: Str) | no_document
 
 pub fn Wanted.includes(self, name: Str) -> Bool {
   match self {
     :every_document => true
-    :only(wanted) => name == wanted
+    :only(wanted) => catalog.subject_of(name) == wanted
     :no_document => false
   }
 }
@@ -183,8 +197,9 @@ pub fn encode(index: Index, pieces: [Piece]) -> List<u8> {
     }
   }
 
-  hash = xxh.xxh64(body, written_version.fingerprint_seed)
-  concat([written_version.magic, u64(body.size).le_bytes(), hash.le_bytes(), body])
+  version = if titles.is_supplement(index.name) { Version.qps1 } else { written_version }
+  hash = xxh.xxh64(body, version.fingerprint_seed)
+  concat([version.magic, u64(body.size).le_bytes(), hash.le_bytes(), body])
 }
 
 pub fn fingerprint(encoded: [u8]) -> u64 {
@@ -323,7 +338,7 @@ inline fn Window.parse<T: Owned>(
   }
 }
 
-// Reads the collection's name and its depth limit.
+// Reads the file's title and its depth limit.
 fn Window.read_title(edit self, pack: any PackFile) -> (Text, u8) {
   claim every file: List<u8> {
     if succeeds and (old self).was_at(pack, file, header_size) {

@@ -5,13 +5,13 @@ import file_trees { TreeWriter }
 import io
 import system
 import ./edition { PackedCollection }
-import ./format
 import ./library_folder
 import ./listing
 import ./new_folder
 import ./pack_folder
 import ./repeats { MinLength }
 import ./sales
+import ./titles
 
 // Nothing is ever written but the contents of a new folder.
 claim never uses files except [
@@ -94,20 +94,20 @@ fn pack(library_path: Path, bundles_path: Path, out: Path, limits: Limits) {
 fn add_packs(edit tree: TreeWriter, packs: [PackedCollection]) {
   claim before new_folder.add_file(_, name, contents) {
     any packed in packs {
-      name == packed.name + format.extension and contents == packed.file
+      name == packed.name + titles.pack_extension and contents == packed.file
     }
   }
 
   claim if succeeds {
     every packed in packs {
       any new_folder.add_file(_, name, contents) returned _ {
-        name == packed.name + format.extension and contents == packed.file
+        name == packed.name + titles.pack_extension and contents == packed.file
       }
     }
   }
 
   for packed in packs {
-    new_folder.add_file(edit tree, packed.name + format.extension, packed.file)
+    new_folder.add_file(edit tree, packed.name + titles.pack_extension, packed.file)
   }
 }
 
@@ -116,10 +116,10 @@ fn unpack(packs_path: Path, out: Path) {
   var folder = pack_folder.open_all(packs_path)
   folder.preload()
   new_folder.save(out, (edit tree) => {
-    for place, packed in folder.shelf.packs {
-      tree.add_folder(packed.index.name)
-      folder.each_document(place, (name, text) => {
-        new_folder.add_file(edit tree, "{packed.index.name}/{name}", text)
+    for collection in folder.collections() {
+      tree.add_folder(collection.name)
+      folder.each_current(collection, (name, text) => {
+        new_folder.add_file(edit tree, "{collection.name}/{name}", text)
       })
     }
   })
@@ -128,9 +128,9 @@ fn unpack(packs_path: Path, out: Path) {
 fn list(packs_path: Path) {
   folder = pack_folder.open_all(packs_path)
   var lines = ""
-  for packed in folder.shelf.packs {
-    for entry in packed.index.documents {
-      lines += listing.line_for("{packed.index.name}/{entry.name}") + "\n"
+  for collection in folder.collections() {
+    for listed in folder.documents(collection) {
+      lines += listing.line_for("{collection.name}/{listed.entry.name}") + "\n"
     }
   }
 

@@ -1,6 +1,7 @@
 // These tests run the real main on a simulated machine.
 import random
 import shlex
+import ./format
 import server/scenarios {
   CommandResult, check_all_or_nothing, check_concurrent, read_file, read_file_bytes, run_command,
   start_command, write_file,
@@ -284,7 +285,8 @@ test "pack takes just the names that can be saved, and unpack gives them back" (
 
 test "a missing, renamed or outdated pack is named" with scenarios {
   with_purchase(["tax"], () => {
-    expect run_command("unpack bought out") == failure("tax quotes acts, whose pack isn't here")
+    expect run_command("unpack bought out")
+      == failure("tax quotes acts, whose pack isn't here (acts.qpk)")
     expect run_command("unpack library out") == failure("there are no packs in library")
 
     write_file("bought/acts.qpk", pack_file("farm"))
@@ -495,7 +497,7 @@ fn is_safe_to_print(text: Str) -> Bool { not text.chars.any(c => c.is_unsafe_to_
 test "read says what it can't find" with scenarios {
   with_purchase(["tax", "farm"], () => {
     expect run_command("read bought tax/empty.txt")
-      == failure("tax quotes acts, whose pack isn't here")
+      == failure("tax quotes acts, whose pack isn't here (acts.qpk)")
     expect run_command("read bought farm/hen.txt") == failure("farm has no document named hen.txt")
     expect run_command("read bought farm") == failure("expected COLLECTION/DOCUMENT, but got farm")
     expect run_command("read bought acts/geese.txt")
@@ -521,5 +523,119 @@ test "a reader that goes away ends the tool with 141" with scenarios {
     process = start_command(each("read bought acts/geese.txt", "list bought"))
     process.close_output()
     expect process.wait_for_exit(1m) == 141
+  })
+}
+
+// ## Reading supplements
+
+// Makes a supplement by hand that follows the file `before`, and stores all of its text.
+fn supplement_of(title: Str, before: [u8], documents: [(Str, Str)]) -> List<u8> {
+  var entries = List<format.Entry>(), text = ""
+  for (name, contents) in documents {
+    checksum = format.Version.qps1.checksum(contents)
+    entries.push(format.Entry { name, start: text.size, end: text.size + contents.size, checksum })
+    text += contents
+  }
+
+  name = format.decode_file(before).index.name
+  needs: List<format.Need> = [format.Need { name, fingerprint: format.fingerprint(before) }]
+  index = format.Index { name: title, max_depth: 4, needs, documents: entries }
+  piece = format.Piece { start: 0, end: text.size, origin: :stored(0) }
+  concat([format.encode(index, [piece]), text])
+}
+
+fn bought_file(name: Str) -> List<u8> { read_file_bytes("bought/{name}") else panic("no file") }
+
+fn remove_file(path: Str) {
+  scenarios.main_host().edit_disk(disk => _ = disk.files.swap_remove(path))
+}
+
+// The act is amended twice, and a second one comes and goes.
+fn with_supplements(scene: fn()) {
+  with_purchase(["acts", "tax"], () => {
+    first = supplement_of("acts/1", pack_file("acts"), [("ducks.txt", "No."), ("geese.txt", "Two")])
+    second = supplement_of("acts/2", first, [("geese.txt", "Three"), ("/ducks.txt", "")])
+    write_file("bought/acts.1.qps", first)
+    write_file("bought/acts.2.qps", second)
+    scene()
+  })
+}
+
+fn any_command() -> Str {
+  each("read bought acts/geese.txt", "list bought", "unpack bought out")
+}
+
+test "supplements replace and withdraw documents, and quotations keep their words" with scenarios {
+  with_supplements(() => {
+    expect bought_file("acts.1.qps").starts_with("QPS1")
+    expect run_command("list bought")
+      == CommandResult { stdout: "acts/geese.txt\ntax/2026/swan.txt\ntax/empty.txt\n" }
+    expect run_command("read bought acts/geese.txt") == CommandResult { stdout: "Three" }
+    expect run_command("read bought tax/2026/swan.txt") == CommandResult { stdout: tax_case }
+    for name in ["ducks.txt", "/ducks.txt"] {
+      expect run_command("read bought acts/{name}") == failure("acts has no document named {name}")
+    }
+
+    expect run_command("unpack bought out") == CommandResult {}
+    expect read_file("out/acts/geese.txt") == "Three" and read_file("out/acts/ducks.txt") is none
+    expect read_file("out/tax/2026/swan.txt") == tax_case
+  })
+}
+
+test "without its last supplement, a collection reads as it did before" with scenarios {
+  with_supplements(() => {
+    remove_file("bought/acts.2.qps")
+    expect run_command("list bought").stdout.starts_with("acts/ducks.txt\nacts/geese.txt\n")
+    expect run_command("read bought acts/geese.txt") == CommandResult { stdout: "Two" }
+  })
+}
+
+test "a gap in a collection's files is named" with scenarios {
+  with_supplements(() => {
+    name = each("acts.qpk", "acts.1.qps")
+    remove_file("bought/{name}")
+    expect run_command(any_command()) == failure("{name} is missing, and acts.2.qps comes after it")
+  })
+}
+
+test "a supplement that was made for other files is refused" with scenarios {
+  with_supplements(() => {
+    other = supplement_of("acts/1", pack_file("acts"), [("geese.txt", "Four")])
+    write_file("bought/acts.1.qps", other)
+    expect run_command(any_command())
+      == failure("acts.2.qps was packed with another edition of acts.1.qps")
+
+    write_file("bought/acts.2.qps", supplement_of("acts/2", pack_file("acts"), [("a", "b")]))
+    expect run_command("list bought") == failure("acts.2.qps: its index isn't valid")
+
+    write_file("bought/acts.2.qps", other)
+    expect run_command("list bought")
+      == failure("bought/acts.2.qps: it's the supplement acts.1.qps")
+  })
+}
+
+test "a change to any byte of a supplement is noticed, and never gives older text" with scenarios {
+  set_time_limit(120s)
+  with_supplements(() => {
+    name = each("acts.1.qps", "acts.2.qps")
+    sound = bought_file(name)
+    for position in 0..sound.size {
+      var damaged = copy sound
+      damaged[position] ^= 1
+      write_file("bought/{name}", damaged)
+      expect run_command("unpack bought out").exit_code == 1
+
+      // The last six bytes of the first supplement are text that's no longer used.
+      is_unused = name == "acts.1.qps" and position >= sound.size - 6
+      result = run_command("read bought acts/geese.txt")
+      expect (result.exit_code, result.stdout) == if is_unused { (0, "Three") } else { (1, "") }
+    }
+  })
+}
+
+test "read ignores supplements that the document's collection doesn't lead to" with scenarios {
+  with_supplements(() => {
+    write_file("bought/acts.1.qps", "junk")
+    expect run_command("read bought tax/2026/swan.txt") == CommandResult { stdout: tax_case }
   })
 }

@@ -1,11 +1,13 @@
-// A buyer's folder of packs. Their indexes are checked first, and the rest is fetched as it's
-// needed.
+// A buyer's folder of packs and supplements. Their indexes are checked first, and the rest is
+// fetched as it's needed.
 import cores
 import error
 import io
-import ./format { Entry, MarkSpacing, Pack, Wanted }
+import ./catalog
+import ./format { Damage, Entry, MarkSpacing, Pack, Wanted }
 import ./shelf { PackFiles, Shelf }
 import ./fetching { PackFile }
+import ./titles
 
 // This stays well below the usual limit on a program's open files.
 const max_open_files = 128
@@ -31,6 +33,14 @@ UnusablePack is Shown {
   fn text(self) -> Text { "{@file}: {@reason}" }
 }
 
+pub data Gap { missing: Text, later: Text }
+
+Gap is Shown {
+  fn text(self) -> Text {
+    "{titles.file_name(@missing)} is missing, and {titles.file_name(@later)} comes after it"
+  }
+}
+
 pub type NotFound = not_a_full_name(Text) | no_document(collection: Text, name: Text)
 
 NotFound is Shown {
@@ -42,33 +52,52 @@ NotFound is Shown {
   }
 }
 
-// Opens every pack in the folder.
+// Opens every pack and supplement in the folder.
 pub fn open_all(path: Path) -> PackFolder {
-  var packs = List<Pack>()
-  for file_name in io.list_names(path) {
-    if file_name.starts_with(".") { continue }
-    if file_name.strip_suffix(format.extension) is some(name) {
-      packs.push(load_index(path, name, format.dense_marks, :every_document))
-    }
+  file_names = list_files(path)
+  var collections = Map<Text, Size>()  // the highest number of each one's files
+  for file_name in file_names {
+    if file_name.strip_suffix(titles.pack_extension) is some(name) { collections[name] = 0 }
   }
 
-  if packs.is_empty() { fail error.other("there are no packs in {path}") }
+  for file_name in file_names {
+    if not file_name.ends_with(titles.supplement_extension) { continue }
+    (name, number) = titles.supplement_in(file_name)
+      else fail UnusablePack { file: file_name, reason: "a supplement's name is NAME.N.qps" }
+
+    edit last = collections.get_or_insert(name, 0)
+    last = max(last, number)
+  }
+
+  if collections.is_empty() { fail error.other("there are no packs in {path}") }
+
+  var packs = List<Pack>()
+  for name, last in collections {
+    packs.append(load_collection(path, name, last, format.dense_marks, :every_document))
+  }
+
   PackFolder { path, shelf: Shelf.new(packs) }
 }
 
-// Opens one collection, which is put first on the shelf, and only the others that it leads to.
+// Opens one collection, which is put first on the shelf, and only the other files that it leads to.
 // Just one of its documents is listed.
 fn open_collection(path: Path, collection: Str, document: Str) -> PackFolder {
-  var packs: List<Pack> = [load_index(path, collection, sparse_marks, :only(document))]
-  var seen = Set<Text>(), next = 0
-  seen.add(collection)
+  // If there's no such folder, what's reported is the missing pack.
+  file_names = list_files(path) catch io.Error { reason: :missing | :not_folder, .. } { [] }
+  supplements = file_names.filter_map(file_name => titles.supplement_in(file_name))
+  last = supplements.filter(each => each.0 == collection).map(each => each.1).max() else 0
+
+  var packs = load_collection(path, collection, last, sparse_marks, :only(document))
+  var seen = Set.of(packs.map(pack => copy pack.index.name)), next = 0
   while next < packs.size {
-    for name in packs[next].index.needs.map(need => need.name) {
-      if not seen.add(name) { continue }
+    for title in packs[next].index.needs.map(need => need.name) {
+      if not seen.add(title) { continue }
 
       // `Shelf.new` reports a missing source, along with the pack that quotes it.
       packs.push(
-        load_index(path, name, sparse_marks, :no_document) catch io.Error { reason: :missing, .. } {
+        load_index(
+          path, title, sparse_marks, :no_document,
+        ) catch io.Error { reason: :missing, .. } {
           continue
         }
       )
@@ -86,26 +115,93 @@ pub fn read_document(path: Path, full_name: Str) -> List<u8> {
     full_name.cut('/') else fail error.other("expected COLLECTION/DOCUMENT, but got {full_name}")
 
   folder = open_collection(path, collection, name)
-  var texts = folder.read(0, folder.shelf.packs[0].index.documents.first_items(1), max_open_files)
-  texts.pop() else fail NotFound.no_document(collection, name)
+  documents = folder.documents(folder.collections()[0])
+  found = documents.first_where(listed => listed.entry.name == name)
+    else fail NotFound.no_document(collection, name)
+
+  var texts = folder.read(found.place, [copy found.entry], max_open_files)
+  texts.remove(0)
 }
 
-fn open_file(folder: Path, collection: Str) -> io.File {
-  file_name = "{collection}{format.extension}"
+fn list_files(folder: Path) -> List<Text> {
+  io.list_names(folder).into_filtered(file_name => not file_name.starts_with("."))
+}
+
+// Loads the indexes of a collection's pack, and of its supplements up to number `last`.
+fn load_collection(
+  folder: Path,
+  collection: Str,
+  last: Size,
+  spacing: MarkSpacing,
+  wanted: Wanted,
+) -> List<Pack> {
+  var packs = List<Pack>()
+  for number in 0..=last {
+    title = titles.of(collection, number)
+    pack = load_index(folder, title, spacing, wanted) catch io.Error(failure) {
+      if number == last or failure.reason is not :missing { fail failure }
+      fail Gap { missing: title, later: titles.of(collection, last) }
+    }
+
+    // `Shelf.new` goes on to check its fingerprint.
+    if packs.last() is some(before) and pack.index.needs.first()?.name != before.index.name {
+      fail UnusablePack { file: titles.file_name(title), reason: Damage.invalid_index.message }
+    }
+
+    packs.push(pack)
+  }
+
+  packs
+}
+
+fn open_file(folder: Path, title: Str) -> io.File {
+  file_name = titles.file_name(title)
   io.open("{folder}/{file_name}")
 }
 
-fn load_index(folder: Path, collection: Str, spacing: MarkSpacing, wanted: Wanted) -> Pack {
-  file = open_file(folder, collection)
+fn load_index(folder: Path, title: Str, spacing: MarkSpacing, wanted: Wanted) -> Pack {
+  file = open_file(folder, title)
   pack = format.decode(file.size(), spacing, wanted, file) catch format.Damage(damage) {
     fail unusable(file, damage.message)
   }
 
-  if pack.index.name != collection { fail unusable(file, "it's the pack of {pack.index.name}") }
+  if pack.index.name != title { fail unusable(file, renamed(pack.index.name)) }
   pack
 }
 
+fn renamed(title: Str) -> Text {
+  if not titles.is_supplement(title) { return "it's the pack of {title}" }
+  "it's the supplement {titles.file_name(title)}"
+}
+
 fn unusable(file: io.File, reason: Str) -> UnusablePack { UnusablePack { file: file.name, reason } }
+
+// A collection's pack is on the shelf at `first`, and its supplements follow, up to `end`.
+pub data Shelved { name: Str, first: Size, end: Size }
+
+// A document, in the file at `place`.
+pub data Listed { place: Size, entry: read Entry }
+
+pub fn PackFolder.collections(self) -> List<Shelved> {
+  var collections = List<Shelved>(), first: Size = 0
+  for files in @shelf.packs.chunks_by(pack => titles.collection(pack.index.name)) {
+    name = titles.collection(files[0].index.name)
+    collections.push(Shelved { name, first, end: first + files.size })
+    first += files.size
+  }
+
+  collections
+}
+
+// Returns the documents that a collection has now, in order of their names.
+pub fn PackFolder.documents(self, collection: Shelved) -> List<Listed> {
+  packs = @shelf.packs[collection.first..collection.end]
+  names = packs.map(pack => pack.index.documents.map(entry => entry.name[..]))
+  catalog.current(names).map(spot => Listed {
+    place: collection.first + spot.file,
+    entry: packs[spot.file].index.documents[spot.entry],
+  })
+}
 
 // The packs that have been read from lately, by their places.
 type OpenFiles { folder: read PackFolder, max_open: Int, files: Map<Size, io.File> = Map() }
@@ -160,5 +256,14 @@ pub fn PackFolder.each_document<E>(self, place: Size, visit: fn(Str, [u8]) fails
     for i, texts in cores.map(batches, batch => @read(place, batch, max_open)) {
       for k, entry in batches[i] { visit(entry.name, texts[k]) }
     }
+  }
+}
+
+// The same for the documents that a collection has now, in no particular order. Those that were
+// replaced or withdrawn are read too, so that damage to any byte of a file is noticed.
+pub fn PackFolder.each_current<E>(self, collection: Shelved, visit: fn(Str, [u8]) fails E) {
+  places = Map.of(@documents(collection), listed => (copy listed.entry.name, listed.place))
+  for place in collection.first..collection.end {
+    @each_document(place, (name, text) => if places.get(name) == place { visit(name, text) })
   }
 }

@@ -5,6 +5,7 @@ import ./fetching { Loaded, PackFile }
 import ./format { Entry, Need, Pack, Piece }
 import ./layout
 import ./meaning { Files, Lead, has_passage }
+import ./titles { shown }
 
 pub type Shelf {
   pub readonly packs: List<Pack>,
@@ -24,22 +25,30 @@ spec fn are_sources_of(needs: [Need], place: Int, sources: [Size], packs: [Pack]
   }
 }
 
+// Files are given by their titles.
 pub type Unreadable =
   | missing_source(quoting: Text, source: Text)
   | other_edition(quoting: Text, source: Text)
-  | bad_reference(collection: Text)
-  | too_deep(collection: Text)
-  | wrong_checksum(collection: Text, document: Text)
+  | bad_reference(title: Text)
+  | too_deep(title: Text)
+  | wrong_checksum(title: Text, document: Text)
 
 Unreadable is Shown {
   fn text(self) -> Text {
     match self {
-      :missing_source(quoting, source) => "{quoting} quotes {source}, whose pack isn't here"
-      :other_edition(quoting, source) => "{quoting} was packed with another edition of {source}"
-      :bad_reference(collection) => "{collection} quotes past the end of a source"
-      :too_deep(collection) => "{collection} has a chain of references that's over its depth limit"
-      :wrong_checksum(collection, document) =>
-        "{collection}/{document} is damaged: its text doesn't match its checksum"
+      :missing_source(quoting, source) if titles.is_supplement(source) =>
+        "{shown(quoting)} needs {shown(source)}, which isn't here"
+      :missing_source(quoting, source) =>
+        "{shown(quoting)} quotes {source}, whose pack isn't here ({titles.file_name(source)})"
+      :other_edition(quoting, source) =>
+        "{shown(quoting)} was packed with another edition of {shown(source)}"
+      :bad_reference(title) => "{shown(title)} quotes past the end of a source"
+      :too_deep(title) => "{shown(title)} has a chain of references that's over its depth limit"
+      :wrong_checksum(title, document) => {
+        holder = if titles.is_supplement(title) { " in {shown(title)}" } else { "" }
+        "{titles.collection(title)}/{document}{holder} is damaged: "
+          + "its text doesn't match its checksum"
+      }
     }
   }
 }
