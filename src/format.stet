@@ -208,6 +208,15 @@ pub fn fingerprint(encoded: [u8]) -> u64 {
   encoded.load_le64(12)
 }
 
+// Enough of a file to hold its title, if that came from a file's name.
+pub const title_end = 1 << 10
+
+// Returns the title that a file begins with, and checks nothing else.
+pub fn peek_title(start: [u8]) -> Str? {
+  var input = cursor.new(try start.slice(header_size, start.size))
+  read_name(edit input) catch _ { return none }
+}
+
 // Checks a pack's header and index, and keeps the documents that are wanted.
 pub fn decode(file_size: Size, spacing: MarkSpacing, wanted: Wanted, pack: any PackFile) -> Pack {
   // What's kept is true of the file, with any spacing and any choice of documents.

@@ -639,3 +639,22 @@ test "read ignores supplements that the document's collection doesn't lead to" w
     expect run_command("read bought tax/2026/swan.txt") == CommandResult { stdout: tax_case }
   })
 }
+
+test "a renamed supplement is refused, even if it's the last" with scenarios {
+  with_supplements(() => {
+    name = each("acts.3.qps", "acts.02.qps", "acts.2 (1).qps", "tax.1.qps", "x.1.qps", "acts.2.qpk")
+    write_file("bought/{name}", bought_file("acts.2.qps"))
+    remove_file("bought/acts.2.qps")
+    result = run_command(any_command())
+    expect result.exit_code == 1 and result.stdout == "" and result.stderr.contains(name)
+  })
+}
+
+test "a spare copy of a supplement only stops the commands that open every file" with scenarios {
+  with_supplements(() => {
+    write_file("bought/acts.2 (1).qps", bought_file("acts.2.qps"))
+    expect run_command("read bought acts/geese.txt") == CommandResult { stdout: "Three" }
+    expect run_command("list bought")
+      == failure("acts.2 (1).qps: a supplement's name is NAME.N.qps")
+  })
+}

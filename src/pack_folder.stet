@@ -106,7 +106,29 @@ fn open_collection(path: Path, collection: Str, document: Str) -> PackFolder {
     next += 1
   }
 
+  opened = Set.of(packs.map(pack => titles.file_name(pack.index.name)))
+  for file_name in file_names {
+    if not opened.has(file_name) { refuse_if_renamed(path, file_name, collection, seen) }
+  }
+
   PackFolder { path, shelf: Shelf.new(packs) }
+}
+
+// If a collection's last supplement were renamed, the rest would give older text. `known` has the
+// titles of the files that were found.
+fn refuse_if_renamed(folder: Path, file_name: Str, collection: Str, known: Set<Text>) {
+  is_suspect = file_name.ends_with(titles.supplement_extension)
+    or (file_name.starts_with(collection) and file_name.ends_with(titles.pack_extension))
+  if not is_suspect { return }
+
+  // The document doesn't need this file, so it doesn't matter if it can't be read.
+  var start = [u8(0); format.title_end]
+  file = io.open("{folder}/{file_name}") catch _ { return }
+  size = file.read_at(0, edit start) catch _ { return }
+  title = format.peek_title(start[..size]) else return
+  if titles.collection(title) == collection and not known.has(title) {
+    fail unusable(file, renamed(title))
+  }
 }
 
 // Reads the document that has a name such as "tax/2026/swan.txt".
