@@ -6,7 +6,8 @@ pub const max_bytes = min(suffix_array.max_size, format.max_text_size)
 
 pub data Document { name: Text, start: Size, end: Size }
 
-// A collection's documents are side by side in the library's text, from `start` up to `end`.
+// A collection's documents are side by side in the library's text, from `start` up to `end`. In
+// an update, each supplement is a collection of its own, whose name is its title.
 pub data Collection { name: Text, start: Size, end: Size, documents: List<Document> }
 
 pub spec fn Collection.has_passage(self, start: Int, size: Int) -> Bool {

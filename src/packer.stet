@@ -3,22 +3,30 @@ import parallel
 import ./format { Entry, Index, Need, Piece }
 import ./library { Collection, Document, Library }
 import ./planner { Reference }
+import ./titles
 
 // A pack without its stored bytes. `head` is its header and index.
 data Outline { head: List<u8>, pieces: List<Piece>, file_size: Size }
 
-// Returns the files in the order of the collections.
-pub fn pack(library: Library, references: [Reference], max_depth: u8) -> List<List<u8>> {
-  documents = parallel.map(library.collections, collection => {
+// Returns the files in the order of the collections. The first few may have been `issued` already,
+// and those aren't made again.
+pub fn pack(
+  library: Library,
+  references: [Reference],
+  max_depth: u8,
+  issued: [List<u8>] = [],
+) -> List<List<u8>> {
+  collections = library.collections[issued.size..]
+  documents = parallel.map(collections, collection => {
     entries(collection, document => {
       format.written_version.checksum(library.text[document.start..document.end])
     })
   })
 
-  outlines = outline_all(library, documents, references, max_depth)
+  outlines = outline_all(library, documents, references, max_depth, issued)
   parallel.filled_by(outlines.size, i => {
     outline = outlines[i]
-    text = library.text[library.collections[i].start..]
+    text = library.text[collections[i].start..]
     var file = List<u8>()
     file.reserve_exact(outline.file_size)
     file.extend(outline.head)
@@ -31,9 +39,14 @@ pub fn pack(library: Library, references: [Reference], max_depth: u8) -> List<Li
 }
 
 // Returns the sizes of the files that `pack` would make, which don't depend on their checksums.
-pub fn sizes(library: Library, references: [Reference], max_depth: u8) -> List<Size> {
-  documents = library.collections.map(collection => entries(collection, _ => 0))
-  outline_all(library, documents, references, max_depth).map(outline => outline.file_size)
+pub fn sizes(
+  library: Library,
+  references: [Reference],
+  max_depth: u8,
+  issued: [List<u8>] = [],
+) -> List<Size> {
+  documents = library.collections[issued.size..].map(collection => entries(collection, _ => 0))
+  outline_all(library, documents, references, max_depth, issued).map(outline => outline.file_size)
 }
 
 // A pack names the fingerprints of its sources, which all come before it.
@@ -42,21 +55,22 @@ fn outline_all(
   documents: [List<Entry>],
   references: [Reference],
   max_depth: u8,
+  issued: [List<u8>],
 ) -> List<Outline> {
-  var outlines = List<Outline>(), rest = references
-  for i, collection in library.collections {
-    count = rest.partition_point(reference => reference.at < collection.end)
-    outlines.push(outline_next(library, outlines, documents[i], rest[..count], max_depth))
-    rest = rest[count..]
+  var outlines = List<Outline>(), fingerprints = issued.map(file => format.fingerprint(file))
+  for i, collection in library.collections[issued.size..] {
+    own = planner.references_in(collection, references)
+    outlines.push(outline_next(library, fingerprints, documents[i], own, max_depth))
+    fingerprints.push(format.fingerprint(outlines[i].head))
   }
 
   outlines
 }
 
-// Outlines the first collection that isn't among `earlier`.
+// Outlines the first collection that has no fingerprint among `earlier`.
 fn outline_next(
   library: Library,
-  earlier: [Outline],
+  earlier: [u64],
   take documents: List<Entry>,
   references: [Reference],
   max_depth: u8,
@@ -64,6 +78,15 @@ fn outline_next(
   collection = library.collections[earlier.size]
   var needs = List<Need>(), pieces = List<Piece>(), stored_size = 0, done = 0
   var source_numbers = Map.of_pairs([(Int(earlier.size), u32(0))])
+  if titles.is_supplement(collection.name) {
+    before = library.collections[..earlier.size].find_last_where(other => {
+      titles.collection(other.name) == titles.collection(collection.name)
+    }) else panic("a supplement comes after its pack")
+
+    needs.push(Need { name: library.collections[before].name, fingerprint: earlier[before] })
+    source_numbers[before] = 1
+  }
+
   for reference in references {
     start = reference.at - collection.start
     store(done, start, edit pieces, edit stored_size)
@@ -72,7 +95,7 @@ fn outline_next(
     holder = library.collection_at(reference.source)
     source = library.collections[holder]
     number = source_numbers.get_or_insert_by(holder, () => {
-      needs.push(Need { name: source.name, fingerprint: format.fingerprint(earlier[holder].head) })
+      needs.push(Need { name: source.name, fingerprint: earlier[holder] })
       u32(needs.size)
     })
 

@@ -43,3 +43,15 @@ test "a buyer of any bundle reads every document in it, from just those packs" (
     }
   }
 }
+
+test "only the files after the issued ones are made, and a supplement follows the one before it" {
+  library = library_of([("acts", "0123"), ("tax", "wxyz"), ("tax/1", "ab"), ("tax/2", "x0123")])
+  references = [Reference { at: 11, source: 0, length: 4 }]
+  files = pack(library, references, 2)
+  expect pack(library, references, 2, files[..3]) == files[3..]
+  expect sizes(library, references, 2, files[..2]) == [files[2].size, files[3].size]
+  expect format.decode_file(files[3]).index.needs == [
+    Need { name: "tax/1", fingerprint: format.fingerprint(files[2]) },
+    Need { name: "acts", fingerprint: format.fingerprint(files[0]) },
+  ]
+}

@@ -48,6 +48,9 @@ pub spec fn chain_length(references: [Reference], position: Int) -> Int {
   1 + chain_length(references, position - reference.at + reference.source)
 }
 
+// An update can't change the references in the library's first `collections`, which were issued.
+pub data Settled { collections: Size = 0, references: List<Reference> = [] }
+
 // More than one source on each side of a suffix only has to be tried when a source is cut short.
 // After this many, the search takes ever longer strides, so that a passage with thousands of copies
 // can't make it quadratic. That can only shorten a reference.
@@ -89,12 +92,14 @@ type Planner {
   claim are_noted(@references, @origins, @max_depth)
   claim every reference in @references { reference.is_allowed(@library, @bundles) }
 
-// Returns the references in the order of the text. Every byte outside them is to be stored.
+// Returns the references in the order of the text, beginning with the settled ones, which have to
+// keep the same rules. Every byte outside them is to be stored.
 pub fn plan(
   library: Library,
   repeats: Repeats,
   bundles: [Bundle],
   max_depth: u8,
+  settled: Settled = Settled {},
 ) -> List<Reference> {
   // These hold whatever `repeats` says, which only decides how much is quoted.
   claim are_in_order(result)
@@ -122,7 +127,11 @@ pub fn plan(
     planner.pass_anchors_before(collection.start)
     planner.is_usable.push(true)
     planner.set_aside.push([])
-    planner.plan_collection(collection)
+    if place < settled.collections {
+      planner.adopt(collection, references_in(collection, settled.references))
+    } else {
+      planner.plan_collection(collection)
+    }
   }
 
   prove every position: Size { chain_length(planner.references, position) <= max_depth } by {
@@ -130,6 +139,12 @@ pub fn plan(
   }
 
   take planner.references
+}
+
+// `references` is in the order of the text.
+pub fn references_in(collection: Collection, references: [Reference]) -> [Reference] {
+  rest = references[references.partition_point(reference => reference.at < collection.start)..]
+  rest[..rest.partition_point(reference => reference.at < collection.end)]
 }
 
 // Notes which of the earlier collections this one may quote, and puts all of their sources back.
@@ -166,6 +181,29 @@ fn Planner.plan_collection(edit self, collection: Collection) {
     } else {
       at = @next_chance(copies, at)
     }
+  }
+
+  @offer(edit unoffered, collection.end)
+}
+
+// Takes on a collection's references as they are, so that chains are counted through them.
+fn Planner.adopt(edit self, collection: Collection, references: [Reference]) {
+  proved require @is_ready_for(collection), @is_planned_before(collection.start)
+  claim @is_planned_before(collection.end)
+
+  var done: Int = collection.start, unoffered = copy @upcoming
+  for reference in references {
+    invariant collection.start <= done <= collection.end and @is_planned_before(done)
+
+    if reference.at < done
+        or not (0
+          < reference.length
+          <= @quotable_length(reference.source, reference.at, collection)) {
+      panic("an issued reference breaks a rule")
+    }
+
+    @add(reference)
+    done = reference.at + reference.length
   }
 
   @offer(edit unoffered, collection.end)

@@ -134,3 +134,31 @@ test "a large library's plan is the one that its whole suffix array gives" {
   expect 0 < anchored.anchor_count() < whole.anchor_count() / 2
   expect plan(library, anchored, bundles, 2) == plan(library, whole, bundles, 2)
 }
+
+test "a plan that carries on from settled collections is the one that's made all at once" (
+  seed: u32,
+) {
+  var rng = random.new(seed)
+  (library, bundles) = samples.invent_from(samples.invent_text(rng.below(3000), edit rng), seed)
+  found = samples.repeats_by_anchors(library.text, 1 + rng.below(50), 1 + rng.below(200))
+  max_depth = u8(rng.below(5))
+  whole = plan(library, found, bundles, max_depth)
+
+  collections = rng.below(library.collections.size)
+  references = whole.filter(reference => reference.at < library.collections[collections].start)
+  expect plan(library, found, bundles, max_depth, Settled { collections, references }) == whole
+}
+
+test "settled references are kept, even where there are better ones, and count toward the depth" {
+  library = library_of([("a", "01234567"), ("b", "01234567wxyz"), ("c", "4567wxyz")])
+  issued = Reference { at: 14, source: 6, length: 2 }
+  settled = Settled { collections: 2, references: [issued] }
+  (found, bundles) = (repeats.find(library.text, 4), bundles_of(["a b c"]))
+  expect plan(library, found, bundles, 2, settled)
+    == [issued, Reference { at: 20, source: 12, length: 8 }]
+  expect plan(library, found, bundles, 1, settled) == [
+    issued,
+    Reference { at: 20, source: 4, length: 4 },
+    Reference { at: 24, source: 16, length: 4 },
+  ]
+}
