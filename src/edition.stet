@@ -10,6 +10,9 @@ import ./repeats { MinLength, Repeats }
 import ./rules
 import ./sales { Bundle }
 
+// The files of a library's first few collections, which can't be changed, and their references.
+pub data Issued { files: Files = [], references: List<planner.Reference> = [] }
+
 pub data PackedCollection {
   name: Text,
   file: List<u8>,

@@ -24,7 +24,7 @@ const batch_bytes = 1 << 18
 pub type PackFolder {
   path: Path,
   pub readonly shelf: Shelf,
-  contents: List<List<u8>> = [],  // of each pack's file, if they've been preloaded
+  pub readonly contents: List<List<u8>> = [],  // of each pack's file, if they've been preloaded
 }
 
 pub data UnusablePack { file: Text, reason: Text }
@@ -252,7 +252,7 @@ fn PackFolder.read(self, place: Size, entries: [Entry], max_open: Int) -> List<L
         @shelf.read_loaded(place, entry, @contents)
       }
     } catch format.Damage(_) {
-      fail error.other("a pack in {@path} changed while it was read")
+      fail changed(@path)
     }
 
     take reading.text
@@ -269,6 +269,23 @@ pub fn PackFolder.preload(edit self, max_bytes: Int = max_preloaded_bytes) {
     file.read_exact(0, pack.file_size()) else fail file.error(:changed)
   })
 }
+
+// Opens every file in the folder and loads it whole, whatever its size.
+pub fn load_all(path: Path) -> PackFolder {
+  var folder = open_all(path)
+  folder.preload(max_bytes: Size.largest())
+  for place, file in folder.contents {
+    if (format.decode_file(file) catch _ { fail changed(path) }) != folder.shelf.packs[place] {
+      fail changed(path)
+    }
+  }
+
+  folder
+}
+
+fn changed(path: Path) -> error.Error { error.other("a pack in {path} changed while it was read") }
+
+pub fn PackFolder.into_contents(take self) -> List<List<u8>> { take @contents }
 
 // Passes the name and text of each of a pack's documents to `visit`, in order.
 pub fn PackFolder.each_document<E>(self, place: Size, visit: fn(Str, [u8]) fails E) {
