@@ -47,17 +47,21 @@ pub spec fn is_edition_of(
     }
 }
 
+// Any `issued` files come first, as they are.
 pub fn publish(
   library: Library,
   bundles: [Bundle],
   max_depth: u8,
   min_length: MinLength,
+  take issued: Issued = Issued {},
 ) -> List<PackedCollection> {
   claim audit.check returned _
   claim is_edition_of(result, library, bundles, max_depth)
 
-  (references, unbounded_sizes) = plan_both_ways(library, bundles, max_depth, min_length)
-  files = packer.pack(library, references, max_depth)
+  (references, unbounded_sizes) = plan_both_ways(library, bundles, max_depth, min_length, issued)
+  made = packer.pack(library, references, max_depth, issued.files)
+  var files = take issued.files
+  files.append(made)
   findings = audit.check(library, bundles, max_depth, files) catch flaw {
     panic("the packs failed their own check: {flaw}")
   }
@@ -88,11 +92,13 @@ pub fn publish(
 }
 
 // Returns the plan for these bundles, and the packs' sizes if everything were only sold together.
+// Issued files are the same either way.
 fn plan_both_ways(
   library: Library,
   bundles: [Bundle],
   max_depth: u8,
   min_length: MinLength,
+  issued: Issued,
 ) -> (List<planner.Reference>, List<Size>) {
   found = repeats.find(library.text, min_length)
   everything = Bundle {
@@ -100,9 +106,14 @@ fn plan_both_ways(
     collections: Set.of(library.collections.map(each => each.name)),
   }
 
+  settled = planner.Settled { collections: issued.files.size, references: issued.references }
   parallel.both_complete(
-    () => planner.plan(library, found, bundles, max_depth),
-    () => packer.sizes(library, planner.plan(library, found, [everything], max_depth), max_depth),
+    () => planner.plan(library, found, bundles, max_depth, settled),
+    () => {
+      references = planner.plan(library, found, [everything], max_depth, settled)
+      issued.files.map(file => Size(file.size))
+        + packer.sizes(library, references, max_depth, issued.files)
+    },
   )
 }
 

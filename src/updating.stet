@@ -1,0 +1,121 @@
+// Makes the files that bring what was issued up to today's library.
+import ./catalog
+import ./edition { PackedCollection }
+import ./history { History }
+import ./library { Collection, Document, Library }
+import ./repeats { MinLength }
+import ./sales { Bundle }
+import ./titles
+
+// A new file, and how many documents it's for.
+pub data Change { title: Text, added: Int = 0, changed: Int = 0, withdrawn: Int = 0 }
+
+// `packs` has the issued files, and then one for each change.
+pub data Update { packs: List<PackedCollection>, changes: List<Change> }
+
+// `today` has each collection that was issued, and any new ones, in the order that they're packed.
+pub fn publish(
+  take past: History,
+  today: Library,
+  bundles: [Bundle],
+  min_length: MinLength,
+) -> Update {
+  past.refuse_if_crossed(bundles)
+
+  var all = take past.library, changes = List<Change>()
+  for collection in today.collections {
+    change = add_changes(edit all, collection, today.text) catch library.TooLarge {} {
+      fail history.Refusal.too_large
+    }
+
+    if take change is some(made) { changes.push(made) }
+  }
+
+  if not today.collections.all(collection => is_current(all, collection, today.text)) {
+    panic("the update failed its own check")
+  }
+
+  sent = deliveries(bundles, all, today)
+  packs = edition.publish(all, sent, past.max_depth, min_length, take past.issued)
+  Update { packs, changes }
+}
+
+// Returns a collection's pack and its supplements, in order.
+fn files_of(all: Library, collection: Str) -> List<read Collection> {
+  var files = List<read Collection>()
+  for file in all.collections {
+    if titles.collection(file.name) == collection { files.push(file) }
+  }
+
+  files
+}
+
+// Returns the documents that a buyer of these files has, in order of their names.
+fn documents_in(files: [read Collection]) -> List<Document> {
+  names = files.map(file => file.documents.map(document => document.name[..]))
+  catalog.current(names).map(spot => files[spot.file].documents[spot.entry])
+}
+
+// Adds the next file of one of today's collections, unless it has no need of one. `text` is
+// today's.
+fn add_changes(edit all: Library, collection: Collection, text: [u8]) -> Change? {
+  files = files_of(all, collection.name)
+  number = files.size
+  var unmatched = Map.of(documents_in(files), document => (copy document.name, document))
+  var change = Change { title: titles.of(collection.name, number) }, fresh = List<read Document>()
+  for document in collection.documents {
+    if unmatched.swap_remove(document.name) is some(earlier) {
+      if all.text[earlier.start..earlier.end] == text[document.start..document.end] { continue }
+      change.changed += 1
+    } else {
+      change.added += 1
+    }
+
+    fresh.push(document)
+  }
+
+  change.withdrawn = unmatched.size
+  if number > 0 and fresh.is_empty() and unmatched.is_empty() { return none }
+
+  all.add_collection(change.title)
+  for document in fresh {
+    all.add_document(document.name, text[document.start..document.end])
+  }
+
+  for name in unmatched.keys().sorted() { all.add_document(catalog.withdrawal_of(name), "") }
+  change
+}
+
+// Whether a buyer of the collection's files has just its documents. `text` is today's.
+fn is_current(all: Library, collection: Collection, text: [u8]) -> Bool {
+  files = files_of(all, collection.name)
+  documents = documents_in(files)
+  if files.is_empty() or documents.size != collection.documents.size { return false }
+
+  for i, document in collection.documents {
+    found = documents[i]
+    if found.name != document.name
+        or all.text[found.start..found.end] != text[document.start..document.end] {
+      return false
+    }
+  }
+
+  true
+}
+
+// Returns the titles of the files that each bundle's buyers get, so that the rules for collections
+// can be applied to files. A collection that's in no bundle is taken to be sold alone.
+fn deliveries(bundles: [Bundle], all: Library, today: Library) -> List<Bundle> {
+  alone = today.collections
+    .filter(each => not bundles.any(bundle => bundle.collections.has(each.name)))
+    .map(each => Bundle { name: each.name, collections: Set.of([copy each.name]) })
+
+  (bundles + alone).map(bundle => {
+    var sent = Set<Text>()
+    for file in all.collections {
+      if bundle.collections.has(titles.collection(file.name)) { sent.add(file.name) }
+    }
+
+    Bundle { name: bundle.name, collections: sent }
+  })
+}

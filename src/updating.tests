@@ -1,0 +1,176 @@
+import io
+import random
+import system { FakeDisk }
+import ./format
+import ./pack_folder
+import ./samples
+
+with Fs, Disk, FileInfo, FileControl = FakeDisk.new()
+
+// Each collection's documents, by their names.
+type Documents = Map<Text, Map<Text, List<u8>>>
+
+fn library_from(documents: Documents, bundles: [Bundle]) -> Library {
+  var library = Library.new()
+  for name in sales.packing_order(bundles, documents.keys()) {
+    library.add_collection(name)
+    for document in documents[name].keys().sorted() {
+      library.add_document(document, documents[name][document])
+    }
+  }
+
+  library
+}
+
+fn deliver(folder: Path, packs: [PackedCollection], bought: Set<Text>) {
+  io.remove_tree(folder)
+  io.make_folders(folder)
+  for packed in packs {
+    if bought.has(titles.collection(packed.name)) {
+      io.save("{folder}/{titles.file_name(packed.name)}", packed.file, durable: false)
+    }
+  }
+}
+
+fn update_issued(documents: Documents, bundles: [Bundle], min_length: MinLength) -> Update {
+  update = publish(history.load("issued"), library_from(documents, bundles), bundles, min_length)
+  deliver("issued", update.packs, Set.of(documents.keys()))
+  update
+}
+
+fn pack_issued(documents: Documents, bundles: [Bundle], max_depth: u8, min_length: MinLength) {
+  packs = edition.publish(library_from(documents, bundles), bundles, max_depth, min_length)
+  deliver("issued", packs, Set.of(documents.keys()))
+}
+
+const document_names: List<Text> = ["a", "a.txt", "a/b", "b", "é"]
+
+// Adds, amends, renames or withdraws one document. Its text is largely taken from `written`.
+fn revise(edit documents: Map<Text, List<u8>>, edit written: List<u8>, edit rng: random.Rng) {
+  (name, other) = (document_names[rng.below(5)], document_names[rng.below(5)])
+  var text = documents.swap_remove(name) else []
+  match rng.below(5) {
+    0 => {}
+    1 => documents[other] = text
+    else => {
+      for _ in 0..1 + rng.below(3) {
+        passage = written[rng.below(written.size + 1)..].first_items(rng.below(60))
+        cut = rng.below(text.size + 1)
+        text =
+          concat([text[..cut], samples.invent_text(rng.below(9), edit rng), passage, text[cut..]])
+      }
+
+      written.extend(text)
+      documents[name] = text
+    }
+  }
+}
+
+// This is the ticket's rule in its own words.
+fn plain_changes(before: Documents, after: Documents, earlier: [PackedCollection]) -> List<Change> {
+  var changes = List<Change>()
+  for name, now in after {
+    if before.get(name) == now { continue }
+
+    was = before.get(name) else Map()
+    number = earlier.count(packed => packed.name == name or packed.name.starts_with("{name}/"))
+    changes.push(Change {
+      title: if before.has(name) { "{name}/{number}" } else { name },
+      added: now.count((document, _) => not was.has(document)),
+      changed: now.count((document, text) => was.has(document) and was.get(document) != text),
+      withdrawn: was.count((document, _) => not now.has(document)),
+    })
+  }
+
+  changes.sorted_by(change => change.title[..])
+}
+
+fn unpacked(folder: Path) -> Documents {
+  var documents: Documents = Map()
+  opened = pack_folder.open_all(folder)
+  for collection in opened.collections() {
+    edit found = documents.get_or_insert(collection.name, Map())
+    opened.each_current(collection, (name, text) => found[name] = text)
+  }
+
+  documents
+}
+
+fn expect_buyer_has(documents: Documents, packs: [PackedCollection], bought: Set<Text>) {
+  deliver("bought", packs, bought)
+  var expected = copy documents
+  expected.retain((name, _) => bought.has(name))
+  expect unpacked("bought") == expected
+
+  for collection, texts in expected {
+    for name in document_names {
+      found = some(
+        pack_folder.read_document("bought", "{collection}/{name}")
+      ) catch pack_folder.NotFound(_) {
+        none
+      }
+
+      expect found == texts.get(name)
+    }
+  }
+}
+
+test "after each week, every buyer has just today's documents, and no issued file has changed" (
+  seed: u32,
+) {
+  set_time_limit(120s)
+  var rng = random.new(seed), written = List<u8>(), documents: Documents = Map()
+  names: List<Text> = ["a", "a.1", "b", "c"]
+  plans = List.filled_by(rng.below(4), _ => names.filter(_ => rng.below(3) > 0))
+  max_depth = u8(rng.below(4))
+
+  var earlier = List<PackedCollection>()
+  for week in 0..2 + rng.below(5) {
+    before = copy documents
+    for _ in 0..rng.below(6) + Int(week == 0) {
+      revise(edit documents.get_or_insert(names[rng.below(4)], Map()), edit written, edit rng)
+    }
+
+    bundles = plans.map(plan => Bundle {
+      name: plan.join(" "),
+      collections: Set.of(plan.filter(name => documents.has(name))),
+    })
+
+    if week == 0 {
+      pack_issued(documents, bundles, max_depth, 1 + rng.below(12))
+    }
+
+    update = update_issued(documents, bundles, 1 + rng.below(12))
+    expected = if week == 0 { [] } else { plain_changes(before, documents, earlier) }
+    expect update.changes.sorted_by(change => change.title[..]) == expected
+    for packed in earlier {
+      expect Fs.files["issued/{titles.file_name(packed.name)}"] == packed.file
+    }
+
+    for packed in update.packs {
+      expect format.decode_file(packed.file).index.max_depth == max_depth
+    }
+
+    for bundle in bundles.filter(bundle => not bundle.collections.is_empty()) {
+      expect_buyer_has(documents, update.packs, bundle.collections)
+    }
+
+    for name, _ in documents {
+      if plans.any(plan => plan.has(name)) { continue }
+      expect_buyer_has(documents, update.packs, Set.of([name]))
+    }
+
+    earlier = update.packs
+  }
+}
+
+fn one_act(collection: Str, act: [u8]) -> Documents {
+  Map.of_pairs([("{collection}", Map.of_pairs([("act", act.list())]))])
+}
+
+test "a collection that's in no bundle quotes its own earlier files" {
+  pack_issued(one_act("acts", "0123456789"), [], 1, 4)
+  update = update_issued(one_act("acts", "x0123456789"), [], 4)
+  expect samples.pieces_of(update.packs[1].file).map(piece => piece.origin)
+    == [:stored(0), :quoted(1, 0)]
+}
