@@ -5,6 +5,7 @@ import file_trees { TreeWriter }
 import io
 import system
 import ./edition { PackedCollection }
+import ./history
 import ./library_folder
 import ./listing
 import ./new_folder
@@ -12,6 +13,7 @@ import ./pack_folder
 import ./repeats { MinLength }
 import ./sales
 import ./titles
+import ./updating
 
 // Nothing is ever written but the contents of a new folder.
 claim never uses files except [
@@ -28,6 +30,8 @@ data Arguments { command: Command }
 type Command =
   // pack each collection into the new folder OUT
   | pack(library: cli.File, bundles: cli.File, out: cli.File, Limits)
+  // copy the files in PACKS to the new folder OUT, and add one for each collection that's changed
+  | update(packs: cli.File, library: cli.File, bundles: cli.File, out: cli.File, UpdateOptions)
   // decode every document in the folder PACKS into the new folder OUT
   | unpack(packs: cli.File, out: cli.File)
   // name the documents in the folder PACKS
@@ -40,8 +44,13 @@ data Limits {
   min_length: MinLength = 32,  // quote only passages of at least N bytes
 }
 
+data UpdateOptions {
+  min_length: MinLength = 32,  // quote only passages of at least N bytes
+}
+
 Arguments is cli.Cli { command as "COMMAND" }
 Limits is cli.Cli { depth as "--depth N", min_length as "--min-length N" }
+UpdateOptions is cli.Cli { min_length as "--min-length N" }
 
 fn pack(library_path: Path, bundles_path: Path, out: Path, limits: Limits) {
   // No pack is saved unless the audit has passed.
@@ -80,10 +89,7 @@ fn pack(library_path: Path, bundles_path: Path, out: Path, limits: Limits) {
     fail error.other("{library_path} has no folder for any collection")
   }
 
-  for name in others {
-    warn("{folder.name_of(name)} is left out, as it isn't a folder")
-  }
-
+  warn_of_strays(folder, others)
   bundles = sales.parse(io.read_text(bundles_path), Set.of(names))
   library = library_folder.load(folder, sales.packing_order(bundles, names))
   packs = edition.publish(library, bundles, limits.depth, limits.min_length)
@@ -91,23 +97,44 @@ fn pack(library_path: Path, bundles_path: Path, out: Path, limits: Limits) {
   io.write_stdout(edition.report(packs))
 }
 
+fn update(
+  packs_path: Path,
+  library_path: Path,
+  bundles_path: Path,
+  out: Path,
+  options: UpdateOptions,
+) {
+  new_folder.refuse_if_taken(out)
+  past = history.load(packs_path)
+  folder = io.Folder.open_to_read(library_path)
+  (names, others) = library_folder.list(folder)
+  past.refuse_if_dropped(Set.of(names))
+  warn_of_strays(folder, others)
+
+  bundles = sales.parse(io.read_text(bundles_path), Set.of(names))
+  today = library_folder.load(folder, sales.packing_order(bundles, names))
+  made = updating.publish(past, today, bundles, options.min_length)
+  new_folder.save(out, (edit tree) => add_packs(edit tree, made.packs))
+  io.write_stdout(updating.notice(made.changes, bundles))
+}
+
 fn add_packs(edit tree: TreeWriter, packs: [PackedCollection]) {
   claim before new_folder.add_file(_, name, contents) {
     any packed in packs {
-      name == packed.name + titles.pack_extension and contents == packed.file
+      name == titles.file_name(packed.name) and contents == packed.file
     }
   }
 
   claim if succeeds {
     every packed in packs {
       any new_folder.add_file(_, name, contents) returned _ {
-        name == packed.name + titles.pack_extension and contents == packed.file
+        name == titles.file_name(packed.name) and contents == packed.file
       }
     }
   }
 
   for packed in packs {
-    new_folder.add_file(edit tree, packed.name + titles.pack_extension, packed.file)
+    new_folder.add_file(edit tree, titles.file_name(packed.name), packed.file)
   }
 }
 
@@ -137,11 +164,17 @@ fn list(packs_path: Path) {
   io.write_stdout(lines)
 }
 
-fn warn(message: Str) { io.print_error("quotepack: {message}") }
+fn warn_of_strays(library: io.Folder, names: [Text]) {
+  for name in names {
+    io.print_error("quotepack: {library.name_of(name)} is left out, as it isn't a folder")
+  }
+}
 
 fn run(command: Command) {
   match command {
     :pack(library, bundles, out, limits) => pack(library.path(), bundles.path(), out.path(), limits)
+    :update(packs, library, bundles, out, options) =>
+      update(packs.path(), library.path(), bundles.path(), out.path(), options)
     :unpack(packs, out) => unpack(packs.path(), out.path())
     :list(packs) => list(packs.path())
     :read(packs, document) =>

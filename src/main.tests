@@ -658,3 +658,193 @@ test "a spare copy of a supplement only stops the commands that open every file"
       == failure("acts.2 (1).qps: a supplement's name is NAME.N.qps")
   })
 }
+
+// ## Updates
+
+const two_lights = "A ship shall carry two lights at her masthead from sunset to sunrise.\n"
+
+// The ticket's three weeks, with the first one packed into p0.
+fn with_weeks(scene: fn()) {
+  scenarios.run(main, autostart: false, () => {
+    write_file("week0/statutes/act.txt", lights)
+    write_file("week0/tax/case.txt", "Held: {lights}")
+    write_file("week1/statutes/act.txt", two_lights)
+    write_file("week1/tax/case.txt", "Held: {lights}")
+    write_file("week1/tax/2027/swan.txt", "Now: {two_lights}")
+    write_file("week2/statutes/act.txt", two_lights)
+    write_file("week2/tax/old-case.txt", "Held: {lights}")
+    write_file("week2/tax/2027/swan.txt", "Now: {two_lights}")
+    write_file("week2/crime/r-v-hull.txt", "Guilty, since: {two_lights}")
+    write_file("bundles", "complete: statutes, tax\nacts: statutes\n")
+    write_file(
+      "wider",
+      "complete: statutes, tax, crime\nacts: statutes\ncrime practice: statutes, crime\n",
+    )
+
+    expect run_command("pack week0 bundles p0").exit_code == 0
+    scene()
+  })
+}
+
+// The same, with both updates made.
+fn with_updates(scene: fn()) {
+  with_weeks(() => {
+    expect run_command("update p0 week1 bundles p1") == CommandResult {
+      stdout: """
+        statutes.1.qps: 0 added, 1 changed, 0 withdrawn
+        tax.1.qps: 1 added, 0 changed, 0 withdrawn
+        Send to complete: statutes.1.qps, tax.1.qps
+        Send to acts: statutes.1.qps
+
+        """,
+    }
+
+    expect run_command("update p1 week2 wider p2") == CommandResult {
+      stdout: """
+        crime.qpk: 1 added, 0 changed, 0 withdrawn
+        tax.2.qps: 1 added, 0 changed, 1 withdrawn
+        Send to complete: crime.qpk, tax.2.qps
+        Send to crime practice: crime.qpk
+
+        """,
+    }
+
+    scene()
+  })
+}
+
+fn copy_file(from: Str, to: Str) { write_file(to, read_file_bytes(from) else panic("no file")) }
+
+fn expect_refusal(command: Str, message: Str) {
+  expect run_command("{command} out") == failure(message)
+  expect run_command("list out") == failure("\"out\": no such file or folder")
+}
+
+test "two weeks of updates, and one with no change" with scenarios {
+  with_updates(() => {
+    expect run_command("read p1 tax/case.txt") == CommandResult { stdout: "Held: {lights}" }
+
+    write_file("p2/notes.txt", "")
+    expect run_command("update p2 week2 wider p3")
+      == CommandResult { stdout: "Nothing has changed.\n" }
+    expect run_command("list p3") == CommandResult {
+      stdout: "crime/r-v-hull.txt\nstatutes/act.txt\ntax/2027/swan.txt\ntax/old-case.txt\n",
+    }
+
+    expect run_command("read p3 statutes/act.txt") == CommandResult { stdout: two_lights }
+    expect read_file("p3/notes.txt") is none
+    for path in ["p0/tax.qpk", "p0/statutes.qpk", "p1/tax.1.qps", "p2/tax.2.qps", "p2/crime.qpk"] {
+      expect read_file_bytes(path) is some(file) and read_file_bytes("p3{path[2..]}") == file
+    }
+  })
+}
+
+test "a new pack needs the supplement that it quotes" with scenarios {
+  with_updates(() => {
+    for name in ["crime.qpk", "statutes.qpk"] { copy_file("p2/{name}", "bought/{name}") }
+    expect run_command(each("read bought crime/r-v-hull.txt", "list bought", "unpack bought out"))
+      == failure("crime needs statutes.1.qps, which isn't here")
+
+    copy_file("p2/statutes.1.qps", "bought/statutes.1.qps")
+    expect run_command("read bought crime/r-v-hull.txt")
+      == CommandResult { stdout: "Guilty, since: {two_lights}" }
+  })
+}
+
+test "update refuses bundles that no longer allow an issued reference" with scenarios {
+  with_updates(() => {
+    write_file(
+      "narrow",
+      each("complete: statutes, tax, crime\nchambers: tax\n", "acts: statutes\n"),
+    )
+    expect_refusal(
+      "update p1 week2 narrow",
+      "an issued file of tax quotes statutes, "
+        + "so tax has to be in a bundle, and only in those that have statutes",
+    )
+  })
+}
+
+test "update refuses a library that lacks an issued collection" with scenarios {
+  with_updates(() => {
+    expect_refusal(
+      "update p2 {each("week1", "week1/statutes")} wider",
+      "the collection crime was issued, but isn't in the library",
+    )
+  })
+}
+
+test "update refuses QPK1 packs" with scenarios {
+  with_sold_packs(() => {
+    expect_refusal(
+      "update bought library bundles",
+      "acts.qpk is a QPK1 pack, which can't be updated, so pack again",
+    )
+  })
+}
+
+test "update refuses what unpack would, even damage to replaced text" with scenarios {
+  with_updates(() => {
+    expect_refusal("update week2 week2 wider", "there are no packs in week2")
+
+    write_file(
+      "p1/statutes.qpk",
+      (read_file_bytes("p1/statutes.qpk") else []).replace("ship", "shop"),
+    )
+    for command in ["unpack p1", "update p1 week1 bundles"] {
+      expect_refusal(command, "statutes/act.txt is damaged: its text doesn't match its checksum")
+    }
+
+    remove_file("p2/tax.1.qps")
+    expect_refusal("update p2 week2 wider", "tax.1.qps is missing, and tax.2.qps comes after it")
+  })
+}
+
+test "update follows pack's rules for the library, the bundles and OUT" with scenarios {
+  with_weeks(() => {
+    expect run_command("update p0 week1 bundles p0") == failure("\"p0\": it already exists")
+    expect run_command(
+      "update p0 week1 bundles out {each("--depth 2", "--min-length 0")}"
+    ).exit_code == 2
+    expect_refusal(
+      "update p0 week1 wider",
+      "line 1 of the bundles: the library has no collection named \"crime\"",
+    )
+
+    write_file("week1/stray.txt", "")
+    expect run_command("update p0 week1 bundles p1 --min-length 100").stderr
+      == "quotepack: week1/stray.txt is left out, as it isn't a folder\n"
+    expect read_file_bytes("p1/statutes.1.qps")?.ends_with(two_lights) == true
+  })
+}
+
+test "whatever fails, an update has all of its files or none" with scenarios {
+  set_time_limit(120s)
+  with_weeks(() => check_all_or_nothing("update p0 week1 bundles p1"))
+}
+
+test "two updates at once don't mix their files" with scenarios {
+  with_weeks(() => {
+    check_concurrent("update p0 week1 bundles p1", "update p0 week2 wider p1", busy: ["it's busy"])
+  })
+}
+
+test "after an update, oddly named documents list and read as a fresh pack's do" (seed: u32)
+    with scenarios {
+  set_time_limit(120s)
+  with_odd_names(seed, documents => {
+    if not can_be_saved(documents) { return }
+
+    // Of each three documents, one is kept, one is changed, and one is renamed.
+    for number, entry in documents.entry_list() {
+      name = if number % 3 == 2 { "{entry.key}~" } else { entry.key }
+      write_file("earlier/{name}", if number % 3 == 1 { "draft" } else { entry.value })
+    }
+
+    expect run_command("pack earlier bundles issued").exit_code == 0
+    expect run_command("update issued library bundles updated").exit_code == 0
+    expect run_command("pack library bundles fresh").exit_code == 0
+    expect run_command("list updated") == run_command("list fresh")
+    expect read_listed("updated") == read_listed("fresh")
+  })
+}

@@ -1,8 +1,10 @@
 // Makes the files that bring what was issued up to today's library.
+import system
 import ./catalog
 import ./edition { PackedCollection }
 import ./history { History }
 import ./library { Collection, Document, Library }
+import ./listing
 import ./repeats { MinLength }
 import ./sales { Bundle }
 import ./titles
@@ -119,3 +121,26 @@ fn deliveries(bundles: [Bundle], all: Library, today: Library) -> List<Bundle> {
     Bundle { name: bundle.name, collections: sent }
   })
 }
+
+// Says what's in each new file, and which bundles' buyers to send it to.
+pub fn notice(changes: [Change], bundles: [Bundle]) -> Text {
+  if changes.is_empty() { return "Nothing has changed.\n" }
+
+  sorted = changes.sorted_by(change => system.raw_name_bytes(titles.collection(change.title)))
+  var lines = ""
+  for change in sorted {
+    lines += "{change.file_name()}: "
+    lines += "{change.added} added, {change.changed} changed, {change.withdrawn} withdrawn\n"
+  }
+
+  for bundle in bundles {
+    sent = sorted.filter(change => bundle.collections.has(titles.collection(change.title)))
+    if sent.is_empty() { continue }
+    lines += "Send to {listing.line_for(bundle.name)}: "
+    lines += sent.map(change => change.file_name()).join(", ") + "\n"
+  }
+
+  lines
+}
+
+fn Change.file_name(self) -> Text { listing.line_for(titles.file_name(@title)) }

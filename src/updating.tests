@@ -174,3 +174,25 @@ test "a collection that's in no bundle quotes its own earlier files" {
   expect samples.pieces_of(update.packs[1].file).map(piece => piece.origin)
     == [:stored(0), :quoted(1, 0)]
 }
+
+test "new files are named in byte order of their collections, and bundles in the list's order" {
+  latin = system.decode_file_name([0xe9])
+  changes: List<Change> = [
+    Change { title: "\u{fffd}/1", added: 1000 },
+    Change { title: "{latin}/1", added: 1 },
+    Change { title: "a-b", added: 2 },
+    Change { title: "a/10", changed: 3 },
+    Change { title: "Z/1", withdrawn: 4 },
+  ]
+
+  expect notice(changes, samples.bundles_of(["a-b a Z", "other", "a"])) == """
+    Z.1.qps: 0 added, 0 changed, 4 withdrawn
+    a.10.qps: 0 added, 3 changed, 0 withdrawn
+    a-b.qpk: 2 added, 0 changed, 0 withdrawn
+    %E9.1.qps: 1 added, 0 changed, 0 withdrawn
+    \u{fffd}.1.qps: 1000 added, 0 changed, 0 withdrawn
+    Send to a-b a Z: Z.1.qps, a.10.qps, a-b.qpk
+    Send to a: a.10.qps
+
+    """
+}
