@@ -2,6 +2,7 @@
 import parallel
 import unicode
 import ./audit
+import ./format
 import ./library { Collection, Library }
 import ./meaning { Files }
 import ./packer
@@ -9,6 +10,7 @@ import ./planner
 import ./repeats { MinLength, Repeats }
 import ./rules
 import ./sales { Bundle }
+import ./titles
 
 // The files of a library's first few collections, which can't be changed, and their references.
 pub data Issued { files: Files = [], references: List<planner.Reference> = [] }
@@ -19,8 +21,7 @@ pub data PackedCollection {
   original_size: Int,
   unbounded_size: Int,  // of its pack, if all the collections were only ever sold together
   depth: Int,
-  sources: List<Text>,
-  is_sold: Bool,
+  sources: List<Text>,  // the other collections that it quotes
 }
 
 spec fn PackedCollection.is_of(self, collection: Collection) -> Bool {
@@ -82,13 +83,18 @@ pub fn publish(
       original_size: collection.end - collection.start,
       unbounded_size: unbounded_sizes[i],
       depth: findings[i].depth,
-      sources: findings[i].index.needs.map(need => need.name).sorted(),
-      is_sold: bundles.any(bundle => bundle.collections.has(collection.name)),
+      sources: sources_of(findings[i].index),
     })
   }
 
   prove files_of(edition) == audited
   edition
+}
+
+fn sources_of(index: format.Index) -> List<Text> {
+  var sources = Set.of(index.needs.map(need => "{titles.collection(need.name)}"))
+  _ = sources.swap_remove(titles.collection(index.name))
+  sources.keys().sorted()
 }
 
 // Returns the plan for these bundles, and the packs' sizes if everything were only sold together.
@@ -119,14 +125,16 @@ fn plan_both_ways(
 
 // A cost can be negative. The planner is greedy, so a wider choice isn't always a better one, and a
 // short quotation may not pay for naming its source.
-pub fn report(edition: [PackedCollection]) -> Text {
+pub fn report(edition: [PackedCollection], bundles: [Bundle]) -> Text {
   var rows: List<List<Text>> = [
     ["collection", "original", "packed", "no boundaries", "cost", "depth", "quotes"],
   ]
 
   for i, packed in edition {
-    note = if packed.is_sold { packed.sources.join(", ") } else { "(in no bundle)" }
-    rows.push(row(packed.name, edition[i..i + 1], note))
+    name = titles.collection(packed.name)
+    is_sold = bundles.any(bundle => bundle.collections.has(name))
+    note = if is_sold { packed.sources.join(", ") } else { "(in no bundle)" }
+    rows.push(row(name, edition[i..i + 1], note))
   }
 
   rows.push(row("total", edition, ""))

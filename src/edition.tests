@@ -9,8 +9,8 @@ const ruling = "A swan is not a goose, however it may behave at night. "
 test "the report gives each pack's size, with and without the boundaries" {
   library =
     library_of([("acts", section), ("tax", section + ruling), ("farm", ruling), ("new", "")])
-  edition = publish(library, bundles_of(["acts tax", "acts farm"]), 2, 16)
-  expect report(edition) == """
+  bundles = bundles_of(["acts tax", "acts farm"])
+  expect report(publish(library, bundles, 2, 16), bundles) == """
     collection  original  packed  no boundaries  cost  depth  quotes
     acts              58      97             97     0      0
     tax              113     109            109     0      1  acts
@@ -33,5 +33,5 @@ test "any library passes its audit, and is compared with selling everything toge
 }
 
 test "a library with no collections has an empty report" {
-  expect report(publish(Library.new(), [], 2, 16)).ends_with("cost 0 bytes.\n")
+  expect report(publish(Library.new(), [], 2, 16), []).ends_with("cost 0 bytes.\n")
 }

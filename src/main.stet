@@ -46,6 +46,7 @@ data Limits {
 
 data UpdateOptions {
   min_length: MinLength = 32,  // quote only passages of at least N bytes
+  cost: Bool,                  // also report what the sales boundaries cost in the new files
 }
 
 Arguments is cli.Cli { command as "COMMAND" }
@@ -80,7 +81,7 @@ fn pack(library_path: Path, bundles_path: Path, out: Path, limits: Limits) {
   claim never uses new_folder.add_file except [add_packs]
 
   // The report is of those same packs.
-  claim before edition.report(packs) { add_packs(_, packs) returned _ }
+  claim before edition.report(packs, _) { add_packs(_, packs) returned _ }
 
   new_folder.refuse_if_taken(out)
   folder = io.Folder.open_to_read(library_path)
@@ -94,7 +95,7 @@ fn pack(library_path: Path, bundles_path: Path, out: Path, limits: Limits) {
   library = library_folder.load(folder, sales.packing_order(bundles, names))
   packs = edition.publish(library, bundles, limits.depth, limits.min_length)
   new_folder.save(out, (edit tree) => add_packs(edit tree, packs))
-  io.write_stdout(edition.report(packs))
+  io.write_stdout(edition.report(packs, bundles))
 }
 
 fn update(
@@ -115,7 +116,13 @@ fn update(
   today = library_folder.load(folder, sales.packing_order(bundles, names))
   made = updating.publish(past, today, bundles, options.min_length)
   new_folder.save(out, (edit tree) => add_packs(edit tree, made.packs))
-  io.write_stdout(updating.notice(made.changes, bundles))
+
+  var lines = updating.notice(made.changes, bundles)
+  if options.cost and not made.changes.is_empty() {
+    lines += "\n" + edition.report(made.new_packs(), bundles)
+  }
+
+  io.write_stdout(lines)
 }
 
 fn add_packs(edit tree: TreeWriter, packs: [PackedCollection]) {

@@ -725,7 +725,7 @@ test "two weeks of updates, and one with no change" with scenarios {
     expect run_command("read p1 tax/case.txt") == CommandResult { stdout: "Held: {lights}" }
 
     write_file("p2/notes.txt", "")
-    expect run_command("update p2 week2 wider p3")
+    expect run_command("update p2 week2 wider p3 {each("", "--cost")}")
       == CommandResult { stdout: "Nothing has changed.\n" }
     expect run_command("list p3") == CommandResult {
       stdout: "crime/r-v-hull.txt\nstatutes/act.txt\ntax/2027/swan.txt\ntax/old-case.txt\n",
@@ -846,5 +846,37 @@ test "after an update, oddly named documents list and read as a fresh pack's do"
     expect run_command("pack library bundles fresh").exit_code == 0
     expect run_command("list updated") == run_command("list fresh")
     expect read_listed("updated") == read_listed("fresh")
+  })
+}
+
+test "--cost reports on the new files alone" with scenarios {
+  with_purchase([], () => {
+    write_file("library/farm/hen.txt", "So, too: {ruling}")
+    write_file("library/tax/2026/swan.txt", "{tax_case}!")
+    write_file("library/tax/new.txt", "See ({section})")
+    write_file("library/unsold/a.txt", section)
+    remove_file("library/farm/duck.txt")
+    write_file("library/farm/goose.txt", "We hold: {ruling}")
+    expect run_command("update packs library bundles updated --cost") == CommandResult {
+      stdout: """
+        farm.1.qps: 2 added, 0 changed, 1 withdrawn
+        tax.1.qps: 1 added, 1 changed, 0 withdrawn
+        unsold.qpk: 1 added, 0 changed, 0 withdrawn
+        Send to city: tax.1.qps
+        Send to country: farm.1.qps
+
+        collection  original  packed  no boundaries  cost  depth  quotes
+        tax              201     103            103     0      2  acts
+        farm             126     110            112    -2      2
+        unsold            57      99             57    42      0  (in no bundle)
+        total            384     312            272    40      2
+
+        The sales boundaries cost 40 bytes.
+
+        """,
+    }
+
+    names = ["tax.1.qps", "farm.1.qps", "unsold.qpk"]
+    expect names.map(name => read_file_bytes("updated/{name}")?.size else 0) == [103, 110, 99]
   })
 }

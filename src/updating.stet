@@ -15,6 +15,8 @@ pub data Change { title: Text, added: Int = 0, changed: Int = 0, withdrawn: Int 
 // `packs` has the issued files, and then one for each change.
 pub data Update { packs: List<PackedCollection>, changes: List<Change> }
 
+pub fn Update.new_packs(self) -> [PackedCollection] { @packs.last_items(@changes.size) }
+
 // `today` has each collection that was issued, and any new ones, in the order that they're packed.
 pub fn publish(
   take past: History,

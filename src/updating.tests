@@ -33,7 +33,15 @@ fn deliver(folder: Path, packs: [PackedCollection], bought: Set<Text>) {
 }
 
 fn update_issued(documents: Documents, bundles: [Bundle], min_length: MinLength) -> Update {
-  update = publish(history.load("issued"), library_from(documents, bundles), bundles, min_length)
+  today = library_from(documents, bundles)
+  update = publish(history.load("issued"), today, bundles, min_length)
+
+  // The sizes with no boundaries are those of the same update, if everything were sold together.
+  everything = Bundle { name: "all", collections: Set.of(documents.keys()) }
+  together = publish(history.load("issued"), today, [everything], min_length)
+  expect update.packs.map(packed => packed.unbounded_size)
+    == together.packs.map(packed => Int(packed.file.size))
+
   deliver("issued", update.packs, Set.of(documents.keys()))
   update
 }
