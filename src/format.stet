@@ -27,7 +27,8 @@
 // NAME/1, NAME/2 and so on, and are the files NAME.1.qps and NAME.2.qps. A file that's needed is in
 // the same folder, and has to have the fingerprint that's listed for it. A pack may need
 // supplements of other collections. A supplement's first need is the file just before it in its own
-// collection, whether or not it quotes that.
+// collection, whether or not it quotes that. Among a file's needs, its own collection's name is
+// left out, so tax/3 lists tax/2 as "/2", and the pack tax as "".
 //
 // To find a collection's documents, begin with those of its pack, and go through its supplements in
 // order, up to the highest number in the folder. None may be missing. In a supplement, an empty
@@ -178,7 +179,7 @@ pub fn encode(index: Index, pieces: [Piece]) -> List<u8> {
 
   leb128.put(edit body, u64(index.needs.size))
   for need in index.needs {
-    cursor.put_length_prefixed(edit body, need.name)
+    cursor.put_length_prefixed(edit body, titles.shortened(need.name, index.name))
     body.put_le64(need.fingerprint)
   }
 
@@ -242,7 +243,10 @@ pub fn decode(file_size: Size, spacing: MarkSpacing, wanted: Wanted, pack: any P
   }
 
   (name, max_depth) = window.read_title(pack)
-  needs = window.read_needs(pack)
+  needs = window.read_needs(pack).map(need => {
+    Need { name: titles.expanded(need.name, name), fingerprint: need.fingerprint }
+  })
+
   (documents, text_size) = window.read_documents(wanted, pack)
   (marks, end) = window.mark_pieces(needs.size, text_size, spacing, pack)
   if end.at + end.stored != file_size { fail Damage.wrong_size }
@@ -395,7 +399,7 @@ fn Window.read_needs(edit self, pack: any PackFile) -> List<Need> {
 
 spec fn Window.has_read_needs(self, file: [u8], needs: [Need]) -> Bool {
   @is_at(file, layout.need_at(file, needs.size))
-    and every i, need in needs { need.name == layout.need_name(file, i) }
+    and every i, need in needs { need.name == layout.written_need(file, i) }
 }
 
 inline fn Window.read_need(edit self, pack: any PackFile) -> Need {

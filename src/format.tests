@@ -149,3 +149,24 @@ test "damage to a long index is reported as a wrong checksum, even if it makes a
   file[header_size + 9] = 0xff
   expect decode_file(concat([file, "hello"])) fails :wrong_checksum
 }
+
+test "a supplement, worked by hand" {
+  index = Index {
+    name: "tax/2",
+    max_depth: 3,
+    needs: [Need { name: "tax/1", fingerprint: 1 }, Need { name: "tax", fingerprint: 2 }],
+    documents: [
+      Entry { name: "b", start: 0, end: 9, checksum: 7 },
+      Entry { name: catalog.withdrawal_of("a"), start: 9, end: 9, checksum: 8 },
+    ],
+  }
+
+  var body = List<u8>()
+  body.extend([5, 't', 'a', 'x', '/', '2', 3])
+  body.extend([2, 2, '/', '1', 1, 0, 0, 0, 0, 0, 0, 0, 0, 2, 0, 0, 0, 0, 0, 0, 0])
+  body.extend([2, 1, 'b', 9, 7, 0, 0, 0, 2, '/', 'a', 0, 8, 0, 0, 0])
+  body.extend([19, 2, 5])
+  file = concat(["QPS1", u64(body.size).le_bytes(), xxh.xxh64(body, 3).le_bytes(), body])
+  expect encode(index, [Piece { start: 0, end: 9, origin: :quoted(2, 5) }]) == file
+  expect decode_file(file).index == index
+}

@@ -45,7 +45,18 @@ pub spec fn max_depth(file: [u8]) -> Int { file.get(after_name(file, 20)) else 0
 
 pub spec fn needs_at(file: [u8]) -> Int { after_name(file, 20) + 1 }
 pub spec fn need_count(file: [u8]) -> Int { number_at(file, needs_at(file)) }
-pub spec fn need_name(file: [u8], i: Int) -> [u8] { name_at(file, need_at(file, i)) }
+pub spec fn written_need(file: [u8], i: Int) -> [u8] { name_at(file, need_at(file, i)) }
+
+pub spec fn need_name(file: [u8], i: Int) -> [u8] {
+  opaque
+
+  full_title(written_need(file, i), collection(file))
+}
+
+// A need that has no collection's name is in the file's own.
+pub spec fn full_title(written: [u8], own: [u8]) -> [u8] {
+  if written.is_empty() or written[0] == '/' { own.cut('/').0 + written } else { written }
+}
 
 pub spec fn need_at(file: [u8], i: Int) -> Int {
   if i <= 0 { return after_number(file, needs_at(file)) }

@@ -866,10 +866,10 @@ test "--cost reports on the new files alone" with scenarios {
         Send to country: farm.1.qps
 
         collection  original  packed  no boundaries  cost  depth  quotes
-        tax              201     103            103     0      2  acts
-        farm             126     110            112    -2      2
+        tax              201     100            100     0      2  acts
+        farm             126     106            108    -2      2
         unsold            57      99             57    42      0  (in no bundle)
-        total            384     312            272    40      2
+        total            384     305            265    40      2
 
         The sales boundaries cost 40 bytes.
 
@@ -877,6 +877,6 @@ test "--cost reports on the new files alone" with scenarios {
     }
 
     names = ["tax.1.qps", "farm.1.qps", "unsold.qpk"]
-    expect names.map(name => read_file_bytes("updated/{name}")?.size else 0) == [103, 110, 99]
+    expect names.map(name => read_file_bytes("updated/{name}")?.size else 0) == [100, 106, 99]
   })
 }

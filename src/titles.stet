@@ -3,6 +3,8 @@
 
 must not panic
 
+import ./layout
+
 pub const pack_extension = ".qpk"
 pub const supplement_extension = ".qps"
 
@@ -13,6 +15,19 @@ pub fn of(collection: Str, number: Size) -> Text {
 
 pub fn collection(title: Str) -> Str { title.cut('/').0 }
 pub fn is_supplement(title: Str) -> Bool { title.has('/') }
+
+// A file leaves its own collection's name out of the titles that it needs, so that a small
+// supplement stays small however long that name is.
+pub fn shortened(title: Str, within: Str) -> Str {
+  own = collection(within)
+  if collection(title) == own { title.trim_prefix(own) } else { title }
+}
+
+pub fn expanded(short: Str, within: Str) -> Text {
+  claim result == layout.full_title(short, within)
+
+  if collection(short).is_empty() { collection(within) + short } else { short }
+}
 
 pub fn file_name(title: Str) -> Text {
   (name, some(number)) = title.cut('/') else return "{title}{pack_extension}"

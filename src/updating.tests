@@ -204,3 +204,18 @@ test "new files are named in byte order of their collections, and bundles in the
 
     """
 }
+
+// What matters is how many pieces there are, so the act is short here. test/weekly.py has 1 MB.
+test "changing one word of an act takes under 1 KB, even the twentieth time" (seed: u32) {
+  set_time_limit(120s)
+  var rng = random.new(seed), act = List.filled_by(2500, _ => u8('a' + rng.below(26)))
+  name = "s".repeat(1 + rng.below(240))
+  pack_issued(one_act(name, act), [], 4, 32)
+  for _ in 0..20 {
+    at = rng.below(act.size - 12)
+    act = concat([act[..at], List.filled_by(12, _ => u8('A' + rng.below(26))), act[at + 7..]])
+    update = publish(history.load("issued"), library_from(one_act(name, act), []), [], 32)
+    deliver("issued", update.packs, Set.of([copy name]))
+    expect update.new_packs()[0].file.size < 1000
+  }
+}
