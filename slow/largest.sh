@@ -1,15 +1,16 @@
 #!/bin/sh
-# Runs test/large.py on 300 MB, and then packs and unpacks 700 MB. It takes 3 GB of memory.
+# Runs test/large.py on 300 MB, packs and unpacks 700 MB, and runs test/weekly.py on a year of
+# updates to 200 MB. It takes 3 GB of memory, and about five minutes.
 # Usage: slow/largest.sh PROGRAM
 set -eu
 
 PROGRAM=$(realpath "$1")
 export PROGRAM
-script=$(realpath "$(dirname "$0")/../test/large.py")
+scripts=$(realpath "$(dirname "$0")/../test")
 folder=$(mktemp -d)
 trap 'rm -rf "$folder"' EXIT
 cd "$folder"
-"$script" 300
+"$scripts/large.py" 300
 
 # These packs are too large to be preloaded, so they're unpacked piece by piece.
 mkdir library/scans
@@ -17,3 +18,7 @@ head -c 400000000 /dev/urandom | split -b 1000000 - library/scans/
 "$PROGRAM" pack library bundles with-scans > /dev/null
 "$PROGRAM" unpack with-scans unpacked-with-scans
 diff -r library unpacked-with-scans
+
+mkdir weekly
+cd weekly
+"$scripts/weekly.py" 200 52

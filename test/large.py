@@ -179,4 +179,5 @@ def main():
     assert run("read", "packs", f"insolvency/{name}") == text
 
 
-main()
+if __name__ == "__main__":
+    main()
