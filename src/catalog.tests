@@ -1,6 +1,6 @@
 // Each file is given as its names, with spaces between them.
 fn describe(files: [Str]) -> Text {
-  names = files.map(file => file.words().list())
+  names = files.map(file => file.words().map(name => "{name}"))
   current(names).map(spot => "{names[spot.file][spot.entry]}{spot.file}").join(" ")
 }
 

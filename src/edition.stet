@@ -48,6 +48,10 @@ pub spec fn is_edition_of(
     }
 }
 
+pub spec fn begins_with(edition: [PackedCollection], files: [List<u8>]) -> Bool {
+  files.size <= edition.size and every i, file in files { edition[i].file == file }
+}
+
 // Any `issued` files come first, as they are.
 pub fn publish(
   library: Library,
@@ -58,6 +62,7 @@ pub fn publish(
 ) -> List<PackedCollection> {
   claim audit.check returned _
   claim is_edition_of(result, library, bundles, max_depth)
+  claim begins_with(result, old issued.files)
 
   (references, unbounded_sizes) = plan_both_ways(library, bundles, max_depth, min_length, issued)
   made = packer.pack(library, references, max_depth, issued.files)

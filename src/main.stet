@@ -105,6 +105,34 @@ fn update(
   out: Path,
   options: UpdateOptions,
 ) {
+  // What's saved is an update of the user's files to the user's library, for the user's bundles.
+  claim before new_folder.save(path, _) { path == out }
+  claim before add_packs(_, packs) {
+    any updating.publish(_, _, _, _) returned made {
+      packs == made.packs and any history.load(path) returned past {
+        path == packs_path and any library_folder.load(_, _) returned today {
+          any sales.parse(_, _) returned bundles { made.is_of(past, today, bundles) }
+        }
+      }
+    }
+  }
+
+  claim before sales.parse(text, _) {
+    any io.read_text(path, _) returned contents { path == bundles_path and contents == text }
+  }
+
+  claim before library_folder.load(folder, _) {
+    any io.Folder.open_to_read(path) returned opened {
+      path == library_path and opened.name == folder.name
+    }
+  }
+
+  claim if succeeds { add_packs returned _ and new_folder.save returned _ }
+  claim never uses new_folder.add_file except [add_packs]
+
+  // Nothing is printed unless it's been saved.
+  claim before io.write_stdout(_) { new_folder.save returned _ }
+
   new_folder.refuse_if_taken(out)
   past = history.load(packs_path)
   folder = io.Folder.open_to_read(library_path)

@@ -111,3 +111,14 @@ pub proof fn passages_join(
   deeper_limit_will_do(files, collection, start, passage[..cut], first_depth, depth)
   deeper_limit_will_do(files, collection, start + cut, passage[cut..], second_depth, depth)
 }
+
+// `files` has the names in a pack and then in each supplement. This one isn't a withdrawal, and no
+// later file replaces or withdraws it.
+pub spec fn stands(files: [List<Text>], file: Int, entry: Int) -> Bool {
+  opaque
+
+  name = files.get(file)?.get(entry) else return false
+  not (file > 0 and name.starts_with("/")) and every later in file + 1..files.size {
+    every other in files[later] { other.trim_prefix("/") != name }
+  }
+}

@@ -218,7 +218,7 @@ pub fn PackFolder.collections(self) -> List<Shelved> {
 // Returns the documents that a collection has now, in order of their names.
 pub fn PackFolder.documents(self, collection: Shelved) -> List<Listed> {
   packs = @shelf.packs[collection.first..collection.end]
-  names = packs.map(pack => pack.index.documents.map(entry => entry.name[..]))
+  names = packs.map(pack => pack.index.documents.map(entry => entry.name))
   catalog.current(names).map(spot => Listed {
     place: collection.first + spot.file,
     entry: packs[spot.file].index.documents[spot.entry],

@@ -8,12 +8,31 @@ import ./listing
 import ./repeats { MinLength }
 import ./sales { Bundle }
 import ./titles
+import ./update_rules
 
 // A new file, and how many documents it's for.
 pub data Change { title: Text, added: Int = 0, changed: Int = 0, withdrawn: Int = 0 }
 
-// `packs` has the issued files, and then one for each change.
-pub data Update { packs: List<PackedCollection>, changes: List<Change> }
+// `packs` has the issued files, and then one for each change. They're an edition of `all`, for
+// buyers who get the files that are named in `sent`.
+pub data Update {
+  packs: List<PackedCollection>,
+  changes: List<Change>,
+  all: Library,
+  sent: List<Bundle>,
+}
+
+// It keeps the issued files as they are, and gives each buyer today's documents within the rules.
+pub spec fn Update.is_of(self, past: History, today: Library, bundles: [Bundle]) -> Bool {
+  opaque
+
+  edition.begins_with(@packs, past.issued.files)
+    and edition.is_edition_of(@packs, @all, @sent, past.max_depth)
+    and update_rules.are_deliveries(@sent, bundles, @all, today)
+    and every collection in today.collections {
+      update_rules.is_up_to_date(@all, collection, today.text)
+    }
+}
 
 pub fn Update.new_packs(self) -> [PackedCollection] { @packs.last_items(@changes.size) }
 
@@ -24,6 +43,8 @@ pub fn publish(
   bundles: [Bundle],
   min_length: MinLength,
 ) -> Update {
+  claim if succeeds { result.is_of(old past, today, bundles) }
+
   past.refuse_if_crossed(bundles)
 
   var all = take past.library, changes = List<Change>()
@@ -41,22 +62,21 @@ pub fn publish(
 
   sent = deliveries(bundles, all, today)
   packs = edition.publish(all, sent, past.max_depth, min_length, take past.issued)
-  Update { packs, changes }
+  Update { packs, changes, all, sent }
 }
 
 // Returns a collection's pack and its supplements, in order.
-fn files_of(all: Library, collection: Str) -> List<read Collection> {
-  var files = List<read Collection>()
-  for file in all.collections {
-    if titles.collection(file.name) == collection { files.push(file) }
-  }
+fn files_of(all: Library, collection: Str) -> List<Collection> {
+  claim result == update_rules.files_of(all, collection)
 
-  files
+  all.collections.filter(file => titles.collection(file.name) == collection)
 }
 
 // Returns the documents that a buyer of these files has, in order of their names.
-fn documents_in(files: [read Collection]) -> List<Document> {
-  names = files.map(file => file.documents.map(document => document.name[..]))
+fn documents_in(files: [Collection]) -> List<Document> {
+  claim update_rules.are_standing(result, files)
+
+  names = files.map(file => file.documents.map(document => document.name))
   catalog.current(names).map(spot => files[spot.file].documents[spot.entry])
 }
 
@@ -92,9 +112,15 @@ fn add_changes(edit all: Library, collection: Collection, text: [u8]) -> Change?
 
 // Whether a buyer of the collection's files has just its documents. `text` is today's.
 fn is_current(all: Library, collection: Collection, text: [u8]) -> Bool {
+  claim if result { update_rules.is_up_to_date(all, collection, text) }
+
   files = files_of(all, collection.name)
   documents = documents_in(files)
   if files.is_empty() or documents.size != collection.documents.size { return false }
+
+  for number, file in files {
+    if file.name != titles.of(collection.name, number) { return false }
+  }
 
   for i, document in collection.documents {
     found = documents[i]
@@ -110,18 +136,26 @@ fn is_current(all: Library, collection: Collection, text: [u8]) -> Bool {
 // Returns the titles of the files that each bundle's buyers get, so that the rules for collections
 // can be applied to files. A collection that's in no bundle is taken to be sold alone.
 fn deliveries(bundles: [Bundle], all: Library, today: Library) -> List<Bundle> {
+  claim update_rules.are_deliveries(result, bundles, all, today)
+
   alone = today.collections
     .filter(each => not bundles.any(bundle => bundle.collections.has(each.name)))
     .map(each => Bundle { name: each.name, collections: Set.of([copy each.name]) })
 
   (bundles + alone).map(bundle => {
-    var sent = Set<Text>()
-    for file in all.collections {
-      if bundle.collections.has(titles.collection(file.name)) { sent.add(file.name) }
-    }
-
-    Bundle { name: bundle.name, collections: sent }
+    Bundle { name: bundle.name, collections: delivery(bundle.collections, all) }
   })
+}
+
+fn delivery(bought: Set<Text>, all: Library) -> Set<Text> {
+  claim update_rules.is_delivery(result, bought, all)
+
+  var sent = Set<Text>()
+  for file in all.collections {
+    if bought.has(titles.collection(file.name)) { sent.add(file.name) }
+  }
+
+  sent
 }
 
 // Says what's in each new file, and which bundles' buyers to send it to.

@@ -2,6 +2,7 @@ import io
 import random
 import system { FakeDisk }
 import ./format
+import ./meaning
 import ./pack_folder
 import ./samples
 
@@ -218,4 +219,26 @@ test "changing one word of an act takes under 1 KB, even the twentieth time" (se
     deliver("issued", update.packs, Set.of([copy name]))
     expect update.new_packs()[0].file.size < 1000
   }
+}
+
+// A definition that every library met would make the update's claims empty.
+test "the update's own check, and the rules that its claims speak of, catch each kind of flaw" {
+  today = samples.library_of([("a", "new")])
+  acts = today.collections[0]
+  sound = samples.library_of([("a", "old"), ("b", "x"), ("a/1", "new")])
+  expect is_current(sound, acts, today.text)
+
+  stale = samples.library_of([("a", "new"), ("a/1", "old")])
+  gapped = samples.library_of([("a", "old"), ("a/2", "new")])
+  var extra = copy sound, withdrawn = copy sound
+  extra.add_document("another", "")
+  withdrawn.add_collection("a/2")
+  withdrawn.add_document("/only", "")
+  claim not update_rules.is_up_to_date(gapped, acts, today.text)
+  for flawed in [stale, gapped, extra, withdrawn, Library.new()] {
+    expect not is_current(flawed, acts, today.text)
+  }
+
+  claim meaning.stands([["x"], ["x"]], 1, 0) and not meaning.stands([["x"], ["x"]], 0, 0)
+  claim not meaning.stands([["x"], ["/x"]], 0, 0) and not meaning.stands([["x"], ["/x"]], 1, 0)
 }
