@@ -242,3 +242,68 @@ test "the update's own check, and the rules that its claims speak of, catch each
   claim meaning.stands([["x"], ["x"]], 1, 0) and not meaning.stands([["x"], ["x"]], 0, 0)
   claim not meaning.stands([["x"], ["/x"]], 0, 0) and not meaning.stands([["x"], ["/x"]], 1, 0)
 }
+
+// An issued file, and the documents that its collection had once it was issued.
+data Issue { file: List<u8>, documents: Map<Text, List<u8>> }
+
+// Makes three updates that start from the folder "issued", and returns each new file by its title.
+fn invent_weeks(take documents: Documents, edit rng: random.Rng) -> Map<Text, Issue> {
+  var issues = Map<Text, Issue>(), written = samples.invent_text(100, edit rng)
+  bundles = samples.bundles_of(["a b"])
+  for _ in 0..3 {
+    for name in ["a", "b", "a", "b"] { revise(edit documents[name], edit written, edit rng) }
+    update = publish(history.load("issued"), library_from(documents, bundles), bundles, 4)
+    deliver("issued", update.packs, bundles[0].collections)
+    for packed in update.new_packs() {
+      issues[packed.name] = Issue {
+        file: packed.file,
+        documents: documents[titles.collection(packed.name)],
+      }
+    }
+  }
+
+  issues
+}
+
+test "whichever files are missing, damaged or from another run, no text is wrong" (seed: u32) {
+  set_time_limit(120s)
+  var rng = random.new(seed), runs = List<Map<Text, Issue>>()
+  var first = one_act("a", "0123456789")
+  first["b"] = Map()
+  for _ in 0..2 {
+    pack_issued(first, samples.bundles_of(["a b"]), 2, 4)
+    runs.push(invent_weeks(first, edit rng))
+  }
+
+  // A collection should read as it did when the last of the buyer's files was issued.
+  var expected = copy first
+  for name in ["a", "b"] {
+    for number in 1..=3 {
+      path = "issued/{name}.{number}.qps"
+      _ = Fs.files.swap_remove(path)
+      issue = runs[Int(rng.below(6) == 0)].get("{name}/{number}") else continue
+      if rng.below(6) == 0 { continue }
+
+      Fs.files[path] = issue.file
+      if rng.below(8) == 0 {
+        Fs.files[path][rng.below(issue.file.size)] ^= u8(1 + rng.below(255))
+      }
+
+      expected[name] = issue.documents
+    }
+  }
+
+  for collection, texts in expected {
+    for name in document_names + ["act"] {
+      found = some(pack_folder.read_document("issued", "{collection}/{name}")) catch e {
+        if e is not pack_folder.NotFound(_) { continue }
+        none
+      }
+
+      expect found == texts.get(name)
+    }
+  }
+
+  all = unpacked("issued") catch _ { return }
+  expect all == expected
+}

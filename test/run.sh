@@ -64,6 +64,29 @@ cp example-packs/statutes.qpk example-packs/shipping.qpk harbour
 expect_exit 0 "$PROGRAM" read harbour shipping/the-marigold.txt
 cmp out "$example/library/shipping/the-marigold.txt"
 
+# The README's week.
+cp -R "$example/library" week
+echo 'The appeal is dismissed.' > week/shipping/the-heron.txt
+echo 'Section 9 is repealed.' >> week/statutes/ferries-act.txt
+expect_exit 0 "$PROGRAM" update example-packs week "$example/bundles.txt" week-1
+expect_text out 'Send to harbour practice: shipping.1.qps, statutes.1.qps'
+cp week-1/shipping.1.qps week-1/statutes.1.qps harbour
+expect_exit 0 "$PROGRAM" read harbour statutes/ferries-act.txt
+cmp out week/statutes/ferries-act.txt
+
+# Odd names can be changed, withdrawn and added, and are listed as in a fresh pack.
+cp -R library revised
+rm -r revised/tax/a/b "revised/tax/$(printf 'new\nline')"
+for name in a/b a.txt "$(printf 'latin\351')" "$(printf 'latin\357\277\275')"; do
+  echo revised > "revised/tax/$name"
+done
+expect_exit 0 "$PROGRAM" update packs revised bundles updated
+expect_text out 'tax.1.qps: 3 added, 1 changed, 2 withdrawn'
+expect_exit 0 "$PROGRAM" unpack updated unpacked-update
+diff -r revised unpacked-update
+expect_exit 0 "$PROGRAM" pack revised bundles repacked
+test "$("$PROGRAM" list updated)" = "$("$PROGRAM" list repacked)"
+
 # Output that can't be written is a failure like any other.
 if [ -c /dev/full ]; then
   for command in 'list harbour' 'read harbour shipping/the-marigold.txt'; do
@@ -81,6 +104,8 @@ rm library/tax/link
 # This file is sparse, and is refused before it's read.
 truncate -s 2G library/tax/huge
 expect_exit 1 "$PROGRAM" pack library bundles huge
+expect_text err 'more than 2,147,483,647 bytes'
+expect_exit 1 "$PROGRAM" update packs library bundles huge
 expect_text err 'more than 2,147,483,647 bytes'
 rm library/tax/huge
 
