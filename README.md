@@ -3,7 +3,7 @@
 Compresses legal collections by storing quoted passages as references, without sending any buyer to a
 collection that they didn't buy. It finds the passages with a suffix array, limits how long a chain
 of references can get, writes one pack for each collection, and reports what the sales boundaries
-cost in bytes.
+cost in bytes. Each week's changes can then be sent as small supplements.
 
 ## Using it
 Build it with `stet build -o quotepack`. A library is a folder with a subfolder of documents for each
@@ -49,21 +49,62 @@ A buyer gets the packs of their bundle, and reads one document or unpacks them a
     ./quotepack read harbour shipping/the-marigold.txt
     ./quotepack unpack harbour documents
 
-`pack` and `unpack` write a new folder, which appears whole or not at all. The exit code is 1 for a
-failure, and 2 for a wrong command line.
+`pack`, `update` and `unpack` write a new folder, which appears whole or not at all. The exit code is
+1 for a failure, and 2 for a wrong command line.
 
 Text that isn't quoted is stored as it is, so `read` checks the indexes, and fetches only the bytes
 that it needs.
 
-## Formats, damage and mixed editions
-`pack` writes the format QPK2, and the other commands also read the older QPK1. A pack's first four
-bytes say which it is, and the top of src/format.stet describes both. A program that knows only QPK1
-says of a QPK2 file that "it isn't a pack", so send buyers this program along with new packs.
+## A week's routine
+The publisher keeps a folder of every file issued so far, and updates it from today's whole library:
 
-A damaged pack gives an error, and so does one whose source is from another edition, or in the other
-format. In QPK2, that rests on a 32-bit hash of each document. **The chance of missing an accidental
-change to a document is about 1 in 4.3 billion (2^32),** whatever kind of file it is and however
-small the change. For damage to an index, it's about 1 in 2^64.
+    $ cp -R example/library today
+    $ echo 'The appeal is dismissed.' > today/shipping/the-heron.txt
+    $ echo 'Section 9 is repealed.' >> today/statutes/ferries-act.txt
+    $ ./quotepack update packs today example/bundles.txt week-1
+    shipping.1.qps: 1 added, 0 changed, 0 withdrawn
+    statutes.1.qps: 0 added, 1 changed, 0 withdrawn
+    Send to country practice: statutes.1.qps
+    Send to harbour practice: shipping.1.qps, statutes.1.qps
+    Send to complete: shipping.1.qps, statutes.1.qps
+
+week-1 has the issued files as they were, a supplement for each collection that's changed, and a pack
+for each new one. Next week's update starts from it. A renamed document is withdrawn and added. The
+depth limit is that of the packs, `--min-length` is as for `pack`, and `--cost` adds `pack`'s report
+for the new files alone.
+
+A buyer copies the new files into their folder. `list`, `read` and `unpack` then give what they would
+after a fresh `pack`, and a judgment that quotes the old act keeps its own words:
+
+    cp week-1/shipping.1.qps week-1/statutes.1.qps harbour
+    ./quotepack read harbour statutes/ferries-act.txt
+
+The "Send to" lines name only new files. Someone who's new to a collection needs all of its files.
+
+- **Withdrawn text stays in issued files,** and so does replaced text. Anyone who has the files can
+  recover it, and a new buyer gets it too. To be rid of it, pack again and issue those packs instead.
+- **A missing last supplement may go unnoticed.** Unless another file quotes it, its collection just
+  reads as it did before. A gap is an error that names the missing file.
+- **Older programs ignore supplements,** and give the old text with no warning. Send buyers this
+  program with their first update.
+- **A bundle must stay listed while it has subscribers.** Otherwise new files may quote collections
+  that those buyers don't have, and nothing says what to send them.
+
+`update` saves nothing if `unpack` would refuse the issued files, if their depth limits differ, if
+one is a QPK1 pack, if an issued collection has left the library, or if the bundles no longer allow a
+reference that an issued file makes. To drop a collection, or to sell one apart from what it quotes,
+pack again.
+
+## Formats, damage and mixed editions
+Packs are written in the format QPK2, and supplements in QPS1. `list`, `read` and `unpack` also take
+the older QPK1. A file's first four bytes say which it is, and the top of src/format.stet describes
+all three, well enough to write a decoder. A program that knows only QPK1 says of a QPK2 file that
+"it isn't a pack", so send buyers this program along with new packs.
+
+A damaged or renamed file gives an error, and so does one that quotes or follows a file from another
+edition, or in another format. In QPK2 and QPS1, that rests on a 32-bit hash of each document. **The
+chance of missing an accidental change to a document is about 1 in 4.3 billion (2^32),** whatever
+kind of file it is and however small the change. For damage to an index, it's about 1 in 2^64.
 
 **QPK1 packs have a hole.** They know a document's text by its size and CRC-32. If a document carries
 its own CRC-32, of all of it or of one block, a new edition can leave both the same, and a mix of the
@@ -83,9 +124,17 @@ These times are for 200 MB of invented statutes and judgments, on four cores wit
 | `unpack` | 0.25 s | 170 MB |
 | `read` | under 1 ms | 3 MB |
 
-A library can have up to 2 GiB of documents, and one of that size packed in 13 s and 4.4 GB. Without
-AVX-512, packing takes about 40% longer. `unpack` holds the packs in memory if they add up to no
-more than 512 MiB.
+After 52 weekly updates to all 12 collections, on a machine that packs this library in 1.9 s,
+`update` took 3 s and 940 MB, and `read` took 5 ms. `test/weekly.py 200 52` times a year like that.
+Changing one word of a 1 MB act took under 400 bytes, each of twenty times.
+
+A library can have up to 2 GiB of documents, and one of that size packed in 13 s and 4.4 GB. For
+`update`, that limit counts replaced and withdrawn documents too, and it took 27 s and 7.8 GB.
+Without AVX-512, packing takes about 40% longer. `unpack` holds the packs in memory if they add up
+to no more than 512 MiB.
+
+To notice a renamed supplement, `read` looks at the start of every .qps file in the folder. With
+3,000 of them, it takes 25 ms.
 
 `pack` sorts all of the text's positions, a part of the suffix array at a time, and keeps only the
 rows that the rest of each repeated passage follows from (src/anchors.stet). It builds the whole
@@ -99,8 +148,9 @@ of the number of collections, and 10,000 take 6 s.
 
 ## What's proved, checked and tested
 The claims go by a pack's bytes. src/layout.stet says where each part of a file is, src/meaning.stet
-what text a set of files gives, and src/rules.stet what the spec asks of them. Those three share no
-code with the program, and are what a reviewer has to agree with.
+what text a set of files gives, src/rules.stet what the spec asks of them, and src/update_rules.stet
+what an update has to do. Those four share no code with the program, and are what a reviewer has to
+agree with.
 
 ### Packing
 **Checked on every run.** An audit reads the finished packs back. If it finds a flaw, `pack` panics
@@ -114,15 +164,15 @@ and saves nothing. That it never does find one is only tested.
   in the report. That the report's depth is no more than the real one is only tested.
 
 **Proved of the command**
-- The files that it adds to OUT are those packs, all of them, each under its collection's name. They
-  were audited against the library that was loaded from the user's folder, the bundles that were
-  parsed from the user's list, and the user's depth. The report is made from the same packs.
+- The files that it adds to OUT are those packs, all of them. They were audited against the library
+  that was loaded from the user's folder, the bundles that were parsed from the user's list, and the
+  user's depth. The report is made from the same packs.
 - If the list is accepted, each of its lines is blank, is a comment by the rule above, or gave a
   bundle of just the collections that it names.
 - No command writes a file except through src/new_folder.stet.
 
 Loading the library, which lists are refused and with what message, working out and printing the
-report's numbers, and saving the folder, whole or not at all, are only tested.
+report's numbers, naming the files, and saving the folder, whole or not at all, are only tested.
 
 **Proved of the planner,** whatever the suffix array holds
 - Each reference stands for the same bytes earlier in the library, and its collection may quote the
@@ -133,6 +183,23 @@ report's numbers, and saving the folder, whole or not at all, are only tested.
 A planner that quoted nothing would pass too. That it misses no passage is only tested, and so is
 turning a plan into files. It takes the longest passage, which is also only tested, unless more than
 32 copies are cut short, as by the depth limit. It then skips some, and may take a shorter one.
+
+### Updating
+**Checked on every run.** The same audit reads back all of the files, issued and new, and another
+check compares each collection's documents with today's. If either finds a flaw, `update` panics and
+saves nothing. That they never do is only tested.
+
+**Proved of an update that passes them**
+- Each issued file that was loaded is added to OUT, byte for byte.
+- The files of any bundle alone give every document in them exactly, through no chain that loops or
+  is longer than the issued depth limit. A collection that's in no bundle needs only its own files.
+- Each of today's collections has a pack and then supplements with no gap. The documents in them that
+  aren't replaced or withdrawn are just today's, by name and by every byte.
+- Those are the documents that were loaded from the user's library, and the bundles that were parsed
+  from the user's list. Nothing is printed before OUT has been saved.
+
+Loading the issued files, the refusals, the files' names, what's printed, that only the collections
+and documents that differ are issued again, and that a supplement is small, are only tested.
 
 ### Reading
 **Proved,** for packs in memory and on a disk, with any spacing of marks and any choice of documents
@@ -145,6 +212,8 @@ turning a plan into files. It takes the longest passage, which is also only test
 - Checking an index and reading a document both come to an end, even if the packs are forged, form a
   loop, or change meanwhile. In place of a disk, that proof has a stand-in that may answer anything,
   and it assumes that each fetch returns.
+- Given the names in a collection's files, the documents that are picked are just those that no later
+  file replaces or withdraws. Their order is only tested.
 - No bytes can crash the decoding of a pack's header and index, short of running out of memory.
 - The line that `list` makes for a name is safe to print, and turns back into that same name, unless
   the name was forged. That `list` and `read` use those lines is only tested.
@@ -152,11 +221,12 @@ turning a plan into files. It takes the longest passage, which is also only test
 On a disk, the first two are proved on the condition that each fetch gave the file's bytes. The proofs
 stop at src/pack_folder.stet, which finds and opens the files, picks the documents, and hands them to
 the reader. That is only tested, on generated libraries and on 540 MB. So is that a sound pack is
-never refused, and that `read` and `unpack` write out the text that they got.
+never refused, and that `read` and `unpack` write out the text that they got. Noticing a gap, or a
+supplement that's renamed or from another run, is only tested too, partly on drawn mixes of files.
 
 **Checked on every run.** `read` and `unpack` check each index against its checksum, each document
-against its own, and each quoted pack against its fingerprint. `list` checks the indexes and the
-fingerprints.
+against its own, and each file that's quoted or followed against its fingerprint. `list` checks the
+indexes and the fingerprints.
 
 ### Only tested
 - The suffix array, the prefix sort and the anchors. No rule rests on them, since a slip there can
@@ -165,7 +235,8 @@ fingerprints.
 - The built program. test/large.py checks the spec's rules and the report on 20 MB with a second
   decoder, and that a sample of the repeated passages are all quoted. slow/largest.sh does so on
   300 MB. test/many_titles.py checks that 3,000 small collections pack about as quickly, however
-  they're sold.
+  they're sold. test/weekly.py decodes what each buyer has after 20 updates, and slow/largest.sh
+  after 52 on 200 MB.
 - That those checks catch a mix of editions, on drawn documents that carry a CRC or an xxHash of their
   own, and that packs made by the last QPK1 program (test/qpk1) still read.
 - That `pack` refuses just the documents' names that `unpack` couldn't write.
