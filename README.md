@@ -85,8 +85,8 @@ The "Send to" lines name only new files. Someone who's new to a collection needs
   recover it, and a new buyer gets it too. To be rid of it, pack again and issue those packs instead.
 - **A missing last supplement may go unnoticed.** Unless another file quotes it, its collection just
   reads as it did before. A gap is an error that names the missing file.
-- **Older programs ignore supplements,** and give the old text with no warning. Send buyers this
-  program with their first update.
+- **Older programs ignore supplements,** and give the old text with no warning. They also refuse a
+  new pack that quotes a supplement. Send buyers this program with their first update.
 - **A bundle must stay listed while it has subscribers.** Otherwise new files may quote collections
   that those buyers don't have, and nothing says what to send them.
 

@@ -193,14 +193,10 @@ fn Planner.adopt(edit self, collection: Collection, references: [Reference]) {
 
   var done: Int = collection.start, unoffered = copy @upcoming
   for reference in references {
-    invariant collection.start <= done <= collection.end and @is_planned_before(done)
+    if reference.at < done { panic("the issued references are out of order") }
 
-    if reference.at < done
-        or not (0
-          < reference.length
-          <= @quotable_length(reference.source, reference.at, collection)) {
-      panic("an issued reference breaks a rule")
-    }
+    allowed = @quotable_length(reference.source, reference.at, collection)
+    if not (0 < reference.length <= allowed) { panic("an issued reference breaks a rule") }
 
     @add(reference)
     done = reference.at + reference.length
