@@ -49,8 +49,9 @@ None.
   After a library is packed again, send a buyer the whole of their bundle, for a new folder.
 - `read` needs only the files of the document's collection, the files that those quote, and the ones
   before each of those. It also refuses if a later supplement of the collection is there under
-  another name that ends in .qps, or that begins with the collection's and ends in .qpk. `list` and `unpack` refuse a folder in which any file has a damaged index or a missing
-  source, or in which a .qps file isn't named NAME.N.qps, with no zero before N.
+  another name that ends in .qps, or that begins with the collection's and ends in .qpk.
+- `list` and `unpack` refuse a folder in which any file has a damaged index or a missing source, or
+  in which a .qps file isn't named NAME.N.qps, with no zero before N.
 - `unpack` checks replaced and withdrawn documents too, so `update` refuses if one is damaged.
 - `update` copies only the packs and supplements in PACKS, and makes its refusals even if nothing has
   changed. A new collection gets a pack even if it's empty, and one that's emptied gets a supplement.

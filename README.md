@@ -150,7 +150,8 @@ of the number of collections, and 10,000 take 6 s.
 The claims go by a pack's bytes. src/layout.stet says where each part of a file is, src/meaning.stet
 what text a set of files gives, src/rules.stet what the spec asks of them, and src/update_rules.stet
 what an update has to do. Those four share no code with the program, and are what a reviewer has to
-agree with.
+agree with. `stet prove` says that five claims also assume that some unproved library code works as
+its authors say.
 
 ### Packing
 **Checked on every run.** An audit reads the finished packs back. If it finds a flaw, `pack` panics
