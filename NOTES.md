@@ -1,7 +1,10 @@
 # Notes
 
 ## Open questions about the spec
-None.
+- Should `deliver` refuse a bundle whose issued files quote a collection that it lacks, as when
+  today's list sells tax without the statutes that it quotes? The ticket doesn't list that refusal.
+  But the bundle's own files couldn't be read (rule 1), and the others weren't bought (rule 12), so
+  it refuses, and names both collections.
 
 ## Rules that must always hold
 1. Every document decodes exactly from any offered bundle that includes it.
@@ -23,6 +26,8 @@ None.
    its collections. Rules 2, 3, 5 and 8 hold after any number of updates, through all of the files.
 10. Missing, damaged or mixed supplements never give wrong text. Lacking its last supplements, a
     collection at worst reads as it did before them.
+11. Each delivered file is the issued one, byte for byte, and the issued files are left as they were.
+12. A subscriber is given every file of the collections that they bought, and no file of any other.
 
 ## Other rules that a user would notice
 - The most widely sold collections are packed first. Those that are always sold together go in the
@@ -60,9 +65,15 @@ None.
 - A collection that's in no bundle still gets its supplements, which quote only its own files.
 - In the report of `update --cost`, a row is named for its collection, and "quotes" names only other
   collections. The other lines percent-encode a name that isn't safe to print, as `list` does.
+- `deliver` checks all of PACKS and every line of the list, even what has nothing to do with the
+  bundle. But it only asks of the bundle NAME that it has all that its files quote.
+- `deliver` takes packs of any mix of formats and depth limits that `unpack` does.
+- NAME is the bundle's name without the white space around it, and is never percent-encoded. One that
+  begins with - goes after `--`.
 - `list` percent-encodes a name, slashes included, if it has a control character, a direction mark or
   a byte that isn't UTF-8, as in `tax%2FR v M%FCller`. `read` takes that, or the name itself.
-- `pack` and `update` print after they have saved OUT. If that fails, they exit with 1 and it stays.
+- `pack`, `update` and `deliver` print after they have saved OUT. If that fails, they exit with 1
+  and it stays.
 - An OUT at the top of the library counts as a collection the next time that it's packed.
 - A pack can't be a link to a file outside its folder.
 - A run that's killed may leave a hidden folder, .partial-tree-of-OUT, which the next run removes.
