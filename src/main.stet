@@ -4,6 +4,7 @@ import error
 import file_trees { TreeWriter }
 import io
 import system
+import ./delivery { IssuedFile }
 import ./edition { PackedCollection }
 import ./history
 import ./library_folder
@@ -11,7 +12,7 @@ import ./listing
 import ./new_folder
 import ./pack_folder
 import ./repeats { MinLength }
-import ./sales
+import ./sales { Bundle }
 import ./titles
 import ./updating
 
@@ -32,6 +33,8 @@ type Command =
   | pack(library: cli.File, bundles: cli.File, out: cli.File, Limits)
   // copy the files in PACKS to the new folder OUT, and add one for each collection that's changed
   | update(packs: cli.File, library: cli.File, bundles: cli.File, out: cli.File, UpdateOptions)
+  // copy the files in PACKS that a new subscriber to the bundle NAME needs to the new folder OUT
+  | deliver(packs: cli.File, bundles: cli.File, name: Text, out: cli.File)
   // decode every document in the folder PACKS into the new folder OUT
   | unpack(packs: cli.File, out: cli.File)
   // name the documents in the folder PACKS
@@ -173,6 +176,33 @@ fn add_packs(edit tree: TreeWriter, packs: [PackedCollection]) {
   }
 }
 
+fn deliver(packs_path: Path, bundles_path: Path, name: Str, out: Path) {
+  new_folder.refuse_if_taken(out)
+  issued = pack_folder.load_all(packs_path)
+  collections = Set.of(issued.collections().map(collection => "{collection.name}"))
+  bundle = read_bundle(bundles_path, name, collections)
+  files = delivery.gather(issued, bundle)
+  issued.check()
+  new_folder.save(out, (edit tree) => add_issued(edit tree, files))
+  io.write_stdout(delivery.receipt(bundle, files))
+}
+
+// Finds one bundle in a list that goes by the issued collections, and not by a library's.
+fn read_bundle(list_path: Path, name: Str, issued: Set<Text>) -> Bundle {
+  bundles = sales.parse(io.read_text(list_path), issued) catch sales.InvalidBundle(invalid) {
+    :unknown_collection(collection) = invalid.problem else fail invalid
+    fail sales.InvalidBundle { ..invalid, problem: :never_issued(collection) }
+  }
+
+  bundles.first_where(bundle => bundle.name == name) else fail sales.UnknownBundle { name }
+}
+
+fn add_issued(edit tree: TreeWriter, files: [IssuedFile]) {
+  for file in files {
+    new_folder.add_file(edit tree, titles.file_name(file.title), file.contents)
+  }
+}
+
 fn unpack(packs_path: Path, out: Path) {
   new_folder.refuse_if_taken(out)
   var folder = pack_folder.open_all(packs_path)
@@ -210,6 +240,7 @@ fn run(command: Command) {
     :pack(library, bundles, out, limits) => pack(library.path(), bundles.path(), out.path(), limits)
     :update(packs, library, bundles, out, options) =>
       update(packs.path(), library.path(), bundles.path(), out.path(), options)
+    :deliver(packs, bundles, name, out) => deliver(packs.path(), bundles.path(), name, out.path())
     :unpack(packs, out) => unpack(packs.path(), out.path())
     :list(packs) => list(packs.path())
     :read(packs, document) =>

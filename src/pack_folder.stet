@@ -306,3 +306,10 @@ pub fn PackFolder.each_current<E>(self, collection: Shelved, visit: fn(Str, [u8]
     @each_document(place, (name, text) => if places.get(name) == place { visit(name, text) })
   }
 }
+
+// Fails if `unpack` would refuse these files.
+pub fn PackFolder.check(self) {
+  for place in 0..@shelf.packs.size {
+    @each_document(place, (_, _) => {})
+  }
+}

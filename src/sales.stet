@@ -10,6 +10,7 @@ pub type Problem =
   | repeated_name(Text)
   | missing_collection_name
   | unknown_collection(Text)
+  | never_issued(Text)
 
 InvalidBundle is Shown {
   fn text(self) -> Text {
@@ -20,10 +21,17 @@ InvalidBundle is Shown {
       :repeated_name(name) => "there's already a bundle named \"{name}\""
       :missing_collection_name => "a collection's name is missing"
       :unknown_collection(name) => "the library has no collection named \"{name}\""
+      :never_issued(name) => "the issued files have no collection named \"{name}\""
     }
 
     "line {@line_number} of the bundles: {explanation}"
   }
+}
+
+pub data UnknownBundle { name: Text }
+
+UnknownBundle is Shown {
+  fn text(self) -> Text { "the list has no bundle named \"{@name}\"" }
 }
 
 // Reads a list that has a line such as "tax-practice: statutes, tax" for each bundle. Blank lines
