@@ -962,6 +962,7 @@ fn expect_delivery(packs: Str, list_and_name: Str, line: Str, names: [Str]) {
   expect run_command("deliver {packs} {list_and_name} new") == CommandResult { stdout: "{line}\n" }
   expect files_in("new") == Map.of(names, name => ("{name}", issued[name]))
   expect files_in(packs) == issued
+  expect line.ends_with(" {names.sum(name => issued[name].size).with_commas()} bytes")
 }
 
 test "a new subscriber gets their bundle's packs and supplements, and nothing else" with scenarios {
@@ -1022,6 +1023,34 @@ test "deliver refuses a bad line anywhere in the list" with scenarios {
 
     write_file("bad", "tax practice: statutes, tax\n{line}\n")
     expect_refusal("deliver p1 bad 'tax practice'", "line 2 of the bundles: {problem}")
+  })
+}
+
+test "a bundle that lacks what its files quote is refused, and doesn't stop the others"
+    with scenarios {
+  with_issued(() => {
+    write_file("narrow", "chambers: tax\nacts: statutes\n")
+    expect_refusal(
+      "deliver p1 narrow chambers",
+      "an issued file of tax quotes statutes, which the bundle \"chambers\" doesn't have",
+    )
+
+    names = ["statutes.qpk", "statutes.1.qps"]
+    expect_delivery("p1", "narrow acts", "acts: 2 files, 681 bytes", names)
+  })
+}
+
+test "a bundle is refused even if only a supplement quotes what it lacks" with scenarios {
+  with_issued(() => {
+    write_file("library/crime/ferry.txt", ferry_case)
+    expect run_command("update p1 library bundles p2").exit_code == 0
+
+    write_file("narrow", "crime: crime\n")
+    expect_delivery("p1", "narrow crime", "crime: 2 files, 152 bytes", ["crime.qpk", "crime.1.qps"])
+    expect_refusal(
+      "deliver p2 narrow crime",
+      "an issued file of crime quotes tax, which the bundle \"crime\" doesn't have",
+    )
   })
 }
 

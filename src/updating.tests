@@ -1,10 +1,12 @@
 import io
 import random
 import system { FakeDisk }
+import ./delivery as delivering
 import ./format
 import ./meaning
 import ./pack_folder
 import ./samples
+import ./shelf
 
 with Fs, Disk, FileInfo, FileControl = FakeDisk.new()
 
@@ -124,6 +126,28 @@ fn expect_buyer_has(documents: Documents, packs: [PackedCollection], bought: Set
   }
 }
 
+// Today's list could offer any of the collections together. A subscriber gets what would be picked
+// by hand, unless they couldn't open it.
+fn expect_subscribers_served(names: [Text], packs: [PackedCollection]) {
+  issued = pack_folder.load_all("issued")
+  for choice in 1..1 << names.size {
+    var bought = Set<Text>()
+    for bit, name in names {
+      if (choice >> bit) % 2 == 1 { bought.add(name) }
+    }
+
+    deliver("bought", packs, bought)
+    files = delivering.gather(issued, Bundle { name: "new", collections: bought }) catch _ {
+      expect pack_folder.open_all("bought") fails shelf.Unreadable.missing_source(_, _)
+      continue
+    }
+
+    pack_folder.open_all("bought").check()
+    expect files.map(file => (titles.file_name(file.title), file.contents.list())).sorted()
+      == io.list_names("bought").map(name => (copy name, io.read("bought/{name}")))
+  }
+}
+
 test "after each week, every buyer has just today's documents, and no issued file has changed" (
   seed: u32,
 ) {
@@ -171,6 +195,8 @@ test "after each week, every buyer has just today's documents, and no issued fil
 
     earlier = update.packs
   }
+
+  expect_subscribers_served(documents.keys(), earlier)
 }
 
 fn one_act(collection: Str, act: [u8]) -> Documents {
