@@ -67,6 +67,8 @@
   collections. The other lines percent-encode a name that isn't safe to print, as `list` does.
 - `deliver` checks all of PACKS and every line of the list, even what has nothing to do with the
   bundle. But it only asks of the bundle NAME that it has all that its files quote.
+- `deliver` refuses a document whose name `unpack` couldn't write on any disk. It doesn't know one
+  disk's own limits, such as on a name's length or on names that differ only in case.
 - `deliver` takes packs of any mix of formats and depth limits that `unpack` does.
 - NAME is the bundle's name without the white space around it, and is never percent-encoded. One that
   begins with - goes after `--`.

@@ -1073,6 +1073,46 @@ test "deliver refuses what unpack would, even outside the bundle" with scenarios
   })
 }
 
+// Early programs packed the first of these names, and only a forged pack has the others.
+test "deliver refuses a document that unpack couldn't write" with scenarios {
+  with_issued(() => {
+    name = each(".partial-tree-of-old/a.txt", "../../escaped", "a", "a/b")
+    documents = ["a", name].map(document => {
+      format.Entry { name: document, start: 0, end: 0, checksum: format.Version.qpk2.checksum("") }
+    })
+
+    index = format.Index { name: "odd", max_depth: 0, needs: [], documents }
+    write_file("p1/odd.qpk", format.encode(index, []))
+    expect run_command("unpack p1 out").exit_code == 1
+    expect_refusal("deliver p1 bundles digest", "odd/{name} couldn't be unpacked under that name")
+  })
+}
+
+test "paths are found to be unsavable just when saving them fails" (seed: u32) with scenarios {
+  var rng = random.new(seed)
+  forged: List<Text> = [
+    "",
+    ".",
+    "..",
+    "\0",
+    "\u{10fe41}",
+    system.decode_file_name([0xc3]) + system.decode_file_name([0xa9]),
+  ]
+  paths = List.filled_by(1 + rng.below(3), _ => {
+    names = List.filled_by(1 + rng.below(3), _ => match rng.below(12) {
+      0 => copy forged[rng.below(forged.size)]
+      1..=3 => invent_name(edit rng)
+      else => "{rng.below(2)}"
+    })
+
+    "tax/{names.join("/")}"
+  })
+
+  is_savable =
+    Set.of(paths).size == paths.size and can_be_saved(Map.of(paths, path => (copy path, "")))
+  expect (new_folder.find_unsavable(paths) is none) == is_savable
+}
+
 test "a delivery never goes into a folder that exists" with scenarios {
   with_issued(() => {
     out = each("p0", "p1")

@@ -29,6 +29,23 @@ pub fn looks_unfinished(path: Str) -> Bool {
   path.split('/').any(name => file_trees.is_unfinished(name))
 }
 
+// Returns a path that would stop these files from being saved in one new folder, on any disk.
+pub fn find_unsavable(paths: [Text]) -> Text? {
+  var files = Set<Text>()
+  for path in paths {
+    is_valid = system.fits_inside(path) and system.encode_file_name(path) is not none
+    if not is_valid or looks_unfinished(path) or not files.add(path) { return path }
+  }
+
+  for path in paths {
+    for at, byte in path.bytes {
+      if byte == '/' and files.has(path[..at]) { return path }
+    }
+  }
+
+  none
+}
+
 pub fn add_file(edit tree: TreeWriter, name: Str, contents: [u8]) {
   tree.add_file(name, fill: add => add(contents))
 }

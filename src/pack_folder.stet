@@ -5,6 +5,7 @@ import error
 import io
 import ./catalog
 import ./format { Damage, Entry, MarkSpacing, Pack, Wanted }
+import ./new_folder
 import ./shelf { PackFiles, Shelf }
 import ./fetching { PackFile }
 import ./titles
@@ -39,6 +40,12 @@ Gap is Shown {
   fn text(self) -> Text {
     "{titles.file_name(@missing)} is missing, and {titles.file_name(@later)} comes after it"
   }
+}
+
+pub data Unsavable { path: Text }
+
+Unsavable is Shown {
+  fn text(self) -> Text { "{@path} couldn't be unpacked under that name" }
 }
 
 pub type NotFound = not_a_full_name(Text) | no_document(collection: Text, name: Text)
@@ -309,6 +316,11 @@ pub fn PackFolder.each_current<E>(self, collection: Shelved, visit: fn(Str, [u8]
 
 // Fails if `unpack` would refuse these files.
 pub fn PackFolder.check(self) {
+  for collection in @collections() {
+    paths = @documents(collection).map(listed => "{collection.name}/{listed.entry.name}")
+    if new_folder.find_unsavable(paths) is some(path) { fail Unsavable { path } }
+  }
+
   for place in 0..@shelf.packs.size {
     @each_document(place, (_, _) => {})
   }

@@ -128,7 +128,8 @@ fn expect_buyer_has(documents: Documents, packs: [PackedCollection], bought: Set
 
 // Today's list could offer any of the collections together. A subscriber gets what would be picked
 // by hand, unless they couldn't open it.
-fn expect_subscribers_served(names: [Text], packs: [PackedCollection]) {
+fn expect_subscribers_served(documents: Documents, packs: [PackedCollection]) {
+  names = documents.keys()
   issued = pack_folder.load_all("issued")
   for choice in 1..1 << names.size {
     var bought = Set<Text>()
@@ -142,7 +143,7 @@ fn expect_subscribers_served(names: [Text], packs: [PackedCollection]) {
       continue
     }
 
-    pack_folder.open_all("bought").check()
+    expect unpacked("bought") == Map.of(bought.keys(), name => (copy name, documents[name]))
     expect files.map(file => (titles.file_name(file.title), file.contents.list())).sorted()
       == io.list_names("bought").map(name => (copy name, io.read("bought/{name}")))
   }
@@ -196,7 +197,7 @@ test "after each week, every buyer has just today's documents, and no issued fil
     earlier = update.packs
   }
 
-  expect_subscribers_served(documents.keys(), earlier)
+  expect_subscribers_served(documents, earlier)
 }
 
 fn one_act(collection: Str, act: [u8]) -> Documents {
