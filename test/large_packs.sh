@@ -20,3 +20,6 @@ test "$(wc -c < packs/digests.qpk)" -lt 20000
 "$PROGRAM" unpack packs unpacked
 diff -r library unpacked
 "$PROGRAM" read packs digests/5000 | cmp - library/digests/5000
+
+"$PROGRAM" deliver packs bundles all delivered
+diff -r packs delivered

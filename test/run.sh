@@ -54,13 +54,15 @@ expect_text out '1298, 1299'
 diff -r wide wide-unpacked
 (ulimit -n 200 && expect_exit 0 "$PROGRAM" read wide-packs zz/digest)
 cmp out wide/zz/digest
+(ulimit -n 200 && expect_exit 0 "$PROGRAM" deliver wide-packs wide-bundles all wide-delivered)
+diff -r wide-packs wide-delivered
 
 # The README's example.
 example=$(dirname "$0")/../example
 expect_exit 0 "$PROGRAM" pack "$example/library" "$example/bundles.txt" example-packs
 expect_text out 'The sales boundaries cost 334 bytes.'
-mkdir harbour
-cp example-packs/statutes.qpk example-packs/shipping.qpk harbour
+expect_exit 0 "$PROGRAM" deliver example-packs "$example/bundles.txt" 'harbour practice' harbour
+expect_text out 'harbour practice: 2 files, 1,315 bytes'
 expect_exit 0 "$PROGRAM" read harbour shipping/the-marigold.txt
 cmp out "$example/library/shipping/the-marigold.txt"
 
@@ -73,6 +75,8 @@ expect_text out 'Send to harbour practice: shipping.1.qps, statutes.1.qps'
 cp week-1/shipping.1.qps week-1/statutes.1.qps harbour
 expect_exit 0 "$PROGRAM" read harbour statutes/ferries-act.txt
 cmp out week/statutes/ferries-act.txt
+expect_exit 0 "$PROGRAM" deliver week-1 "$example/bundles.txt" 'harbour practice' newcomer
+diff -r harbour newcomer
 
 # Odd names can be changed, withdrawn and added, and are listed as in a fresh pack.
 cp -R library revised
@@ -86,6 +90,8 @@ expect_exit 0 "$PROGRAM" unpack updated unpacked-update
 diff -r revised unpacked-update
 expect_exit 0 "$PROGRAM" pack revised bundles repacked
 test "$("$PROGRAM" list updated)" = "$("$PROGRAM" list repacked)"
+expect_exit 0 "$PROGRAM" deliver updated bundles city delivered
+expect_text out 'city: 3 files'
 
 # Output that can't be written is a failure like any other.
 if [ -c /dev/full ]; then

@@ -163,6 +163,15 @@ def main():
         for collection in members:
             assert current_documents(collection, Path(bundle), decoded) == library[collection]
 
+    # A new subscriber gets just what a buyer from the first week has by now.
+    for bundle in BUNDLES:
+        line, seconds = run("deliver", "issued", "bundles", bundle, "delivered")
+        sizes = [path.stat().st_size for path in Path(bundle).iterdir()]
+        assert line.decode() == f"{bundle}: {len(sizes):,} files, {sum(sizes):,} bytes\n"
+        subprocess.run(["diff", "-r", bundle, "delivered"], check=True)
+        shutil.rmtree("delivered")
+        print(f"deliver took {seconds:.2f} s for {line.decode()}", end="")
+
     run("pack", "library", "bundles", "fresh")
     assert run("list", "everything")[0] == run("list", "fresh")[0]
     print(f"unpack took {run('unpack', 'everything', 'unpacked')[1]:.2f} s")
