@@ -1,10 +1,33 @@
 // Picks out the issued files that a new subscriber is given.
+import ./delivery_rules { is_bought, stays_within }
+import ./layout
 import ./listing
 import ./pack_folder { PackFolder }
 import ./sales { Bundle }
 import ./titles
 
 pub data IssuedFile { title: Str, contents: [u8] }
+
+// It has its own title, is of a collection that was bought, and sends its reader to no other.
+spec fn IssuedFile.is_for(self, bought: Set<Text>) -> Bool {
+  opaque
+
+  @title == layout.collection(@contents)
+    and is_bought(@title, bought)
+    and stays_within(@contents, bought)
+}
+
+// They're the loaded files of the bundle's collections, all of them and no others.
+pub spec fn are_for(files: [IssuedFile], bundle: Bundle, loaded: [List<u8>]) -> Bool {
+  (every file in files {
+    file.is_for(bundle.collections) and any contents in loaded { contents == file.contents }
+  })
+    and every contents in loaded {
+      if is_bought(layout.collection(contents), bundle.collections) {
+        any file in files { file.contents == contents }
+      }
+    }
+}
 
 pub data Unreadable { bundle: Text, quoting: Text, source: Text }
 
@@ -18,8 +41,21 @@ Unreadable is Shown {
 // been loaded whole. Today's list may not be the one that the files were made for, so this fails if
 // they can't be read without another collection.
 pub fn gather(issued: PackFolder, bundle: Bundle) -> List<IssuedFile> {
+  proved require issued.matches_contents()
+  claim if succeeds { are_for(result, bundle, issued.contents) }
+
+  // No subscriber is turned away who could have read their files.
+  claim if fails and issued.contents.size == issued.shelf.packs.size {
+    any contents in issued.contents {
+      is_bought(layout.collection(contents), bundle.collections)
+        and not stays_within(contents, bundle.collections)
+    }
+  }
+
   var files = List<IssuedFile>()
   for place, pack in issued.shelf.packs {
+    invariant are_for(files, bundle, issued.contents.first_items(place))
+
     quoting = titles.collection(pack.index.name)
     if not bundle.collections.has(quoting) { continue }
 
@@ -30,7 +66,10 @@ pub fn gather(issued: PackFolder, bundle: Bundle) -> List<IssuedFile> {
       }
     }
 
-    files.push(IssuedFile { title: pack.index.name, contents: issued.contents[place] })
+    file = IssuedFile { title: pack.index.name, contents: issued.contents[place] }
+    prove pack.describes(file.contents)
+    prove file.is_for(bundle.collections)
+    files.push(file)
   }
 
   files

@@ -177,6 +177,24 @@ fn add_packs(edit tree: TreeWriter, packs: [PackedCollection]) {
 }
 
 fn deliver(packs_path: Path, bundles_path: Path, name: Str, out: Path) {
+  // What's saved is the user's files, for the bundle that they named, once those have been checked.
+  claim before new_folder.save(path, _) { path == out and pack_folder.PackFolder.check returned _ }
+  claim before add_issued(_, files) {
+    any pack_folder.load_all(folder) returned issued {
+      folder == packs_path and any read_bundle(list_path, wanted, _) returned bundle {
+        list_path == bundles_path
+          and wanted == name
+          and delivery.are_for(files, bundle, issued.contents)
+      }
+    }
+  }
+
+  claim if succeeds { add_issued returned _ and new_folder.save returned _ }
+  claim never uses new_folder.add_file except [add_issued]
+
+  // Nothing is printed unless it's been saved.
+  claim before io.write_stdout(_) { new_folder.save returned _ }
+
   new_folder.refuse_if_taken(out)
   issued = pack_folder.load_all(packs_path)
   collections = Set.of(issued.collections().map(collection => "{collection.name}"))
@@ -189,6 +207,12 @@ fn deliver(packs_path: Path, bundles_path: Path, name: Str, out: Path) {
 
 // Finds one bundle in a list that goes by the issued collections, and not by a library's.
 fn read_bundle(list_path: Path, name: Str, issued: Set<Text>) -> Bundle {
+  claim if succeeds {
+    result.name == name and any io.read_text(path, _) returned text {
+      path == list_path and sales.offers(text, result)
+    }
+  }
+
   bundles = sales.parse(io.read_text(list_path), issued) catch sales.InvalidBundle(invalid) {
     :unknown_collection(collection) = invalid.problem else fail invalid
     fail sales.InvalidBundle { ..invalid, problem: :never_issued(collection) }
@@ -198,6 +222,20 @@ fn read_bundle(list_path: Path, name: Str, issued: Set<Text>) -> Bundle {
 }
 
 fn add_issued(edit tree: TreeWriter, files: [IssuedFile]) {
+  claim before new_folder.add_file(_, name, contents) {
+    any file in files {
+      name == titles.file_name(file.title) and contents == file.contents
+    }
+  }
+
+  claim if succeeds {
+    every file in files {
+      any new_folder.add_file(_, name, contents) returned _ {
+        name == titles.file_name(file.title) and contents == file.contents
+      }
+    }
+  }
+
   for file in files {
     new_folder.add_file(edit tree, titles.file_name(file.title), file.contents)
   }

@@ -277,8 +277,17 @@ pub fn PackFolder.preload(edit self, max_bytes: Int = max_preloaded_bytes) {
   })
 }
 
+// Each file that's in memory is the one whose index is at its place on the shelf.
+pub spec fn PackFolder.matches_contents(self) -> Bool {
+  every place, file in @contents {
+    @shelf.packs.get(place) is some(pack) and pack.describes(file)
+  }
+}
+
 // Opens every file in the folder and loads it whole, whatever its size.
 pub fn load_all(path: Path) -> PackFolder {
+  claim if succeeds { result.matches_contents() }
+
   var folder = open_all(path)
   folder.preload(max_bytes: Size.largest())
   for place, file in folder.contents {

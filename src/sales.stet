@@ -44,6 +44,11 @@ pub fn parse(text: Str, known: Set<Text>) -> List<Bundle> {
     }
   }
 
+  // No bundle is made up, or given another's name.
+  claim if succeeds {
+    every bundle in result { offers(text, bundle) }
+  }
+
   var bundles = List<Bundle>(), names = Set<Text>()
   for index, line in text.trim_prefix("\u{feff}").lines() {
     line_number = index + 1
@@ -58,6 +63,15 @@ pub fn parse(text: Str, known: Set<Text>) -> List<Bundle> {
 
   bundles
 }
+
+// A line of the list has the bundle's name, and just its collections.
+pub spec fn offers(text: Str, bundle: Bundle) -> Bool {
+  any line in text.trim_prefix("\u{feff}").lines() {
+    is_named(line, bundle) and lists(line, bundle)
+  }
+}
+
+spec fn is_named(line: Str, bundle: Bundle) -> Bool { line.cut(':').0.trim() == bundle.name }
 
 // It begins with #, and either has no colon, or has a space or a tab after its opening # signs.
 spec fn is_comment(line: Str) -> Bool {
@@ -85,7 +99,7 @@ spec fn lists(line: Str, bundle: Bundle) -> Bool {
 // Returns none for a blank line or a comment.
 fn parse_line(line: Str, known: Set<Text>) -> Bundle? {
   claim if succeeds and result is none { line.is_blank() or is_comment(line) }
-  claim if succeeds and result is some(bundle) { lists(line, bundle) }
+  claim if succeeds and result is some(bundle) { is_named(line, bundle) and lists(line, bundle) }
 
   (before, after_sign) = line.cut('#')
   if not before.is_blank() { return parse_bundle(line, known) }
@@ -97,7 +111,7 @@ fn parse_line(line: Str, known: Set<Text>) -> Bundle? {
 }
 
 fn parse_bundle(line: Str, known: Set<Text>) -> Bundle {
-  claim if succeeds { lists(line, result) }
+  claim if succeeds { is_named(line, result) and lists(line, result) }
 
   (name, some(members)) = line.cut(':') else fail Problem.no_name
   if name.is_blank() { fail Problem.no_name }
