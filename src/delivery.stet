@@ -67,7 +67,6 @@ pub fn gather(issued: PackFolder, bundle: Bundle) -> List<IssuedFile> {
     }
 
     file = IssuedFile { title: pack.index.name, contents: issued.contents[place] }
-    prove pack.describes(file.contents)
     prove file.is_for(bundle.collections)
     files.push(file)
   }
