@@ -42,15 +42,19 @@ passages are stored again.
 | `--depth N` | 4 | Reading any byte follows at most N references, from 0 to 255 |
 | `--min-length N` | 32 | Only passages of at least N bytes are quoted. Under about 8, a reference takes more room than it saves |
 
-A buyer gets the packs of their bundle, and reads one document or unpacks them all:
+`deliver` copies one bundle's files to a new folder, for a buyer:
 
-    mkdir harbour && cp packs/statutes.qpk packs/shipping.qpk harbour
+    $ ./quotepack deliver packs example/bundles.txt 'harbour practice' harbour
+    harbour practice: 2 files, 1,315 bytes
+
+The buyer reads one document or unpacks them all:
+
     ./quotepack list harbour
     ./quotepack read harbour shipping/the-marigold.txt
     ./quotepack unpack harbour documents
 
-`pack`, `update` and `unpack` write a new folder, which appears whole or not at all. The exit code is
-1 for a failure, and 2 for a wrong command line.
+`pack`, `update`, `deliver` and `unpack` write a new folder, which appears whole or not at all. The
+exit code is 1 for a failure, and 2 for a wrong command line.
 
 Text that isn't quoted is stored as it is, so `read` checks the indexes, and fetches only the bytes
 that it needs.
@@ -79,7 +83,8 @@ after a fresh `pack`, and a judgment that quotes the old act keeps its own words
     cp week-1/shipping.1.qps week-1/statutes.1.qps harbour
     ./quotepack read harbour statutes/ferries-act.txt
 
-The "Send to" lines name only new files. Someone who's new to a collection needs all of its files.
+The "Send to" lines name only new files. Someone who's new to a collection needs all of its files,
+which `deliver` gathers.
 
 - **Withdrawn text stays in issued files,** and so does replaced text. Anyone who has the files can
   recover it, and a new buyer gets it too. To be rid of it, pack again and issue those packs instead.
@@ -94,6 +99,19 @@ The "Send to" lines name only new files. Someone who's new to a collection needs
 one is a QPK1 pack, if an issued collection has left the library, or if the bundles no longer allow a
 reference that an issued file makes. To drop a collection, or to sell one apart from what it quotes,
 pack again.
+
+## A new subscriber
+`deliver PACKS BUNDLES NAME OUT` copies the pack and all of the supplements of each collection in the
+bundle NAME, and nothing else. It needs no library, and takes QPK1 packs too.
+
+    $ ./quotepack deliver week-1 example/bundles.txt 'harbour practice' newcomer
+    harbour practice: 4 files, 1,496 bytes
+
+NAME is matched exactly. The list follows `pack`'s rules, with the collections of PACKS in place of
+the library's, and may have just the one bundle. `deliver` saves nothing if the list has a bad line
+or no such bundle, or if `unpack` would refuse PACKS. It also refuses a bundle whose files quote a
+collection that it doesn't have, since the subscriber couldn't read them. Add that collection to the
+bundle, or pack again.
 
 ## Formats, damage and mixed editions
 Packs are written in the format QPK2, and supplements in QPS1. `list`, `read` and `unpack` also take
@@ -128,6 +146,9 @@ After 52 weekly updates to all 12 collections, on a machine that packs this libr
 `update` took 3 s and 940 MB, and `read` took 5 ms. `test/weekly.py 200 52` times a year like that.
 Changing one word of a 1 MB act took under 400 bytes, each of twenty times.
 
+`deliver` holds all of PACKS in memory, and checks every document. After such a year it took 0.2 to
+0.5 s and 180 MB, and for 2 GiB of packs it took 4.6 s and 2.1 GB.
+
 A library can have up to 2 GiB of documents, and one of that size packed in 13 s and 4.4 GB. For
 `update`, that limit counts replaced and withdrawn documents too, and it took 27 s and 7.8 GB.
 Without AVX-512, packing takes about 40% longer. `unpack` holds the packs in memory if they add up
@@ -148,10 +169,10 @@ of the number of collections, and 10,000 take 6 s.
 
 ## What's proved, checked and tested
 The claims go by a pack's bytes. src/layout.stet says where each part of a file is, src/meaning.stet
-what text a set of files gives, src/rules.stet what the spec asks of them, and src/update_rules.stet
-what an update has to do. Those four share no code with the program, and are what a reviewer has to
-agree with. `stet prove` says that five claims also assume that some unproved library code works as
-its authors say.
+what text a set of files gives, src/rules.stet what the spec asks of them, src/update_rules.stet what
+an update has to do, and src/delivery_rules.stet which files a subscriber has bought. Those five
+share no code with the program, and are what a reviewer has to agree with. `stet prove` says that
+five claims also assume that some unproved library code works as its authors say.
 
 ### Packing
 **Checked on every run.** An audit reads the finished packs back. If it finds a flaw, `pack` panics
@@ -202,6 +223,18 @@ saves nothing. That they never do is only tested.
 Loading the issued files, the refusals, the files' names, what's printed, that only the collections
 and documents that differ are issued again, and that a supplement is small, are only tested.
 
+### Delivering
+**Proved of a delivery that's saved**
+- The bundle is on a line of the user's list, under the name NAME, and has just the collections that
+  the line names.
+- The files that are added to OUT are those loaded from PACKS that belong to these collections, all
+  of them, byte for byte, and no others. That goes by the title inside each file.
+- None of them quotes or follows a file of a collection outside the bundle.
+- Nothing is printed before OUT has been saved.
+
+Finding and loading the issued files, naming the copies, the refusals and the printed line are only
+tested. So is that it refuses what `unpack` would, and that saving OUT leaves the issued files alone.
+
 ### Reading
 **Proved,** for packs in memory and on a disk, with any spacing of marks and any choice of documents
 - If an index is accepted, the names, documents and places that are kept from it are the file's.
@@ -236,8 +269,8 @@ indexes and the fingerprints.
 - The built program. test/large.py checks the spec's rules and the report on 20 MB with a second
   decoder, and that a sample of the repeated passages are all quoted. slow/largest.sh does so on
   300 MB. test/many_titles.py checks that 3,000 small collections pack about as quickly, however
-  they're sold. test/weekly.py decodes what each buyer has after 20 updates, and slow/largest.sh
-  after 52 on 200 MB.
+  they're sold. test/weekly.py decodes what each buyer has after 20 updates, and checks that
+  `deliver` gives a new subscriber the same files. slow/largest.sh does so after 52 on 200 MB.
 - That those checks catch a mix of editions, on drawn documents that carry a CRC or an xxHash of their
   own, and that packs made by the last QPK1 program (test/qpk1) still read.
 - That `pack` refuses just the documents' names that `unpack` couldn't write.
