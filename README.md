@@ -168,104 +168,106 @@ that add up to 48 MB take 3.5 s, or 7 s at a depth of 0 or 1. Part of the time g
 of the number of collections, and 10,000 take 6 s.
 
 ## What's proved, checked and tested
-The claims go by a pack's bytes. src/layout.stet says where each part of a file is, src/meaning.stet
-what text a set of files gives, src/rules.stet what the spec asks of them, src/update_rules.stet what
-an update has to do, and src/delivery_rules.stet which files a subscriber has bought. Those five
-share no code with the program, and are what a reviewer has to agree with. `stet prove` says that
-five claims also assume that some unproved library code works as its authors say.
+The proofs are about what the files' bytes say. src/layout.stet defines where each part of a file is,
+src/meaning.stet what text a set of files holds, and src/rules.stet, src/update_rules.stet and
+src/delivery_rules.stet what's asked of them. Those five share no code with the program, so a reviewer
+should start there. `stet prove` says that a few claims also assume that some unproved library code
+works as its authors say.
+
+**For every command, these jobs are only tested:**
+- finding and loading the library's documents and the issued files, so that none is overlooked;
+- naming the files in OUT, and saving it whole or not at all, with the issued files left alone;
+- which inputs are refused, and with what message, including that sound packs never are;
+- what's printed, including the report's sizes and costs, and the "Send to" lines.
 
 ### Packing
 **Checked on every run.** An audit reads the finished packs back. If it finds a flaw, `pack` panics
 and saves nothing. That it never does find one is only tested.
 
 **Proved of packs that pass the audit**
-- From the packs of any bundle alone, each of its collections has just the library's documents, with
-  their names and exactly their text. A collection that's in no bundle needs only its own pack.
+- The packs of any bundle alone hold just the documents of its collections, with their names and
+  exactly their text. A collection that's in no bundle needs only its own pack.
 - Every bundle that has a pack also has each pack that it quotes.
 - No byte is read through a chain that loops, or is longer than the chosen depth, or than the depth
-  in the report. That the report's depth is no more than the real one is only tested.
+  that's found for the report. That the report's depth isn't too high is only tested.
 
 **Proved of the command**
-- The files that it adds to OUT are those packs, all of them. They were audited against the library
-  that was loaded from the user's folder, the bundles that were parsed from the user's list, and the
-  user's depth. The report is made from the same packs.
+- It adds just those packs to OUT, and makes its report from them. They were audited against the
+  library that it loaded, the user's list of bundles and the user's depth.
 - If the list is accepted, each of its lines is blank, is a comment by the rule above, or gave a
   bundle of just the collections that it names.
-- No command writes a file except through src/new_folder.stet.
+- No command writes a file except through src/new_folder.stet, which saves OUT.
 
-Loading the library, which lists are refused and with what message, working out and printing the
-report's numbers, naming the files, and saving the folder, whole or not at all, are only tested.
-
-**Proved of the planner,** whatever the suffix array holds
-- Each reference stands for the same bytes earlier in the library, and its collection may quote the
-  source's. No chain is longer than the chosen depth.
+**Proved of the choice of references,** whatever the suffix array holds
+- Each reference stands for the same bytes earlier in the library, in a collection that it may quote.
+  No chain is longer than the chosen depth.
 - The collections that a sold collection may quote are exactly those that come in every bundle that
   has it.
 
-A planner that quoted nothing would pass too. That it misses no passage is only tested, and so is
-turning a plan into files. It takes the longest passage, which is also only tested, unless more than
-32 copies are cut short, as by the depth limit. It then skips some, and may take a shorter one.
+Quoting nothing would meet those rules too. It's only tested that no passage is missed, and that the
+longest is taken. If more than 32 copies of a passage are cut short, as by the depth limit, `pack`
+skips some, and may take a shorter one.
 
 ### Updating
 **Checked on every run.** The same audit reads back all of the files, issued and new, and another
 check compares each collection's documents with today's. If either finds a flaw, `update` panics and
 saves nothing. That they never do is only tested.
 
-**Proved of an update that passes them**
+**Proved of an update that passes them,** for the library that it loaded and the user's list
 - Each issued file that was loaded is added to OUT, byte for byte.
-- The files of any bundle alone give every document in them exactly, through no chain that loops or
-  is longer than the issued depth limit. A collection that's in no bundle needs only its own files.
+- The files of any bundle alone hold the exact text of every document in them, through no chain that
+  loops or is longer than the depth limit. A collection that's in no bundle needs only its own files.
 - Each of today's collections has a pack and then supplements with no gap. The documents in them that
   aren't replaced or withdrawn are just today's, by name and by every byte.
-- Those are the documents that were loaded from the user's library, and the bundles that were parsed
-  from the user's list. Nothing is printed before OUT has been saved.
+- Nothing goes to standard output before OUT has been saved.
 
-Loading the issued files, the refusals, the files' names, what's printed, that only the collections
-and documents that differ are issued again, and that a supplement is small, are only tested.
+It's only tested that the depth limit is that of the issued files, that only what has changed is
+issued again, and that a supplement is small.
 
 ### Delivering
+**Checked on every run.** `deliver` reads every document in PACKS before it saves anything. It's only
+tested that this refuses what `unpack` would, and that the subscriber can read what they're given. It
+can't tell if PACKS lacks a last supplement that no other file quotes.
+
 **Proved of a delivery that's saved**
 - The bundle is on a line of the user's list, under the name NAME, and has just the collections that
   the line names.
-- The files that are added to OUT are those loaded from PACKS that belong to these collections, all
-  of them, byte for byte, and no others. That goes by the title inside each file.
-- None of them quotes or follows a file of a collection outside the bundle.
-- Nothing is printed before OUT has been saved.
-
-Finding and loading the issued files, naming the copies, the refusals and the printed line are only
-tested. So is that it refuses what `unpack` would, and that saving OUT leaves the issued files alone.
+- Of the files that were loaded from PACKS, OUT gets all that belong to these collections, byte for
+  byte, and no others. A file belongs to the collection that's named inside it.
+- None of them needs a file of a collection outside the bundle.
+- Nothing goes to standard output before OUT has been saved.
 
 ### Reading
-**Proved,** for packs in memory and on a disk, with any spacing of marks and any choice of documents
-- If an index is accepted, the names, documents and places that are kept from it are the file's.
-  That includes the parts that are skimmed. Reading its format, checksums and fingerprints is only
-  tested.
+**Checked on every run.** `read` and `unpack` check each index and document that they use against its
+checksum, and that each file which another needs is the very one that it was made with. `list` does
+the same, but reads no documents.
+
+**Proved**
+- Each document that's taken from a file's index has the name and the place that the file gives it.
 - If a document is read, its text is what the files say, and matches its checksum. No byte of it came
-  through a longer chain than the reader reports, or than its pack's depth limit.
-- A reference only leads to its own pack, or to one that the index lists as a need.
-- Checking an index and reading a document both come to an end, even if the packs are forged, form a
-  loop, or change meanwhile. In place of a disk, that proof has a stand-in that may answer anything,
-  and it assumes that each fetch returns.
+  through a longer chain than its file's depth limit.
+- A reference only leads to its own file, or to one that the file says it needs.
+- Checking an index and reading a document both come to an end, even if the files are forged, form a
+  loop, or change meanwhile, so long as the disk answers.
 - Given the names in a collection's files, the documents that are picked are just those that no later
-  file replaces or withdraws. Their order is only tested.
-- No bytes can crash the decoding of a pack's header and index, short of running out of memory.
+  file replaces or withdraws.
+- No bytes can crash the decoding of a file's header and index, short of running out of memory.
 - The line that `list` makes for a name is safe to print, and turns back into that same name, unless
-  the name was forged. That `list` and `read` use those lines is only tested.
+  the name was forged.
 
-On a disk, the first two are proved on the condition that each fetch gave the file's bytes. The proofs
-stop at src/pack_folder.stet, which finds and opens the files, picks the documents, and hands them to
-the reader. That is only tested, on generated libraries and on 540 MB. So is that a sound pack is
-never refused, and that `read` and `unpack` write out the text that they got. Noticing a gap, or a
-supplement that's renamed or from another run, is only tested too, partly on drawn mixes of files.
-
-**Checked on every run.** `read` and `unpack` check each index against its checksum, each document
-against its own, and each file that's quoted or followed against its fingerprint. `list` checks the
-indexes and the fingerprints.
+The first two assume that the disk gives each file's real bytes. These rules are proved of the
+reader's parts, and how `list`, `read` and `unpack` put them together is only tested, on generated
+libraries and on 540 MB. So are these:
+- **That `read` gives a document's latest version, and never a withdrawn one.** It looks for just the
+  one name in each index, and no claim says that it can't miss it.
+- Reading a file's format and checksums from its index, and the order of the documents.
+- Noticing a gap, or a supplement that's renamed or from another run, partly on drawn mixes of files.
+  A last supplement whose name no longer ends in .qps can go unnoticed (REVIEWS.md).
 
 ### Only tested
 - The suffix array, the prefix sort and the anchors. No rule rests on them, since a slip there can
-  only make packs larger or stop `pack`. They're compared with plain versions, on generated texts and
-  on ones of up to 1.4 MB.
+  only make packs larger, or stop `pack` or `update`. They're compared with plain versions, on
+  generated texts and on ones of up to 1.4 MB.
 - The built program. test/large.py checks the spec's rules and the report on 20 MB with a second
   decoder, and that a sample of the repeated passages are all quoted. slow/largest.sh does so on
   300 MB. test/many_titles.py checks that 3,000 small collections pack about as quickly, however
