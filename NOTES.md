@@ -1,10 +1,7 @@
 # Notes
 
 ## Open questions about the spec
-- Should `deliver` refuse a bundle whose issued files quote a collection that it lacks, as when
-  today's list sells tax without the statutes that it quotes? The ticket doesn't list that refusal.
-  But the bundle's own files couldn't be read (rule 1), and the others weren't bought (rule 12), so
-  it refuses, and names both collections.
+None.
 
 ## Rules that must always hold
 1. Every document decodes exactly from any offered bundle that includes it.
