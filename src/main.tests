@@ -1136,3 +1136,55 @@ test "two deliveries at once don't mix their files" with scenarios {
     )
   })
 }
+
+// ## Renamed files
+
+const old_fee = "The fee is 664 pounds.\n"
+const new_fee = "The fee is now 302 pounds.\n"
+
+// An act is packed into p0, and amended in p1.
+fn with_amended_fee(scene: fn()) {
+  scenarios.run(main, autostart: false, () => {
+    write_file("bundles", "acts: statutes\n")
+    write_file("library/statutes/act.txt", old_fee)
+    expect run_command("pack library bundles p0").exit_code == 0
+    write_file("library/statutes/act.txt", new_fee)
+    expect run_command("update p0 library bundles p1").exit_code == 0
+    scene()
+  })
+}
+
+fn move_file(from: Str, to: Str) {
+  copy_file(from, to)
+  remove_file(from)
+}
+
+test "a renamed supplement doesn't give the old law" with scenarios {
+  with_amended_fee(() => {
+    name =
+      each("statutes.1.QPS", "statutes.1.qps (1)", ".statutes.1.qps", "attachment.bin", "week1.qpk")
+    move_file("p1/statutes.1.qps", "p1/{name}")
+
+    message = "p1/{name}: it's the supplement statutes.1.qps"
+    expect run_command("read p1 statutes/act.txt") == failure(message)
+    expect run_command("list p1") == failure(message)
+    for command in ["unpack p1", "update p1 library bundles", "deliver p1 bundles acts"] {
+      expect_refusal(command, message)
+    }
+  })
+}
+
+test "a spare copy, and a note that begins like a supplement, are left alone" with scenarios {
+  with_amended_fee(() => {
+    copy_file("p1/statutes.1.qps", "p1/statutes.1.qps (1)")
+    write_file(
+      "p1/note.txt",
+      "QPS1 files are supplements. Copy each one into this folder as it arrives, under the name "
+        + "that it came with.\nKeep the old ones too, since each follows the one before it.\n",
+    )
+
+    expect run_command("read p1 statutes/act.txt") == CommandResult { stdout: new_fee }
+    names = ["statutes.qpk", "statutes.1.qps"]
+    expect_delivery("p1", "bundles acts", "acts: 2 files, 153 bytes", names)
+  })
+}
