@@ -1188,3 +1188,91 @@ test "a spare copy, and a note that begins like a supplement, are left alone" wi
     expect_delivery("p1", "bundles acts", "acts: 2 files, 153 bytes", names)
   })
 }
+
+// Half of these look like the name of some pack or supplement.
+fn invent_new_name(proper: Str, edit rng: random.Rng) -> Text {
+  collection = ["statutes", "tax", "crime", "land"][rng.below(4)]
+  match rng.below(8) {
+    0 => invent_name(edit rng)
+    1 => invent_name(edit rng) + proper
+    2 => proper + invent_name(edit rng)
+    3 => proper.upper_ascii()
+    4 => invent_name(edit rng) + [".qpk", ".qps", ".1.qps"][rng.below(3)]
+    5 => "{collection}.qpk"
+    else => "{collection}.{rng.below(5)}.qps"
+  }
+}
+
+test "whichever file gets whatever name, it's named in an error, and no text is old" (seed: u32)
+    with scenarios {
+  set_time_limit(120s)
+  with_updates(() => {
+    var rng = random.new(seed)
+    proper = files_in("p2").keys().sorted()[rng.below(6)]
+    name = invent_new_name(proper, edit rng)
+    if name == proper { return }
+    move_file("p2/{proper}", "p2/{name}")
+
+    (collection, ending) = proper.cut('.')
+    truth = if ending == "qpk" { "the pack of {collection}" } else { "the supplement {proper}" }
+    refusal = failure("{system.unquoted_line("p2/{name}: it's {truth}")}")
+    expect run_command("list p2") == refusal
+    for command in ["unpack p2", "update p2 week2 wider", "deliver p2 wider acts"] {
+      expect run_command("{command} out") == refusal and files_in("out").is_empty()
+    }
+
+    // Another collection's document is refused only if it needs a file that's gone.
+    for document, text in files_in("week2") {
+      result = run_command("read p2 {document}")
+      owner = document.cut('/').0
+      if owner == collection {
+        expect result == refusal
+      } else if collection == "statutes"
+          or name.starts_with("statutes.")
+          or name.starts_with(owner) {
+        expect result.stdout.bytes == if result.exit_code == 0 { text } else { [] }
+      } else {
+        expect result.exit_code == 0 and result.stdout.bytes == text
+      }
+    }
+  })
+}
+
+test "a renamed QPK1 pack is noticed too" with scenarios {
+  with_sold_packs(() => {
+    move_file("bought/tax.qpk", "bought/tax.old")
+    expect run_command(each("list bought", "read bought tax/empty.txt"))
+      == failure("bought/tax.old: it's the pack of tax")
+  })
+}
+
+test "only a whole file that's directly in the folder counts as renamed" with scenarios {
+  with_amended_fee(() => {
+    file = files_in("p1")["statutes.1.qps"]
+    write_file("p0/later/statutes.1.qps", file)
+    write_file("p0/cut short", file[..file.size - 1])
+    write_file("p0/other index", file.replace("act.txt", "art.txt"))
+    write_file("p0/other format", file.replace("QPS1", "QPS2"))
+    write_file("p0/magic", "QPS1")
+    expect run_command("list p0") == CommandResult { stdout: "statutes/act.txt\n" }
+    expect run_command("read p0 statutes/act.txt") == CommandResult { stdout: old_fee }
+  })
+}
+
+test "read refuses even a damaged later supplement, if it's named like an issued file"
+    with scenarios {
+  with_amended_fee(() => {
+    name = each("week1.qps", "statutes.1.qpk")
+    write_file("p0/{name}", files_in("p1")["statutes.1.qps"][..50])
+    expect run_command("read p0 statutes/act.txt")
+      == failure("p0/{name}: it's the supplement statutes.1.qps")
+  })
+}
+
+test "a file whose title is damaged isn't said to be renamed" with scenarios {
+  with_amended_fee(() => {
+    write_file("p1/statutes.1.qps", files_in("p1")["statutes.1.qps"].replace("s/1", "s/2"))
+    expect run_command(each("list p1", "read p1 statutes/act.txt"))
+      == failure("p1/statutes.1.qps: its index doesn't match its checksum")
+  })
+}
