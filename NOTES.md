@@ -25,6 +25,7 @@ None.
     collection at worst reads as it did before them.
 11. Each delivered file is the issued one, byte for byte, and the issued files are left as they were.
 12. A subscriber is given every file of the collections that they bought, and no file of any other.
+13. Renaming a supplement, to any name, never makes a command give older text.
 
 ## Other rules that a user would notice
 - The most widely sold collections are packed first. Those that are always sold together go in the
@@ -50,8 +51,10 @@ None.
 - A file only works with the very files that it was made to quote or follow, and under its own name.
   After a library is packed again, send a buyer the whole of their bundle, for a new folder.
 - `read` needs only the files of the document's collection, the files that those quote, and the ones
-  before each of those. It also refuses if a later supplement of the collection is there under
-  another name that ends in .qps, or that begins with the collection's and ends in .qpk.
+  before each of those.
+- A file only counts as renamed if its size and its index are sound. But `read` also refuses a damaged
+  later supplement of its collection under a name that isn't hidden, and that ends in .qps, or begins
+  with the collection's and ends in .qpk.
 - `list` and `unpack` refuse a folder in which any file has a damaged index or a missing source, or
   in which a .qps file isn't named NAME.N.qps, with no zero before N.
 - `unpack` checks replaced and withdrawn documents too, so `update` refuses if one is damaged.

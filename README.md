@@ -124,6 +124,12 @@ edition, or in another format. In QPK2 and QPS1, that rests on a 32-bit hash of 
 chance of missing an accidental change to a document is about 1 in 4.3 billion (2^32),** whatever
 kind of file it is and however small the change. For damage to an index, it's about 1 in 2^64.
 
+A pack or supplement that's directly in the folder, under any other name, counts as renamed if its
+proper name is absent. `list`, `unpack`, `update` and `deliver` refuse the folder, and `read` refuses
+that collection's documents. The message says what the file really is, so give it that name again. A
+spare copy beside the properly named file doesn't count, though only `read` allows one whose name ends
+in .qpk or .qps and isn't hidden. Subfolders and files that can't be read aren't searched.
+
 **QPK1 packs have a hole.** They know a document's text by its size and CRC-32. If a document carries
 its own CRC-32, of all of it or of one block, a new edition can leave both the same, and a mix of the
 two editions then gives wrong text with no error. Packing the library again closes the hole. Send
@@ -261,8 +267,8 @@ libraries and on 540 MB. So are these:
 - **That `read` gives a document's latest version, and never a withdrawn one.** It looks for just the
   one name in each index, and no claim says that it can't miss it.
 - Reading a file's format and checksums from its index, and the order of the documents.
-- Noticing a gap, or a supplement that's renamed or from another run, partly on drawn mixes of files.
-  A last supplement whose name no longer ends in .qps can go unnoticed (REVIEWS.md).
+- Noticing a gap, a renamed file, or a supplement from another run, partly on drawn names and drawn
+  mixes of files.
 
 ### Only tested
 - The suffix array, the prefix sort and the anchors. No rule rests on them, since a slip there can

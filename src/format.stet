@@ -209,8 +209,9 @@ pub fn fingerprint(encoded: [u8]) -> u64 {
   encoded.load_le64(12)
 }
 
-// Enough of a file to hold its title, if that came from a file's name.
-pub const title_end = 1 << 10
+// Enough of a file to hold its title, if that came from a file's name. In a title, each byte of
+// that name which isn't UTF-8 takes four.
+pub const title_end = header_size + (1 << 10)
 
 // Returns the title that a file begins with, and checks nothing else.
 pub fn peek_title(start: [u8]) -> Str? {

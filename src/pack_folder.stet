@@ -61,7 +61,10 @@ NotFound is Shown {
 
 // Opens every pack and supplement in the folder.
 pub fn open_all(path: Path) -> PackFolder {
-  file_names = list_files(path)
+  all_names = io.list_names(path)
+  refuse_if_renamed(find_strays(path, all_names))
+
+  file_names = without_hidden(all_names)
   var collections = Map<Text, Size>()  // the highest number of each one's files
   for file_name in file_names {
     if file_name.strip_suffix(titles.pack_extension) is some(name) { collections[name] = 0 }
@@ -90,7 +93,12 @@ pub fn open_all(path: Path) -> PackFolder {
 // Just one of its documents is listed.
 fn open_collection(path: Path, collection: Str, document: Str) -> PackFolder {
   // If there's no such folder, what's reported is the missing pack.
-  file_names = list_files(path) catch io.Error { reason: :missing | :not_folder, .. } { [] }
+  all_names = io.list_names(path) catch io.Error { reason: :missing | :not_folder, .. } { [] }
+  strays =
+    find_strays(path, all_names).filter(stray => titles.collection(stray.title) == collection)
+  refuse_if_renamed(strays)
+
+  file_names = without_hidden(all_names)
   supplements = file_names.filter_map(file_name => titles.supplement_in(file_name))
   last = supplements.filter(each => each.0 == collection).map(each => each.1).max() else 0
 
@@ -113,29 +121,55 @@ fn open_collection(path: Path, collection: Str, document: Str) -> PackFolder {
     next += 1
   }
 
-  opened = Set.of(packs.map(pack => titles.file_name(pack.index.name)))
-  for file_name in file_names {
-    if not opened.has(file_name) { refuse_if_renamed(path, file_name, collection, seen) }
-  }
+  // This waits until now, so that damage to one of the opened files is reported as that.
+  if strays.first_where(stray => stray.looks_issued()) is some(stray) { fail stray.refusal() }
 
   PackFolder { path, shelf: Shelf.new(packs) }
 }
 
-// If a collection's last supplement were renamed, the rest would give older text. `known` has the
-// titles of the files that were found.
-fn refuse_if_renamed(folder: Path, file_name: Str, collection: Str, known: Set<Text>) {
-  is_suspect = file_name.ends_with(titles.supplement_extension)
-    or (file_name.starts_with(collection) and file_name.ends_with(titles.pack_extension))
-  if not is_suspect { return }
+// A file that begins with the title of one that isn't in the folder. If it's *whole*, its size and
+// its index are sound, so it is that file. Otherwise it's damaged, or is something else altogether.
+data Stray { file_name: Text, shown_path: Text, title: Text, is_whole: Bool }
 
-  // The document doesn't need this file, so it doesn't matter if it can't be read.
+fn Stray.refusal(self) -> UnusablePack {
+  UnusablePack { file: @shown_path, reason: renamed(@title) }
+}
+
+fn Stray.looks_issued(self) -> Bool {
+  if is_hidden(@file_name) { return false }
+
+  @file_name.ends_with(titles.supplement_extension)
+    or (@file_name.starts_with(titles.collection(@title))
+      and @file_name.ends_with(titles.pack_extension))
+}
+
+// If a collection's last supplement were renamed, the rest would give older text.
+fn refuse_if_renamed(strays: [Stray]) {
+  if strays.first_where(stray => stray.is_whole) is some(stray) { fail stray.refusal() }
+}
+
+// A file that can't be read is passed over here. If it's needed, loading it reports that.
+fn find_strays(folder: Path, file_names: [Text]) -> List<Stray> {
+  present = Set.of(file_names)
+  file_names.filter_map(file_name => as_stray(folder, file_name, present) catch io.Error(_) {
+    none
+  })
+}
+
+// Only a stray's index is read, so each of the other files costs little.
+fn as_stray(folder: Path, file_name: Str, present: Set<Text>) -> Stray? {
+  path: Path = "{folder}/{file_name}"
+  stat = try io.stat(path)
+  if stat.kind is not :file { return none }  // A pipe could keep its reader waiting for ever.
+
+  file = io.open(path)
   var start = [u8(0); format.title_end]
-  file = io.open("{folder}/{file_name}") catch _ { return }
-  size = file.read_at(0, edit start) catch _ { return }
-  title = format.peek_title(start[..size]) else return
-  if titles.collection(title) == collection and not known.has(title) {
-    fail unusable(file, renamed(title))
-  }
+  size = file.read_at(0, edit start)
+  title = try format.peek_title(start[..size])
+  if present.has(titles.file_name(title)) { return none }
+
+  pack = some(format.decode(stat.size, sparse_marks, :no_document, file)) catch Damage(_) { none }
+  Stray { file_name, shown_path: file.name, title, is_whole: pack is not none }
 }
 
 // Reads the document that has a name such as "tax/2026/swan.txt".
@@ -152,8 +186,10 @@ pub fn read_document(path: Path, full_name: Str) -> List<u8> {
   texts.remove(0)
 }
 
-fn list_files(folder: Path) -> List<Text> {
-  io.list_names(folder).into_filtered(file_name => not file_name.starts_with("."))
+fn is_hidden(file_name: Str) -> Bool { file_name.starts_with(".") }
+
+fn without_hidden(take file_names: List<Text>) -> List<Text> {
+  file_names.into_filtered(file_name => not is_hidden(file_name))
 }
 
 // Loads the indexes of a collection's pack, and of its supplements up to number `last`.

@@ -78,6 +78,26 @@ cmp out week/statutes/ferries-act.txt
 expect_exit 0 "$PROGRAM" deliver week-1 "$example/bundles.txt" 'harbour practice' newcomer
 diff -r harbour newcomer
 
+# The search for renamed files passes over what can't be read, and doesn't wait on a pipe.
+mkfifo newcomer/pipe
+mkdir newcomer/folder
+ln -s nowhere newcomer/dangling
+ln -s ../week-1/farming.qpk newcomer/outside
+expect_exit 0 "$PROGRAM" list newcomer
+expect_exit 0 "$PROGRAM" read newcomer statutes/ferries-act.txt
+cmp out week/statutes/ferries-act.txt
+mv newcomer/statutes.1.qps newcomer/.partial-tree-of-mail
+expect_exit 1 "$PROGRAM" read newcomer statutes/ferries-act.txt
+expect_text err ".partial-tree-of-mail: it's the supplement statutes.1.qps"
+
+# This collection has the longest title that a pack can.
+mkdir -p "long/$(printf '%0251d' 0 | LC_ALL=C tr 0 '\351')"
+: > no-bundles
+expect_exit 0 "$PROGRAM" pack long no-bundles long-packs
+mv long-packs/* long-packs/short
+expect_exit 1 "$PROGRAM" list long-packs
+expect_text err "short: it's the pack of"
+
 # Odd names can be changed, withdrawn and added, and are listed as in a fresh pack.
 cp -R library revised
 rm -r revised/tax/a/b "revised/tax/$(printf 'new\nline')"
