@@ -1276,3 +1276,35 @@ test "a file whose title is damaged isn't said to be renamed" with scenarios {
       == failure("p1/statutes.1.qps: its index doesn't match its checksum")
   })
 }
+
+// ## Packs inside the library
+
+fn packed_document(path: Str) -> Text {
+  "{path} is a pack or a supplement, so move it out of the library"
+}
+
+test "packs that were saved inside a collection aren't sold with it" with scenarios {
+  with_library(() => {
+    expect run_command("pack library bundles library/farm/packs").exit_code == 0
+    command = each("update library/farm/packs library bundles", "pack library bundles")
+    expect_refusal(command, packed_document("library/farm/packs/acts.qpk"))
+  })
+}
+
+test "a document may begin like a pack, or be named like one" with scenarios {
+  scenarios.run(main, autostart: false, () => {
+    write_file("lib/shipping/about.txt", "QPK2 is the format.\n")
+    write_file("lib/shipping/notes.qpk", "Not a pack.\n")
+    write_file("bundles", "\u{c}# note\r \r\nsolo: shipping\r\r\n")
+    expect run_command("pack lib bundles out") == CommandResult {
+      stdout: """
+        collection  original  packed  no boundaries  cost  depth  quotes
+        shipping          32      95             95     0      0
+        total             32      95             95     0      0
+
+        The sales boundaries cost 0 bytes.
+
+        """,
+    }
+  })
+}
