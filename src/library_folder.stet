@@ -4,6 +4,7 @@ import error
 import io
 import ./library { Library }
 import ./new_folder
+import ./rules
 
 // Returns the names of the collections, and of what else is there. Hidden names, such as .git, are
 // in neither list.
@@ -22,6 +23,8 @@ type Loaded = collection(name: Text) | document(name: Text, contents: List<u8>)
 
 // Every file in a collection's folder, or below it, is a document.
 pub fn load(folder: io.Folder, collections: [Text]) -> Library {
+  claim if succeeds { rules.holds_no_pack(result) }
+
   var steps = List<Step>(), size = 0
   for i, entries in cores.map(collections, name => list_documents(folder.subfolder(name))) {
     steps.push(:collection(collections[i]))

@@ -1308,3 +1308,48 @@ test "a document may begin like a pack, or be named like one" with scenarios {
     }
   })
 }
+
+test "a document is refused just if both its name and its start are an issued file's" (seed: u32)
+    with scenarios {
+  set_time_limit(120s)
+  with_purchase([], () => {
+    var rng = random.new(seed)
+    folder = ["acts", "tax/2026", "farm/.old/packs", "unsold", "tax/a.qpk"][rng.below(5)]
+    stem = ["", "tax", "tax.1", ".tax", "R v Swan"][rng.below(5)]
+    (is_named, is_begun) = (rng.below(3) > 0, rng.below(3) > 0)
+    endings: List<Text> = if is_named { [".qpk", ".qps"] } else { ["qpk", ".QPK", ".qps.zip"] }
+    starts: List<Text> = if is_begun {
+      ["QPK1", "QPK2", "QPS1"]
+    } else {
+      ["", "QPK", "QPS2", "qpk2", " QPK2"]
+    }
+
+    name = "{folder}/{stem}{endings[rng.below(endings.size)]}"
+    text = starts[rng.below(starts.size)] + ["", ruling][rng.below(2)]
+    write_file("library/{name}", text)
+    write_file("library/{name}~", "2")  // This comes next in the library's text.
+
+    command = ["pack library bundles", "update packs library bundles"][rng.below(2)]
+    if is_named and is_begun {
+      expect_refusal(command, packed_document("library/{name}"))
+    } else {
+      expect run_command("{command} out").exit_code == 0
+      expect run_command("read out '{name}'") == CommandResult { stdout: text }
+    }
+  })
+}
+
+test "a pack that was issued as a document still reads, and can be withdrawn" with scenarios {
+  with_purchase([], () => {
+    write_file("packs/tax.1.qps", supplement_of("tax/1", pack_file("tax"), [("farm.qpk", "QPK2")]))
+    expect run_command("read packs tax/farm.qpk") == CommandResult { stdout: "QPK2" }
+    expect run_command("unpack packs all").exit_code == 0
+      and read_file("all/tax/farm.qpk") == "QPK2"
+    expect run_command("deliver packs bundles city new").exit_code == 0
+    expect_refusal("update packs all bundles", packed_document("all/tax/farm.qpk"))
+
+    expect run_command("update packs library bundles out") == CommandResult {
+      stdout: "tax.2.qps: 0 added, 0 changed, 1 withdrawn\nSend to city: tax.2.qps\n",
+    }
+  })
+}

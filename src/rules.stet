@@ -3,7 +3,7 @@
 part proofs/buying
 
 import ./layout
-import ./library { Collection, Library }
+import ./library { Collection, Document, Library }
 import ./meaning { Files, file_of, has_passage }
 import ./sales { Bundle }
 
@@ -74,4 +74,21 @@ pub spec fn has_collection(
         and layout.document_start(file, i + 1) == start + contents.size
         and has_passage(files, collection.name, start, contents, depth)
     }
+}
+
+// No document is named like a pack or a supplement, and also begins like one.
+pub spec fn holds_no_pack(library: Library) -> Bool {
+  opaque
+
+  every collection in library.collections {
+    every document in collection.documents { not is_pack(document, library.text) }
+  }
+}
+
+spec fn is_pack(document: Document, text: [u8]) -> Bool {
+  contents = text.slice(document.start, document.end) else return false
+  (document.name.ends_with(".qpk") or document.name.ends_with(".qps"))
+    and (contents.starts_with("QPK1")
+      or contents.starts_with("QPK2")
+      or contents.starts_with("QPS1"))
 }
