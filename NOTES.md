@@ -76,6 +76,6 @@ None.
   a byte that isn't UTF-8, as in `tax%2FR v M%FCller`. `read` takes that, or the name itself.
 - `pack`, `update` and `deliver` print after they have saved OUT. If that fails, they exit with 1
   and it stays.
-- An OUT at the top of the library counts as a collection the next time that it's packed.
+- OUT may be inside the library, but `pack` and `update` then refuse its files until they're moved.
 - A pack can't be a link to a file outside its folder.
 - A run that's killed may leave a hidden folder, .partial-tree-of-OUT, which the next run removes.

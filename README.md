@@ -42,6 +42,12 @@ passages are stored again.
 | `--depth N` | 4 | Reading any byte follows at most N references, from 0 to 255 |
 | `--min-length N` | 32 | Only passages of at least N bytes are quoted. Under about 8, a reference takes more room than it saves |
 
+**Keep packs out of the library.** If one were sold as a document, its buyers could read a collection
+that they didn't buy. So `pack` and `update` refuse a document whose name ends in .qpk or .qps and
+whose first four bytes are QPK1, QPK2 or QPS1. Renamed, zipped or unpacked copies go unnoticed. Files
+that were already issued with such a document still read. `update` can withdraw it, but only packing
+again keeps it from new buyers.
+
 `deliver` copies one bundle's files to a new folder, for a buyer:
 
     $ ./quotepack deliver packs example/bundles.txt 'harbour practice' harbour
@@ -202,6 +208,8 @@ and saves nothing. That it never does find one is only tested.
   library that it loaded, the user's list of bundles and the user's depth.
 - If the list is accepted, each of its lines is blank, is a comment by the rule above, or gave a
   bundle of just the collections that it names.
+- No document in the library that it loads has both the name and the first four bytes of a pack or
+  a supplement. The same goes for `update`.
 - No command writes a file except through src/new_folder.stet, which saves OUT.
 
 **Proved of the choice of references,** whatever the suffix array holds

@@ -2,9 +2,19 @@
 import cores
 import error
 import io
+import ./format
 import ./library { Library }
 import ./new_folder
 import ./rules
+import ./titles
+
+pub data PackedDocument { path: Text }
+
+PackedDocument is Shown {
+  fn text(self) -> Text {
+    "{@path} is a pack or a supplement, so move it out of the library"
+  }
+}
 
 // Returns the names of the collections, and of what else is there. Hidden names, such as .git, are
 // in neither list.
@@ -35,7 +45,7 @@ pub fn load(folder: io.Folder, collections: [Text]) -> Library {
     }
   }
 
-  cores.fold(
+  whole = cores.fold(
     steps,
     :in_order,
     Library.new(size),
@@ -48,6 +58,27 @@ pub fn load(folder: io.Folder, collections: [Text]) -> Library {
       :document(name, contents) => loaded.add_document(name, contents)
     },
   )
+
+  refuse_packs(folder, whole)
+  whole
+}
+
+// If a pack were sold as a document, its buyers could read a collection that they didn't buy.
+fn refuse_packs(folder: io.Folder, loaded: Library) {
+  claim succeeds == rules.holds_no_pack(loaded)
+
+  for collection in loaded.collections {
+    for document in collection.documents {
+      if is_pack(document.name, loaded.text[document.start..document.end]) {
+        fail PackedDocument { path: folder.name_of("{collection.name}/{document.name}") }
+      }
+    }
+  }
+}
+
+fn is_pack(name: Str, contents: [u8]) -> Bool {
+  (name.ends_with(titles.pack_extension) or name.ends_with(titles.supplement_extension))
+    and format.Version.all.any(version => contents.starts_with(version.magic))
 }
 
 fn list_documents(collection: io.Folder) -> List<io.Entry> {
