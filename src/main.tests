@@ -111,6 +111,23 @@ test "a line that could be a bundle or a comment is refused" with scenarios {
   })
 }
 
+test "a comment can't hide a bundle behind an odd line break" with scenarios {
+  (text, line_number) = each(
+    ("# note\rsolo: tax\nall: statutes, tax\n", 1),
+    ("all: statutes, tax\r\n# note\u{2028}solo: tax\r\n", 2),
+  )
+
+  with_bundles("all: statutes, tax\n", () => {
+    expect run_command("pack library bundles packs").exit_code == 0
+    write_file("pasted", text)
+    expect_refusal(
+      each("pack library pasted", "update packs library pasted", "deliver packs pasted all"),
+      "line {line_number} of the bundles: this comment goes on after an unusual line break, "
+        + "such as a lone CR, so use an ordinary one",
+    )
+  })
+}
+
 test "a # later in a line is part of the bundle's name" with scenarios {
   with_bundles("acts: statutes\nseller #1: tax\ncomplete: statutes, tax\n", () => {
     expect run_command("pack library bundles packs") == CommandResult {
