@@ -74,6 +74,7 @@ pub spec fn offers(text: Str, bundle: Bundle) -> Bool {
 spec fn is_named(line: Str, bundle: Bundle) -> Bool { line.cut(':').0.trim() == bundle.name }
 
 // It begins with #, and either has no colon, or has a space or a tab after its opening # signs.
+// It doesn't go on to what could be shown as another line.
 spec fn is_comment(line: Str) -> Bool {
   opaque
 
@@ -82,7 +83,15 @@ spec fn is_comment(line: Str) -> Bool {
     rest[at] is ' ' | '\t' and every earlier in 0..at { rest[earlier] == '#' }
   }
 
-  indent.is_blank() and (not line.has(':') or is_spaced)
+  indent.is_blank() and (not line.has(':') or is_spaced) and not hides_a_line(rest)
+}
+
+spec fn hides_a_line(comment: Str) -> Bool {
+  chars = utf8_chars(comment)
+  any at, code in chars {
+    code is 0x0b | 0x0c | 0x0d | 0x85 | 0x2028 | 0x2029
+      and any later in at + 1..chars.size { not is_blank_char(chars[later]) }
+  }
 }
 
 // The bundle has just the collections that are named after the line's colon.

@@ -82,6 +82,30 @@ test "a list gives all of its bundles, or is refused at its first ambiguous line
   }
 }
 
+const line_breaks: List<Text> = ["\r", "\u{b}", "\u{c}", "\u{85}", "\u{2028}", "\u{2029}"]
+
+type Part = line_break | space | words
+
+test "a comment is refused just if an editor could show some of its words on another line" (
+  parts: List<Part>,
+  seed: u32,
+) {
+  var rng = random.new(seed), comment = pick(margins + line_breaks, edit rng) + "# "
+  for part in parts {
+    comment += match part {
+      :line_break => pick(line_breaks, edit rng)
+      :space => pick(["", " ", "\t", "\u{a0}", "\u{3000}"], edit rng)
+
+      // In UTF-8, the last two end as U+0085 and U+2028 do.
+      :words => pick(["note", "solo: tax", "#", "Å", "è"], edit rng)
+    }
+  }
+
+  hides_words = parts.find(:line_break) is some(first) and parts[first..].has(:words)
+  text = "all: tax\n" + comment + pick(["", "\n", "\r\nacts: statutes"], edit rng)
+  expect refused_line(text) == if hides_words { some(2) } else { none }
+}
+
 fn refused_line(text: Str) -> Int? {
   _ = parse(text, known()) catch e { return e.line_number }
   none
