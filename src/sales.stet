@@ -7,6 +7,7 @@ pub data InvalidBundle { line_number: Int, problem: Problem }
 pub type Problem =
   | no_name
   | bundle_or_comment
+  | hidden_line
   | repeated_name(Text)
   | missing_collection_name
   | unknown_collection(Text)
@@ -18,6 +19,7 @@ InvalidBundle is Shown {
       :no_name => "expected a bundle such as \"name: collection, collection\""
       :bundle_or_comment => "a bundle's name can't begin with #, "
         + "so put a space after the # for a comment, or else rename the bundle"
+      :hidden_line => "this comment goes on after an unusual line break, such as a lone CR, so use an ordinary one"
       :repeated_name(name) => "there's already a bundle named \"{name}\""
       :missing_collection_name => "a collection's name is missing"
       :unknown_collection(name) => "the library has no collection named \"{name}\""
@@ -116,7 +118,18 @@ fn parse_line(line: Str, known: Set<Text>) -> Bundle? {
   rest = try after_sign
   is_spaced = rest.get(rest.bytes.skip(0, "#")) is some(' ' | '\t')
   if line.has(':') and not is_spaced { fail Problem.bundle_or_comment }
+  if goes_on_after_break(rest) { fail Problem.hidden_line }
   none
+}
+
+// An editor may begin a new line after any of these, though only an LF ends one here.
+fn goes_on_after_break(comment: Str) -> Bool {
+  claim result == hides_a_line(comment)
+
+  chars = comment.char_list()
+  first = chars.find_where(c => c is '\r' | '\u{b}' | '\u{c}' | '\u{85}' | '\u{2028}' | '\u{2029}')
+    else return false
+  chars[first + 1..].any(c => not "{c}".is_blank())
 }
 
 fn parse_bundle(line: Str, known: Set<Text>) -> Bundle {
