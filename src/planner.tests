@@ -110,7 +110,35 @@ test "the plan is the plain planner's" (seed: u32) {
   expect plan(library, found, bundles, max_depth) == expected
 }
 
-// The test above has small texts and small limits. This one takes the path that a real library
+test "near copies that are cut anywhere, and sold in any way, get the plain planner's plan" (
+  seed: u32,
+) {
+  var rng = random.new(seed), text = List<u8>()
+  model = samples.invent_text(1 + rng.below(200), edit rng)
+  for _ in 0..rng.below(60) {
+    text.extend(model)
+    text[text.size - 1 - rng.below(model.size)] = u8(rng.below(256))
+  }
+
+  names = List.filled_by(1 + rng.below(40), number => "{number}")
+  var library = Library.new()
+  for name in names {
+    size = rng.below([10, 4 * text.size / names.size + 1][rng.below(2)])
+    library.add_collection(name)
+    library.add_document("only", text[library.text.size..].first_items(size))
+  }
+
+  bundles = List.filled_by(rng.below(6), number => {
+    Bundle { name: "{number}", collections: Set.of(names.filter(_ => rng.below(3) > 0)) }
+  })
+
+  (max_depth, min_length) = (u8(rng.below(4)), 16 + rng.below(30))
+  found = samples.repeats_by_anchors(library.text, min_length, 1 + rng.below(200))
+  expect plan(library, found, bundles, max_depth)
+    == plain_planner.plan(library, bundles, max_depth, min_length)
+}
+
+// The tests above have small texts and small limits. This one takes the path that a real library
 // does.
 test "a large library's plan is the one that its whole suffix array gives" {
   set_time_limit(120s)

@@ -42,24 +42,44 @@ def seconds_for(command, bundles):
     return resource.getrusage(resource.RUSAGE_CHILDREN).ru_utime - before
 
 
-def check(description, command, bundles, usual_seconds):
+def is_quick(description, command, bundles, usual_seconds):
     seconds = seconds_for(command, bundles)
     print(f"{description}: {seconds:.2f} s, against {usual_seconds:.2f} s")
-    assert seconds < 3 * usual_seconds, f"packing is slow with {description}"
+    return seconds < 3 * usual_seconds
 
 
 def main():
     [words] = map(int, sys.argv[1:] or [1200])
     rng = random.Random(1)
     model = [invent_word(rng) for _ in range(words)]
+
+    # A digest is all short quotations, so at a depth of 1 it can't be quoted in its turn.
+    sections = [rng.randbytes(18).hex() for _ in range(words // 8)]
+    digest = [part for section in sections for part in [*rng.sample(model, 3), section]]
+    write("digests/statutes/act.txt", "\n".join(sections))
     for town in TOWNS:
         code = adopt(model, rng)
         write(f"towns/{town}/code.txt", code)
         write(f"one/codes/{town}.txt", code)
+        write(f"digests/{town}/digest.txt", adopt(digest, rng))
+        write(f"earlier/{town}/code.txt", rng.choice([code, ""]))
+
+    alone = [[town] for town in TOWNS]
+    drawn = [rng.sample(TOWNS, rng.randint(1, 5)) for _ in TOWNS]
+    seconds_for("pack earlier", alone)
+    os.rename("packs", "issued")
 
     usual_seconds = seconds_for("pack towns", [TOWNS])
-    check("each town sold alone", "pack towns", [[town] for town in TOWNS], usual_seconds)
-    check("one collection at depth 0", "pack one --depth 0", [], usual_seconds)
+    cases = [
+        ("each town sold alone", "pack towns", alone),
+        ("one collection at depth 0", "pack one --depth 0", []),
+        ("drawn bundles", "pack towns", drawn),
+        ("no bundles, and longer passages", "pack towns --min-length 100", []),
+        ("digests at depth 1", "pack digests --depth 1", [["statutes", *TOWNS]]),
+        ("an update of half of the towns", "update issued towns", alone),
+    ]
+    slow = [case[0] for case in cases if not is_quick(*case, usual_seconds)]
+    assert not slow, f"packing is slow with {slow}"
 
 
 main()
