@@ -6,8 +6,8 @@
 // byte that's already at the limit can't be quoted.
 part proofs/planning
 
+import ./candidates { Candidates }
 import ./library { Collection, Library }
-import ./rank_set { RankSet }
 import ./repeats { Anchor, Copies, Repeats }
 import ./runs { Runs }
 import ./sales { Bundle }
@@ -59,7 +59,7 @@ const careful_tries = 32
 // Searches along the text go this far at a time, so that their work is in proportion to the answer.
 const block_size = 2048
 
-// An anchor's group can be of any size, so it's only gone through if it's no larger than this.
+// An anchor's group can be of any size, so no more than this many of its copies are gone through.
 const small_group = 32
 
 // Where a byte comes from. Unless its depth is 0, it's in a reference that goes on until `end`, and
@@ -77,13 +77,12 @@ type Planner {
   // For each collection so far, whether the current one may quote it.
   is_usable: List<Bool> = [],
 
-  // The ranks of the planned anchors whose next `min_length` bytes are all below the depth limit,
-  // apart from those that are set aside.
-  sources: RankSet,
+  // The planned anchors whose next `min_length` bytes are all below the depth limit.
+  sources: Candidates,
 
-  // For each collection so far, the ranks that a search has come upon since it was last usable. The
-  // rest stay in `sources`, so that a small title costs little, however large the others are.
-  set_aside: List<List<u32>> = [],
+  // An anchor's *stretch* is the positions between it and the next. These are the anchors that have
+  // been passed, apart from those whose stretches have been found to have no source.
+  stretches: Candidates,
 
   // The anchors on each side of the position that's being planned.
   latest: Anchor? = none,
@@ -114,7 +113,8 @@ pub fn plan(
     bundles,
     max_depth,
     origins: Runs.new(Origin {}, u32((4 * anchor_spacing).clamp(16, 1024))),
-    sources: RankSet.new(repeats.anchor_count()),
+    sources: Candidates.new(repeats.anchor_count(), library.collections.size),
+    stretches: Candidates.new(repeats.anchor_count(), library.collections.size),
     upcoming: repeats.first_anchor(),
   }
 
@@ -126,7 +126,6 @@ pub fn plan(
     planner.change_sources(collection)
     planner.pass_anchors_before(collection.start)
     planner.is_usable.push(true)
-    planner.set_aside.push([])
     if place < settled.collections {
       planner.adopt(collection, references_in(collection, settled.references))
     } else {
@@ -155,7 +154,8 @@ fn Planner.change_sources(edit self, collection: Collection) {
   for index in 0..@is_usable.size {
     @is_usable[index] = usable.has(@library.collections[index].name)
     if not @is_usable[index] { continue }
-    for rank in replace(edit @set_aside[index], []) { @sources.add(rank) }
+    @sources.put_back(index)
+    @stretches.put_back(index)
   }
 }
 
@@ -209,9 +209,11 @@ inline fn Planner.pass_anchors_before(edit self, end: Int) {
   claim @upcoming.position >= end
 
   while @upcoming.position < end {
-    @repeats.prefetch_beyond(@library.text, @upcoming)
-    @latest = @upcoming
-    @upcoming = @repeats.anchor_after(@upcoming)
+    passed = @upcoming
+    @repeats.prefetch_beyond(@library.text, passed)
+    @latest = passed
+    @upcoming = @repeats.anchor_after(passed)
+    if @upcoming.position > passed.position + 1 { @stretches.ranks.add(@repeats.rank(passed)) }
   }
 }
 
@@ -240,7 +242,10 @@ inline fn Planner.offer(edit self, edit anchor: Anchor, end: Int) {
   var quotable_end = 0
   while anchor.position + @repeats.min_length <= end {
     if anchor.position >= quotable_end { quotable_end = @quotable_end(anchor.position, end) }
-    if anchor.position + @repeats.min_length <= quotable_end { @sources.add(@repeats.rank(anchor)) }
+    if anchor.position + @repeats.min_length <= quotable_end {
+      @sources.ranks.add(@repeats.rank(anchor))
+    }
+
     anchor = @repeats.anchor_after(anchor)
   }
 }
@@ -260,19 +265,24 @@ fn Planner.quotable_end(self, start: Int, end: Int) -> Int {
 
 // Nothing can be quoted at `at`. Returns the next position where something might be. Up to the next
 // anchor, the only sources are these copies, moved on in step.
-fn Planner.next_chance(self, copies: Copies, at: Int) -> Int {
+fn Planner.next_chance(edit self, copies: Copies, at: Int) -> Int {
   proved require at < @upcoming.position
   claim result >= at
 
-  count = copies.end - copies.first
-  if count == 1 { return @upcoming.position }
-  if copies.shift == 0 and count > small_group { return at + 1 }
+  if copies.end - copies.first == 1 { return @upcoming.position }
 
-  var distance = min(@upcoming.position - at, block_size)
-  for rank in copies.first..copies.end {
-    source = @repeats.position(copies, rank)
-    if source + @repeats.min_length > at { continue }
-    distance = @first_usable(source + 1, source + distance) - source
+  var distance = min(@upcoming.position - at, block_size), tries = 0
+  for is_upward in [false, true] {
+    var rank = copies.own
+    while distance > 1 {
+      rank = @next_stretch(copies, rank, is_upward) else break
+      tries += 1
+      if copies.shift == 0 and tries > small_group { return at + 1 }
+
+      source = @repeats.position(copies, rank)
+      if source + @repeats.min_length > at { continue }
+      distance = @first_usable(source + 1, source + distance) - source
+    }
   }
 
   at + distance
@@ -324,13 +334,13 @@ fn Planner.best_reference(
     while at + best_length < end {
       stride = (1 << max(tries - careful_tries, 0)) - 1
       tries += 1
-      next = if is_upward {
-        @source_after(copies, min(candidate + stride, copies.end), at)
+      from = if is_upward {
+        min(candidate + stride, copies.end)
       } else {
-        @source_before(copies, max(candidate - stride, copies.first), at)
+        max(candidate - stride, copies.first)
       }
 
-      candidate = next else break
+      candidate = @next_source(copies, from, is_upward, at) else break
       source = @repeats.position(copies, candidate)
       @origins.prefetch(source)
 
@@ -351,48 +361,50 @@ fn Planner.best_reference(
   @to_original(reference)
 }
 
-// These two find the nearest copy that can be quoted. Only anchors are in `sources`, but any other
-// position has few enough copies to try each one.
-fn Planner.source_after(edit self, copies: Copies, rank: Size, at: Int) -> Size? {
+// Finds the nearest copy above or below `rank` that can be quoted. Only anchors are in `sources`,
+// but any other position has few enough copies to try each one whose stretch is left.
+inline fn Planner.next_source(
+  edit self,
+  copies: Copies,
+  rank: Size,
+  is_upward: Bool,
+  at: Int,
+) -> Size? {
   if copies.shift == 0 {
     loop {
-      found = try @sources.after(rank)
-      if found >= copies.end { return none }
-      if @keep_if_usable(copies, found) { return found }
+      found = try @sources.next(copies, rank, is_upward)
+      holder = @library.collection_at(@repeats.position(copies, found))
+      if @is_usable[holder] { return found }
+      @sources.set_aside(found, holder)
     }
   }
 
-  for other in rank + 1..copies.end {
+  var other = rank
+  loop {
+    other = try @next_stretch(copies, other, is_upward)
     if @is_source(@repeats.position(copies, other), at) { return other }
   }
-
-  none
 }
 
-fn Planner.source_before(edit self, copies: Copies, rank: Size, at: Int) -> Size? {
-  if copies.shift == 0 {
-    loop {
-      found = try @sources.before(rank)
-      if found < copies.first { return none }
-      if @keep_if_usable(copies, found) { return found }
+// Finds the nearest copy whose stretch may have a source. Those that are passed over are taken out,
+// or else each of a thousand near copies that can't quote one another would try all of the rest.
+fn Planner.next_stretch(edit self, copies: Copies, rank: Size, is_upward: Bool) -> Size? {
+  loop {
+    found = try @stretches.next(copies, rank, is_upward)
+
+    // Few stretches are long, or run on into another collection, so those always stay.
+    (start, end) = @repeats.stretch(found, block_size) else return found
+    holder = @library.collection_at(start)
+    if end > @library.collections[holder].end { return found }
+
+    if not @is_usable[holder] {
+      @stretches.set_aside(found, holder)
+    } else if @first_usable(start, end) == end {
+      @stretches.ranks.remove(found)
+    } else {
+      return found
     }
   }
-
-  for other in reverse copies.first..rank {
-    if @is_source(@repeats.position(copies, other), at) { return other }
-  }
-
-  none
-}
-
-// Returns whether the current collection may quote one of `sources`, and sets it aside if not.
-inline fn Planner.keep_if_usable(edit self, copies: Copies, rank: Size) -> Bool {
-  holder = @library.collection_at(@repeats.position(copies, rank))
-  if @is_usable[holder] { return true }
-
-  @sources.remove(rank)
-  @set_aside[holder].push(u32(rank))
-  false
 }
 
 inline fn Planner.is_source(self, source: Int, at: Int) -> Bool {

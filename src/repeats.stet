@@ -139,6 +139,15 @@ inline fn Repeats.marked_from(self, position: Size) -> Size {
 
 pub fn Repeats.rank(self, anchor: Anchor) -> Size { @ranks[anchor.number] }
 
+// Returns the start and the end of the positions between the anchor that has this rank and the
+// next. It gives up if there are many more than `limit`.
+pub fn Repeats.stretch(self, rank: Size, limit: Size) -> (Size, Size)? {
+  start: Size = @positions[rank] + 1
+  words = @is_anchor[start / 64..].first_items(limit / 64 + 2)
+  is_short = words[0] >= bit(start) or words[1..].any(word => word != 0)
+  if is_short { (start, @marked_from(start)) } else { none }
+}
+
 // The places where the `min_length` bytes at some position occur, in the order of their suffixes.
 // Each is `shift` bytes on from an anchor whose rank is in `first..end`, and `own` is the
 // position's.
