@@ -1,29 +1,70 @@
 // The ranks that the planner's search may try. One that it comes upon in a collection that it can't
-// use is set aside until it can. The rest stay, so that a small title costs little, however large
-// the others are.
+// use is set aside. The rest stay, so that a small title costs little, however large the others
+// are.
+//
+// When that collection can be used again, its ranks are *due* to be put back. But the next title
+// might set them all aside once more. So until it has wasted as many steps as that would take, the
+// search goes through every rank instead.
 import ./rank_set { RankSet }
 import ./repeats { Copies }
 
 pub type Candidates {
-  pub ranks: RankSet,
-  waiting: List<List<u32>>,  // for each collection, those that are set aside
+  all: RankSet,
+  at_hand: RankSet,
+  set_aside: List<List<u32>>,  // for each collection
+  due_collections: List<Size> = [],
+  due_count: Int = 0,
+  wasted_steps: Int = 0,
 }
 
 pub fn Candidates.new(rank_count: Size, collection_count: Size) -> Candidates {
-  Candidates { ranks: RankSet.new(rank_count), waiting: List.filled(collection_count, List<u32>()) }
+  Candidates {
+    all: RankSet.new(rank_count),
+    at_hand: RankSet.new(rank_count),
+    set_aside: List.filled(collection_count, List<u32>()),
+  }
+}
+
+pub fn Candidates.add(edit self, rank: Size) {
+  @all.add(rank)
+  @at_hand.add(rank)
+}
+
+pub fn Candidates.remove(edit self, rank: Size) {
+  @all.remove(rank)
+  @at_hand.remove(rank)
+}
+
+// From now on, `next` misses no rank in the collections that are usable.
+pub fn Candidates.allow(edit self, is_usable: [Bool]) {
+  @due_collections.clear()
+  for collection, may_use in is_usable {
+    if may_use and not @set_aside[collection].is_empty() { @due_collections.push(collection) }
+  }
+
+  @due_count = @due_collections.sum(collection => @set_aside[collection].size)
 }
 
 // Returns the nearest one above or below `rank` that's among the copies.
 pub inline fn Candidates.next(self, copies: Copies, rank: Size, is_upward: Bool) -> Size? {
-  found = try if is_upward { @ranks.after(rank) } else { @ranks.before(rank) }
+  ranks = if @due_count > 0 { @all } else { @at_hand }
+  found = try if is_upward { ranks.after(rank) } else { ranks.before(rank) }
   if copies.first <= found < copies.end { found } else { none }
 }
 
-pub fn Candidates.set_aside(edit self, rank: Size, collection: Int) {
-  @ranks.remove(rank)
-  @waiting[collection].push(u32(rank))
-}
+// Notes that `next` gave a rank in a collection that isn't usable.
+pub fn Candidates.reject(edit self, rank: Size, collection: Int) {
+  if @due_count == 0 {
+    @at_hand.remove(rank)
+    @set_aside[collection].push(u32(rank))
+    return
+  }
 
-pub fn Candidates.put_back(edit self, collection: Int) {
-  for rank in replace(edit @waiting[collection], []) { @ranks.add(rank) }
+  @wasted_steps += 1
+  if @wasted_steps < @due_count { return }
+
+  @wasted_steps -= replace(edit @due_count, 0)
+  for due in @due_collections {
+    for each in replace(edit @set_aside[due], []) { @at_hand.add(each) }
+  }
 }

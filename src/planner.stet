@@ -153,10 +153,10 @@ fn Planner.change_sources(edit self, collection: Collection) {
   usable = sales.usable_sources(@bundles, collection.name)
   for index in 0..@is_usable.size {
     @is_usable[index] = usable.has(@library.collections[index].name)
-    if not @is_usable[index] { continue }
-    @sources.put_back(index)
-    @stretches.put_back(index)
   }
+
+  @sources.allow(@is_usable)
+  @stretches.allow(@is_usable)
 }
 
 fn Planner.plan_collection(edit self, collection: Collection) {
@@ -213,7 +213,7 @@ inline fn Planner.pass_anchors_before(edit self, end: Int) {
     @repeats.prefetch_beyond(@library.text, passed)
     @latest = passed
     @upcoming = @repeats.anchor_after(passed)
-    if @upcoming.position > passed.position + 1 { @stretches.ranks.add(@repeats.rank(passed)) }
+    if @upcoming.position > passed.position + 1 { @stretches.add(@repeats.rank(passed)) }
   }
 }
 
@@ -242,9 +242,7 @@ inline fn Planner.offer(edit self, edit anchor: Anchor, end: Int) {
   var quotable_end = 0
   while anchor.position + @repeats.min_length <= end {
     if anchor.position >= quotable_end { quotable_end = @quotable_end(anchor.position, end) }
-    if anchor.position + @repeats.min_length <= quotable_end {
-      @sources.ranks.add(@repeats.rank(anchor))
-    }
+    if anchor.position + @repeats.min_length <= quotable_end { @sources.add(@repeats.rank(anchor)) }
 
     anchor = @repeats.anchor_after(anchor)
   }
@@ -370,27 +368,28 @@ inline fn Planner.next_source(
   is_upward: Bool,
   at: Int,
 ) -> Size? {
+  var found = rank
   if copies.shift == 0 {
     loop {
-      found = try @sources.next(copies, rank, is_upward)
+      found = try @sources.next(copies, found, is_upward)
       holder = @library.collection_at(@repeats.position(copies, found))
       if @is_usable[holder] { return found }
-      @sources.set_aside(found, holder)
+      @sources.reject(found, holder)
     }
   }
 
-  var other = rank
   loop {
-    other = try @next_stretch(copies, other, is_upward)
-    if @is_source(@repeats.position(copies, other), at) { return other }
+    found = try @next_stretch(copies, found, is_upward)
+    if @is_source(@repeats.position(copies, found), at) { return found }
   }
 }
 
 // Finds the nearest copy whose stretch may have a source. Those that are passed over are taken out,
 // or else each of a thousand near copies that can't quote one another would try all of the rest.
 fn Planner.next_stretch(edit self, copies: Copies, rank: Size, is_upward: Bool) -> Size? {
+  var found = rank
   loop {
-    found = try @stretches.next(copies, rank, is_upward)
+    found = try @stretches.next(copies, found, is_upward)
 
     // Few stretches are long, or run on into another collection, so those always stay.
     (start, end) = @repeats.stretch(found, block_size) else return found
@@ -398,9 +397,9 @@ fn Planner.next_stretch(edit self, copies: Copies, rank: Size, is_upward: Bool) 
     if end > @library.collections[holder].end { return found }
 
     if not @is_usable[holder] {
-      @stretches.set_aside(found, holder)
+      @stretches.reject(found, holder)
     } else if @first_usable(start, end) == end {
-      @stretches.ranks.remove(found)
+      @stretches.remove(found)
     } else {
       return found
     }

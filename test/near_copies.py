@@ -66,6 +66,7 @@ def main():
 
     alone = [[town] for town in TOWNS]
     drawn = [rng.sample(TOWNS, rng.randint(1, 5)) for _ in TOWNS]
+    alternating = [[town] + TOWNS[:500] * (number % 2) for number, town in enumerate(TOWNS[500:])]
     seconds_for("pack earlier", alone)
     os.rename("packs", "issued")
 
@@ -74,6 +75,7 @@ def main():
         ("each town sold alone", "pack towns", alone),
         ("one collection at depth 0", "pack one --depth 0", []),
         ("drawn bundles", "pack towns", drawn),
+        ("every other town sold with the first 500", "pack towns", alternating),
         ("no bundles, and longer passages", "pack towns --min-length 100", []),
         ("digests at depth 1", "pack digests --depth 1", [["statutes", *TOWNS]]),
         ("an update of half of the towns", "update issued towns", alone),
