@@ -1,0 +1,114 @@
+#!/usr/bin/env python3
+"""Checks that $PROGRAM still updates quickly after three years, compared with a delivery.
+
+Making 15,700 files by 156 updates would take minutes, so they're written here, from the description
+in src/format.stet.
+"""
+import os
+import random
+import resource
+import shutil
+import struct
+import subprocess
+from pathlib import Path
+
+COLLECTIONS = [f"collection-{number:02}" for number in range(100)]
+WEEKS = 156
+
+P1, P2, P3 = 0x9E3779B185EBCA87, 0xC2B2AE3D27D4EB4F, 0x165667B19E3779F9
+P4, P5, MASK = 0x85EBCA77C2B2AE63, 0x27D4EB2F165667C5, 2**64 - 1
+
+
+def xxh64(data, seed):
+    """This leaves out the case of fewer than 32 bytes."""
+    rotate = lambda x, bits: (x << bits | (x & MASK) >> 64 - bits) & MASK
+    mix = lambda lane, word: rotate(lane + word * P2, 31) * P1 & MASK
+    stripes, words, halves = (len(data) // size * size for size in (32, 8, 4))
+    lanes = [seed + P1 + P2, seed + P2, seed, seed - P1]
+    for stripe in struct.iter_unpack("<4Q", data[:stripes]):
+        lanes = list(map(mix, lanes, stripe))
+
+    state = sum(map(rotate, lanes, (1, 7, 12, 18)))
+    for lane in lanes:
+        state = (state ^ mix(0, lane)) * P1 + P4
+    state += len(data)
+    for [word] in struct.iter_unpack("<Q", data[stripes:words]):
+        state = rotate(state ^ mix(0, word), 27) * P1 + P4
+    for [half] in struct.iter_unpack("<I", data[words:halves]):
+        state = rotate(state ^ half * P1, 23) * P2 + P3
+    for byte in data[halves:]:
+        state = rotate(state ^ byte * P5, 11) * P1
+    for shift, factor in [(33, P2), (29, P3), (32, 1)]:
+        state = (state ^ (state & MASK) >> shift) * factor
+    return struct.pack("<Q", state & MASK)
+
+
+def number(value):
+    return bytes([value]) if value < 128 else bytes([value & 127 | 128]) + number(value >> 7)
+
+
+def name(text):
+    return number(len(text)) + text.encode()
+
+
+def add_document(collection, week, rng):
+    letters = b"abcdefghijklmnopqrstuvwxyz"
+    text = b" ".join(bytes(rng.choices(letters, k=rng.randint(2, 9))) for _ in range(30))
+    Path("library", collection, f"week{week:03}.txt").write_bytes(text)
+    return text
+
+
+def issue(collection, week, issued, rng):
+    """Writes a file with one new document, and notes its fingerprint in `issued`."""
+    text = add_document(collection, week, rng)
+    needs = [(collection, week - 1)] if week else []
+    title = lambda owner, count: f"{owner}/{count}" if count else owner
+
+    index = name(title(collection, week)) + bytes([4]) + number(len(needs))
+    for owner, count in needs:
+        index += name(title("" if owner == collection else owner, count)) + issued[owner, count]
+    index += number(1) + name(f"week{week:03}.txt") + number(len(text)) + xxh64(text, 0)[:4]
+    index += number(2 * len(text))
+
+    issued[collection, week] = fingerprint = xxh64(index, 3 if week else 2)
+    header = (b"QPS1" if week else b"QPK2") + struct.pack("<Q", len(index)) + fingerprint
+    file_name = f"{collection}.{week}.qps" if week else f"{collection}.qpk"
+    Path("issued", file_name).write_bytes(header + index + text)
+
+
+def run(command, bundles):
+    """Returns what's printed, and the processor's time, which depends little on the disk."""
+    lines = [f"b{number}: {', '.join(members)}\n" for number, members in enumerate(bundles)]
+    Path("bundles").write_text("".join(lines))
+    before = resource.getrusage(resource.RUSAGE_CHILDREN).ru_utime
+    output = subprocess.check_output([os.environ["PROGRAM"], *command.split(), "out"], text=True)
+    shutil.rmtree("out")
+    return output, resource.getrusage(resource.RUSAGE_CHILDREN).ru_utime - before
+
+
+def is_quick(description, bundles, new_files, usual_seconds):
+    output, seconds = run("update issued library bundles", bundles)
+    assert output.count(": 1 added, 0 changed, 0 withdrawn\n") == new_files
+    assert new_files or output == "Nothing has changed.\n"
+    print(f"{description}, {new_files} new files: {seconds:.2f} s, against {usual_seconds:.2f} s")
+    return seconds < 15 * usual_seconds
+
+
+def main():
+    rng, issued = random.Random(1), {}
+    for folder in ["issued"] + [f"library/{collection}" for collection in COLLECTIONS]:
+        os.makedirs(folder)
+    for week in range(WEEKS + 1):
+        for collection in COLLECTIONS:
+            issue(collection, week, issued, rng)
+
+    _, usual_seconds = run("deliver issued bundles b0", [COLLECTIONS])
+    cases = [
+        ("one bundle", [COLLECTIONS]),
+        ("300 bundles", [COLLECTIONS[:10] + rng.sample(COLLECTIONS[10:], 30) for _ in range(300)]),
+    ]
+    slow = [case[0] for case in cases if not is_quick(*case, 0, usual_seconds)]
+    assert not slow, f"updating is slow with {slow}"
+
+
+main()
