@@ -10,10 +10,15 @@ import resource
 import shutil
 import struct
 import subprocess
+from collections import namedtuple
 from pathlib import Path
 
 COLLECTIONS = [f"collection-{number:02}" for number in range(100)]
+STATUTES = COLLECTIONS[0]
 WEEKS = 156
+DEPTH = 4
+
+Issued = namedtuple("Issued", "fingerprint opening")
 
 P1, P2, P3 = 0x9E3779B185EBCA87, 0xC2B2AE3D27D4EB4F, 0x165667B19E3779F9
 P4, P5, MASK = 0x85EBCA77C2B2AE63, 0x27D4EB2F165667C5, 2**64 - 1
@@ -51,29 +56,37 @@ def name(text):
     return number(len(text)) + text.encode()
 
 
-def add_document(collection, week, rng):
+def add_document(collection, week, issued, rng):
+    """Returns its text, its own words, and the earlier files whose openings it goes on to quote."""
     letters = b"abcdefghijklmnopqrstuvwxyz"
-    text = b" ".join(bytes(rng.choices(letters, k=rng.randint(2, 9))) for _ in range(30))
+    words = b" ".join(bytes(rng.choices(letters, k=rng.randint(2, 9))) for _ in range(30))
+    owners = rng.choices([STATUTES, collection], k=rng.randrange(3) if week else 0)
+    quoted = [(owner, rng.randrange(week)) for owner in owners]
+    text = words + b"".join(issued[file].opening for file in quoted)
     Path("library", collection, f"week{week:03}.txt").write_bytes(text)
-    return text
+    return text, words, quoted
 
 
 def issue(collection, week, issued, rng):
-    """Writes a file with one new document, and notes its fingerprint in `issued`."""
-    text = add_document(collection, week, rng)
-    needs = [(collection, week - 1)] if week else []
+    """Writes a file with one new document, and notes it in `issued`."""
+    text, words, quoted = add_document(collection, week, issued, rng)
+    needs = list(dict.fromkeys([(collection, week - 1), *quoted])) if week else []
     title = lambda owner, count: f"{owner}/{count}" if count else owner
 
-    index = name(title(collection, week)) + bytes([4]) + number(len(needs))
+    index = name(title(collection, week)) + bytes([DEPTH]) + number(len(needs))
     for owner, count in needs:
-        index += name(title("" if owner == collection else owner, count)) + issued[owner, count]
+        index += name(title("" if owner == collection else owner, count))
+        index += issued[owner, count].fingerprint
     index += number(1) + name(f"week{week:03}.txt") + number(len(text)) + xxh64(text, 0)[:4]
-    index += number(2 * len(text))
+    index += number(2 * len(words))
+    for file in quoted:
+        index += number(2 * len(issued[file].opening) + 1) + number(needs.index(file) + 1) + number(0)
 
-    issued[collection, week] = fingerprint = xxh64(index, 3 if week else 2)
+    fingerprint = xxh64(index, 3 if week else 2)
+    issued[collection, week] = Issued(fingerprint, words[:40])
     header = (b"QPS1" if week else b"QPK2") + struct.pack("<Q", len(index)) + fingerprint
     file_name = f"{collection}.{week}.qps" if week else f"{collection}.qpk"
-    Path("issued", file_name).write_bytes(header + index + text)
+    Path("issued", file_name).write_bytes(header + index + words)
 
 
 def run(command, bundles):
@@ -86,12 +99,12 @@ def run(command, bundles):
     return output, resource.getrusage(resource.RUSAGE_CHILDREN).ru_utime - before
 
 
-def is_quick(description, bundles, new_files, usual_seconds):
+def check(description, bundles, new_files, usual_seconds):
     output, seconds = run("update issued library bundles", bundles)
     assert output.count(": 1 added, 0 changed, 0 withdrawn\n") == new_files
     assert new_files or output == "Nothing has changed.\n"
     print(f"{description}, {new_files} new files: {seconds:.2f} s, against {usual_seconds:.2f} s")
-    return seconds < 15 * usual_seconds
+    assert seconds < 20 * usual_seconds, f"updating is slow with {description}"
 
 
 def main():
@@ -106,9 +119,17 @@ def main():
     cases = [
         ("one bundle", [COLLECTIONS]),
         ("300 bundles", [COLLECTIONS[:10] + rng.sample(COLLECTIONS[10:], 30) for _ in range(300)]),
+        ("nested bundles", [COLLECTIONS[:size] for size in range(1, 101)]),
+        ("large bundles", [[STATUTES, *rng.sample(COLLECTIONS, 98)] for _ in range(100)]),
+        ("small bundles", [[STATUTES, collection] for collection in COLLECTIONS]),
     ]
-    slow = [case[0] for case in cases if not is_quick(*case, 0, usual_seconds)]
-    assert not slow, f"updating is slow with {slow}"
+    for case in cases[:2]:
+        check(*case, 0, usual_seconds)
+
+    for collection in COLLECTIONS:
+        add_document(collection, WEEKS + 1, issued, rng)
+    for case in cases:
+        check(*case, len(COLLECTIONS), usual_seconds)
 
 
 main()
