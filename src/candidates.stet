@@ -1,8 +1,8 @@
-// The ranks that the planner's search may try. One that it comes upon in a collection that it can't
+// The ranks that the planner's search may try. One that it comes upon in a market that it can't
 // use is set aside. The rest stay, so that a small title costs little, however large the others
 // are.
 //
-// When that collection can be used again, its ranks are *due* to be put back. But the next title
+// When that market can be used again, its ranks are *due* to be put back. But the next title
 // might set them all aside once more. So until it has wasted as many steps as that would take, the
 // search goes through every rank instead.
 import ./rank_set { RankSet }
@@ -11,17 +11,17 @@ import ./repeats { Copies }
 pub type Candidates {
   all: RankSet,
   at_hand: RankSet,
-  set_aside: List<List<u32>>,  // for each collection
-  due_collections: List<Size> = [],
+  set_aside: List<List<u32>>,  // for each market
+  due_markets: List<Size> = [],
   due_count: Int = 0,
   wasted_steps: Int = 0,
 }
 
-pub fn Candidates.new(rank_count: Size, collection_count: Size) -> Candidates {
+pub fn Candidates.new(rank_count: Size, market_count: Size) -> Candidates {
   Candidates {
     all: RankSet.new(rank_count),
     at_hand: RankSet.new(rank_count),
-    set_aside: List.filled(collection_count, List<u32>()),
+    set_aside: List.filled(market_count, List<u32>()),
   }
 }
 
@@ -35,14 +35,14 @@ pub fn Candidates.remove(edit self, rank: Size) {
   @at_hand.remove(rank)
 }
 
-// From now on, `next` misses no rank in the collections that are usable.
+// From now on, `next` misses no rank in the markets that are usable.
 pub fn Candidates.allow(edit self, is_usable: [Bool]) {
-  @due_collections.clear()
-  for collection, may_use in is_usable {
-    if may_use and not @set_aside[collection].is_empty() { @due_collections.push(collection) }
+  @due_markets.clear()
+  for market, may_use in is_usable {
+    if may_use and not @set_aside[market].is_empty() { @due_markets.push(market) }
   }
 
-  @due_count = @due_collections.sum(collection => @set_aside[collection].size)
+  @due_count = @due_markets.sum(market => @set_aside[market].size)
 }
 
 // Returns the nearest one above or below `rank` that's among the copies.
@@ -52,11 +52,11 @@ pub inline fn Candidates.next(self, copies: Copies, rank: Size, is_upward: Bool)
   if copies.first <= found < copies.end { found } else { none }
 }
 
-// Notes that `next` gave a rank in a collection that isn't usable.
-pub fn Candidates.reject(edit self, rank: Size, collection: Int) {
+// Notes that `next` gave a rank in a market that isn't usable.
+pub fn Candidates.reject(edit self, rank: Size, market: Int) {
   if @due_count == 0 {
     @at_hand.remove(rank)
-    @set_aside[collection].push(u32(rank))
+    @set_aside[market].push(u32(rank))
     return
   }
 
@@ -64,7 +64,7 @@ pub fn Candidates.reject(edit self, rank: Size, collection: Int) {
   if @wasted_steps < @due_count { return }
 
   @wasted_steps -= replace(edit @due_count, 0)
-  for due in @due_collections {
+  for due in @due_markets {
     for each in replace(edit @set_aside[due], []) { @at_hand.add(each) }
   }
 }

@@ -8,6 +8,7 @@ part proofs/planning
 
 import ./candidates { Candidates }
 import ./library { Collection, Library }
+import ./markets { Markets }
 import ./repeats { Anchor, Copies, Repeats }
 import ./runs { Runs }
 import ./sales { Bundle }
@@ -70,11 +71,13 @@ type Planner {
   library: read Library,
   repeats: read Repeats,
   bundles: [Bundle],
+  markets: read Markets,
   max_depth: u8,
   references: List<Reference> = [],
   origins: Runs<Origin>,
 
-  // For each collection so far, whether the current one may quote it.
+  // The current collection's place in the library, and for each market, whether it may quote that.
+  current: Size = 0,
   is_usable: List<Bool> = [],
 
   // The planned anchors whose next `min_length` bytes are all below the depth limit.
@@ -88,6 +91,8 @@ type Planner {
   latest: Anchor? = none,
   upcoming: Anchor,
 }
+  claim identical(@markets.collections, @library.collections[..])
+    and identical(@markets.bundles, @bundles)
   claim are_noted(@references, @origins, @max_depth)
   claim every reference in @references { reference.is_allowed(@library, @bundles) }
 
@@ -107,14 +112,16 @@ pub fn plan(
 
   // There are seldom more runs than anchors.
   anchor_spacing = library.text.size / (repeats.anchor_count() + 1)
+  markets = Markets.new(library.collections, bundles)
   var planner = Planner {
     library,
     repeats,
     bundles,
+    markets,
     max_depth,
     origins: Runs.new(Origin {}, u32((4 * anchor_spacing).clamp(16, 1024))),
-    sources: Candidates.new(repeats.anchor_count(), library.collections.size),
-    stretches: Candidates.new(repeats.anchor_count(), library.collections.size),
+    sources: Candidates.new(repeats.anchor_count(), markets.count()),
+    stretches: Candidates.new(repeats.anchor_count(), markets.count()),
     upcoming: repeats.first_anchor(),
   }
 
@@ -123,9 +130,8 @@ pub fn plan(
       planner.is_planned_before(next.start)
     }
 
-    planner.change_sources(collection)
+    planner.change_sources(place)
     planner.pass_anchors_before(collection.start)
-    planner.is_usable.push(true)
     if place < settled.collections {
       planner.adopt(collection, references_in(collection, settled.references))
     } else {
@@ -146,17 +152,19 @@ pub fn references_in(collection: Collection, references: [Reference]) -> [Refere
   rest[..rest.partition_point(reference => reference.at < collection.end)]
 }
 
-// Notes which of the earlier collections this one may quote, and puts all of their sources back.
-fn Planner.change_sources(edit self, collection: Collection) {
-  claim @is_usable.size == old @is_usable.size and @has_sources_for(collection, @is_usable.size)
+// Moves on to the collection at `place`, and notes which markets it may quote.
+fn Planner.change_sources(edit self, place: Size) {
+  proved require place < @library.collections.size
+  claim @is_ready_for(@library.collections[place])
 
-  usable = sales.usable_sources(@bundles, collection.name)
-  for index in 0..@is_usable.size {
-    @is_usable[index] = usable.has(@library.collections[index].name)
-  }
-
+  @current = place
+  @is_usable = @markets.usable_by(place)
   @sources.allow(@is_usable)
   @stretches.allow(@is_usable)
+}
+
+inline fn Planner.may_use(self, holder: Int) -> Bool {
+  holder == @current or @is_usable[@markets.numbers[holder]]
 }
 
 fn Planner.plan_collection(edit self, collection: Collection) {
@@ -295,10 +303,10 @@ fn Planner.first_usable(self, start: Int, end: Int) -> Int {
   var position = start
   while position < end {
     holder = @library.collection_at(position)
-    if holder >= @is_usable.size { break }
+    if holder > @current { break }
 
     (holder_end, passage_end) = (@library.collections[holder].end, position + @repeats.min_length)
-    if not @is_usable[holder] or passage_end > holder_end {
+    if not @may_use(holder) or passage_end > holder_end {
       position = holder_end
       continue
     }
@@ -373,8 +381,8 @@ inline fn Planner.next_source(
     loop {
       found = try @sources.next(copies, found, is_upward)
       holder = @library.collection_at(@repeats.position(copies, found))
-      if @is_usable[holder] { return found }
-      @sources.reject(found, holder)
+      if @may_use(holder) { return found }
+      @sources.reject(found, @markets.numbers[holder])
     }
   }
 
@@ -396,8 +404,8 @@ fn Planner.next_stretch(edit self, copies: Copies, rank: Size, is_upward: Bool) 
     holder = @library.collection_at(start)
     if end > @library.collections[holder].end { return found }
 
-    if not @is_usable[holder] {
-      @stretches.reject(found, holder)
+    if not @may_use(holder) {
+      @stretches.reject(found, @markets.numbers[holder])
     } else if @first_usable(start, end) == end {
       @stretches.remove(found)
     } else {
@@ -417,7 +425,7 @@ fn Planner.quotable_length(self, source: Int, at: Int, collection: Collection) -
 
   // The search only offers usable sources, but the rule about bundles needn't rest on that.
   holder = @library.collection_at(source)
-  if not @is_usable[holder] { return 0 }
+  if not @may_use(holder) { return 0 }
 
   limit = min(min(@library.collections[holder].end, at) - source, collection.end - at)
   text = @library.text[..]

@@ -34,17 +34,12 @@ spec fn Planner.is_planned_before(self, end: Int) -> Bool {
   every reference in @references { reference.end() <= end }
 }
 
-// That's for the first `count` collections.
-spec fn Planner.has_sources_for(self, collection: Collection, count: Int) -> Bool {
-  every i in 0..count {
-    if @is_usable.get(i) == true and @library.collections.get(i) is some(source) {
+spec fn Planner.is_ready_for(self, collection: Collection) -> Bool {
+  @library.collections.get(@current) == collection and every i, source in @library.collections {
+    if @markets.numbers.get(i) is some(market) and @is_usable.get(market) == true {
       sales.may_quote(@bundles, collection.name, source.name)
     }
   }
-}
-
-spec fn Planner.is_ready_for(self, collection: Collection) -> Bool {
-  @library.collections.has(collection) and @has_sources_for(collection, @is_usable.size)
 }
 
 // ## What may be quoted
