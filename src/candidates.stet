@@ -1,6 +1,6 @@
-// The ranks that the planner's search may try. One that it comes upon in a market that it can't
-// use is set aside. The rest stay, so that a small title costs little, however large the others
-// are.
+// The ranks that the planner's search may try. One that it comes upon in a market that it can't use
+// (see markets.stet) is set aside. The rest stay, so that a small title costs little, however large
+// the others are.
 //
 // When that market can be used again, its ranks are *due* to be put back. But the next title
 // might set them all aside once more. So until it has wasted as many steps as that would take, the

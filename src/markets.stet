@@ -1,6 +1,6 @@
 // Collections that are sold in just the same bundles are in one *market*, and the rule for quoting
 // treats them alike. In an update each file counts as a collection, so there may be thousands of
-// those, but there are no more markets than before.
+// those, but a collection's files all share its market.
 import ./library { Collection }
 import ./sales { Bundle }
 

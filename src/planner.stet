@@ -251,7 +251,6 @@ inline fn Planner.offer(edit self, edit anchor: Anchor, end: Int) {
   while anchor.position + @repeats.min_length <= end {
     if anchor.position >= quotable_end { quotable_end = @quotable_end(anchor.position, end) }
     if anchor.position + @repeats.min_length <= quotable_end { @sources.add(@repeats.rank(anchor)) }
-
     anchor = @repeats.anchor_after(anchor)
   }
 }

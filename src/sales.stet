@@ -19,7 +19,8 @@ InvalidBundle is Shown {
       :no_name => "expected a bundle such as \"name: collection, collection\""
       :bundle_or_comment => "a bundle's name can't begin with #, "
         + "so put a space after the # for a comment, or else rename the bundle"
-      :hidden_line => "this comment goes on after an unusual line break, such as a lone CR, so use an ordinary one"
+      :hidden_line => "this comment goes on after an unusual line break, such as a lone CR, "
+        + "so use an ordinary one"
       :repeated_name(name) => "there's already a bundle named \"{name}\""
       :missing_collection_name => "a collection's name is missing"
       :unknown_collection(name) => "the library has no collection named \"{name}\""

@@ -80,7 +80,8 @@ def issue(collection, week, issued, rng):
     index += number(1) + name(f"week{week:03}.txt") + number(len(text)) + xxh64(text, 0)[:4]
     index += number(2 * len(words))
     for file in quoted:
-        index += number(2 * len(issued[file].opening) + 1) + number(needs.index(file) + 1) + number(0)
+        index += number(2 * len(issued[file].opening) + 1)
+        index += number(needs.index(file) + 1) + number(0)
 
     fingerprint = xxh64(index, 3 if week else 2)
     issued[collection, week] = Issued(fingerprint, words[:40])
