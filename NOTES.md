@@ -40,9 +40,10 @@ None.
 - In the list of bundles, a repeated bundle name, an empty bundle or an unknown collection is an
   error. For any bad line, `pack` exits with 1, prints no report, saves nothing, and names the first
   one by its number. Names are compared exactly, and a collection's can't contain a comma.
-- A line of the list ends with LF or CR LF. In a blank line or before an opening #, any Unicode white
-  space is ignored, such as a no-break space. Around a name, only ASCII spaces, tabs, form feeds and
-  CRs are.
+- A list that isn't UTF-8 is refused as a whole, with no line's number.
+- A line of the list ends with LF or CR LF. In a blank line, before an opening #, or after an unusual
+  line break in a comment, any Unicode white space is ignored, such as a no-break or zero-width space.
+  Around a name, only ASCII spaces, tabs, form feeds and CRs are.
 - At the top of a library, hidden names are ignored, and anything else that isn't a folder is left
   out with a warning. A library with no collections is refused.
 - Inside a collection, every file at any depth is a document, and may hold any bytes. A link or a

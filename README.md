@@ -169,8 +169,11 @@ A library can have up to 2 GiB of documents, and one of that size packed in 13 s
 Without AVX-512, packing takes about 40% longer. `unpack` holds the packs in memory if they add up
 to no more than 512 MiB.
 
-To notice a renamed supplement, `read` looks at the start of every .qps file in the folder. With
-3,000 of them, it takes 25 ms.
+After three years of updates to 100 small collections, which make 15,700 files, `update` took about
+2 s with 300 bundles. Part of that time grows with the number of files times the number of bundles.
+
+To notice a renamed file, `read` and the other commands look at the start of every file in the
+folder. With 3,000 of them, `read` takes 35 ms.
 
 `pack` sorts all of the text's positions, a part of the suffix array at a time, and keeps only the
 rows that the rest of each repeated passage follows from (src/anchors.stet). It builds the whole
@@ -178,9 +181,10 @@ array at once if `--min-length` is under 16, or if more than a fifth of the text
 repeated over and over. That's 5 to 20 times slower, and takes 11 to 14 bytes of memory for each
 byte. A `--min-length` of a few bytes can be hundreds of times slower, and take 35 bytes for each.
 
-Hundreds of near copies of one document, such as the versions of an act, are also slow: 900 versions
-that add up to 48 MB take 3.5 s, or 7 s at a depth of 0 or 1. Part of the time grows with the square
-of the number of collections, and 10,000 take 6 s.
+Hundreds of near copies of one document, such as the versions of an act, are also slow: 1,000
+versions that add up to 52 MB took 5 to 9 s, or up to 14 s if the bundles or the depth kept them from
+quoting one another. Part of the time grows with the number of collections times the number of
+bundles, and 10,000 that are each sold alone take 4 s.
 
 ## What's proved, checked and tested
 The proofs are about what the files' bytes say. src/layout.stet defines where each part of a file is,
@@ -209,7 +213,7 @@ and saves nothing. That it never does find one is only tested.
 **Proved of the command**
 - It adds just those packs to OUT, and makes its report from them. They were audited against the
   library that it loaded, the user's list of bundles and the user's depth.
-- If the list is accepted, each of its lines is blank, is a comment by the rule above, or gave a
+- If the list is accepted, each of its lines is blank, is a comment by the rules above, or gave a
   bundle of just the collections that it names.
 - No document in the library that it loads has both the name and the first four bytes of a pack or
   a supplement. The same goes for `update`.
@@ -288,7 +292,8 @@ libraries and on 540 MB. So are these:
 - The built program. test/large.py checks the spec's rules and the report on 20 MB with a second
   decoder, and that a sample of the repeated passages are all quoted. slow/largest.sh does so on
   300 MB. test/many_titles.py checks that 3,000 small collections pack about as quickly, however
-  they're sold. test/weekly.py decodes what each buyer has after 20 updates, and checks that
+  they're sold, and test/near_copies.py that 1,000 near copies do. test/many_updates.py times `update`
+  on 15,700 files. test/weekly.py decodes what each buyer has after 20 updates, and checks that
   `deliver` gives a new subscriber the same files. slow/largest.sh does so after 52 on 200 MB.
 - That those checks catch a mix of editions, on drawn documents that carry a CRC or an xxHash of their
   own, and that packs made by the last QPK1 program (test/qpk1) still read.

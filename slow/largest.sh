@@ -1,6 +1,6 @@
 #!/bin/sh
-# Runs test/large.py on 300 MB, packs and unpacks 700 MB, and runs test/weekly.py on a year of
-# updates to 200 MB. It takes 3 GB of memory, and about five minutes.
+# Runs test/large.py on 300 MB, packs and unpacks 700 MB, runs test/weekly.py on a year of updates
+# to 200 MB, and test/near_copies.py on 52 MB. It takes 3 GB of memory, and about ten minutes.
 # Usage: slow/largest.sh PROGRAM
 set -eu
 
@@ -22,3 +22,7 @@ diff -r library unpacked-with-scans
 mkdir weekly
 cd weekly
 "$scripts/weekly.py" 200 52
+
+mkdir ../near-copies
+cd ../near-copies
+"$scripts/near_copies.py" 8000
