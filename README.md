@@ -19,8 +19,9 @@ that begins with # is:
   in `#note`, `# old: tax` and `## Part 2: practices`;
 - otherwise an error, as in `#1 seller: tax` and `#old: tax`, since it could be meant either way.
 
-A comment is an error too if, after its opening #, it has a CR, vertical tab, form feed, U+0085, U+2028
-or U+2029, with anything but white space later in the line. An editor may show that as another line.
+A comment is an error too if, after its opening #, it has a CR, vertical tab, form feed, U+0085,
+U+2028 or U+2029, with anything but white space later in the line. An editor may show that as two
+lines.
 
 A # later in a line is an ordinary character, as in `seller #1: tax`.
 
