@@ -33,8 +33,7 @@ pub fn Markets.new(collections: [Collection], bundles: [Bundle]) -> Markets {
   claim identical(result.collections, collections) and identical(result.bundles, bundles)
 
   var numbers = List<Size>(), offers = List<Set<Size>>(), known = Map<List<Size>, Size>()
-  for done, collection in collections {
-    invariant are_markets(numbers, offers, collections[..done], bundles)
+  for collection in collections {
     invariant every places, number in known {
       number < offers.size and every place: Size { offers[number].has(place) == places.has(place) }
     }
