@@ -5,7 +5,7 @@ part proofs/auditing
 import parallel
 import ./format { Entry, Index }
 import ./layout
-import ./library { Collection, Document, Library }
+import ./library { Document, Library, Volume }
 import ./meaning
 import ./rules
 import ./sales { Bundle }
@@ -14,13 +14,13 @@ import ./shelf { Shelf }
 pub type Flaw =
   | crosses_boundary
   | wrong_contents
-  | wrong_text(collection: Text, document: Text)
-  | over_depth(collection: Text)
+  | wrong_text(volume: Text, document: Text)
+  | over_depth(volume: Text)
 
 // A pack that passed. `depth` is its longest chain of references.
 pub data Finding { index: Index, depth: Int }
 
-// `files` has a pack for each of the library's collections, in order.
+// `files` has one for each of the library's volumes, in order.
 pub fn check(
   library: Library,
   bundles: [Bundle],
@@ -28,56 +28,47 @@ pub fn check(
   files: [List<u8>],
 ) -> List<Finding> {
   claim if succeeds { rules.are_kept(library, bundles, max_depth, files) }
-  claim if succeeds { result.size == library.collections.size }
+  claim if succeeds { result.size == library.volumes.size }
   claim if succeeds {
     every finding in result {
       finding.depth <= max_depth and stays_in_bundles(finding.index, bundles)
     }
   }
 
-  // No byte of a collection is deeper than the depth that's found for it.
+  // No byte of a volume is deeper than the depth that's found for it.
   claim if succeeds {
-    every i, collection in library.collections {
-      rules.has_collection(files, collection, library.text, result[i].depth)
+    every i, volume in library.volumes {
+      rules.has_volume(files, volume, library.text, result[i].depth)
     }
   }
 
   shelf = open(files)
-  if shelf.packs.size != library.collections.size { fail Flaw.wrong_contents }
+  if shelf.packs.size != library.volumes.size { fail Flaw.wrong_contents }
 
   var findings = List<Finding>()
-  for place, collection in library.collections {
+  for place, volume in library.volumes {
     invariant findings.size == place
     invariant every i, finding in findings {
       finding.index == shelf.packs[i].index
-        and finding.index.name == library.collections[i].name
+        and finding.index.name == library.volumes[i].title
         and finding.depth <= max_depth
         and stays_in_bundles(finding.index, bundles)
-        and rules.has_collection(files, library.collections[i], library.text, finding.depth)
+        and rules.has_volume(files, library.volumes[i], library.text, finding.depth)
     }
 
     index = shelf.packs[place].index
-    if not has_same_names(index, collection) { fail Flaw.wrong_contents }
+    if not has_same_names(index, volume) { fail Flaw.wrong_contents }
     if not stays_in_bundles(index, bundles) { fail Flaw.crosses_boundary }
 
-    depth = read_back(shelf, files, place, collection, library.text)
-    if depth > max_depth { fail Flaw.over_depth(collection.name) }
+    depth = read_back(shelf, files, place, volume, library.text)
+    if depth > max_depth { fail Flaw.over_depth(volume.title) }
     findings.push(Finding { index, depth })
   }
 
-  prove every i, collection in library.collections {
-    rules.can_be_read(collection, library.text, bundles, max_depth, files)
+  prove every i, volume in library.volumes {
+    rules.can_be_read(volume, library.text, bundles, max_depth, files)
   } by {
-    buyers_can_read(
-      shelf,
-      files,
-      bundles,
-      i,
-      collection,
-      library.text,
-      findings[i].depth,
-      max_depth,
-    )
+    buyers_can_read(shelf, files, bundles, i, volume, library.text, findings[i].depth, max_depth)
   }
 
   findings
@@ -103,28 +94,22 @@ fn open(files: [List<u8>]) -> Shelf {
 }
 
 // Compares each document with the library's text, and returns the longest chain of references.
-fn read_back(
-  shelf: Shelf,
-  files: [List<u8>],
-  place: Size,
-  collection: Collection,
-  text: [u8],
-) -> Int {
+fn read_back(shelf: Shelf, files: [List<u8>], place: Size, volume: Volume, text: [u8]) -> Int {
   proved require is_shelf_of(shelf, files), place < shelf.packs.size
-  proved require has_same_names(shelf.packs[place].index, collection)
-  claim if succeeds { rules.has_collection(files, collection, text, result) }
+  proved require has_same_names(shelf.packs[place].index, volume)
+  claim if succeeds { rules.has_volume(files, volume, text, result) }
 
   entries = shelf.packs[place].index.documents
   depths = parallel.filled_by(entries.size, i => {
-    read_document(shelf, files, place, entries[i], collection.documents[i], text)
+    read_document(shelf, files, place, entries[i], volume.documents[i], text)
   })
 
   depth = depths.max() else 0
   prove every i, entry in entries {
-    is_read(files, collection.name, entry, collection.documents[i], text, depths[i])
+    is_read(files, volume.title, entry, volume.documents[i], text, depths[i])
   }
 
-  proof documents_are_read(shelf, files, place, collection, text, depths, depth)
+  proof documents_are_read(shelf, files, place, volume, text, depths, depth)
   depth
 }
 
@@ -149,9 +134,9 @@ fn read_document(
   reading.depth
 }
 
-fn has_same_names(index: Index, collection: Collection) -> Bool {
-  index.name == collection.name
-    and index.documents.map(entry => entry.name) == collection.documents.map(each => each.name)
+fn has_same_names(index: Index, volume: Volume) -> Bool {
+  index.name == volume.title
+    and index.documents.map(entry => entry.name) == volume.documents.map(each => each.name)
 }
 
 // Each bundle that has the pack has all of its needs, and a pack that's in no bundle has none.

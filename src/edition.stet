@@ -3,7 +3,7 @@ import parallel
 import unicode
 import ./audit
 import ./format
-import ./library { Collection, Library }
+import ./library { Library, Volume }
 import ./meaning { Files }
 import ./packer
 import ./planner
@@ -12,27 +12,27 @@ import ./rules
 import ./sales { Bundle }
 import ./titles
 
-// The files of a library's first few collections, which can't be changed, and their references.
+// The files of a library's first few volumes, which can't be changed, and their references.
 pub data Issued { files: Files = [], references: List<planner.Reference> = [] }
 
-pub data PackedCollection {
-  name: Text,
+pub data PackedVolume {
+  title: Text,
   file: List<u8>,
   original_size: Int,
-  unbounded_size: Int,  // of its pack, if all the collections were only ever sold together
+  unbounded_size: Int,  // of its file, if all the collections were only ever sold together
   depth: Int,
   sources: List<Text>,  // the other collections that it quotes
 }
 
-spec fn PackedCollection.is_of(self, collection: Collection) -> Bool {
-  @name == collection.name and @original_size == collection.end - collection.start
+spec fn PackedVolume.is_of(self, volume: Volume) -> Bool {
+  @title == volume.title and @original_size == volume.end - volume.start
 }
 
-spec fn files_of(edition: [PackedCollection]) -> Files { edition.map(packed => packed.file) }
+spec fn files_of(edition: [PackedVolume]) -> Files { edition.map(packed => packed.file) }
 
 // The files keep the spec's rules, and no byte of one is deeper than the depth that's given for it.
 pub spec fn is_edition_of(
-  edition: [PackedCollection],
+  edition: [PackedVolume],
   library: Library,
   bundles: [Bundle],
   max_depth: u8,
@@ -40,15 +40,15 @@ pub spec fn is_edition_of(
   opaque
 
   rules.are_kept(library, bundles, max_depth, files_of(edition))
-    and edition.size == library.collections.size
-    and every i, collection in library.collections {
-      edition[i].is_of(collection)
+    and edition.size == library.volumes.size
+    and every i, volume in library.volumes {
+      edition[i].is_of(volume)
         and edition[i].depth <= max_depth
-        and rules.has_collection(files_of(edition), collection, library.text, edition[i].depth)
+        and rules.has_volume(files_of(edition), volume, library.text, edition[i].depth)
     }
 }
 
-pub spec fn begins_with(edition: [PackedCollection], files: [List<u8>]) -> Bool {
+pub spec fn begins_with(edition: [PackedVolume], files: [List<u8>]) -> Bool {
   files.size <= edition.size and every i, file in files { edition[i].file == file }
 }
 
@@ -59,7 +59,7 @@ pub fn publish(
   max_depth: u8,
   min_length: MinLength,
   take issued: Issued = Issued {},
-) -> List<PackedCollection> {
+) -> List<PackedVolume> {
   claim audit.check returned _
   claim is_edition_of(result, library, bundles, max_depth)
   claim begins_with(result, old issued.files)
@@ -72,20 +72,20 @@ pub fn publish(
     panic("the packs failed their own check: {flaw}")
   }
 
-  var edition = List<PackedCollection>()
+  var edition = List<PackedVolume>()
   spec audited = files
   for i, file in take files {
     invariant edition.size == i and every k, packed in edition {
       packed.file == audited[k]
         and packed.depth == findings[k].depth
-        and packed.is_of(library.collections[k])
+        and packed.is_of(library.volumes[k])
     }
 
-    collection = library.collections[i]
-    edition.push(PackedCollection {
-      name: collection.name,
+    volume = library.volumes[i]
+    edition.push(PackedVolume {
+      title: volume.title,
       file,
-      original_size: collection.end - collection.start,
+      original_size: volume.end - volume.start,
       unbounded_size: unbounded_sizes[i],
       depth: findings[i].depth,
       sources: sources_of(findings[i].index),
@@ -112,12 +112,9 @@ fn plan_both_ways(
   issued: Issued,
 ) -> (List<planner.Reference>, List<Size>) {
   found = repeats.find(library.text, min_length)
-  everything = Bundle {
-    name: "all",
-    collections: Set.of(library.collections.map(each => each.name)),
-  }
+  everything = Bundle { name: "all", collections: Set.of(library.volumes.map(each => each.title)) }
 
-  settled = planner.Settled { collections: issued.files.size, references: issued.references }
+  settled = planner.Settled { volumes: issued.files.size, references: issued.references }
   parallel.both_complete(
     () => planner.plan(library, found, bundles, max_depth, settled),
     () => {
@@ -130,16 +127,16 @@ fn plan_both_ways(
 
 // A cost can be negative. The planner is greedy, so a wider choice isn't always a better one, and a
 // short quotation may not pay for naming its source.
-pub fn report(edition: [PackedCollection], bundles: [Bundle]) -> Text {
+pub fn report(edition: [PackedVolume], bundles: [Bundle]) -> Text {
   var rows: List<List<Text>> = [
     ["collection", "original", "packed", "no boundaries", "cost", "depth", "quotes"],
   ]
 
   for i, packed in edition {
-    name = titles.collection(packed.name)
-    is_sold = bundles.any(bundle => bundle.collections.has(name))
+    collection = titles.collection(packed.title)
+    is_sold = bundles.any(bundle => bundle.collections.has(collection))
     note = if is_sold { packed.sources.join(", ") } else { "(in no bundle)" }
-    rows.push(row(name, edition[i..i + 1], note))
+    rows.push(row(collection, edition[i..i + 1], note))
   }
 
   rows.push(row("total", edition, ""))
@@ -147,9 +144,9 @@ pub fn report(edition: [PackedCollection], bundles: [Bundle]) -> Text {
   "{columns}\nThe sales boundaries cost {boundary_cost(edition).with_noun("byte")}.\n"
 }
 
-fn row(title: Str, packs: [PackedCollection], note: Str) -> List<Text> {
+fn row(heading: Str, packs: [PackedVolume], note: Str) -> List<Text> {
   [
-    title,
+    heading,
     packs.sum(packed => packed.original_size).with_commas(),
     packs.sum(packed => packed.file.size).with_commas(),
     packs.sum(packed => packed.unbounded_size).with_commas(),
@@ -159,6 +156,6 @@ fn row(title: Str, packs: [PackedCollection], note: Str) -> List<Text> {
   ]
 }
 
-fn boundary_cost(packs: [PackedCollection]) -> Int {
+fn boundary_cost(packs: [PackedVolume]) -> Int {
   packs.sum(packed => packed.file.size - packed.unbounded_size)
 }

@@ -8,13 +8,13 @@ import ./planner { Reference }
 import ./sales { Bundle }
 import ./titles
 
-// The library has a collection for each file, under its title and after all that it needs. So
-// replaced and withdrawn documents are still there to be quoted.
+// The library has a volume for each file, after all that it needs. So replaced and withdrawn
+// documents are still there to be quoted.
 pub data History {
   library: Library,
   issued: Issued,
   max_depth: u8,
-  quoted: Map<Text, Set<Text>>,  // for each real collection, those that any of its files need
+  quoted: Map<Text, Set<Text>>,  // for each collection, those that any of its files need
 }
 
 pub type Refusal =
@@ -52,7 +52,7 @@ pub fn load(path: Path) -> History {
   for place in order {
     pack = packs[place]
     starts[pack.index.name] = loaded.text.size
-    loaded.add_collection(pack.index.name)
+    loaded.add_volume(pack.index.name)
     folder.each_document(place, (name, text) => loaded.add_document(name, text))
     add_references(pack, folder.contents[place], starts, edit references)
   }

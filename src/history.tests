@@ -1,15 +1,15 @@
 import io
 import system { FakeDisk }
-import ./edition { PackedCollection }
+import ./edition { PackedVolume }
 import ./packer
 import ./samples { bundles_of, library_of }
 
 with Fs, Disk, FileInfo, FileControl = FakeDisk.new()
 
-fn deliver(packs: [PackedCollection]) {
+fn deliver(packs: [PackedVolume]) {
   io.make_folders("issued")
   for packed in packs {
-    Fs.files["issued/{titles.file_name(packed.name)}"] = packed.file
+    Fs.files["issued/{titles.file_name(packed.title)}"] = packed.file
   }
 }
 

@@ -6,26 +6,28 @@ pub const max_bytes = min(suffix_array.max_size, format.max_text_size)
 
 pub data Document { name: Text, start: Size, end: Size }
 
-// A collection's documents are side by side in the library's text, from `start` up to `end`. In
-// an update, each supplement is a collection of its own, whose name is its title.
-pub data Collection { name: Text, start: Size, end: Size, documents: List<Document> }
+// A *volume* is the documents of one file, which are side by side in the library's text, from
+// `start` up to `end`. A *collection*, which is what a customer buys, has a volume for its pack and
+// one for each supplement. A library that's loaded from its folder has each collection *whole* in
+// one volume, whose title is the collection's name (see titles.stet).
+pub data Volume { title: Text, start: Size, end: Size, documents: List<Document> }
 
-pub spec fn Collection.has_passage(self, start: Int, size: Int) -> Bool {
+pub spec fn Volume.has_passage(self, start: Int, size: Int) -> Bool {
   @start <= start and start + size <= @end
 }
 
-// The collections are in the order that they're packed.
-pub type Library { pub readonly text: List<u8>, pub readonly collections: List<Collection> }
-  // The collections are end to end, and cover the text.
-  claim @text.size == end_of(@collections)
-  claim every i, collection in @collections {
-    collection.start == end_of(@collections[..i])
-      and collection.start <= collection.end <= @text.size
-      and every earlier in @collections[..i] { earlier.end <= collection.start }
+// The volumes are in the order that they're packed.
+pub type Library { pub readonly text: List<u8>, pub readonly volumes: List<Volume> }
+  // The volumes are end to end, and cover the text.
+  claim @text.size == end_of(@volumes)
+  claim every i, volume in @volumes {
+    volume.start == end_of(@volumes[..i])
+      and volume.start <= volume.end <= @text.size
+      and every earlier in @volumes[..i] { earlier.end <= volume.start }
   }
 
-spec fn end_of(collections: [Collection]) -> Int {
-  if collections.is_empty() { 0 } else { collections[collections.size - 1].end }
+spec fn end_of(volumes: [Volume]) -> Int {
+  if volumes.is_empty() { 0 } else { volumes[volumes.size - 1].end }
 }
 
 pub data TooLarge {}
@@ -44,30 +46,30 @@ pub fn Library.new(expected_size: Size = 0) -> Library {
   })
 
   text.clear()
-  Library { text, collections: [] }
+  Library { text, volumes: [] }
 }
 
-pub fn Library.add_collection(edit self, name: Str) {
-  @collections.push(Collection { name, start: @text.size, end: @text.size, documents: [] })
+pub fn Library.add_volume(edit self, title: Str) {
+  @volumes.push(Volume { title, start: @text.size, end: @text.size, documents: [] })
 }
 
-// Adds a document to the latest collection.
+// Adds a document to the latest volume.
 pub fn Library.add_document(edit self, name: Str, contents: [u8]) {
-  require not @collections.is_empty()
+  require not @volumes.is_empty()
 
   if contents.size > max_bytes - @text.size { fail TooLarge {} }
 
-  edit collection = @collections[@collections.size - 1]
+  edit volume = @volumes[@volumes.size - 1]
   @text.extend(contents)
-  collection.documents.push(Document { name, start: collection.end, end: @text.size })
-  collection.end = @text.size
+  volume.documents.push(Document { name, start: volume.end, end: @text.size })
+  volume.end = @text.size
 }
 
-// Returns the index of the collection that holds a position of the text.
-pub fn Library.collection_at(self, position: Int) -> Int {
-  claim if position >= 0 and @collections.get(result) is some(holder) {
+// Returns the index of the volume that holds a position of the text.
+pub fn Library.volume_at(self, position: Int) -> Int {
+  claim if position >= 0 and @volumes.get(result) is some(holder) {
     holder.start <= position < holder.end
   }
 
-  @collections.partition_point(collection => collection.end <= position)
+  @volumes.partition_point(volume => volume.end <= position)
 }

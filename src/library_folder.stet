@@ -54,7 +54,7 @@ pub fn load(folder: io.Folder, collections: [Text]) -> Library {
       :document(collection, name) => Loaded.document(name, folder.read("{collection}/{name}"))
     },
     (edit loaded, take next) => match next {
-      :collection(name) => loaded.add_collection(name)
+      :collection(name) => loaded.add_volume(name)
       :document(name, contents) => loaded.add_document(name, contents)
     },
   )
@@ -67,10 +67,10 @@ pub fn load(folder: io.Folder, collections: [Text]) -> Library {
 fn refuse_packs(folder: io.Folder, loaded: Library) {
   claim succeeds == rules.holds_no_pack(loaded)
 
-  for collection in loaded.collections {
-    for document in collection.documents {
+  for volume in loaded.volumes {
+    for document in volume.documents {
       if is_pack(document.name, loaded.text[document.start..document.end]) {
-        fail PackedDocument { path: folder.name_of("{collection.name}/{document.name}") }
+        fail PackedDocument { path: folder.name_of("{volume.title}/{document.name}") }
       }
     }
   }

@@ -5,7 +5,7 @@ import file_trees { TreeWriter }
 import io
 import system
 import ./delivery { IssuedFile }
-import ./edition { PackedCollection }
+import ./edition { PackedVolume }
 import ./history
 import ./library_folder
 import ./listing
@@ -156,23 +156,23 @@ fn update(
   io.write_stdout(lines)
 }
 
-fn add_packs(edit tree: TreeWriter, packs: [PackedCollection]) {
+fn add_packs(edit tree: TreeWriter, packs: [PackedVolume]) {
   claim before new_folder.add_file(_, name, contents) {
     any packed in packs {
-      name == titles.file_name(packed.name) and contents == packed.file
+      name == titles.file_name(packed.title) and contents == packed.file
     }
   }
 
   claim if succeeds {
     every packed in packs {
       any new_folder.add_file(_, name, contents) returned _ {
-        name == titles.file_name(packed.name) and contents == packed.file
+        name == titles.file_name(packed.title) and contents == packed.file
       }
     }
   }
 
   for packed in packs {
-    new_folder.add_file(edit tree, titles.file_name(packed.name), packed.file)
+    new_folder.add_file(edit tree, titles.file_name(packed.title), packed.file)
   }
 }
 

@@ -1,58 +1,58 @@
-// Collections that are sold in just the same bundles are in one *market*, and the rule for quoting
-// treats them alike. In an update each file counts as a collection, so there may be thousands of
-// those, but a collection's files all share its market.
-import ./library { Collection }
+// Volumes that are sold in just the same bundles are in one *market*, and the rule for quoting
+// treats them alike. An update may have thousands of volumes, but a collection's all share a
+// market.
+import ./library { Volume }
 import ./sales { Bundle }
 
 pub type Markets {
-  pub readonly collections: [Collection],
+  pub readonly volumes: [Volume],
   pub readonly bundles: [Bundle],
-  pub readonly numbers: List<Size>,  // of each collection's market
+  pub readonly numbers: List<Size>,  // of each volume's market
   offers: List<Set<Size>>,           // for each market, the places of its bundles in the list
 }
-  claim are_markets(@numbers, @offers, @collections, @bundles)
+  claim are_markets(@numbers, @offers, @volumes, @bundles)
 
 spec fn are_markets(
   numbers: [Size],
   offers: [Set<Size>],
-  collections: [Collection],
+  volumes: [Volume],
   bundles: [Bundle],
 ) -> Bool {
-  numbers.size == collections.size and every i, collection in collections {
+  numbers.size == volumes.size and every i, volume in volumes {
     numbers[i] < offers.size and every place: Size {
-      offers[numbers[i]].has(place) == is_offered(collection.name, place, bundles)
+      offers[numbers[i]].has(place) == is_offered(volume.title, place, bundles)
     }
   }
 }
 
-spec fn is_offered(name: Text, place: Size, bundles: [Bundle]) -> Bool {
-  place < bundles.size and bundles[place].collections.has(name)
+spec fn is_offered(title: Text, place: Size, bundles: [Bundle]) -> Bool {
+  place < bundles.size and bundles[place].collections.has(title)
 }
 
-pub fn Markets.new(collections: [Collection], bundles: [Bundle]) -> Markets {
-  claim identical(result.collections, collections) and identical(result.bundles, bundles)
+pub fn Markets.new(volumes: [Volume], bundles: [Bundle]) -> Markets {
+  claim identical(result.volumes, volumes) and identical(result.bundles, bundles)
 
   var numbers = List<Size>(), offers = List<Set<Size>>(), known = Map<List<Size>, Size>()
-  for collection in collections {
+  for volume in volumes {
     invariant every places, number in known {
       number < offers.size and every place: Size { offers[number].has(place) == places.has(place) }
     }
 
-    places = offers_of(collection.name, bundles)
+    places = offers_of(volume.title, bundles)
     number = copy known.get_or_insert(places, offers.size)
     if number == offers.size { offers.push(Set.of(places)) }
     numbers.push(number)
   }
 
-  Markets { collections, bundles, numbers, offers }
+  Markets { volumes: volumes, bundles, numbers, offers }
 }
 
-fn offers_of(name: Text, bundles: [Bundle]) -> List<Size> {
-  claim every place: Size { result.has(place) == is_offered(name, place, bundles) }
+fn offers_of(title: Text, bundles: [Bundle]) -> List<Size> {
+  claim every place: Size { result.has(place) == is_offered(title, place, bundles) }
 
   var places = List<Size>()
   for place, bundle in bundles {
-    if bundle.collections.has(name) { places.push(place) }
+    if bundle.collections.has(title) { places.push(place) }
   }
 
   places
@@ -60,15 +60,15 @@ fn offers_of(name: Text, bundles: [Bundle]) -> List<Size> {
 
 pub fn Markets.count(self) -> Size { @offers.size }
 
-// Returns, for each market, whether the collection at `quoting` may quote the others in it.
+// Returns, for each market, whether the volume at `quoting` may quote the others in it.
 pub fn Markets.usable_by(self, quoting: Size) -> List<Bool> {
-  require quoting < @collections.size
+  require quoting < @volumes.size
 
-  // No buyer is sent to a collection that they didn't buy, and no source is given up needlessly.
-  spec name = @collections[quoting].name
-  claim every i, source in @collections {
-    (source.name == name or result.get(@numbers[i]) == true)
-      == sales.may_quote(@bundles, name, source.name)
+  // No buyer is sent to a volume that they didn't buy, and no source is given up needlessly.
+  spec title = @volumes[quoting].title
+  claim every i, source in @volumes {
+    (source.title == title or result.get(@numbers[i]) == true)
+      == sales.may_quote(@bundles, title, source.title)
   }
 
   own = @offers[@numbers[quoting]]

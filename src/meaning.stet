@@ -1,7 +1,6 @@
-// What a set of packs says: the text of each collection, and how long a chain each byte is read
+// What a set of packs says: the text of each volume, and how long a chain each byte is read
 // through. These are definitions for claims. They go by the packs' bytes alone, one byte of text at
-// a time, and share no code with the reader. Here and in rules.stet, a supplement counts as a
-// collection of its own, whose name is its title.
+// a time, and share no code with the reader.
 import ./layout
 
 // The contents of some pack files.

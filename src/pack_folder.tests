@@ -17,10 +17,10 @@ fn invent(seed: u32) -> (Library, List<Bundle>) {
 
 fn documents_of(library: Library, bought: Set<Text>) -> Map<Text, List<u8>> {
   var documents = Map<Text, List<u8>>()
-  for collection in library.collections {
-    if not bought.has(collection.name) { continue }
-    for document in collection.documents {
-      documents["{collection.name}/{document.name}"] = library.text[document.start..document.end]
+  for volume in library.volumes {
+    if not bought.has(volume.title) { continue }
+    for document in volume.documents {
+      documents["{volume.title}/{document.name}"] = library.text[document.start..document.end]
     }
   }
 
@@ -36,11 +36,11 @@ fn PackFolder.all_documents(self) -> Map<Text, List<u8>> {
   documents
 }
 
-fn deliver(packs: [edition.PackedCollection], bought: Set<Text>) {
+fn deliver(packs: [edition.PackedVolume], bought: Set<Text>) {
   io.remove_tree("bought")
   io.make_folders("bought")
   for packed in packs {
-    if bought.has(packed.name) { Fs.files["bought/{packed.name}.qpk"] = packed.file }
+    if bought.has(packed.title) { Fs.files["bought/{packed.title}.qpk"] = packed.file }
   }
 }
 
@@ -137,11 +137,11 @@ fn invent_amendment(seal: Seal, edit rng: random.Rng) -> (List<u8>, List<u8>) {
 }
 
 // Packs "acts", and "tax", which quotes the act from `start` on.
-fn publish_act(act: [u8], start: Size) -> List<edition.PackedCollection> {
+fn publish_act(act: [u8], start: Size) -> List<edition.PackedVolume> {
   var library = Library.new()
-  library.add_collection("acts")
+  library.add_volume("acts")
   library.add_document("only", act)
-  library.add_collection("tax")
+  library.add_volume("tax")
   library.add_document("only", concat(["Held: ", act[start..]]))
   edition.publish(library, samples.bundles_of(["acts tax"]), 2, 16)
 }

@@ -1,14 +1,14 @@
-// Turns a plan into a pack file for each collection.
+// Turns a plan into a file for each volume.
 import parallel
 import ./format { Entry, Index, Need, Piece }
-import ./library { Collection, Document, Library }
+import ./library { Document, Library, Volume }
 import ./planner { Reference }
 import ./titles
 
 // A pack without its stored bytes. `head` is its header and index.
 data Outline { head: List<u8>, pieces: List<Piece>, file_size: Size }
 
-// Returns the files in the order of the collections. The first few may have been `issued` already,
+// Returns the files in the order of the volumes. The first few may have been `issued` already,
 // and those aren't made again.
 pub fn pack(
   library: Library,
@@ -16,9 +16,9 @@ pub fn pack(
   max_depth: u8,
   issued: [List<u8>] = [],
 ) -> List<List<u8>> {
-  collections = library.collections[issued.size..]
-  documents = parallel.map(collections, collection => {
-    entries(collection, document => {
+  volumes = library.volumes[issued.size..]
+  documents = parallel.map(volumes, volume => {
+    entries(volume, document => {
       format.written_version.checksum(library.text[document.start..document.end])
     })
   })
@@ -26,7 +26,7 @@ pub fn pack(
   outlines = outline_all(library, documents, references, max_depth, issued)
   parallel.filled_by(outlines.size, i => {
     outline = outlines[i]
-    text = library.text[collections[i].start..]
+    text = library.text[volumes[i].start..]
     var file = List<u8>()
     file.reserve_exact(outline.file_size)
     file.extend(outline.head)
@@ -45,7 +45,7 @@ pub fn sizes(
   max_depth: u8,
   issued: [List<u8>] = [],
 ) -> List<Size> {
-  documents = library.collections[issued.size..].map(collection => entries(collection, _ => 0))
+  documents = library.volumes[issued.size..].map(volume => entries(volume, _ => 0))
   outline_all(library, documents, references, max_depth, issued).map(outline => outline.file_size)
 }
 
@@ -58,8 +58,8 @@ fn outline_all(
   issued: [List<u8>],
 ) -> List<Outline> {
   var outlines = List<Outline>(), fingerprints = issued.map(file => format.fingerprint(file))
-  for i, collection in library.collections[issued.size..] {
-    own = planner.references_in(collection, references)
+  for i, volume in library.volumes[issued.size..] {
+    own = planner.references_in(volume, references)
     outlines.push(outline_next(library, fingerprints, documents[i], own, max_depth))
     fingerprints.push(format.fingerprint(outlines[i].head))
   }
@@ -67,7 +67,7 @@ fn outline_all(
   outlines
 }
 
-// Outlines the first collection that has no fingerprint among `earlier`.
+// Outlines the first volume that has no fingerprint among `earlier`.
 fn outline_next(
   library: Library,
   earlier: [u64],
@@ -75,27 +75,27 @@ fn outline_next(
   references: [Reference],
   max_depth: u8,
 ) -> Outline {
-  collection = library.collections[earlier.size]
+  volume = library.volumes[earlier.size]
   var needs = List<Need>(), pieces = List<Piece>(), stored_size = 0, done = 0
   var source_numbers = Map.of_pairs([(Int(earlier.size), u32(0))])
-  if titles.is_supplement(collection.name) {
-    before = library.collections[..earlier.size].find_last_where(other => {
-      titles.collection(other.name) == titles.collection(collection.name)
+  if titles.is_supplement(volume.title) {
+    before = library.volumes[..earlier.size].find_last_where(other => {
+      titles.collection(other.title) == titles.collection(volume.title)
     }) else panic("a supplement comes after its pack")
 
-    needs.push(Need { name: library.collections[before].name, fingerprint: earlier[before] })
+    needs.push(Need { name: library.volumes[before].title, fingerprint: earlier[before] })
     source_numbers[before] = 1
   }
 
   for reference in references {
-    start = reference.at - collection.start
+    start = reference.at - volume.start
     store(done, start, edit pieces, edit stored_size)
     done = start + reference.length
 
-    holder = library.collection_at(reference.source)
-    source = library.collections[holder]
+    holder = library.volume_at(reference.source)
+    source = library.volumes[holder]
     number = source_numbers.get_or_insert_by(holder, () => {
-      needs.push(Need { name: source.name, fingerprint: earlier[holder] })
+      needs.push(Need { name: source.title, fingerprint: earlier[holder] })
       u32(needs.size)
     })
 
@@ -106,8 +106,8 @@ fn outline_next(
     })
   }
 
-  store(done, collection.end - collection.start, edit pieces, edit stored_size)
-  head = format.encode(Index { name: collection.name, max_depth, needs, documents }, pieces)
+  store(done, volume.end - volume.start, edit pieces, edit stored_size)
+  head = format.encode(Index { name: volume.title, max_depth, needs, documents }, pieces)
   Outline { file_size: head.size + stored_size, head, pieces }
 }
 
@@ -118,11 +118,11 @@ fn store(start: Int, end: Int, edit pieces: List<Piece>, edit stored_size: Int) 
   stored_size += end - start
 }
 
-fn entries(collection: Collection, checksum: fn(Document) -> u32) -> List<Entry> {
-  collection.documents.map(document => Entry {
+fn entries(volume: Volume, checksum: fn(Document) -> u32) -> List<Entry> {
+  volume.documents.map(document => Entry {
     name: document.name,
-    start: document.start - collection.start,
-    end: document.end - collection.start,
+    start: document.start - volume.start,
+    end: document.end - volume.start,
     checksum: checksum(document),
   })
 }

@@ -8,7 +8,7 @@ test "a quoted passage is left out of its pack" {
     Reference { at: 11, source: 2, length: 5 },
     Reference { at: 17, source: 10, length: 4 },
   ]
-  [acts, tax] = pack(library, references, 2) else panic("there are two collections")
+  [acts, tax] = pack(library, references, 2) else panic("there are two volumes")
 
   decoded = format.decode_file(tax)
   expect tax[decoded.end.at..] == "xy".bytes
@@ -24,18 +24,18 @@ test "a buyer of any bundle reads every document in it, from just those packs" (
   files = pack(library, planner.plan(library, found, bundles, max_depth), max_depth)
 
   for bundle in bundles {
-    var bought = List<List<u8>>(), expected = List<Collection>()
-    for i, collection in library.collections {
-      if not bundle.collections.has(collection.name) { continue }
+    var bought = List<List<u8>>(), expected = List<Volume>()
+    for i, volume in library.volumes {
+      if not bundle.collections.has(volume.title) { continue }
       bought.push(files[i])
-      expected.push(collection)
+      expected.push(volume)
     }
 
     shelf = Shelf.new(bought.map(format.decode_file))
-    for place, collection in expected {
+    for place, volume in expected {
       listed = shelf.packs[place].index.documents
-      expect listed.map(entry => entry.name) == collection.documents.map(document => document.name)
-      for i, document in collection.documents {
+      expect listed.map(entry => entry.name) == volume.documents.map(document => document.name)
+      for i, document in volume.documents {
         reading = shelf.read_loaded(place, listed[i], bought)
         expect reading.text == library.text[document.start..document.end]
         expect reading.depth <= max_depth

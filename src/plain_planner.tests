@@ -10,7 +10,7 @@ type Plain {
   max_depth: Int,
   min_length: Int,
   suffixes: List<u32>,
-  is_usable: List<Bool> = [],  // for each collection
+  is_usable: List<Bool> = [],  // for each volume
   depths: List<Int> = [],      // for each byte that has been planned
   references: List<Reference> = [],
 }
@@ -25,12 +25,10 @@ pub fn plan(
   var ranks = List.filled(library.text.size, 0)
   for rank, at in plain.suffixes { ranks[at] = rank }
 
-  for collection in library.collections {
-    usable = sales.usable_sources(bundles, collection.name)
-    plain.is_usable = library.collections.map(source => usable.has(source.name))
-    while plain.depths.size < collection.end {
-      plain.plan_next(ranks[plain.depths.size], collection.end)
-    }
+  for volume in library.volumes {
+    usable = sales.usable_sources(bundles, volume.title)
+    plain.is_usable = library.volumes.map(source => usable.has(source.title))
+    while plain.depths.size < volume.end { plain.plan_next(ranks[plain.depths.size], volume.end) }
   }
 
   take plain.references
@@ -79,10 +77,10 @@ fn Plain.next_source(self, start: Int, direction: Int) -> Int? {
 }
 
 fn Plain.length(self, source: Int, end: Int) -> Int {
-  (at, holder) = (@depths.size, @library.collection_at(source))
+  (at, holder) = (@depths.size, @library.volume_at(source))
   var length = 0
   while @is_usable[holder]
-      and source + length < min(at, @library.collections[holder].end)
+      and source + length < min(at, @library.volumes[holder].end)
       and at + length < end
       and @library.text[source + length] == @library.text[at + length]
       and @depths[source + length] < @max_depth {

@@ -7,7 +7,7 @@
 part proofs/planning
 
 import ./candidates { Candidates }
-import ./library { Collection, Library }
+import ./library { Library, Volume }
 import ./markets { Markets }
 import ./repeats { Anchor, Copies, Repeats }
 import ./runs { Runs }
@@ -18,7 +18,7 @@ pub data Reference { at: u32, source: u32, length: u32 }
 
 spec fn Reference.end(self) -> Int { @at + @length }
 
-// It stands for the same bytes, which are all before it. Both copies are within a collection, and
+// It stands for the same bytes, which are all before it. Both copies are within a volume, and
 // the one may quote the other.
 pub spec fn Reference.is_allowed(self, library: Library, bundles: [Bundle]) -> Bool {
   opaque
@@ -27,9 +27,10 @@ pub spec fn Reference.is_allowed(self, library: Library, bundles: [Bundle]) -> B
     and @source + @length <= @at
     and @end() <= library.text.size
     and library.text[@source..][..@length] == library.text[@at..][..@length]
-    and any quoting in library.collections {
-      quoting.has_passage(@at, @length) and any quoted in library.collections {
-        quoted.has_passage(@source, @length) and sales.may_quote(bundles, quoting.name, quoted.name)
+    and any quoting in library.volumes {
+      quoting.has_passage(@at, @length) and any quoted in library.volumes {
+        quoted.has_passage(@source, @length)
+          and sales.may_quote(bundles, quoting.title, quoted.title)
       }
     }
 }
@@ -49,8 +50,8 @@ pub spec fn chain_length(references: [Reference], position: Int) -> Int {
   1 + chain_length(references, position - reference.at + reference.source)
 }
 
-// An update can't change the references in the library's first `collections`, which were issued.
-pub data Settled { collections: Size = 0, references: List<Reference> = [] }
+// An update can't change the references in the library's first `volumes`, which were issued.
+pub data Settled { volumes: Size = 0, references: List<Reference> = [] }
 
 // More than one source on each side of a suffix only has to be tried when a source is cut short.
 // After this many, the search takes ever longer strides, so that a passage with thousands of copies
@@ -76,7 +77,7 @@ type Planner {
   references: List<Reference> = [],
   origins: Runs<Origin>,
 
-  // The current collection's place in the library, and for each market, whether it may quote that.
+  // The current volume's place in the library, and for each market, whether it may quote that.
   current: Size = 0,
   is_usable: List<Bool> = [],
 
@@ -91,8 +92,7 @@ type Planner {
   latest: Anchor? = none,
   upcoming: Anchor,
 }
-  claim identical(@markets.collections, @library.collections[..])
-    and identical(@markets.bundles, @bundles)
+  claim identical(@markets.volumes, @library.volumes[..]) and identical(@markets.bundles, @bundles)
   claim are_noted(@references, @origins, @max_depth)
   claim every reference in @references { reference.is_allowed(@library, @bundles) }
 
@@ -112,7 +112,7 @@ pub fn plan(
 
   // There are seldom more runs than anchors.
   anchor_spacing = library.text.size / (repeats.anchor_count() + 1)
-  markets = Markets.new(library.collections, bundles)
+  markets = Markets.new(library.volumes, bundles)
   var planner = Planner {
     library,
     repeats,
@@ -125,17 +125,15 @@ pub fn plan(
     upcoming: repeats.first_anchor(),
   }
 
-  for place, collection in library.collections {
-    invariant if library.collections.get(place) is some(next) {
-      planner.is_planned_before(next.start)
-    }
+  for place, volume in library.volumes {
+    invariant if library.volumes.get(place) is some(next) { planner.is_planned_before(next.start) }
 
     planner.change_sources(place)
-    planner.pass_anchors_before(collection.start)
-    if place < settled.collections {
-      planner.adopt(collection, references_in(collection, settled.references))
+    planner.pass_anchors_before(volume.start)
+    if place < settled.volumes {
+      planner.adopt(volume, references_in(volume, settled.references))
     } else {
-      planner.plan_collection(collection)
+      planner.plan_volume(volume)
     }
   }
 
@@ -147,15 +145,15 @@ pub fn plan(
 }
 
 // `references` is in the order of the text.
-pub fn references_in(collection: Collection, references: [Reference]) -> [Reference] {
-  rest = references[references.partition_point(reference => reference.at < collection.start)..]
-  rest[..rest.partition_point(reference => reference.at < collection.end)]
+pub fn references_in(volume: Volume, references: [Reference]) -> [Reference] {
+  rest = references[references.partition_point(reference => reference.at < volume.start)..]
+  rest[..rest.partition_point(reference => reference.at < volume.end)]
 }
 
-// Moves on to the collection at `place`, and notes which markets it may quote.
+// Moves on to the volume at `place`, and notes which markets it may quote.
 fn Planner.change_sources(edit self, place: Size) {
-  proved require place < @library.collections.size
-  claim @is_ready_for(@library.collections[place])
+  proved require place < @library.volumes.size
+  claim @is_ready_for(@library.volumes[place])
 
   @current = place
   @is_usable = @markets.usable_by(place)
@@ -167,13 +165,13 @@ inline fn Planner.may_use(self, holder: Int) -> Bool {
   holder == @current or @is_usable[@markets.numbers[holder]]
 }
 
-fn Planner.plan_collection(edit self, collection: Collection) {
-  proved require @is_ready_for(collection), @is_planned_before(collection.start)
-  claim @is_planned_before(collection.end)
+fn Planner.plan_volume(edit self, volume: Volume) {
+  proved require @is_ready_for(volume), @is_planned_before(volume.start)
+  claim @is_planned_before(volume.end)
 
-  var at: Int = collection.start, unoffered = copy @upcoming
-  while at + @repeats.min_length <= collection.end {
-    invariant collection.start <= at and @is_planned_before(min(at, collection.end))
+  var at: Int = volume.start, unoffered = copy @upcoming
+  while at + @repeats.min_length <= volume.end {
+    invariant volume.start <= at and @is_planned_before(min(at, volume.end))
 
     @pass_anchors_before(at + 1)
     @offer(edit unoffered, at)
@@ -183,7 +181,7 @@ fn Planner.plan_collection(edit self, collection: Collection) {
     }
 
     copies = @repeats.copies(@library.text, anchor, at)
-    if @best_reference(copies, at, collection) is some(reference) {
+    if @best_reference(copies, at, volume) is some(reference) {
       @add(reference)
       at += reference.length
     } else {
@@ -191,26 +189,26 @@ fn Planner.plan_collection(edit self, collection: Collection) {
     }
   }
 
-  @offer(edit unoffered, collection.end)
+  @offer(edit unoffered, volume.end)
 }
 
-// Takes on a collection's references as they are, so that chains are counted through them.
-fn Planner.adopt(edit self, collection: Collection, references: [Reference]) {
-  proved require @is_ready_for(collection), @is_planned_before(collection.start)
-  claim @is_planned_before(collection.end)
+// Takes on a volume's references as they are, so that chains are counted through them.
+fn Planner.adopt(edit self, volume: Volume, references: [Reference]) {
+  proved require @is_ready_for(volume), @is_planned_before(volume.start)
+  claim @is_planned_before(volume.end)
 
-  var done: Int = collection.start, unoffered = copy @upcoming
+  var done: Int = volume.start, unoffered = copy @upcoming
   for reference in references {
     if reference.at < done { panic("the issued references are out of order") }
 
-    allowed = @quotable_length(reference.source, reference.at, collection)
+    allowed = @quotable_length(reference.source, reference.at, volume)
     if not (0 < reference.length <= allowed) { panic("an issued reference breaks a rule") }
 
     @add(reference)
     done = reference.at + reference.length
   }
 
-  @offer(edit unoffered, collection.end)
+  @offer(edit unoffered, volume.end)
 }
 
 inline fn Planner.pass_anchors_before(edit self, end: Int) {
@@ -294,17 +292,17 @@ fn Planner.next_chance(edit self, copies: Copies, at: Int) -> Int {
 }
 
 // Returns the first position in `start..end` whose next `min_length` bytes are all in one usable
-// collection and below the depth limit, or else `end`. Bytes that aren't planned count as stored.
+// volume and below the depth limit, or else `end`. Bytes that aren't planned count as stored.
 fn Planner.first_usable(self, start: Int, end: Int) -> Int {
   proved require start >= 0
   claim result >= min(start, end)
 
   var position = start
   while position < end {
-    holder = @library.collection_at(position)
+    holder = @library.volume_at(position)
     if holder > @current { break }
 
-    (holder_end, passage_end) = (@library.collections[holder].end, position + @repeats.min_length)
+    (holder_end, passage_end) = (@library.volumes[holder].end, position + @repeats.min_length)
     if not @may_use(holder) or passage_end > holder_end {
       position = holder_end
       continue
@@ -318,22 +316,17 @@ fn Planner.first_usable(self, start: Int, end: Int) -> Int {
   end
 }
 
-// Finds the longest passage in the collection that begins at `at` and has a usable source.
-fn Planner.best_reference(
-  edit self,
-  copies: Copies,
-  at: Int,
-  collection: Collection,
-) -> Reference? {
-  proved require @is_ready_for(collection), collection.start <= at
+// Finds the longest passage in the volume that begins at `at` and has a usable source.
+fn Planner.best_reference(edit self, copies: Copies, at: Int, volume: Volume) -> Reference? {
+  proved require @is_ready_for(volume), volume.start <= at
   claim if result is some(reference) {
-    reference.at == at and reference.end() <= collection.end and @can_add(reference)
+    reference.at == at and reference.end() <= volume.end and @can_add(reference)
   }
 
-  end = collection.end
+  end = volume.end
   var best_source = 0, best_length = 0
   for is_upward in [false, true] {
-    invariant best_length == 0 or @can_quote(collection, at, best_source, best_length)
+    invariant best_length == 0 or @can_quote(volume, at, best_source, best_length)
 
     var candidate = copies.own, tries = 0
     while at + best_length < end {
@@ -352,7 +345,7 @@ fn Planner.best_reference(
       // If the text rules out a longer match here, it does so for the suffixes beyond this one too.
       if @library.text.get(source + best_length) != @library.text[at + best_length] { break }
 
-      length = @quotable_length(source, at, collection)
+      length = @quotable_length(source, at, volume)
       if length > best_length { (best_source, best_length) = (source, length) }
       if at + length == end or @library.text[source + length] != @library.text[at + length] {
         break
@@ -379,7 +372,7 @@ inline fn Planner.next_source(
   if copies.shift == 0 {
     loop {
       found = try @sources.next(copies, found, is_upward)
-      holder = @library.collection_at(@repeats.position(copies, found))
+      holder = @library.volume_at(@repeats.position(copies, found))
       if @may_use(holder) { return found }
       @sources.reject(found, @markets.numbers[holder])
     }
@@ -398,10 +391,10 @@ fn Planner.next_stretch(edit self, copies: Copies, rank: Size, is_upward: Bool) 
   loop {
     found = try @stretches.next(copies, found, is_upward)
 
-    // Few stretches are long, or run on into another collection, so those always stay.
+    // Few stretches are long, or run on into another volume, so those always stay.
     (start, end) = @repeats.stretch(found, block_size) else return found
-    holder = @library.collection_at(start)
-    if end > @library.collections[holder].end { return found }
+    holder = @library.volume_at(start)
+    if end > @library.volumes[holder].end { return found }
 
     if not @may_use(holder) {
       @stretches.reject(found, @markets.numbers[holder])
@@ -417,16 +410,16 @@ inline fn Planner.is_source(self, source: Int, at: Int) -> Bool {
   source + @repeats.min_length <= at and @first_usable(source, source + 1) == source
 }
 
-// Returns how much of the collection, from `at` on, can be quoted from `source`.
-fn Planner.quotable_length(self, source: Int, at: Int, collection: Collection) -> Int {
-  proved require @is_ready_for(collection), collection.start <= at
-  claim if result > 0 { @can_quote(collection, at, source, result) }
+// Returns how much of the volume, from `at` on, can be quoted from `source`.
+fn Planner.quotable_length(self, source: Int, at: Int, volume: Volume) -> Int {
+  proved require @is_ready_for(volume), volume.start <= at
+  claim if result > 0 { @can_quote(volume, at, source, result) }
 
   // The search only offers usable sources, but the rule about bundles needn't rest on that.
-  holder = @library.collection_at(source)
+  holder = @library.volume_at(source)
   if not @may_use(holder) { return 0 }
 
-  limit = min(min(@library.collections[holder].end, at) - source, collection.end - at)
+  limit = min(min(@library.volumes[holder].end, at) - source, volume.end - at)
   text = @library.text[..]
   for done in 0..limit by block_size {
     invariant is_repeated(text, at, source, min(done, limit))

@@ -3,35 +3,34 @@ import ./plain_planner
 import ./samples { bundles_of, library_of }
 import ./suffix_array
 
-fn plan_for(collections: [(Str, Str)], bundles: [Str], max_depth: u8) -> List<Reference> {
-  library = library_of(collections)
+fn plan_for(volumes: [(Str, Str)], bundles: [Str], max_depth: u8) -> List<Reference> {
+  library = library_of(volumes)
   plan(library, repeats.find(library.text, 4), bundles_of(bundles), max_depth)
 }
 
 test "a passage is quoted only from a collection that every buyer has" {
-  collections = [("acts", "0123456789"), ("tax", "x23456y")]
-  expect plan_for(collections, ["acts tax", "acts"], 1)
-    == [Reference { at: 11, source: 2, length: 5 }]
-  expect plan_for(collections, ["acts tax", "tax"], 1).is_empty()
-  expect plan_for(collections, ["acts"], 1).is_empty()
-  expect plan_for(collections, ["acts tax"], 0).is_empty()
+  volumes = [("acts", "0123456789"), ("tax", "x23456y")]
+  expect plan_for(volumes, ["acts tax", "acts"], 1) == [Reference { at: 11, source: 2, length: 5 }]
+  expect plan_for(volumes, ["acts tax", "tax"], 1).is_empty()
+  expect plan_for(volumes, ["acts"], 1).is_empty()
+  expect plan_for(volumes, ["acts tax"], 0).is_empty()
 }
 
 test "a shorter source is used when the longest is out of bounds" {
-  collections = [("acts", "01234"), ("tax", "x-0123456789"), ("family", "y0123456789")]
-  references = plan_for(collections, ["acts tax", "acts family"], 3)
+  volumes = [("acts", "01234"), ("tax", "x-0123456789"), ("family", "y0123456789")]
+  references = plan_for(volumes, ["acts tax", "acts family"], 3)
   expect references.last() == Reference { at: 18, source: 0, length: 5 }
 }
 
 test "a quotation of a quotation points to the original" {
-  collections = [("a", "0123456"), ("b", "x012345y"), ("c", "w012345z")]
-  expect plan_for(collections, ["a b c"], 3).map(reference => reference.source) == [0, 0]
+  volumes = [("a", "0123456"), ("b", "x012345y"), ("c", "w012345z")]
+  expect plan_for(volumes, ["a b c"], 3).map(reference => reference.source) == [0, 0]
 }
 
 test "a passage that would be too deep is put together from its parts" {
-  collections = [("a", "0123"), ("b", "wxyz0123"), ("c", "wxyz0123")]
-  expect plan_for(collections, ["a b c"], 2)[1..] == [Reference { at: 12, source: 4, length: 8 }]
-  expect plan_for(collections, ["a b c"], 1)[1..]
+  volumes = [("a", "0123"), ("b", "wxyz0123"), ("c", "wxyz0123")]
+  expect plan_for(volumes, ["a b c"], 2)[1..] == [Reference { at: 12, source: 4, length: 8 }]
+  expect plan_for(volumes, ["a b c"], 1)[1..]
     == [Reference { at: 12, source: 4, length: 4 }, Reference { at: 16, source: 0, length: 4 }]
 }
 
@@ -47,7 +46,7 @@ fn plain_may_quote(bundles: [Bundle], quoting: Text, source: Text) -> Bool {
     or (offering.size > 0 and offering.all(bundle => bundle.collections.has(source)))
 }
 
-// Tries one source a byte at a time. `owners` names each byte's collection, and `depths` covers the
+// Tries one source a byte at a time. `owners` names each byte's volume, and `depths` covers the
 // text that has been planned.
 fn plain_length(text: [u8], owners: [Text], depths: [Int], max_depth: Int, source: Int) -> Int {
   at = depths.size
@@ -71,13 +70,13 @@ test "each reference keeps the rules and is the longest, and no passage is misse
   references = plan(library, repeats.find(library.text, min_length), bundles, max_depth)
 
   var owners = List<Text>(), depths = List<Int>(), next = 0
-  for collection in library.collections { owners.grow_to(collection.end, collection.name) }
+  for volume in library.volumes { owners.grow_to(volume.end, volume.title) }
   while depths.size < library.text.size {
     at = depths.size
-    usable = library.collections.filter(source => plain_may_quote(bundles, owners[at], source.name))
+    usable = library.volumes.filter(source => plain_may_quote(bundles, owners[at], source.title))
     var lengths = List.filled(at, 0)
-    for collection in usable {
-      for source in collection.start..min(collection.end, at) {
+    for volume in usable {
+      for source in volume.start..min(volume.end, at) {
         lengths[source] = plain_length(library.text, owners, depths, max_depth, source)
       }
     }
@@ -124,7 +123,7 @@ test "near copies that are cut anywhere, and sold in any way, get the plain plan
   var library = Library.new()
   for name in names {
     size = rng.below([10, 4 * text.size / names.size + 1][rng.below(2)])
-    library.add_collection(name)
+    library.add_volume(name)
     library.add_document("only", text[library.text.size..].first_items(size))
   }
 
@@ -152,7 +151,7 @@ test "a large library's plan is the one that its whole suffix array gives" {
 
   var library = Library.new()
   for i, name in ["a", "b", "c", "d"] {
-    library.add_collection(name)
+    library.add_volume(name)
     library.add_document("only", text[i * 100_000..][..100_000])
   }
 
@@ -163,24 +162,22 @@ test "a large library's plan is the one that its whole suffix array gives" {
   expect plan(library, anchored, bundles, 2) == plan(library, whole, bundles, 2)
 }
 
-test "a plan that carries on from settled collections is the one that's made all at once" (
-  seed: u32,
-) {
+test "a plan that carries on from settled volumes is the one that's made all at once" (seed: u32) {
   var rng = random.new(seed)
   (library, bundles) = samples.invent_from(samples.invent_text(rng.below(3000), edit rng), seed)
   found = samples.repeats_by_anchors(library.text, 1 + rng.below(50), 1 + rng.below(200))
   max_depth = u8(rng.below(5))
   whole = plan(library, found, bundles, max_depth)
 
-  collections = rng.below(library.collections.size)
-  references = whole.filter(reference => reference.at < library.collections[collections].start)
-  expect plan(library, found, bundles, max_depth, Settled { collections, references }) == whole
+  volumes = rng.below(library.volumes.size)
+  references = whole.filter(reference => reference.at < library.volumes[volumes].start)
+  expect plan(library, found, bundles, max_depth, Settled { volumes: volumes, references }) == whole
 }
 
 test "settled references are kept, even where there are better ones, and count toward the depth" {
   library = library_of([("a", "01234567"), ("b", "01234567wxyz"), ("c", "4567wxyz")])
   issued = Reference { at: 14, source: 6, length: 2 }
-  settled = Settled { collections: 2, references: [issued] }
+  settled = Settled { volumes: 2, references: [issued] }
   (found, bundles) = (repeats.find(library.text, 4), bundles_of(["a b c"]))
   expect plan(library, found, bundles, 2, settled)
     == [issued, Reference { at: 20, source: 12, length: 8 }]

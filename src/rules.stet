@@ -3,11 +3,11 @@
 part proofs/buying
 
 import ./layout
-import ./library { Collection, Document, Library }
+import ./library { Document, Library, Volume }
 import ./meaning { Files, file_of, has_passage }
 import ./sales { Bundle }
 
-// There's a pack for each collection, in order, and each of its buyers can read it.
+// There's a file for each volume, in order, and each of its buyers can read it.
 pub spec fn are_kept(
   library: Library,
   bundles: [Bundle],
@@ -16,15 +16,15 @@ pub spec fn are_kept(
 ) -> Bool {
   opaque
 
-  files.size == library.collections.size and every i, collection in library.collections {
-    layout.collection(files[i]) == collection.name
-      and can_be_read(collection, library.text, bundles, max_depth, files)
+  files.size == library.volumes.size and every i, volume in library.volumes {
+    layout.collection(files[i]) == volume.title
+      and can_be_read(volume, library.text, bundles, max_depth, files)
   }
 }
 
 // It can be read from any bundle that has it, or else from its own pack alone.
 pub spec fn can_be_read(
-  collection: Collection,
+  volume: Volume,
   text: [u8],
   bundles: [Bundle],
   max_depth: Int,
@@ -32,19 +32,18 @@ pub spec fn can_be_read(
 ) -> Bool {
   opaque
 
-  if any bundle in bundles { bundle.collections.has(collection.name) } {
+  if any bundle in bundles { bundle.collections.has(volume.title) } {
     every bundle in bundles {
-      if bundle.collections.has(collection.name) {
-        has_collection(packs_for(bundle.collections, files), collection, text, max_depth)
+      if bundle.collections.has(volume.title) {
+        has_volume(packs_for(bundle.collections, files), volume, text, max_depth)
       }
     }
   } else {
-    file_of(files, collection.name) is some(file)
-      and has_collection([file], collection, text, max_depth)
+    file_of(files, volume.title) is some(file) and has_volume([file], volume, text, max_depth)
   }
 }
 
-// The packs that a buyer of these collections is sent.
+// The packs that a buyer of these volumes is sent.
 pub spec fn packs_for(bought: Set<Text>, files: [List<u8>]) -> Files {
   opaque
 
@@ -55,33 +54,27 @@ pub spec fn is_among(name: [u8], names: Set<Text>) -> Bool {
   any each in names { each == name }
 }
 
-// These files alone give the collection's documents and no others, each under its own name, with no
+// These files alone give the volume's documents and no others, each under its own name, with no
 // chain of references that's longer than `depth`. `text` is the library's.
-pub spec fn has_collection(
-  files: [List<u8>],
-  collection: Collection,
-  text: [u8],
-  depth: Int,
-) -> Bool {
+pub spec fn has_volume(files: [List<u8>], volume: Volume, text: [u8], depth: Int) -> Bool {
   opaque
 
-  file = file_of(files, collection.name) else return false
-  layout.document_count(file) == collection.documents.size
-    and every i, document in collection.documents {
-      start = layout.document_start(file, i)
-      text.slice(document.start, document.end) is some(contents)
-        and layout.document_name(file, i) == document.name
-        and layout.document_start(file, i + 1) == start + contents.size
-        and has_passage(files, collection.name, start, contents, depth)
-    }
+  file = file_of(files, volume.title) else return false
+  layout.document_count(file) == volume.documents.size and every i, document in volume.documents {
+    start = layout.document_start(file, i)
+    text.slice(document.start, document.end) is some(contents)
+      and layout.document_name(file, i) == document.name
+      and layout.document_start(file, i + 1) == start + contents.size
+      and has_passage(files, volume.title, start, contents, depth)
+  }
 }
 
 // No document is named like a pack or a supplement, and also begins like one.
 pub spec fn holds_no_pack(library: Library) -> Bool {
   opaque
 
-  every collection in library.collections {
-    every document in collection.documents { not is_pack(document, library.text) }
+  every volume in library.volumes {
+    every document in volume.documents { not is_pack(document, library.text) }
   }
 }
 

@@ -8,11 +8,11 @@ import ./format { Piece }
 import ./library { Library }
 import ./sales { Bundle }
 
-// Makes a library whose collections each have one document.
-pub fn library_of(collections: [(Str, Str)]) -> Library {
+// Makes a library whose volumes each have one document.
+pub fn library_of(volumes: [(Str, Str)]) -> Library {
   var library = Library.new()
-  for (name, text) in collections {
-    library.add_collection(name)
+  for (title, text) in volumes {
+    library.add_volume(title)
     library.add_document("only", text)
   }
 
@@ -49,7 +49,7 @@ fn invent_library(
 
   var library = Library.new()
   for name in sales.packing_order(bundles, names) {
-    library.add_collection(name)
+    library.add_volume(name)
     for number in 0..rng.below(4) {
       contents = next_document(library.text, edit rng)
       library.add_document("document {number}", contents)

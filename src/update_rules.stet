@@ -1,8 +1,8 @@
 // The ticket's rules for an update, as definitions for claims. They share no code with the program.
 //
-// `all` is a library that has a collection for each file, under its title. rules.stet says when a
-// set of files gives that library. These say when it has today's documents, and who gets each file.
-import ./library { Collection, Document, Library }
+// `all` is a library that has a volume for each file. rules.stet says when a set of files gives
+// that library. These say when it has today's documents, and who gets each file.
+import ./library { Document, Library, Volume }
 import ./meaning { stands }
 import ./sales { Bundle }
 
@@ -10,28 +10,28 @@ pub spec fn owner(title: Str) -> Str { title.cut('/').0 }
 
 // ## Today's documents
 
-pub spec fn files_of(all: Library, collection: Str) -> [Collection] {
-  all.collections.filter(file => owner(file.name) == collection)
+pub spec fn volumes_of(all: Library, collection: Str) -> [Volume] {
+  all.volumes.filter(volume => owner(volume.title) == collection)
 }
 
-pub spec fn names_in(files: [Collection]) -> [List<Text>] {
-  files.map(file => file.documents.map(document => document.name))
+pub spec fn names_in(volumes: [Volume]) -> [List<Text>] {
+  volumes.map(volume => volume.documents.map(document => document.name))
 }
 
 // These are the documents that stand, and no others.
-pub spec fn are_standing(documents: [Document], files: [Collection]) -> Bool {
+pub spec fn are_standing(documents: [Document], volumes: [Volume]) -> Bool {
   opaque
 
   (every document in documents {
-    any number, file in files {
-      any entry, found in file.documents {
-        found == document and stands(names_in(files), number, entry)
+    any number, volume in volumes {
+      any entry, found in volume.documents {
+        found == document and stands(names_in(volumes), number, entry)
       }
     }
   })
-    and every number, file in files {
-      every entry, found in file.documents {
-        if stands(names_in(files), number, entry) { documents.has(found) }
+    and every number, volume in volumes {
+      every entry, found in volume.documents {
+        if stands(names_in(volumes), number, entry) { documents.has(found) }
       }
     }
 }
@@ -44,18 +44,19 @@ pub spec fn are_alike(documents: [Document], text: [u8], others: [Document], oth
   }
 }
 
-// The collection's files are a pack and then supplements with no gap, and the documents that stand
-// in them are just today's, by name and by every byte. `text` is today's.
-pub spec fn is_up_to_date(all: Library, collection: Collection, text: [u8]) -> Bool {
+// A collection's volumes are a pack and then supplements with no gap, and the documents that stand
+// in them are just those of `whole`, by name and by every byte. That's the collection as it is
+// today, in `text`.
+pub spec fn is_up_to_date(all: Library, whole: Volume, text: [u8]) -> Bool {
   opaque
 
-  files = files_of(all, collection.name)
-  files.size > 0
-    and (every number, file in files {
-      file.name == if number == 0 { collection.name } else { "{collection.name}/{number}" }
+  volumes = volumes_of(all, whole.title)
+  volumes.size > 0
+    and (every number, volume in volumes {
+      volume.title == if number == 0 { whole.title } else { "{whole.title}/{number}" }
     })
     and any documents: List<Document> {
-      are_standing(documents, files) and are_alike(documents, all.text, collection.documents, text)
+      are_standing(documents, volumes) and are_alike(documents, all.text, whole.documents, text)
     }
 }
 
@@ -67,7 +68,7 @@ pub spec fn is_delivery(sent: Set<Text>, bought: Set<Text>, all: Library) -> Boo
 
   every title: Text {
     sent.has(title)
-      == (bought.has(owner(title)) and any file in all.collections { file.name == title })
+      == (bought.has(owner(title)) and any volume in all.volumes { volume.title == title })
   }
 }
 
@@ -83,9 +84,8 @@ pub spec fn are_deliveries(
   (every bundle in bundles {
     any each in sent { is_delivery(each.collections, bundle.collections, all) }
   })
-    and every collection in today.collections {
-      (any bundle in bundles { bundle.collections.has(collection.name) }) or any each in sent {
-        is_delivery(each.collections, Set.of([collection.name]), all)
-      }
+    and every whole in today.volumes {
+      (any bundle in bundles { bundle.collections.has(whole.title) })
+        or any each in sent { is_delivery(each.collections, Set.of([whole.title]), all) }
     }
 }

@@ -1,9 +1,9 @@
 // Makes the files that bring what was issued up to today's library.
 import system
 import ./catalog
-import ./edition { PackedCollection }
+import ./edition { PackedVolume }
 import ./history { History }
-import ./library { Collection, Document, Library }
+import ./library { Document, Library, Volume }
 import ./listing
 import ./repeats { MinLength }
 import ./sales { Bundle }
@@ -16,7 +16,7 @@ pub data Change { title: Text, added: Int = 0, changed: Int = 0, withdrawn: Int 
 // `packs` has the issued files, and then one for each change. They're an edition of `all`, for
 // buyers who get the files that are named in `sent`.
 pub data Update {
-  packs: List<PackedCollection>,
+  packs: List<PackedVolume>,
   changes: List<Change>,
   all: Library,
   sent: List<Bundle>,
@@ -29,12 +29,10 @@ pub spec fn Update.is_of(self, past: History, today: Library, bundles: [Bundle])
   edition.begins_with(@packs, past.issued.files)
     and edition.is_edition_of(@packs, @all, @sent, past.max_depth)
     and update_rules.are_deliveries(@sent, bundles, @all, today)
-    and every collection in today.collections {
-      update_rules.is_up_to_date(@all, collection, today.text)
-    }
+    and every whole in today.volumes { update_rules.is_up_to_date(@all, whole, today.text) }
 }
 
-pub fn Update.new_packs(self) -> [PackedCollection] { @packs.last_items(@changes.size) }
+pub fn Update.new_packs(self) -> [PackedVolume] { @packs.last_items(@changes.size) }
 
 // `today` has each collection that was issued, and any new ones, in the order that they're packed.
 pub fn publish(
@@ -48,15 +46,15 @@ pub fn publish(
   past.refuse_if_crossed(bundles)
 
   var all = take past.library, changes = List<Change>()
-  for collection in today.collections {
-    change = add_changes(edit all, collection, today.text) catch library.TooLarge {} {
+  for whole in today.volumes {
+    change = add_changes(edit all, whole, today.text) catch library.TooLarge {} {
       fail history.Refusal.too_large
     }
 
     if take change is some(made) { changes.push(made) }
   }
 
-  if not today.collections.all(collection => is_current(all, collection, today.text)) {
+  if not today.volumes.all(whole => is_current(all, whole, today.text)) {
     panic("the update failed its own check")
   }
 
@@ -66,28 +64,28 @@ pub fn publish(
 }
 
 // Returns a collection's pack and its supplements, in order.
-fn files_of(all: Library, collection: Str) -> List<Collection> {
-  claim result == update_rules.files_of(all, collection)
+fn volumes_of(all: Library, collection: Str) -> List<Volume> {
+  claim result == update_rules.volumes_of(all, collection)
 
-  all.collections.filter(file => titles.collection(file.name) == collection)
+  all.volumes.filter(volume => titles.collection(volume.title) == collection)
 }
 
-// Returns the documents that a buyer of these files has, in order of their names.
-fn documents_in(files: [Collection]) -> List<Document> {
-  claim update_rules.are_standing(result, files)
+// Returns the documents that a buyer of these volumes has, in order of their names.
+fn documents_in(volumes: [Volume]) -> List<Document> {
+  claim update_rules.are_standing(result, volumes)
 
-  names = files.map(file => file.documents.map(document => document.name))
-  catalog.current(names).map(spot => files[spot.file].documents[spot.entry])
+  names = volumes.map(volume => volume.documents.map(document => document.name))
+  catalog.current(names).map(spot => volumes[spot.file].documents[spot.entry])
 }
 
-// Adds the next file of one of today's collections, unless it has no need of one. `text` is
-// today's.
-fn add_changes(edit all: Library, collection: Collection, text: [u8]) -> Change? {
-  files = files_of(all, collection.name)
-  number = files.size
-  var unmatched = Map.of(documents_in(files), document => (copy document.name, document))
-  var change = Change { title: titles.of(collection.name, number) }, fresh = List<read Document>()
-  for document in collection.documents {
+// Adds a collection's next volume, unless it has no need of one. `whole` is that collection as it
+// is today, in `text`.
+fn add_changes(edit all: Library, whole: Volume, text: [u8]) -> Change? {
+  volumes = volumes_of(all, whole.title)
+  number = volumes.size
+  var unmatched = Map.of(documents_in(volumes), document => (copy document.name, document))
+  var change = Change { title: titles.of(whole.title, number) }, fresh = List<read Document>()
+  for document in whole.documents {
     if unmatched.swap_remove(document.name) is some(earlier) {
       if all.text[earlier.start..earlier.end] == text[document.start..document.end] { continue }
       change.changed += 1
@@ -101,7 +99,7 @@ fn add_changes(edit all: Library, collection: Collection, text: [u8]) -> Change?
   change.withdrawn = unmatched.size
   if number > 0 and fresh.is_empty() and unmatched.is_empty() { return none }
 
-  all.add_collection(change.title)
+  all.add_volume(change.title)
   for document in fresh {
     all.add_document(document.name, text[document.start..document.end])
   }
@@ -110,19 +108,19 @@ fn add_changes(edit all: Library, collection: Collection, text: [u8]) -> Change?
   change
 }
 
-// Whether a buyer of the collection's files has just its documents. `text` is today's.
-fn is_current(all: Library, collection: Collection, text: [u8]) -> Bool {
-  claim if result { update_rules.is_up_to_date(all, collection, text) }
+// Whether a buyer of a collection's volumes has just the documents of `whole`, which are in `text`.
+fn is_current(all: Library, whole: Volume, text: [u8]) -> Bool {
+  claim if result { update_rules.is_up_to_date(all, whole, text) }
 
-  files = files_of(all, collection.name)
-  documents = documents_in(files)
-  if files.is_empty() or documents.size != collection.documents.size { return false }
+  volumes = volumes_of(all, whole.title)
+  documents = documents_in(volumes)
+  if volumes.is_empty() or documents.size != whole.documents.size { return false }
 
-  for number, file in files {
-    if file.name != titles.of(collection.name, number) { return false }
+  for number, volume in volumes {
+    if volume.title != titles.of(whole.title, number) { return false }
   }
 
-  for i, document in collection.documents {
+  for i, document in whole.documents {
     found = documents[i]
     if found.name != document.name
         or all.text[found.start..found.end] != text[document.start..document.end] {
@@ -138,9 +136,9 @@ fn is_current(all: Library, collection: Collection, text: [u8]) -> Bool {
 fn deliveries(bundles: [Bundle], all: Library, today: Library) -> List<Bundle> {
   claim update_rules.are_deliveries(result, bundles, all, today)
 
-  alone = today.collections
-    .filter(each => not bundles.any(bundle => bundle.collections.has(each.name)))
-    .map(each => Bundle { name: each.name, collections: Set.of([copy each.name]) })
+  alone = today.volumes
+    .filter(each => not bundles.any(bundle => bundle.collections.has(each.title)))
+    .map(each => Bundle { name: each.title, collections: Set.of([copy each.title]) })
 
   (bundles + alone).map(bundle => {
     Bundle { name: bundle.name, collections: delivery(bundle.collections, all) }
@@ -151,8 +149,8 @@ fn delivery(bought: Set<Text>, all: Library) -> Set<Text> {
   claim update_rules.is_delivery(result, bought, all)
 
   var sent = Set<Text>()
-  for file in all.collections {
-    if bought.has(titles.collection(file.name)) { sent.add(file.name) }
+  for volume in all.volumes {
+    if bought.has(titles.collection(volume.title)) { sent.add(volume.title) }
   }
 
   sent

@@ -16,7 +16,7 @@ type Documents = Map<Text, Map<Text, List<u8>>>
 fn library_from(documents: Documents, bundles: [Bundle]) -> Library {
   var library = Library.new()
   for name in sales.packing_order(bundles, documents.keys()) {
-    library.add_collection(name)
+    library.add_volume(name)
     for document in documents[name].keys().sorted() {
       library.add_document(document, documents[name][document])
     }
@@ -25,12 +25,12 @@ fn library_from(documents: Documents, bundles: [Bundle]) -> Library {
   library
 }
 
-fn deliver(folder: Path, packs: [PackedCollection], bought: Set<Text>) {
+fn deliver(folder: Path, packs: [PackedVolume], bought: Set<Text>) {
   io.remove_tree(folder)
   io.make_folders(folder)
   for packed in packs {
-    if bought.has(titles.collection(packed.name)) {
-      io.save("{folder}/{titles.file_name(packed.name)}", packed.file, durable: false)
+    if bought.has(titles.collection(packed.title)) {
+      io.save("{folder}/{titles.file_name(packed.title)}", packed.file, durable: false)
     }
   }
 }
@@ -78,13 +78,13 @@ fn revise(edit documents: Map<Text, List<u8>>, edit written: List<u8>, edit rng:
 }
 
 // This is the ticket's rule in its own words.
-fn plain_changes(before: Documents, after: Documents, earlier: [PackedCollection]) -> List<Change> {
+fn plain_changes(before: Documents, after: Documents, earlier: [PackedVolume]) -> List<Change> {
   var changes = List<Change>()
   for name, now in after {
     if before.get(name) == now { continue }
 
     was = before.get(name) else Map()
-    number = earlier.count(packed => packed.name == name or packed.name.starts_with("{name}/"))
+    number = earlier.count(packed => packed.title == name or packed.title.starts_with("{name}/"))
     changes.push(Change {
       title: if before.has(name) { "{name}/{number}" } else { name },
       added: now.count((document, _) => not was.has(document)),
@@ -107,7 +107,7 @@ fn unpacked(folder: Path) -> Documents {
   documents
 }
 
-fn expect_buyer_has(documents: Documents, packs: [PackedCollection], bought: Set<Text>) {
+fn expect_buyer_has(documents: Documents, packs: [PackedVolume], bought: Set<Text>) {
   deliver("bought", packs, bought)
   var expected = copy documents
   expected.retain((name, _) => bought.has(name))
@@ -128,7 +128,7 @@ fn expect_buyer_has(documents: Documents, packs: [PackedCollection], bought: Set
 
 // Today's list could offer any of the collections together. A subscriber gets what would be picked
 // by hand, unless they couldn't open it.
-fn expect_subscribers_served(documents: Documents, packs: [PackedCollection]) {
+fn expect_subscribers_served(documents: Documents, packs: [PackedVolume]) {
   names = documents.keys()
   issued = pack_folder.load_all("issued")
   for choice in 1..1 << names.size {
@@ -158,7 +158,7 @@ test "after each week, every buyer has just today's documents, and no issued fil
   plans = List.filled_by(rng.below(4), _ => names.filter(_ => rng.below(3) > 0))
   max_depth = u8(rng.below(4))
 
-  var earlier = List<PackedCollection>()
+  var earlier = List<PackedVolume>()
   for week in 0..2 + rng.below(5) {
     before = copy documents
     for _ in 0..rng.below(6) + Int(week == 0) {
@@ -178,7 +178,7 @@ test "after each week, every buyer has just today's documents, and no issued fil
     expected = if week == 0 { [] } else { plain_changes(before, documents, earlier) }
     expect update.changes.sorted_by(change => change.title[..]) == expected
     for packed in earlier {
-      expect Fs.files["issued/{titles.file_name(packed.name)}"] == packed.file
+      expect Fs.files["issued/{titles.file_name(packed.title)}"] == packed.file
     }
 
     for packed in update.packs {
@@ -251,7 +251,7 @@ test "changing one word of an act takes under 1 KB, even the twentieth time" (se
 // A definition that every library met would make the update's claims empty.
 test "the update's own check, and the rules that its claims speak of, catch each kind of flaw" {
   today = samples.library_of([("a", "new")])
-  acts = today.collections[0]
+  acts = today.volumes[0]
   sound = samples.library_of([("a", "old"), ("b", "x"), ("a/1", "new")])
   expect is_current(sound, acts, today.text)
 
@@ -259,7 +259,7 @@ test "the update's own check, and the rules that its claims speak of, catch each
   gapped = samples.library_of([("a", "old"), ("a/2", "new")])
   var extra = copy sound, withdrawn = copy sound
   extra.add_document("another", "")
-  withdrawn.add_collection("a/2")
+  withdrawn.add_volume("a/2")
   withdrawn.add_document("/only", "")
   claim not update_rules.is_up_to_date(gapped, acts, today.text)
   for flawed in [stale, gapped, extra, withdrawn, Library.new()] {
@@ -282,9 +282,9 @@ fn invent_weeks(take documents: Documents, edit rng: random.Rng) -> Map<Text, Is
     update = publish(history.load("issued"), library_from(documents, bundles), bundles, 4)
     deliver("issued", update.packs, bundles[0].collections)
     for packed in update.new_packs() {
-      issues[packed.name] = Issue {
+      issues[packed.title] = Issue {
         file: packed.file,
-        documents: documents[titles.collection(packed.name)],
+        documents: documents[titles.collection(packed.title)],
       }
     }
   }

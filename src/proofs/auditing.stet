@@ -15,28 +15,28 @@ proof fn buyers_can_read(
   files: [List<u8>],
   bundles: [Bundle],
   place: Int,
-  collection: Collection,
+  volume: Volume,
   text: [u8],
   depth: Int,
   limit: Int,
 ) {
   require is_shelf_of(shelf, files), 0 <= place < files.size
   require every pack in shelf.packs { stays_in_bundles(pack.index, bundles) }
-  require shelf.packs[place].index.name == collection.name
-  require rules.has_collection(files, collection, text, depth), depth <= limit
-  claim rules.can_be_read(collection, text, bundles, limit, files)
+  require shelf.packs[place].index.name == volume.title
+  require rules.has_volume(files, volume, text, depth), depth <= limit
+  claim rules.can_be_read(volume, text, bundles, limit, files)
 
-  if any bundle in bundles { bundle.collections.has(collection.name) } {
+  if any bundle in bundles { bundle.collections.has(volume.title) } {
     prove every bundle in bundles {
-      if bundle.collections.has(collection.name) {
-        rules.has_collection(rules.packs_for(bundle.collections, files), collection, text, limit)
+      if bundle.collections.has(volume.title) {
+        rules.has_volume(rules.packs_for(bundle.collections, files), volume, text, limit)
       }
     } by {
       needs_are_bought(shelf, files, bundle.collections)
-      rules.bundle_is_enough(bundle.collections, files, collection, text, depth, limit)
+      rules.bundle_is_enough(bundle.collections, files, volume, text, depth, limit)
     }
   } else {
-    rules.pack_is_enough(files[place], files, collection, text, depth, limit)
+    rules.pack_is_enough(files[place], files, volume, text, depth, limit)
   }
 }
 
@@ -54,7 +54,7 @@ proof fn needs_are_bought(shelf: Shelf, files: [List<u8>], bought: Set<Text>) {
 // The files give a document's text for this entry.
 spec fn is_read(
   files: [List<u8>],
-  collection: [u8],
+  volume: [u8],
   entry: Entry,
   document: Document,
   text: [u8],
@@ -64,14 +64,14 @@ spec fn is_read(
 
   text.slice(document.start, document.end) is some(contents)
     and contents.size == entry.end - entry.start
-    and meaning.has_passage(files, collection, entry.start, contents, depth)
+    and meaning.has_passage(files, volume, entry.start, contents, depth)
 }
 
 proof fn documents_are_read(
   shelf: Shelf,
   files: [List<u8>],
   place: Int,
-  collection: Collection,
+  volume: Volume,
   text: [u8],
   depths: [Int],
   depth: Int,
@@ -80,21 +80,20 @@ proof fn documents_are_read(
 
   spec index = shelf.packs[place].index
 
-  require has_same_names(index, collection), depths.size == index.documents.size
+  require has_same_names(index, volume), depths.size == index.documents.size
   require every i, entry in index.documents {
-    is_read(files, collection.name, entry, collection.documents[i], text, depths[i])
-      and depths[i] <= depth
+    is_read(files, volume.title, entry, volume.documents[i], text, depths[i]) and depths[i] <= depth
   }
 
-  claim rules.has_collection(files, collection, text, depth)
+  claim rules.has_volume(files, volume, text, depth)
 
   prove every i, entry in index.documents {
-    is_read(files, collection.name, entry, collection.documents[i], text, depth)
+    is_read(files, volume.title, entry, volume.documents[i], text, depth)
   } by {
-    document = collection.documents[i]
+    document = volume.documents[i]
     meaning.deeper_limit_will_do(
       files,
-      collection.name,
+      volume.title,
       entry.start,
       text[document.start..document.end],
       depths[i],

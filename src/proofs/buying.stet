@@ -13,14 +13,14 @@ pub spec fn has_all_needs(bought: Set<Text>, files: [List<u8>]) -> Bool {
 pub proof fn bundle_is_enough(
   bought: Set<Text>,
   files: [List<u8>],
-  collection: Collection,
+  volume: Volume,
   text: [u8],
   depth: Int,
   limit: Int,
 ) {
-  require has_all_needs(bought, files), bought.has(collection.name)
-  require has_collection(files, collection, text, depth), depth <= limit
-  claim has_collection(packs_for(bought, files), collection, text, limit)
+  require has_all_needs(bought, files), bought.has(volume.title)
+  require has_volume(files, volume, text, depth), depth <= limit
+  claim has_volume(packs_for(bought, files), volume, text, limit)
 
   sent = packs_for(bought, files)
   prove every file in sent {
@@ -29,22 +29,22 @@ pub proof fn bundle_is_enough(
     is_sent(bought, files, layout.need_name(file, i))
   }
 
-  part_is_enough(sent, files, collection, text, depth, limit)
+  part_is_enough(sent, files, volume, text, depth, limit)
 }
 
 pub proof fn pack_is_enough(
   file: List<u8>,
   files: [List<u8>],
-  collection: Collection,
+  volume: Volume,
   text: [u8],
   depth: Int,
   limit: Int,
 ) {
-  require file_of(files, collection.name) == file, layout.need_count(file) == 0
-  require has_collection(files, collection, text, depth), depth <= limit
-  claim has_collection([file], collection, text, limit)
+  require file_of(files, volume.title) == file, layout.need_count(file) == 0
+  require has_volume(files, volume, text, depth), depth <= limit
+  claim has_volume([file], volume, text, limit)
 
-  part_is_enough([file], files, collection, text, depth, limit)
+  part_is_enough([file], files, volume, text, depth, limit)
 }
 
 proof fn is_sent(bought: Set<Text>, files: [List<u8>], name: [u8]) {
@@ -66,23 +66,23 @@ spec fn agree_on_needs(sent: [List<u8>], files: [List<u8>]) -> Bool {
 proof fn part_is_enough(
   sent: [List<u8>],
   files: [List<u8>],
-  collection: Collection,
+  volume: Volume,
   text: [u8],
   depth: Int,
   limit: Int,
 ) {
-  require agree_on_needs(sent, files), agree_on(collection.name, sent, files)
-  require has_collection(files, collection, text, depth), depth <= limit
-  claim has_collection(sent, collection, text, limit)
+  require agree_on_needs(sent, files), agree_on(volume.title, sent, files)
+  require has_volume(files, volume, text, depth), depth <= limit
+  claim has_volume(sent, volume, text, limit)
 
-  if file_of(files, collection.name) is some(file) {
-    prove every i, document in collection.documents {
+  if file_of(files, volume.title) is some(file) {
+    prove every i, document in volume.documents {
       text.slice(document.start, document.end) is some(contents)
-        and has_passage(sent, collection.name, layout.document_start(file, i), contents, limit)
+        and has_passage(sent, volume.title, layout.document_start(file, i), contents, limit)
     } by {
       (start, contents) = (layout.document_start(file, i), text[document.start..document.end])
-      meaning.deeper_limit_will_do(files, collection.name, start, contents, depth, limit)
-      same_passage(sent, files, collection.name, start, contents, limit)
+      meaning.deeper_limit_will_do(files, volume.title, start, contents, depth, limit)
+      same_passage(sent, files, volume.title, start, contents, limit)
     }
   }
 }
@@ -90,39 +90,33 @@ proof fn part_is_enough(
 proof fn same_passage(
   sent: [List<u8>],
   files: [List<u8>],
-  collection: [u8],
+  volume: [u8],
   start: Int,
   passage: [u8],
   depth: Int,
 ) {
-  require agree_on_needs(sent, files), agree_on(collection, sent, files)
-  require has_passage(files, collection, start, passage, depth)
-  claim has_passage(sent, collection, start, passage, depth)
+  require agree_on_needs(sent, files), agree_on(volume, sent, files)
+  require has_passage(files, volume, start, passage, depth)
+  claim has_passage(sent, volume, start, passage, depth)
 
   prove every i in 0..passage.size {
-    meaning.has_byte(sent, collection, start + i, passage[i], depth)
+    meaning.has_byte(sent, volume, start + i, passage[i], depth)
   } by {
-    chain_stays(sent, files, collection, start + i, depth + 1)
+    chain_stays(sent, files, volume, start + i, depth + 1)
   }
 }
 
 // A chain that starts among the packs that are sent never leaves them.
-proof fn chain_stays(
-  sent: [List<u8>],
-  files: [List<u8>],
-  collection: [u8],
-  position: Int,
-  count: Int,
-) {
-  require agree_on_needs(sent, files), agree_on(collection, sent, files)
+proof fn chain_stays(sent: [List<u8>], files: [List<u8>], volume: [u8], position: Int, count: Int) {
+  require agree_on_needs(sent, files), agree_on(volume, sent, files)
 
-  spec lead = meaning.after_steps(files, :text(collection, position), count)
-  claim meaning.after_steps(sent, :text(collection, position), count) == lead
+  spec lead = meaning.after_steps(files, :text(volume, position), count)
+  claim meaning.after_steps(sent, :text(volume, position), count) == lead
   claim if lead is :text(name, _) { agree_on(name, sent, files) }
 
   if count > 0 {
-    chain_stays(sent, files, collection, position, count - 1)
-    step_stays(sent, files, meaning.after_steps(files, :text(collection, position), count - 1))
+    chain_stays(sent, files, volume, position, count - 1)
+    step_stays(sent, files, meaning.after_steps(files, :text(volume, position), count - 1))
   }
 }
 

@@ -34,10 +34,10 @@ spec fn Planner.is_planned_before(self, end: Int) -> Bool {
   every reference in @references { reference.end() <= end }
 }
 
-spec fn Planner.is_ready_for(self, collection: Collection) -> Bool {
-  @library.collections.get(@current) == collection and every i, source in @library.collections {
+spec fn Planner.is_ready_for(self, volume: Volume) -> Bool {
+  @library.volumes.get(@current) == volume and every i, source in @library.volumes {
     if @markets.numbers.get(i) is some(market) and @is_usable.get(market) == true {
-      sales.may_quote(@bundles, collection.name, source.name)
+      sales.may_quote(@bundles, volume.title, source.title)
     }
   }
 }
@@ -52,16 +52,16 @@ spec fn is_shallow(origins: Runs<Origin>, start: Int, end: Int, max_depth: Int) 
   every position in start..end { origins.at(position).depth < max_depth }
 }
 
-spec fn Planner.can_quote(self, collection: Collection, at: Int, source: Int, length: Int) -> Bool {
+spec fn Planner.can_quote(self, volume: Volume, at: Int, source: Int, length: Int) -> Bool {
   opaque
 
   length > 0
     and source + length <= at
-    and collection.has_passage(at, length)
+    and volume.has_passage(at, length)
     and is_repeated(@library.text, at, source, length)
     and is_shallow(@origins, source, source + length, @max_depth)
-    and any quoted in @library.collections {
-      quoted.has_passage(source, length) and sales.may_quote(@bundles, collection.name, quoted.name)
+    and any quoted in @library.volumes {
+      quoted.has_passage(source, length) and sales.may_quote(@bundles, volume.title, quoted.title)
     }
 }
 
