@@ -14,8 +14,8 @@ import ./shelf { Shelf }
 pub type Flaw =
   | crosses_boundary
   | wrong_contents
-  | wrong_text(volume: Text, document: Text)
-  | over_depth(volume: Text)
+  | wrong_text(title: Text, document: Text)
+  | over_depth(title: Text)
 
 // A pack that passed. `depth` is its longest chain of references.
 pub data Finding { index: Index, depth: Int }
@@ -50,7 +50,7 @@ pub fn check(
     invariant findings.size == place
     invariant every i, finding in findings {
       finding.index == shelf.packs[i].index
-        and finding.index.name == library.volumes[i].title
+        and finding.index.title == library.volumes[i].title
         and finding.depth <= max_depth
         and stays_in_bundles(finding.index, bundles)
         and rules.has_volume(files, library.volumes[i], library.text, finding.depth)
@@ -74,22 +74,22 @@ pub fn check(
   findings
 }
 
-// A buyer finds a pack by its name, so no two may have the same one.
+// A buyer finds a pack by its title, so no two may have the same one.
 fn open(files: [List<u8>]) -> Shelf {
   claim if succeeds { is_shelf_of(result, files) }
 
   shelf = Shelf.new(files.map(format.decode_file))
-  var names = Set<Text>()
+  var seen = Set<Text>()
   for place, pack in shelf.packs {
-    invariant every earlier in shelf.packs[..place] { names.has(earlier.index.name) }
+    invariant every earlier in shelf.packs[..place] { seen.has(earlier.index.title) }
     invariant every i in 0..place {
-      every k in 0..i { shelf.packs[k].index.name != shelf.packs[i].index.name }
+      every k in 0..i { shelf.packs[k].index.title != shelf.packs[i].index.title }
     }
 
-    if not names.add(pack.index.name) { fail Flaw.wrong_contents }
+    if not seen.add(pack.index.title) { fail Flaw.wrong_contents }
   }
 
-  prove every i, file in files { meaning.file_of(files, shelf.packs[i].index.name) == file }
+  prove every i, file in files { meaning.file_of(files, shelf.packs[i].index.title) == file }
   shelf
 }
 
@@ -123,19 +123,19 @@ fn read_document(
 ) -> Int {
   proved require is_shelf_of(shelf, files), place < shelf.packs.size
   claim if succeeds {
-    is_read(files, shelf.packs[place].index.name, entry, document, text, result)
+    is_read(files, shelf.packs[place].index.title, entry, document, text, result)
   }
 
   reading = shelf.read_loaded(place, entry, files)
   if reading.text != text[document.start..document.end] {
-    fail Flaw.wrong_text(shelf.packs[place].index.name, document.name)
+    fail Flaw.wrong_text(shelf.packs[place].index.title, document.name)
   }
 
   reading.depth
 }
 
 fn has_same_names(index: Index, volume: Volume) -> Bool {
-  index.name == volume.title
+  index.title == volume.title
     and index.documents.map(entry => entry.name) == volume.documents.map(each => each.name)
 }
 
@@ -143,15 +143,18 @@ fn has_same_names(index: Index, volume: Volume) -> Bool {
 fn stays_in_bundles(index: Index, bundles: [Bundle]) -> Bool {
   claim result
     == ((every bundle in bundles {
-      if bundle.collections.has(index.name) {
-        every need in index.needs { bundle.collections.has(need.name) }
+      if bundle.collections.has(index.title) {
+        every need in index.needs { bundle.collections.has(need.title) }
       }
-    }) and (index.needs.is_empty() or any bundle in bundles { bundle.collections.has(index.name) }))
+    })
+      and (index.needs.is_empty() or any bundle in bundles { bundle.collections.has(index.title) }))
 
-  if not bundles.any(bundle => bundle.collections.has(index.name)) { return index.needs.is_empty() }
+  if not bundles.any(bundle => bundle.collections.has(index.title)) {
+    return index.needs.is_empty()
+  }
 
   bundles.all(bundle => {
-    not bundle.collections.has(index.name)
-      or index.needs.all(need => bundle.collections.has(need.name))
+    not bundle.collections.has(index.title)
+      or index.needs.all(need => bundle.collections.has(need.title))
   })
 }

@@ -12,7 +12,7 @@ pub data IssuedFile { title: Str, contents: [u8] }
 spec fn IssuedFile.is_for(self, bought: Set<Text>) -> Bool {
   opaque
 
-  @title == layout.collection(@contents)
+  @title == layout.title(@contents)
     and is_bought(@title, bought)
     and stays_within(@contents, bought)
 }
@@ -23,7 +23,7 @@ pub spec fn are_for(files: [IssuedFile], bundle: Bundle, loaded: [List<u8>]) -> 
     file.is_for(bundle.collections) and any contents in loaded { contents == file.contents }
   })
     and every contents in loaded {
-      if is_bought(layout.collection(contents), bundle.collections) {
+      if is_bought(layout.title(contents), bundle.collections) {
         any file in files { file.contents == contents }
       }
     }
@@ -47,7 +47,7 @@ pub fn gather(issued: PackFolder, bundle: Bundle) -> List<IssuedFile> {
   // No subscriber is turned away who could have read their files.
   claim if fails and issued.contents.size == issued.shelf.packs.size {
     any contents in issued.contents {
-      is_bought(layout.collection(contents), bundle.collections)
+      is_bought(layout.title(contents), bundle.collections)
         and not stays_within(contents, bundle.collections)
     }
   }
@@ -56,17 +56,17 @@ pub fn gather(issued: PackFolder, bundle: Bundle) -> List<IssuedFile> {
   for place, pack in issued.shelf.packs {
     invariant are_for(files, bundle, issued.contents.first_items(place))
 
-    quoting = titles.collection(pack.index.name)
+    quoting = titles.collection(pack.index.title)
     if not bundle.collections.has(quoting) { continue }
 
     for need in pack.index.needs {
-      source = titles.collection(need.name)
+      source = titles.collection(need.title)
       if not bundle.collections.has(source) {
         fail Unreadable { bundle: bundle.name, quoting, source }
       }
     }
 
-    file = IssuedFile { title: pack.index.name, contents: issued.contents[place] }
+    file = IssuedFile { title: pack.index.title, contents: issued.contents[place] }
     prove file.is_for(bundle.collections)
     files.push(file)
   }

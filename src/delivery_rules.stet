@@ -8,5 +8,5 @@ pub spec fn is_bought(title: [u8], bought: Set<Text>) -> Bool { is_among(title.c
 
 // The file quotes and follows only files of these collections.
 pub spec fn stays_within(file: [u8], bought: Set<Text>) -> Bool {
-  every i in 0..layout.need_count(file) { is_bought(layout.need_name(file, i), bought) }
+  every i in 0..layout.need_count(file) { is_bought(layout.need_title(file, i), bought) }
 }

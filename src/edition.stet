@@ -97,8 +97,8 @@ pub fn publish(
 }
 
 fn sources_of(index: format.Index) -> List<Text> {
-  var sources = Set.of(index.needs.map(need => "{titles.collection(need.name)}"))
-  _ = sources.swap_remove(titles.collection(index.name))
+  var sources = Set.of(index.needs.map(need => "{titles.collection(need.title)}"))
+  _ = sources.swap_remove(titles.collection(index.title))
   sources.keys().sorted()
 }
 

@@ -75,11 +75,11 @@ pub const max_text_size = (1 << 31) - 1
 
 pub type Offset = Int where 0 <= it <= max_text_size
 
-// All of an index but its pieces. Its `name`, and that of each need, is a title (see titles.stet).
-pub data Index { name: Text, max_depth: u8, needs: List<Need>, documents: List<Entry> }
+// All of an index but its pieces. titles.stet says what a title is.
+pub data Index { title: Text, max_depth: u8, needs: List<Need>, documents: List<Entry> }
 
 // Another file that this one quotes or follows.
-pub data Need { name: Text, fingerprint: u64 }
+pub data Need { title: Text, fingerprint: u64 }
 
 pub data Entry { name: Text, start: Offset, end: Offset, checksum: u32 } where start <= end
 
@@ -116,10 +116,10 @@ pub data Pack { version: Version, index: Index, fingerprint: u64, marks: List<Ma
 pub spec fn Pack.describes(self, file: [u8]) -> Bool {
   opaque
 
-  @index.name == layout.collection(file)
+  @index.title == layout.title(file)
     and @index.max_depth == layout.max_depth(file)
     and @index.needs.size == layout.need_count(file)
-    and (every i, need in @index.needs { need.name == layout.need_name(file, i) })
+    and (every i, need in @index.needs { need.title == layout.need_title(file, i) })
     and (every mark in @marks { mark.is_in(file) })
     and @end.is_in(file)
     and @end.at == layout.stored_start(file)
@@ -174,12 +174,12 @@ pub table Damage | message: Str {
 // Returns the header and the index, which the stored bytes are to follow.
 pub fn encode(index: Index, pieces: [Piece]) -> List<u8> {
   var body = List<u8>()
-  cursor.put_length_prefixed(edit body, index.name)
+  cursor.put_length_prefixed(edit body, index.title)
   body.push(index.max_depth)
 
   leb128.put(edit body, u64(index.needs.size))
   for need in index.needs {
-    cursor.put_length_prefixed(edit body, titles.shortened(need.name, index.name))
+    cursor.put_length_prefixed(edit body, titles.shortened(need.title, index.title))
     body.put_le64(need.fingerprint)
   }
 
@@ -198,7 +198,7 @@ pub fn encode(index: Index, pieces: [Piece]) -> List<u8> {
     }
   }
 
-  version = if titles.is_supplement(index.name) { Version.qps1 } else { written_version }
+  version = if titles.is_supplement(index.title) { Version.qps1 } else { written_version }
   hash = xxh.xxh64(body, version.fingerprint_seed)
   concat([version.magic, u64(body.size).le_bytes(), hash.le_bytes(), body])
 }
@@ -243,16 +243,16 @@ pub fn decode(file_size: Size, spacing: MarkSpacing, wanted: Wanted, pack: any P
     hash: xxh.Xxh64.new(version.fingerprint_seed),
   }
 
-  (name, max_depth) = window.read_title(pack)
+  (title, max_depth) = window.read_title(pack)
   needs = window.read_needs(pack).map(need => {
-    Need { name: titles.expanded(need.name, name), fingerprint: need.fingerprint }
+    Need { title: titles.expanded(need.title, title), fingerprint: need.fingerprint }
   })
 
   (documents, text_size) = window.read_documents(wanted, pack)
   (marks, end) = window.mark_pieces(needs.size, text_size, spacing, pack)
   if end.at + end.stored != file_size { fail Damage.wrong_size }
 
-  index = Index { name, max_depth, needs, documents }
+  index = Index { title, max_depth, needs, documents }
   Pack { version, index, fingerprint: window.checksum, marks, end }
 }
 
@@ -356,7 +356,7 @@ inline fn Window.parse<T: Owned>(
 fn Window.read_title(edit self, pack: any PackFile) -> (Text, u8) {
   claim every file: List<u8> {
     if succeeds and (old self).was_at(pack, file, header_size) {
-      result.0 == layout.collection(file)
+      result.0 == layout.title(file)
         and result.1 == layout.max_depth(file)
         and @is_at(file, layout.needs_at(file))
     }
@@ -400,18 +400,18 @@ fn Window.read_needs(edit self, pack: any PackFile) -> List<Need> {
 
 spec fn Window.has_read_needs(self, file: [u8], needs: [Need]) -> Bool {
   @is_at(file, layout.need_at(file, needs.size))
-    and every i, need in needs { need.name == layout.written_need(file, i) }
+    and every i, need in needs { need.title == layout.written_need(file, i) }
 }
 
 inline fn Window.read_need(edit self, pack: any PackFile) -> Need {
   spec at = (old self).at()
   claim every file: List<u8> {
     if succeeds and (old self).was_at(pack, file, at) {
-      result.name == layout.name_at(file, at) and @is_at(file, layout.after_name(file, at) + 8)
+      result.title == layout.name_at(file, at) and @is_at(file, layout.after_name(file, at) + 8)
     }
   }
 
-  @parse(pack, (edit input) => Need { name: read_name(edit input), fingerprint: input.le64() })
+  @parse(pack, (edit input) => Need { title: read_name(edit input), fingerprint: input.le64() })
 }
 
 // Returns the documents that are wanted, and the size of them all.

@@ -3,9 +3,9 @@ import ./samples
 
 fn sample() -> Index {
   Index {
-    name: "tax",
+    title: "tax",
     max_depth: 3,
-    needs: [Need { name: "acts", fingerprint: 0x0807_0605_0403_0201 }],
+    needs: [Need { title: "acts", fingerprint: 0x0807_0605_0403_0201 }],
     documents: [
       Entry { name: "a", start: 0, end: 0, checksum: 0 },
       Entry { name: "b", start: 0, end: 105, checksum: 0x0d0c_0b0a },
@@ -145,16 +145,16 @@ test "an index that's longer than a window gives back the pieces of any range" (
 }
 
 test "damage to a long index is reported as a wrong checksum, even if it makes an item invalid" {
-  var file = encode(Index { ..sample(), name: "n".repeat(3 * window_size) }, sample_pieces)
+  var file = encode(Index { ..sample(), title: "n".repeat(3 * window_size) }, sample_pieces)
   file[header_size + 9] = 0xff
   expect decode_file(concat([file, "hello"])) fails :wrong_checksum
 }
 
 test "a supplement, worked by hand" {
   index = Index {
-    name: "tax/2",
+    title: "tax/2",
     max_depth: 3,
-    needs: [Need { name: "tax/1", fingerprint: 1 }, Need { name: "tax", fingerprint: 2 }],
+    needs: [Need { title: "tax/1", fingerprint: 1 }, Need { title: "tax", fingerprint: 2 }],
     documents: [
       Entry { name: "b", start: 0, end: 9, checksum: 7 },
       Entry { name: catalog.withdrawal_of("a"), start: 9, end: 9, checksum: 8 },

@@ -51,16 +51,16 @@ pub fn load(path: Path) -> History {
   var loaded = Library.new(text_size), references = List<Reference>(), starts = Map<Text, Size>()
   for place in order {
     pack = packs[place]
-    starts[pack.index.name] = loaded.text.size
-    loaded.add_volume(pack.index.name)
+    starts[pack.index.title] = loaded.text.size
+    loaded.add_volume(pack.index.title)
     folder.each_document(place, (name, text) => loaded.add_document(name, text))
     add_references(pack, folder.contents[place], starts, edit references)
   }
 
   var quoted = Map<Text, Set<Text>>()
   for pack in packs {
-    edit sources = quoted.get_or_insert(titles.collection(pack.index.name), Set())
-    for need in pack.index.needs { sources.add(titles.collection(need.name)) }
+    edit sources = quoted.get_or_insert(titles.collection(pack.index.title), Set())
+    for need in pack.index.needs { sources.add(titles.collection(need.title)) }
   }
 
   var contents = folder.into_contents()
@@ -71,12 +71,12 @@ pub fn load(path: Path) -> History {
 // Returns the depth limit of files that can be updated together.
 fn shared_depth(packs: [Pack]) -> u8 {
   if packs.first_where(pack => pack.version is :qpk1) is some(pack) {
-    fail Refusal.old_format(titles.file_name(pack.index.name))
+    fail Refusal.old_format(titles.file_name(pack.index.title))
   }
 
   first = packs[0].index
   if packs.first_where(pack => pack.index.max_depth != first.max_depth) is some(pack) {
-    fail Refusal.mixed_depths(titles.file_name(first.name), titles.file_name(pack.index.name))
+    fail Refusal.mixed_depths(titles.file_name(first.title), titles.file_name(pack.index.title))
   }
 
   first.max_depth
@@ -85,11 +85,11 @@ fn shared_depth(packs: [Pack]) -> u8 {
 // Returns the packs' places, each after those of its needs. Only forged files could form a loop.
 fn sources_first(packs: [Pack]) -> List<u32> {
   var places = Map<Text, Size>()
-  for place, pack in packs { places[pack.index.name] = place }
+  for place, pack in packs { places[pack.index.title] = place }
 
   needs = graph.Graph.of(packs, (edit edges, pack) => {
     for need in pack.index.needs {
-      edges.add(places.get(need.name) else panic("a shelf has all of its needs"))
+      edges.add(places.get(need.title) else panic("a shelf has all of its needs"))
     }
   })
 
@@ -98,7 +98,7 @@ fn sources_first(packs: [Pack]) -> List<u32> {
 
 // `starts` says where the file's text is in the library, and that of each of its needs.
 fn add_references(pack: Pack, file: [u8], starts: Map<Text, Size>, edit found: List<Reference>) {
-  sources = ([copy pack.index.name] + pack.index.needs.map(need => need.name)).map(
+  sources = ([copy pack.index.title] + pack.index.needs.map(need => need.title)).map(
     title => starts.get(title) else panic("a file comes after its needs")
   )
 
@@ -112,7 +112,10 @@ fn add_references(pack: Pack, file: [u8], starts: Map<Text, Size>, edit found: L
     :quoted(number, offset) = piece.origin else continue
     (at, source) = (sources[0] + piece.start, sources[number] + offset)
     length = piece.end - piece.start
-    if source + length > at { fail Refusal.quotes_ahead(titles.file_name(pack.index.name)) }
+    if source + length > at {
+      fail Refusal.quotes_ahead(titles.file_name(pack.index.title))
+    }
+
     found.push(Reference { at: u32(at), source: u32(source), length: u32(length) })
   }
 }

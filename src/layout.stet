@@ -40,17 +40,17 @@ pub spec fn stored_start(file: [u8]) -> Int {
   if file.size < 12 { 0 } else { 20 + little_endian(file[4..12]) }
 }
 
-pub spec fn collection(file: [u8]) -> [u8] { name_at(file, 20) }
+pub spec fn title(file: [u8]) -> [u8] { name_at(file, 20) }
 pub spec fn max_depth(file: [u8]) -> Int { file.get(after_name(file, 20)) else 0 }
 
 pub spec fn needs_at(file: [u8]) -> Int { after_name(file, 20) + 1 }
 pub spec fn need_count(file: [u8]) -> Int { number_at(file, needs_at(file)) }
 pub spec fn written_need(file: [u8], i: Int) -> [u8] { name_at(file, need_at(file, i)) }
 
-pub spec fn need_name(file: [u8], i: Int) -> [u8] {
+pub spec fn need_title(file: [u8], i: Int) -> [u8] {
   opaque
 
-  full_title(written_need(file, i), collection(file))
+  full_title(written_need(file, i), title(file))
 }
 
 // A need that has no collection's name is in the file's own.

@@ -426,7 +426,7 @@ test "a change to any byte of a pack fails the unpacking, and leaves no output" 
 test "a document's name can't lead out of the new folder" with scenarios {
   with_library(() => {
     entry = format.Entry { name: "../../escaped", start: 0, end: 0, checksum: 0 }
-    index = format.Index { name: "evil", max_depth: 0, needs: [], documents: [entry] }
+    index = format.Index { title: "evil", max_depth: 0, needs: [], documents: [entry] }
     write_file("bought/evil.qpk", format.encode(index, []))
     expect run_command("unpack bought out").exit_code == 1
     expect read_file("escaped") is none
@@ -434,11 +434,11 @@ test "a document's name can't lead out of the new folder" with scenarios {
 }
 
 // Makes a pack whose one document quotes itself, or the first of its needs.
-fn looping_pack(name: Str, needs: [Str]) -> List<u8> {
+fn looping_pack(title: Str, needs: [Str]) -> List<u8> {
   index = format.Index {
-    name,
+    title,
     max_depth: 255,
-    needs: needs.map(need => format.Need { name: need, fingerprint: 0 }),
+    needs: needs.map(need => format.Need { title: need, fingerprint: 0 }),
     documents: [format.Entry { name: "only", start: 0, end: 9, checksum: 0 }],
   }
 
@@ -554,9 +554,11 @@ fn supplement_of(title: Str, before: [u8], documents: [(Str, Str)]) -> List<u8> 
     text += contents
   }
 
-  name = format.decode_file(before).index.name
-  needs: List<format.Need> = [format.Need { name, fingerprint: format.fingerprint(before) }]
-  index = format.Index { name: title, max_depth: 4, needs, documents: entries }
+  previous = format.decode_file(before).index.title
+  needs: List<format.Need> = [
+    format.Need { title: previous, fingerprint: format.fingerprint(before) },
+  ]
+  index = format.Index { title, max_depth: 4, needs, documents: entries }
   piece = format.Piece { start: 0, end: text.size, origin: :stored(0) }
   concat([format.encode(index, [piece]), text])
 }
@@ -1098,7 +1100,7 @@ test "deliver refuses a document that unpack couldn't write" with scenarios {
       format.Entry { name: document, start: 0, end: 0, checksum: format.Version.qpk2.checksum("") }
     })
 
-    index = format.Index { name: "odd", max_depth: 0, needs: [], documents }
+    index = format.Index { title: "odd", max_depth: 0, needs: [], documents }
     write_file("p1/odd.qpk", format.encode(index, []))
     expect run_command("unpack p1 out").exit_code == 1
     expect_refusal("deliver p1 bundles digest", "odd/{name} couldn't be unpacked under that name")

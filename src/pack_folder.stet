@@ -103,9 +103,9 @@ fn open_collection(path: Path, collection: Str, document: Str) -> PackFolder {
   last = supplements.filter(each => each.0 == collection).map(each => each.1).max() else 0
 
   var packs = load_collection(path, collection, last, sparse_marks, :only(document))
-  var seen = Set.of(packs.map(pack => copy pack.index.name)), next = 0
+  var seen = Set.of(packs.map(pack => copy pack.index.title)), next = 0
   while next < packs.size {
-    for title in packs[next].index.needs.map(need => need.name) {
+    for title in packs[next].index.needs.map(need => need.title) {
       if not seen.add(title) { continue }
 
       // `Shelf.new` reports a missing source, along with the pack that quotes it.
@@ -209,7 +209,7 @@ fn load_collection(
     }
 
     // `Shelf.new` goes on to check its fingerprint.
-    if packs.last() is some(before) and pack.index.needs.first()?.name != before.index.name {
+    if packs.last() is some(before) and pack.index.needs.first()?.title != before.index.title {
       fail UnusablePack { file: titles.file_name(title), reason: Damage.invalid_index.message }
     }
 
@@ -230,7 +230,7 @@ fn load_index(folder: Path, title: Str, spacing: MarkSpacing, wanted: Wanted) ->
     fail unusable(file, damage.message)
   }
 
-  if pack.index.name != title { fail unusable(file, renamed(pack.index.name)) }
+  if pack.index.title != title { fail unusable(file, renamed(pack.index.title)) }
   pack
 }
 
@@ -249,8 +249,8 @@ pub data Listed { place: Size, entry: read Entry }
 
 pub fn PackFolder.collections(self) -> List<Shelved> {
   var collections = List<Shelved>(), first: Size = 0
-  for files in @shelf.packs.chunks_by(pack => titles.collection(pack.index.name)) {
-    name = titles.collection(files[0].index.name)
+  for files in @shelf.packs.chunks_by(pack => titles.collection(pack.index.title)) {
+    name = titles.collection(files[0].index.title)
     collections.push(Shelved { name, first, end: first + files.size })
     first += files.size
   }
@@ -277,7 +277,7 @@ OpenFiles is PackFiles {
   fn fetch(edit self, place: Size, at: Int, edit bytes: [u8]) fails io.Error {
     if not @files.has(place) {
       if @files.size >= @max_open { @files.clear() }
-      @files[place] = open_file(@folder.path, @folder.shelf.packs[place].index.name)
+      @files[place] = open_file(@folder.path, @folder.shelf.packs[place].index.title)
     }
 
     @files[place].fetch(at, edit bytes)
@@ -308,7 +308,7 @@ pub fn PackFolder.preload(edit self, max_bytes: Int = max_preloaded_bytes) {
   if @shelf.packs.sum(pack => pack.file_size()) > max_bytes { return }
 
   @contents = cores.map(@shelf.packs, pack => {
-    file = open_file(@path, pack.index.name)
+    file = open_file(@path, pack.index.title)
     file.read_exact(0, pack.file_size()) else fail file.error(:changed)
   })
 }

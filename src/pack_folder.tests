@@ -30,7 +30,7 @@ fn documents_of(library: Library, bought: Set<Text>) -> Map<Text, List<u8>> {
 fn PackFolder.all_documents(self) -> Map<Text, List<u8>> {
   var documents = Map<Text, List<u8>>()
   for place, pack in @shelf.packs {
-    @each_document(place, (name, text) => documents["{pack.index.name}/{name}"] = text)
+    @each_document(place, (name, text) => documents["{pack.index.title}/{name}"] = text)
   }
 
   documents

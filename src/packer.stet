@@ -83,7 +83,7 @@ fn outline_next(
       titles.collection(other.title) == titles.collection(volume.title)
     }) else panic("a supplement comes after its pack")
 
-    needs.push(Need { name: library.volumes[before].title, fingerprint: earlier[before] })
+    needs.push(Need { title: library.volumes[before].title, fingerprint: earlier[before] })
     source_numbers[before] = 1
   }
 
@@ -95,7 +95,7 @@ fn outline_next(
     holder = library.volume_at(reference.source)
     source = library.volumes[holder]
     number = source_numbers.get_or_insert_by(holder, () => {
-      needs.push(Need { name: source.title, fingerprint: earlier[holder] })
+      needs.push(Need { title: source.title, fingerprint: earlier[holder] })
       u32(needs.size)
     })
 
@@ -107,7 +107,7 @@ fn outline_next(
   }
 
   store(done, volume.end - volume.start, edit pieces, edit stored_size)
-  head = format.encode(Index { name: volume.title, max_depth, needs, documents }, pieces)
+  head = format.encode(Index { title: volume.title, max_depth, needs, documents }, pieces)
   Outline { file_size: head.size + stored_size, head, pieces }
 }
 

@@ -12,7 +12,7 @@ test "a quoted passage is left out of its pack" {
 
   decoded = format.decode_file(tax)
   expect tax[decoded.end.at..] == "xy".bytes
-  expect decoded.index.needs == [Need { name: "acts", fingerprint: format.fingerprint(acts) }]
+  expect decoded.index.needs == [Need { title: "acts", fingerprint: format.fingerprint(acts) }]
   expect samples.pieces_of(tax).map(piece => piece.origin)
     == [:stored(0), :quoted(1, 2), :stored(1), :quoted(0, 0)]
 }
@@ -51,7 +51,7 @@ test "only the files after the issued ones are made, and a supplement follows th
   expect pack(library, references, 2, files[..3]) == files[3..]
   expect sizes(library, references, 2, files[..2]) == [files[2].size, files[3].size]
   expect format.decode_file(files[3]).index.needs == [
-    Need { name: "tax/1", fingerprint: format.fingerprint(files[2]) },
-    Need { name: "acts", fingerprint: format.fingerprint(files[0]) },
+    Need { title: "tax/1", fingerprint: format.fingerprint(files[2]) },
+    Need { title: "acts", fingerprint: format.fingerprint(files[0]) },
   ]
 }

@@ -17,7 +17,7 @@ pub spec fn are_kept(
   opaque
 
   files.size == library.volumes.size and every i, volume in library.volumes {
-    layout.collection(files[i]) == volume.title
+    layout.title(files[i]) == volume.title
       and can_be_read(volume, library.text, bundles, max_depth, files)
   }
 }
@@ -47,7 +47,7 @@ pub spec fn can_be_read(
 pub spec fn packs_for(bought: Set<Text>, files: [List<u8>]) -> Files {
   opaque
 
-  files.filter(file => is_among(layout.collection(file), bought))
+  files.filter(file => is_among(layout.title(file), bought))
 }
 
 pub spec fn is_among(name: [u8], names: Set<Text>) -> Bool {

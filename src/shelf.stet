@@ -20,7 +20,7 @@ pub type Shelf {
 spec fn are_sources_of(needs: [Need], place: Int, sources: [Size], packs: [Pack]) -> Bool {
   sources.size == needs.size + 1 and sources[0] == place and every i, need in needs {
     packs.get(sources[i + 1]) is some(source)
-      and source.index.name == need.name
+      and source.index.title == need.title
       and source.fingerprint == need.fingerprint
   }
 }
@@ -59,9 +59,9 @@ pub fn Shelf.new(take packs: List<Pack>) -> Shelf {
 
   var places = Map<Text, Size>(), sources = List<List<Size>>()
   for place, pack in packs {
-    invariant every name, i in places { i < packs.size and packs[i].index.name == name }
+    invariant every title, i in places { i < packs.size and packs[i].index.title == title }
 
-    places[pack.index.name] = place
+    places[pack.index.title] = place
   }
 
   for place, pack in packs {
@@ -71,9 +71,10 @@ pub fn Shelf.new(take packs: List<Pack>) -> Shelf {
     for count, need in pack.index.needs {
       invariant are_sources_of(pack.index.needs[..count], place, found, packs)
 
-      source = places.get(need.name) else fail Unreadable.missing_source(pack.index.name, need.name)
+      source =
+        places.get(need.title) else fail Unreadable.missing_source(pack.index.title, need.title)
       if packs[source].fingerprint != need.fingerprint {
-        fail Unreadable.other_edition(pack.index.name, need.name)
+        fail Unreadable.other_edition(pack.index.title, need.title)
       }
 
       found.push(source)
@@ -127,7 +128,7 @@ const window_size = 1 << 16
 // The file of the pack at `place`, or no bytes if it isn't among these.
 pub spec fn Shelf.file(self, files: [List<u8>], place: Int) -> [u8] {
   pack = @packs.get(place) else return []
-  meaning.file_of(files, pack.index.name) else []
+  meaning.file_of(files, pack.index.title) else []
 }
 
 // Each pack on the shelf is among these files, and its index was read correctly.
@@ -135,7 +136,7 @@ pub spec fn Shelf.describes(self, files: [List<u8>]) -> Bool {
   opaque
 
   every pack in @packs {
-    meaning.file_of(files, pack.index.name) is some(file) and pack.describes(file)
+    meaning.file_of(files, pack.index.title) is some(file) and pack.describes(file)
   }
 }
 
@@ -177,7 +178,7 @@ pub fn Shelf.read(self, place: Size, entry: Entry, edit store: any PackFiles) ->
   // The text is what the files say, and no byte of it is deeper than the depth that's reported.
   claim every files: Files {
     if succeeds and @is_reading(store, files) {
-      has_passage(files, @packs[place].index.name, entry.start, result.text, result.depth)
+      has_passage(files, @packs[place].index.title, entry.start, result.text, result.depth)
     }
   }
 
@@ -187,7 +188,7 @@ pub fn Shelf.read(self, place: Size, entry: Entry, edit store: any PackFiles) ->
   while done < text.size {
     invariant every files: Files {
       if @is_reading(store, files) {
-        has_passage(files, index.name, entry.start, text[..done], deepest)
+        has_passage(files, index.title, entry.start, text[..done], deepest)
       }
     }
 
@@ -195,19 +196,19 @@ pub fn Shelf.read(self, place: Size, entry: Entry, edit store: any PackFiles) ->
     end = min(done + window_size, text.size)
     depth = @read_window(place, entry.start + done, edit text[done..end], edit extents, edit store)
     prove every files: Files {
-      if has_passage(files, index.name, entry.start, before[..done], deepest)
-          and has_passage(files, index.name, entry.start + done, text[done..end], depth) {
-        has_passage(files, index.name, entry.start, text[..end], max(deepest, depth))
+      if has_passage(files, index.title, entry.start, before[..done], deepest)
+          and has_passage(files, index.title, entry.start + done, text[done..end], depth) {
+        has_passage(files, index.title, entry.start, text[..end], max(deepest, depth))
       }
     } by {
-      meaning.passages_join(files, index.name, entry.start, text[..end], done, deepest, depth)
+      meaning.passages_join(files, index.title, entry.start, text[..end], done, deepest, depth)
     }
 
     (deepest, done) = (max(deepest, depth), end)
   }
 
   if @packs[place].version.checksum(text) != entry.checksum {
-    fail Unreadable.wrong_checksum(index.name, entry.name)
+    fail Unreadable.wrong_checksum(index.title, entry.name)
   }
 
   Reading { text, depth: deepest }
@@ -222,7 +223,7 @@ pub fn Shelf.read_loaded(self, place: Size, entry: Entry, files: [List<u8>]) -> 
   claim if succeeds { result.depth <= @packs[place].index.max_depth }
   claim if succeeds { result.text.size == entry.end - entry.start }
   claim if succeeds and @describes(files) and @has_files(files) {
-    has_passage(files, @packs[place].index.name, entry.start, result.text, result.depth)
+    has_passage(files, @packs[place].index.title, entry.start, result.text, result.depth)
   }
 
   var store = AllLoaded { files }
@@ -245,7 +246,7 @@ fn Shelf.read_window(
 
   claim every files: Files {
     if succeeds and @is_reading(store, files) {
-      has_passage(files, @name(place), start, text, result)
+      has_passage(files, @title(place), start, text, result)
     }
   }
 
@@ -270,7 +271,7 @@ fn Shelf.read_window(
   }
 
   prove every files: Files {
-    if @is_reading(store, files) { has_passage(files, @name(place), start, text, depth) }
+    if @is_reading(store, files) { has_passage(files, @title(place), start, text, depth) }
   } by {
     window_is_filled(@search(files, span, depth + 1), span, text, extents)
   }
@@ -306,7 +307,7 @@ fn Shelf.locate(self, span: Span, edit extents: List<Extent>, edit store: any Pa
     if spans.is_empty() { return depth }
   }
 
-  fail Unreadable.too_deep(index.name)
+  fail Unreadable.too_deep(index.title)
 }
 
 // Adds the parts of the spans that are stored, and returns the sources of the rest.
@@ -422,7 +423,7 @@ inline fn Shelf.follow(
     :quoted(number, offset) => {
       source = @sources[span.place][number]
       if offset + (piece.end - piece.start) > @packs[source].end.start {
-        fail Unreadable.bad_reference(pack.index.name)
+        fail Unreadable.bad_reference(pack.index.title)
       }
 
       start = offset + (from - piece.start)

@@ -4,7 +4,13 @@ import ./format { Index, Need, Origin }
 type Head = List<u8>
 
 // Makes a pack of one document by hand. It expects each of its sources to have the fingerprint 7.
-fn pack_of(name: Str, text: Str, needs: [Str], pieces: [(Int, Origin)], max_depth: u8 = 2) -> Head {
+fn pack_of(
+  title: Str,
+  text: Str,
+  needs: [Str],
+  pieces: [(Int, Origin)],
+  max_depth: u8 = 2,
+) -> Head {
   var start = 0, placed = List<Piece>()
   for (size, origin) in pieces {
     placed.push(Piece { start, end: start + size, origin })
@@ -13,9 +19,9 @@ fn pack_of(name: Str, text: Str, needs: [Str], pieces: [(Int, Origin)], max_dept
 
   checksum = format.written_version.checksum(text)
   index = Index {
-    name,
+    title,
     max_depth,
-    needs: needs.map(need => Need { name: need, fingerprint: 7 }),
+    needs: needs.map(need => Need { title: need, fingerprint: 7 }),
     documents: [Entry { name: "only", start: 0, end: start, checksum }],
   }
 

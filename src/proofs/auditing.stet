@@ -4,7 +4,7 @@ part of audit
 // The shelf has a pack for each file, in order, with all of its documents.
 spec fn is_shelf_of(shelf: Shelf, files: [List<u8>]) -> Bool {
   shelf.packs.size == files.size and shelf.describes(files) and every i, pack in shelf.packs {
-    meaning.file_of(files, pack.index.name) == files[i]
+    meaning.file_of(files, pack.index.title) == files[i]
       and pack.describes(files[i])
       and format.are_all_of(pack.index.documents, files[i])
   }
@@ -22,7 +22,7 @@ proof fn buyers_can_read(
 ) {
   require is_shelf_of(shelf, files), 0 <= place < files.size
   require every pack in shelf.packs { stays_in_bundles(pack.index, bundles) }
-  require shelf.packs[place].index.name == volume.title
+  require shelf.packs[place].index.title == volume.title
   require rules.has_volume(files, volume, text, depth), depth <= limit
   claim rules.can_be_read(volume, text, bundles, limit, files)
 
@@ -43,8 +43,8 @@ proof fn buyers_can_read(
 proof fn needs_are_bought(shelf: Shelf, files: [List<u8>], bought: Set<Text>) {
   require is_shelf_of(shelf, files)
   require every pack in shelf.packs {
-    if bought.has(pack.index.name) {
-      every need in pack.index.needs { bought.has(need.name) }
+    if bought.has(pack.index.title) {
+      every need in pack.index.needs { bought.has(need.title) }
     }
   }
 
@@ -54,7 +54,7 @@ proof fn needs_are_bought(shelf: Shelf, files: [List<u8>], bought: Set<Text>) {
 // The files give a document's text for this entry.
 spec fn is_read(
   files: [List<u8>],
-  volume: [u8],
+  title: [u8],
   entry: Entry,
   document: Document,
   text: [u8],
@@ -64,7 +64,7 @@ spec fn is_read(
 
   text.slice(document.start, document.end) is some(contents)
     and contents.size == entry.end - entry.start
-    and meaning.has_passage(files, volume, entry.start, contents, depth)
+    and meaning.has_passage(files, title, entry.start, contents, depth)
 }
 
 proof fn documents_are_read(

@@ -4,8 +4,8 @@ part of rules
 // Each pack that's bought lists only needs that are bought too.
 pub spec fn has_all_needs(bought: Set<Text>, files: [List<u8>]) -> Bool {
   every file in files {
-    if is_among(layout.collection(file), bought) {
-      every i in 0..layout.need_count(file) { is_among(layout.need_name(file, i), bought) }
+    if is_among(layout.title(file), bought) {
+      every i in 0..layout.need_count(file) { is_among(layout.need_title(file, i), bought) }
     }
   }
 }
@@ -24,9 +24,9 @@ pub proof fn bundle_is_enough(
 
   sent = packs_for(bought, files)
   prove every file in sent {
-    every i in 0..layout.need_count(file) { agree_on(layout.need_name(file, i), sent, files) }
+    every i in 0..layout.need_count(file) { agree_on(layout.need_title(file, i), sent, files) }
   } by {
-    is_sent(bought, files, layout.need_name(file, i))
+    is_sent(bought, files, layout.need_title(file, i))
   }
 
   part_is_enough(sent, files, volume, text, depth, limit)
@@ -47,19 +47,19 @@ pub proof fn pack_is_enough(
   part_is_enough([file], files, volume, text, depth, limit)
 }
 
-proof fn is_sent(bought: Set<Text>, files: [List<u8>], name: [u8]) {
-  require is_among(name, bought)
-  claim agree_on(name, packs_for(bought, files), files)
+proof fn is_sent(bought: Set<Text>, files: [List<u8>], title: [u8]) {
+  require is_among(title, bought)
+  claim agree_on(title, packs_for(bought, files), files)
 }
 
-// Both have the same pack under this name, or neither has one.
-spec fn agree_on(name: [u8], sent: [List<u8>], files: [List<u8>]) -> Bool {
-  file_of(sent, name) == file_of(files, name)
+// Both have the same pack under this title, or neither has one.
+spec fn agree_on(title: [u8], sent: [List<u8>], files: [List<u8>]) -> Bool {
+  file_of(sent, title) == file_of(files, title)
 }
 
 spec fn agree_on_needs(sent: [List<u8>], files: [List<u8>]) -> Bool {
   every file in sent {
-    every i in 0..layout.need_count(file) { agree_on(layout.need_name(file, i), sent, files) }
+    every i in 0..layout.need_count(file) { agree_on(layout.need_title(file, i), sent, files) }
   }
 }
 
@@ -90,39 +90,39 @@ proof fn part_is_enough(
 proof fn same_passage(
   sent: [List<u8>],
   files: [List<u8>],
-  volume: [u8],
+  title: [u8],
   start: Int,
   passage: [u8],
   depth: Int,
 ) {
-  require agree_on_needs(sent, files), agree_on(volume, sent, files)
-  require has_passage(files, volume, start, passage, depth)
-  claim has_passage(sent, volume, start, passage, depth)
+  require agree_on_needs(sent, files), agree_on(title, sent, files)
+  require has_passage(files, title, start, passage, depth)
+  claim has_passage(sent, title, start, passage, depth)
 
   prove every i in 0..passage.size {
-    meaning.has_byte(sent, volume, start + i, passage[i], depth)
+    meaning.has_byte(sent, title, start + i, passage[i], depth)
   } by {
-    chain_stays(sent, files, volume, start + i, depth + 1)
+    chain_stays(sent, files, title, start + i, depth + 1)
   }
 }
 
 // A chain that starts among the packs that are sent never leaves them.
-proof fn chain_stays(sent: [List<u8>], files: [List<u8>], volume: [u8], position: Int, count: Int) {
-  require agree_on_needs(sent, files), agree_on(volume, sent, files)
+proof fn chain_stays(sent: [List<u8>], files: [List<u8>], title: [u8], position: Int, count: Int) {
+  require agree_on_needs(sent, files), agree_on(title, sent, files)
 
-  spec lead = meaning.after_steps(files, :text(volume, position), count)
-  claim meaning.after_steps(sent, :text(volume, position), count) == lead
-  claim if lead is :text(name, _) { agree_on(name, sent, files) }
+  spec lead = meaning.after_steps(files, :text(title, position), count)
+  claim meaning.after_steps(sent, :text(title, position), count) == lead
+  claim if lead is :text(next, _) { agree_on(next, sent, files) }
 
   if count > 0 {
-    chain_stays(sent, files, volume, position, count - 1)
-    step_stays(sent, files, meaning.after_steps(files, :text(volume, position), count - 1))
+    chain_stays(sent, files, title, position, count - 1)
+    step_stays(sent, files, meaning.after_steps(files, :text(title, position), count - 1))
   }
 }
 
 proof fn step_stays(sent: [List<u8>], files: [List<u8>], lead: meaning.Lead) {
   require agree_on_needs(sent, files)
-  require if lead is :text(name, _) { agree_on(name, sent, files) }
+  require if lead is :text(title, _) { agree_on(title, sent, files) }
   claim meaning.step(sent, lead) == meaning.step(files, lead)
-  claim if meaning.step(files, lead) is :text(name, _) { agree_on(name, sent, files) }
+  claim if meaning.step(files, lead) is :text(title, _) { agree_on(title, sent, files) }
 }

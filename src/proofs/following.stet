@@ -5,25 +5,25 @@
 // span and extent is where that many steps lead for the bytes that it covers.
 part of shelf
 
-// The search for a window that begins at `start` in a collection's text, after some steps.
-spec data Search { given: Given, collection: List<u8>, start: Int, steps: Int }
+// The search for a window that begins at `start` in a file's text, after some steps.
+spec data Search { given: Given, title: List<u8>, start: Int, steps: Int }
 
 // This keeps the files to the sizes that code can hold, as the claims about them are.
 data Given { files: Files }
 
-spec fn Shelf.name(self, place: Int) -> [u8] {
+spec fn Shelf.title(self, place: Int) -> [u8] {
   pack = @packs.get(place) else return []
-  pack.index.name
+  pack.index.title
 }
 
 spec fn Shelf.search(self, files: [List<u8>], window: Span, steps: Int) -> Search {
-  Search { given: Given { files }, collection: @name(window.place), start: window.start, steps }
+  Search { given: Given { files }, title: @title(window.place), start: window.start, steps }
 }
 
 spec fn Search.next(self) -> Search { Search { ..self, steps: @steps + 1 } }
 
 spec fn Search.lead(self, to: Int) -> Lead {
-  meaning.after_steps(@given.files, :text(@collection, @start + to), @steps)
+  meaning.after_steps(@given.files, :text(@title, @start + to), @steps)
 }
 
 // The search for `size` bytes at `to` has come to a run of the text of the pack at `place`.
@@ -37,7 +37,7 @@ spec fn Shelf.is_quoted_from(
 ) -> Bool {
   opaque
 
-  every k in to..to + size { search.lead(k) == :text(@name(place), start + k - to) }
+  every k in to..to + size { search.lead(k) == :text(@title(place), start + k - to) }
 }
 
 // The same for a run of its file.
@@ -170,5 +170,5 @@ proof fn extent_is_filled(
 proof fn window_is_filled(search: Search, window: Span, text: [u8], extents: [Extent]) {
   require search.has_filled(text, extents), covers_all([], extents, [window], [])
   require window.to == 0, text.size == window.end - window.start <= Size.largest()
-  claim has_passage(search.given.files, search.collection, search.start, text, search.steps - 1)
+  claim has_passage(search.given.files, search.title, search.start, text, search.steps - 1)
 }
