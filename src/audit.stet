@@ -7,8 +7,8 @@ import ./format { Entry, Index }
 import ./layout
 import ./library { Document, Library, Volume }
 import ./meaning
+import ./parcels { Parcel }
 import ./rules
-import ./sales { Bundle }
 import ./shelf { Shelf }
 
 pub type Flaw =
@@ -23,15 +23,15 @@ pub data Finding { index: Index, depth: Int }
 // `files` has one for each of the library's volumes, in order.
 pub fn check(
   library: Library,
-  bundles: [Bundle],
+  parcels: [Parcel],
   max_depth: u8,
   files: [List<u8>],
 ) -> List<Finding> {
-  claim if succeeds { rules.are_kept(library, bundles, max_depth, files) }
+  claim if succeeds { rules.are_kept(library, parcels, max_depth, files) }
   claim if succeeds { result.size == library.volumes.size }
   claim if succeeds {
     every finding in result {
-      finding.depth <= max_depth and stays_in_bundles(finding.index, bundles)
+      finding.depth <= max_depth and stays_in_parcels(finding.index, parcels)
     }
   }
 
@@ -52,13 +52,13 @@ pub fn check(
       finding.index == shelf.packs[i].index
         and finding.index.title == library.volumes[i].title
         and finding.depth <= max_depth
-        and stays_in_bundles(finding.index, bundles)
+        and stays_in_parcels(finding.index, parcels)
         and rules.has_volume(files, library.volumes[i], library.text, finding.depth)
     }
 
     index = shelf.packs[place].index
     if not has_same_names(index, volume) { fail Flaw.wrong_contents }
-    if not stays_in_bundles(index, bundles) { fail Flaw.crosses_boundary }
+    if not stays_in_parcels(index, parcels) { fail Flaw.crosses_boundary }
 
     depth = read_back(shelf, files, place, volume, library.text)
     if depth > max_depth { fail Flaw.over_depth(volume.title) }
@@ -66,9 +66,9 @@ pub fn check(
   }
 
   prove every i, volume in library.volumes {
-    rules.can_be_read(volume, library.text, bundles, max_depth, files)
+    rules.can_be_read(volume, library.text, parcels, max_depth, files)
   } by {
-    buyers_can_read(shelf, files, bundles, i, volume, library.text, findings[i].depth, max_depth)
+    buyers_can_read(shelf, files, parcels, i, volume, library.text, findings[i].depth, max_depth)
   }
 
   findings
@@ -139,22 +139,18 @@ fn has_same_names(index: Index, volume: Volume) -> Bool {
     and index.documents.map(entry => entry.name) == volume.documents.map(each => each.name)
 }
 
-// Each bundle that has the pack has all of its needs, and a pack that's in no bundle has none.
-fn stays_in_bundles(index: Index, bundles: [Bundle]) -> Bool {
+// Each parcel that has the file has all of its needs, and a file that's in no parcel has none.
+fn stays_in_parcels(index: Index, parcels: [Parcel]) -> Bool {
   claim result
-    == ((every bundle in bundles {
-      if bundle.collections.has(index.title) {
-        every need in index.needs { bundle.collections.has(need.title) }
+    == ((every parcel in parcels {
+      if parcel.titles.has(index.title) {
+        every need in index.needs { parcel.titles.has(need.title) }
       }
-    })
-      and (index.needs.is_empty() or any bundle in bundles { bundle.collections.has(index.title) }))
+    }) and (index.needs.is_empty() or any parcel in parcels { parcel.titles.has(index.title) }))
 
-  if not bundles.any(bundle => bundle.collections.has(index.title)) {
-    return index.needs.is_empty()
-  }
+  if not parcels.any(parcel => parcel.titles.has(index.title)) { return index.needs.is_empty() }
 
-  bundles.all(bundle => {
-    not bundle.collections.has(index.title)
-      or index.needs.all(need => bundle.collections.has(need.title))
+  parcels.all(parcel => {
+    not parcel.titles.has(index.title) or index.needs.all(need => parcel.titles.has(need.title))
   })
 }

@@ -1,12 +1,12 @@
 import ./packer
 import ./planner { Reference }
-import ./samples { bundles_of, library_of }
+import ./samples { parcels_of, library_of }
 
 fn sample(last: Str = "wxyz0123") -> Library {
   library_of([("a", "0123"), ("b", "wxyz0123"), ("c", last)])
 }
 
-fn together() -> List<Bundle> { bundles_of(["a b c"]) }
+fn together() -> List<Parcel> { parcels_of(["a b c"]) }
 
 // In these, c quotes all of b, which quotes a.
 fn sample_files() -> List<List<u8>> {
@@ -18,15 +18,15 @@ fn sample_files() -> List<List<u8>> {
 }
 
 test "sound packs pass" {
-  findings = check(sample(), bundles_of(["a", "a b", "a b c"]), 2, sample_files())
+  findings = check(sample(), parcels_of(["a", "a b", "a b c"]), 2, sample_files())
   expect findings.map(finding => finding.depth) == [0, 1, 2]
 }
 
 test "a bundle that lacks a source, or a source's source, is caught" {
-  for bundle in ["b", "a c", "b c"] {
+  for parcel in ["b", "a c", "b c"] {
     expect check(
       sample(),
-      bundles_of(["a b c", bundle]),
+      parcels_of(["a b c", parcel]),
       2,
       sample_files(),
     ) fails Flaw.crosses_boundary
@@ -47,7 +47,7 @@ test "packs that decode to something else are caught" {
 }
 
 test "a collection that's in no bundle may only quote itself" {
-  expect check(sample(), bundles_of(["a b"]), 2, sample_files()) fails Flaw.crosses_boundary
+  expect check(sample(), parcels_of(["a b"]), 2, sample_files()) fails Flaw.crosses_boundary
 
   library = library_of([("a", "01230123")])
   files = packer.pack(library, [Reference { at: 4, source: 0, length: 4 }], 1)
@@ -62,11 +62,11 @@ test "two packs with one name are caught" {
 // A definition that every set of files met would make the audit's claims empty.
 test "the rules that the claims speak of are broken by each kind of flaw" {
   files = sample_files()
-  claim rules.are_kept(sample(), bundles_of(["a", "a b", "a b c"]), 2, files)
+  claim rules.are_kept(sample(), parcels_of(["a", "a b", "a b c"]), 2, files)
 
   claim not rules.are_kept(sample(), together(), 1, files)
-  claim not rules.are_kept(sample(), bundles_of(["a b c", "b c"]), 2, files)
-  claim not rules.are_kept(sample(), bundles_of(["a b"]), 2, files)
+  claim not rules.are_kept(sample(), parcels_of(["a b c", "b c"]), 2, files)
+  claim not rules.are_kept(sample(), parcels_of(["a b"]), 2, files)
   claim not rules.are_kept(sample("wxyz0124"), together(), 2, files)
   claim not rules.are_kept(sample("wxyz012"), together(), 2, files)
   claim not rules.are_kept(sample(), together(), 2, files.reversed())

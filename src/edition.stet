@@ -6,6 +6,7 @@ import ./format
 import ./library { Library, Volume }
 import ./meaning { Files }
 import ./packer
+import ./parcels { Parcel }
 import ./planner
 import ./repeats { MinLength, Repeats }
 import ./rules
@@ -34,12 +35,12 @@ spec fn files_of(edition: [PackedVolume]) -> Files { edition.map(packed => packe
 pub spec fn is_edition_of(
   edition: [PackedVolume],
   library: Library,
-  bundles: [Bundle],
+  parcels: [Parcel],
   max_depth: u8,
 ) -> Bool {
   opaque
 
-  rules.are_kept(library, bundles, max_depth, files_of(edition))
+  rules.are_kept(library, parcels, max_depth, files_of(edition))
     and edition.size == library.volumes.size
     and every i, volume in library.volumes {
       edition[i].is_of(volume)
@@ -55,20 +56,20 @@ pub spec fn begins_with(edition: [PackedVolume], files: [List<u8>]) -> Bool {
 // Any `issued` files come first, as they are.
 pub fn publish(
   library: Library,
-  bundles: [Bundle],
+  parcels: [Parcel],
   max_depth: u8,
   min_length: MinLength,
   take issued: Issued = Issued {},
 ) -> List<PackedVolume> {
   claim audit.check returned _
-  claim is_edition_of(result, library, bundles, max_depth)
+  claim is_edition_of(result, library, parcels, max_depth)
   claim begins_with(result, old issued.files)
 
-  (references, unbounded_sizes) = plan_both_ways(library, bundles, max_depth, min_length, issued)
+  (references, unbounded_sizes) = plan_both_ways(library, parcels, max_depth, min_length, issued)
   made = packer.pack(library, references, max_depth, issued.files)
   var files = take issued.files
   files.append(made)
-  findings = audit.check(library, bundles, max_depth, files) catch flaw {
+  findings = audit.check(library, parcels, max_depth, files) catch flaw {
     panic("the packs failed their own check: {flaw}")
   }
 
@@ -102,21 +103,21 @@ fn sources_of(index: format.Index) -> List<Text> {
   sources.keys().sorted()
 }
 
-// Returns the plan for these bundles, and the packs' sizes if everything were only sold together.
+// Returns the plan for these parcels, and the packs' sizes if everything were only sold together.
 // Issued files are the same either way.
 fn plan_both_ways(
   library: Library,
-  bundles: [Bundle],
+  parcels: [Parcel],
   max_depth: u8,
   min_length: MinLength,
   issued: Issued,
 ) -> (List<planner.Reference>, List<Size>) {
   found = repeats.find(library.text, min_length)
-  everything = Bundle { name: "all", collections: Set.of(library.volumes.map(each => each.title)) }
+  everything = Parcel { titles: Set.of(library.volumes.map(each => each.title)) }
 
   settled = planner.Settled { volumes: issued.files.size, references: issued.references }
   parallel.both_complete(
-    () => planner.plan(library, found, bundles, max_depth, settled),
+    () => planner.plan(library, found, parcels, max_depth, settled),
     () => {
       references = planner.plan(library, found, [everything], max_depth, settled)
       issued.files.map(file => Size(file.size))

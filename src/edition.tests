@@ -1,4 +1,4 @@
-import ./samples { bundles_of, library_of }
+import ./samples { bundles_of, library_of, parcels_of }
 
 const section = "No person shall keep a goose upon the highway after dark. "
 const ruling = "A swan is not a goose, however it may behave at night. "
@@ -10,7 +10,7 @@ test "the report gives each pack's size, with and without the boundaries" {
   library =
     library_of([("acts", section), ("tax", section + ruling), ("farm", ruling), ("new", "")])
   bundles = bundles_of(["acts tax", "acts farm"])
-  expect report(publish(library, bundles, 2, 16), bundles) == """
+  expect report(publish(library, parcels.before_updates(bundles), 2, 16), bundles) == """
     collection  original  packed  no boundaries  cost  depth  quotes
     acts              58      97             97     0      0
     tax              113     109            109     0      1  acts
@@ -26,8 +26,8 @@ test "the report gives each pack's size, with and without the boundaries" {
 test "any library passes its audit, and is compared with selling everything together" (seed: u32) {
   (library, bundles) = samples.invent(seed)
   (max_depth, min_length) = (u8(seed % 4), 1 + Int(seed) / 4 % 9)
-  edition = publish(library, bundles, max_depth, min_length)
-  together = publish(library, bundles_of(["a b c d"]), max_depth, min_length)
+  edition = publish(library, parcels.before_updates(bundles), max_depth, min_length)
+  together = publish(library, parcels_of(["a b c d"]), max_depth, min_length)
   expect edition.map(packed => packed.unbounded_size) == together.map(packed => packed.file.size)
   expect boundary_cost(together) == 0
 }

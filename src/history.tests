@@ -2,7 +2,8 @@ import io
 import system { FakeDisk }
 import ./edition { PackedVolume }
 import ./packer
-import ./samples { bundles_of, library_of }
+import ./parcels
+import ./samples { bundles_of, library_of, parcels_of }
 
 with Fs, Disk, FileInfo, FileControl = FakeDisk.new()
 
@@ -15,7 +16,8 @@ fn deliver(packs: [PackedVolume]) {
 
 test "a history gives back the very files that it was read from" (seed: u32) {
   (original, bundles) = samples.invent(seed)
-  packs = edition.publish(original, bundles, u8(seed % 4), 1 + Int(seed) / 4 % 9)
+  packs =
+    edition.publish(original, parcels.before_updates(bundles), u8(seed % 4), 1 + Int(seed) / 4 % 9)
   deliver(packs)
 
   history = load("issued")
@@ -28,7 +30,7 @@ test "a history gives back the very files that it was read from" (seed: u32) {
 // Here "b" quotes "c", and "a" quotes them both.
 fn deliver_three(max_depth: u8 = 2) {
   three = library_of([("c", "01234567"), ("b", "wxyz0123"), ("a", "4567wxyz")])
-  deliver(edition.publish(three, bundles_of(["a b c"]), max_depth, 4))
+  deliver(edition.publish(three, parcels_of(["a b c"]), max_depth, 4))
 }
 
 test "a file comes after its sources, whatever their names" {

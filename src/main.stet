@@ -11,6 +11,7 @@ import ./library_folder
 import ./listing
 import ./new_folder
 import ./pack_folder
+import ./parcels
 import ./repeats { MinLength }
 import ./sales { Bundle }
 import ./titles
@@ -65,7 +66,7 @@ fn pack(library_path: Path, bundles_path: Path, out: Path, limits: Limits) {
   claim before add_packs(_, packs) {
     any library_folder.load(_, _) returned library {
       any sales.parse(_, _) returned bundles {
-        edition.is_edition_of(packs, library, bundles, limits.depth)
+        edition.is_edition_of(packs, library, parcels.before_updates(bundles), limits.depth)
       }
     }
   }
@@ -96,7 +97,7 @@ fn pack(library_path: Path, bundles_path: Path, out: Path, limits: Limits) {
   warn_of_strays(folder, others)
   bundles = sales.parse(io.read_text(bundles_path), Set.of(names))
   library = library_folder.load(folder, sales.packing_order(bundles, names))
-  packs = edition.publish(library, bundles, limits.depth, limits.min_length)
+  packs = edition.publish(library, parcels.before_updates(bundles), limits.depth, limits.min_length)
   new_folder.save(out, (edit tree) => add_packs(edit tree, packs))
   io.write_stdout(edition.report(packs, bundles))
 }

@@ -4,6 +4,7 @@ import system { FakeDisk }
 import xxh
 import ./edition
 import ./library { Library }
+import ./parcels
 import ./sales { Bundle }
 import ./samples
 
@@ -47,7 +48,8 @@ fn deliver(packs: [edition.PackedVolume], bought: Set<Text>) {
 test "each way of reading gives a buyer every document of their bundle" (seed: u32) {
   set_time_limit(120s)
   (library, bundles) = invent(seed)
-  packs = edition.publish(library, bundles, u8(seed % 5), 4 + Int(seed) / 5 % 6)
+  packs =
+    edition.publish(library, parcels.before_updates(bundles), u8(seed % 5), 4 + Int(seed) / 5 % 6)
   for bundle in bundles.filter(bundle => not bundle.collections.is_empty()) {
     deliver(packs, bundle.collections)
     expected = documents_of(library, bundle.collections)
@@ -70,7 +72,7 @@ fn deliver_many_quotations() -> List<u8> {
   tax = List.filled_by(500, i => "{i}{acts[rng.below(3900)..][..20]}").join("")
   library = samples.library_of([("acts", acts), ("tax", tax)])
   bundles = samples.bundles_of(["acts tax"])
-  deliver(edition.publish(library, bundles, 2, 16), bundles[0].collections)
+  deliver(edition.publish(library, parcels.before_updates(bundles), 2, 16), bundles[0].collections)
   tax.bytes
 }
 
@@ -143,7 +145,7 @@ fn publish_act(act: [u8], start: Size) -> List<edition.PackedVolume> {
   library.add_document("only", act)
   library.add_volume("tax")
   library.add_document("only", concat(["Held: ", act[start..]]))
-  edition.publish(library, samples.bundles_of(["acts tax"]), 2, 16)
+  edition.publish(library, samples.parcels_of(["acts tax"]), 2, 16)
 }
 
 test "mixed editions are refused, whatever checksum a document carries" (seed: u32) {

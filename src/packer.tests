@@ -1,3 +1,4 @@
+import ./parcels
 import ./repeats
 import ./samples { library_of }
 import ./shelf { Shelf }
@@ -21,7 +22,11 @@ test "a buyer of any bundle reads every document in it, from just those packs" (
   (library, bundles) = samples.invent(seed)
   max_depth = u8(seed % 4)
   found = repeats.find(library.text, 1 + Int(seed) / 4 % 6)
-  files = pack(library, planner.plan(library, found, bundles, max_depth), max_depth)
+  files = pack(
+    library,
+    planner.plan(library, found, parcels.before_updates(bundles), max_depth),
+    max_depth,
+  )
 
   for bundle in bundles {
     var bought = List<List<u8>>(), expected = List<Volume>()

@@ -1,5 +1,5 @@
 // A slow planner that makes exactly the choices of the real one. It keeps the whole suffix array,
-// and a depth for each byte.
+// and a depth for each byte. It goes by bundles, so each volume has to be a whole collection.
 import ./library { Library }
 import ./planner { Reference }
 import ./sales { Bundle }

@@ -9,9 +9,9 @@ part proofs/planning
 import ./candidates { Candidates }
 import ./library { Library, Volume }
 import ./markets { Markets }
+import ./parcels { Parcel, may_quote }
 import ./repeats { Anchor, Copies, Repeats }
 import ./runs { Runs }
-import ./sales { Bundle }
 
 // The `length` bytes at `at` are the same as those at `source`. Both are in the library's text.
 pub data Reference { at: u32, source: u32, length: u32 }
@@ -20,7 +20,7 @@ spec fn Reference.end(self) -> Int { @at + @length }
 
 // It stands for the same bytes, which are all before it. Both copies are within a volume, and
 // the one may quote the other.
-pub spec fn Reference.is_allowed(self, library: Library, bundles: [Bundle]) -> Bool {
+pub spec fn Reference.is_allowed(self, library: Library, parcels: [Parcel]) -> Bool {
   opaque
 
   @length > 0
@@ -29,8 +29,7 @@ pub spec fn Reference.is_allowed(self, library: Library, bundles: [Bundle]) -> B
     and library.text[@source..][..@length] == library.text[@at..][..@length]
     and any quoting in library.volumes {
       quoting.has_passage(@at, @length) and any quoted in library.volumes {
-        quoted.has_passage(@source, @length)
-          and sales.may_quote(bundles, quoting.title, quoted.title)
+        quoted.has_passage(@source, @length) and may_quote(parcels, quoting.title, quoted.title)
       }
     }
 }
@@ -71,7 +70,7 @@ data Origin { depth: u8 = 0, distance: u32 = 0, end: u32 = 0 }
 type Planner {
   library: read Library,
   repeats: read Repeats,
-  bundles: [Bundle],
+  parcels: [Parcel],
   markets: read Markets,
   max_depth: u8,
   references: List<Reference> = [],
@@ -92,31 +91,31 @@ type Planner {
   latest: Anchor? = none,
   upcoming: Anchor,
 }
-  claim identical(@markets.volumes, @library.volumes[..]) and identical(@markets.bundles, @bundles)
+  claim identical(@markets.volumes, @library.volumes[..]) and identical(@markets.parcels, @parcels)
   claim are_noted(@references, @origins, @max_depth)
-  claim every reference in @references { reference.is_allowed(@library, @bundles) }
+  claim every reference in @references { reference.is_allowed(@library, @parcels) }
 
 // Returns the references in the order of the text, beginning with the settled ones, which have to
 // keep the same rules. Every byte outside them is to be stored.
 pub fn plan(
   library: Library,
   repeats: Repeats,
-  bundles: [Bundle],
+  parcels: [Parcel],
   max_depth: u8,
   settled: Settled = Settled {},
 ) -> List<Reference> {
   // These hold whatever `repeats` says, which only decides how much is quoted.
   claim are_in_order(result)
-  claim every reference in result { reference.is_allowed(library, bundles) }
+  claim every reference in result { reference.is_allowed(library, parcels) }
   claim every position: Size { chain_length(result, position) <= max_depth }
 
   // There are seldom more runs than anchors.
   anchor_spacing = library.text.size / (repeats.anchor_count() + 1)
-  markets = Markets.new(library.volumes, bundles)
+  markets = Markets.new(library.volumes, parcels)
   var planner = Planner {
     library,
     repeats,
-    bundles,
+    parcels,
     markets,
     max_depth,
     origins: Runs.new(Origin {}, u32((4 * anchor_spacing).clamp(16, 1024))),
@@ -415,7 +414,7 @@ fn Planner.quotable_length(self, source: Int, at: Int, volume: Volume) -> Int {
   proved require @is_ready_for(volume), volume.start <= at
   claim if result > 0 { @can_quote(volume, at, source, result) }
 
-  // The search only offers usable sources, but the rule about bundles needn't rest on that.
+  // The search only offers usable sources, but the rule about boundaries needn't rest on that.
   holder = @library.volume_at(source)
   if not @may_use(holder) { return 0 }
 

@@ -1,11 +1,12 @@
 import random
 import ./plain_planner
-import ./samples { bundles_of, library_of }
+import ./sales { Bundle }
+import ./samples { library_of, parcels_of }
 import ./suffix_array
 
-fn plan_for(volumes: [(Str, Str)], bundles: [Str], max_depth: u8) -> List<Reference> {
+fn plan_for(volumes: [(Str, Str)], lists: [Str], max_depth: u8) -> List<Reference> {
   library = library_of(volumes)
-  plan(library, repeats.find(library.text, 4), bundles_of(bundles), max_depth)
+  plan(library, repeats.find(library.text, 4), parcels_of(lists), max_depth)
 }
 
 test "a passage is quoted only from a collection that every buyer has" {
@@ -65,9 +66,10 @@ fn plain_length(text: [u8], owners: [Text], depths: [Int], max_depth: Int, sourc
 
 test "each reference keeps the rules and is the longest, and no passage is missed" (seed: u32) {
   (library, bundles) = samples.invent(seed)
+  sent = parcels.before_updates(bundles)
   max_depth = u8(seed % 4)
   min_length = 3 + Int(seed) / 4 % 5
-  references = plan(library, repeats.find(library.text, min_length), bundles, max_depth)
+  references = plan(library, repeats.find(library.text, min_length), sent, max_depth)
 
   var owners = List<Text>(), depths = List<Int>(), next = 0
   for volume in library.volumes { owners.grow_to(volume.end, volume.title) }
@@ -101,12 +103,13 @@ test "the plan is the plain planner's" (seed: u32) {
   var rng = random.new(seed)
   text = samples.invent_text(rng.below(3000), edit rng).repeat(1 + rng.below(3))
   (library, bundles) = samples.invent_from(text, seed)
+  sent = parcels.before_updates(bundles)
   (max_depth, min_length) = (u8(rng.below(5)), 1 + rng.below([50, 50, 400][rng.below(3)]))
   expected = plain_planner.plan(library, bundles, max_depth, min_length)
-  expect plan(library, repeats.find(library.text, min_length), bundles, max_depth) == expected
+  expect plan(library, repeats.find(library.text, min_length), sent, max_depth) == expected
 
   found = samples.repeats_by_anchors(library.text, min_length, 1 + rng.below(200))
-  expect plan(library, found, bundles, max_depth) == expected
+  expect plan(library, found, sent, max_depth) == expected
 }
 
 test "near copies that are cut anywhere, and sold in any way, get the plain planner's plan" (
@@ -131,9 +134,10 @@ test "near copies that are cut anywhere, and sold in any way, get the plain plan
     Bundle { name: "{number}", collections: Set.of(names.filter(_ => rng.below(3) > 0)) }
   })
 
+  sent = parcels.before_updates(bundles)
   (max_depth, min_length) = (u8(rng.below(4)), 16 + rng.below(30))
   found = samples.repeats_by_anchors(library.text, min_length, 1 + rng.below(200))
-  expect plan(library, found, bundles, max_depth)
+  expect plan(library, found, sent, max_depth)
     == plain_planner.plan(library, bundles, max_depth, min_length)
 }
 
@@ -155,33 +159,34 @@ test "a large library's plan is the one that its whole suffix array gives" {
     library.add_document("only", text[i * 100_000..][..100_000])
   }
 
-  bundles = bundles_of(["a b c", "a b d"])
+  sent = parcels_of(["a b c", "a b d"])
   anchored = repeats.find(library.text, min_length)
   whole = repeats.among(library.text, suffix_array.build(library.text), min_length)
   expect 0 < anchored.anchor_count() < whole.anchor_count() / 2
-  expect plan(library, anchored, bundles, 2) == plan(library, whole, bundles, 2)
+  expect plan(library, anchored, sent, 2) == plan(library, whole, sent, 2)
 }
 
 test "a plan that carries on from settled volumes is the one that's made all at once" (seed: u32) {
   var rng = random.new(seed)
   (library, bundles) = samples.invent_from(samples.invent_text(rng.below(3000), edit rng), seed)
+  sent = parcels.before_updates(bundles)
   found = samples.repeats_by_anchors(library.text, 1 + rng.below(50), 1 + rng.below(200))
   max_depth = u8(rng.below(5))
-  whole = plan(library, found, bundles, max_depth)
+  whole = plan(library, found, sent, max_depth)
 
   volumes = rng.below(library.volumes.size)
   references = whole.filter(reference => reference.at < library.volumes[volumes].start)
-  expect plan(library, found, bundles, max_depth, Settled { volumes: volumes, references }) == whole
+  expect plan(library, found, sent, max_depth, Settled { volumes, references }) == whole
 }
 
 test "settled references are kept, even where there are better ones, and count toward the depth" {
   library = library_of([("a", "01234567"), ("b", "01234567wxyz"), ("c", "4567wxyz")])
   issued = Reference { at: 14, source: 6, length: 2 }
   settled = Settled { volumes: 2, references: [issued] }
-  (found, bundles) = (repeats.find(library.text, 4), bundles_of(["a b c"]))
-  expect plan(library, found, bundles, 2, settled)
+  (found, sent) = (repeats.find(library.text, 4), parcels_of(["a b c"]))
+  expect plan(library, found, sent, 2, settled)
     == [issued, Reference { at: 20, source: 12, length: 8 }]
-  expect plan(library, found, bundles, 1, settled) == [
+  expect plan(library, found, sent, 1, settled) == [
     issued,
     Reference { at: 20, source: 4, length: 4 },
     Reference { at: 24, source: 16, length: 4 },

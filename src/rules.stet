@@ -5,12 +5,12 @@ part proofs/buying
 import ./layout
 import ./library { Document, Library, Volume }
 import ./meaning { Files, file_of, has_passage }
-import ./sales { Bundle }
+import ./parcels { Parcel }
 
 // There's a file for each volume, in order, and each of its buyers can read it.
 pub spec fn are_kept(
   library: Library,
-  bundles: [Bundle],
+  parcels: [Parcel],
   max_depth: Int,
   files: [List<u8>],
 ) -> Bool {
@@ -18,24 +18,24 @@ pub spec fn are_kept(
 
   files.size == library.volumes.size and every i, volume in library.volumes {
     layout.title(files[i]) == volume.title
-      and can_be_read(volume, library.text, bundles, max_depth, files)
+      and can_be_read(volume, library.text, parcels, max_depth, files)
   }
 }
 
-// It can be read from any bundle that has it, or else from its own pack alone.
+// It can be read from any parcel that has it, or else from its own file alone.
 pub spec fn can_be_read(
   volume: Volume,
   text: [u8],
-  bundles: [Bundle],
+  parcels: [Parcel],
   max_depth: Int,
   files: [List<u8>],
 ) -> Bool {
   opaque
 
-  if any bundle in bundles { bundle.collections.has(volume.title) } {
-    every bundle in bundles {
-      if bundle.collections.has(volume.title) {
-        has_volume(packs_for(bundle.collections, files), volume, text, max_depth)
+  if any parcel in parcels { parcel.titles.has(volume.title) } {
+    every parcel in parcels {
+      if parcel.titles.has(volume.title) {
+        has_volume(files_for(parcel.titles, files), volume, text, max_depth)
       }
     }
   } else {
@@ -43,11 +43,11 @@ pub spec fn can_be_read(
   }
 }
 
-// The packs that a buyer of these volumes is sent.
-pub spec fn packs_for(bought: Set<Text>, files: [List<u8>]) -> Files {
+// The files that have these titles.
+pub spec fn files_for(titles: Set<Text>, files: [List<u8>]) -> Files {
   opaque
 
-  files.filter(file => is_among(layout.title(file), bought))
+  files.filter(file => is_among(layout.title(file), titles))
 }
 
 pub spec fn is_among(name: [u8], names: Set<Text>) -> Bool {

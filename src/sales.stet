@@ -182,11 +182,6 @@ pub fn usable_sources(bundles: [Bundle], quoting: Text) -> Set<Text> {
   sources
 }
 
-// The spec's rule for a reference, with our choice for a collection that's in no bundle.
-pub spec fn may_quote(bundles: [Bundle], quoting: Text, source: Text) -> Bool {
-  quoting == source or (is_sold(bundles, quoting) and comes_with(bundles, source, quoting))
-}
-
 spec fn is_sold(bundles: [Bundle], collection: Text) -> Bool {
   any bundle in bundles { bundle.collections.has(collection) }
 }

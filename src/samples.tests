@@ -6,6 +6,7 @@ import ./prefix_sort
 import ./repeats { MinLength, Repeats }
 import ./format { Piece }
 import ./library { Library }
+import ./parcels { Parcel }
 import ./sales { Bundle }
 
 // Makes a library whose volumes each have one document.
@@ -23,6 +24,9 @@ pub fn library_of(volumes: [(Str, Str)]) -> Library {
 pub fn bundles_of(lists: [Str]) -> List<Bundle> {
   lists.map(list => Bundle { name: list, collections: Set.of(list.words().map(name => "{name}")) })
 }
+
+// The same for lists of titles, such as "tax tax/1".
+pub fn parcels_of(lists: [Str]) -> List<Parcel> { parcels.before_updates(bundles_of(lists)) }
 
 // Invents up to four bundles, and four collections that quote each other heavily.
 pub fn invent(seed: Int) -> (Library, List<Bundle>) {

@@ -4,6 +4,7 @@
 // that library. These say when it has today's documents, and who gets each file.
 import ./library { Document, Library, Volume }
 import ./meaning { stands }
+import ./parcels { Parcel }
 import ./sales { Bundle }
 
 pub spec fn owner(title: Str) -> Str { title.cut('/').0 }
@@ -63,18 +64,18 @@ pub spec fn is_up_to_date(all: Library, whole: Volume, text: [u8]) -> Bool {
 // ## Who gets each file
 
 // It has the title of each file of these collections, and no other.
-pub spec fn is_delivery(sent: Set<Text>, bought: Set<Text>, all: Library) -> Bool {
+pub spec fn is_parcel_for(parcel: Parcel, collections: Set<Text>, all: Library) -> Bool {
   opaque
 
   every title: Text {
-    sent.has(title)
-      == (bought.has(owner(title)) and any volume in all.volumes { volume.title == title })
+    parcel.titles.has(title)
+      == (collections.has(owner(title)) and any volume in all.volumes { volume.title == title })
   }
 }
 
-// There's a delivery for each bundle, and for each collection in none as if it were sold alone.
-pub spec fn are_deliveries(
-  sent: [Bundle],
+// There's a parcel for each bundle, and for each collection in none as if it were sold alone.
+pub spec fn are_parcels_for(
+  parcels: [Parcel],
   bundles: [Bundle],
   all: Library,
   today: Library,
@@ -82,10 +83,10 @@ pub spec fn are_deliveries(
   opaque
 
   (every bundle in bundles {
-    any each in sent { is_delivery(each.collections, bundle.collections, all) }
+    any parcel in parcels { is_parcel_for(parcel, bundle.collections, all) }
   })
     and every whole in today.volumes {
       (any bundle in bundles { bundle.collections.has(whole.title) })
-        or any each in sent { is_delivery(each.collections, Set.of([whole.title]), all) }
+        or any parcel in parcels { is_parcel_for(parcel, Set.of([whole.title]), all) }
     }
 }

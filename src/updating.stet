@@ -5,6 +5,7 @@ import ./edition { PackedVolume }
 import ./history { History }
 import ./library { Document, Library, Volume }
 import ./listing
+import ./parcels { Parcel }
 import ./repeats { MinLength }
 import ./sales { Bundle }
 import ./titles
@@ -14,12 +15,12 @@ import ./update_rules
 pub data Change { title: Text, added: Int = 0, changed: Int = 0, withdrawn: Int = 0 }
 
 // `packs` has the issued files, and then one for each change. They're an edition of `all`, for
-// buyers who get the files that are named in `sent`.
+// buyers who get `parcels`.
 pub data Update {
   packs: List<PackedVolume>,
   changes: List<Change>,
   all: Library,
-  sent: List<Bundle>,
+  parcels: List<Parcel>,
 }
 
 // It keeps the issued files as they are, and gives each buyer today's documents within the rules.
@@ -27,8 +28,8 @@ pub spec fn Update.is_of(self, past: History, today: Library, bundles: [Bundle])
   opaque
 
   edition.begins_with(@packs, past.issued.files)
-    and edition.is_edition_of(@packs, @all, @sent, past.max_depth)
-    and update_rules.are_deliveries(@sent, bundles, @all, today)
+    and edition.is_edition_of(@packs, @all, @parcels, past.max_depth)
+    and update_rules.are_parcels_for(@parcels, bundles, @all, today)
     and every whole in today.volumes { update_rules.is_up_to_date(@all, whole, today.text) }
 }
 
@@ -58,9 +59,9 @@ pub fn publish(
     panic("the update failed its own check")
   }
 
-  sent = deliveries(bundles, all, today)
-  packs = edition.publish(all, sent, past.max_depth, min_length, take past.issued)
-  Update { packs, changes, all, sent }
+  parcels = parcels_for(bundles, all, today)
+  packs = edition.publish(all, parcels, past.max_depth, min_length, take past.issued)
+  Update { packs, changes, all, parcels }
 }
 
 // Returns a collection's pack and its supplements, in order.
@@ -131,29 +132,27 @@ fn is_current(all: Library, whole: Volume, text: [u8]) -> Bool {
   true
 }
 
-// Returns the titles of the files that each bundle's buyers get, so that the rules for collections
-// can be applied to files. A collection that's in no bundle is taken to be sold alone.
-fn deliveries(bundles: [Bundle], all: Library, today: Library) -> List<Bundle> {
-  claim update_rules.are_deliveries(result, bundles, all, today)
+// Returns a parcel for each bundle. A collection that's in no bundle is taken to be sold alone, so
+// that its supplements may quote its earlier files.
+fn parcels_for(bundles: [Bundle], all: Library, today: Library) -> List<Parcel> {
+  claim update_rules.are_parcels_for(result, bundles, all, today)
 
   alone = today.volumes
-    .filter(each => not bundles.any(bundle => bundle.collections.has(each.title)))
-    .map(each => Bundle { name: each.title, collections: Set.of([copy each.title]) })
+    .filter(whole => not bundles.any(bundle => bundle.collections.has(whole.title)))
+    .map(whole => Bundle { name: whole.title, collections: Set.of([copy whole.title]) })
 
-  (bundles + alone).map(bundle => {
-    Bundle { name: bundle.name, collections: delivery(bundle.collections, all) }
-  })
+  (bundles + alone).map(bundle => parcel_for(bundle.collections, all))
 }
 
-fn delivery(bought: Set<Text>, all: Library) -> Set<Text> {
-  claim update_rules.is_delivery(result, bought, all)
+fn parcel_for(collections: Set<Text>, all: Library) -> Parcel {
+  claim update_rules.is_parcel_for(result, collections, all)
 
   var sent = Set<Text>()
   for volume in all.volumes {
-    if bought.has(titles.collection(volume.title)) { sent.add(volume.title) }
+    if collections.has(titles.collection(volume.title)) { sent.add(volume.title) }
   }
 
-  sent
+  Parcel { titles: sent }
 }
 
 // Says what's in each new file, and which bundles' buyers to send it to.

@@ -50,7 +50,12 @@ fn update_issued(documents: Documents, bundles: [Bundle], min_length: MinLength)
 }
 
 fn pack_issued(documents: Documents, bundles: [Bundle], max_depth: u8, min_length: MinLength) {
-  packs = edition.publish(library_from(documents, bundles), bundles, max_depth, min_length)
+  packs = edition.publish(
+    library_from(documents, bundles),
+    parcels.before_updates(bundles),
+    max_depth,
+    min_length,
+  )
   deliver("issued", packs, Set.of(documents.keys()))
 }
 

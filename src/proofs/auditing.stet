@@ -13,7 +13,7 @@ spec fn is_shelf_of(shelf: Shelf, files: [List<u8>]) -> Bool {
 proof fn buyers_can_read(
   shelf: Shelf,
   files: [List<u8>],
-  bundles: [Bundle],
+  parcels: [Parcel],
   place: Int,
   volume: Volume,
   text: [u8],
@@ -21,34 +21,34 @@ proof fn buyers_can_read(
   limit: Int,
 ) {
   require is_shelf_of(shelf, files), 0 <= place < files.size
-  require every pack in shelf.packs { stays_in_bundles(pack.index, bundles) }
+  require every pack in shelf.packs { stays_in_parcels(pack.index, parcels) }
   require shelf.packs[place].index.title == volume.title
   require rules.has_volume(files, volume, text, depth), depth <= limit
-  claim rules.can_be_read(volume, text, bundles, limit, files)
+  claim rules.can_be_read(volume, text, parcels, limit, files)
 
-  if any bundle in bundles { bundle.collections.has(volume.title) } {
-    prove every bundle in bundles {
-      if bundle.collections.has(volume.title) {
-        rules.has_volume(rules.packs_for(bundle.collections, files), volume, text, limit)
+  if any parcel in parcels { parcel.titles.has(volume.title) } {
+    prove every parcel in parcels {
+      if parcel.titles.has(volume.title) {
+        rules.has_volume(rules.files_for(parcel.titles, files), volume, text, limit)
       }
     } by {
-      needs_are_bought(shelf, files, bundle.collections)
-      rules.bundle_is_enough(bundle.collections, files, volume, text, depth, limit)
+      needs_are_sent(shelf, files, parcel.titles)
+      rules.parcel_is_enough(parcel.titles, files, volume, text, depth, limit)
     }
   } else {
     rules.pack_is_enough(files[place], files, volume, text, depth, limit)
   }
 }
 
-proof fn needs_are_bought(shelf: Shelf, files: [List<u8>], bought: Set<Text>) {
+proof fn needs_are_sent(shelf: Shelf, files: [List<u8>], titles: Set<Text>) {
   require is_shelf_of(shelf, files)
   require every pack in shelf.packs {
-    if bought.has(pack.index.title) {
-      every need in pack.index.needs { bought.has(need.title) }
+    if titles.has(pack.index.title) {
+      every need in pack.index.needs { titles.has(need.title) }
     }
   }
 
-  claim rules.has_all_needs(bought, files)
+  claim rules.has_all_needs(titles, files)
 }
 
 // The files give a document's text for this entry.

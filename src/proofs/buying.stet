@@ -1,32 +1,32 @@
 // Why a buyer can read from their own packs whatever could be read from them all.
 part of rules
 
-// Each pack that's bought lists only needs that are bought too.
-pub spec fn has_all_needs(bought: Set<Text>, files: [List<u8>]) -> Bool {
+// Each file that has one of these titles lists only needs that have one too.
+pub spec fn has_all_needs(titles: Set<Text>, files: [List<u8>]) -> Bool {
   every file in files {
-    if is_among(layout.title(file), bought) {
-      every i in 0..layout.need_count(file) { is_among(layout.need_title(file, i), bought) }
+    if is_among(layout.title(file), titles) {
+      every i in 0..layout.need_count(file) { is_among(layout.need_title(file, i), titles) }
     }
   }
 }
 
-pub proof fn bundle_is_enough(
-  bought: Set<Text>,
+pub proof fn parcel_is_enough(
+  titles: Set<Text>,
   files: [List<u8>],
   volume: Volume,
   text: [u8],
   depth: Int,
   limit: Int,
 ) {
-  require has_all_needs(bought, files), bought.has(volume.title)
+  require has_all_needs(titles, files), titles.has(volume.title)
   require has_volume(files, volume, text, depth), depth <= limit
-  claim has_volume(packs_for(bought, files), volume, text, limit)
+  claim has_volume(files_for(titles, files), volume, text, limit)
 
-  sent = packs_for(bought, files)
+  sent = files_for(titles, files)
   prove every file in sent {
     every i in 0..layout.need_count(file) { agree_on(layout.need_title(file, i), sent, files) }
   } by {
-    is_sent(bought, files, layout.need_title(file, i))
+    is_sent(titles, files, layout.need_title(file, i))
   }
 
   part_is_enough(sent, files, volume, text, depth, limit)
@@ -47,9 +47,9 @@ pub proof fn pack_is_enough(
   part_is_enough([file], files, volume, text, depth, limit)
 }
 
-proof fn is_sent(bought: Set<Text>, files: [List<u8>], title: [u8]) {
-  require is_among(title, bought)
-  claim agree_on(title, packs_for(bought, files), files)
+proof fn is_sent(titles: Set<Text>, files: [List<u8>], title: [u8]) {
+  require is_among(title, titles)
+  claim agree_on(title, files_for(titles, files), files)
 }
 
 // Both have the same pack under this title, or neither has one.

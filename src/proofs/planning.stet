@@ -37,7 +37,7 @@ spec fn Planner.is_planned_before(self, end: Int) -> Bool {
 spec fn Planner.is_ready_for(self, volume: Volume) -> Bool {
   @library.volumes.get(@current) == volume and every i, source in @library.volumes {
     if @markets.numbers.get(i) is some(market) and @is_usable.get(market) == true {
-      sales.may_quote(@bundles, volume.title, source.title)
+      may_quote(@parcels, volume.title, source.title)
     }
   }
 }
@@ -61,12 +61,12 @@ spec fn Planner.can_quote(self, volume: Volume, at: Int, source: Int, length: In
     and is_repeated(@library.text, at, source, length)
     and is_shallow(@origins, source, source + length, @max_depth)
     and any quoted in @library.volumes {
-      quoted.has_passage(source, length) and sales.may_quote(@bundles, volume.title, quoted.title)
+      quoted.has_passage(source, length) and may_quote(@parcels, volume.title, quoted.title)
     }
 }
 
 spec fn Planner.can_add(self, reference: Reference) -> Bool {
-  reference.is_allowed(@library, @bundles)
+  reference.is_allowed(@library, @parcels)
     and is_shallow(@origins, reference.source, reference.source + reference.length, @max_depth)
 }
 
