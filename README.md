@@ -292,7 +292,7 @@ libraries and on 540 MB. So are these:
   generated texts and on ones of up to 1.4 MB.
 - The built program. test/large.py checks the spec's rules and the report on 20 MB with a second
   decoder, and that a sample of the repeated passages are all quoted. slow/largest.sh does so on
-  300 MB. test/many_titles.py checks that 3,000 small collections pack about as quickly, however
+  300 MB. test/many_collections.py checks that 3,000 small collections pack about as quickly, however
   they're sold, and test/near_copies.py that 1,000 near copies do. test/many_updates.py times `update`
   on 15,700 files. test/weekly.py decodes what each buyer has after 20 updates, and checks that
   `deliver` gives a new subscriber the same files. slow/largest.sh does so after 52 on 200 MB.

@@ -1,8 +1,8 @@
 // The ranks that the planner's search may try. One that it comes upon in a market that it can't use
-// (see markets.stet) is set aside. The rest stay, so that a small title costs little, however large
-// the others are.
+// (see markets.stet) is set aside. The rest stay, so that a small volume costs little, however
+// large the others are.
 //
-// When that market can be used again, its ranks are *due* to be put back. But the next title
+// When that market can be used again, its ranks are *due* to be put back. But the next volume
 // might set them all aside once more. So until it has wasted as many steps as that would take, the
 // search goes through every rank instead.
 import ./rank_set { RankSet }

@@ -1,5 +1,5 @@
 #!/usr/bin/env python3
-"""Checks that the way in which many small titles are sold makes little difference to $PROGRAM's time.
+"""Checks that $PROGRAM packs 3,000 small collections about as quickly, however they're sold.
 
 Each list of bundles is compared with selling the same library only as a whole.
 """
@@ -10,14 +10,14 @@ import shutil
 import subprocess
 from pathlib import Path
 
-TITLES = [f"title{number}" for number in range(3000)]
+DIGESTS = [f"digest{number}" for number in range(3000)]
 SOURCES = ["statutes", "appeals", "forms"]
 
 
 def write_library(rng):
-    """The sources are large and full of stock phrases, and each title quotes a few of those."""
+    """The sources are large and full of stock phrases, and each digest quotes a few of those."""
     phrases = [rng.randbytes(20).hex() for _ in range(20_000)]
-    for name in SOURCES + TITLES:
+    for name in SOURCES + DIGESTS:
         chosen = rng.choices(phrases, k=150_000 if name in SOURCES else 5)
         Path("library", name).mkdir(parents=True)
         Path("library", name, "text").write_text("".join(rng.randbytes(4).hex() + p for p in chosen))
@@ -43,18 +43,18 @@ def check(description, bundles, usual_seconds):
 def main():
     rng = random.Random(1)
     write_library(rng)
-    usual_seconds = seconds_to_pack([SOURCES + TITLES])
+    usual_seconds = seconds_to_pack([SOURCES + DIGESTS])
 
-    alternating = [[title] + SOURCES * (number % 2) for number, title in enumerate(TITLES)]
-    check("every other title sold with the sources", alternating, usual_seconds)
+    alternating = [[digest] + SOURCES * (number % 2) for number, digest in enumerate(DIGESTS)]
+    check("every other digest sold with the sources", alternating, usual_seconds)
 
-    # Each source comes with a share of the titles, which are sold one or a few at a time.
+    # Each source comes with a share of the digests, which are sold one or a few at a time.
     for size in [1, 2]:
         shares = {source: rng.uniform(0.2, 0.8) for source in SOURCES}
-        titles = rng.sample(TITLES, len(TITLES))
+        digests = rng.sample(DIGESTS, len(DIGESTS))
         drawn = [
-            titles[first:first + size] + [name for name in SOURCES if rng.random() < shares[name]]
-            for first in range(0, len(titles), size)
+            digests[first:first + size] + [name for name in SOURCES if rng.random() < shares[name]]
+            for first in range(0, len(digests), size)
         ]
         check(f"drawn bundles of {size}", drawn, usual_seconds)
 
