@@ -152,6 +152,7 @@ pub fn Pack.file_size(self) -> Int { @end.at + @end.stored }
 // Marks are about this many bytes apart. Fewer are quicker to make, and slower to read from.
 pub type MarkSpacing = Int where it >= 1
 pub const dense_marks = 1
+pub const sparse_marks = 320  // for one document, which needs few of a pack's pieces
 
 // The documents that a reader keeps the entries of, along with any withdrawals of them.
 pub type Wanted = every_document | only(name: Str) | no_document

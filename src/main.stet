@@ -94,7 +94,7 @@ fn pack(library_path: Path, bundles_path: Path, out: Path, limits: Limits) {
     fail error.other("{library_path} has no folder for any collection")
   }
 
-  warn_of_strays(folder, others)
+  warn_of_left_out(folder, others)
   bundles = sales.parse(io.read_text(bundles_path), Set.of(names))
   library = library_folder.load(folder, sales.packing_order(bundles, names))
   packs = edition.publish(library, parcels.before_updates(bundles), limits.depth, limits.min_length)
@@ -142,7 +142,7 @@ fn update(
   folder = io.Folder.open_to_read(library_path)
   (names, others) = library_folder.list(folder)
   past.refuse_if_dropped(Set.of(names))
-  warn_of_strays(folder, others)
+  warn_of_left_out(folder, others)
 
   bundles = sales.parse(io.read_text(bundles_path), Set.of(names))
   today = library_folder.load(folder, sales.packing_order(bundles, names))
@@ -268,7 +268,7 @@ fn list(packs_path: Path) {
   io.write_stdout(lines)
 }
 
-fn warn_of_strays(library: io.Folder, names: [Text]) {
+fn warn_of_left_out(library: io.Folder, names: [Text]) {
   for name in names {
     io.print_error("quotepack: {library.name_of(name)} is left out, as it isn't a folder")
   }

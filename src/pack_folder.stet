@@ -8,15 +8,13 @@ import ./format { Damage, Entry, MarkSpacing, Pack, Wanted }
 import ./new_folder
 import ./shelf { PackFiles, Shelf }
 import ./fetching { PackFile }
+import ./strays
 import ./titles
 
 // This stays well below the usual limit on a program's open files.
 const max_open_files = 128
 
 const max_preloaded_bytes = 1 << 29
-
-// One document needs few of a pack's pieces.
-const sparse_marks = 320
 
 // To read a whole pack, the cores share out a round of its documents, a batch at a time.
 const round_bytes = 1 << 23
@@ -62,7 +60,7 @@ NotFound is Shown {
 // Opens every pack and supplement in the folder.
 pub fn open_all(path: Path) -> PackFolder {
   all_names = io.list_names(path)
-  refuse_if_renamed(find_strays(path, all_names))
+  if strays.in_folder(path, all_names) is some(stray) { fail stray }
 
   file_names = without_hidden(all_names)
   var collections = Map<Text, Size>()  // the highest number of each one's files
@@ -94,15 +92,26 @@ pub fn open_all(path: Path) -> PackFolder {
 fn open_collection(path: Path, collection: Str, document: Str) -> PackFolder {
   // If there's no such folder, what's reported is the missing pack.
   all_names = io.list_names(path) catch io.Error { reason: :missing | :not_folder, .. } { [] }
-  strays =
-    find_strays(path, all_names).filter(stray => titles.collection(stray.title) == collection)
-  refuse_if_renamed(strays)
+  if strays.of_collection(path, all_names, collection) is some(stray) {
+    // A damaged stray may be a properly named file whose title was hit. Loading says that better.
+    if not stray.is_sound { _ = load_with_needs(path, all_names, collection, document) }
+    fail stray
+  }
 
+  PackFolder { path, shelf: Shelf.new(load_with_needs(path, all_names, collection, document)) }
+}
+
+fn load_with_needs(
+  path: Path,
+  take all_names: List<Text>,
+  collection: Str,
+  document: Str,
+) -> List<Pack> {
   file_names = without_hidden(all_names)
   supplements = file_names.filter_map(file_name => titles.supplement_in(file_name))
   last = supplements.filter(each => each.0 == collection).map(each => each.1).max() else 0
 
-  var packs = load_collection(path, collection, last, sparse_marks, :only(document))
+  var packs = load_collection(path, collection, last, format.sparse_marks, :only(document))
   var seen = Set.of(packs.map(pack => copy pack.index.title)), next = 0
   while next < packs.size {
     for title in packs[next].index.needs.map(need => need.title) {
@@ -111,7 +120,7 @@ fn open_collection(path: Path, collection: Str, document: Str) -> PackFolder {
       // `Shelf.new` reports a missing source, along with the pack that quotes it.
       packs.push(
         load_index(
-          path, title, sparse_marks, :no_document,
+          path, title, format.sparse_marks, :no_document,
         ) catch io.Error { reason: :missing, .. } {
           continue
         }
@@ -121,55 +130,7 @@ fn open_collection(path: Path, collection: Str, document: Str) -> PackFolder {
     next += 1
   }
 
-  // This waits until now, so that damage to one of the opened files is reported as that.
-  if strays.first_where(stray => stray.looks_issued()) is some(stray) { fail stray.refusal() }
-
-  PackFolder { path, shelf: Shelf.new(packs) }
-}
-
-// A file that begins with the title of one that isn't in the folder. If it's *whole*, its size and
-// its index are sound, so it is that file. Otherwise it's damaged, or is something else altogether.
-data Stray { file_name: Text, shown_path: Text, title: Text, is_whole: Bool }
-
-fn Stray.refusal(self) -> UnusablePack {
-  UnusablePack { file: @shown_path, reason: renamed(@title) }
-}
-
-fn Stray.looks_issued(self) -> Bool {
-  if is_hidden(@file_name) { return false }
-
-  @file_name.ends_with(titles.supplement_extension)
-    or (@file_name.starts_with(titles.collection(@title))
-      and @file_name.ends_with(titles.pack_extension))
-}
-
-// If a collection's last supplement were renamed, the rest would give older text.
-fn refuse_if_renamed(strays: [Stray]) {
-  if strays.first_where(stray => stray.is_whole) is some(stray) { fail stray.refusal() }
-}
-
-// A file that can't be read is passed over here. If it's needed, loading it reports that.
-fn find_strays(folder: Path, file_names: [Text]) -> List<Stray> {
-  present = Set.of(file_names)
-  file_names.filter_map(file_name => as_stray(folder, file_name, present) catch io.Error(_) {
-    none
-  })
-}
-
-// Only a stray's index is read, so each of the other files costs little.
-fn as_stray(folder: Path, file_name: Str, present: Set<Text>) -> Stray? {
-  path: Path = "{folder}/{file_name}"
-  stat = try io.stat(path)
-  if stat.kind is not :file { return none }  // A pipe could keep its reader waiting for ever.
-
-  file = io.open(path)
-  var start = [u8(0); format.title_end]
-  size = file.read_at(0, edit start)
-  title = try format.peek_title(start[..size])
-  if present.has(titles.file_name(title)) { return none }
-
-  pack = some(format.decode(stat.size, sparse_marks, :no_document, file)) catch Damage(_) { none }
-  Stray { file_name, shown_path: file.name, title, is_whole: pack is not none }
+  packs
 }
 
 // Reads the document that has a name such as "tax/2026/swan.txt".
@@ -186,10 +147,8 @@ pub fn read_document(path: Path, full_name: Str) -> List<u8> {
   texts.remove(0)
 }
 
-fn is_hidden(file_name: Str) -> Bool { file_name.starts_with(".") }
-
 fn without_hidden(take file_names: List<Text>) -> List<Text> {
-  file_names.into_filtered(file_name => not is_hidden(file_name))
+  file_names.into_filtered(file_name => not titles.is_hidden(file_name))
 }
 
 // Loads the indexes of a collection's pack, and of its supplements up to number `last`.
@@ -230,13 +189,8 @@ fn load_index(folder: Path, title: Str, spacing: MarkSpacing, wanted: Wanted) ->
     fail unusable(file, damage.message)
   }
 
-  if pack.index.title != title { fail unusable(file, renamed(pack.index.title)) }
+  if pack.index.title != title { fail unusable(file, strays.what_it_is(pack.index.title)) }
   pack
-}
-
-fn renamed(title: Str) -> Text {
-  if not titles.is_supplement(title) { return "it's the pack of {title}" }
-  "it's the supplement {titles.file_name(title)}"
 }
 
 fn unusable(file: io.File, reason: Str) -> UnusablePack { UnusablePack { file: file.name, reason } }
