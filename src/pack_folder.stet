@@ -4,11 +4,11 @@ import cores
 import error
 import io
 import ./catalog
-import ./format { Damage, Entry, MarkSpacing, Pack, Wanted }
+import ./format { Entry }
+import ./indexes
 import ./new_folder
 import ./shelf { PackFiles, Shelf }
 import ./fetching { PackFile }
-import ./strays
 import ./titles
 
 // This stays well below the usual limit on a program's open files.
@@ -24,20 +24,6 @@ pub type PackFolder {
   path: Path,
   pub readonly shelf: Shelf,
   pub readonly contents: List<List<u8>> = [],  // of each pack's file, if they've been preloaded
-}
-
-pub data UnusablePack { file: Text, reason: Text }
-
-UnusablePack is Shown {
-  fn text(self) -> Text { "{@file}: {@reason}" }
-}
-
-pub data Gap { missing: Text, later: Text }
-
-Gap is Shown {
-  fn text(self) -> Text {
-    "{titles.file_name(@missing)} is missing, and {titles.file_name(@later)} comes after it"
-  }
 }
 
 pub data Unsavable { path: Text }
@@ -58,79 +44,11 @@ NotFound is Shown {
 }
 
 // Opens every pack and supplement in the folder.
-pub fn open_all(path: Path) -> PackFolder {
-  all_names = io.list_names(path)
-  if strays.in_folder(path, all_names) is some(stray) { fail stray }
+pub fn open_all(path: Path) -> PackFolder { PackFolder { path, shelf: indexes.load_all(path) } }
 
-  file_names = without_hidden(all_names)
-  var collections = Map<Text, Size>()  // the highest number of each one's files
-  for file_name in file_names {
-    if file_name.strip_suffix(titles.pack_extension) is some(name) { collections[name] = 0 }
-  }
-
-  for file_name in file_names {
-    if not file_name.ends_with(titles.supplement_extension) { continue }
-    (name, number) = titles.supplement_in(file_name)
-      else fail UnusablePack { file: file_name, reason: "a supplement's name is NAME.N.qps" }
-
-    edit last = collections.get_or_insert(name, 0)
-    last = max(last, number)
-  }
-
-  if collections.is_empty() { fail error.other("there are no packs in {path}") }
-
-  var packs = List<Pack>()
-  for name, last in collections {
-    packs.append(load_collection(path, name, last, format.dense_marks, :every_document))
-  }
-
-  PackFolder { path, shelf: Shelf.new(packs) }
-}
-
-// Opens one collection, which is put first on the shelf, and only the other files that it leads to.
-// Just one of its documents is listed.
+// Opens just enough to read one document, whose collection is put first on the shelf.
 fn open_collection(path: Path, collection: Str, document: Str) -> PackFolder {
-  // If there's no such folder, what's reported is the missing pack.
-  all_names = io.list_names(path) catch io.Error { reason: :missing | :not_folder, .. } { [] }
-  if strays.of_collection(path, all_names, collection) is some(stray) {
-    // A damaged stray may be a properly named file whose title was hit. Loading says that better.
-    if not stray.is_sound { _ = load_with_needs(path, all_names, collection, document) }
-    fail stray
-  }
-
-  PackFolder { path, shelf: Shelf.new(load_with_needs(path, all_names, collection, document)) }
-}
-
-fn load_with_needs(
-  path: Path,
-  take all_names: List<Text>,
-  collection: Str,
-  document: Str,
-) -> List<Pack> {
-  file_names = without_hidden(all_names)
-  supplements = file_names.filter_map(file_name => titles.supplement_in(file_name))
-  last = supplements.filter(each => each.0 == collection).map(each => each.1).max() else 0
-
-  var packs = load_collection(path, collection, last, format.sparse_marks, :only(document))
-  var seen = Set.of(packs.map(pack => copy pack.index.title)), next = 0
-  while next < packs.size {
-    for title in packs[next].index.needs.map(need => need.title) {
-      if not seen.add(title) { continue }
-
-      // `Shelf.new` reports a missing source, along with the pack that quotes it.
-      packs.push(
-        load_index(
-          path, title, format.sparse_marks, :no_document,
-        ) catch io.Error { reason: :missing, .. } {
-          continue
-        }
-      )
-    }
-
-    next += 1
-  }
-
-  packs
+  PackFolder { path, shelf: indexes.load_for(path, collection, document) }
 }
 
 // Reads the document that has a name such as "tax/2026/swan.txt".
@@ -146,54 +64,6 @@ pub fn read_document(path: Path, full_name: Str) -> List<u8> {
   var texts = folder.read(found.place, [copy found.entry], max_open_files)
   texts.remove(0)
 }
-
-fn without_hidden(take file_names: List<Text>) -> List<Text> {
-  file_names.into_filtered(file_name => not titles.is_hidden(file_name))
-}
-
-// Loads the indexes of a collection's pack, and of its supplements up to number `last`.
-fn load_collection(
-  folder: Path,
-  collection: Str,
-  last: Size,
-  spacing: MarkSpacing,
-  wanted: Wanted,
-) -> List<Pack> {
-  var packs = List<Pack>()
-  for number in 0..=last {
-    title = titles.of(collection, number)
-    pack = load_index(folder, title, spacing, wanted) catch io.Error(failure) {
-      if number == last or failure.reason is not :missing { fail failure }
-      fail Gap { missing: title, later: titles.of(collection, last) }
-    }
-
-    // `Shelf.new` goes on to check its fingerprint.
-    if packs.last() is some(before) and pack.index.needs.first()?.title != before.index.title {
-      fail UnusablePack { file: titles.file_name(title), reason: Damage.invalid_index.message }
-    }
-
-    packs.push(pack)
-  }
-
-  packs
-}
-
-fn open_file(folder: Path, title: Str) -> io.File {
-  file_name = titles.file_name(title)
-  io.open("{folder}/{file_name}")
-}
-
-fn load_index(folder: Path, title: Str, spacing: MarkSpacing, wanted: Wanted) -> Pack {
-  file = open_file(folder, title)
-  pack = format.decode(file.size(), spacing, wanted, file) catch format.Damage(damage) {
-    fail unusable(file, damage.message)
-  }
-
-  if pack.index.title != title { fail unusable(file, strays.what_it_is(pack.index.title)) }
-  pack
-}
-
-fn unusable(file: io.File, reason: Str) -> UnusablePack { UnusablePack { file: file.name, reason } }
 
 // A collection's pack is on the shelf at `first`, and its supplements follow, up to `end`.
 pub data Shelved { name: Str, first: Size, end: Size }
@@ -231,7 +101,7 @@ OpenFiles is PackFiles {
   fn fetch(edit self, place: Size, at: Int, edit bytes: [u8]) fails io.Error {
     if not @files.has(place) {
       if @files.size >= @max_open { @files.clear() }
-      @files[place] = open_file(@folder.path, @folder.shelf.packs[place].index.title)
+      @files[place] = indexes.open_file(@folder.path, @folder.shelf.packs[place].index.title)
     }
 
     @files[place].fetch(at, edit bytes)
@@ -262,7 +132,7 @@ pub fn PackFolder.preload(edit self, max_bytes: Int = max_preloaded_bytes) {
   if @shelf.packs.sum(pack => pack.file_size()) > max_bytes { return }
 
   @contents = cores.map(@shelf.packs, pack => {
-    file = open_file(@path, pack.index.title)
+    file = indexes.open_file(@path, pack.index.title)
     file.read_exact(0, pack.file_size()) else fail file.error(:changed)
   })
 }

@@ -2,6 +2,7 @@
 // over, the rest would give older text.
 import io
 import ./format { Damage }
+import ./inventory
 import ./titles
 
 // A *stray* is a file that begins with the title of one that isn't in the folder. If it's *sound*,
@@ -35,7 +36,7 @@ pub fn of_collection(folder: Path, file_names: [Text], collection: Str) -> Stray
 // refuse it. A .qpk name that doesn't begin with the collection's is taken for another one's pack,
 // whose damage mustn't stop this one from being read.
 fn Stray.is_named_as_own(self) -> Bool {
-  if titles.is_hidden(@file_name) { return false }
+  if inventory.is_hidden(@file_name) { return false }
 
   @file_name.ends_with(titles.supplement_extension)
     or (@file_name.starts_with(titles.collection(@title))

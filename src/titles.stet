@@ -34,9 +34,6 @@ pub fn file_name(title: Str) -> Text {
   "{name}.{number}{supplement_extension}"
 }
 
-// A hidden file is never loaded as a pack or a supplement.
-pub fn is_hidden(name: Str) -> Bool { name.starts_with(".") }
-
 // In a message, a pack goes by its collection's name, and a supplement by its file's.
 pub fn shown(title: Str) -> Text {
   if is_supplement(title) { file_name(title) } else { title }
