@@ -22,7 +22,7 @@ Gap is Shown {
 }
 
 // Loads every file's index. Each collection's are side by side on the shelf, in order.
-pub fn load_all(folder: Path) -> Shelf {
+pub fn of_folder(folder: Path) -> Shelf {
   file_names = io.list_names(folder)
   if strays.in_folder(folder, file_names) is some(stray) { fail stray }
 
@@ -39,7 +39,7 @@ pub fn load_all(folder: Path) -> Shelf {
 
 // Loads just enough to read one document. Its collection's files come first on the shelf, and list
 // no other document.
-pub fn load_for(folder: Path, collection: Str, document: Str) -> Shelf {
+pub fn for_document(folder: Path, collection: Str, document: Str) -> Shelf {
   // If there's no such folder, what's reported is the missing pack.
   file_names = io.list_names(folder) catch io.Error { reason: :missing | :not_folder, .. } { [] }
   last = inventory.last_number(file_names, collection)

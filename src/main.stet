@@ -7,6 +7,7 @@ import system
 import ./delivery { IssuedFile }
 import ./edition { PackedVolume }
 import ./history
+import ./holdings
 import ./library_folder
 import ./listing
 import ./new_folder
@@ -179,7 +180,7 @@ fn add_packs(edit tree: TreeWriter, packs: [PackedVolume]) {
 
 fn deliver(packs_path: Path, bundles_path: Path, name: Str, out: Path) {
   // What's saved is the user's files, for the bundle that they named, once those have been checked.
-  claim before new_folder.save(path, _) { path == out and pack_folder.PackFolder.check returned _ }
+  claim before new_folder.save(path, _) { path == out and holdings.check returned _ }
   claim before add_issued(_, files) {
     any pack_folder.load_all(folder) returned issued {
       folder == packs_path and any read_bundle(list_path, wanted, _) returned bundle {
@@ -198,10 +199,10 @@ fn deliver(packs_path: Path, bundles_path: Path, name: Str, out: Path) {
 
   new_folder.refuse_if_taken(out)
   issued = pack_folder.load_all(packs_path)
-  collections = Set.of(issued.collections().map(collection => "{collection.name}"))
+  collections = Set.of(holdings.collections(issued).map(collection => "{collection.name}"))
   bundle = read_bundle(bundles_path, name, collections)
   files = delivery.gather(issued, bundle)
-  issued.check()
+  holdings.check(issued)
   new_folder.save(out, (edit tree) => add_issued(edit tree, files))
   io.write_stdout(delivery.receipt(bundle, files))
 }
@@ -247,9 +248,9 @@ fn unpack(packs_path: Path, out: Path) {
   var folder = pack_folder.open_all(packs_path)
   folder.preload()
   new_folder.save(out, (edit tree) => {
-    for collection in folder.collections() {
+    for collection in holdings.collections(folder) {
       tree.add_folder(collection.name)
-      folder.each_current(collection, (name, text) => {
+      holdings.each_current(folder, collection, (name, text) => {
         new_folder.add_file(edit tree, "{collection.name}/{name}", text)
       })
     }
@@ -259,8 +260,8 @@ fn unpack(packs_path: Path, out: Path) {
 fn list(packs_path: Path) {
   folder = pack_folder.open_all(packs_path)
   var lines = ""
-  for collection in folder.collections() {
-    for listed in folder.documents(collection) {
+  for collection in holdings.collections(folder) {
+    for listed in holdings.documents(folder, collection) {
       lines += listing.line_for("{collection.name}/{listed.entry.name}") + "\n"
     }
   }
@@ -283,7 +284,7 @@ fn run(command: Command) {
     :unpack(packs, out) => unpack(packs.path(), out.path())
     :list(packs) => list(packs.path())
     :read(packs, document) =>
-      io.write_stdout(pack_folder.read_document(packs.path(), listing.name_in(document)))
+      io.write_stdout(holdings.read_document(packs.path(), listing.name_in(document)))
   }
 }
 

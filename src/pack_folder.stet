@@ -1,15 +1,12 @@
-// A buyer's folder of packs and supplements. Their indexes are checked first, and the rest is
-// fetched as it's needed.
+// Reads the text of a folder's packs and supplements, on all cores where there's much of it. Their
+// indexes are checked first, and the rest is fetched as it's needed.
 import cores
 import error
 import io
-import ./catalog
 import ./format { Entry }
 import ./indexes
-import ./new_folder
 import ./shelf { PackFiles, Shelf }
 import ./fetching { PackFile }
-import ./titles
 
 // This stays well below the usual limit on a program's open files.
 const max_open_files = 128
@@ -26,70 +23,18 @@ pub type PackFolder {
   pub readonly contents: List<List<u8>> = [],  // of each pack's file, if they've been preloaded
 }
 
-pub data Unsavable { path: Text }
-
-Unsavable is Shown {
-  fn text(self) -> Text { "{@path} couldn't be unpacked under that name" }
-}
-
-pub type NotFound = not_a_full_name(Text) | no_document(collection: Text, name: Text)
-
-NotFound is Shown {
-  fn text(self) -> Text {
-    match self {
-      :not_a_full_name(name) => "expected COLLECTION/DOCUMENT, but got {name}"
-      :no_document(collection, name) => "{collection} has no document named {name}"
-    }
-  }
-}
-
 // Opens every pack and supplement in the folder.
-pub fn open_all(path: Path) -> PackFolder { PackFolder { path, shelf: indexes.load_all(path) } }
+pub fn open_all(path: Path) -> PackFolder { PackFolder { path, shelf: indexes.of_folder(path) } }
 
 // Opens just enough to read one document, whose collection is put first on the shelf.
-fn open_collection(path: Path, collection: Str, document: Str) -> PackFolder {
-  PackFolder { path, shelf: indexes.load_for(path, collection, document) }
+pub fn open_for(path: Path, collection: Str, document: Str) -> PackFolder {
+  PackFolder { path, shelf: indexes.for_document(path, collection, document) }
 }
 
-// Reads the document that has a name such as "tax/2026/swan.txt".
-pub fn read_document(path: Path, full_name: Str) -> List<u8> {
-  (collection, some(name)) =
-    full_name.cut('/') else fail error.other("expected COLLECTION/DOCUMENT, but got {full_name}")
-
-  folder = open_collection(path, collection, name)
-  documents = folder.documents(folder.collections()[0])
-  found = documents.first_where(listed => listed.entry.name == name)
-    else fail NotFound.no_document(collection, name)
-
-  var texts = folder.read(found.place, [copy found.entry], max_open_files)
+// Reads one document of the pack at `place`.
+pub fn PackFolder.read_one(self, place: Size, entry: Entry) -> List<u8> {
+  var texts = @read(place, [copy entry], max_open_files)
   texts.remove(0)
-}
-
-// A collection's pack is on the shelf at `first`, and its supplements follow, up to `end`.
-pub data Shelved { name: Str, first: Size, end: Size }
-
-// A document, in the file at `place`.
-pub data Listed { place: Size, entry: read Entry }
-
-pub fn PackFolder.collections(self) -> List<Shelved> {
-  var collections = List<Shelved>(), first: Size = 0
-  for files in @shelf.packs.chunks_by(pack => titles.collection(pack.index.title)) {
-    name = titles.collection(files[0].index.title)
-    collections.push(Shelved { name, first, end: first + files.size })
-    first += files.size
-  }
-
-  collections
-}
-
-// Returns the documents that a collection has now, in order of their names.
-pub fn PackFolder.documents(self, collection: Shelved) -> List<Listed> {
-  packs = @shelf.packs[collection.first..collection.end]
-  names = packs.map(pack => pack.index.documents.map(entry => entry.name))
-  catalog.current(names).map(spot => Listed {
-    place: collection.first + spot.file,
-    entry: packs[spot.file].index.documents[spot.entry],
-  })
 }
 
 // The packs that have been read from lately, by their places.
@@ -171,26 +116,5 @@ pub fn PackFolder.each_document<E>(self, place: Size, visit: fn(Str, [u8]) fails
     for i, texts in cores.map(batches, batch => @read(place, batch, max_open)) {
       for k, entry in batches[i] { visit(entry.name, texts[k]) }
     }
-  }
-}
-
-// The same for the documents that a collection has now, in no particular order. Those that were
-// replaced or withdrawn are read too, so that damage to any byte of a file is noticed.
-pub fn PackFolder.each_current<E>(self, collection: Shelved, visit: fn(Str, [u8]) fails E) {
-  places = Map.of(@documents(collection), listed => (copy listed.entry.name, listed.place))
-  for place in collection.first..collection.end {
-    @each_document(place, (name, text) => if places.get(name) == place { visit(name, text) })
-  }
-}
-
-// Fails if `unpack` would refuse these files.
-pub fn PackFolder.check(self) {
-  for collection in @collections() {
-    paths = @documents(collection).map(listed => "{collection.name}/{listed.entry.name}")
-    if new_folder.find_unsavable(paths) is some(path) { fail Unsavable { path } }
-  }
-
-  for place in 0..@shelf.packs.size {
-    @each_document(place, (_, _) => {})
   }
 }

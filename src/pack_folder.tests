@@ -3,6 +3,7 @@ import random
 import system { FakeDisk }
 import xxh
 import ./edition
+import ./holdings { read_document }
 import ./library { Library }
 import ./parcels
 import ./sales { Bundle }
@@ -78,7 +79,7 @@ fn deliver_many_quotations() -> List<u8> {
 
 test "a read has fewer marks than an unpacking, and works with one file open at a time" {
   text = deliver_many_quotations()
-  folder = open_collection("bought", "tax", "only")
+  folder = open_for("bought", "tax", "only")
   expect 3 < folder.shelf.packs[0].marks.size < open_all("bought").shelf.packs[1].marks.size / 3
   expect folder.read(0, folder.shelf.packs[0].index.documents, 1) == [text]
 }
@@ -89,7 +90,7 @@ test "a pack that changes after it's opened gives an error or the right text" (
   is_cut: Bool,
 ) {
   text = deliver_many_quotations()
-  folder = open_collection("bought", "tax", "only")
+  folder = open_for("bought", "tax", "only")
   edit file = Fs.files[each("bought/acts.qpk", "bought/tax.qpk")]
   if is_cut { file.truncate(position % file.size) } else { file[position % file.size] = byte }
 
@@ -154,7 +155,7 @@ test "mixed editions are refused, whatever checksum a document carries" (seed: u
   (first, amended) = invent_amendment(each(Seal.all), edit rng)
   start = rng.below(2) * rng.below(16)
   deliver(publish_act(first, start), Set.of(["acts", "tax"]))
-  opened = open_collection("bought", "tax", "only")
+  opened = open_for("bought", "tax", "only")
 
   Fs.files["bought/acts.qpk"] = publish_act(amended, start)[0].file
   expect read_document("bought", "tax/only") fails shelf.Unreadable.other_edition("tax", "acts")

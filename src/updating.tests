@@ -3,6 +3,7 @@ import random
 import system { FakeDisk }
 import ./delivery as delivering
 import ./format
+import ./holdings
 import ./meaning
 import ./pack_folder
 import ./samples
@@ -104,9 +105,9 @@ fn plain_changes(before: Documents, after: Documents, earlier: [PackedVolume]) -
 fn unpacked(folder: Path) -> Documents {
   var documents: Documents = Map()
   opened = pack_folder.open_all(folder)
-  for collection in opened.collections() {
+  for collection in holdings.collections(opened) {
     edit found = documents.get_or_insert(collection.name, Map())
-    opened.each_current(collection, (name, text) => found[name] = text)
+    holdings.each_current(opened, collection, (name, text) => found[name] = text)
   }
 
   documents
@@ -121,8 +122,8 @@ fn expect_buyer_has(documents: Documents, packs: [PackedVolume], bought: Set<Tex
   for collection, texts in expected {
     for name in document_names {
       found = some(
-        pack_folder.read_document("bought", "{collection}/{name}")
-      ) catch pack_folder.NotFound(_) {
+        holdings.read_document("bought", "{collection}/{name}")
+      ) catch holdings.NotFound(_) {
         none
       }
 
@@ -327,8 +328,8 @@ test "whichever files are missing, damaged or from another run, no text is wrong
 
   for collection, texts in expected {
     for name in document_names + ["act"] {
-      found = some(pack_folder.read_document("issued", "{collection}/{name}")) catch e {
-        if e is not pack_folder.NotFound(_) { continue }
+      found = some(holdings.read_document("issued", "{collection}/{name}")) catch e {
+        if e is not holdings.NotFound(_) { continue }
         none
       }
 
