@@ -4,23 +4,21 @@ import ./layout
 import ./listing
 import ./pack_folder { PackFolder }
 import ./sales { Bundle }
-import ./titles
-
-pub data IssuedFile { title: Str, contents: [u8] }
+import ./titles { TitledFile }
 
 // It has its own title, is of a collection that was bought, and sends its reader to no other.
-spec fn IssuedFile.is_for(self, bought: Set<Text>) -> Bool {
+spec fn is_for(file: TitledFile, bought: Set<Text>) -> Bool {
   opaque
 
-  @title == layout.title(@contents)
-    and is_bought(@title, bought)
-    and stays_within(@contents, bought)
+  file.title == layout.title(file.contents)
+    and is_bought(file.title, bought)
+    and stays_within(file.contents, bought)
 }
 
 // They're the loaded files of the bundle's collections, all of them and no others.
-pub spec fn are_for(files: [IssuedFile], bundle: Bundle, loaded: [List<u8>]) -> Bool {
+pub spec fn are_for(files: [TitledFile], bundle: Bundle, loaded: [List<u8>]) -> Bool {
   (every file in files {
-    file.is_for(bundle.collections) and any contents in loaded { contents == file.contents }
+    is_for(file, bundle.collections) and any contents in loaded { contents == file.contents }
   })
     and every contents in loaded {
       if is_bought(layout.title(contents), bundle.collections) {
@@ -40,7 +38,7 @@ Unreadable is Shown {
 // Returns the pack and all of the supplements of each of the bundle's collections. `issued` has
 // been loaded whole. Today's list may not be the one that the files were made for, so this fails if
 // they can't be read without another collection.
-pub fn gather(issued: PackFolder, bundle: Bundle) -> List<IssuedFile> {
+pub fn gather(issued: PackFolder, bundle: Bundle) -> List<TitledFile> {
   proved require issued.matches_contents()
   claim if succeeds { are_for(result, bundle, issued.contents) }
 
@@ -52,7 +50,7 @@ pub fn gather(issued: PackFolder, bundle: Bundle) -> List<IssuedFile> {
     }
   }
 
-  var files = List<IssuedFile>()
+  var files = List<TitledFile>()
   for place, pack in issued.shelf.packs {
     invariant are_for(files, bundle, issued.contents.first_items(place))
 
@@ -66,15 +64,15 @@ pub fn gather(issued: PackFolder, bundle: Bundle) -> List<IssuedFile> {
       }
     }
 
-    file = IssuedFile { title: pack.index.title, contents: issued.contents[place] }
-    prove file.is_for(bundle.collections)
+    file = TitledFile { title: pack.index.title, contents: issued.contents[place] }
+    prove is_for(file, bundle.collections)
     files.push(file)
   }
 
   files
 }
 
-pub fn receipt(bundle: Bundle, files: [IssuedFile]) -> Text {
+pub fn receipt(bundle: Bundle, files: [TitledFile]) -> Text {
   size = files.sum(file => file.contents.size)
   "{listing.line_for(bundle.name)}: {files.size.with_noun("file")}, {size.with_noun("byte")}\n"
 }

@@ -11,7 +11,7 @@ import ./planner
 import ./repeats { MinLength, Repeats }
 import ./rules
 import ./sales { Bundle }
-import ./titles
+import ./titles { TitledFile }
 
 // The files of a library's first few volumes, which can't be changed, and their references.
 pub data Issued { files: Files = [], references: List<planner.Reference> = [] }
@@ -95,6 +95,19 @@ pub fn publish(
 
   prove files_of(edition) == audited
   edition
+}
+
+pub fn titled_files(edition: [PackedVolume]) -> List<TitledFile> {
+  claim are_files_of(result, edition)
+
+  edition.map(packed => TitledFile { title: packed.title, contents: packed.file })
+}
+
+// They're all of the edition's files, byte for byte, and no others.
+pub spec fn are_files_of(files: [TitledFile], edition: [PackedVolume]) -> Bool {
+  files.size == edition.size and every i, packed in edition {
+    files[i].title == packed.title and files[i].contents == packed.file
+  }
 }
 
 fn sources_of(index: format.Index) -> List<Text> {

@@ -4,8 +4,8 @@ import error
 import file_trees { TreeWriter }
 import io
 import system
-import ./delivery { IssuedFile }
-import ./edition { PackedVolume }
+import ./delivery
+import ./edition
 import ./history
 import ./holdings
 import ./library_folder
@@ -15,7 +15,7 @@ import ./pack_folder
 import ./parcels
 import ./repeats { MinLength }
 import ./sales { Bundle }
-import ./titles
+import ./titles { TitledFile }
 import ./updating
 
 // Nothing is ever written but the contents of a new folder.
@@ -60,14 +60,15 @@ UpdateOptions is cli.Cli { min_length as "--min-length N" }
 
 fn pack(library_path: Path, bundles_path: Path, out: Path, limits: Limits) {
   // No pack is saved unless the audit has passed.
-  claim before new_folder.save(_, _) { edition.publish returned _ }
+  claim before save_files(_, _) { edition.publish returned _ }
 
   // What's saved is an edition of the library that was loaded, for the user's bundles and depth.
-  claim before new_folder.save(path, _) { path == out }
-  claim before add_packs(_, packs) {
-    any library_folder.load(_, _) returned library {
-      any sales.parse(_, _) returned bundles {
-        edition.is_edition_of(packs, library, parcels.before_updates(bundles), limits.depth)
+  claim before save_files(path, files) {
+    path == out and any edition.publish(_, _, _, _, _) returned packs {
+      edition.are_files_of(files, packs) and any library_folder.load(_, _) returned library {
+        any sales.parse(_, _) returned bundles {
+          edition.is_edition_of(packs, library, parcels.before_updates(bundles), limits.depth)
+        }
       }
     }
   }
@@ -82,11 +83,13 @@ fn pack(library_path: Path, bundles_path: Path, out: Path, limits: Limits) {
     }
   }
 
-  claim if succeeds { add_packs returned _ and new_folder.save returned _ }
-  claim never uses new_folder.add_file except [add_packs]
+  claim if succeeds { save_files returned _ }
+  claim never uses files except [files.read, save_files]
 
   // The report is of those same packs.
-  claim before edition.report(packs, _) { add_packs(_, packs) returned _ }
+  claim before edition.report(packs, _) {
+    any save_files(_, files) returned _ { edition.are_files_of(files, packs) }
+  }
 
   new_folder.refuse_if_taken(out)
   folder = io.Folder.open_to_read(library_path)
@@ -99,7 +102,7 @@ fn pack(library_path: Path, bundles_path: Path, out: Path, limits: Limits) {
   bundles = sales.parse(io.read_text(bundles_path), Set.of(names))
   library = library_folder.load(folder, sales.packing_order(bundles, names))
   packs = edition.publish(library, parcels.before_updates(bundles), limits.depth, limits.min_length)
-  new_folder.save(out, (edit tree) => add_packs(edit tree, packs))
+  save_files(out, edition.titled_files(packs))
   io.write_stdout(edition.report(packs, bundles))
 }
 
@@ -111,10 +114,10 @@ fn update(
   options: UpdateOptions,
 ) {
   // What's saved is an update of the user's files to the user's library, for the user's bundles.
-  claim before new_folder.save(path, _) { path == out }
-  claim before add_packs(_, packs) {
+  claim before save_files(path, _) { path == out }
+  claim before save_files(_, files) {
     any updating.publish(_, _, _, _) returned made {
-      packs == made.packs and any history.load(path) returned past {
+      edition.are_files_of(files, made.packs) and any history.load(path) returned past {
         path == packs_path and any library_folder.load(_, _) returned today {
           any sales.parse(_, _) returned bundles { made.is_of(past, today, bundles) }
         }
@@ -132,11 +135,11 @@ fn update(
     }
   }
 
-  claim if succeeds { add_packs returned _ and new_folder.save returned _ }
-  claim never uses new_folder.add_file except [add_packs]
+  claim if succeeds { save_files returned _ }
+  claim never uses files except [files.read, save_files]
 
   // Nothing is printed unless it's been saved.
-  claim before io.write_stdout(_) { new_folder.save returned _ }
+  claim before io.write_stdout(_) { save_files returned _ }
 
   new_folder.refuse_if_taken(out)
   past = history.load(packs_path)
@@ -148,7 +151,7 @@ fn update(
   bundles = sales.parse(io.read_text(bundles_path), Set.of(names))
   today = library_folder.load(folder, sales.packing_order(bundles, names))
   made = updating.publish(past, today, bundles, options.min_length)
-  new_folder.save(out, (edit tree) => add_packs(edit tree, made.packs))
+  save_files(out, edition.titled_files(made.packs))
 
   var lines = updating.notice(made.changes, bundles)
   if options.cost and not made.changes.is_empty() {
@@ -158,30 +161,10 @@ fn update(
   io.write_stdout(lines)
 }
 
-fn add_packs(edit tree: TreeWriter, packs: [PackedVolume]) {
-  claim before new_folder.add_file(_, name, contents) {
-    any packed in packs {
-      name == titles.file_name(packed.title) and contents == packed.file
-    }
-  }
-
-  claim if succeeds {
-    every packed in packs {
-      any new_folder.add_file(_, name, contents) returned _ {
-        name == titles.file_name(packed.title) and contents == packed.file
-      }
-    }
-  }
-
-  for packed in packs {
-    new_folder.add_file(edit tree, titles.file_name(packed.title), packed.file)
-  }
-}
-
 fn deliver(packs_path: Path, bundles_path: Path, name: Str, out: Path) {
   // What's saved is the user's files, for the bundle that they named, once those have been checked.
-  claim before new_folder.save(path, _) { path == out and holdings.check returned _ }
-  claim before add_issued(_, files) {
+  claim before save_files(path, _) { path == out and holdings.check returned _ }
+  claim before save_files(_, files) {
     any pack_folder.load_all(folder) returned issued {
       folder == packs_path and any read_bundle(list_path, wanted, _) returned bundle {
         list_path == bundles_path
@@ -191,11 +174,11 @@ fn deliver(packs_path: Path, bundles_path: Path, name: Str, out: Path) {
     }
   }
 
-  claim if succeeds { add_issued returned _ and new_folder.save returned _ }
-  claim never uses new_folder.add_file except [add_issued]
+  claim if succeeds { save_files returned _ }
+  claim never uses files except [files.read, save_files]
 
   // Nothing is printed unless it's been saved.
-  claim before io.write_stdout(_) { new_folder.save returned _ }
+  claim before io.write_stdout(_) { save_files returned _ }
 
   new_folder.refuse_if_taken(out)
   issued = pack_folder.load_all(packs_path)
@@ -203,7 +186,7 @@ fn deliver(packs_path: Path, bundles_path: Path, name: Str, out: Path) {
   bundle = read_bundle(bundles_path, name, collections)
   files = delivery.gather(issued, bundle)
   holdings.check(issued)
-  new_folder.save(out, (edit tree) => add_issued(edit tree, files))
+  save_files(out, files)
   io.write_stdout(delivery.receipt(bundle, files))
 }
 
@@ -223,7 +206,9 @@ fn read_bundle(list_path: Path, name: Str, issued: Set<Text>) -> Bundle {
   bundles.first_where(bundle => bundle.name == name) else fail sales.UnknownBundle { name }
 }
 
-fn add_issued(edit tree: TreeWriter, files: [IssuedFile]) {
+// Saves a new folder that has just these files.
+fn save_files(out: Path, files: [TitledFile]) {
+  claim before new_folder.save(path, _) { path == out }
   claim before new_folder.add_file(_, name, contents) {
     any file in files {
       name == titles.file_name(file.title) and contents == file.contents
@@ -231,16 +216,18 @@ fn add_issued(edit tree: TreeWriter, files: [IssuedFile]) {
   }
 
   claim if succeeds {
-    every file in files {
+    new_folder.save returned _ and every file in files {
       any new_folder.add_file(_, name, contents) returned _ {
         name == titles.file_name(file.title) and contents == file.contents
       }
     }
   }
 
-  for file in files {
-    new_folder.add_file(edit tree, titles.file_name(file.title), file.contents)
-  }
+  new_folder.save(out, (edit tree) => {
+    for file in files {
+      new_folder.add_file(edit tree, titles.file_name(file.title), file.contents)
+    }
+  })
 }
 
 fn unpack(packs_path: Path, out: Path) {

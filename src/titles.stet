@@ -8,6 +8,9 @@ import ./layout
 pub const pack_extension = ".qpk"
 pub const supplement_extension = ".qps"
 
+// A pack or a supplement, to be saved under the name that its title gives it.
+pub data TitledFile { title: Str, contents: [u8] }
+
 // The pack is number 0.
 pub fn of(collection: Str, number: Size) -> Text {
   if number == 0 { collection } else { "{collection}/{number}" }
