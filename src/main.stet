@@ -8,6 +8,7 @@ import ./delivery
 import ./edition
 import ./history
 import ./holdings
+import ./library { Library }
 import ./library_folder
 import ./listing
 import ./new_folder
@@ -62,24 +63,15 @@ fn pack(library_path: Path, bundles_path: Path, out: Path, limits: Limits) {
   // No pack is saved unless the audit has passed.
   claim before save_files(_, _) { edition.publish returned _ }
 
-  // What's saved is an edition of the library that was loaded, for the user's bundles and depth.
+  // What's saved is an edition of the user's library, for the user's bundles and depth.
   claim before save_files(path, files) {
     path == out and any edition.publish(_, _, _, _, _) returned packs {
-      edition.are_files_of(files, packs) and any library_folder.load(_, _) returned library {
-        any sales.parse(_, _) returned bundles {
-          edition.is_edition_of(packs, library, parcels.before_updates(bundles), limits.depth)
-        }
+      edition.are_files_of(files, packs) and any load_inputs(folder, list, _) returned inputs {
+        sent = parcels.before_updates(inputs.bundles)
+        folder == library_path
+          and list == bundles_path
+          and edition.is_edition_of(packs, inputs.library, sent, limits.depth)
       }
-    }
-  }
-
-  claim before sales.parse(text, _) {
-    any io.read_text(path, _) returned contents { path == bundles_path and contents == text }
-  }
-
-  claim before library_folder.load(folder, _) {
-    any io.Folder.open_to_read(path) returned opened {
-      path == library_path and opened.name == folder.name
     }
   }
 
@@ -92,18 +84,16 @@ fn pack(library_path: Path, bundles_path: Path, out: Path, limits: Limits) {
   }
 
   new_folder.refuse_if_taken(out)
-  folder = io.Folder.open_to_read(library_path)
-  (names, others) = library_folder.list(folder)
-  if names.is_empty() {
-    fail error.other("{library_path} has no folder for any collection")
-  }
+  inputs = load_inputs(library_path, bundles_path, collections => {
+    if collections.is_empty() {
+      fail error.other("{library_path} has no folder for any collection")
+    }
+  })
 
-  warn_of_left_out(folder, others)
-  bundles = sales.parse(io.read_text(bundles_path), Set.of(names))
-  library = library_folder.load(folder, sales.packing_order(bundles, names))
-  packs = edition.publish(library, parcels.before_updates(bundles), limits.depth, limits.min_length)
+  sent = parcels.before_updates(inputs.bundles)
+  packs = edition.publish(inputs.library, sent, limits.depth, limits.min_length)
   save_files(out, edition.titled_files(packs))
-  io.write_stdout(edition.report(packs, bundles))
+  io.write_stdout(edition.report(packs, inputs.bundles))
 }
 
 fn update(
@@ -114,15 +104,47 @@ fn update(
   options: UpdateOptions,
 ) {
   // What's saved is an update of the user's files to the user's library, for the user's bundles.
-  claim before save_files(path, _) { path == out }
-  claim before save_files(_, files) {
-    any updating.publish(_, _, _, _) returned made {
-      edition.are_files_of(files, made.packs) and any history.load(path) returned past {
-        path == packs_path and any library_folder.load(_, _) returned today {
-          any sales.parse(_, _) returned bundles { made.is_of(past, today, bundles) }
+  claim before save_files(path, files) {
+    path == out and any updating.publish(_, _, _, _) returned made {
+      edition.are_files_of(files, made.packs) and any history.load(issued) returned past {
+        issued == packs_path and any load_inputs(folder, list, _) returned today {
+          folder == library_path
+            and list == bundles_path
+            and made.is_of(past, today.library, today.bundles)
         }
       }
     }
+  }
+
+  claim if succeeds { save_files returned _ }
+  claim never uses files except [files.read, save_files]
+
+  // Nothing is printed unless it's been saved.
+  claim before io.write_stdout(_) { save_files returned _ }
+
+  new_folder.refuse_if_taken(out)
+  past = history.load(packs_path)
+  today =
+    load_inputs(library_path, bundles_path, collections => past.refuse_if_dropped(collections))
+  made = updating.publish(past, today.library, today.bundles, options.min_length)
+  save_files(out, edition.titled_files(made.packs))
+
+  var lines = updating.notice(made.changes, today.bundles)
+  if options.cost and not made.changes.is_empty() {
+    lines += "\n" + edition.report(made.new_packs(), today.bundles)
+  }
+
+  io.write_stdout(lines)
+}
+
+data Inputs { library: Library, bundles: List<Bundle> }
+
+// Loads the list of bundles, and the library in the order that it's packed. Before either is read,
+// `check` may refuse the library by the names of its collections.
+fn load_inputs<E>(library_path: Path, bundles_path: Path, check: fn(Set<Text>) fails E) -> Inputs {
+  claim if succeeds {
+    (any library_folder.load(_, _) returned library { identical(library, result.library) })
+      and any sales.parse(_, _) returned bundles { identical(bundles, result.bundles) }
   }
 
   claim before sales.parse(text, _) {
@@ -135,30 +157,16 @@ fn update(
     }
   }
 
-  claim if succeeds { save_files returned _ }
-  claim never uses files except [files.read, save_files]
-
-  // Nothing is printed unless it's been saved.
-  claim before io.write_stdout(_) { save_files returned _ }
-
-  new_folder.refuse_if_taken(out)
-  past = history.load(packs_path)
   folder = io.Folder.open_to_read(library_path)
-  (names, others) = library_folder.list(folder)
-  past.refuse_if_dropped(Set.of(names))
-  warn_of_left_out(folder, others)
-
-  bundles = sales.parse(io.read_text(bundles_path), Set.of(names))
-  today = library_folder.load(folder, sales.packing_order(bundles, names))
-  made = updating.publish(past, today, bundles, options.min_length)
-  save_files(out, edition.titled_files(made.packs))
-
-  var lines = updating.notice(made.changes, bundles)
-  if options.cost and not made.changes.is_empty() {
-    lines += "\n" + edition.report(made.new_packs(), bundles)
+  (collections, others) = library_folder.list(folder)
+  check(Set.of(collections))
+  for name in others {
+    io.print_error("quotepack: {folder.name_of(name)} is left out, as it isn't a folder")
   }
 
-  io.write_stdout(lines)
+  bundles = sales.parse(io.read_text(bundles_path), Set.of(collections))
+  library = library_folder.load(folder, sales.packing_order(bundles, collections))
+  Inputs { library, bundles }
 }
 
 fn deliver(packs_path: Path, bundles_path: Path, name: Str, out: Path) {
@@ -254,12 +262,6 @@ fn list(packs_path: Path) {
   }
 
   io.write_stdout(lines)
-}
-
-fn warn_of_left_out(library: io.Folder, names: [Text]) {
-  for name in names {
-    io.print_error("quotepack: {library.name_of(name)} is left out, as it isn't a folder")
-  }
 }
 
 fn run(command: Command) {
