@@ -164,7 +164,7 @@ fn load_inputs<E>(library_path: Path, bundles_path: Path, check: fn(Set<Text>) f
     io.print_error("quotepack: {folder.name_of(name)} is left out, as it isn't a folder")
   }
 
-  bundles = sales.parse(io.read_text(bundles_path), Set.of(collections))
+  bundles = sales.parse(io.read_text(bundles_path), :in_library(Set.of(collections)))
   library = library_folder.load(folder, sales.packing_order(bundles, collections))
   Inputs { library, bundles }
 }
@@ -191,26 +191,22 @@ fn deliver(packs_path: Path, bundles_path: Path, name: Str, out: Path) {
   new_folder.refuse_if_taken(out)
   issued = pack_folder.load_all(packs_path)
   collections = Set.of(holdings.collections(issued).map(collection => "{collection.name}"))
-  bundle = read_bundle(bundles_path, name, collections)
+  bundle = read_bundle(bundles_path, name, :issued(collections))
   files = delivery.gather(issued, bundle)
   holdings.check(issued)
   save_files(out, files)
   io.write_stdout(delivery.receipt(bundle, files))
 }
 
-// Finds one bundle in a list that goes by the issued collections, and not by a library's.
-fn read_bundle(list_path: Path, name: Str, issued: Set<Text>) -> Bundle {
+// Finds one bundle in the list, all of whose lines have to be sound.
+fn read_bundle(list_path: Path, name: Str, known: sales.Known) -> Bundle {
   claim if succeeds {
     result.name == name and any io.read_text(path, _) returned text {
       path == list_path and sales.offers(text, result)
     }
   }
 
-  bundles = sales.parse(io.read_text(list_path), issued) catch sales.InvalidBundle(invalid) {
-    :unknown_collection(collection) = invalid.problem else fail invalid
-    fail sales.InvalidBundle { ..invalid, problem: :never_issued(collection) }
-  }
-
+  bundles = sales.parse(io.read_text(list_path), known)
   bundles.first_where(bundle => bundle.name == name) else fail sales.UnknownBundle { name }
 }
 

@@ -2,6 +2,9 @@
 
 pub data Bundle { name: Text, collections: Set<Text> }
 
+// The collections that a list may name.
+pub type Known = in_library(Set<Text>) | issued(Set<Text>)
+
 pub data InvalidBundle { line_number: Int, problem: Problem }
 
 pub type Problem =
@@ -38,8 +41,8 @@ UnknownBundle is Shown {
 }
 
 // Reads a list that has a line such as "tax-practice: statutes, tax" for each bundle. Blank lines
-// and comments are ignored. `known` has the collections of the library.
-pub fn parse(text: Str, known: Set<Text>) -> List<Bundle> {
+// and comments are ignored.
+pub fn parse(text: Str, known: Known) -> List<Bundle> {
   // No bundle on the list is overlooked, or taken to have other collections than it does.
   claim if succeeds {
     every line in text.trim_prefix("\u{feff}").lines() {
@@ -109,7 +112,7 @@ spec fn lists(line: Str, bundle: Bundle) -> Bool {
 }
 
 // Returns none for a blank line or a comment.
-fn parse_line(line: Str, known: Set<Text>) -> Bundle? {
+fn parse_line(line: Str, known: Known) -> Bundle? {
   claim if succeeds and result is none { line.is_blank() or is_comment(line) }
   claim if succeeds and result is some(bundle) { is_named(line, bundle) and lists(line, bundle) }
 
@@ -133,7 +136,7 @@ fn goes_on_after_break(comment: Str) -> Bool {
   chars[first + 1..].any(c => not "{c}".is_blank())
 }
 
-fn parse_bundle(line: Str, known: Set<Text>) -> Bundle {
+fn parse_bundle(line: Str, known: Known) -> Bundle {
   claim if succeeds { is_named(line, result) and lists(line, result) }
 
   (name, some(members)) = line.cut(':') else fail Problem.no_name
@@ -143,11 +146,18 @@ fn parse_bundle(line: Str, known: Set<Text>) -> Bundle {
   for member in members.split(',').list() {
     collection = member.trim()
     if collection.is_empty() { fail Problem.missing_collection_name }
-    if not known.has(collection) { fail Problem.unknown_collection(collection) }
+    known.refuse_if_lacking(collection)
     collections.add(collection)
   }
 
   Bundle { name: name.trim(), collections }
+}
+
+fn Known.refuse_if_lacking(self, collection: Str) fails Problem {
+  match self {
+    :in_library(names) => if not names.has(collection) { fail :unknown_collection(collection) }
+    :issued(names) => if not names.has(collection) { fail :never_issued(collection) }
+  }
 }
 
 // Returns the collections that `quoting` may quote, which are those that all of its buyers have.

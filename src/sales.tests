@@ -1,6 +1,8 @@
 import random
 
-fn known() -> Set<Text> { Set.of(["statutes", "tax", "family law", "drafts"]) }
+fn known() -> Known {
+  :in_library(Set.of(["statutes", "tax", "family law", "drafts"]))
+}
 
 const offers = """
   # What we sell
@@ -27,6 +29,7 @@ test "a mistake in the list is reported with its line" {
   expect parse("a:", known()) fails InvalidBundle { problem: :missing_collection_name, .. }
   expect parse("a: tax,", known()) fails InvalidBundle { problem: :missing_collection_name, .. }
   expect parse("a: Tax", known()) fails InvalidBundle { problem: :unknown_collection("Tax"), .. }
+  expect parse("a: tax", :issued(Set())) fails InvalidBundle { problem: :never_issued("tax"), .. }
   expect parse("a: tax\na: statutes", known()) fails InvalidBundle {
     line_number: 2,
     problem: :repeated_name("a"),
@@ -36,7 +39,7 @@ test "a mistake in the list is reported with its line" {
 test "the rarer kinds of white space are part of a collection's name" {
   name = "tax" + each("\u{b}", "\u{a0}", "\u{feff}")
   expect parse("a: {name}", known()) fails InvalidBundle { problem: :unknown_collection(_), .. }
-  expect parse("a: {name}", Set.of([name]))[0].collections == Set.of([name])
+  expect parse("a: {name}", :in_library(Set.of([name])))[0].collections == Set.of([name])
 }
 
 type LineKind = blank | note | commented_out | bundle | ambiguous
