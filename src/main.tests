@@ -1,10 +1,14 @@
 // These tests run the real main on a simulated machine.
 import random
 import shlex
-import ./format
 import server/scenarios {
   CommandResult, check_all_or_nothing, check_concurrent, read_file, read_file_bytes, run_command,
   start_command, write_file,
+}
+import ./format
+import ./scenes/machine {
+  contents_of, copy_file, expect_delivery, expect_refusal, failure, files_in, move_file,
+  read_listed, remove_file,
 }
 
 const section = "No person shall keep a goose upon the highway after dark."
@@ -12,6 +16,12 @@ const ruling = "A swan is not a goose, however it may behave at night."
 const tax_case = "Section 1 says: {section} We hold: {ruling}"
 const farm_case = "The tax court said ({ruling}) and so do we."
 
+// Runs a scene on a machine that has the program, and starts with these files.
+fn with_machine(files: [(Str, [u8])], scene: fn()) {
+  scenarios.run(main, autostart: false, files: files, scene)
+}
+
+// The library has acts, tax and farm. Tax quotes acts, and the bundles keep farm from quoting tax.
 fn with_library(scene: fn()) {
   files: List<(Str, [u8])> = [
     ("library/acts/geese.txt", section),
@@ -21,14 +31,10 @@ fn with_library(scene: fn()) {
     ("bundles", "city: acts, tax\ncountry: acts, farm\n"),
   ]
 
-  scenarios.run(main, autostart: false, files: files, scene)
+  with_machine(files, scene)
 }
 
-fn failure(message: Str) -> CommandResult {
-  CommandResult { exit_code: 1, stderr: "quotepack: {message}\n" }
-}
-
-fn pack_file(name: Str) -> List<u8> { read_file_bytes("packs/{name}.qpk") else panic("no pack") }
+fn pack_file(collection: Str) -> List<u8> { contents_of("packs/{collection}.qpk") }
 
 test "pack writes each collection, and reports the sizes of those files" with scenarios {
   with_library(() => {
@@ -84,7 +90,7 @@ test "a mistake in pack's input is reported" with scenarios {
 const lights = "A ship shall carry a light at her masthead from sunset to sunrise.\n"
 
 fn with_bundles(text: Str, scene: fn()) {
-  scenarios.run(main, autostart: false, () => {
+  with_machine([], () => {
     write_act_and_case(lights)
     write_file("bundles", text)
     scene()
@@ -266,7 +272,7 @@ fn with_odd_names(seed: u32, scene: fn(Map<Text, Text>)) {
     documents["{collections[rng.below(2)]}/{folder}{invent_name(edit rng)}"] = "text {number}"
   }
 
-  scenarios.run(main, autostart: false, () => {
+  with_machine([], () => {
     write_file("bundles", "")
     for name, text in documents { write_file("library/{name}", text) }
     scene(documents)
@@ -311,7 +317,7 @@ test "a missing, renamed or outdated pack is named" with scenarios {
 
     write_file("library/acts/geese.txt", section.replace("dark", "dusk"))
     expect run_command("pack library bundles amended").exit_code == 0
-    write_file("bought/acts.qpk", read_file_bytes("amended/acts.qpk") else panic("no pack"))
+    copy_file("amended/acts.qpk", "bought/acts.qpk")
     expect run_command("unpack bought out")
       == failure("tax was packed with another edition of acts")
   })
@@ -327,7 +333,7 @@ fn write_act_and_case(act: Str) {
 }
 
 test "mixed editions are refused, though their documents have the same CRC-32" with scenarios {
-  scenarios.run(main, autostart: false, () => {
+  with_machine([], () => {
     write_file("bundles", "all: statutes, tax\n")
     write_act_and_case(first_act)
     expect run_command("pack library bundles packs") == CommandResult {
@@ -471,12 +477,6 @@ test "list names the documents, and read prints one" with scenarios {
   })
 }
 
-// Reads each document that `list` names.
-fn read_listed(packs: Str) -> List<CommandResult> {
-  names = run_command("list {packs}").stdout.lines().map(line => "{line}")
-  names.map(name => run_command(shlex.join(["read", packs, name])))
-}
-
 test "a name that isn't safe to print is still listed so that read finds it" with scenarios {
   with_library(() => {
     // The first two are Möller and Müller in Latin-1, and the last is a careless conversion of one.
@@ -543,8 +543,6 @@ test "a reader that goes away ends the tool with 141" with scenarios {
   })
 }
 
-// ## Reading supplements
-
 // Makes a supplement by hand that follows the file `before`, and stores all of its text.
 fn supplement_of(title: Str, before: [u8], documents: [(Str, Str)]) -> List<u8> {
   var entries = List<format.Entry>(), text = ""
@@ -561,12 +559,6 @@ fn supplement_of(title: Str, before: [u8], documents: [(Str, Str)]) -> List<u8> 
   index = format.Index { title, max_depth: 4, needs, documents: entries }
   piece = format.Piece { start: 0, end: text.size, origin: :stored(0) }
   concat([format.encode(index, [piece]), text])
-}
-
-fn bought_file(name: Str) -> List<u8> { read_file_bytes("bought/{name}") else panic("no file") }
-
-fn remove_file(path: Str) {
-  scenarios.main_host().edit_disk(disk => _ = disk.files.swap_remove(path))
 }
 
 // The act is amended twice, and a second one comes and goes.
@@ -586,7 +578,7 @@ fn any_command() -> Str {
 
 test "supplements replace and withdraw documents, and quotations keep their words" with scenarios {
   with_supplements(() => {
-    expect bought_file("acts.1.qps").starts_with("QPS1")
+    expect contents_of("bought/acts.1.qps").starts_with("QPS1")
     expect run_command("list bought")
       == CommandResult { stdout: "acts/geese.txt\ntax/2026/swan.txt\ntax/empty.txt\n" }
     expect run_command("read bought acts/geese.txt") == CommandResult { stdout: "Three" }
@@ -637,7 +629,7 @@ test "a change to any byte of a supplement is noticed, and never gives older tex
   set_time_limit(120s)
   with_supplements(() => {
     name = each("acts.1.qps", "acts.2.qps")
-    sound = bought_file(name)
+    sound = contents_of("bought/{name}")
     for position in 0..sound.size {
       var damaged = copy sound
       damaged[position] ^= 1
@@ -662,7 +654,7 @@ test "read ignores supplements that the document's collection doesn't lead to" w
 test "a renamed supplement is refused, even if it's the last" with scenarios {
   with_supplements(() => {
     name = each("acts.3.qps", "acts.02.qps", "acts.2 (1).qps", "tax.1.qps", "x.1.qps", "acts.2.qpk")
-    write_file("bought/{name}", bought_file("acts.2.qps"))
+    write_file("bought/{name}", contents_of("bought/acts.2.qps"))
     remove_file("bought/acts.2.qps")
     result = run_command(any_command())
     expect result.exit_code == 1 and result.stdout == "" and result.stderr.contains(name)
@@ -671,20 +663,18 @@ test "a renamed supplement is refused, even if it's the last" with scenarios {
 
 test "a spare copy of a supplement only stops the commands that open every file" with scenarios {
   with_supplements(() => {
-    write_file("bought/acts.2 (1).qps", bought_file("acts.2.qps"))
+    write_file("bought/acts.2 (1).qps", contents_of("bought/acts.2.qps"))
     expect run_command("read bought acts/geese.txt") == CommandResult { stdout: "Three" }
     expect run_command("list bought")
       == failure("acts.2 (1).qps: a supplement's name is NAME.N.qps")
   })
 }
 
-// ## Updates
-
 const two_lights = "A ship shall carry two lights at her masthead from sunset to sunrise.\n"
 
 // The ticket's three weeks, with the first one packed into p0.
 fn with_weeks(scene: fn()) {
-  scenarios.run(main, autostart: false, () => {
+  with_machine([], () => {
     write_file("week0/statutes/act.txt", lights)
     write_file("week0/tax/case.txt", "Held: {lights}")
     write_file("week1/statutes/act.txt", two_lights)
@@ -730,13 +720,6 @@ fn with_updates(scene: fn()) {
 
     scene()
   })
-}
-
-fn copy_file(from: Str, to: Str) { write_file(to, read_file_bytes(from) else panic("no file")) }
-
-fn expect_refusal(command: Str, message: Str) {
-  expect run_command("{command} out") == failure(message)
-  expect run_command("list out") == failure("\"out\": no such file or folder")
 }
 
 test "two weeks of updates, and one with no change" with scenarios {
@@ -806,10 +789,7 @@ test "update refuses what unpack would, even damage to replaced text" with scena
   with_updates(() => {
     expect_refusal("update week2 week2 wider", "there are no packs in week2")
 
-    write_file(
-      "p1/statutes.qpk",
-      (read_file_bytes("p1/statutes.qpk") else []).replace("ship", "shop"),
-    )
+    write_file("p1/statutes.qpk", contents_of("p1/statutes.qpk").replace("ship", "shop"))
     for command in ["unpack p1", "update p1 week1 bundles"] {
       expect_refusal(command, "statutes/act.txt is damaged: its text doesn't match its checksum")
     }
@@ -900,8 +880,6 @@ test "--cost reports on the new files alone" with scenarios {
   })
 }
 
-// ## Deliveries
-
 const ferry_rule =
   "No person shall keep a ferry on the river without a licence from the harbour master."
 
@@ -922,7 +900,7 @@ fn ferries_act(fee: Str) -> Text {
 
 // The ticket's library, packed into p0 and then updated into p1.
 fn with_issued(scene: fn()) {
-  scenarios.run(main, autostart: false, () => {
+  with_machine([], () => {
     write_file("library/statutes/act.txt", ferries_act("ten"))
     write_file("library/tax/case.txt", ferry_case)
     write_file("library/tax.1/digest.txt", "A digest of the first series.\n")
@@ -961,27 +939,6 @@ fn with_issued(scene: fn()) {
 
     scene()
   })
-}
-
-// Returns all that's in a folder or below it, by name.
-fn files_in(folder: Str) -> Map<Text, List<u8>> {
-  var found = Map<Text, List<u8>>()
-  scenarios.main_host().edit_disk(disk => {
-    for path, contents in disk.files {
-      if path.strip_prefix("{folder}/") is some(name) { found[name] = contents }
-    }
-  })
-
-  found
-}
-
-// Delivers from the folder `packs` into "new", which has to get copies of just these files.
-fn expect_delivery(packs: Str, list_and_name: Str, line: Str, names: [Str]) {
-  issued = files_in(packs)
-  expect run_command("deliver {packs} {list_and_name} new") == CommandResult { stdout: "{line}\n" }
-  expect files_in("new") == Map.of(names, name => ("{name}", issued[name]))
-  expect files_in(packs) == issued
-  expect line.ends_with(" {names.sum(name => issued[name].size).with_commas()} bytes")
 }
 
 test "a new subscriber gets their bundle's packs and supplements, and nothing else" with scenarios {
@@ -1156,14 +1113,12 @@ test "two deliveries at once don't mix their files" with scenarios {
   })
 }
 
-// ## Renamed files
-
 const old_fee = "The fee is 664 pounds.\n"
 const new_fee = "The fee is now 302 pounds.\n"
 
 // An act is packed into p0, and amended in p1.
 fn with_amended_fee(scene: fn()) {
-  scenarios.run(main, autostart: false, () => {
+  with_machine([], () => {
     write_file("bundles", "acts: statutes\n")
     write_file("library/statutes/act.txt", old_fee)
     expect run_command("pack library bundles p0").exit_code == 0
@@ -1171,11 +1126,6 @@ fn with_amended_fee(scene: fn()) {
     expect run_command("update p0 library bundles p1").exit_code == 0
     scene()
   })
-}
-
-fn move_file(from: Str, to: Str) {
-  copy_file(from, to)
-  remove_file(from)
 }
 
 test "a renamed supplement doesn't give the old law" with scenarios {
@@ -1296,8 +1246,6 @@ test "a file whose title is damaged isn't said to be renamed" with scenarios {
   })
 }
 
-// ## Packs inside the library
-
 fn packed_document(path: Str) -> Text {
   "{path} is a pack or a supplement, so move it out of the library"
 }
@@ -1311,7 +1259,7 @@ test "packs that were saved inside a collection aren't sold with it" with scenar
 }
 
 test "a document may begin like a pack, or be named like one" with scenarios {
-  scenarios.run(main, autostart: false, () => {
+  with_machine([], () => {
     write_file("lib/shipping/about.txt", "QPK2 is the format.\n")
     write_file("lib/shipping/notes.qpk", "Not a pack.\n")
     write_file("bundles", "\u{c}# note\r \r\nsolo: shipping\r\r\n")
@@ -1374,7 +1322,7 @@ test "a pack that was issued as a document still reads, and can be withdrawn" wi
 }
 
 test "an unsold collection and an odd name go through each command" with scenarios {
-  scenarios.run(main, autostart: false, () => {
+  with_machine([], () => {
     for folder in ["lib", "week1"] {
       write_file("{folder}/statutes/act.txt", lights)
       write_file("{folder}/drafts/note.txt", lights)
