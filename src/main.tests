@@ -10,31 +10,16 @@ import ./scenes/machine {
   contents_of, copy_file, expect_delivery, expect_refusal, failure, files_in, move_file,
   read_listed, remove_file,
 }
-
-const section = "No person shall keep a goose upon the highway after dark."
-const ruling = "A swan is not a goose, however it may behave at night."
-const tax_case = "Section 1 says: {section} We hold: {ruling}"
-const farm_case = "The tax court said ({ruling}) and so do we."
+import ./scenes/setups {
+  farm_case, lights, pack_file, ruling, section, sold_acts, supplement_of, tax_case, two_lights,
+  with_handmade_supplements, with_library, with_lights_packed, with_lights_updated_twice,
+  with_purchase, with_qpk1_purchase, write_act_and_case,
+}
 
 // Runs a scene on a machine that has the program, and starts with these files.
-fn with_machine(files: [(Str, [u8])], scene: fn()) {
+pub fn with_machine(files: [(Str, [u8])], scene: fn()) {
   scenarios.run(main, autostart: false, files: files, scene)
 }
-
-// The library has acts, tax and farm. Tax quotes acts, and the bundles keep farm from quoting tax.
-fn with_library(scene: fn()) {
-  files: List<(Str, [u8])> = [
-    ("library/acts/geese.txt", section),
-    ("library/tax/2026/swan.txt", tax_case),
-    ("library/tax/empty.txt", ""),
-    ("library/farm/duck.txt", farm_case),
-    ("bundles", "city: acts, tax\ncountry: acts, farm\n"),
-  ]
-
-  with_machine(files, scene)
-}
-
-fn pack_file(collection: Str) -> List<u8> { contents_of("packs/{collection}.qpk") }
 
 test "pack writes each collection, and reports the sizes of those files" with scenarios {
   with_library(() => {
@@ -87,9 +72,7 @@ test "a mistake in pack's input is reported" with scenarios {
   })
 }
 
-const lights = "A ship shall carry a light at her masthead from sunset to sunrise.\n"
-
-fn with_bundles(text: Str, scene: fn()) {
+fn with_list(text: Str, scene: fn()) {
   with_machine([], () => {
     write_act_and_case(lights)
     write_file("bundles", text)
@@ -111,7 +94,7 @@ test "a line that could be a bundle or a comment is refused" with scenarios {
     ("\u{feff}#: tax\ncomplete: statutes, tax\n", 1),
   )
 
-  with_bundles(text, () => {
+  with_list(text, () => {
     expect run_command("pack library bundles packs") == ambiguous_line(line_number)
     expect run_command("list packs") == failure("\"packs\": no such file or folder")
   })
@@ -123,7 +106,7 @@ test "a comment can't hide a bundle behind an odd line break" with scenarios {
     ("all: statutes, tax\r\n# note\u{2028}solo: tax\r\n", 2),
   )
 
-  with_bundles("all: statutes, tax\n", () => {
+  with_list("all: statutes, tax\n", () => {
     expect run_command("pack library bundles packs").exit_code == 0
     write_file("pasted", text)
     expect_refusal(
@@ -135,7 +118,7 @@ test "a comment can't hide a bundle behind an odd line break" with scenarios {
 }
 
 test "a # later in a line is part of the bundle's name" with scenarios {
-  with_bundles("acts: statutes\nseller #1: tax\ncomplete: statutes, tax\n", () => {
+  with_list("acts: statutes\nseller #1: tax\ncomplete: statutes, tax\n", () => {
     expect run_command("pack library bundles packs") == CommandResult {
       stdout: """
         collection  original  packed  no boundaries  cost  depth  quotes
@@ -152,7 +135,7 @@ test "a # later in a line is part of the bundle's name" with scenarios {
 
 test "a bundle can be commented out" with scenarios {
   comments = "# old: tax\n## Part 2: practices\n#note\n#\n  #\tolder: tax\n#-----\n"
-  with_bundles(comments + "complete: statutes, tax\n", () => {
+  with_list(comments + "complete: statutes, tax\n", () => {
     expect run_command("pack library bundles packs") == CommandResult {
       stdout: """
         collection  original  packed  no boundaries  cost  depth  quotes
@@ -202,15 +185,6 @@ test "two runs at once don't mix their packs" with scenarios {
       busy: ["it's busy"],
     )
   )
-}
-
-// Packs the library, and delivers these collections to the folder "bought".
-fn with_purchase(collections: [Str], scene: fn()) {
-  with_library(() => {
-    expect run_command("pack library bundles packs").exit_code == 0
-    for name in collections { write_file("bought/{name}.qpk", pack_file(name)) }
-    scene()
-  })
 }
 
 test "each bundle unpacks by itself" with scenarios {
@@ -327,11 +301,6 @@ test "a missing, renamed or outdated pack is named" with scenarios {
 const first_act = "The fine for a late return is 1058 pounds. Seal ZPIk"
 const amended_act = "The fine for a late return is 1241 pounds. Seal cFog"
 
-fn write_act_and_case(act: Str) {
-  write_file("library/statutes/act.txt", act)
-  write_file("library/tax/case.txt", "Held: {act}")
-}
-
 test "mixed editions are refused, though their documents have the same CRC-32" with scenarios {
   with_machine([], () => {
     write_file("bundles", "all: statutes, tax\n")
@@ -359,21 +328,8 @@ test "mixed editions are refused, though their documents have the same CRC-32" w
   })
 }
 
-// The last program that wrote QPK1 made these from `with_library`. They stand for the packs that
-// buyers already have, so never make them again.
-const sold_acts: [u8] = embed "../test/qpk1/acts.qpk"
-const sold_tax: [u8] = embed "../test/qpk1/tax.qpk"
-
-fn with_sold_packs(scene: fn()) {
-  with_library(() => {
-    write_file("bought/acts.qpk", sold_acts)
-    write_file("bought/tax.qpk", sold_tax)
-    scene()
-  })
-}
-
 test "packs that were sold as QPK1 still list, read and unpack" with scenarios {
-  with_sold_packs(() => {
+  with_qpk1_purchase(() => {
     expect run_command("list bought")
       == CommandResult { stdout: "acts/geese.txt\ntax/2026/swan.txt\ntax/empty.txt\n" }
     expect run_command("read bought tax/2026/swan.txt") == CommandResult { stdout: tax_case }
@@ -385,7 +341,7 @@ test "packs that were sold as QPK1 still list, read and unpack" with scenarios {
 }
 
 test "packs that were sold as QPK1 are still checked for damage" with scenarios {
-  with_sold_packs(() => {
+  with_qpk1_purchase(() => {
     write_file("bought/acts.qpk", sold_acts.replace("goose", "moose"))
     expect run_command("read bought tax/2026/swan.txt")
       == failure("tax/2026/swan.txt is damaged: its text doesn't match its checksum")
@@ -397,7 +353,7 @@ test "packs that were sold as QPK1 are still checked for damage" with scenarios 
 }
 
 test "a pack never takes its source from the other format" with scenarios {
-  with_sold_packs(() => {
+  with_qpk1_purchase(() => {
     expect run_command("pack library bundles packs").exit_code == 0
     name = each("acts", "tax")
     write_file("bought/{name}.qpk", pack_file(name))
@@ -408,7 +364,7 @@ test "a pack never takes its source from the other format" with scenarios {
 }
 
 test "packs of both formats can share a folder, if neither quotes the other" with scenarios {
-  with_sold_packs(() => {
+  with_qpk1_purchase(() => {
     expect run_command("pack library bundles packs").exit_code == 0
     write_file("bought/farm.qpk", pack_file("farm"))
     expect run_command("unpack bought out") == CommandResult {}
@@ -543,41 +499,12 @@ test "a reader that goes away ends the tool with 141" with scenarios {
   })
 }
 
-// Makes a supplement by hand that follows the file `before`, and stores all of its text.
-fn supplement_of(title: Str, before: [u8], documents: [(Str, Str)]) -> List<u8> {
-  var entries = List<format.Entry>(), text = ""
-  for (name, contents) in documents {
-    checksum = format.Version.qps1.checksum(contents)
-    entries.push(format.Entry { name, start: text.size, end: text.size + contents.size, checksum })
-    text += contents
-  }
-
-  previous = format.decode_file(before).index.title
-  needs: List<format.Need> = [
-    format.Need { title: previous, fingerprint: format.fingerprint(before) },
-  ]
-  index = format.Index { title, max_depth: 4, needs, documents: entries }
-  piece = format.Piece { start: 0, end: text.size, origin: :stored(0) }
-  concat([format.encode(index, [piece]), text])
-}
-
-// The act is amended twice, and a second one comes and goes.
-fn with_supplements(scene: fn()) {
-  with_purchase(["acts", "tax"], () => {
-    first = supplement_of("acts/1", pack_file("acts"), [("ducks.txt", "No."), ("geese.txt", "Two")])
-    second = supplement_of("acts/2", first, [("geese.txt", "Three"), ("/ducks.txt", "")])
-    write_file("bought/acts.1.qps", first)
-    write_file("bought/acts.2.qps", second)
-    scene()
-  })
-}
-
 fn any_command() -> Str {
   each("read bought acts/geese.txt", "list bought", "unpack bought out")
 }
 
 test "supplements replace and withdraw documents, and quotations keep their words" with scenarios {
-  with_supplements(() => {
+  with_handmade_supplements(() => {
     expect contents_of("bought/acts.1.qps").starts_with("QPS1")
     expect run_command("list bought")
       == CommandResult { stdout: "acts/geese.txt\ntax/2026/swan.txt\ntax/empty.txt\n" }
@@ -594,7 +521,7 @@ test "supplements replace and withdraw documents, and quotations keep their word
 }
 
 test "without its last supplement, a collection reads as it did before" with scenarios {
-  with_supplements(() => {
+  with_handmade_supplements(() => {
     remove_file("bought/acts.2.qps")
     expect run_command("list bought").stdout.starts_with("acts/ducks.txt\nacts/geese.txt\n")
     expect run_command("read bought acts/geese.txt") == CommandResult { stdout: "Two" }
@@ -602,7 +529,7 @@ test "without its last supplement, a collection reads as it did before" with sce
 }
 
 test "a gap in a collection's files is named" with scenarios {
-  with_supplements(() => {
+  with_handmade_supplements(() => {
     name = each("acts.qpk", "acts.1.qps")
     remove_file("bought/{name}")
     expect run_command(any_command()) == failure("{name} is missing, and acts.2.qps comes after it")
@@ -610,7 +537,7 @@ test "a gap in a collection's files is named" with scenarios {
 }
 
 test "a supplement that was made for other files is refused" with scenarios {
-  with_supplements(() => {
+  with_handmade_supplements(() => {
     other = supplement_of("acts/1", pack_file("acts"), [("geese.txt", "Four")])
     write_file("bought/acts.1.qps", other)
     expect run_command(any_command())
@@ -627,7 +554,7 @@ test "a supplement that was made for other files is refused" with scenarios {
 
 test "a change to any byte of a supplement is noticed, and never gives older text" with scenarios {
   set_time_limit(120s)
-  with_supplements(() => {
+  with_handmade_supplements(() => {
     name = each("acts.1.qps", "acts.2.qps")
     sound = contents_of("bought/{name}")
     for position in 0..sound.size {
@@ -645,14 +572,14 @@ test "a change to any byte of a supplement is noticed, and never gives older tex
 }
 
 test "read ignores supplements that the document's collection doesn't lead to" with scenarios {
-  with_supplements(() => {
+  with_handmade_supplements(() => {
     write_file("bought/acts.1.qps", "junk")
     expect run_command("read bought tax/2026/swan.txt") == CommandResult { stdout: tax_case }
   })
 }
 
 test "a renamed supplement is refused, even if it's the last" with scenarios {
-  with_supplements(() => {
+  with_handmade_supplements(() => {
     name = each("acts.3.qps", "acts.02.qps", "acts.2 (1).qps", "tax.1.qps", "x.1.qps", "acts.2.qpk")
     write_file("bought/{name}", contents_of("bought/acts.2.qps"))
     remove_file("bought/acts.2.qps")
@@ -662,7 +589,7 @@ test "a renamed supplement is refused, even if it's the last" with scenarios {
 }
 
 test "a spare copy of a supplement only stops the commands that open every file" with scenarios {
-  with_supplements(() => {
+  with_handmade_supplements(() => {
     write_file("bought/acts.2 (1).qps", contents_of("bought/acts.2.qps"))
     expect run_command("read bought acts/geese.txt") == CommandResult { stdout: "Three" }
     expect run_command("list bought")
@@ -670,60 +597,8 @@ test "a spare copy of a supplement only stops the commands that open every file"
   })
 }
 
-const two_lights = "A ship shall carry two lights at her masthead from sunset to sunrise.\n"
-
-// The ticket's three weeks, with the first one packed into p0.
-fn with_weeks(scene: fn()) {
-  with_machine([], () => {
-    write_file("week0/statutes/act.txt", lights)
-    write_file("week0/tax/case.txt", "Held: {lights}")
-    write_file("week1/statutes/act.txt", two_lights)
-    write_file("week1/tax/case.txt", "Held: {lights}")
-    write_file("week1/tax/2027/swan.txt", "Now: {two_lights}")
-    write_file("week2/statutes/act.txt", two_lights)
-    write_file("week2/tax/old-case.txt", "Held: {lights}")
-    write_file("week2/tax/2027/swan.txt", "Now: {two_lights}")
-    write_file("week2/crime/r-v-hull.txt", "Guilty, since: {two_lights}")
-    write_file("bundles", "complete: statutes, tax\nacts: statutes\n")
-    write_file(
-      "wider",
-      "complete: statutes, tax, crime\nacts: statutes\ncrime practice: statutes, crime\n",
-    )
-
-    expect run_command("pack week0 bundles p0").exit_code == 0
-    scene()
-  })
-}
-
-// The same, with both updates made.
-fn with_updates(scene: fn()) {
-  with_weeks(() => {
-    expect run_command("update p0 week1 bundles p1") == CommandResult {
-      stdout: """
-        statutes.1.qps: 0 added, 1 changed, 0 withdrawn
-        tax.1.qps: 1 added, 0 changed, 0 withdrawn
-        Send to complete: statutes.1.qps, tax.1.qps
-        Send to acts: statutes.1.qps
-
-        """,
-    }
-
-    expect run_command("update p1 week2 wider p2") == CommandResult {
-      stdout: """
-        crime.qpk: 1 added, 0 changed, 0 withdrawn
-        tax.2.qps: 1 added, 0 changed, 1 withdrawn
-        Send to complete: crime.qpk, tax.2.qps
-        Send to crime practice: crime.qpk
-
-        """,
-    }
-
-    scene()
-  })
-}
-
 test "two weeks of updates, and one with no change" with scenarios {
-  with_updates(() => {
+  with_lights_updated_twice(() => {
     expect run_command("read p1 tax/case.txt") == CommandResult { stdout: "Held: {lights}" }
 
     write_file("p2/notes.txt", "")
@@ -742,7 +617,7 @@ test "two weeks of updates, and one with no change" with scenarios {
 }
 
 test "a new pack needs the supplement that it quotes" with scenarios {
-  with_updates(() => {
+  with_lights_updated_twice(() => {
     for name in ["crime.qpk", "statutes.qpk"] { copy_file("p2/{name}", "bought/{name}") }
     expect run_command(each("read bought crime/r-v-hull.txt", "list bought", "unpack bought out"))
       == failure("crime needs statutes.1.qps, which isn't here")
@@ -754,7 +629,7 @@ test "a new pack needs the supplement that it quotes" with scenarios {
 }
 
 test "update refuses bundles that no longer allow an issued reference" with scenarios {
-  with_updates(() => {
+  with_lights_updated_twice(() => {
     write_file(
       "narrow",
       each("complete: statutes, tax, crime\nchambers: tax\n", "acts: statutes\n"),
@@ -768,7 +643,7 @@ test "update refuses bundles that no longer allow an issued reference" with scen
 }
 
 test "update refuses a library that lacks an issued collection" with scenarios {
-  with_updates(() => {
+  with_lights_updated_twice(() => {
     expect_refusal(
       "update p2 {each("week1", "week1/statutes")} wider",
       "the collection crime was issued, but isn't in the library",
@@ -777,7 +652,7 @@ test "update refuses a library that lacks an issued collection" with scenarios {
 }
 
 test "update refuses QPK1 packs" with scenarios {
-  with_sold_packs(() => {
+  with_qpk1_purchase(() => {
     expect_refusal(
       "update bought library bundles",
       "acts.qpk is a QPK1 pack, which can't be updated, so pack again",
@@ -786,7 +661,7 @@ test "update refuses QPK1 packs" with scenarios {
 }
 
 test "update refuses what unpack would, even damage to replaced text" with scenarios {
-  with_updates(() => {
+  with_lights_updated_twice(() => {
     expect_refusal("update week2 week2 wider", "there are no packs in week2")
 
     write_file("p1/statutes.qpk", contents_of("p1/statutes.qpk").replace("ship", "shop"))
@@ -800,7 +675,7 @@ test "update refuses what unpack would, even damage to replaced text" with scena
 }
 
 test "update follows pack's rules for the library, the bundles and OUT" with scenarios {
-  with_weeks(() => {
+  with_lights_packed(() => {
     expect run_command("update p0 week1 bundles p0") == failure("\"p0\": it already exists")
     expect run_command(
       "update p0 week1 bundles out {each("--depth 2", "--min-length 0")}"
@@ -819,11 +694,11 @@ test "update follows pack's rules for the library, the bundles and OUT" with sce
 
 test "whatever fails, an update has all of its files or none" with scenarios {
   set_time_limit(120s)
-  with_weeks(() => check_all_or_nothing("update p0 week1 bundles p1"))
+  with_lights_packed(() => check_all_or_nothing("update p0 week1 bundles p1"))
 }
 
 test "two updates at once don't mix their files" with scenarios {
-  with_weeks(() => {
+  with_lights_packed(() => {
     check_concurrent("update p0 week1 bundles p1", "update p0 week2 wider p1", busy: ["it's busy"])
   })
 }
@@ -898,8 +773,8 @@ fn ferries_act(fee: Str) -> Text {
     """
 }
 
-// The ticket's library, packed into p0 and then updated into p1.
-fn with_issued(scene: fn()) {
+// Four collections, one of which is named tax.1, are packed into p0 and then updated into p1.
+fn with_ferries_updated_once(scene: fn()) {
   with_machine([], () => {
     write_file("library/statutes/act.txt", ferries_act("ten"))
     write_file("library/tax/case.txt", ferry_case)
@@ -942,7 +817,7 @@ fn with_issued(scene: fn()) {
 }
 
 test "a new subscriber gets their bundle's packs and supplements, and nothing else" with scenarios {
-  with_issued(() => {
+  with_ferries_updated_once(() => {
     for stray in ["tax.txt", "tax.qpk.bak", ".tax.2.qps", "tax/case.txt"] {
       write_file("p1/{stray}", "")
     }
@@ -956,14 +831,14 @@ test "a new subscriber gets their bundle's packs and supplements, and nothing el
 }
 
 test "the list may have just the one bundle, and tax.1 isn't part of tax" with scenarios {
-  with_issued(() => {
+  with_ferries_updated_once(() => {
     write_file("digest", "# one bundle only\ndigest: tax.1\n")
     expect_delivery("p1", "digest digest", "digest: 1 file, 76 bytes", ["tax.1.qpk"])
   })
 }
 
 test "deliver's line has commas, and shows the name as update does" with scenarios {
-  with_issued(() => {
+  with_ferries_updated_once(() => {
     (name, shown) = each(("§ 1/2", "§ 1/2"), ("-all", "-all"), ("a\tb/c", "a%09b%2Fc"))
     write_file("all", "{name} : statutes, tax, tax.1, crime")
     expect run_command("deliver p1 all -- '{name}' new")
@@ -974,7 +849,7 @@ test "deliver's line has commas, and shows the name as update does" with scenari
 }
 
 test "QPK1 packs are delivered, even beside newer ones of another depth" with scenarios {
-  with_sold_packs(() => {
+  with_qpk1_purchase(() => {
     expect run_command("pack library bundles packs --depth 1").exit_code == 0
     write_file("bought/farm.qpk", pack_file("farm"))
     expect_delivery("bought", "bundles city", "city: 2 files, 262 bytes", ["acts.qpk", "tax.qpk"])
@@ -982,14 +857,14 @@ test "QPK1 packs are delivered, even beside newer ones of another depth" with sc
 }
 
 test "a bundle's name is matched exactly" with scenarios {
-  with_issued(() => {
+  with_ferries_updated_once(() => {
     name = each("Tax practice", "tax", "tax practice ", "tax%20practice", "")
     expect_refusal("deliver p1 bundles '{name}'", "the list has no bundle named \"{name}\"")
   })
 }
 
 test "deliver refuses a bad line anywhere in the list" with scenarios {
-  with_issued(() => {
+  with_ferries_updated_once(() => {
     (line, problem) = each(
       ("land practice: statutes, land", "the issued files have no collection named \"land\""),
       ("news: tax/1", "the issued files have no collection named \"tax/1\""),
@@ -1004,7 +879,7 @@ test "deliver refuses a bad line anywhere in the list" with scenarios {
 
 test "a bundle that lacks what its files quote is refused, and doesn't stop the others"
     with scenarios {
-  with_issued(() => {
+  with_ferries_updated_once(() => {
     write_file("narrow", "chambers: tax\nacts: statutes\n")
     expect_refusal(
       "deliver p1 narrow chambers",
@@ -1017,7 +892,7 @@ test "a bundle that lacks what its files quote is refused, and doesn't stop the 
 }
 
 test "a bundle is refused even if only a supplement quotes what it lacks" with scenarios {
-  with_issued(() => {
+  with_ferries_updated_once(() => {
     write_file("library/crime/ferry.txt", ferry_case)
     expect run_command("update p1 library bundles p2").exit_code == 0
 
@@ -1031,7 +906,7 @@ test "a bundle is refused even if only a supplement quotes what it lacks" with s
 }
 
 test "deliver refuses what unpack would, even outside the bundle" with scenarios {
-  with_issued(() => {
+  with_ferries_updated_once(() => {
     issued = files_in("p1")
     match each(0..7) {
       0 => write_file("p1/statutes.qpk", issued["statutes.qpk"].replace("ten p", "two p"))
@@ -1051,7 +926,7 @@ test "deliver refuses what unpack would, even outside the bundle" with scenarios
 
 // Early programs packed the first of these names, and only a forged pack has the others.
 test "deliver refuses a document that unpack couldn't write" with scenarios {
-  with_issued(() => {
+  with_ferries_updated_once(() => {
     name = each(".partial-tree-of-old/a.txt", "../../escaped", "a", "a/b")
     documents = ["a", name].map(document => {
       format.Entry { name: document, start: 0, end: 0, checksum: format.Version.qpk2.checksum("") }
@@ -1090,7 +965,7 @@ test "paths are found to be unsavable just when saving them fails" (seed: u32) w
 }
 
 test "a delivery never goes into a folder that exists" with scenarios {
-  with_issued(() => {
+  with_ferries_updated_once(() => {
     out = each("p0", "p1")
     before = files_in(out)
     expect run_command("deliver p1 bundles digest {out}") == failure("\"{out}\": it already exists")
@@ -1100,11 +975,11 @@ test "a delivery never goes into a folder that exists" with scenarios {
 
 test "whatever fails, a delivery has all of its files or none" with scenarios {
   set_time_limit(120s)
-  with_issued(() => check_all_or_nothing("deliver p1 bundles 'tax practice' new"))
+  with_ferries_updated_once(() => check_all_or_nothing("deliver p1 bundles 'tax practice' new"))
 }
 
 test "two deliveries at once don't mix their files" with scenarios {
-  with_issued(() => {
+  with_ferries_updated_once(() => {
     check_concurrent(
       "deliver p1 bundles 'tax practice' new",
       "deliver p1 bundles digest new",
@@ -1175,7 +1050,7 @@ fn invent_new_name(proper: Str, edit rng: random.Rng) -> Text {
 test "whichever file gets whatever name, it's named in an error, and no text is old" (seed: u32)
     with scenarios {
   set_time_limit(120s)
-  with_updates(() => {
+  with_lights_updated_twice(() => {
     var rng = random.new(seed)
     proper = files_in("p2").keys().sorted()[rng.below(6)]
     name = invent_new_name(proper, edit rng)
@@ -1208,7 +1083,7 @@ test "whichever file gets whatever name, it's named in an error, and no text is 
 }
 
 test "a renamed QPK1 pack is noticed too" with scenarios {
-  with_sold_packs(() => {
+  with_qpk1_purchase(() => {
     move_file("bought/tax.qpk", "bought/tax.old")
     expect run_command(each("list bought", "read bought tax/empty.txt"))
       == failure("bought/tax.old: it's the pack of tax")
