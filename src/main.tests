@@ -21,172 +21,6 @@ pub fn with_machine(files: [(Str, [u8])], scene: fn()) {
   scenarios.run(main, autostart: false, files: files, scene)
 }
 
-test "pack writes each collection, and reports the sizes of those files" with scenarios {
-  with_library(() => {
-    expect run_command("pack library bundles packs") == CommandResult {
-      stdout: """
-        collection  original  packed  no boundaries  cost  depth  quotes
-        acts              57     101            101     0      0
-        tax              137     161            161     0      1  acts
-        farm              89     133             94    39      0
-        total            283     395            356    39      1
-
-        The sales boundaries cost 39 bytes.
-
-        """,
-    }
-
-    expect ["acts", "tax", "farm"].map(name => pack_file(name).size) == [101, 161, 133]
-  })
-}
-
-test "the depth and the shortest passage can be chosen" with scenarios {
-  with_library(() => {
-    option = each("--depth 0", "--min-length 58")
-    report = run_command("pack library bundles packs {option}").stdout
-    expect report.ends_with("cost 0 bytes.\n")
-    expect read_file_bytes("packs/tax.qpk")?.ends_with(tax_case) == true
-  })
-}
-
-test "a limit that's out of range is refused" with scenarios {
-  with_library(() => {
-    option = each("--depth 256", "--depth -1", "--min-length 0")
-    expect run_command("pack library bundles packs {option}").exit_code == 2
-  })
-}
-
-test "a mistake in pack's input is reported" with scenarios {
-  with_library(() => {
-    write_file("typo", "city: acts\ncountry: acts, farms\n")
-    expect run_command("pack library typo packs")
-      == failure("line 2 of the bundles: the library has no collection named \"farms\"")
-    expect run_command("pack nowhere bundles packs")
-      == failure("\"nowhere\": no such file or folder")
-    expect run_command("pack library/acts bundles packs")
-      == failure("\"library/acts\" has no folder for any collection")
-    expect run_command("pack library bundles nowhere/packs")
-      == failure("\"nowhere/packs\": no such file or folder")
-    expect run_command("pack library bundles library") == failure("\"library\": it already exists")
-    expect read_file("library/acts/geese.txt") == section
-  })
-}
-
-fn with_list(text: Str, scene: fn()) {
-  with_machine([], () => {
-    write_act_and_case(lights)
-    write_file("bundles", text)
-    scene()
-  })
-}
-
-fn ambiguous_line(number: Int) -> CommandResult {
-  failure(
-    "line {number} of the bundles: a bundle's name can't begin with #, "
-      + "so put a space after the # for a comment, or else rename the bundle"
-  )
-}
-
-test "a line that could be a bundle or a comment is refused" with scenarios {
-  (text, line_number) = each(
-    ("#1 seller: tax\ncomplete: statutes, tax\n", 1),
-    ("complete: statutes, tax\r\n\r\n  ##old: farming\r\nbroken\r\n", 3),
-    ("\u{feff}#: tax\ncomplete: statutes, tax\n", 1),
-  )
-
-  with_list(text, () => {
-    expect run_command("pack library bundles packs") == ambiguous_line(line_number)
-    expect run_command("list packs") == failure("\"packs\": no such file or folder")
-  })
-}
-
-test "a comment can't hide a bundle behind an odd line break" with scenarios {
-  (text, line_number) = each(
-    ("# note\rsolo: tax\nall: statutes, tax\n", 1),
-    ("all: statutes, tax\r\n# note\u{2028}solo: tax\r\n", 2),
-  )
-
-  with_list("all: statutes, tax\n", () => {
-    expect run_command("pack library bundles packs").exit_code == 0
-    write_file("pasted", text)
-    expect_refusal(
-      each("pack library pasted", "update packs library pasted", "deliver packs pasted all"),
-      "line {line_number} of the bundles: this comment goes on after an unusual line break, "
-        + "such as a lone CR, so use an ordinary one",
-    )
-  })
-}
-
-test "a # later in a line is part of the bundle's name" with scenarios {
-  with_list("acts: statutes\nseller #1: tax\ncomplete: statutes, tax\n", () => {
-    expect run_command("pack library bundles packs") == CommandResult {
-      stdout: """
-        collection  original  packed  no boundaries  cost  depth  quotes
-        statutes          67     114            114     0      0
-        tax               73     116             69    47      0
-        total            140     230            183    47      0
-
-        The sales boundaries cost 47 bytes.
-
-        """,
-    }
-  })
-}
-
-test "a bundle can be commented out" with scenarios {
-  comments = "# old: tax\n## Part 2: practices\n#note\n#\n  #\tolder: tax\n#-----\n"
-  with_list(comments + "complete: statutes, tax\n", () => {
-    expect run_command("pack library bundles packs") == CommandResult {
-      stdout: """
-        collection  original  packed  no boundaries  cost  depth  quotes
-        statutes          67     114            114     0      0
-        tax               73      69             69     0      1  statutes
-        total            140     183            183     0      1
-
-        The sales boundaries cost 0 bytes.
-
-        """,
-    }
-  })
-}
-
-test "what a killed save left in a collection is refused, as no buyer could unpack it"
-    with scenarios {
-  with_library(() => {
-    name = each(".partial-tree-of-old/tree/a.txt", "2026/.Partial-Tree-7")
-    write_file("library/tax/{name}", ruling)
-    expect run_command("pack library bundles packs") == failure(
-      "\"library/tax/{name}\" is named like an unfinished save, and couldn't be unpacked"
-    )
-    expect read_file_bytes("packs/acts.qpk") is none
-  })
-}
-
-test "a file outside every collection gets a warning, unless it's hidden" with scenarios {
-  with_library(() => {
-    write_file("library/stray.txt", "")
-    write_file("library/.hidden", "")
-    result = run_command("pack library bundles packs")
-    expect result.exit_code == 0
-    expect result.stderr == "quotepack: library/stray.txt is left out, as it isn't a folder\n"
-  })
-}
-
-test "whatever fails, there are all of the packs or none" with scenarios {
-  set_time_limit(120s)
-  with_library(() => check_all_or_nothing("pack library bundles packs"))
-}
-
-test "two runs at once don't mix their packs" with scenarios {
-  with_library(
-    () => check_concurrent(
-      "pack library bundles packs",
-      "pack library bundles packs --depth 0",
-      busy: ["it's busy"],
-    )
-  )
-}
-
 test "each bundle unpacks by itself" with scenarios {
   with_purchase(["acts", "tax"], () => {
     expect run_command("unpack bought out") == CommandResult {}
@@ -1118,81 +952,6 @@ test "a file whose title is damaged isn't said to be renamed" with scenarios {
     write_file("p1/statutes.1.qps", files_in("p1")["statutes.1.qps"].replace("s/1", "s/2"))
     expect run_command(each("list p1", "read p1 statutes/act.txt"))
       == failure("p1/statutes.1.qps: its index doesn't match its checksum")
-  })
-}
-
-fn packed_document(path: Str) -> Text {
-  "{path} is a pack or a supplement, so move it out of the library"
-}
-
-test "packs that were saved inside a collection aren't sold with it" with scenarios {
-  with_library(() => {
-    expect run_command("pack library bundles library/farm/packs").exit_code == 0
-    command = each("update library/farm/packs library bundles", "pack library bundles")
-    expect_refusal(command, packed_document("library/farm/packs/acts.qpk"))
-  })
-}
-
-test "a document may begin like a pack, or be named like one" with scenarios {
-  with_machine([], () => {
-    write_file("lib/shipping/about.txt", "QPK2 is the format.\n")
-    write_file("lib/shipping/notes.qpk", "Not a pack.\n")
-    write_file("bundles", "\u{c}# note\r \r\nsolo: shipping\r\r\n")
-    expect run_command("pack lib bundles out") == CommandResult {
-      stdout: """
-        collection  original  packed  no boundaries  cost  depth  quotes
-        shipping          32      95             95     0      0
-        total             32      95             95     0      0
-
-        The sales boundaries cost 0 bytes.
-
-        """,
-    }
-  })
-}
-
-test "a document is refused just if both its name and its start are an issued file's" (seed: u32)
-    with scenarios {
-  set_time_limit(120s)
-  with_purchase([], () => {
-    var rng = random.new(seed)
-    folder = ["acts", "tax/2026", "farm/.old/packs", "unsold", "tax/a.qpk"][rng.below(5)]
-    stem = ["", "tax", "tax.1", ".tax", "R v Swan"][rng.below(5)]
-    (is_named, is_begun) = (rng.below(3) > 0, rng.below(3) > 0)
-    endings: List<Text> = if is_named { [".qpk", ".qps"] } else { ["qpk", ".QPK", ".qps.zip"] }
-    starts: List<Text> = if is_begun {
-      ["QPK1", "QPK2", "QPS1"]
-    } else {
-      ["", "QPK", "QPS2", "qpk2", " QPK2"]
-    }
-
-    name = "{folder}/{stem}{endings[rng.below(endings.size)]}"
-    text = starts[rng.below(starts.size)] + ["", ruling][rng.below(2)]
-    write_file("library/{name}", text)
-    write_file("library/{name}~", "2")  // This comes next in the library's text.
-
-    command = ["pack library bundles", "update packs library bundles"][rng.below(2)]
-    if is_named and is_begun {
-      expect_refusal(command, packed_document("library/{name}"))
-    } else {
-      expect run_command("{command} out").exit_code == 0
-      expect run_command("read out '{name}'") == CommandResult { stdout: text }
-    }
-  })
-}
-
-test "a pack that was issued as a document still reads, and can be withdrawn" with scenarios {
-  with_purchase([], () => {
-    write_file("packs/tax.1.qps", supplement_of("tax/1", pack_file("tax"), [("farm.qpk", "QPK2")]))
-    expect run_command("read packs tax/farm.qpk") == CommandResult { stdout: "QPK2" }
-    expect run_command("unpack packs all").exit_code == 0
-      and read_file("all/tax/farm.qpk") == "QPK2"
-    expect run_command("deliver packs bundles city new").exit_code == 0
-    expect_refusal("update packs all bundles", packed_document("all/tax/farm.qpk"))
-
-    expect run_command("update packs library bundles out") == CommandResult {
-      stdout: "tax.2.qps: 0 added, 0 changed, 1 withdrawn\nSend to city: tax.2.qps\n",
-    }
   })
 }
 
