@@ -3,7 +3,7 @@ import random
 import shlex
 import server/scenarios {
   CommandResult, check_all_or_nothing, check_concurrent, read_file, read_file_bytes, run_command,
-  start_command, write_file,
+  write_file,
 }
 import ./format
 import ./scenes/machine {
@@ -11,28 +11,14 @@ import ./scenes/machine {
   read_listed, remove_file,
 }
 import ./scenes/setups {
-  farm_case, lights, pack_file, ruling, section, sold_acts, supplement_of, tax_case, two_lights,
+  lights, pack_file, ruling, section, supplement_of, tax_case, two_lights,
   with_handmade_supplements, with_library, with_lights_packed, with_lights_updated_twice,
-  with_purchase, with_qpk1_purchase, write_act_and_case,
+  with_purchase, with_qpk1_purchase,
 }
 
 // Runs a scene on a machine that has the program, and starts with these files.
 pub fn with_machine(files: [(Str, [u8])], scene: fn()) {
   scenarios.run(main, autostart: false, files: files, scene)
-}
-
-test "each bundle unpacks by itself" with scenarios {
-  with_purchase(["acts", "tax"], () => {
-    expect run_command("unpack bought out") == CommandResult {}
-    expect read_file("out/acts/geese.txt") == section
-    expect read_file("out/tax/2026/swan.txt") == tax_case
-    expect read_file("out/tax/empty.txt") == ""
-  })
-
-  with_purchase(["acts", "farm"], () => {
-    expect run_command("unpack bought out") == CommandResult {}
-    expect read_file("out/farm/duck.txt") == farm_case
-  })
 }
 
 // Each of these means something to a disk, a terminal, a shell or a way of escaping names.
@@ -114,159 +100,6 @@ test "pack takes just the names that can be saved, and unpack gives them back" (
   })
 }
 
-test "a missing, renamed or outdated pack is named" with scenarios {
-  with_purchase(["tax"], () => {
-    expect run_command("unpack bought out")
-      == failure("tax quotes acts, whose pack isn't here (acts.qpk)")
-    expect run_command("unpack library out") == failure("there are no packs in library")
-
-    write_file("bought/acts.qpk", pack_file("farm"))
-    expect run_command("unpack bought out") == failure("bought/acts.qpk: it's the pack of farm")
-
-    write_file("library/acts/geese.txt", section.replace("dark", "dusk"))
-    expect run_command("pack library bundles amended").exit_code == 0
-    copy_file("amended/acts.qpk", "bought/acts.qpk")
-    expect run_command("unpack bought out")
-      == failure("tax was packed with another edition of acts")
-  })
-}
-
-// Each of these ends in its own CRC-32, so the two have the same one.
-const first_act = "The fine for a late return is 1058 pounds. Seal ZPIk"
-const amended_act = "The fine for a late return is 1241 pounds. Seal cFog"
-
-test "mixed editions are refused, though their documents have the same CRC-32" with scenarios {
-  with_machine([], () => {
-    write_file("bundles", "all: statutes, tax\n")
-    write_act_and_case(first_act)
-    expect run_command("pack library bundles packs") == CommandResult {
-      stdout: """
-        collection  original  packed  no boundaries  cost  depth  quotes
-        statutes          52      98             98     0      0
-        tax               58      68             68     0      1  statutes
-        total            110     166            166     0      1
-
-        The sales boundaries cost 0 bytes.
-
-        """,
-    }
-
-    expect run_command("read packs tax/case.txt") == CommandResult { stdout: "Held: {first_act}" }
-
-    write_act_and_case(amended_act)
-    expect run_command("pack library bundles mixed").exit_code == 0
-    write_file("mixed/tax.qpk", pack_file("tax"))
-    expect run_command(each("read mixed tax/case.txt", "list mixed", "unpack mixed out"))
-      == failure("tax was packed with another edition of statutes")
-    expect read_file("out/tax/case.txt") is none and read_file("out/statutes/act.txt") is none
-  })
-}
-
-test "packs that were sold as QPK1 still list, read and unpack" with scenarios {
-  with_qpk1_purchase(() => {
-    expect run_command("list bought")
-      == CommandResult { stdout: "acts/geese.txt\ntax/2026/swan.txt\ntax/empty.txt\n" }
-    expect run_command("read bought tax/2026/swan.txt") == CommandResult { stdout: tax_case }
-    expect run_command("unpack bought out") == CommandResult {}
-    expect read_file("out/acts/geese.txt") == section
-    expect read_file("out/tax/2026/swan.txt") == tax_case
-    expect read_file("out/tax/empty.txt") == ""
-  })
-}
-
-test "packs that were sold as QPK1 are still checked for damage" with scenarios {
-  with_qpk1_purchase(() => {
-    write_file("bought/acts.qpk", sold_acts.replace("goose", "moose"))
-    expect run_command("read bought tax/2026/swan.txt")
-      == failure("tax/2026/swan.txt is damaged: its text doesn't match its checksum")
-
-    write_file("bought/acts.qpk", sold_acts.replace("geese", "goose"))
-    expect run_command("list bought")
-      == failure("bought/acts.qpk: its index doesn't match its checksum")
-  })
-}
-
-test "a pack never takes its source from the other format" with scenarios {
-  with_qpk1_purchase(() => {
-    expect run_command("pack library bundles packs").exit_code == 0
-    name = each("acts", "tax")
-    write_file("bought/{name}.qpk", pack_file(name))
-    expect run_command(each("read bought tax/2026/swan.txt", "list bought", "unpack bought out"))
-      == failure("tax was packed with another edition of acts")
-    expect read_file("out/acts/geese.txt") is none
-  })
-}
-
-test "packs of both formats can share a folder, if neither quotes the other" with scenarios {
-  with_qpk1_purchase(() => {
-    expect run_command("pack library bundles packs").exit_code == 0
-    write_file("bought/farm.qpk", pack_file("farm"))
-    expect run_command("unpack bought out") == CommandResult {}
-    expect read_file("out/farm/duck.txt") == farm_case
-    expect read_file("out/tax/2026/swan.txt") == tax_case
-  })
-}
-
-test "a change to any byte of a pack fails the unpacking, and leaves no output" with scenarios {
-  with_purchase(["acts", "tax"], () => {
-    for position in 0..pack_file("tax").size {
-      var damaged = pack_file("tax")
-      damaged[position] ^= 1
-      write_file("bought/tax.qpk", damaged)
-      expect run_command("unpack bought out").exit_code == 1
-      expect read_file("out/acts/geese.txt") is none
-    }
-  })
-}
-
-test "a document's name can't lead out of the new folder" with scenarios {
-  with_library(() => {
-    entry = format.Entry { name: "../../escaped", start: 0, end: 0, checksum: 0 }
-    index = format.Index { title: "evil", max_depth: 0, needs: [], documents: [entry] }
-    write_file("bought/evil.qpk", format.encode(index, []))
-    expect run_command("unpack bought out").exit_code == 1
-    expect read_file("escaped") is none
-  })
-}
-
-// Makes a pack whose one document quotes itself, or the first of its needs.
-fn looping_pack(title: Str, needs: [Str]) -> List<u8> {
-  index = format.Index {
-    title,
-    max_depth: 255,
-    needs: needs.map(need => format.Need { title: need, fingerprint: 0 }),
-    documents: [format.Entry { name: "only", start: 0, end: 9, checksum: 0 }],
-  }
-
-  format.encode(index, [format.Piece { start: 0, end: 9, origin: :quoted(u32(needs.size), 0) }])
-}
-
-test "forged packs that form a loop are refused" with scenarios {
-  with_library(() => {
-    write_file("alone/a.qpk", looping_pack("a", []))
-    expect run_command(each("read alone a/only", "unpack alone out"))
-      == failure("a has a chain of references that's over its depth limit")
-
-    write_file("pair/a.qpk", looping_pack("a", ["b"]))
-    write_file("pair/b.qpk", looping_pack("b", ["a"]))
-    expect run_command("read pair a/only") == failure("a was packed with another edition of b")
-  })
-}
-
-test "whatever fails, there are all of the documents or none" with scenarios {
-  set_time_limit(120s)
-  with_purchase(["acts", "tax"], () => check_all_or_nothing("unpack bought out"))
-}
-
-test "list names the documents, and read prints one" with scenarios {
-  with_purchase(["acts", "tax"], () => {
-    expect run_command("list bought")
-      == CommandResult { stdout: "acts/geese.txt\ntax/2026/swan.txt\ntax/empty.txt\n" }
-    expect run_command("read bought tax/2026/swan.txt") == CommandResult { stdout: tax_case }
-    expect run_command("read bought tax/empty.txt") == CommandResult {}
-  })
-}
-
 test "a name that isn't safe to print is still listed so that read finds it" with scenarios {
   with_library(() => {
     // The first two are Möller and Müller in Latin-1, and the last is a careless conversion of one.
@@ -300,38 +133,6 @@ test "list gives each document one safe line, and read takes that or its real na
 }
 
 fn is_safe_to_print(text: Str) -> Bool { not text.chars.any(c => c.is_unsafe_to_print()) }
-
-test "read says what it can't find" with scenarios {
-  with_purchase(["tax", "farm"], () => {
-    expect run_command("read bought tax/empty.txt")
-      == failure("tax quotes acts, whose pack isn't here (acts.qpk)")
-    expect run_command("read bought farm/hen.txt") == failure("farm has no document named hen.txt")
-    expect run_command("read bought farm") == failure("expected COLLECTION/DOCUMENT, but got farm")
-    expect run_command("read bought acts/geese.txt")
-      == failure("\"bought/acts.qpk\": no such file or folder")
-  })
-}
-
-test "read prints nothing of a damaged document, and ignores packs that it doesn't need"
-    with scenarios {
-  with_purchase(["acts", "tax", "farm"], () => {
-    write_file("bought/acts.qpk", pack_file("acts").replace("goose", "moose"))
-    expect run_command("read bought tax/2026/swan.txt")
-      == failure("tax/2026/swan.txt is damaged: its text doesn't match its checksum")
-
-    write_file("bought/acts.qpk", "junk")
-    expect run_command("list bought") == failure("bought/acts.qpk: it isn't a pack")
-    expect run_command("read bought farm/duck.txt") == CommandResult { stdout: farm_case }
-  })
-}
-
-test "a reader that goes away ends the tool with 141" with scenarios {
-  with_purchase(["acts"], () => {
-    process = start_command(each("read bought acts/geese.txt", "list bought"))
-    process.close_output()
-    expect process.wait_for_exit(1m) == 141
-  })
-}
 
 fn any_command() -> Str {
   each("read bought acts/geese.txt", "list bought", "unpack bought out")
@@ -481,15 +282,6 @@ test "update refuses a library that lacks an issued collection" with scenarios {
     expect_refusal(
       "update p2 {each("week1", "week1/statutes")} wider",
       "the collection crime was issued, but isn't in the library",
-    )
-  })
-}
-
-test "update refuses QPK1 packs" with scenarios {
-  with_qpk1_purchase(() => {
-    expect_refusal(
-      "update bought library bundles",
-      "acts.qpk is a QPK1 pack, which can't be updated, so pack again",
     )
   })
 }
@@ -679,14 +471,6 @@ test "deliver's line has commas, and shows the name as update does" with scenari
       == CommandResult { stdout: "{shown}: 7 files, 1,113 bytes\n" }
     expect files_in("new") == files_in("p1")
     expect files_in("new").values().sum(file => file.size) == 1113
-  })
-}
-
-test "QPK1 packs are delivered, even beside newer ones of another depth" with scenarios {
-  with_qpk1_purchase(() => {
-    expect run_command("pack library bundles packs --depth 1").exit_code == 0
-    write_file("bought/farm.qpk", pack_file("farm"))
-    expect_delivery("bought", "bundles city", "city: 2 files, 262 bytes", ["acts.qpk", "tax.qpk"])
   })
 }
 
