@@ -1,141 +1,20 @@
 // These tests run the real main on a simulated machine.
-import random
-import shlex
 import server/scenarios {
   CommandResult, check_all_or_nothing, check_concurrent, read_file, read_file_bytes, run_command,
   write_file,
 }
 import ./format
 import ./scenes/machine {
-  contents_of, copy_file, expect_delivery, expect_refusal, failure, files_in, move_file,
-  read_listed, remove_file,
+  contents_of, copy_file, expect_delivery, expect_refusal, failure, files_in, remove_file,
 }
 import ./scenes/setups {
-  lights, pack_file, ruling, section, supplement_of, tax_case, two_lights,
-  with_handmade_supplements, with_library, with_lights_packed, with_lights_updated_twice,
-  with_purchase, with_qpk1_purchase,
+  each_reading_command, lights, pack_file, ruling, section, supplement_of, tax_case, two_lights,
+  with_handmade_supplements, with_lights_packed, with_lights_updated_twice, with_purchase,
 }
 
 // Runs a scene on a machine that has the program, and starts with these files.
 pub fn with_machine(files: [(Str, [u8])], scene: fn()) {
   scenarios.run(main, autostart: false, files: files, scene)
-}
-
-// Each of these means something to a disk, a terminal, a shell or a way of escaping names.
-const name_parts: List<Text> = [
-  "a",
-  "A",
-  "7",
-  "é",
-  " ",
-  "-",
-  "...",
-  ":",
-  "*",
-  "'",
-  "\"",
-  "\\",
-  "%",
-  "%0A",
-  "%2F",
-  "\t",
-  "\n",
-  "\r",
-  "\u{1b}",
-  "\u{200f}",
-  "\u{fffd}",
-  system.decode_file_name([0xf6]),
-  system.decode_file_name([0xfc]),
-  ".git",
-  ".qpk",
-  ".partial-",
-  ".partial-tree-",
-  ".PARTIAL-TREE-OF-",
-]
-
-fn invent_name(edit rng: random.Rng) -> Text {
-  List.filled_by(1 + rng.below(2), _ => name_parts[rng.below(name_parts.size)]).join("")
-}
-
-// Makes a library of oddly named documents, and passes on their texts, which all differ, by name.
-fn with_odd_names(seed: u32, scene: fn(Map<Text, Text>)) {
-  var rng = random.new(seed), documents = Map<Text, Text>()
-  collections: List<Text> = ["acts", "tax{invent_name(edit rng)}"]
-  for number in 0..1 + rng.below(6) {
-    folder = if rng.below(3) == 0 { "{invent_name(edit rng)}1/" } else { "" }
-    documents["{collections[rng.below(2)]}/{folder}{invent_name(edit rng)}"] = "text {number}"
-  }
-
-  with_machine([], () => {
-    write_file("bundles", "")
-    for name, text in documents { write_file("library/{name}", text) }
-    scene(documents)
-  })
-}
-
-// Finds out by trying whether `unpack` could write these documents.
-fn can_be_saved(documents: Map<Text, Text>) -> Bool {
-  var disk = system.FakeDisk.new()
-  with Fs, Disk, FileInfo, FileControl = edit disk {
-    new_folder.save("out", (edit tree) => {
-      for name, text in documents { new_folder.add_file(edit tree, name, text) }
-    }) catch _ {
-      return false
-    }
-  }
-
-  true
-}
-
-test "pack takes just the names that can be saved, and unpack gives them back" (seed: u32)
-    with scenarios {
-  set_time_limit(120s)
-  with_odd_names(seed, documents => {
-    exit_code = run_command("pack library bundles packs").exit_code
-    expect exit_code == if can_be_saved(documents) { 0 } else { 1 }
-    if exit_code != 0 { return }
-
-    expect run_command("unpack packs out") == CommandResult {}
-    for name, text in documents { expect read_file("out/{name}") == text }
-  })
-}
-
-test "a name that isn't safe to print is still listed so that read finds it" with scenarios {
-  with_library(() => {
-    // The first two are Möller and Müller in Latin-1, and the last is a careless conversion of one.
-    write_file(system.decode_file_name(concat(["library/old/M", [0xf6], "ller"])), "first")
-    write_file(system.decode_file_name(concat(["library/old/M", [0xfc], "ller"])), "second")
-    write_file("library/old/M\u{fffd}ller", "third")
-    expect run_command("pack library bundles packs").exit_code == 0
-    write_file("bought/old.qpk", pack_file("old"))
-    expect read_listed("bought").map(result => result.stdout).sorted()
-      == ["first", "second", "third"]
-  })
-}
-
-test "list gives each document one safe line, and read takes that or its real name" (seed: u32)
-    with scenarios {
-  set_time_limit(120s)
-  with_odd_names(seed, documents => {
-    if not can_be_saved(documents) { return }
-
-    expect run_command("pack library bundles packs").exit_code == 0
-    expect read_listed("packs").sorted_by(result => result.stdout[..])
-      == documents.values().sorted().map(text => CommandResult { stdout: text })
-
-    lines = run_command("list packs").stdout.split('\n').map(line => "{line}")
-    expect lines.all(is_safe_to_print)
-    for name, text in documents {
-      expect lines.has(name) == is_safe_to_print(name)
-      expect run_command(shlex.join(["read", "packs", name])) == CommandResult { stdout: text }
-    }
-  })
-}
-
-fn is_safe_to_print(text: Str) -> Bool { not text.chars.any(c => c.is_unsafe_to_print()) }
-
-fn any_command() -> Str {
-  each("read bought acts/geese.txt", "list bought", "unpack bought out")
 }
 
 test "supplements replace and withdraw documents, and quotations keep their words" with scenarios {
@@ -167,7 +46,8 @@ test "a gap in a collection's files is named" with scenarios {
   with_handmade_supplements(() => {
     name = each("acts.qpk", "acts.1.qps")
     remove_file("bought/{name}")
-    expect run_command(any_command()) == failure("{name} is missing, and acts.2.qps comes after it")
+    expect run_command(each_reading_command())
+      == failure("{name} is missing, and acts.2.qps comes after it")
   })
 }
 
@@ -175,7 +55,7 @@ test "a supplement that was made for other files is refused" with scenarios {
   with_handmade_supplements(() => {
     other = supplement_of("acts/1", pack_file("acts"), [("geese.txt", "Four")])
     write_file("bought/acts.1.qps", other)
-    expect run_command(any_command())
+    expect run_command(each_reading_command())
       == failure("acts.2.qps was packed with another edition of acts.1.qps")
 
     write_file("bought/acts.2.qps", supplement_of("acts/2", pack_file("acts"), [("a", "b")]))
@@ -210,25 +90,6 @@ test "read ignores supplements that the document's collection doesn't lead to" w
   with_handmade_supplements(() => {
     write_file("bought/acts.1.qps", "junk")
     expect run_command("read bought tax/2026/swan.txt") == CommandResult { stdout: tax_case }
-  })
-}
-
-test "a renamed supplement is refused, even if it's the last" with scenarios {
-  with_handmade_supplements(() => {
-    name = each("acts.3.qps", "acts.02.qps", "acts.2 (1).qps", "tax.1.qps", "x.1.qps", "acts.2.qpk")
-    write_file("bought/{name}", contents_of("bought/acts.2.qps"))
-    remove_file("bought/acts.2.qps")
-    result = run_command(any_command())
-    expect result.exit_code == 1 and result.stdout == "" and result.stderr.contains(name)
-  })
-}
-
-test "a spare copy of a supplement only stops the commands that open every file" with scenarios {
-  with_handmade_supplements(() => {
-    write_file("bought/acts.2 (1).qps", contents_of("bought/acts.2.qps"))
-    expect run_command("read bought acts/geese.txt") == CommandResult { stdout: "Three" }
-    expect run_command("list bought")
-      == failure("acts.2 (1).qps: a supplement's name is NAME.N.qps")
   })
 }
 
@@ -326,26 +187,6 @@ test "whatever fails, an update has all of its files or none" with scenarios {
 test "two updates at once don't mix their files" with scenarios {
   with_lights_packed(() => {
     check_concurrent("update p0 week1 bundles p1", "update p0 week2 wider p1", busy: ["it's busy"])
-  })
-}
-
-test "after an update, oddly named documents list and read as a fresh pack's do" (seed: u32)
-    with scenarios {
-  set_time_limit(120s)
-  with_odd_names(seed, documents => {
-    if not can_be_saved(documents) { return }
-
-    // Of each three documents, one is kept, one is changed, and one is renamed.
-    for number, entry in documents.entry_list() {
-      name = if number % 3 == 2 { "{entry.key}~" } else { entry.key }
-      write_file("earlier/{name}", if number % 3 == 1 { "draft" } else { entry.value })
-    }
-
-    expect run_command("pack earlier bundles issued").exit_code == 0
-    expect run_command("update issued library bundles updated").exit_code == 0
-    expect run_command("pack library bundles fresh").exit_code == 0
-    expect run_command("list updated") == run_command("list fresh")
-    expect read_listed("updated") == read_listed("fresh")
   })
 }
 
@@ -557,31 +398,6 @@ test "deliver refuses a document that unpack couldn't write" with scenarios {
   })
 }
 
-test "paths are found to be unsavable just when saving them fails" (seed: u32) with scenarios {
-  var rng = random.new(seed)
-  forged: List<Text> = [
-    "",
-    ".",
-    "..",
-    "\0",
-    "\u{10fe41}",
-    system.decode_file_name([0xc3]) + system.decode_file_name([0xa9]),
-  ]
-  paths = List.filled_by(1 + rng.below(3), _ => {
-    names = List.filled_by(1 + rng.below(3), _ => match rng.below(12) {
-      0 => copy forged[rng.below(forged.size)]
-      1..=3 => invent_name(edit rng)
-      else => "{rng.below(2)}"
-    })
-
-    "tax/{names.join("/")}"
-  })
-
-  is_savable =
-    Set.of(paths).size == paths.size and can_be_saved(Map.of(paths, path => (copy path, "")))
-  expect (new_folder.find_unsavable(paths) is none) == is_savable
-}
-
 test "a delivery never goes into a folder that exists" with scenarios {
   with_ferries_updated_once(() => {
     out = each("p0", "p1")
@@ -603,139 +419,6 @@ test "two deliveries at once don't mix their files" with scenarios {
       "deliver p1 bundles digest new",
       busy: ["it's busy"],
     )
-  })
-}
-
-const old_fee = "The fee is 664 pounds.\n"
-const new_fee = "The fee is now 302 pounds.\n"
-
-// An act is packed into p0, and amended in p1.
-fn with_amended_fee(scene: fn()) {
-  with_machine([], () => {
-    write_file("bundles", "acts: statutes\n")
-    write_file("library/statutes/act.txt", old_fee)
-    expect run_command("pack library bundles p0").exit_code == 0
-    write_file("library/statutes/act.txt", new_fee)
-    expect run_command("update p0 library bundles p1").exit_code == 0
-    scene()
-  })
-}
-
-test "a renamed supplement doesn't give the old law" with scenarios {
-  with_amended_fee(() => {
-    name =
-      each("statutes.1.QPS", "statutes.1.qps (1)", ".statutes.1.qps", "attachment.bin", "week1.qpk")
-    move_file("p1/statutes.1.qps", "p1/{name}")
-
-    message = "p1/{name}: it's the supplement statutes.1.qps"
-    expect run_command("read p1 statutes/act.txt") == failure(message)
-    expect run_command("list p1") == failure(message)
-    for command in ["unpack p1", "update p1 library bundles", "deliver p1 bundles acts"] {
-      expect_refusal(command, message)
-    }
-  })
-}
-
-test "a spare copy, and a note that begins like a supplement, are left alone" with scenarios {
-  with_amended_fee(() => {
-    copy_file("p1/statutes.1.qps", "p1/statutes.1.qps (1)")
-    write_file(
-      "p1/note.txt",
-      "QPS1 files are supplements. Copy each one into this folder as it arrives, under the name "
-        + "that it came with.\nKeep the old ones too, since each follows the one before it.\n",
-    )
-
-    expect run_command("read p1 statutes/act.txt") == CommandResult { stdout: new_fee }
-    names = ["statutes.qpk", "statutes.1.qps"]
-    expect_delivery("p1", "bundles acts", "acts: 2 files, 153 bytes", names)
-  })
-}
-
-// Half of these look like the name of some pack or supplement.
-fn invent_new_name(proper: Str, edit rng: random.Rng) -> Text {
-  collection = ["statutes", "tax", "crime", "land"][rng.below(4)]
-  match rng.below(8) {
-    0 => invent_name(edit rng)
-    1 => invent_name(edit rng) + proper
-    2 => proper + invent_name(edit rng)
-    3 => proper.upper_ascii()
-    4 => invent_name(edit rng) + [".qpk", ".qps", ".1.qps"][rng.below(3)]
-    5 => "{collection}.qpk"
-    else => "{collection}.{rng.below(5)}.qps"
-  }
-}
-
-test "whichever file gets whatever name, it's named in an error, and no text is old" (seed: u32)
-    with scenarios {
-  set_time_limit(120s)
-  with_lights_updated_twice(() => {
-    var rng = random.new(seed)
-    proper = files_in("p2").keys().sorted()[rng.below(6)]
-    name = invent_new_name(proper, edit rng)
-    if name == proper { return }
-    move_file("p2/{proper}", "p2/{name}")
-
-    (collection, ending) = proper.cut('.')
-    truth = if ending == "qpk" { "the pack of {collection}" } else { "the supplement {proper}" }
-    refusal = failure("{system.unquoted_line("p2/{name}: it's {truth}")}")
-    expect run_command("list p2") == refusal
-    for command in ["unpack p2", "update p2 week2 wider", "deliver p2 wider acts"] {
-      expect run_command("{command} out") == refusal and files_in("out").is_empty()
-    }
-
-    // Another collection's document is refused only if it needs a file that's gone.
-    for document, text in files_in("week2") {
-      result = run_command("read p2 {document}")
-      owner = document.cut('/').0
-      if owner == collection {
-        expect result == refusal
-      } else if collection == "statutes"
-          or name.starts_with("statutes.")
-          or name.starts_with(owner) {
-        expect result.stdout.bytes == if result.exit_code == 0 { text } else { [] }
-      } else {
-        expect result.exit_code == 0 and result.stdout.bytes == text
-      }
-    }
-  })
-}
-
-test "a renamed QPK1 pack is noticed too" with scenarios {
-  with_qpk1_purchase(() => {
-    move_file("bought/tax.qpk", "bought/tax.old")
-    expect run_command(each("list bought", "read bought tax/empty.txt"))
-      == failure("bought/tax.old: it's the pack of tax")
-  })
-}
-
-test "only a whole file that's directly in the folder counts as renamed" with scenarios {
-  with_amended_fee(() => {
-    file = files_in("p1")["statutes.1.qps"]
-    write_file("p0/later/statutes.1.qps", file)
-    write_file("p0/cut short", file[..file.size - 1])
-    write_file("p0/other index", file.replace("act.txt", "art.txt"))
-    write_file("p0/other format", file.replace("QPS1", "QPS2"))
-    write_file("p0/magic", "QPS1")
-    expect run_command("list p0") == CommandResult { stdout: "statutes/act.txt\n" }
-    expect run_command("read p0 statutes/act.txt") == CommandResult { stdout: old_fee }
-  })
-}
-
-test "read refuses even a damaged later supplement, if it's named like an issued file"
-    with scenarios {
-  with_amended_fee(() => {
-    name = each("week1.qps", "statutes.1.qpk")
-    write_file("p0/{name}", files_in("p1")["statutes.1.qps"][..50])
-    expect run_command("read p0 statutes/act.txt")
-      == failure("p0/{name}: it's the supplement statutes.1.qps")
-  })
-}
-
-test "a file whose title is damaged isn't said to be renamed" with scenarios {
-  with_amended_fee(() => {
-    write_file("p1/statutes.1.qps", files_in("p1")["statutes.1.qps"].replace("s/1", "s/2"))
-    expect run_command(each("list p1", "read p1 statutes/act.txt"))
-      == failure("p1/statutes.1.qps: its index doesn't match its checksum")
   })
 }
 

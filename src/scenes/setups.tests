@@ -77,6 +77,11 @@ pub fn with_handmade_supplements(scene: fn()) {
   })
 }
 
+// Tries each command that reads the folder "bought".
+pub fn each_reading_command() -> Str {
+  each("read bought acts/geese.txt", "list bought", "unpack bought out")
+}
+
 pub const lights = "A ship shall carry a light at her masthead from sunset to sunrise.\n"
 
 pub const two_lights = "A ship shall carry two lights at her masthead from sunset to sunrise.\n"
