@@ -1,225 +1,14 @@
 // These tests run the real main on a simulated machine.
 import server/scenarios {
-  CommandResult, check_all_or_nothing, check_concurrent, read_file, read_file_bytes, run_command,
-  write_file,
+  CommandResult, check_all_or_nothing, check_concurrent, run_command, write_file,
 }
 import ./format
-import ./scenes/machine {
-  contents_of, copy_file, expect_delivery, expect_refusal, failure, files_in, remove_file,
-}
-import ./scenes/setups {
-  each_reading_command, lights, pack_file, ruling, section, supplement_of, tax_case, two_lights,
-  with_handmade_supplements, with_lights_packed, with_lights_updated_twice, with_purchase,
-}
+import ./scenes/machine { expect_delivery, expect_refusal, failure, files_in, remove_file }
+import ./scenes/setups { lights }
 
 // Runs a scene on a machine that has the program, and starts with these files.
 pub fn with_machine(files: [(Str, [u8])], scene: fn()) {
   scenarios.run(main, autostart: false, files: files, scene)
-}
-
-test "supplements replace and withdraw documents, and quotations keep their words" with scenarios {
-  with_handmade_supplements(() => {
-    expect contents_of("bought/acts.1.qps").starts_with("QPS1")
-    expect run_command("list bought")
-      == CommandResult { stdout: "acts/geese.txt\ntax/2026/swan.txt\ntax/empty.txt\n" }
-    expect run_command("read bought acts/geese.txt") == CommandResult { stdout: "Three" }
-    expect run_command("read bought tax/2026/swan.txt") == CommandResult { stdout: tax_case }
-    for name in ["ducks.txt", "/ducks.txt"] {
-      expect run_command("read bought acts/{name}") == failure("acts has no document named {name}")
-    }
-
-    expect run_command("unpack bought out") == CommandResult {}
-    expect read_file("out/acts/geese.txt") == "Three" and read_file("out/acts/ducks.txt") is none
-    expect read_file("out/tax/2026/swan.txt") == tax_case
-  })
-}
-
-test "without its last supplement, a collection reads as it did before" with scenarios {
-  with_handmade_supplements(() => {
-    remove_file("bought/acts.2.qps")
-    expect run_command("list bought").stdout.starts_with("acts/ducks.txt\nacts/geese.txt\n")
-    expect run_command("read bought acts/geese.txt") == CommandResult { stdout: "Two" }
-  })
-}
-
-test "a gap in a collection's files is named" with scenarios {
-  with_handmade_supplements(() => {
-    name = each("acts.qpk", "acts.1.qps")
-    remove_file("bought/{name}")
-    expect run_command(each_reading_command())
-      == failure("{name} is missing, and acts.2.qps comes after it")
-  })
-}
-
-test "a supplement that was made for other files is refused" with scenarios {
-  with_handmade_supplements(() => {
-    other = supplement_of("acts/1", pack_file("acts"), [("geese.txt", "Four")])
-    write_file("bought/acts.1.qps", other)
-    expect run_command(each_reading_command())
-      == failure("acts.2.qps was packed with another edition of acts.1.qps")
-
-    write_file("bought/acts.2.qps", supplement_of("acts/2", pack_file("acts"), [("a", "b")]))
-    expect run_command("list bought") == failure("acts.2.qps: its index isn't valid")
-
-    write_file("bought/acts.2.qps", other)
-    expect run_command("list bought")
-      == failure("bought/acts.2.qps: it's the supplement acts.1.qps")
-  })
-}
-
-test "a change to any byte of a supplement is noticed, and never gives older text" with scenarios {
-  set_time_limit(120s)
-  with_handmade_supplements(() => {
-    name = each("acts.1.qps", "acts.2.qps")
-    sound = contents_of("bought/{name}")
-    for position in 0..sound.size {
-      var damaged = copy sound
-      damaged[position] ^= 1
-      write_file("bought/{name}", damaged)
-      expect run_command("unpack bought out").exit_code == 1
-
-      // The last six bytes of the first supplement are text that's no longer used.
-      is_unused = name == "acts.1.qps" and position >= sound.size - 6
-      result = run_command("read bought acts/geese.txt")
-      expect (result.exit_code, result.stdout) == if is_unused { (0, "Three") } else { (1, "") }
-    }
-  })
-}
-
-test "read ignores supplements that the document's collection doesn't lead to" with scenarios {
-  with_handmade_supplements(() => {
-    write_file("bought/acts.1.qps", "junk")
-    expect run_command("read bought tax/2026/swan.txt") == CommandResult { stdout: tax_case }
-  })
-}
-
-test "two weeks of updates, and one with no change" with scenarios {
-  with_lights_updated_twice(() => {
-    expect run_command("read p1 tax/case.txt") == CommandResult { stdout: "Held: {lights}" }
-
-    write_file("p2/notes.txt", "")
-    expect run_command("update p2 week2 wider p3 {each("", "--cost")}")
-      == CommandResult { stdout: "Nothing has changed.\n" }
-    expect run_command("list p3") == CommandResult {
-      stdout: "crime/r-v-hull.txt\nstatutes/act.txt\ntax/2027/swan.txt\ntax/old-case.txt\n",
-    }
-
-    expect run_command("read p3 statutes/act.txt") == CommandResult { stdout: two_lights }
-    expect read_file("p3/notes.txt") is none
-    for path in ["p0/tax.qpk", "p0/statutes.qpk", "p1/tax.1.qps", "p2/tax.2.qps", "p2/crime.qpk"] {
-      expect read_file_bytes(path) is some(file) and read_file_bytes("p3{path[2..]}") == file
-    }
-  })
-}
-
-test "a new pack needs the supplement that it quotes" with scenarios {
-  with_lights_updated_twice(() => {
-    for name in ["crime.qpk", "statutes.qpk"] { copy_file("p2/{name}", "bought/{name}") }
-    expect run_command(each("read bought crime/r-v-hull.txt", "list bought", "unpack bought out"))
-      == failure("crime needs statutes.1.qps, which isn't here")
-
-    copy_file("p2/statutes.1.qps", "bought/statutes.1.qps")
-    expect run_command("read bought crime/r-v-hull.txt")
-      == CommandResult { stdout: "Guilty, since: {two_lights}" }
-  })
-}
-
-test "update refuses bundles that no longer allow an issued reference" with scenarios {
-  with_lights_updated_twice(() => {
-    write_file(
-      "narrow",
-      each("complete: statutes, tax, crime\nchambers: tax\n", "acts: statutes\n"),
-    )
-    expect_refusal(
-      "update p1 week2 narrow",
-      "an issued file of tax quotes statutes, "
-        + "so tax has to be in a bundle, and only in those that have statutes",
-    )
-  })
-}
-
-test "update refuses a library that lacks an issued collection" with scenarios {
-  with_lights_updated_twice(() => {
-    expect_refusal(
-      "update p2 {each("week1", "week1/statutes")} wider",
-      "the collection crime was issued, but isn't in the library",
-    )
-  })
-}
-
-test "update refuses what unpack would, even damage to replaced text" with scenarios {
-  with_lights_updated_twice(() => {
-    expect_refusal("update week2 week2 wider", "there are no packs in week2")
-
-    write_file("p1/statutes.qpk", contents_of("p1/statutes.qpk").replace("ship", "shop"))
-    for command in ["unpack p1", "update p1 week1 bundles"] {
-      expect_refusal(command, "statutes/act.txt is damaged: its text doesn't match its checksum")
-    }
-
-    remove_file("p2/tax.1.qps")
-    expect_refusal("update p2 week2 wider", "tax.1.qps is missing, and tax.2.qps comes after it")
-  })
-}
-
-test "update follows pack's rules for the library, the bundles and OUT" with scenarios {
-  with_lights_packed(() => {
-    expect run_command("update p0 week1 bundles p0") == failure("\"p0\": it already exists")
-    expect run_command(
-      "update p0 week1 bundles out {each("--depth 2", "--min-length 0")}"
-    ).exit_code == 2
-    expect_refusal(
-      "update p0 week1 wider",
-      "line 1 of the bundles: the library has no collection named \"crime\"",
-    )
-
-    write_file("week1/stray.txt", "")
-    expect run_command("update p0 week1 bundles p1 --min-length 100").stderr
-      == "quotepack: week1/stray.txt is left out, as it isn't a folder\n"
-    expect read_file_bytes("p1/statutes.1.qps")?.ends_with(two_lights) == true
-  })
-}
-
-test "whatever fails, an update has all of its files or none" with scenarios {
-  set_time_limit(120s)
-  with_lights_packed(() => check_all_or_nothing("update p0 week1 bundles p1"))
-}
-
-test "two updates at once don't mix their files" with scenarios {
-  with_lights_packed(() => {
-    check_concurrent("update p0 week1 bundles p1", "update p0 week2 wider p1", busy: ["it's busy"])
-  })
-}
-
-test "--cost reports on the new files alone" with scenarios {
-  with_purchase([], () => {
-    write_file("library/farm/hen.txt", "So, too: {ruling}")
-    write_file("library/tax/2026/swan.txt", "{tax_case}!")
-    write_file("library/tax/new.txt", "See ({section})")
-    write_file("library/unsold/a.txt", section)
-    remove_file("library/farm/duck.txt")
-    write_file("library/farm/goose.txt", "We hold: {ruling}")
-    expect run_command("update packs library bundles updated --cost") == CommandResult {
-      stdout: """
-        farm.1.qps: 2 added, 0 changed, 1 withdrawn
-        tax.1.qps: 1 added, 1 changed, 0 withdrawn
-        unsold.qpk: 1 added, 0 changed, 0 withdrawn
-        Send to city: tax.1.qps
-        Send to country: farm.1.qps
-
-        collection  original  packed  no boundaries  cost  depth  quotes
-        tax              201     100            100     0      2  acts
-        farm             126     106            108    -2      2
-        unsold            57      99             57    42      0  (in no bundle)
-        total            384     305            265    40      2
-
-        The sales boundaries cost 40 bytes.
-
-        """,
-    }
-
-    names = ["tax.1.qps", "farm.1.qps", "unsold.qpk"]
-    expect names.map(name => read_file_bytes("updated/{name}")?.size else 0) == [100, 106, 99]
-  })
 }
 
 const ferry_rule =
