@@ -1,24 +1,16 @@
 import io
 import system { FakeDisk }
-import ./edition { PackedVolume }
 import ./packer
 import ./parcels
-import ./samples { bundles_of, library_of, parcels_of }
+import ./samples { bundles_of, fill_folder, library_of, parcels_of }
 
 with Fs, Disk, FileInfo, FileControl = FakeDisk.new()
-
-fn deliver(packs: [PackedVolume]) {
-  io.make_folders("issued")
-  for packed in packs {
-    Fs.files["issued/{titles.file_name(packed.title)}"] = packed.file
-  }
-}
 
 test "a history gives back the very files that it was read from" (seed: u32) {
   (original, bundles) = samples.invent(seed)
   packs =
     edition.publish(original, parcels.before_updates(bundles), u8(seed % 4), 1 + Int(seed) / 4 % 9)
-  deliver(packs)
+  fill_folder("issued", packs)
 
   history = load("issued")
   history.refuse_if_crossed(bundles)
@@ -28,18 +20,18 @@ test "a history gives back the very files that it was read from" (seed: u32) {
 }
 
 // Here "b" quotes "c", and "a" quotes them both.
-fn deliver_three(max_depth: u8 = 2) {
+fn issue_three(max_depth: u8 = 2) {
   three = library_of([("c", "01234567"), ("b", "wxyz0123"), ("a", "4567wxyz")])
-  deliver(edition.publish(three, parcels_of(["a b c"]), max_depth, 4))
+  fill_folder("issued", edition.publish(three, parcels_of(["a b c"]), max_depth, 4))
 }
 
 test "a file comes after its sources, whatever their names" {
-  deliver_three()
+  issue_three()
   expect load("issued").library.text == "01234567wxyz01234567wxyz".bytes
 }
 
 test "every issued collection has to stay, and so does each source in its bundles" {
-  deliver_three()
+  issue_three()
   history = load("issued")
   expect history.refuse_if_dropped(Set.of(["a", "c", "d"])) fails Refusal.dropped("b")
   history.refuse_if_crossed(bundles_of(["a b c", "b c", "c"]))
@@ -49,8 +41,8 @@ test "every issued collection has to stay, and so does each source in its bundle
 }
 
 test "packs that differ in depth limit are refused" {
-  deliver_three()
-  deliver(edition.publish(library_of([("d", "")]), [], 3, 4))
+  issue_three()
+  Fs.files["issued/d.qpk"] = edition.publish(library_of([("d", "")]), [], 3, 4)[0].file
   expect load("issued") fails Refusal.mixed_depths("a.qpk", "d.qpk")
 }
 

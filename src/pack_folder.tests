@@ -7,7 +7,7 @@ import ./holdings { read_document }
 import ./library { Library }
 import ./parcels
 import ./sales { Bundle }
-import ./samples
+import ./samples { fill_folder }
 
 with Fs, Disk, FileInfo, FileControl = FakeDisk.new()
 
@@ -38,21 +38,13 @@ fn PackFolder.all_documents(self) -> Map<Text, List<u8>> {
   documents
 }
 
-fn deliver(packs: [edition.PackedVolume], bought: Set<Text>) {
-  io.remove_tree("bought")
-  io.make_folders("bought")
-  for packed in packs {
-    if bought.has(packed.title) { Fs.files["bought/{packed.title}.qpk"] = packed.file }
-  }
-}
-
 test "each way of reading gives a buyer every document of their bundle" (seed: u32) {
   set_time_limit(120s)
   (library, bundles) = invent(seed)
   packs =
     edition.publish(library, parcels.before_updates(bundles), u8(seed % 5), 4 + Int(seed) / 5 % 6)
   for bundle in bundles.filter(bundle => not bundle.collections.is_empty()) {
-    deliver(packs, bundle.collections)
+    fill_folder("bought", packs, bundle.collections)
     expected = documents_of(library, bundle.collections)
     for name, text in expected { expect read_document("bought", name) == text }
 
@@ -67,18 +59,17 @@ test "each way of reading gives a buyer every document of their bundle" (seed: u
 }
 
 // Packs "tax", whose only document quotes "acts" in hundreds of places.
-fn deliver_many_quotations() -> List<u8> {
+fn buy_many_quotations() -> List<u8> {
   var rng = random.new(1)
   acts = List.filled_by(4000, _ => u8('a' + rng.below(26))).utf8_lossy()
   tax = List.filled_by(500, i => "{i}{acts[rng.below(3900)..][..20]}").join("")
   library = samples.library_of([("acts", acts), ("tax", tax)])
-  bundles = samples.bundles_of(["acts tax"])
-  deliver(edition.publish(library, parcels.before_updates(bundles), 2, 16), bundles[0].collections)
+  fill_folder("bought", edition.publish(library, samples.parcels_of(["acts tax"]), 2, 16))
   tax.bytes
 }
 
 test "a read has fewer marks than an unpacking, and works with one file open at a time" {
-  text = deliver_many_quotations()
+  text = buy_many_quotations()
   folder = open_for("bought", "tax", "only")
   expect 3 < folder.shelf.packs[0].marks.size < open_all("bought").shelf.packs[1].marks.size / 3
   expect folder.read(0, folder.shelf.packs[0].index.documents, 1) == [text]
@@ -89,7 +80,7 @@ test "a pack that changes after it's opened gives an error or the right text" (
   byte: u8,
   is_cut: Bool,
 ) {
-  text = deliver_many_quotations()
+  text = buy_many_quotations()
   folder = open_for("bought", "tax", "only")
   edit file = Fs.files[each("bought/acts.qpk", "bought/tax.qpk")]
   if is_cut { file.truncate(position % file.size) } else { file[position % file.size] = byte }
@@ -99,7 +90,7 @@ test "a pack that changes after it's opened gives an error or the right text" (
 }
 
 test "a pack that changes just before it's preloaded gives an error" {
-  _ = deliver_many_quotations()
+  _ = buy_many_quotations()
   var folder = open_all("bought")
 
   // This flips the last few pieces between stored and quoted, or moves their sources.
@@ -154,7 +145,7 @@ test "mixed editions are refused, whatever checksum a document carries" (seed: u
   var rng = random.new(seed)
   (first, amended) = invent_amendment(each(Seal.all), edit rng)
   start = rng.below(2) * rng.below(16)
-  deliver(publish_act(first, start), Set.of(["acts", "tax"]))
+  fill_folder("bought", publish_act(first, start))
   opened = open_for("bought", "tax", "only")
 
   Fs.files["bought/acts.qpk"] = publish_act(amended, start)[0].file

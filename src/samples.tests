@@ -1,13 +1,16 @@
 // Small libraries for the tests of several modules.
+import io
 import random
 import ./anchors
 import ./buckets
+import ./edition { PackedVolume }
 import ./prefix_sort
 import ./repeats { MinLength, Repeats }
 import ./format { Piece }
 import ./library { Library }
 import ./parcels { Parcel }
 import ./sales { Bundle }
+import ./titles
 
 // Makes a library whose volumes each have one document.
 pub fn library_of(volumes: [(Str, Str)]) -> Library {
@@ -100,6 +103,16 @@ pub fn repeats_by_anchors(text: [u8], min_length: MinLength, large_group: Size) 
   limits = prefix_sort.Limits { max_kept: text.size, bucket_size: 500, large_group }
   groups = prefix_sort.sort(text, prefix, limits) else panic("the limit is the whole text")
   repeats.among(text, anchors.sort_groups(text, prefix, groups), min_length)
+}
+
+// Leaves the folder with just the files of these collections, or else with all of the files.
+pub fn fill_folder(folder: Path, packs: [PackedVolume], collections: read Set<Text>? = none) {
+  io.remove_tree(folder)
+  io.make_folders(folder)
+  for packed in packs {
+    if collections?.has(titles.collection(packed.title)) == false { continue }
+    io.save("{folder}/{titles.file_name(packed.title)}", packed.file, durable: false)
+  }
 }
 
 pub fn pieces_of(file: [u8]) -> List<Piece> {

@@ -1,12 +1,12 @@
 import io
 import random
 import system { FakeDisk }
-import ./delivery as delivering
+import ./delivery
 import ./format
 import ./holdings
 import ./meaning
 import ./pack_folder
-import ./samples
+import ./samples { fill_folder }
 import ./shelf
 
 with Fs, Disk, FileInfo, FileControl = FakeDisk.new()
@@ -26,16 +26,6 @@ fn library_from(documents: Documents, bundles: [Bundle]) -> Library {
   library
 }
 
-fn deliver(folder: Path, packs: [PackedVolume], bought: Set<Text>) {
-  io.remove_tree(folder)
-  io.make_folders(folder)
-  for packed in packs {
-    if bought.has(titles.collection(packed.title)) {
-      io.save("{folder}/{titles.file_name(packed.title)}", packed.file, durable: false)
-    }
-  }
-}
-
 fn update_issued(documents: Documents, bundles: [Bundle], min_length: MinLength) -> Update {
   today = library_from(documents, bundles)
   update = publish(history.load("issued"), today, bundles, min_length)
@@ -46,7 +36,7 @@ fn update_issued(documents: Documents, bundles: [Bundle], min_length: MinLength)
   expect update.packs.map(packed => packed.unbounded_size)
     == together.packs.map(packed => Int(packed.file.size))
 
-  deliver("issued", update.packs, Set.of(documents.keys()))
+  fill_folder("issued", update.packs)
   update
 }
 
@@ -57,7 +47,7 @@ fn pack_issued(documents: Documents, bundles: [Bundle], max_depth: u8, min_lengt
     max_depth,
     min_length,
   )
-  deliver("issued", packs, Set.of(documents.keys()))
+  fill_folder("issued", packs)
 }
 
 const document_names: List<Text> = ["a", "a.txt", "a/b", "b", "é"]
@@ -83,7 +73,7 @@ fn revise(edit documents: Map<Text, List<u8>>, edit written: List<u8>, edit rng:
   }
 }
 
-// This is the ticket's rule in its own words.
+// What an update should issue, worked out from the documents alone.
 fn plain_changes(before: Documents, after: Documents, earlier: [PackedVolume]) -> List<Change> {
   var changes = List<Change>()
   for name, now in after {
@@ -114,7 +104,7 @@ fn unpacked(folder: Path) -> Documents {
 }
 
 fn expect_buyer_has(documents: Documents, packs: [PackedVolume], bought: Set<Text>) {
-  deliver("bought", packs, bought)
+  fill_folder("bought", packs, bought)
   var expected = copy documents
   expected.retain((name, _) => bought.has(name))
   expect unpacked("bought") == expected
@@ -143,8 +133,8 @@ fn expect_subscribers_served(documents: Documents, packs: [PackedVolume]) {
       if (choice >> bit) % 2 == 1 { bought.add(name) }
     }
 
-    deliver("bought", packs, bought)
-    files = delivering.gather(issued, Bundle { name: "new", collections: bought }) catch _ {
+    fill_folder("bought", packs, bought)
+    files = delivery.gather(issued, Bundle { name: "new", collections: bought }) catch _ {
       expect pack_folder.open_all("bought") fails shelf.Unreadable.missing_source(_, _)
       continue
     }
@@ -249,7 +239,7 @@ test "changing one word of an act takes under 1 KB, even the twentieth time" (se
     at = rng.below(act.size - 12)
     act = concat([act[..at], List.filled_by(12, _ => u8('A' + rng.below(26))), act[at + 7..]])
     update = publish(history.load("issued"), library_from(one_act(name, act), []), [], 32)
-    deliver("issued", update.packs, Set.of([copy name]))
+    fill_folder("issued", update.packs)
     expect update.new_packs()[0].file.size < 1000
   }
 }
@@ -286,7 +276,7 @@ fn invent_weeks(take documents: Documents, edit rng: random.Rng) -> Map<Text, Is
   for _ in 0..3 {
     for name in ["a", "b", "a", "b"] { revise(edit documents[name], edit written, edit rng) }
     update = publish(history.load("issued"), library_from(documents, bundles), bundles, 4)
-    deliver("issued", update.packs, bundles[0].collections)
+    fill_folder("issued", update.packs)
     for packed in update.new_packs() {
       issues[packed.title] = Issue {
         file: packed.file,

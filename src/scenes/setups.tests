@@ -24,7 +24,7 @@ pub fn with_library(scene: fn()) {
 
 pub fn pack_file(collection: Str) -> List<u8> { contents_of("packs/{collection}.qpk") }
 
-// The same, packed into "packs", with these collections' packs copied to "bought".
+// That library is packed into "packs", with these collections' packs copied to "bought".
 pub fn with_purchase(collections: [Str], scene: fn()) {
   with_library(() => {
     expect run_command("pack library bundles packs").exit_code == 0
