@@ -1,8 +1,7 @@
 #!/usr/bin/env python3
 """Packs a large invented library with $PROGRAM, and checks the spec's rules on the result.
 
-The packs are read by a second decoder, written from the description in src/format.stet, which
-keeps the depth of every byte. The optional argument is the library's size in megabytes.
+The packs are read by decoder.py. The optional argument is the library's size in megabytes.
 """
 import itertools
 import os
@@ -12,6 +11,9 @@ import subprocess
 import sys
 import time
 from pathlib import Path
+
+sys.dont_write_bytecode = True
+from decoder import Buyer
 
 DEPTH = 3
 BUNDLES = {
@@ -53,67 +55,6 @@ def invent_library(size):
     return library
 
 
-class Reader:
-    def __init__(self, data):
-        self.data, self.at = data, 0
-
-    def take(self, size):
-        self.at += size
-        return self.data[self.at - size:self.at]
-
-    def number(self):
-        value = 0
-        for shift in itertools.count(0, 7):
-            [byte] = self.take(1)
-            value |= (byte & 127) << shift
-            if byte < 128:
-                return value
-
-    def name(self):
-        return self.take(self.number()).decode()
-
-
-ONE_DEEPER = bytes(range(1, 256)) + b"\xff"
-
-
-def decode(collection, bought, decoded, folder="packs", limit=DEPTH):
-    """Adds a collection's text, depths and documents to `decoded`, using only `bought` packs."""
-    assert collection in bought, f"a buyer of {bought} is sent to {collection}"
-    if collection in decoded:
-        return decoded[collection]
-
-    data = Path(f"{folder}/{collection}.qpk").read_bytes()
-    index, stored = Reader(data[20:]), Reader(data[20 + int.from_bytes(data[4:12], "little"):])
-    assert (index.name(), index.take(1)[0]) == (collection, limit)
-
-    text, depths, sizes = bytearray(), bytearray(), {}
-    sources = [(text, depths)]
-    for _ in range(index.number()):
-        sources.append(decode(index.name(), bought, decoded, folder, limit)[:2])
-        index.take(8)
-    for _ in range(index.number()):
-        name = index.name()
-        sizes[name] = index.number()
-        index.take(4)
-
-    total = sum(sizes.values())
-    while len(text) < total:
-        size, is_quoted = divmod(index.number(), 2)
-        if is_quoted:
-            source_text, source_depths = sources[index.number()]
-            start = index.number()
-            assert start + size <= len(source_text), "a reference points forward"
-            text += source_text[start:start + size]
-            depths += source_depths[start:start + size].translate(ONE_DEEPER)
-        else:
-            text += stored.take(size)
-            depths += bytes(size)
-
-    rest = Reader(text)
-    decoded[collection] = (text, depths, {name: rest.take(size) for name, size in sizes.items()})
-    return decoded[collection]
-
-
 def run(*arguments):
     start = time.monotonic()
     command = [os.environ["PROGRAM"], *arguments]
@@ -129,9 +70,9 @@ def check_nothing_is_missed(packing_order):
     tries the passages that begin with one pair of bytes, which is about one in a hundred.
     """
     run("pack", "--depth", "255", "library", "one-bundle", "deep")
-    decoded, first_ends, offset, repeats = {}, {}, 0, 0
+    buyer, first_ends, offset, repeats = Buyer("deep", packing_order, 255), {}, 0, 0
     for collection in packing_order:
-        text, depths, _ = decode(collection, packing_order, decoded, "deep", 255)
+        text, depths, _, _ = buyer.volume(collection)
         for match in re.finditer(rb"(?=( e.{30}))", text, re.DOTALL):
             at = match.start()
             if first_ends.setdefault(bytes(match[1]), offset + at + 32) <= offset + at:
@@ -155,9 +96,9 @@ def main():
     print(report)
     rows = {row[0]: row[1:] for row in map(str.split, report.replace(",", "").splitlines()) if row}
     for bought in BUNDLES.values():
-        decoded = {}
+        buyer = Buyer("packs", bought, DEPTH)
         for collection in bought:
-            _, depths, documents = decode(collection, bought, decoded)
+            _, depths, documents, _ = buyer.volume(collection)
             assert documents == library[collection], f"{collection} doesn't decode exactly"
             assert max(depths) == int(rows[collection][4]) <= DEPTH
             assert Path(f"packs/{collection}.qpk").stat().st_size == int(rows[collection][1])

@@ -1,8 +1,8 @@
 #!/usr/bin/env python3
 """Updates an invented library every week with $PROGRAM, and checks what each buyer ends up with.
 
-The files are read by a second decoder, written from the description in src/format.stet, which keeps
-the depth of every byte. The optional arguments are the library's megabytes and the number of weeks.
+The files are read by decoder.py. The optional arguments are the library's megabytes and the number
+of weeks.
 """
 import filecmp
 import os
@@ -14,65 +14,10 @@ import time
 from pathlib import Path
 
 sys.dont_write_bytecode = True
-from large import BUNDLES, COLLECTIONS, ONE_DEEPER, Reader, invent_library
+from decoder import Buyer
+from large import BUNDLES, COLLECTIONS, invent_library
 
 DEPTH = 4  # the default
-
-
-def decode(title, folder, decoded):
-    """Adds a file's text, depths and documents to `decoded`, along with those of all it needs."""
-    if title in decoded:
-        return decoded[title]
-
-    collection, _, number = title.partition("/")
-    data = (folder / (f"{collection}.{number}.qps" if number else f"{title}.qpk")).read_bytes()
-    index, stored = Reader(data[20:]), Reader(data[20 + int.from_bytes(data[4:12], "little"):])
-    assert data[:4] == (b"QPS1" if number else b"QPK2")
-    assert (index.name(), index.take(1)[0]) == (title, DEPTH)
-
-    text, depths, sizes = bytearray(), bytearray(), {}
-    sources = [(text, depths)]
-    for _ in range(index.number()):
-        need = index.name()
-        source = decode(collection + need if need[:1] in ("", "/") else need, folder, decoded)
-        assert index.take(8) == source[3]
-        sources.append(source[:2])
-    for _ in range(index.number()):
-        name = index.name()
-        sizes[name] = index.number()
-        index.take(4)
-
-    total = sum(sizes.values())
-    while len(text) < total:
-        size, is_quoted = divmod(index.number(), 2)
-        if is_quoted:
-            source_text, source_depths = sources[index.number()]
-            start = index.number()
-            assert start + size <= len(source_text), "a reference points forward"
-            text += source_text[start:start + size]
-            depths += source_depths[start:start + size].translate(ONE_DEEPER)
-        else:
-            text += stored.take(size)
-            depths += bytes(size)
-
-    assert max(depths, default=0) <= DEPTH
-    rest = Reader(text)
-    documents = {name: rest.take(size) for name, size in sizes.items()}
-    decoded[title] = (text, depths, documents, data[12:20])
-    return decoded[title]
-
-
-def current_documents(collection, folder, decoded):
-    numbers = [int(path.name.split(".")[1]) for path in folder.glob(f"{collection}.*.qps")]
-    documents = dict(decode(collection, folder, decoded)[2])
-    for number in range(1, max(numbers, default=0) + 1):
-        for name, text in decode(f"{collection}/{number}", folder, decoded)[2].items():
-            if name.startswith("/"):
-                del documents[name[1:]]
-            else:
-                documents[name] = text
-
-    return documents
 
 
 def run(*arguments):
@@ -159,9 +104,9 @@ def main():
     print(f"the slowest update took {slowest:.2f} s")
     print(f"the largest amendment of the act took {largest_amendment} bytes")
     for bundle, members in BUNDLES.items():
-        decoded = {}
+        buyer = Buyer(bundle, members, DEPTH)
         for collection in members:
-            assert current_documents(collection, Path(bundle), decoded) == library[collection]
+            assert buyer.current_documents(collection) == library[collection]
 
     # A new subscriber gets just what a buyer from the first week has by now.
     for bundle in BUNDLES:
