@@ -3,64 +3,23 @@
 
 The packs are read by decoder.py. The optional argument is the library's size in megabytes.
 """
-import itertools
-import os
-import random
 import re
 import subprocess
 import sys
-import time
 from pathlib import Path
 
 sys.dont_write_bytecode = True
+import harness
 from decoder import Buyer
+from invented import BUNDLES, COLLECTIONS, invent_library
 
 DEPTH = 3
-BUNDLES = {
-    "statutes only": ["statutes"],
-    "tax": ["statutes", "appeals", "tax"],
-    "family": ["statutes", "appeals", "family"],
-    "business": ["statutes", "appeals", "tax", "company", "insolvency"],
-    "shipping": ["shipping"],
-    "everything": ["statutes", "appeals", "tax", "family", "company", "insolvency", "shipping"],
-}
-COLLECTIONS = BUNDLES["everything"]
-
-
-def invent_library(size):
-    """Returns each collection's documents by name. Judgments quote anything that came before."""
-    rng = random.Random(1)
-    words = ["".join(rng.choices("etaoinshrdlu", k=rng.randint(2, 9))) for _ in range(20_000)]
-    weights = list(itertools.accumulate(1 / rank for rank in range(1, len(words) + 1)))
-    library = {name: {} for name in COLLECTIONS}
-    earlier, total = [], 0
-    while total < size:
-        is_statute = total < size // 10
-        parts = [f"IN THE INVENTED REALM, IN THE REIGN OF THE GOOSE. No. {len(earlier)}\n"]
-        for _ in range(40):
-            if not is_statute and rng.random() < 0.35:
-                source = rng.choice(earlier)
-                start = rng.randrange(len(source))
-                parts.append(f'"{source[start:start + rng.randint(100, 2000)]}"\n')
-            else:
-                chosen = rng.choices(words, cum_weights=weights, k=rng.randint(40, 160))
-                parts.append(" ".join(chosen) + ".\n")
-
-        text = "".join(parts)
-        collection = "statutes" if is_statute else rng.choice(COLLECTIONS[1:])
-        library[collection][f"{len(earlier):06}.txt"] = text.encode()
-        earlier.append(text)
-        total += len(text)
-
-    return library
 
 
 def run(*arguments):
-    start = time.monotonic()
-    command = [os.environ["PROGRAM"], *arguments]
-    output = subprocess.run(command, check=True, stdout=subprocess.PIPE).stdout
-    print(f"{arguments[0]} took {time.monotonic() - start:.2f} s")
-    return output
+    done = harness.run(*arguments)
+    print(f"{arguments[0]} took {done.seconds:.2f} s")
+    return done.output
 
 
 def check_nothing_is_missed(packing_order):
@@ -85,12 +44,8 @@ def check_nothing_is_missed(packing_order):
 
 def main():
     library = invent_library(int(sys.argv[1] if len(sys.argv) > 1 else 20) * 1_000_000)
-    for collection, documents in library.items():
-        Path("library", collection).mkdir(parents=True)
-        for name, text in documents.items():
-            Path("library", collection, name).write_bytes(text)
-    lines = [f"{name}: {', '.join(members)}\n" for name, members in BUNDLES.items()]
-    Path("bundles").write_text("".join(lines))
+    harness.write_library(library)
+    harness.write_bundles(BUNDLES)
 
     report = run("pack", "--depth", str(DEPTH), "library", "bundles", "packs").decode()
     print(report)
@@ -105,7 +60,7 @@ def main():
 
     # The cost is what the publisher would really save by only selling everything together.
     packing_order = [name for name in rows if name in COLLECTIONS]
-    Path("one-bundle").write_text(f"everything: {', '.join(packing_order)}")
+    harness.write_bundles({"everything": packing_order}, "one-bundle")
     run("pack", "--depth", str(DEPTH), "library", "one-bundle", "together")
     original, packed, unbounded, cost = map(int, rows["total"][:4])
     assert unbounded == sum(pack.stat().st_size for pack in Path("together").iterdir())
@@ -120,5 +75,4 @@ def main():
     assert run("read", "packs", f"insolvency/{name}") == text
 
 
-if __name__ == "__main__":
-    main()
+main()

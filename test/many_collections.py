@@ -3,12 +3,11 @@
 
 Each list of bundles is compared with selling the same library only as a whole.
 """
-import os
 import random
-import resource
-import shutil
-import subprocess
-from pathlib import Path
+import sys
+
+sys.dont_write_bytecode = True
+from harness import run_with_bundles, write
 
 DIGESTS = [f"digest{number}" for number in range(3000)]
 SOURCES = ["statutes", "appeals", "forms"]
@@ -19,19 +18,11 @@ def write_library(rng):
     phrases = [rng.randbytes(20).hex() for _ in range(20_000)]
     for name in SOURCES + DIGESTS:
         chosen = rng.choices(phrases, k=150_000 if name in SOURCES else 5)
-        Path("library", name).mkdir(parents=True)
-        Path("library", name, "text").write_text("".join(rng.randbytes(4).hex() + p for p in chosen))
+        write(f"library/{name}/text", "".join(rng.randbytes(4).hex() + p for p in chosen))
 
 
 def seconds_to_pack(bundles):
-    """Returns the processor's time, which depends little on what else the machine is doing."""
-    lines = [f"bundle {number}: {', '.join(members)}\n" for number, members in enumerate(bundles)]
-    Path("bundles").write_text("".join(lines))
-    before = resource.getrusage(resource.RUSAGE_CHILDREN).ru_utime
-    command = [os.environ["PROGRAM"], "pack", "library", "bundles", "packs"]
-    subprocess.run(command, check=True, stdout=subprocess.DEVNULL)
-    shutil.rmtree("packs")
-    return resource.getrusage(resource.RUSAGE_CHILDREN).ru_utime - before
+    return run_with_bundles("pack library bundles", bundles).processor_seconds
 
 
 def check(description, bundles, usual_seconds):

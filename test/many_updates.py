@@ -6,12 +6,13 @@ in src/format.stet.
 """
 import os
 import random
-import resource
-import shutil
 import struct
-import subprocess
+import sys
 from collections import namedtuple
 from pathlib import Path
+
+sys.dont_write_bytecode = True
+from harness import run_with_bundles
 
 COLLECTIONS = [f"collection-{number:02}" for number in range(100)]
 STATUTES = COLLECTIONS[0]
@@ -90,20 +91,10 @@ def issue(collection, week, issued, rng):
     Path("issued", file_name).write_bytes(header + index + words)
 
 
-def run(command, bundles):
-    """Returns what's printed, and the processor's time, which depends little on the disk."""
-    lines = [f"b{number}: {', '.join(members)}\n" for number, members in enumerate(bundles)]
-    Path("bundles").write_text("".join(lines))
-    before = resource.getrusage(resource.RUSAGE_CHILDREN).ru_utime
-    output = subprocess.check_output([os.environ["PROGRAM"], *command.split(), "out"], text=True)
-    shutil.rmtree("out")
-    return output, resource.getrusage(resource.RUSAGE_CHILDREN).ru_utime - before
-
-
 def check(description, bundles, new_files, usual_seconds):
-    output, seconds = run("update issued library bundles", bundles)
-    assert output.count(": 1 added, 0 changed, 0 withdrawn\n") == new_files
-    assert new_files or output == "Nothing has changed.\n"
+    output, _, seconds = run_with_bundles("update issued library bundles", bundles)
+    assert output.count(b": 1 added, 0 changed, 0 withdrawn\n") == new_files
+    assert new_files or output == b"Nothing has changed.\n"
     print(f"{description}, {new_files} new files: {seconds:.2f} s, against {usual_seconds:.2f} s")
     assert seconds < 20 * usual_seconds, f"updating is slow with {description}"
 
@@ -116,7 +107,7 @@ def main():
         for collection in COLLECTIONS:
             issue(collection, week, issued, rng)
 
-    _, usual_seconds = run("deliver issued bundles b0", [COLLECTIONS])
+    usual_seconds = run_with_bundles("deliver issued bundles b0", [COLLECTIONS]).processor_seconds
     cases = [
         ("one bundle", [COLLECTIONS]),
         ("300 bundles", [COLLECTIONS[:10] + rng.sample(COLLECTIONS[10:], 30) for _ in range(300)]),

@@ -6,11 +6,10 @@ selling them all together. The optional argument is the number of words in the c
 """
 import os
 import random
-import resource
-import shutil
-import subprocess
 import sys
-from pathlib import Path
+
+sys.dont_write_bytecode = True
+from harness import run_with_bundles, write
 
 TOWNS = [f"town{number}" for number in range(1000)]
 
@@ -26,20 +25,8 @@ def adopt(model, rng):
     return " ".join(code)
 
 
-def write(path, text):
-    Path(path).parent.mkdir(parents=True, exist_ok=True)
-    Path(path).write_text(text)
-
-
 def seconds_for(command, bundles):
-    """Returns the processor's time, which depends little on what else the machine is doing."""
-    lines = [f"bundle {number}: {', '.join(members)}\n" for number, members in enumerate(bundles)]
-    Path("bundles").write_text("".join(lines))
-    shutil.rmtree("packs", ignore_errors=True)
-    before = resource.getrusage(resource.RUSAGE_CHILDREN).ru_utime
-    arguments = [os.environ["PROGRAM"], *command.split(), "bundles", "packs"]
-    subprocess.run(arguments, check=True, stdout=subprocess.DEVNULL)
-    return resource.getrusage(resource.RUSAGE_CHILDREN).ru_utime - before
+    return run_with_bundles(f"{command} bundles", bundles).processor_seconds
 
 
 def is_quick(description, command, bundles, usual_seconds):
@@ -68,7 +55,7 @@ def main():
     drawn = [rng.sample(TOWNS, rng.randint(1, 5)) for _ in TOWNS]
     alternating = [[town] + TOWNS[:500] * (number % 2) for number, town in enumerate(TOWNS[500:])]
     seconds_for("pack earlier", alone)
-    os.rename("packs", "issued")
+    os.rename("out", "issued")
 
     usual_seconds = seconds_for("pack towns", [TOWNS])
     cases = [

@@ -10,21 +10,14 @@ import random
 import shutil
 import subprocess
 import sys
-import time
 from pathlib import Path
 
 sys.dont_write_bytecode = True
 from decoder import Buyer
-from large import BUNDLES, COLLECTIONS, invent_library
+from harness import run, write_bundles, write_library
+from invented import BUNDLES, COLLECTIONS, invent_library
 
 DEPTH = 4  # the default
-
-
-def run(*arguments):
-    """Returns what the program printed, and how many seconds it took."""
-    start = time.monotonic()
-    done = subprocess.run([os.environ["PROGRAM"], *arguments], check=True, stdout=subprocess.PIPE)
-    return done.stdout, time.monotonic() - start
 
 
 def save(library, collection, name, text):
@@ -67,12 +60,8 @@ def main():
     library = invent_library(megabytes * 1_000_000)
     act = invent_words(135_000, rng)
     library["statutes"]["act.txt"] = b" ".join(act)
-    for collection, documents in library.items():
-        Path("library", collection).mkdir(parents=True)
-        for name, text in documents.items():
-            Path("library", collection, name).write_bytes(text)
-    lines = [f"{name}: {', '.join(members)}\n" for name, members in BUNDLES.items()]
-    Path("bundles").write_text("".join(lines))
+    write_library(library)
+    write_bundles(BUNDLES)
 
     # From here on, each buyer only gets what the program says to send them.
     run("pack", "library", "bundles", "issued")
@@ -87,7 +76,7 @@ def main():
         [act[rng.randrange(len(act))]] = invent_words(1, rng)
         save(library, "statutes", "act.txt", b" ".join(act))
 
-        notice, seconds = run("update", "issued", "library", "bundles", "next")
+        notice, seconds, _ = run("update", "issued", "library", "bundles", "next")
         slowest = max(slowest, seconds)
         for line in notice.decode().splitlines():
             if line.startswith("Send to "):
@@ -110,7 +99,7 @@ def main():
 
     # A new subscriber gets just what a buyer from the first week has by now.
     for bundle in BUNDLES:
-        line, seconds = run("deliver", "issued", "bundles", bundle, "delivered")
+        line, seconds, _ = run("deliver", "issued", "bundles", bundle, "delivered")
         sizes = [path.stat().st_size for path in Path(bundle).iterdir()]
         assert line.decode() == f"{bundle}: {len(sizes):,} files, {sum(sizes):,} bytes\n"
         subprocess.run(["diff", "-r", bundle, "delivered"], check=True)
@@ -118,14 +107,14 @@ def main():
         print(f"deliver took {seconds:.2f} s for {line.decode()}", end="")
 
     run("pack", "library", "bundles", "fresh")
-    assert run("list", "everything")[0] == run("list", "fresh")[0]
-    print(f"unpack took {run('unpack', 'everything', 'unpacked')[1]:.2f} s")
+    assert run("list", "everything").output == run("list", "fresh").output
+    print(f"unpack took {run('unpack', 'everything', 'unpacked').seconds:.2f} s")
     subprocess.run(["diff", "-r", "library", "unpacked"], check=True)
 
     times = []
     for collection in COLLECTIONS:
         for name in rng.sample(sorted(library[collection]), 5) + [min(library[collection])]:
-            text, seconds = run("read", "everything", f"{collection}/{name}")
+            text, seconds, _ = run("read", "everything", f"{collection}/{name}")
             assert text == library[collection][name]
             times.append(seconds)
     print(f"the slowest read took {max(times):.4f} s")
