@@ -10,10 +10,14 @@ import ./repeats { Copies }
 
 pub type Candidates {
   all: RankSet,
-  at_hand: RankSet,
+  at_hand: RankSet,            // all but those that are set aside
   set_aside: List<List<u32>>,  // for each market
+
+  // The markets whose ranks are due, and the steps that it would take to put them back.
   due_markets: List<Size> = [],
-  due_count: Int = 0,
+  steps_to_put_back: Int = 0,
+
+  // Putting ranks back is paid for out of these, which are saved up from one volume to the next.
   wasted_steps: Int = 0,
 }
 
@@ -42,29 +46,37 @@ pub fn Candidates.allow(edit self, is_usable: [Bool]) {
     if may_use and not @set_aside[market].is_empty() { @due_markets.push(market) }
   }
 
-  @due_count = @due_markets.sum(market => @set_aside[market].size)
+  @steps_to_put_back = @due_markets.sum(market => @set_aside[market].size)
 }
 
 // Returns the nearest one above or below `rank` that's among the copies.
 pub inline fn Candidates.next(self, copies: Copies, rank: Size, is_upward: Bool) -> Size? {
-  ranks = if @due_count > 0 { @all } else { @at_hand }
+  ranks = if @due_markets.is_empty() { @at_hand } else { @all }
   found = try if is_upward { ranks.after(rank) } else { ranks.before(rank) }
   if copies.first <= found < copies.end { found } else { none }
 }
 
-// Notes that `next` gave a rank in a market that isn't usable.
-pub fn Candidates.reject(edit self, rank: Size, market: Int) {
-  if @due_count == 0 {
-    @at_hand.remove(rank)
-    @set_aside[market].push(u32(rank))
-    return
-  }
+// Notes that `next` gave a rank in a market that isn't usable. While any ranks are due, the search
+// goes through all of them, so setting this one aside wouldn't keep it out.
+pub fn Candidates.pass_over(edit self, rank: Size, market: Int) {
+  if @due_markets.is_empty() { @put_aside(rank, market) } else { @waste_step() }
+}
 
+fn Candidates.put_aside(edit self, rank: Size, market: Int) {
+  @at_hand.remove(rank)
+  @set_aside[market].push(u32(rank))
+}
+
+fn Candidates.waste_step(edit self) {
   @wasted_steps += 1
-  if @wasted_steps < @due_count { return }
+  if @wasted_steps >= @steps_to_put_back { @put_back() }
+}
 
-  @wasted_steps -= replace(edit @due_count, 0)
-  for due in @due_markets {
-    for each in replace(edit @set_aside[due], []) { @at_hand.add(each) }
+fn Candidates.put_back(edit self) {
+  for market in @due_markets {
+    for rank in replace(edit @set_aside[market], []) { @at_hand.add(rank) }
   }
+
+  @due_markets.clear()
+  @wasted_steps -= replace(edit @steps_to_put_back, 0)
 }

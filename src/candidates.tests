@@ -21,7 +21,7 @@ test "a search finds the nearest usable rank, whatever was set aside before" (se
     for is_upward in [false, true] {
       var found = candidates.next(copies, own, is_upward)
       while found is some(rank) and not is_usable[holders[rank]] {
-        candidates.reject(rank, holders[rank])
+        candidates.pass_over(rank, holders[rank])
         found = candidates.next(copies, rank, is_upward)
       }
 

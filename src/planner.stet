@@ -373,7 +373,7 @@ inline fn Planner.next_source(
       found = try @sources.next(copies, found, is_upward)
       holder = @library.volume_at(@repeats.position(copies, found))
       if @may_use(holder) { return found }
-      @sources.reject(found, @markets.numbers[holder])
+      @sources.pass_over(found, @markets.numbers[holder])
     }
   }
 
@@ -396,7 +396,7 @@ fn Planner.next_stretch(edit self, copies: Copies, rank: Size, is_upward: Bool) 
     if end > @library.volumes[holder].end { return found }
 
     if not @may_use(holder) {
-      @stretches.reject(found, @markets.numbers[holder])
+      @stretches.pass_over(found, @markets.numbers[holder])
     } else if @first_usable(start, end) == end {
       @stretches.remove(found)
     } else {
