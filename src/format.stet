@@ -611,7 +611,7 @@ inline fn read_piece(
     }
   }
 
-  packend = next.at + input.remaining()
+  input_end = next.at + input.remaining()  // as an offset in the file
   code = read_number(edit input)
   (start, end) = (next.start, next.start + code / 2)
   if not (start < end <= text_size) { fail Damage.invalid_index }
@@ -627,14 +627,17 @@ inline fn read_piece(
 
   prove every file: List<u8> {
     if next.is_in(file) and has_at(file, next.at, old input.rest) {
-      Piece { start, end, origin }.is_in(file)
-        and layout.is_boundary(file, Boundary { at: packend - input.rest.size, start: end, stored })
+      Piece { start, end, origin }.is_in(file) and layout.is_boundary(file, Boundary {
+        at: input_end - input.rest.size,
+        start: end,
+        stored,
+      })
     }
   } by {
     layout.piece_is_read(file, next.boundary())
   }
 
-  next = Mark { at: to_size(packend - input.remaining()), start: end, stored }
+  next = Mark { at: to_size(input_end - input.remaining()), start: end, stored }
   Piece { start, end, origin }
 }
 

@@ -160,6 +160,8 @@ fn Planner.change_sources(edit self, place: Size) {
   @stretches.allow(@is_usable)
 }
 
+// A volume may always quote itself, but its market can't always say so. All of the volumes that are
+// in no parcel share one market, which isn't usable, since they may not quote one another.
 inline fn Planner.may_use(self, holder: Int) -> Bool {
   holder == @current or @is_usable[@markets.numbers[holder]]
 }

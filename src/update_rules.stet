@@ -1,4 +1,4 @@
-// The ticket's rules for an update, as definitions for claims. They share no code with the program.
+// What an update has to do, as definitions for claims. They share no code with the program.
 //
 // `all` is a library that has a volume for each file. rules.stet says when a set of files gives
 // that library. These say when it has today's documents, and who gets each file.
