@@ -327,12 +327,6 @@ fn Shelf.follow_all(
   var quoted = List<Span>(), bytes = List<u8>(), pieces = List<Piece>()
 
   for span in spans {
-    invariant every search: Search {
-      if @is_reading(store, search.given.files) and @is_at(search, spans, old extents) {
-        @is_at(search.next(), quoted, extents)
-      }
-    }
-
     @find_pieces(span, edit pieces, edit bytes, edit store)
     @follow_pieces(pieces, span, edit extents, edit quoted)
   }

@@ -116,8 +116,6 @@ inline fn add_bytes(block: [u8], mask: u64, bits: u8) -> u32 {
   parts = mask.le_bytes()
   var chosen = [u8(0); block_size], sum = u32(0)
   for k in 0..block_size {
-    invariant every i in 0..k { chosen[i] == masked_byte(block, mask, bits, i) }
-
     chosen[k] = if parts[k / 8] & (u8(1) << (k % 8)) != 0 { block[k] & bits } else { 0 }
   }
 

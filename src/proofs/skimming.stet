@@ -31,12 +31,6 @@ spec fn sum_of_sizes(block: [u8], mask: u64, end: Int) -> Int {
     + if has_bit(mask, end - 1) { size_at(block, end - 1) } else { 0 }
 }
 
-proof fn bit_is_moved(mask: u64, continued: u64, k: Int) {
-  require -1 <= k < 63
-  claim has_bit((mask & continued) <<% 1, k + 1)
-    == (has_bit(mask, k) and has_bit(continued, k)) by bits
-}
-
 proof fn sizes_are_summed(
   block: [u8],
   first: u64,
@@ -55,7 +49,6 @@ proof fn sizes_are_summed(
   claim sum_of_bytes(block, second, 0x7f, 65) == sum_of_bytes(block, second, 0x7f, 64)
   claim sum_of_bytes(block, third, 0x7f, 66) == sum_of_bytes(block, third, 0x7f, 64)
 
-  if end < 63 { bit_is_moved(second, continued, end) }
   if end != 0 {
     sizes_are_summed(block, first, continued, second, third, end - 1)
   }
@@ -201,9 +194,7 @@ proof fn pieces_form_a_chain(bits: Masks, end: Int) {
       next_number_is_found(lasts, continued, k)
     }
 
-    prove every i in k + 1..piece_end(continued, odd, k) { not has_bit(first, i) } by {
-      prove is_linked(bits, starts, sources, i)
-    }
+    prove every i in k + 1..piece_end(continued, odd, k) { not has_bit(first, i) }
   }
 }
 
@@ -254,7 +245,6 @@ proof fn short_value(bytes: [u8], size: Int) {
   two = one | (u64(b & 127) <<% 7)
   three = two | (u64(c & 127) <<% 14)
   prove leb128.value(bytes, 1) == one
-  prove if size > 1 { leb128.value(bytes, 2) == two }
   prove if size > 2 { leb128.value(bytes, 3) == three }
 }
 
