@@ -45,26 +45,32 @@ None.
 - `pack`, `update` and `deliver` print after they have saved OUT. If that fails, they exit with 1
   and it stays.
 - OUT may be inside the library, but `pack` and `update` then refuse its files until they're moved.
+- Files that were issued with a pack among their documents still read.
 
 ### Packing and updating
 - The most widely sold collections are packed first. Those that are always sold together go in the
   order that the list first names them, and documents go in order of their names. An update's files
   go in that order too, after all of the issued ones. Text can only quote what's packed before it,
   which includes the earlier part of its own document, and replaced and withdrawn text.
-- After a library is packed again, send a buyer the whole of their bundle, for a new folder.
 - The cost of the boundaries is measured with the same depth and order. It can be negative, since a
   greedy choice from more sources isn't always a better one.
 - Every text position goes through the sort, and not just a sample. The whole array needn't be held
   at once, nor a tie broken whose order follows from the positions one byte earlier.
-- `update` copies only the packs and supplements in PACKS, and makes its refusals even if nothing has
-  changed. A new collection gets a pack even if it's empty, and one that's emptied gets a supplement.
+- `update` saves nothing if `unpack` would refuse the issued files, if their depth limits differ, if
+  one is a QPK1 pack, if an issued collection has left the library, or if the bundles no longer allow
+  a reference that an issued file makes. It makes these refusals even if nothing has changed.
+- `update` copies only the packs and supplements in PACKS. A new collection gets a pack even if it's
+  empty, and one that's emptied gets a supplement. A renamed document is withdrawn and added, and a
+  judgment that quotes an old act keeps its own words.
 - In the report of `update --cost`, a row is named for its collection, and "quotes" names only other
   collections. The other lines percent-encode a name that isn't safe to print, as `list` does.
 
 ### Delivering
-- `deliver` checks all of PACKS and every line of the list, even what has nothing to do with the
-  bundle. But it only asks of the bundle NAME that it has all that its files quote. Unlike `update`,
-  it takes any mix of depth limits.
+- The list follows `pack`'s rules, with the collections of PACKS in place of the library's. It may
+  have just the one bundle, but has to have NAME.
+- `deliver` checks every line of the list, and refuses PACKS if `unpack` would, even for what has
+  nothing to do with the bundle. But it only asks of the bundle NAME that it has all that its files
+  quote. Unlike `update`, it takes QPK1 packs and any mix of depth limits.
 - It refuses a document whose name `unpack` couldn't write on any disk. It doesn't know one disk's
   own limits, such as on a name's length or on names that differ only in case.
 - NAME is the bundle's name without the white space around it, and is never percent-encoded. One that
@@ -72,13 +78,19 @@ None.
 
 ### Reading
 - `read` needs only the files of the document's collection, the files that those quote, and the ones
-  before each of those.
-- A file only counts as renamed if its size and its index are sound. But `read` also refuses a damaged
-  later supplement of its collection under a name that isn't hidden, and that ends in .qps, or begins
-  with the collection's and ends in .qpk.
+  before each of those. It checks their indexes, and then fetches only the bytes that it needs.
+- A pack or supplement that's directly in the folder, under any other name, counts as renamed if its
+  proper name is absent and its size and its index are sound. `list`, `unpack`, `update` and `deliver`
+  refuse the folder, and `read` refuses that collection's documents, with a message that says what the
+  file really is. Subfolders and files that can't be read aren't searched.
+- `read` also refuses a damaged later supplement of its collection under a name that isn't hidden, and
+  that ends in .qps, or begins with the collection's and ends in .qpk.
+- A spare copy beside the properly named file doesn't count as renamed, though only `read` allows one
+  whose name ends in .qpk or .qps and isn't hidden.
+- The error for a gap in a collection's files names the missing one.
 - `list` and `unpack` refuse a folder in which any file has a damaged index or a missing source, or
   in which a .qps file isn't named NAME.N.qps, with no zero before N. `unpack` checks replaced and
-  withdrawn documents too.
+  withdrawn documents too, and holds the packs in memory if they add up to no more than 512 MiB.
 - A pack can't be a link to a file outside its folder.
 - `list` percent-encodes a name, slashes included, if it has a control character, a direction mark or
   a byte that isn't UTF-8, as in `tax%2FR v M%FCller`. `read` takes that, or the name itself.
