@@ -140,11 +140,8 @@ fn publish_act(act: [u8], start: Size) -> List<edition.PackedVolume> {
   edition.publish(library, samples.parcels_of(["acts tax"]), 2, 16)
 }
 
-test "mixed editions are refused, whatever checksum a document carries" (seed: u32) {
-  set_time_limit(120s)
-  var rng = random.new(seed)
-  (first, amended) = invent_amendment(each(Seal.all), edit rng)
-  start = rng.below(2) * rng.below(16)
+// Tax was packed to quote the first act from `start` on, and then meets the amended one.
+fn expect_mix_noticed(first: [u8], amended: [u8], start: Size) {
   fill_folder("bought", publish_act(first, start))
   opened = open_for("bought", "tax", "only")
 
@@ -159,4 +156,20 @@ test "mixed editions are refused, whatever checksum a document carries" (seed: u
   } else {
     expect opened.read(0, entries, 2) fails shelf.Unreadable.wrong_checksum("tax", "only")
   }
+}
+
+test "mixed editions are refused, whatever checksum a document carries" (seed: u32) {
+  set_time_limit(120s)
+  var rng = random.new(seed)
+  (first, amended) = invent_amendment(each(Seal.all), edit rng)
+  expect_mix_noticed(first, amended, rng.below(2) * rng.below(16))
+}
+
+// Few seeds draw this case.
+test "mixed editions are refused, even if they only differ outside the quotation" {
+  expect_mix_noticed(
+    "1. No goose shall stray after dark.",
+    "2. No goose shall stray after dark.",
+    1,
+  )
 }
